@@ -1,0 +1,19 @@
+// Counts work, so that a search ends whatever it's given. Even one unification has to pay, since a
+// generic component can double a type's size each time it's used.
+
+pub data OutOfSteps {}
+
+pub type Budget { pub readonly steps_left: Int }
+
+pub fn Budget.new(steps: Int) -> Budget { Budget { steps_left: steps } }
+
+pub fn Budget.spend(edit self, steps: Size = 1) fails OutOfSteps {
+  if steps > @steps_left { fail OutOfSteps {} }
+  @steps_left -= steps
+}
+
+// Runs work that has no limit.
+pub fn unlimited<T: Owned>(work: fn(edit Budget) -> T fails OutOfSteps) -> T {
+  var budget = Budget.new(Int.max_value())
+  work(edit budget) catch _ { panic("no run lasts for 2^63 steps") }
+}

@@ -1,0 +1,117 @@
+// The form that types take inside the package, where they can hold unknowns and be unified.
+
+import ./budget { Budget }
+
+pub type Head =
+  | named(Text)
+  // A variable of the wanted type. It equals only itself, since the wiring can't choose it.
+  | fixed(Text)
+  | unit
+  | pair
+  // The labels are sorted, and the parts are the payloads in that order.
+  | variant(List<Text>)
+  // The parts are the parameters and then the result.
+  | function
+
+pub data Shape { head: Head, parts: List<Term> }
+pub type Term = unknown(Size) | known(Frozen<Shape>)
+
+pub fn Term.new(take head: Head, take parts: List<Term> = []) -> Term {
+  :known(Frozen.of(Shape { head, parts }))
+}
+
+pub fn Shape.parameters(self) -> [Term] {
+  require @head is :function
+
+  @parts[..@parts.size - 1]
+}
+
+pub fn Shape.output(self) -> Term {
+  require @head is :function
+
+  @parts[@parts.size - 1]
+}
+
+// A generic type. Its unknowns are numbered from 0, and each use gets new ones in their place.
+pub data Scheme { term: Term, unknown_count: Size }
+
+// What has been learned so far about each unknown.
+pub type Bindings { values: List<Term?> }
+
+pub fn Bindings.new() -> Bindings { Bindings { values: [] } }
+
+pub fn Bindings.fresh(edit self) -> Term {
+  @values.push(none)
+  :unknown(@values.size - 1)
+}
+
+pub fn Bindings.instantiate(edit self, scheme: Scheme) -> Term {
+  if scheme.unknown_count == 0 { return scheme.term }
+  first = @values.size
+  @values.grow_by(scheme.unknown_count, none)
+  shifted(scheme.term, first)
+}
+
+fn shifted(term: Term, offset: Size) -> Term {
+  match term {
+    :unknown(id) => :unknown(id + offset)
+    :known(shape) => Term(shape.head, shape.parts.map(part => shifted(part, offset)))
+  }
+}
+
+// Follows bindings until it reaches a known head, or an unknown that's still free.
+pub fn Bindings.follow(self, take term: Term) -> Term {
+  while term is :unknown(id) and @values[id] is some(value) { term = value }
+  term
+}
+
+// Binds unknowns so that the two terms are equal. If that can't be done, it returns false and may
+// leave some of them bound, so the caller has to discard these bindings.
+pub fn Bindings.unify(edit self, left: Term, right: Term, edit budget: Budget) -> Bool {
+  budget.spend()
+  match (@follow(left), @follow(right)) {
+    (:unknown(id), other) | (other, :unknown(id)) => @bind(id, other, edit budget)
+    (:known(a), :known(b)) => {
+      if a.head != b.head or a.parts.size != b.parts.size { return false }
+      for index, part in a.parts {
+        if not @unify(part, b.parts[index], edit budget) { return false }
+      }
+
+      true
+    }
+  }
+}
+
+fn Bindings.bind(edit self, id: Size, term: Term, edit budget: Budget) -> Bool {
+  if term == :unknown(id) { return true }
+  if @occurs(id, term, edit budget) { return false }
+  @values[id] = term
+  true
+}
+
+fn Bindings.occurs(self, id: Size, term: Term, edit budget: Budget) -> Bool {
+  budget.spend()
+  match @follow(term) {
+    :unknown(other) => other == id
+    :known(shape) => shape.parts.any(part => @occurs(id, part, edit budget))
+  }
+}
+
+// Returns all that's known of a term, in a form that doesn't depend on these bindings. Terms that
+// differ only in the numbers of their unknowns get equal schemes.
+pub fn Bindings.generalize(self, term: Term, edit budget: Budget) -> Scheme {
+  var numbers = Map<Size, Size>()
+  renumbered = @renumber(term, edit numbers, edit budget)
+  Scheme { term: renumbered, unknown_count: numbers.size }
+}
+
+fn Bindings.renumber(self, term: Term, edit numbers: Map<Size, Size>, edit budget: Budget) -> Term {
+  budget.spend()
+  match @follow(term) {
+    :unknown(id) => :unknown(numbers.get_or_insert(id, numbers.size))
+    :known(shape) if shape.parts.is_empty() => :known(shape)
+    :known(shape) => {
+      Term(shape.head, shape.parts.map(part => @renumber(part, edit numbers, edit budget)))
+    }
+  }
+}
