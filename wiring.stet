@@ -5,13 +5,26 @@ pub module
 import scan
 import ./src/expression
 import ./src/notation
+import ./src/problem
 import ./src/types
 
 pub type Type = types.Type
 pub type Case = types.Case
 pub type Expression = expression.Expression
 pub type Arm = expression.Arm
+pub type Component = problem.Component
+pub type BadDescription = problem.BadDescription
 
 // Reads a type such as "fn(List<a>) -> [none | some: (a, List<a>)]". A name that starts with a
 // lower-case letter is a type variable.
 pub fn parse_type(text: Str) -> Type fails scan.ParseError { notation.parse(text) }
+
+// Describes a function or a value that a wiring may use any number of times.
+pub fn reusable(name: Str, signature: Str) -> Component fails scan.ParseError {
+  Component { name, signature: parse_type(signature) }
+}
+
+// Describes a function or a value that a wiring may use at most once on any path.
+pub fn single_use(name: Str, signature: Str) -> Component fails scan.ParseError {
+  Component { name, signature: parse_type(signature), is_single_use: true }
+}

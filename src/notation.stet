@@ -1,7 +1,7 @@
 // Reads a type term from text, such as "fn(List<a>) -> [none | some: (a, List<a>)]".
 
 import scan { Scanner }
-import ./types { Case, Type }
+import ./types { Case, Type, max_nesting }
 
 const name_bytes = ascii_set_where(c => c is 'a'..='z' | 'A'..='Z' | '0'..='9' | '_')
 
@@ -16,7 +16,7 @@ pub fn parse(text: Str) -> Type {
 }
 
 fn read_type(edit input: Scanner) -> Type {
-  max_depth 200  // This keeps a hostile description from overflowing the stack.
+  max_depth max_nesting
 
   if input.eat_keyword("fn", name_bytes) {
     input.expect_token("(")

@@ -20,6 +20,11 @@ pub fn Term.new(take head: Head, take parts: List<Term> = []) -> Term {
   :known(Frozen.of(Shape { head, parts }))
 }
 
+pub fn Term.variant(payloads: Map<Text, Term>) -> Term {
+  labels = payloads.keys().sorted()
+  Term(:variant(labels), labels.map(label => payloads[label]))
+}
+
 pub fn Shape.parameters(self) -> [Term] {
   require @head is :function
 

@@ -1,5 +1,8 @@
 // Type terms, which are the plain data that callers describe their components with.
 
+// This keeps a hostile description from overflowing the stack.
+pub const max_nesting = 200
+
 pub type Type =
   // In a component, this stands for any type, chosen afresh at each use. In the wanted type, it
   // stands for one that the wiring knows nothing about.
