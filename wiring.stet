@@ -5,8 +5,9 @@ pub module
 import scan
 import ./src/expression
 import ./src/notation
-import ./src/problem
+import ./src/problem { Problem }
 import ./src/types
+import ./src/typing
 
 pub type Type = types.Type
 pub type Case = types.Case
@@ -14,6 +15,7 @@ pub type Expression = expression.Expression
 pub type Arm = expression.Arm
 pub type Component = problem.Component
 pub type BadDescription = problem.BadDescription
+pub type TypeError = typing.TypeError
 
 // Reads a type such as "fn(List<a>) -> [none | some: (a, List<a>)]". A name that starts with a
 // lower-case letter is a type variable.
@@ -27,4 +29,10 @@ pub fn reusable(name: Str, signature: Str) -> Component fails scan.ParseError {
 // Describes a function or a value that a wiring may use at most once on any path.
 pub fn single_use(name: Str, signature: Str) -> Component fails scan.ParseError {
   Component { name, signature: parse_type(signature), is_single_use: true }
+}
+
+// Fails unless the wiring has the wanted type.
+pub fn check(components: [Component], wanted: Type, wiring: Expression)
+    fails BadDescription | TypeError {
+  typing.check_type(Problem.of(components, wanted), wiring)
 }

@@ -1,0 +1,146 @@
+// Checks that an expression has the wanted type. Expressions carry no types, so this infers them.
+
+import ./budget { unlimited }
+import ./expression { Arm, Expression }
+import ./problem { Problem }
+import ./terms { Bindings, Term }
+
+pub type TypeError =
+  | unknown_component(Text)
+  | unbound_variable(Size)
+  | repeated_arm(Text)
+  // This part of the expression doesn't have the type that its place needs.
+  | mismatch(Expression)
+  // No variant with a case of this label and this payload fits where one was built.
+  | wrong_case(Text)
+
+pub TypeError is Shown {
+  fn text(self) -> Text {
+    match self {
+      :unknown_component(name) => "no component is named {name}"
+      :unbound_variable(position) => "variable {position} isn't in scope"
+      :repeated_arm(label) => "two arms handle :{label}"
+      :mismatch(part) => "{part} has the wrong type for its place"
+      :wrong_case(label) => "the case :{label} has the wrong type for its place"
+    }
+  }
+}
+
+pub fn check_type(problem: Problem, expression: Expression) fails TypeError {
+  var inference = Inference { problem }
+  inference.check(expression, problem.wanted, [])
+  inference.settle_cases()
+}
+
+// A case doesn't say what its variant's other cases are, so it has to wait until that's known.
+data BuiltCase { variant: Term, label: Text, payload: Term }
+
+type Inference {
+  problem: read Problem,
+  bindings: Bindings = Bindings.new(),
+  waiting: List<BuiltCase> = [],
+}
+
+fn Inference.check(edit self, expression: Expression, expected: Term, scope: [Term])
+    fails TypeError {
+  match expression {
+    :component(name) => {
+      scheme = @problem.components.get(name) else fail :unknown_component(name)
+      @fit(expression, @bindings.instantiate(scheme), expected)
+    }
+    :variable(position) => {
+      @fit(expression, scope.get(position) else fail :unbound_variable(position), expected)
+    }
+    :unit => @fit(expression, Term(:unit), expected)
+    :pair(first, second) => {
+      parts = @fresh(2)
+      @fit(expression, Term(:pair, parts), expected)
+      @check(first, parts[0], scope)
+      @check(second, parts[1], scope)
+    }
+    :case(label, payload) => {
+      built = BuiltCase { variant: expected, label, payload: @bindings.fresh() }
+      @settle(built)
+      @check(payload, built.payload, scope)
+    }
+    :call(callee, arguments) => {
+      parameters = @fresh(arguments.size)
+      @check(callee, Term(:function, parameters + [expected]), scope)
+      for index, argument in arguments { @check(argument, parameters[index], scope) }
+    }
+    :function(count, body) => {
+      (parameters, output) = (@fresh(count), @bindings.fresh())
+      @fit(expression, Term(:function, parameters + [output]), expected)
+      @check(body, output, scope + parameters)
+    }
+    :unpack(subject, body) => {
+      parts = @fresh(2)
+      @check(subject, Term(:pair, parts), scope)
+      @check(body, expected, scope + parts)
+    }
+    :split(subject, arms) => {
+      payloads = @fresh_payloads(arms)
+      @check(subject, Term.variant(payloads), scope)
+      for arm in arms { @check(arm.body, expected, scope + [payloads[arm.label]]) }
+    }
+  }
+}
+
+fn Inference.fresh(edit self, count: Size) -> List<Term> {
+  List.filled_by(count, _ => @bindings.fresh())
+}
+
+fn Inference.fresh_payloads(edit self, arms: [Arm]) -> Map<Text, Term> fails TypeError {
+  var payloads = Map<Text, Term>()
+  for arm in arms {
+    if payloads.has(arm.label) { fail :repeated_arm(arm.label) }
+    payloads[arm.label] = @bindings.fresh()
+  }
+
+  payloads
+}
+
+fn Inference.unify(edit self, left: Term, right: Term) -> Bool {
+  unlimited((edit budget) => @bindings.unify(left, right, edit budget))
+}
+
+fn Inference.fit(edit self, expression: Expression, actual: Term, expected: Term) fails TypeError {
+  if not @unify(actual, expected) { fail :mismatch(expression) }
+}
+
+// Checks a case against its variant, or else against a like case that's waiting, or else waits.
+fn Inference.settle(edit self, built: BuiltCase) fails TypeError {
+  variant = @bindings.follow(built.variant)
+  payload = match variant {
+    :known(shape) => {
+      :variant(labels) = shape.head else fail :wrong_case(built.label)
+      shape.parts[labels.find(built.label) else fail :wrong_case(built.label)]
+    }
+    :unknown(_) => @cases_waiting_for(variant).get(built.label) else return @waiting.push(built)
+  }
+
+  if not @unify(built.payload, payload) { fail :wrong_case(built.label) }
+}
+
+fn Inference.cases_waiting_for(self, variant: Term) -> Map<Text, Term> {
+  cases = @waiting.filter(built => @bindings.follow(built.variant) == variant)
+  Map.of(cases, built => (built.label, built.payload))
+}
+
+fn Inference.settle_cases(edit self) fails TypeError {
+  // Settling one case may reveal the variant of another.
+  loop {
+    round = replace(edit @waiting, [])
+    for built in round { @settle(built) }
+    if @waiting.size == round.size { break }
+  }
+
+  // Nothing else constrains the variants that are left, so each gets just the cases that were
+  // built.
+  for built in copy @waiting {
+    variant = @bindings.follow(built.variant)
+    if variant is :unknown(_) and not @unify(variant, Term.variant(@cases_waiting_for(variant))) {
+      fail :wrong_case(built.label)
+    }
+  }
+}

@@ -1,0 +1,63 @@
+import ./helpers { posed, wired }
+
+const library = [
+  "page: Page",
+  "font: Font",
+  "pages: List<Page>",
+  "maybe: [none | some: Page]",
+  "render: fn(Page, Font) -> Pdf",
+  "id: fn(a) -> a",
+  "same: fn(a, a) -> Bool",
+  "map: fn(fn(a) -> b, List<a>) -> List<b>",
+]
+
+fn checked(text: Str, wanted: Str) { check_type(posed(library, wanted), wired(text)) }
+
+test "well-typed expressions of each form pass" {
+  checked("(render(page, font), ())", "(Pdf, ())")
+  checked("render(id(page), id(font))", "Pdf")
+  checked("map(fn(x0) => render(x0, font), pages)", "List<Pdf>")
+  checked("fn(x0) => let (x1, x2) = x0 in (x2, x1)", "fn((a, b)) -> (b, a)")
+  checked(`match maybe { :some(x0) => :ok(x0); :none(x0) => :gone }`, "[ok: Page | gone]")
+  checked("(fn(x0) => x0)(page)", "Page")
+}
+
+test "the part that doesn't fit is named" {
+  expect checked("render(page, page)", "Pdf") fails TypeError.mismatch(:component("page"))
+  expect checked("render(page)", "Pdf") fails TypeError.mismatch(:component("render"))
+  expect checked("same(page, font)", "Bool") fails TypeError.mismatch(:component("font"))
+  expect checked("let (x0, x1) = page in x0", "Page") fails TypeError.mismatch(:component("page"))
+  expect checked(each("()", "(page, page)", "fn() => page"), "Page") fails TypeError.mismatch(_)
+  expect checked("ink", "Ink") fails TypeError.unknown_component("ink")
+  expect checked("fn(x0) => x1", "fn(a) -> a") fails TypeError.unbound_variable(1)
+}
+
+test "a wiring can't choose the wanted type's variables" {
+  expect checked("page", "a") fails TypeError.mismatch(_)
+  expect checked("fn(x0) => x0", "fn(a) -> b") fails TypeError.mismatch(_)
+}
+
+test "a split handles each case exactly once" {
+  expect checked(`match maybe { :some(x0) => x0 }`, "Page") fails TypeError.mismatch(_)
+  expect checked(
+    `match maybe { :some(x0) => x0; :none(x0) => x0 }`,
+    "Page",
+  ) fails TypeError.mismatch(:variable(0))
+  expect checked(
+    `match maybe { :none(x0) => page; :some(x0) => x0; :some(x0) => x0 }`,
+    "Page",
+  ) fails TypeError.repeated_arm("some")
+}
+
+test "a case is checked even if its variant is only learned later, or never" {
+  checked("same(:some(page), maybe)", "Bool")
+  checked("same(:left(:up), :left(:down))", "Bool")
+  expect checked(":some(page)", each("Page", "[none]")) fails TypeError.wrong_case("some")
+  expect checked("same(:some(font), maybe)", "Bool") fails TypeError.wrong_case("some")
+  expect checked("same(:left(page), :left(font))", "Bool") fails TypeError.mismatch(_)
+}
+
+test "a type that would contain itself is refused" {
+  expect checked("same(id, fn(x0) => x0(x0))", "Bool") fails TypeError.mismatch(_)
+  expect checked("same(id, fn(x0) => :more(x0))", "Bool") fails TypeError.wrong_case("more")
+}
