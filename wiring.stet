@@ -8,6 +8,7 @@ import ./src/notation
 import ./src/problem { Problem }
 import ./src/types
 import ./src/typing
+import ./src/usage
 
 pub type Type = types.Type
 pub type Case = types.Case
@@ -16,6 +17,7 @@ pub type Arm = expression.Arm
 pub type Component = problem.Component
 pub type BadDescription = problem.BadDescription
 pub type TypeError = typing.TypeError
+pub type Overused = usage.Overused
 
 // Reads a type such as "fn(List<a>) -> [none | some: (a, List<a>)]". A name that starts with a
 // lower-case letter is a type variable.
@@ -31,8 +33,25 @@ pub fn single_use(name: Str, signature: Str) -> Component fails scan.ParseError 
   Component { name, signature: parse_type(signature), is_single_use: true }
 }
 
-// Fails unless the wiring has the wanted type.
+// Fails unless the wiring has the wanted type, and consumes each single-use input at most once on
+// any path.
 pub fn check(components: [Component], wanted: Type, wiring: Expression)
-    fails BadDescription | TypeError {
+    fails BadDescription | TypeError | Overused {
+  claim if succeeds { spares_single_use_inputs(components, wiring) }
+
   typing.check_type(Problem.of(components, wanted), wiring)
+  usage.check_usage(
+    wiring,
+    components.filter(component => component.is_single_use).map(component => component.name),
+  )
+}
+
+// No single-use input is consumed twice, whichever case each split takes, and however often the
+// functions that the wiring builds are called.
+pub spec fn spares_single_use_inputs(components: [Component], wiring: Expression) -> Bool {
+  every component in components {
+    if component.is_single_use {
+      usage.is_never_consumed_twice(wiring, :component(component.name))
+    }
+  }
 }

@@ -1,0 +1,192 @@
+// Checks that an expression consumes each single-use input at most once on any path.
+
+import ./expression { Expression }
+
+// The component or the variable that could be consumed twice.
+pub data Overused { name: Expression }
+
+pub Overused is Shown {
+  fn text(self) -> Text {
+    "{@name} is single-use, and could be consumed more than once"
+  }
+}
+
+pub fn check_usage(expression: Expression, single_use: [Text]) fails Overused {
+  claim if succeeds {
+    every input in single_use { is_never_consumed_twice(expression, :component(input)) }
+  }
+
+  for index, input in single_use {
+    invariant every done in single_use[..index] {
+      is_never_consumed_twice(expression, :component(done))
+    }
+
+    check_name(expression, :component(input))
+  }
+
+  inputs = single_use.map(input => Expression.component(input))
+  if mentions_any(expression, inputs) { check_variables(expression, inputs, 0) }
+}
+
+fn check_name(expression: Expression, name: Expression) fails Overused {
+  claim if succeeds { is_never_consumed_twice(expression, name) }
+
+  if most_uses(expression, name) is :many { fail Overused { name } }
+}
+
+type Uses = zero | one | many
+
+table Uses.plus(self, other: Uses) -> Uses {
+  :zero | _     => other
+  _     | :zero => self
+  _     | _     => :many
+}
+
+// How often the name is consumed on the path that consumes it most.
+fn most_uses(expression: Expression, name: Expression) -> Uses {
+  claim every run: Run {
+    result is :many or times_consumed(expression, name, run) <= Int(result)
+  }
+
+  match expression {
+    :component(_) | :variable(_) => if expression == name { :one } else { :zero }
+    :unit => :zero
+    :case(_, payload) => most_uses(payload, name)
+    :pair(first, second) | :unpack(first, second) =>
+      most_uses(first, name).plus(most_uses(second, name))
+    :call(callee, arguments) => most_uses(callee, name).plus(total_uses(arguments, name))
+    // Whoever gets the function may call it any number of times.
+    :function(_, body) => if most_uses(body, name) is :zero { :zero } else { :many }
+    :split(subject, arms) => {
+      var worst = Uses.zero
+      for index, arm in arms {
+        invariant every done in 0..index {
+          every run: Run {
+            worst is :many or times_consumed(arms[done].body, name, run) <= Int(worst)
+          }
+        }
+
+        uses = most_uses(arm.body, name)
+        if Int(uses) > Int(worst) { worst = uses }
+      }
+
+      most_uses(subject, name).plus(worst)
+    }
+  }
+}
+
+fn total_uses(arguments: [Expression], name: Expression) -> Uses {
+  claim every run: Run {
+    result is :many or times_consumed_by_all(arguments, arguments.size, name, run) <= Int(result)
+  }
+
+  var total = Uses.zero
+  for index, argument in arguments {
+    invariant every run: Run {
+      total is :many or times_consumed_by_all(arguments, index, name, run) <= Int(total)
+    }
+
+    total = total.plus(most_uses(argument, name))
+  }
+
+  total
+}
+
+// A variable that might hold a single-use input is single-use too, or the input could be consumed
+// twice under another name. `limited` has the single-use inputs and the variables in scope that
+// might hold one, and `depth` counts all of the variables in scope.
+fn check_variables(expression: Expression, limited: [Expression], depth: Size) fails Overused {
+  match expression {
+    :component(_) | :variable(_) | :unit => {}
+    :case(_, payload) => check_variables(payload, limited, depth)
+    :pair(first, second) => {
+      check_variables(first, limited, depth)
+      check_variables(second, limited, depth)
+    }
+    :call(callee, arguments) => {
+      check_variables(callee, limited, depth)
+      for argument in arguments { check_variables(argument, limited, depth) }
+    }
+    // A component such as `map` could pass the input to any function that the wiring builds.
+    :function(count, body) => check_body(body, limited, depth, count, are_limited: true)
+    :unpack(subject, body) => {
+      check_variables(subject, limited, depth)
+      check_body(body, limited, depth, 2, are_limited: mentions_any(subject, limited))
+    }
+    :split(subject, arms) => {
+      check_variables(subject, limited, depth)
+      for arm in arms {
+        check_body(arm.body, limited, depth, 1, are_limited: mentions_any(subject, limited))
+      }
+    }
+  }
+}
+
+// Checks a body that has `count` new variables.
+fn check_body(body: Expression, limited: [Expression], depth: Size, count: Size, are_limited: Bool)
+    fails Overused {
+  var inner = copy limited
+  if are_limited {
+    for position in depth..depth + count {
+      check_name(body, :variable(position))
+      inner.push(:variable(position))
+    }
+  }
+
+  check_variables(body, inner, depth + count)
+}
+
+fn mentions_any(expression: Expression, names: [Expression]) -> Bool {
+  names.any(name => expression.mentions(name))
+}
+
+// The rest of this file says what "consumed on a path" means, for the claims.
+
+// The choices that are made as an expression is evaluated. For a split, `arm` picks the case. For a
+// function, `parts` has a run for each time that it's called, and otherwise for each subexpression.
+pub data Run { arm: Size, parts: List<Run> }
+
+spec fn Run.part(self, index: Int) -> Run {
+  if 0 <= index < @parts.size { @parts[index] } else { self }
+}
+
+pub spec fn is_never_consumed_twice(expression: Expression, name: Expression) -> Bool {
+  every run: Run { times_consumed(expression, name, run) <= 1 }
+}
+
+spec fn times_consumed(expression: Expression, name: Expression, run: Run) -> Int {
+  match expression {
+    :component(_) | :variable(_) => Int(expression == name)
+    :unit => 0
+    :case(_, payload) => times_consumed(payload, name, run)
+    :pair(first, second) | :unpack(first, second) => {
+      times_consumed(first, name, run.part(0)) + times_consumed(second, name, run.part(1))
+    }
+    :call(callee, arguments) => {
+      times_consumed(callee, name, run.part(0))
+        + times_consumed_by_all(arguments, arguments.size, name, run.part(1))
+    }
+    :function(_, body) => run.parts.sum(call => times_consumed(body, name, call))
+    :split(subject, arms) => {
+      in_arm = if run.arm < arms.size {
+        times_consumed(arms[run.arm].body, name, run.part(1))
+      } else {
+        0
+      }
+
+      times_consumed(subject, name, run.part(0)) + in_arm
+    }
+  }
+}
+
+// The total for the first `count` arguments.
+spec fn times_consumed_by_all(
+  arguments: [Expression],
+  count: Int,
+  name: Expression,
+  run: Run,
+) -> Int {
+  if count <= 0 or count > arguments.size { return 0 }
+  times_consumed_by_all(arguments, count - 1, name, run)
+    + times_consumed(arguments[count - 1], name, run.part(count - 1))
+}
