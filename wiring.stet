@@ -6,9 +6,12 @@ import scan
 import ./src/expression
 import ./src/notation
 import ./src/problem { Problem }
+import ./src/search
 import ./src/types
 import ./src/typing
 import ./src/usage
+
+pub type Positive = search.Positive
 
 pub type Type = types.Type
 pub type Case = types.Case
@@ -18,6 +21,8 @@ pub type Component = problem.Component
 pub type BadDescription = problem.BadDescription
 pub type TypeError = typing.TypeError
 pub type Overused = usage.Overused
+pub type Limits = search.Limits
+pub type Ending = search.Ending
 
 // Reads a type such as "fn(List<a>) -> [none | some: (a, List<a>)]". A name that starts with a
 // lower-case letter is a type variable.
@@ -31,6 +36,18 @@ pub fn reusable(name: Str, signature: Str) -> Component fails scan.ParseError {
 // Describes a function or a value that a wiring may use at most once on any path.
 pub fn single_use(name: Str, signature: Str) -> Component fails scan.ParseError {
   Component { name, signature: parse_type(signature), is_single_use: true }
+}
+
+// Searches for expressions of the wanted type, from the smallest up.
+pub fn find(
+  components: [Component],
+  wanted: Type,
+  limits: Limits = Limits {},
+) -> (List<Expression>, Ending) fails BadDescription {
+  problem = Problem.of(components, wanted)
+  var searcher = search.Searcher.new(problem)
+  found = searcher.smallest(limits)
+  (found.wirings, found.ending)
 }
 
 // Fails unless the wiring has the wanted type, and consumes each single-use input at most once on

@@ -1,0 +1,98 @@
+// An expression that's still being built, with a typed hole for each part that's left to find.
+
+import ./expression { Expression }
+import ./terms { Bindings, Term }
+
+// A node of an expression, without its subexpressions.
+pub type Form = component(Text) | variable(Size) | unit | pair | case(Text) | call | function(Size)
+
+// A node's children are in consecutive slots.
+data Node { form: Form, first_child: Size, child_count: Size }
+
+// What the expression around a hole gives it to work with.
+pub data Scope { variables: List<Term> = [] }
+
+pub fn Scope.adding(self, variables: [Term]) -> Frozen<Scope> {
+  Frozen.of(Scope { variables: @variables + variables })
+}
+
+pub data Goal { wanted: Term, scope: Frozen<Scope> = Frozen.of(Scope {}) }
+pub data Hole { slot: Size, goal: Goal }
+
+// Each step of the search copies a draft, so its nodes are shared. The root is in slot 0.
+pub type Draft {
+  slots: List<Frozen<Node>?>,
+  pub readonly holes: List<Hole>,
+  pub bindings: Bindings,
+}
+
+pub fn Draft.new(goal: Goal, take bindings: Bindings) -> Draft {
+  Draft { slots: [none], holes: [Hole { slot: 0, goal }], bindings }
+}
+
+// Each hole counts as one node.
+pub fn Draft.size(self) -> Size { @slots.size }
+
+// Removes the hole that should be filled next. It's the newest of those whose types say most, since
+// filling it may reveal the types of the others.
+pub fn Draft.take_hole(edit self) -> Hole? {
+  vagueness = @holes.map(hole => @vagueness(hole.goal.wanted))
+  least = try vagueness.min()
+  @holes.remove(try vagueness.find_last_where(rank => rank == least))
+}
+
+fn Draft.vagueness(self, wanted: Term) -> Int {
+  :known(shape) = @bindings.follow(wanted) else return 2
+  takes_unknown = shape.head is :function
+    and shape.parameters().any(parameter => @bindings.follow(parameter) is :unknown(_))
+  if takes_unknown { 1 } else { 0 }
+}
+
+// Puts a node in a slot, with a hole for each of its children.
+pub fn Draft.fill(edit self, slot: Size, take form: Form, children: [Goal] = []) {
+  @slots[slot] = Frozen.of(Node { form, first_child: @slots.size, child_count: children.size })
+  @add_holes(children)
+}
+
+// Makes the node in a slot the first child of a new one, as when `f` becomes `f(_, _)`.
+pub fn Draft.wrap(edit self, slot: Size, take form: Form, others: [Goal]) {
+  outer = Frozen.of(Node { form, first_child: @slots.size, child_count: others.size + 1 })
+  inner = replace(edit @slots[slot], outer)
+  @slots.push(inner)
+  @add_holes(others)
+}
+
+fn Draft.add_holes(edit self, goals: [Goal]) {
+  first = @slots.size
+  @slots.grow_by(goals.size, none)
+  for index, goal in reverse goals { @holes.push(Hole { slot: first + index, goal }) }
+}
+
+// Returns the names of the components that it uses and that are in a set.
+pub fn Draft.components_among(self, names: Set<Text>) -> List<Text> {
+  @slots.filter_map(slot => if slot?.form is some(:component(name)) and names.has(name) {
+    name
+  } else {
+    none
+  })
+}
+
+// Returns the expression in a slot, with `()` in place of each hole.
+pub fn Draft.sketch(self, slot: Size = 0) -> Expression {
+  node = @slots[slot] else return :unit
+  first = node.first_child
+  match node.form {
+    :component(name) => :component(name)
+    :variable(position) => :variable(position)
+    :unit => :unit
+    :pair => :pair(@sketch(first), @sketch(first + 1))
+    :case(label) => :case(label, @sketch(first))
+    :function(count) => :function(count, @sketch(first))
+    :call => {
+      :call(
+        @sketch(first),
+        List.filled_by(node.child_count - 1, index => @sketch(first + 1 + index)),
+      )
+    }
+  }
+}

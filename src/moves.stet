@@ -1,0 +1,65 @@
+// The steps of the backward search, which are all of the ways to begin filling a hole.
+
+import ./budget { Budget }
+import ./draft { Draft, Form, Goal, Hole }
+import ./problem { Problem }
+import ./terms { Scheme, Shape, Term }
+
+// `hole` has already been taken from `draft`.
+pub fn moves(problem: Problem, draft: Draft, hole: Hole, edit budget: Budget) -> List<Draft> {
+  var mover = Mover { hole }
+  for position, variable in hole.goal.scope.variables {
+    var named = draft
+    named.fill(hole.slot, :variable(position))
+    mover.use_value(named, variable, edit budget)
+  }
+
+  for name, scheme in problem.components {
+    var named = draft
+    named.fill(hole.slot, :component(name))
+    value = named.bindings.instantiate(scheme)
+    mover.use_value(named, value, edit budget)
+  }
+
+  if draft.bindings.follow(hole.goal.wanted) is :known(shape) { mover.build(draft, shape.value) }
+  mover.drafts
+}
+
+type Mover { hole: read Hole, drafts: List<Draft> = [] }
+
+// Adds the ways to use the value that `draft` has in the hole's slot, whose type is `value`.
+fn Mover.use_value(edit self, take draft: Draft, value: Term, edit budget: Budget) {
+  budget.spend(draft.size())
+  var as_it_is = draft
+  if as_it_is.bindings.unify(value, @hole.goal.wanted, edit budget) { @drafts.push(as_it_is) }
+
+  if draft.bindings.follow(value) is :known(shape) and shape.head is :function {
+    draft.wrap(@hole.slot, :call, @operands(shape.parameters()))
+    @use_value(draft, shape.output(), edit budget)
+  }
+}
+
+// Adds the ways to build the wanted shape from its parts.
+fn Mover.build(edit self, draft: Draft, shape: Shape) {
+  match shape.head {
+    :named(_) | :fixed(_) => {}
+    :unit => @add_filled(draft, :unit, [])
+    :pair => @add_filled(draft, :pair, @operands(shape.parts))
+    :variant(labels) => for index, label in labels {
+      @add_filled(draft, :case(label), @operands([shape.parts[index]]))
+    }
+    :function => {
+      body = Goal { wanted: shape.output(), scope: @hole.goal.scope.adding(shape.parameters()) }
+      @add_filled(draft, :function(shape.parameters().size), [body])
+    }
+  }
+}
+
+fn Mover.add_filled(edit self, take draft: Draft, take form: Form, children: [Goal]) {
+  draft.fill(@hole.slot, form, children)
+  @drafts.push(draft)
+}
+
+fn Mover.operands(self, terms: [Term]) -> List<Goal> {
+  terms.map(wanted => Goal { wanted, scope: @hole.goal.scope })
+}

@@ -1,0 +1,104 @@
+// Finds wirings from the smallest up, by a depth-first pass over the drafts for each size in turn.
+
+import ./budget { Budget, OutOfSteps }
+import ./draft { Draft, Goal }
+import ./expression { Expression }
+import ./moves { moves }
+import ./problem { Problem }
+import ./terms { Bindings }
+import ./usage
+
+pub type Positive = Int where it >= 1
+
+// A type can have endless wirings, and with generics no search can always tell that it has none.
+pub data Limits {
+  max_wirings: Positive = 10,
+  // As counted by `Expression.size`.
+  max_size: Positive = 100,
+  // A step is a small, fixed amount of work, so the same call always has the same outcome.
+  max_steps: Positive = 10_000_000,
+}
+
+// Why a search ended. Either it had nothing left to try, or it reached the limit of this name.
+pub type Ending = exhausted | max_wirings | max_size | max_steps
+
+pub data Found { wirings: List<Expression>, ending: Ending }
+
+pub type Searcher { problem: read Problem }
+
+pub fn Searcher.new(problem: Problem) -> Searcher { Searcher { problem } }
+
+pub fn Searcher.smallest(edit self, limits: Limits) -> Found {
+  start = Draft.new(Goal { wanted: @problem.wanted }, Bindings.new())
+  var budget = Budget.new(limits.max_steps), wirings = Set<Expression>()
+  var walk = Walk { start, single_use: @problem.single_use, max_size: limits.max_size }
+  var ending = Ending.max_wirings
+  while wirings.size < limits.max_wirings {
+    draft = @next(edit walk, edit budget) catch stop {
+      ending = stop
+      break
+    }
+
+    wirings.put(draft.sketch())
+  }
+
+  Found { wirings: wirings.into_list(), ending }
+}
+
+// A position among the ways to complete `start`.
+type Walk {
+  start: Draft,
+  single_use: Set<Text>,
+  max_size: Int,
+  // The size that the current pass is looking for, and the drafts that it has yet to visit.
+  size: Int = 0,
+  stack: List<Draft> = [],
+  // The least size that a draft could have, among those that were too large for this pass.
+  next_size: Int? = 1,
+}
+
+// Returns the next draft that has no holes.
+fn Searcher.next(edit self, edit walk: Walk, edit budget: Budget) -> Draft fails Ending {
+  loop {
+    while walk.stack.pop() is some(draft) {
+      complete = @visit(draft, edit walk, edit budget) catch OutOfSteps(_) { fail :max_steps }
+      if complete is some(found) { return found }
+    }
+
+    walk.size = walk.next_size.take() else fail :exhausted
+    if walk.size > walk.max_size { fail :max_size }
+    walk.stack.push(walk.start)
+  }
+}
+
+// Returns the draft if this pass is looking for it. Otherwise it's extended, put off or dropped.
+fn Searcher.visit(edit self, take draft: Draft, edit walk: Walk, edit budget: Budget) -> Draft? {
+  budget.spend(draft.size())
+  if overuses(draft, walk.single_use) { return none }
+
+  least_size = draft.size()
+  if least_size > walk.size {
+    walk.next_size = min(walk.next_size else least_size, least_size)
+    return none
+  }
+
+  if draft.take_hole() is some(hole) {
+    var extended = moves(@problem, draft, hole, edit budget)
+    extended.reverse()
+    walk.stack.append(extended)
+    return none
+  }
+
+  // A smaller one was returned by an earlier pass.
+  if draft.size() == walk.size { draft } else { none }
+}
+
+// Filling holes only adds uses, so a draft that overuses an input can't be mended.
+fn overuses(draft: Draft, single_use: Set<Text>) -> Bool {
+  inputs = draft.components_among(single_use)
+  if not inputs.is_empty() {
+    usage.check_usage(draft.sketch(), inputs) catch _ { return true }
+  }
+
+  false
+}

@@ -1,0 +1,84 @@
+import ./src/helpers { described, wired }
+
+// Returns the first few wirings, as text.
+fn first(count: Int, lines: [Str], wanted: Str) -> List<Text> {
+  find(described(lines), parse_type(wanted), Limits { max_wirings: count }).0
+    .map(wiring => wiring.text())
+}
+
+// Returns all of the wirings, as text, of a type that has few.
+fn all(lines: [Str], wanted: Str) -> List<Text> {
+  expect ending(lines, wanted, Limits { max_wirings: 100 }) == :exhausted
+  first(100, lines, wanted)
+}
+
+fn ending(lines: [Str], wanted: Str, limits: Limits) -> Ending {
+  find(described(lines), parse_type(wanted), limits).1
+}
+
+test "calls are chained, and the shorter chain comes first" {
+  tools = [
+    "render: fn(Html, Font) -> Pdf",
+    "to_html: fn(Markdown) -> Html",
+    "print: fn(Markdown) -> Pdf",
+    "notes: Markdown",
+    "serif: fn() -> Font",
+  ]
+
+  expect all(tools, "Pdf") == ["print(notes)", "render(to_html(notes), serif())"]
+}
+
+test "a function's result can be called in turn" {
+  expect all(["open: fn(Path) -> fn(Key) -> Row", "path: Path", "key: Key"], "Row")
+    == ["open(path)(key)"]
+}
+
+test "pairs, cases and functions are built" {
+  expect all(["page: Page"], "(Page, ())") == ["(page, ())"]
+  expect all(["page: Page"], "[some: Page | none]") == [":none", ":some(page)"]
+  expect all([], "fn(a, b, a) -> a") == ["fn(x0, x1, x2) => x0", "fn(x0, x1, x2) => x2"]
+  expect all([], "fn(fn(b) -> c, fn(a) -> b) -> fn(a) -> c")
+    == ["fn(x0, x1) => fn(x2) => x0(x1(x2))"]
+}
+
+test "a generic component is used at two types in one wiring" {
+  expect all(["wrap: fn(a) -> List<a>", "page: Page"], "List<List<Page>>") == ["wrap(wrap(page))"]
+}
+
+test "a later argument can settle the type of an earlier one" {
+  tools = ["encode: fn(a, Codec<a>) -> Bytes", "codec: Codec<(Key, Row)>", "key: Key", "row: Row"]
+  expect all(tools, "Bytes") == ["encode((key, row), codec)"]
+}
+
+test "a function is built for a component that takes one" {
+  tools = [
+    "map: fn(fn(a) -> b, List<a>) -> List<b>",
+    "render: fn(Html, Font) -> Pdf",
+    "pages: List<Html>",
+    "font: Font",
+  ]
+
+  expect first(1, tools, "List<Pdf>") == ["map(fn(x0) => render(x0, font), pages)"]
+}
+
+test "single-use inputs are shared out, and kept out of functions" {
+  expect all(["once dime: Coin", "once cent: Coin"], "(Coin, Coin)")
+    == ["(dime, cent)", "(cent, dime)"]
+  expect all(["once dime: Coin"], each("(Coin, Coin)", "fn() -> Coin")) == []
+  expect all(["once sign: fn(Pdf) -> Pdf", "pdf: Pdf"], "Pdf") == ["pdf", "sign(pdf)"]
+}
+
+test "the limit that ended a search is named" {
+  endless = ["zero: N", "next: fn(N) -> N"]
+  expect first(3, endless, "N") == ["zero", "next(zero)", "next(next(zero))"]
+  expect ending(endless, "N", Limits {}) == :max_wirings
+  expect ending(endless, "N", Limits { max_size: 5 }) == :max_size
+  expect ending(endless, "N", Limits { max_steps: 50 }) == :max_steps
+}
+
+test "the checker looks at both the type and the uses" {
+  (purse, wanted) = (described(["once dime: Coin", "cent: Coin"]), parse_type("(Coin, Coin)"))
+  check(purse, wanted, wired(each("(dime, cent)", "(cent, cent)")))
+  expect check(purse, wanted, wired("dime")) fails TypeError.mismatch(_)
+  expect check(purse, wanted, wired("(dime, dime)")) fails Overused { name: :component("dime") }
+}
