@@ -82,3 +82,39 @@ test "the checker looks at both the type and the uses" {
   expect check(purse, wanted, wired("dime")) fails TypeError.mismatch(_)
   expect check(purse, wanted, wired("(dime, dime)")) fails Overused { name: :component("dime") }
 }
+
+test "a pair is unpacked once, for both of its parts" {
+  expect first(1, [], "fn((a, b)) -> (b, a)") == ["fn(x0) => let (x1, x2) = x0 in (x2, x1)"]
+
+  tools = ["once mail: Mail", "open: fn(Mail) -> (Head, Body)", "reply: fn(Body, Head) -> Reply"]
+  expect first(1, tools, "Reply") == ["let (x0, x1) = open(mail) in reply(x1, x0)"]
+}
+
+test "a variant is split where that gives the smallest wiring" {
+  tools = [
+    "upload: [text: Markdown | page: Html]",
+    "to_html: fn(Markdown) -> Html",
+    "render: fn(Html) -> Pdf",
+  ]
+
+  expect first(2, tools, "Pdf") == [
+    `render(match upload { :page(x0) => x0; :text(x0) => to_html(x0) })`,
+    `match upload { :page(x0) => render(x0); :text(x0) => render(to_html(x0)) }`,
+  ]
+}
+
+test "each arm may consume the same single-use input" {
+  tools = [
+    "once coin: Coin",
+    "order: [tea: Tea | soup: Soup]",
+    "brew: fn(Tea, Coin) -> Cup",
+    "ladle: fn(Soup, Coin) -> Cup",
+  ]
+
+  expect first(1, tools, "Cup")
+    == [`match order { :soup(x0) => ladle(x0, coin); :tea(x0) => brew(x0, coin) }`]
+}
+
+test "a single-use input can't be doubled by unpacking it" {
+  expect all(["once purse: (Coin, Key)"], "(Coin, Coin)") == []
+}

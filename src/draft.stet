@@ -1,10 +1,19 @@
 // An expression that's still being built, with a typed hole for each part that's left to find.
 
-import ./expression { Expression }
+import ./expression { Arm, Expression }
 import ./terms { Bindings, Term }
 
 // A node of an expression, without its subexpressions.
-pub type Form = component(Text) | variable(Size) | unit | pair | case(Text) | call | function(Size)
+pub type Form =
+  | component(Text)
+  | variable(Size)
+  | unit
+  | pair
+  | case(Text)
+  | call
+  | function(Size)
+  | unpack
+  | split(List<Text>)
 
 // A node's children are in consecutive slots.
 data Node { form: Form, first_child: Size, child_count: Size }
@@ -16,7 +25,13 @@ pub fn Scope.adding(self, variables: [Term]) -> Frozen<Scope> {
   Frozen.of(Scope { variables: @variables + variables })
 }
 
-pub data Goal { wanted: Term, scope: Frozen<Scope> = Frozen.of(Scope {}) }
+pub data Goal {
+  wanted: Term,
+  scope: Frozen<Scope> = Frozen.of(Scope {}),
+  // An operand is an argument, a payload or half of a pair, as opposed to a body or a whole wiring.
+  is_operand: Bool = false,
+}
+
 pub data Hole { slot: Size, goal: Goal }
 
 // Each step of the search copies a draft, so its nodes are shared. The root is in slot 0.
@@ -88,6 +103,12 @@ pub fn Draft.sketch(self, slot: Size = 0) -> Expression {
     :pair => :pair(@sketch(first), @sketch(first + 1))
     :case(label) => :case(label, @sketch(first))
     :function(count) => :function(count, @sketch(first))
+    :unpack => :unpack(@sketch(first), @sketch(first + 1))
+    :split(labels) => {
+      var arms = List<Arm>()
+      for index, label in labels { arms.push(Arm { label, body: @sketch(first + 1 + index) }) }
+      :split(@sketch(first), arms)
+    }
     :call => {
       :call(
         @sketch(first),

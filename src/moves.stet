@@ -33,9 +33,26 @@ fn Mover.use_value(edit self, take draft: Draft, value: Term, edit budget: Budge
   var as_it_is = draft
   if as_it_is.bindings.unify(value, @hole.goal.wanted, edit budget) { @drafts.push(as_it_is) }
 
-  if draft.bindings.follow(value) is :known(shape) and shape.head is :function {
-    draft.wrap(@hole.slot, :call, @operands(shape.parameters()))
-    @use_value(draft, shape.output(), edit budget)
+  if draft.bindings.follow(value) is :known(shape) { @take_apart(draft, shape.value, edit budget) }
+}
+
+// Adds the ways to call, unpack or split the value in the hole's slot.
+fn Mover.take_apart(edit self, take draft: Draft, shape: Shape, edit budget: Budget) {
+  match shape.head {
+    :named(_) | :fixed(_) | :unit => {}
+    :function => {
+      draft.wrap(@hole.slot, :call, @operands(shape.parameters()))
+      @use_value(draft, shape.output(), edit budget)
+    }
+    // Unpacking inside an operand would only repeat the wiring that unpacks before it.
+    :pair => if not @hole.goal.is_operand {
+      draft.wrap(@hole.slot, :unpack, [@body_given(shape.parts)])
+      @drafts.push(draft)
+    }
+    :variant(labels) => {
+      draft.wrap(@hole.slot, :split(labels), shape.parts.map(payload => @body_given([payload])))
+      @drafts.push(draft)
+    }
   }
 }
 
@@ -61,5 +78,10 @@ fn Mover.add_filled(edit self, take draft: Draft, take form: Form, children: [Go
 }
 
 fn Mover.operands(self, terms: [Term]) -> List<Goal> {
-  terms.map(wanted => Goal { wanted, scope: @hole.goal.scope })
+  terms.map(wanted => Goal { wanted, scope: @hole.goal.scope, is_operand: true })
+}
+
+// The hole's own goal, with more variables to meet it with.
+fn Mover.body_given(self, variables: [Term]) -> Goal {
+  Goal { wanted: @hole.goal.wanted, scope: @hole.goal.scope.adding(variables) }
 }
