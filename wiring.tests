@@ -118,3 +118,22 @@ test "each arm may consume the same single-use input" {
 test "a single-use input can't be doubled by unpacking it" {
   expect all(["once purse: (Coin, Key)"], "(Coin, Coin)") == []
 }
+
+test "a wiring isn't returned again with padding" {
+  expect all(["page: Page", "both: (Key, Row)", "flag: [on | off]"], "Page") == ["page"]
+  expect all(["both: (Key, Row)"], "Row") == ["let (x0, x1) = both in x1"]
+  expect all(["render: fn(Html) -> Pdf"], "fn(Html) -> Pdf") == ["render"]
+}
+
+test "what only looks like padding is kept" {
+  expect all(["join: fn(A, A) -> B"], "fn(A, A) -> B").has("fn(x0, x1) => join(x1, x0)")
+  expect all([], "fn([on | off]) -> [no | yes]") == [
+    "fn(x0) => :no",
+    "fn(x0) => :yes",
+    `fn(x0) => match x0 { :off(x1) => :no; :on(x1) => :yes }`,
+    `fn(x0) => match x0 { :off(x1) => :yes; :on(x1) => :no }`,
+  ]
+
+  expect first(1, ["pipe: fn() -> (In<a>, Out<a>)"], "(In<Key>, Out<Row>)")
+    == ["let (x0, x1) = pipe() in let (x2, x3) = pipe() in (x0, x3)"]
+}

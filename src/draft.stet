@@ -18,11 +18,28 @@ pub type Form =
 // A node's children are in consecutive slots.
 data Node { form: Form, first_child: Size, child_count: Size }
 
-// What the expression around a hole gives it to work with.
-pub data Scope { variables: List<Term> = [] }
+// A value that's unpacked or split, and its type.
+pub data Subject { slot: Size, term: Term }
 
-pub fn Scope.adding(self, variables: [Term]) -> Frozen<Scope> {
-  Frozen.of(Scope { variables: @variables + variables })
+// The types of the variables that a hole can use, and the values that were taken apart around it.
+pub data Scope { variables: List<Term> = [], subjects: List<Subject> = [] }
+
+pub fn Scope.adding(self, variables: [Term], subjects: [Subject] = []) -> Frozen<Scope> {
+  Frozen.of(Scope { variables: @variables + variables, subjects: @subjects + subjects })
+}
+
+// A part to check for padding, as soon as it has no holes.
+pub type Review =
+  // The slot of a node that binds variables, and the position of the first of those.
+  | binder(Size, Size)
+  // A subject, and the scope that it's in.
+  | subject(Subject, Frozen<Scope>)
+
+fn Review.slot(self) -> Size {
+  match self {
+    :binder(slot, _) => slot
+    :subject(subject, _) => subject.slot
+  }
 }
 
 pub data Goal {
@@ -39,6 +56,7 @@ pub type Draft {
   slots: List<Frozen<Node>?>,
   pub readonly holes: List<Hole>,
   pub bindings: Bindings,
+  pub reviews: List<Review> = [],
 }
 
 pub fn Draft.new(goal: Goal, take bindings: Bindings) -> Draft {
@@ -69,7 +87,8 @@ pub fn Draft.fill(edit self, slot: Size, take form: Form, children: [Goal] = [])
   @add_holes(children)
 }
 
-// Makes the node in a slot the first child of a new one, as when `f` becomes `f(_, _)`.
+// Makes the node in a slot the first child of a new one, as when `f` becomes `f(_, _)`. It
+// moves to the next free slot.
 pub fn Draft.wrap(edit self, slot: Size, take form: Form, others: [Goal]) {
   outer = Frozen.of(Node { form, first_child: @slots.size, child_count: others.size + 1 })
   inner = replace(edit @slots[slot], outer)
@@ -83,13 +102,28 @@ fn Draft.add_holes(edit self, goals: [Goal]) {
   for index, goal in reverse goals { @holes.push(Hole { slot: first + index, goal }) }
 }
 
+pub fn Draft.is_complete(self, slot: Size) -> Bool {
+  node = @slots[slot] else return false
+  every child in node.first_child..node.first_child + node.child_count { @is_complete(child) }
+}
+
+pub fn Draft.take_due_reviews(edit self) -> List<Review> {
+  var due = List<Review>()
+  for review in replace(edit @reviews, []) {
+    if @is_complete(review.slot()) { due.push(review) } else { @reviews.push(review) }
+  }
+
+  due
+}
+
 // Returns the names of the components that it uses and that are in a set.
 pub fn Draft.components_among(self, names: Set<Text>) -> List<Text> {
-  @slots.filter_map(slot => if slot?.form is some(:component(name)) and names.has(name) {
-    name
-  } else {
-    none
-  })
+  var used = List<Text>()
+  for slot in @slots {
+    if slot?.form is some(:component(name)) and names.has(name) { used.push(name) }
+  }
+
+  used
 }
 
 // Returns the expression in a slot, with `()` in place of each hole.

@@ -1,14 +1,17 @@
 // The steps of the backward search, which are all of the ways to begin filling a hole.
 
 import ./budget { Budget }
-import ./draft { Draft, Form, Goal, Hole }
+import ./draft { Draft, Form, Goal, Hole, Subject }
 import ./problem { Problem }
 import ./terms { Scheme, Shape, Term }
 
 // `hole` has already been taken from `draft`.
 pub fn moves(problem: Problem, draft: Draft, hole: Hole, edit budget: Budget) -> List<Draft> {
   var mover = Mover { hole }
+  wanted = draft.bindings.follow(hole.goal.wanted)
   for position, variable in hole.goal.scope.variables {
+    // An empty case's payload would only be another way to write `()`.
+    if wanted.is_unit() and draft.bindings.follow(variable).is_unit() { continue }
     var named = draft
     named.fill(hole.slot, :variable(position))
     mover.use_value(named, variable, edit budget)
@@ -21,7 +24,7 @@ pub fn moves(problem: Problem, draft: Draft, hole: Hole, edit budget: Budget) ->
     mover.use_value(named, value, edit budget)
   }
 
-  if draft.bindings.follow(hole.goal.wanted) is :known(shape) { mover.build(draft, shape.value) }
+  if wanted is :known(shape) { mover.build(draft, shape.value) }
   mover.drafts
 }
 
@@ -33,11 +36,11 @@ fn Mover.use_value(edit self, take draft: Draft, value: Term, edit budget: Budge
   var as_it_is = draft
   if as_it_is.bindings.unify(value, @hole.goal.wanted, edit budget) { @drafts.push(as_it_is) }
 
-  if draft.bindings.follow(value) is :known(shape) { @take_apart(draft, shape.value, edit budget) }
+  if draft.bindings.follow(value) is :known(shape) { @take_apart(draft, shape, edit budget) }
 }
 
 // Adds the ways to call, unpack or split the value in the hole's slot.
-fn Mover.take_apart(edit self, take draft: Draft, shape: Shape, edit budget: Budget) {
+fn Mover.take_apart(edit self, take draft: Draft, shape: Frozen<Shape>, edit budget: Budget) {
   match shape.head {
     :named(_) | :fixed(_) | :unit => {}
     :function => {
@@ -45,15 +48,34 @@ fn Mover.take_apart(edit self, take draft: Draft, shape: Shape, edit budget: Bud
       @use_value(draft, shape.output(), edit budget)
     }
     // Unpacking inside an operand would only repeat the wiring that unpacks before it.
-    :pair => if not @hole.goal.is_operand {
-      draft.wrap(@hole.slot, :unpack, [@body_given(shape.parts)])
-      @drafts.push(draft)
-    }
-    :variant(labels) => {
-      draft.wrap(@hole.slot, :split(labels), shape.parts.map(payload => @body_given([payload])))
-      @drafts.push(draft)
-    }
+    :pair => if not @hole.goal.is_operand { @open(draft, shape, :unpack, [shape.parts]) }
+    :variant(labels) =>
+      @open(draft, shape, :split(labels), shape.parts.map(payload => List.filled(1, payload)))
   }
+}
+
+// Takes the value apart, into a body for each group of variables. Each has the hole's own goal.
+fn Mover.open(
+  edit self,
+  take draft: Draft,
+  shape: Frozen<Shape>,
+  take form: Form,
+  groups: [List<Term>],
+) {
+  Goal { wanted, scope, .. } = @hole.goal
+  subject = Subject { slot: draft.size(), term: :known(shape) }
+  draft.wrap(@hole.slot, form, groups.map(group => Goal {
+    wanted,
+    scope: scope.adding(group, [subject]),
+  }))
+
+  draft.reviews.push(:subject(subject, scope))
+  @add_binder(draft)
+}
+
+fn Mover.add_binder(edit self, take draft: Draft) {
+  draft.reviews.push(:binder(@hole.slot, @hole.goal.scope.variables.size))
+  @drafts.push(draft)
 }
 
 // Adds the ways to build the wanted shape from its parts.
@@ -67,7 +89,9 @@ fn Mover.build(edit self, draft: Draft, shape: Shape) {
     }
     :function => {
       body = Goal { wanted: shape.output(), scope: @hole.goal.scope.adding(shape.parameters()) }
-      @add_filled(draft, :function(shape.parameters().size), [body])
+      var built = draft
+      built.fill(@hole.slot, :function(shape.parameters().size), [body])
+      @add_binder(built)
     }
   }
 }
@@ -79,9 +103,4 @@ fn Mover.add_filled(edit self, take draft: Draft, take form: Form, children: [Go
 
 fn Mover.operands(self, terms: [Term]) -> List<Goal> {
   terms.map(wanted => Goal { wanted, scope: @hole.goal.scope, is_operand: true })
-}
-
-// The hole's own goal, with more variables to meet it with.
-fn Mover.body_given(self, variables: [Term]) -> Goal {
-  Goal { wanted: @hole.goal.wanted, scope: @hole.goal.scope.adding(variables) }
 }

@@ -4,6 +4,7 @@ import ./budget { Budget, OutOfSteps }
 import ./draft { Draft, Goal }
 import ./expression { Expression }
 import ./moves { moves }
+import ./padding { is_padded }
 import ./problem { Problem }
 import ./terms { Bindings }
 import ./usage
@@ -74,7 +75,7 @@ fn Searcher.next(edit self, edit walk: Walk, edit budget: Budget) -> Draft fails
 // Returns the draft if this pass is looking for it. Otherwise it's extended, put off or dropped.
 fn Searcher.visit(edit self, take draft: Draft, edit walk: Walk, edit budget: Budget) -> Draft? {
   budget.spend(draft.size())
-  if overuses(draft, walk.single_use) { return none }
+  if is_padded(edit draft, edit budget) or overuses(draft, walk.single_use) { return none }
 
   least_size = draft.size()
   if least_size > walk.size {

@@ -25,6 +25,8 @@ pub fn Term.variant(payloads: Map<Text, Term>) -> Term {
   Term(:variant(labels), labels.map(label => payloads[label]))
 }
 
+pub fn Term.is_unit(self) -> Bool { self is :known(shape) and shape.head is :unit }
+
 pub fn Shape.parameters(self) -> [Term] {
   require @head is :function
 
@@ -100,6 +102,13 @@ fn Bindings.occurs(self, id: Size, term: Term, edit budget: Budget) -> Bool {
     :unknown(other) => other == id
     :known(shape) => shape.parts.any(part => @occurs(id, part, edit budget))
   }
+}
+
+// Whether the terms are equal already, without binding anything.
+pub fn Bindings.are_same(self, left: Term, right: Term, edit budget: Budget) -> Bool {
+  var numbers = Map<Size, Size>()
+  first = @renumber(left, edit numbers, edit budget)
+  first == @renumber(right, edit numbers, edit budget)
 }
 
 // Returns all that's known of a term, in a form that doesn't depend on these bindings. Terms that
