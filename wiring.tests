@@ -137,3 +137,11 @@ test "what only looks like padding is kept" {
   expect first(1, ["pipe: fn() -> (In<a>, Out<a>)"], "(In<Key>, Out<Row>)")
     == ["let (x0, x1) = pipe() in let (x2, x3) = pipe() in (x0, x3)"]
 }
+
+test "a generic component's result is called, unpacked or split" {
+  waiter = "await: fn(Future<a>) -> a"
+  expect first(1, [waiter, "job: Future<fn() -> Row>"], "Row") == ["await(job)()"]
+  expect first(1, [waiter, "job: Future<(Key, Row)>"], "Row") == ["let (x0, x1) = await(job) in x1"]
+  expect first(1, [waiter], "fn(Future<[new: a | old: a]>) -> a")
+    == [`fn(x0) => match await(x0) { :new(x1) => x1; :old(x1) => x1 }`]
+}

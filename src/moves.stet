@@ -6,7 +6,13 @@ import ./problem { Problem }
 import ./terms { Scheme, Shape, Term }
 
 // `hole` has already been taken from `draft`.
-pub fn moves(problem: Problem, draft: Draft, hole: Hole, edit budget: Budget) -> List<Draft> {
+pub fn moves(
+  problem: Problem,
+  guesses: [Scheme],
+  draft: Draft,
+  hole: Hole,
+  edit budget: Budget,
+) -> List<Draft> {
   var mover = Mover { hole }
   wanted = draft.bindings.follow(hole.goal.wanted)
   for position, variable in hole.goal.scope.variables {
@@ -14,14 +20,14 @@ pub fn moves(problem: Problem, draft: Draft, hole: Hole, edit budget: Budget) ->
     if wanted.is_unit() and draft.bindings.follow(variable).is_unit() { continue }
     var named = draft
     named.fill(hole.slot, :variable(position))
-    mover.use_value(named, variable, edit budget)
+    mover.use_value(named, variable, guesses, edit budget)
   }
 
   for name, scheme in problem.components {
     var named = draft
     named.fill(hole.slot, :component(name))
     value = named.bindings.instantiate(scheme)
-    mover.use_value(named, value, edit budget)
+    mover.use_value(named, value, guesses, edit budget)
   }
 
   if wanted is :known(shape) { mover.build(draft, shape.value) }
@@ -31,21 +37,46 @@ pub fn moves(problem: Problem, draft: Draft, hole: Hole, edit budget: Budget) ->
 type Mover { hole: read Hole, drafts: List<Draft> = [] }
 
 // Adds the ways to use the value that `draft` has in the hole's slot, whose type is `value`.
-fn Mover.use_value(edit self, take draft: Draft, value: Term, edit budget: Budget) {
+fn Mover.use_value(
+  edit self,
+  take draft: Draft,
+  value: Term,
+  guesses: [Scheme],
+  edit budget: Budget,
+) {
   budget.spend(draft.size())
   var as_it_is = draft
   if as_it_is.bindings.unify(value, @hole.goal.wanted, edit budget) { @drafts.push(as_it_is) }
 
-  if draft.bindings.follow(value) is :known(shape) { @take_apart(draft, shape, edit budget) }
+  match draft.bindings.follow(value) {
+    :known(shape) => @take_apart(draft, shape, guesses, edit budget)
+    :unknown(_) => for guess in guesses { @guess(draft, value, guess, edit budget) }
+  }
+}
+
+// Takes a value of unknown type apart, on the guess that it has a certain shape.
+fn Mover.guess(edit self, take draft: Draft, value: Term, guess: Scheme, edit budget: Budget) {
+  budget.spend(draft.size())
+  guessed = draft.bindings.instantiate(guess)
+  if draft.bindings.unify(value, guessed, edit budget) and guessed is :known(shape) {
+    // There's no second guess, since a generic function's result would invite one without end.
+    @take_apart(draft, shape, [], edit budget)
+  }
 }
 
 // Adds the ways to call, unpack or split the value in the hole's slot.
-fn Mover.take_apart(edit self, take draft: Draft, shape: Frozen<Shape>, edit budget: Budget) {
+fn Mover.take_apart(
+  edit self,
+  take draft: Draft,
+  shape: Frozen<Shape>,
+  guesses: [Scheme],
+  edit budget: Budget,
+) {
   match shape.head {
     :named(_) | :fixed(_) | :unit => {}
     :function => {
       draft.wrap(@hole.slot, :call, @operands(shape.parameters()))
-      @use_value(draft, shape.output(), edit budget)
+      @use_value(draft, shape.output(), guesses, edit budget)
     }
     // Unpacking inside an operand would only repeat the wiring that unpacks before it.
     :pair => if not @hole.goal.is_operand { @open(draft, shape, :unpack, [shape.parts]) }

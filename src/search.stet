@@ -3,10 +3,11 @@
 import ./budget { Budget, OutOfSteps }
 import ./draft { Draft, Goal }
 import ./expression { Expression }
+import ./guesses { guesses_for }
 import ./moves { moves }
 import ./padding { is_padded }
 import ./problem { Problem }
-import ./terms { Bindings }
+import ./terms { Bindings, Scheme }
 import ./usage
 
 pub type Positive = Int where it >= 1
@@ -25,9 +26,11 @@ pub type Ending = exhausted | max_wirings | max_size | max_steps
 
 pub data Found { wirings: List<Expression>, ending: Ending }
 
-pub type Searcher { problem: read Problem }
+pub type Searcher { problem: read Problem, guesses: List<Scheme> }
 
-pub fn Searcher.new(problem: Problem) -> Searcher { Searcher { problem } }
+pub fn Searcher.new(problem: Problem) -> Searcher {
+  Searcher { problem, guesses: guesses_for(problem) }
+}
 
 pub fn Searcher.smallest(edit self, limits: Limits) -> Found {
   start = Draft.new(Goal { wanted: @problem.wanted }, Bindings.new())
@@ -84,7 +87,7 @@ fn Searcher.visit(edit self, take draft: Draft, edit walk: Walk, edit budget: Bu
   }
 
   if draft.take_hole() is some(hole) {
-    var extended = moves(@problem, draft, hole, edit budget)
+    var extended = moves(@problem, @guesses, draft, hole, edit budget)
     extended.reverse()
     walk.stack.append(extended)
     return none

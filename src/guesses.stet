@@ -1,0 +1,45 @@
+// A component such as `await: fn(Future<a>) -> a` may return something to call, unpack or split,
+// but the search reaches its result before its argument says what `a` is. So it guesses, from among
+// the shapes that the description itself contains.
+
+import ./budget { unlimited }
+import ./problem { Problem }
+import ./terms { Bindings, Scheme, Term }
+
+pub fn guesses_for(problem: Problem) -> List<Scheme> {
+  var collector = Collector {}
+  for _, scheme in problem.components {
+    term = collector.bindings.instantiate(scheme)
+    collector.visit(term, is_supplied: true, is_stored: false)
+  }
+
+  collector.visit(problem.wanted, is_supplied: false, is_stored: false)
+  collector.found.into_list()
+}
+
+type Collector { bindings: Bindings = Bindings.new(), found: Set<Scheme> = Set() }
+
+// A term is supplied if the wiring receives such a value, as opposed to having to provide it. It's
+// stored if it's inside a named type, a pair or a variant. A function that isn't stored can be
+// called directly, so it isn't worth guessing.
+fn Collector.visit(edit self, term: Term, is_supplied: Bool, is_stored: Bool) {
+  :known(shape) = term else return
+  match shape.head {
+    :fixed(_) | :unit => {}
+    // Nothing says whether a named type gives out its arguments or takes them in.
+    :named(_) => for part in shape.parts { @visit(part, is_supplied: true, is_stored: true) }
+    :pair | :variant(_) => {
+      if is_supplied { @add(term) }
+      for part in shape.parts { @visit(part, is_supplied, is_stored: true) }
+    }
+    :function => {
+      if is_supplied and is_stored { @add(term) }
+      for parameter in shape.parameters() { @visit(parameter, not is_supplied, is_stored: false) }
+      @visit(shape.output(), is_supplied, is_stored: false)
+    }
+  }
+}
+
+fn Collector.add(edit self, term: Term) {
+  @found.put(unlimited((edit budget) => @bindings.generalize(term, edit budget)))
+}
