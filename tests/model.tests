@@ -1,0 +1,154 @@
+// Compares the search with a slow model, which builds every wiring of each size from smaller ones.
+// It has no unification, no holes and no estimates, and so it can't handle generics.
+
+import /wiring { Arm, Expression, Limits, Overused, Type, check, find }
+import ./worlds { World, concrete_world }
+
+data Context { world: World, variables: List<Type> = [], opened: List<Expression> = [] }
+
+fn Context.inside(self, variables: [Type], opened: [Expression]) -> Context {
+  Context { world: @world, variables: @variables + variables, opened: @opened + opened }
+}
+
+// The names and the calls of exactly this size, with their types.
+fn Context.values(self, size: Int) -> List<(Expression, Type)> {
+  var found = List<(Expression, Type)>()
+  if size == 1 {
+    for position, variable in @variables { found.push((:variable(position), variable)) }
+    for component in @world.components {
+      found.push((:component(component.name), component.signature))
+    }
+  }
+
+  for callee_size in 1..size {
+    for (callee, signature) in @values(callee_size) {
+      :function(parameters, output) = signature else continue
+      for arguments in @operands(parameters, size - 1 - callee_size) {
+        found.push((:call(callee, arguments), output))
+      }
+    }
+  }
+
+  found
+}
+
+fn Context.operands(self, types: [Type], size: Int) -> List<List<Expression>> {
+  fillings(types.map(wanted => Place { context: self, wanted, is_operand: true }), size)
+}
+
+data Place { context: Context, wanted: Type, is_operand: Bool = false }
+
+// The ways to fill all of the places with expressions whose sizes add up to `size`.
+fn fillings(places: [Place], size: Int) -> List<List<Expression>> {
+  var found = List<List<Expression>>()
+  if places.is_empty() {
+    if size == 0 { found.push([]) }
+    return found
+  }
+
+  for first_size in 1..=size {
+    rests = fillings(places[1..], size - first_size)
+    if rests.is_empty() { continue }
+    for first in places[0].expressions(first_size) {
+      for rest in rests { found.push(List.filled(1, first) + rest) }
+    }
+  }
+
+  found
+}
+
+fn Place.expressions(self, size: Int) -> List<Expression> {
+  direct = @context.values(size).filter(value => value.1 == @wanted).map(value => value.0)
+  direct.filter(value => not (value is :variable(_) and @wanted is :unit))
+    + @built(size)
+    + @taken_apart(size)
+}
+
+fn Place.built(self, size: Int) -> List<Expression> {
+  var found = List<Expression>()
+  match @wanted {
+    :named(_, _) | :variable(_) => {}
+    :unit => if size == 1 { found.push(:unit) }
+    :pair(first, second) => for parts in @context.operands([first, second], size - 1) {
+      found.push(:pair(parts[0], parts[1]))
+    }
+    :variant(cases) => for case in cases {
+      for parts in @context.operands([case.payload], size - 1) {
+        found.push(:case(case.label, parts[0]))
+      }
+    }
+    :function(parameters, output) => {
+      names = List.filled_by(parameters.size, index => @new_variable(index))
+      inner = Place { context: @context.inside(parameters, []), wanted: output }
+      for parts in fillings([inner], size - 1) {
+        only_forwards =
+          parts[0] is :call(callee, arguments) and callee.size() == 1 and arguments == names
+        if not only_forwards { found.push(:function(parameters.size, parts[0])) }
+      }
+    }
+  }
+
+  found
+}
+
+fn Place.taken_apart(self, size: Int) -> List<Expression> {
+  var found = List<Expression>()
+  for subject_size in 1..size - 1 {
+    for (subject, signature) in @context.values(subject_size) {
+      if not @context.opened.has(subject) {
+        found.append(@openings(subject, signature, size - 1 - subject_size))
+      }
+    }
+  }
+
+  found
+}
+
+fn Place.openings(self, subject: Expression, signature: Type, size: Int) -> List<Expression> {
+  var found = List<Expression>()
+  if signature is :pair(first, second) and not @is_operand {
+    for bodies in fillings([@body(subject, [first, second])], size) {
+      if [0, 1].any(index => bodies[0].mentions(@new_variable(index))) {
+        found.push(:unpack(subject, bodies[0]))
+      }
+    }
+  } else if signature is :variant(cases) {
+    for bodies in fillings(cases.map(case => @body(subject, [case.payload])), size) {
+      if Set.of(bodies).size > 1 or bodies[0].mentions(@new_variable(0)) {
+        arms = List.filled_by(cases.size, at => Arm { label: cases[at].label, body: bodies[at] })
+        found.push(:split(subject, arms))
+      }
+    }
+  }
+
+  found
+}
+
+fn Place.body(self, subject: Expression, variables: [Type]) -> Place {
+  Place { context: @context.inside(variables, [subject]), wanted: @wanted }
+}
+
+fn Place.new_variable(self, index: Int) -> Expression { :variable(@context.variables.size + index) }
+
+// A TypeError isn't caught, so this also tests that the checker accepts all that the model builds.
+fn spares_inputs(world: World, wiring: Expression) -> Bool {
+  check(world.components, world.wanted, wiring) catch Overused(_) { return false }
+  true
+}
+
+const max_size = 8
+
+fn compare_with_model(world: World) {
+  whole = Place { context: Context { world }, wanted: world.wanted }
+  var expected = List<Expression>()
+  for size in 1..=max_size { expected.append(whole.expressions(size)) }
+  expected.retain(wiring => spares_inputs(world, wiring))
+
+  found = find(world.components, world.wanted, Limits { max_wirings: 1_000_000, max_size }).0
+  expect Set.of(found) == Set.of(expected)
+  expect found.map(wiring => wiring.size()) == expected.map(wiring => wiring.size())
+}
+
+test "the search finds just what the model does, smallest first" (seed: u64) {
+  for offset in 0..5 { compare_with_model(concrete_world(seed +% u64(offset))) }
+}

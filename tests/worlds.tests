@@ -1,0 +1,68 @@
+// Small random problems. They use few names, so that their types often fit together.
+
+import random { Rng }
+import /wiring { Case, Component, Type, parse_type }
+
+pub data World { components: List<Component>, wanted: Type }
+
+// Returns a world with no type variables, whose variants have their cases in order.
+pub fn concrete_world(seed: u64) -> World {
+  var rng = random.new(seed)
+  components = List.filled_by(3 + rng.below(4), index => Component {
+    name: "c{index}",
+    signature: if index < 2 { any_type(edit rng, 2) } else { any_function(edit rng, 1) },
+    is_single_use: rng.below(4) == 0,
+  })
+
+  World { components, wanted: any_type(edit rng, 2) }
+}
+
+const generics = [
+  "fn(a) -> a",
+  "fn(a) -> (a, a)",
+  "fn((a, b)) -> b",
+  "fn(a) -> Box<a>",
+  "fn(Box<a>) -> a",
+  "fn(Box<a>, B) -> [left: A | right: a]",
+  "fn(Box<Box<a>>) -> Box<a>",
+  "fn(fn(a) -> b, Box<a>) -> Box<b>",
+  "fn(a, fn(a) -> b) -> b",
+  "fn([left: a | right: a]) -> a",
+]
+
+// Returns a world that also has generic functions, and a box for them to work on.
+pub fn generic_world(seed: u64) -> World {
+  var rng = random.new(~seed), world = concrete_world(seed)
+  world.components.push(Component {
+    name: "box",
+    signature: :named("Box", [any_type(edit rng, 2)]),
+  })
+
+  for index in 0..2 {
+    signature = parse_type(generics[rng.below(generics.size)])
+    world.components.push(Component { name: "g{index}", signature })
+  }
+
+  world
+}
+
+fn any_type(edit rng: Rng, depth: Int) -> Type {
+  match rng.below(if depth == 0 { 4 } else { 8 }) {
+    0..=3 => :named(["A", "B", "C", "D"][rng.below(4)], [])
+    4 => :pair(any_type(edit rng, depth - 1), any_type(edit rng, depth - 1))
+    5 => any_function(edit rng, depth - 1)
+    6 => :variant([
+      Case { label: "none" },
+      Case { label: "some", payload: any_type(edit rng, depth - 1) },
+    ])
+    else => {
+      labels = ["left", "right", "third"][..[1, 2, 2, 3][rng.below(4)]]
+      :variant(labels.map(label => Case { label, payload: any_type(edit rng, depth - 1) }))
+    }
+  }
+}
+
+fn any_function(edit rng: Rng, depth: Int) -> Type {
+  count = [0, 1, 1, 1, 2][rng.below(5)]
+  :function(List.filled_by(count, _ => any_type(edit rng, depth)), any_type(edit rng, depth))
+}
