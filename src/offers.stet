@@ -1,0 +1,88 @@
+// Lists all that can be got from a value, by calling it and taking the results apart.
+
+import ./terms { Head, Scheme, Term }
+
+// For example, `load: fn(Path) -> (Head, Body)` offers itself, the pair and each half of it.
+pub data Offer {
+  // The component that it comes from, or none for a variable.
+  source: Text?,
+  // The unknowns in these are those of the source's scheme.
+  output: Term,
+  needs: List<Term> = [],
+  unknown_count: Size,
+  // The fewest nodes that it takes to reach the output, apart from those that meet the needs.
+  size: Int = 1,
+  // Whether a pair or a variant is taken apart on the way.
+  is_part: Bool = false,
+  paths: Paths = Paths {},
+}
+
+// Whether something is reached if every split takes its first case, and if every one takes its
+// last.
+pub data Paths { first: Bool = true, last: Bool = true }
+
+pub fn offers_of(scheme: Scheme, source: Text? = none) -> List<Offer> {
+  var offers = List<Offer>()
+  add_offers(edit offers, Offer {
+    source,
+    output: scheme.term,
+    unknown_count: scheme.unknown_count,
+  })
+
+  offers
+}
+
+fn add_offers(edit offers: List<Offer>, whole: Offer) {
+  offers.push(whole)
+  :known(shape) = whole.output else return
+  match shape.head {
+    :named(_) | :fixed(_) | :unit => {}
+    :function => {
+      needs = whole.needs + shape.parameters()
+      add_offers(edit offers, Offer {
+        ..whole,
+        output: shape.output(),
+        needs,
+        size: whole.size + 1,
+      })
+    }
+    // The two nodes are the unpacking and its body.
+    :pair => for output in shape.parts {
+      add_offers(edit offers, Offer { ..whole, output, size: whole.size + 2, is_part: true })
+    }
+    :variant(labels) => for index, output in shape.parts {
+      paths = Paths {
+        first: whole.paths.first and index == 0,
+        last: whole.paths.last and index == labels.size - 1,
+      }
+
+      size = whole.size + 1 + labels.size
+      add_offers(edit offers, Offer { ..whole, output, size, is_part: true, paths })
+    }
+  }
+}
+
+// The offers of all of the components, by the heads of their outputs.
+pub type Catalog {
+  by_head: Map<Head, List<Offer>>,
+  // The offers whose output is a bare type variable, and so can be anything.
+  pub readonly universal: List<Offer>,
+}
+
+pub fn Catalog.of(components: Map<Text, Scheme>) -> Catalog {
+  var catalog = Catalog { by_head: Map(), universal: [] }
+  for name, scheme in components {
+    for offer in offers_of(scheme, name) {
+      match offer.output {
+        :unknown(_) => catalog.universal.push(offer)
+        :known(shape) => catalog.by_head.get_or_insert(shape.head, []).push(offer)
+      }
+    }
+  }
+
+  catalog
+}
+
+pub fn Catalog.with_head(self, head: Head) -> [Offer] {
+  if @by_head.get(head) is some(offers) { offers } else { [] }
+}

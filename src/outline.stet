@@ -1,0 +1,81 @@
+// Rough versions of types, for estimates. Generics lead a backward search to endless types, but
+// only to so many outlines. Matching may accept what unification wouldn't, but never the reverse.
+
+import ./budget { Budget }
+import ./offers { Offer }
+import ./terms { Bindings, Head, Term }
+
+pub type Outline =
+  | anything
+  | shaped(Head, List<Outline>)
+  // Any type from which this one can be got by calling, unpacking and splitting, including itself.
+  | holding(Outline)
+
+// This keeps all of a type like [ok: List<Row> | error: Message]. It only affects speed.
+const kept_levels = 3
+
+pub fn Outline.of(term: Term, bindings: Bindings, levels: Int = kept_levels) -> Outline {
+  :known(shape) = bindings.follow(term) else return :anything
+  if levels <= 0 { return :anything }
+  :shaped(shape.head, shape.parts.map(part => Outline.of(part, bindings, levels - 1)))
+}
+
+// Returns what an offer needs in order to give this, or none if it can't.
+pub fn Outline.needs_from(self, offer: Offer, edit budget: Budget) -> List<Outline>? {
+  budget.spend(1 + offer.needs.size)
+  var choices = List.filled(offer.unknown_count, Outline.anything)
+
+  // The search may go on to take a generic result apart, so that needn't be this very type.
+  wanted: Outline = if offer.output is :unknown(_) { :holding(self) } else { self }
+  if not wanted.matches(offer.output, edit choices) { return none }
+  offer.needs.map(need => filled_in(need, choices).cut_to(kept_levels))
+}
+
+// Notes in `choices` what the term's unknowns would have to be.
+fn Outline.matches(self, term: Term, edit choices: List<Outline>) -> Bool {
+  match (self, term) {
+    (:anything, _) => true
+    (_, :unknown(id)) => {
+      choices[id] = self
+      true
+    }
+    (:shaped(head, parts), :known(shape)) => {
+      if head != shape.head or parts.size != shape.parts.size { return false }
+      for index, part in parts {
+        if not part.matches(shape.parts[index], edit choices) { return false }
+      }
+
+      true
+    }
+    (:holding(held), :known(_)) => held.may_be_in(term, choices.size)
+  }
+}
+
+fn Outline.may_be_in(self, term: Term, unknown_count: Size) -> Bool {
+  :known(shape) = term else return true
+
+  // It may fit in several places, so no choice is forced.
+  var ignored = List.filled(unknown_count, Outline.anything)
+  if @matches(term, edit ignored) { return true }
+  match shape.head {
+    :named(_) | :fixed(_) | :unit => false
+    :pair | :variant(_) => shape.parts.any(part => @may_be_in(part, unknown_count))
+    :function => @may_be_in(shape.output(), unknown_count)
+  }
+}
+
+fn filled_in(term: Term, choices: [Outline]) -> Outline {
+  match term {
+    :unknown(id) => choices[id]
+    :known(shape) => :shaped(shape.head, shape.parts.map(part => filled_in(part, choices)))
+  }
+}
+
+fn Outline.cut_to(self, levels: Int) -> Outline {
+  if levels <= 0 { return :anything }
+  match self {
+    :anything => :anything
+    :shaped(head, parts) => :shaped(head, parts.map(part => part.cut_to(levels - 1)))
+    :holding(held) => :holding(held.cut_to(levels))
+  }
+}
