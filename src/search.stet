@@ -2,9 +2,11 @@
 
 import ./budget { Budget, OutOfSteps }
 import ./draft { Draft, Goal }
+import ./estimate { Estimator }
 import ./expression { Expression }
 import ./guesses { guesses_for }
 import ./moves { moves }
+import ./offers { Catalog }
 import ./padding { is_padded }
 import ./problem { Problem }
 import ./terms { Bindings, Scheme }
@@ -26,10 +28,14 @@ pub type Ending = exhausted | max_wirings | max_size | max_steps
 
 pub data Found { wirings: List<Expression>, ending: Ending }
 
-pub type Searcher { problem: read Problem, guesses: List<Scheme> }
+pub type Searcher { problem: read Problem, guesses: List<Scheme>, estimator: Estimator }
 
 pub fn Searcher.new(problem: Problem) -> Searcher {
-  Searcher { problem, guesses: guesses_for(problem) }
+  Searcher {
+    problem,
+    guesses: guesses_for(problem),
+    estimator: Estimator.new(Catalog.of(problem.components)),
+  }
 }
 
 pub fn Searcher.smallest(edit self, limits: Limits) -> Found {
@@ -80,7 +86,7 @@ fn Searcher.visit(edit self, take draft: Draft, edit walk: Walk, edit budget: Bu
   budget.spend(draft.size())
   if is_padded(edit draft, edit budget) or overuses(draft, walk.single_use) { return none }
 
-  least_size = draft.size()
+  least_size = try @estimator.least_size(draft, walk.size, edit budget)
   if least_size > walk.size {
     walk.next_size = min(walk.next_size else least_size, least_size)
     return none

@@ -1,0 +1,73 @@
+// A graph of outlines, which says for each one what it could be made from. It's built on demand.
+
+import ./budget { Budget }
+import ./offers { Catalog, Offer, Paths }
+import ./outline { Outline }
+
+// One way to make an outline. The needs are the ids of outlines, and the rest is as in an Offer.
+pub data Route { size: Int, needs: List<Size> = [], is_part: Bool = false, paths: Paths = Paths {} }
+
+pub type RouteMap {
+  pub readonly catalog: Frozen<Catalog>,
+  // An outline's id is its position here.
+  outlines: Set<Outline>,
+  found: Map<Size, Frozen<List<Route>>>,
+}
+
+pub fn RouteMap.new(take catalog: Catalog) -> RouteMap {
+  RouteMap { catalog: Frozen.of(catalog), outlines: Set(), found: Map() }
+}
+
+pub fn RouteMap.id_of(edit self, outline: Outline) -> Size {
+  // To make a holder and then take a value out of it is one of the ways to make that value.
+  if outline is :holding(held) { return @id_of(held) }
+  if @outlines.position(outline) is some(id) { return id }
+  @outlines.add(outline)
+  @outlines.size - 1
+}
+
+// Returns the routes that are open in any scope.
+pub fn RouteMap.common_routes(edit self, id: Size, edit budget: Budget) -> Frozen<List<Route>> {
+  if @found.get(id) is some(routes) { return routes }
+
+  routes = Frozen.of(@find_common_routes(id, edit budget))
+  @found[id] = routes
+  routes
+}
+
+fn RouteMap.find_common_routes(edit self, id: Size, edit budget: Budget) -> List<Route> {
+  outline = copy @outlines.key_at(id)
+  :shaped(head, parts) = outline else return [Route { size: 1 }]
+  built: List<Route> = match head {
+    :named(_) | :fixed(_) => []
+    :unit => [Route { size: 1 }]
+    :pair => [Route { size: 1, needs: parts.map(part => @id_of(part)) }]
+    :variant(_) => parts.map(part => Route { size: 1, needs: [@id_of(part)] })
+    // The body has another scope, so it's only estimated once the search gets there.
+    :function => [Route { size: 2 }]
+  }
+
+  catalog = copy @catalog
+  built
+    + @routes_through(catalog.with_head(head), id, edit budget)
+    + @routes_through(catalog.universal, id, edit budget)
+}
+
+pub fn RouteMap.routes_through(
+  edit self,
+  offers: [Offer],
+  id: Size,
+  edit budget: Budget,
+) -> List<Route> {
+  var routes = List<Route>()
+  for offer in offers {
+    needs = @outlines.key_at(id).needs_from(offer, edit budget) else continue
+    ids = needs.map(need => @id_of(need))
+
+    // A generic result may be taken apart in turn.
+    is_part = offer.is_part or offer.output is :unknown(_)
+    routes.push(Route { size: offer.size, needs: ids, is_part, paths: offer.paths })
+  }
+
+  routes
+}
