@@ -145,3 +145,10 @@ test "a generic component's result is called, unpacked or split" {
   expect first(1, [waiter], "fn(Future<[new: a | old: a]>) -> a")
     == [`fn(x0) => match await(x0) { :new(x1) => x1; :old(x1) => x1 }`]
 }
+
+test "independent pairs are unpacked in just one order" {
+  expect all(["q: (C, D)", "p: (A, B)"], "(D, A)")
+    == ["let (x0, x1) = p in let (x2, x3) = q in (x3, x0)"]
+  expect all(["q: (C, D)", "p: fn(C) -> (A, B)"], "A")
+    == ["let (x0, x1) = q in let (x2, x3) = p(x0) in x2"]
+}

@@ -32,8 +32,8 @@ pub fn Scope.adding(self, variables: [Term], subjects: [Subject] = []) -> Frozen
 pub type Review =
   // The slot of a node that binds variables, and the position of the first of those.
   | binder(Size, Size)
-  // A subject, and the scope that it's in.
-  | subject(Subject, Frozen<Scope>)
+  // A subject, and the goal that it's taken apart for.
+  | subject(Subject, Goal)
 
 fn Review.slot(self) -> Size {
   match self {
@@ -42,12 +42,14 @@ fn Review.slot(self) -> Size {
   }
 }
 
-pub data Goal {
-  wanted: Term,
-  scope: Frozen<Scope> = Frozen.of(Scope {}),
-  // An operand is an argument, a payload or half of a pair, as opposed to a body or a whole wiring.
-  is_operand: Bool = false,
-}
+pub type Role =
+  // A whole wiring, a function's body or an arm.
+  | block
+  | unpack_body
+  // An argument, a payload or half of a pair.
+  | operand
+
+pub data Goal { wanted: Term, scope: Frozen<Scope> = Frozen.of(Scope {}), role: Role = :block }
 
 pub data Hole { slot: Size, goal: Goal }
 
@@ -84,28 +86,35 @@ fn Draft.vagueness(self, wanted: Term) -> Int {
 // Puts a node in a slot, with a hole for each of its children.
 pub fn Draft.fill(edit self, slot: Size, take form: Form, children: [Goal] = []) {
   @slots[slot] = Frozen.of(Node { form, first_child: @slots.size, child_count: children.size })
-  @add_holes(children)
+  @add_holes(children, @holes.size)
 }
 
 // Makes the node in a slot the first child of a new one, as when `f` becomes `f(_, _)`. It
 // moves to the next free slot.
 pub fn Draft.wrap(edit self, slot: Size, take form: Form, others: [Goal]) {
+  // The inner node's holes stay on top, so a subject is reviewed before any work goes into its
+  // arms.
+  position = @holes.size - @count_holes(slot)
   outer = Frozen.of(Node { form, first_child: @slots.size, child_count: others.size + 1 })
   inner = replace(edit @slots[slot], outer)
   @slots.push(inner)
-  @add_holes(others)
+  @add_holes(others, position)
 }
 
-fn Draft.add_holes(edit self, goals: [Goal]) {
+fn Draft.add_holes(edit self, goals: [Goal], position: Size) {
   first = @slots.size
   @slots.grow_by(goals.size, none)
-  for index, goal in reverse goals { @holes.push(Hole { slot: first + index, goal }) }
+  for index, goal in goals { @holes.insert(position, Hole { slot: first + index, goal }) }
 }
 
-pub fn Draft.is_complete(self, slot: Size) -> Bool {
-  node = @slots[slot] else return false
-  every child in node.first_child..node.first_child + node.child_count { @is_complete(child) }
+fn Draft.count_holes(self, slot: Size) -> Int {
+  node = @slots[slot] else return 1
+  var count = 0
+  for index in 0..node.child_count { count += @count_holes(node.first_child + index) }
+  count
 }
+
+pub fn Draft.is_complete(self, slot: Size) -> Bool { @count_holes(slot) == 0 }
 
 pub fn Draft.take_due_reviews(edit self) -> List<Review> {
   var due = List<Review>()

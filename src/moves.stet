@@ -1,7 +1,7 @@
 // The steps of the backward search, which are all of the ways to begin filling a hole.
 
 import ./budget { Budget }
-import ./draft { Draft, Form, Goal, Hole, Subject }
+import ./draft { Draft, Form, Goal, Hole, Role, Subject }
 import ./problem { Problem }
 import ./terms { Scheme, Shape, Term }
 
@@ -79,7 +79,7 @@ fn Mover.take_apart(
       @use_value(draft, shape.output(), guesses, edit budget)
     }
     // Unpacking inside an operand would only repeat the wiring that unpacks before it.
-    :pair => if not @hole.goal.is_operand { @open(draft, shape, :unpack, [shape.parts]) }
+    :pair => if @hole.goal.role is not :operand { @open(draft, shape, :unpack, [shape.parts]) }
     :variant(labels) =>
       @open(draft, shape, :split(labels), shape.parts.map(payload => List.filled(1, payload)))
   }
@@ -94,13 +94,11 @@ fn Mover.open(
   groups: [List<Term>],
 ) {
   Goal { wanted, scope, .. } = @hole.goal
+  role: Role = if form is :unpack { :unpack_body } else { :block }
   subject = Subject { slot: draft.size(), term: :known(shape) }
-  draft.wrap(@hole.slot, form, groups.map(group => Goal {
-    wanted,
-    scope: scope.adding(group, [subject]),
-  }))
-
-  draft.reviews.push(:subject(subject, scope))
+  bodies = groups.map(group => Goal { wanted, scope: scope.adding(group, [subject]), role })
+  draft.wrap(@hole.slot, form, bodies)
+  draft.reviews.push(:subject(subject, @hole.goal))
   @add_binder(draft)
 }
 
@@ -133,5 +131,5 @@ fn Mover.add_filled(edit self, take draft: Draft, take form: Form, children: [Go
 }
 
 fn Mover.operands(self, terms: [Term]) -> List<Goal> {
-  terms.map(wanted => Goal { wanted, scope: @hole.goal.scope, is_operand: true })
+  terms.map(wanted => Goal { wanted, scope: @hole.goal.scope, role: :operand })
 }

@@ -1,24 +1,25 @@
-// Recognizes drafts that are just a smaller wiring with padding around it. They'd crowd out the
+// Recognizes drafts that are just another wiring, padded or reordered. They'd crowd out the
 // real alternatives, and one pair among the components would give every type endless wirings.
 
 import ./budget { Budget }
-import ./draft { Draft, Review, Subject }
+import ./draft { Draft, Goal, Subject }
 import ./expression { Expression }
 
 // Carries out the draft's reviews whose parts are now complete, and removes them.
 pub fn is_padded(edit draft: Draft, edit budget: Budget) -> Bool {
   draft.take_due_reviews().any(review => match review {
     :binder(slot, depth) => binds_needlessly(draft.sketch(slot), depth)
-    :subject(subject, scope) =>
-      scope.subjects.any(outer => repeats(draft, subject, outer, edit budget))
+    :subject(subject, goal) => {
+      goal.scope.subjects.any(outer => repeats(draft, subject, outer, edit budget))
+        or is_out_of_order(draft, subject, goal)
+    }
   })
 }
 
 // `depth` is the position of the first variable that the expression binds.
 fn binds_needlessly(expression: Expression, depth: Size) -> Bool {
   match expression {
-    :unpack(_, body) =>
-      not body.mentions(:variable(depth)) and not body.mentions(:variable(depth + 1))
+    :unpack(_, body) => not uses_a_half(body, depth)
     :split(_, arms) =>
       arms.all(arm => arm.body == arms[0].body and not arm.body.mentions(:variable(depth)))
     // This is `fn(x) => f(x)`, where `f` would do.
@@ -35,4 +36,30 @@ fn repeats(draft: Draft, subject: Subject, outer: Subject, edit budget: Budget) 
   draft.is_complete(outer.slot)
     and draft.sketch(subject.slot) == draft.sketch(outer.slot)
     and draft.bindings.are_same(subject.term, outer.term, edit budget)
+}
+
+// Two pairs that are unpacked one after the other, and don't depend on each other, could go in
+// either order. Only one is kept, or n pairs would have n! orders.
+fn is_out_of_order(draft: Draft, subject: Subject, goal: Goal) -> Bool {
+  is_pair = subject.term is :known(shape) and shape.head is :pair
+  if not is_pair or goal.role is not :unpack_body { return false }
+
+  previous = goal.scope.subjects.last() else panic("a body's scope has its unpacking's subject")
+  value = draft.sketch(subject.slot)
+  not uses_a_half(value, goal.scope.variables.size - 2)
+    and sort_key(value) < sort_key(draft.sketch(previous.slot))
+}
+
+fn sort_key(subject: Expression) -> (Text, Int) {
+  match subject {
+    :variable(position) => ("", position)
+    :component(name) => (name, 0)
+    :call(callee, _) => sort_key(callee)
+    else => panic("only names and calls are taken apart")
+  }
+}
+
+// `position` is that of the variable that holds a pair's first half.
+fn uses_a_half(expression: Expression, position: Size) -> Bool {
+  expression.mentions(:variable(position)) or expression.mentions(:variable(position + 1))
 }

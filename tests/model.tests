@@ -108,7 +108,10 @@ fn Place.openings(self, subject: Expression, signature: Type, size: Int) -> List
   var found = List<Expression>()
   if signature is :pair(first, second) and not @is_operand {
     for bodies in fillings([@body(subject, [first, second])], size) {
-      if [0, 1].any(index => bodies[0].mentions(@new_variable(index))) {
+      should_swap = bodies[0] is :unpack(next, _)
+        and not @uses_either_half(next)
+        and sorts_before(next, subject)
+      if @uses_either_half(bodies[0]) and not should_swap {
         found.push(:unpack(subject, bodies[0]))
       }
     }
@@ -122,6 +125,21 @@ fn Place.openings(self, subject: Expression, signature: Type, size: Int) -> List
   }
 
   found
+}
+
+fn Place.uses_either_half(self, expression: Expression) -> Bool {
+  [0, 1].any(index => expression.mentions(@new_variable(index)))
+}
+
+// Compares the names that two values start with. Variables come before components.
+fn sorts_before(left: Expression, right: Expression) -> Bool {
+  match (left, right) {
+    (:call(callee, _), _) => sorts_before(callee, right)
+    (_, :call(callee, _)) => sorts_before(left, callee)
+    (:variable(a), :variable(b)) => a < b
+    (:component(a), :component(b)) => a < b
+    else => left is :variable(_)
+  }
 }
 
 fn Place.body(self, subject: Expression, variables: [Type]) -> Place {
