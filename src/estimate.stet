@@ -30,7 +30,7 @@ pub type Estimator {
   tables: Map<List<Size>, CostTable>,
 }
 
-pub fn Estimator.new(take catalog: Catalog) -> Estimator {
+pub fn Estimator.new(take catalog: Frozen<Catalog>) -> Estimator {
   Estimator { map: RouteMap.new(catalog), numbers: Map(), tables: Map() }
 }
 

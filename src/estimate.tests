@@ -1,8 +1,7 @@
 import /tests/worlds { generic_world }
 import ./budget { unlimited }
-import ./guesses { guesses_for }
 import ./helpers { posed }
-import ./moves { moves }
+import ./moves { Toolbox }
 import ./problem { Problem }
 
 fn empty_draft(problem: Problem) -> Draft {
@@ -11,7 +10,8 @@ fn empty_draft(problem: Problem) -> Draft {
 
 fn estimate(lines: [Str], wanted: Str) -> Int? {
   problem = posed(lines, wanted)
-  var estimator = Estimator.new(Catalog.of(problem.components))
+  toolbox = Toolbox.of(problem)
+  var estimator = Estimator.new(toolbox.catalog)
   unlimited((edit budget) => estimator.least_size(empty_draft(problem), 100, edit budget))
 }
 
@@ -35,7 +35,7 @@ const max_size = 7
 // Tries every move with no estimates, and returns the size of the smallest completion. Each draft's
 // estimate is compared with that on the way.
 fn smallest_completion(
-  problem: Problem,
+  toolbox: Toolbox,
   take draft: Draft,
   edit estimator: Estimator,
   edit budget: Budget,
@@ -43,8 +43,8 @@ fn smallest_completion(
   if draft.size() > max_size { return none }
   least = estimator.least_size(draft, max_size, edit budget)
   hole = draft.take_hole() else return draft.size()
-  smallest = try moves(problem, guesses_for(problem), draft, hole, edit budget)
-    .filter_map(next => smallest_completion(problem, next, edit estimator, edit budget))
+  smallest = try toolbox.moves(draft, hole, edit budget)
+    .filter_map(next => smallest_completion(toolbox, next, edit estimator, edit budget))
     .min()
 
   expect least is some(bound) and bound <= smallest
@@ -54,8 +54,9 @@ fn smallest_completion(
 test "no estimate is higher than the truth, with generics too" (seed: u64) {
   world = generic_world(seed)
   problem = Problem.of(world.components, world.wanted)
-  var estimator = Estimator.new(Catalog.of(problem.components))
+  toolbox = Toolbox.of(problem)
+  var estimator = Estimator.new(toolbox.catalog)
   _ = unlimited(
-    (edit budget) => smallest_completion(problem, empty_draft(problem), edit estimator, edit budget)
+    (edit budget) => smallest_completion(toolbox, empty_draft(problem), edit estimator, edit budget)
   )
 }

@@ -17,6 +17,15 @@ pub fn guesses_for(problem: Problem) -> List<Scheme> {
   collector.found.into_list()
 }
 
+// Whether a function is like `fn(a, Log) -> a`. There's no guessing for those, since it's slow, and
+// taking the argument apart is always shorter than taking the result apart.
+pub fn is_given_its_result(signature: Term) -> Bool {
+  signature is :known(shape)
+    and shape.head is :function
+    and shape.output() is :unknown(_)
+    and shape.parameters().has(shape.output())
+}
+
 type Collector { bindings: Bindings = Bindings.new(), found: Set<Scheme> = Set() }
 
 // A term is supplied if the wiring receives such a value, as opposed to having to provide it. It's

@@ -2,17 +2,21 @@
 
 import ./budget { Budget }
 import ./draft { Draft, Form, Goal, Hole, Role, Subject }
+import ./guesses { guesses_for, is_given_its_result }
+import ./offers { Catalog }
 import ./problem { Problem }
 import ./terms { Scheme, Shape, Term }
 
+// What the moves are made from.
+pub data Toolbox { problem: read Problem, catalog: Frozen<Catalog>, guesses: List<Scheme> }
+
+pub fn Toolbox.of(problem: Problem) -> Toolbox {
+  catalog = Frozen.of(Catalog.of(problem.components))
+  Toolbox { problem, catalog, guesses: guesses_for(problem) }
+}
+
 // `hole` has already been taken from `draft`.
-pub fn moves(
-  problem: Problem,
-  guesses: [Scheme],
-  draft: Draft,
-  hole: Hole,
-  edit budget: Budget,
-) -> List<Draft> {
+pub fn Toolbox.moves(self, draft: Draft, hole: Hole, edit budget: Budget) -> List<Draft> {
   var mover = Mover { hole }
   wanted = draft.bindings.follow(hole.goal.wanted)
   for position, variable in hole.goal.scope.variables {
@@ -20,18 +24,31 @@ pub fn moves(
     if wanted.is_unit() and draft.bindings.follow(variable).is_unit() { continue }
     var named = draft
     named.fill(hole.slot, :variable(position))
-    mover.use_value(named, variable, guesses, edit budget)
+    mover.use_value(named, variable, @guesses, edit budget)
   }
 
-  for name, scheme in problem.components {
+  for name in @candidates(wanted) {
+    scheme = @problem.components[name]
     var named = draft
     named.fill(hole.slot, :component(name))
     value = named.bindings.instantiate(scheme)
-    mover.use_value(named, value, guesses, edit budget)
+    mover.use_value(
+      named,
+      value,
+      if is_given_its_result(scheme.term) { [] } else { @guesses },
+      edit budget,
+    )
   }
 
   if wanted is :known(shape) { mover.build(draft, shape.value) }
   mover.drafts
+}
+
+fn Toolbox.candidates(self, wanted: Term) -> List<Text> {
+  match wanted {
+    :known(shape) => @catalog.candidates(shape.head).into_list()
+    :unknown(_) => @problem.components.keys()
+  }
 }
 
 type Mover { hole: read Hole, drafts: List<Draft> = [] }

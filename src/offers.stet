@@ -17,6 +17,9 @@ pub data Offer {
   paths: Paths = Paths {},
 }
 
+// Whether the output may be just one part of a result. A generic one may be taken apart in turn.
+pub fn Offer.may_be_shared(self) -> Bool { @is_part or @output is :unknown(_) }
+
 // Whether something is reached if every split takes its first case, and if every one takes its
 // last.
 pub data Paths { first: Bool = true, last: Bool = true }
@@ -67,12 +70,15 @@ pub type Catalog {
   by_head: Map<Head, List<Offer>>,
   // The offers whose output is a bare type variable, and so can be anything.
   pub readonly universal: List<Offer>,
+  // The components that could begin an expression of any type, being universal or having parts.
+  versatile: Set<Text>,
 }
 
 pub fn Catalog.of(components: Map<Text, Scheme>) -> Catalog {
-  var catalog = Catalog { by_head: Map(), universal: [] }
+  var catalog = Catalog { by_head: Map(), universal: [], versatile: Set() }
   for name, scheme in components {
     for offer in offers_of(scheme, name) {
+      if offer.may_be_shared() { catalog.versatile.add(name) }
       match offer.output {
         :unknown(_) => catalog.universal.push(offer)
         :known(shape) => catalog.by_head.get_or_insert(shape.head, []).push(offer)
@@ -85,4 +91,9 @@ pub fn Catalog.of(components: Map<Text, Scheme>) -> Catalog {
 
 pub fn Catalog.with_head(self, head: Head) -> [Offer] {
   if @by_head.get(head) is some(offers) { offers } else { [] }
+}
+
+// Returns the components that could begin an expression whose type has this head.
+pub fn Catalog.candidates(self, head: Head) -> Set<Text> {
+  Set.of(@with_head(head).filter_map(offer => offer.source)).union(@versatile)
 }

@@ -8,14 +8,14 @@ import ./outline { Outline }
 pub data Route { size: Int, needs: List<Size> = [], is_part: Bool = false, paths: Paths = Paths {} }
 
 pub type RouteMap {
-  pub readonly catalog: Frozen<Catalog>,
+  catalog: Frozen<Catalog>,
   // An outline's id is its position here.
   outlines: Set<Outline>,
   found: Map<Size, Frozen<List<Route>>>,
 }
 
-pub fn RouteMap.new(take catalog: Catalog) -> RouteMap {
-  RouteMap { catalog: Frozen.of(catalog), outlines: Set(), found: Map() }
+pub fn RouteMap.new(take catalog: Frozen<Catalog>) -> RouteMap {
+  RouteMap { catalog, outlines: Set(), found: Map() }
 }
 
 pub fn RouteMap.id_of(edit self, outline: Outline) -> Size {
@@ -63,9 +63,7 @@ pub fn RouteMap.routes_through(
   for offer in offers {
     needs = @outlines.key_at(id).needs_from(offer, edit budget) else continue
     ids = needs.map(need => @id_of(need))
-
-    // A generic result may be taken apart in turn.
-    is_part = offer.is_part or offer.output is :unknown(_)
+    is_part = offer.may_be_shared()
     routes.push(Route { size: offer.size, needs: ids, is_part, paths: offer.paths })
   }
 

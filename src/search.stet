@@ -4,9 +4,7 @@ import ./budget { Budget, OutOfSteps }
 import ./draft { Draft, Goal }
 import ./estimate { Estimator }
 import ./expression { Expression }
-import ./guesses { guesses_for }
-import ./moves { moves }
-import ./offers { Catalog }
+import ./moves { Toolbox }
 import ./padding { is_padded }
 import ./problem { Problem }
 import ./terms { Bindings, Scheme }
@@ -28,20 +26,17 @@ pub type Ending = exhausted | max_wirings | max_size | max_steps
 
 pub data Found { wirings: List<Expression>, ending: Ending }
 
-pub type Searcher { problem: read Problem, guesses: List<Scheme>, estimator: Estimator }
+pub type Searcher { pub readonly toolbox: Toolbox, estimator: Estimator }
 
 pub fn Searcher.new(problem: Problem) -> Searcher {
-  Searcher {
-    problem,
-    guesses: guesses_for(problem),
-    estimator: Estimator.new(Catalog.of(problem.components)),
-  }
+  toolbox = Toolbox.of(problem)
+  Searcher { estimator: Estimator.new(toolbox.catalog), toolbox }
 }
 
 pub fn Searcher.smallest(edit self, limits: Limits) -> Found {
-  start = Draft.new(Goal { wanted: @problem.wanted }, Bindings.new())
+  start = Draft.new(Goal { wanted: @toolbox.problem.wanted }, Bindings.new())
   var budget = Budget.new(limits.max_steps), wirings = Set<Expression>()
-  var walk = Walk { start, single_use: @problem.single_use, max_size: limits.max_size }
+  var walk = Walk { start, single_use: @toolbox.problem.single_use, max_size: limits.max_size }
   var ending = Ending.max_wirings
   while wirings.size < limits.max_wirings {
     draft = @next(edit walk, edit budget) catch stop {
@@ -93,7 +88,7 @@ fn Searcher.visit(edit self, take draft: Draft, edit walk: Walk, edit budget: Bu
   }
 
   if draft.take_hole() is some(hole) {
-    var extended = moves(@problem, @guesses, draft, hole, edit budget)
+    var extended = @toolbox.moves(draft, hole, edit budget)
     extended.reverse()
     walk.stack.append(extended)
     return none
