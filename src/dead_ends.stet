@@ -1,0 +1,54 @@
+// Decides where a search stalled, given a graph of the goals that it couldn't meet.
+
+import graph { Graph }
+
+// A goal that the search couldn't meet. Goals are numbered by position, and 0 is the wanted type.
+pub data Unmet {
+  // For each way to meet this goal, the unmet goals that it needs.
+  ways: List<List<Int>> = [],
+  // Whether some cases of a variant would meet it.
+  is_partly_met: Bool = false,
+  // It's false if the steps ran out before this goal's ways were listed.
+  is_explored: Bool = true,
+}
+
+// Returns the goals that hold up the wanted type, and can't be blamed on others that they need.
+pub fn dead_ends(goals: [Unmet]) -> List<Int> {
+  // A limit may have kept the search from a goal that can be met.
+  can_be_met = spread(goals, goals.map(_ => false))
+  matters = needs_except(goals, can_be_met).reached([0])
+
+  is_end = goals.map(goal => goal.ways.is_empty() or goal.is_partly_met)
+
+  // What still couldn't be met if the ends were, is held up by goals that only make each other.
+  cycles = needs_except(goals, spread(goals, is_end)).cycles()
+
+  List.filled_by(goals.size, id => id).filter(id => {
+    is_stuck = goals[id].is_explored and not can_be_met[id]
+    is_stuck and matters[id] and (is_end[id] or cycles[id] is not none)
+  })
+}
+
+// Returns which goals could be met, if those that are marked were.
+fn spread(goals: [Unmet], take is_met: List<Bool>) -> List<Bool> {
+  var has_changed = true
+  while has_changed {
+    has_changed = false
+    for id, goal in reverse goals {
+      if not is_met[id] and goal.ways.any(way => way.all(need => is_met[need])) {
+        is_met[id] = true
+        has_changed = true
+      }
+    }
+  }
+
+  is_met
+}
+
+// Links each goal that isn't marked as met to all that it needs.
+fn needs_except(goals: [Unmet], is_met: [Bool]) -> Graph {
+  Graph.filled_by(goals.size, (edit links, id) => {
+    if is_met[id] { return }
+    for way in goals[id].ways { links.add_all(way) }
+  })
+}
