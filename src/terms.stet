@@ -54,9 +54,14 @@ pub fn Bindings.fresh(edit self) -> Term {
 
 pub fn Bindings.instantiate(edit self, scheme: Scheme) -> Term {
   if scheme.unknown_count == 0 { return scheme.term }
+  @instantiate_together([scheme.term], scheme.unknown_count)[0]
+}
+
+// Instantiates terms that are parts of one scheme, so that they still share their unknowns.
+pub fn Bindings.instantiate_together(edit self, terms: [Term], unknown_count: Size) -> List<Term> {
   first = @values.size
-  @values.grow_by(scheme.unknown_count, none)
-  shifted(scheme.term, first)
+  @values.grow_by(unknown_count, none)
+  terms.map(term => shifted(term, first))
 }
 
 fn shifted(term: Term, offset: Size) -> Term {
