@@ -4,9 +4,11 @@ pub module
 
 import scan
 import ./src/expression
+import ./src/missing
 import ./src/notation
 import ./src/problem { Problem }
 import ./src/search
+import ./src/stalls
 import ./src/types
 import ./src/typing
 import ./src/usage
@@ -23,6 +25,8 @@ pub type TypeError = typing.TypeError
 pub type Overused = usage.Overused
 pub type Limits = search.Limits
 pub type Ending = search.Ending
+pub type Missing = missing.Missing
+pub type Reason = missing.Reason
 
 // Reads a type such as "fn(List<a>) -> [none | some: (a, List<a>)]". A name that starts with a
 // lower-case letter is a type variable.
@@ -38,16 +42,31 @@ pub fn single_use(name: Str, signature: Str) -> Component fails scan.ParseError 
   Component { name, signature: parse_type(signature), is_single_use: true }
 }
 
-// Searches for expressions of the wanted type, from the smallest up.
-pub fn find(
-  components: [Component],
-  wanted: Type,
-  limits: Limits = Limits {},
-) -> (List<Expression>, Ending) fails BadDescription {
+pub type Outcome =
+  // One or more wirings, from the smallest up. There may be others unless it ended as :exhausted.
+  | found(List<Expression>, Ending)
+  // No wiring was found. Unless it ended as :exhausted, there may be one beyond the limit, and the
+  // missing types are a best guess, or there may be none to list.
+  | stalled(List<Missing>, Ending)
+
+// Searches backward from the wanted type, for expressions that `check` accepts.
+pub fn find(components: [Component], wanted: Type, limits: Limits = Limits {}) -> Outcome
+    fails BadDescription {
   problem = Problem.of(components, wanted)
   var searcher = search.Searcher.new(problem)
   found = searcher.smallest(limits)
-  (found.wirings, found.ending)
+  if found.wirings.is_empty() {
+    explanation = stalls.explain(searcher, limits)
+    ending = if found.ending is :exhausted {
+      explanation.limit else :exhausted
+    } else {
+      found.ending
+    }
+
+    return :stalled(explanation.missing, ending)
+  }
+
+  :found(found.wirings, found.ending)
 }
 
 // Fails unless the wiring has the wanted type, and consumes each single-use input at most once on

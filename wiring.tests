@@ -2,8 +2,9 @@ import ./src/helpers { described, wired }
 
 // Returns the first few wirings, as text.
 fn first(count: Int, lines: [Str], wanted: Str) -> List<Text> {
-  find(described(lines), parse_type(wanted), Limits { max_wirings: count }).0
-    .map(wiring => wiring.text())
+  outcome = find(described(lines), parse_type(wanted), Limits { max_wirings: count })
+  :found(wirings, _) = outcome else return []
+  wirings.map(wiring => wiring.text())
 }
 
 // Returns all of the wirings, as text, of a type that has few.
@@ -13,7 +14,9 @@ fn all(lines: [Str], wanted: Str) -> List<Text> {
 }
 
 fn ending(lines: [Str], wanted: Str, limits: Limits) -> Ending {
-  find(described(lines), parse_type(wanted), limits).1
+  match find(described(lines), parse_type(wanted), limits) {
+    :found(_, reason) | :stalled(_, reason) => reason
+  }
 }
 
 test "calls are chained, and the shorter chain comes first" {

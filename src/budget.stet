@@ -12,6 +12,15 @@ pub fn Budget.spend(edit self, steps: Size = 1) fails OutOfSteps {
   @steps_left -= steps
 }
 
+// Moves at most `steps` into a budget of their own.
+pub fn Budget.lend(edit self, steps: Size) -> Budget {
+  share = Budget.new(min(steps, @steps_left))
+  @steps_left -= share.steps_left
+  share
+}
+
+pub fn Budget.take_back(edit self, take share: Budget) { @steps_left += share.steps_left }
+
 // Runs work that has no limit.
 pub fn unlimited<T: Owned>(work: fn(edit Budget) -> T fails OutOfSteps) -> T {
   var budget = Budget.new(Int.max_value())

@@ -51,6 +51,14 @@ pub type Role =
 
 pub data Goal { wanted: Term, scope: Frozen<Scope> = Frozen.of(Scope {}), role: Role = :block }
 
+// Goals are met from the least vague up, since meeting one may reveal the types of the others.
+pub fn Goal.vagueness(self, bindings: Bindings) -> Int {
+  :known(shape) = bindings.follow(@wanted) else return 2
+  takes_unknown = shape.head is :function
+    and shape.parameters().any(parameter => bindings.follow(parameter) is :unknown(_))
+  if takes_unknown { 1 } else { 0 }
+}
+
 pub data Hole { slot: Size, goal: Goal }
 
 // Each step of the search copies a draft, so its nodes are shared. The root is in slot 0.
@@ -68,19 +76,11 @@ pub fn Draft.new(goal: Goal, take bindings: Bindings) -> Draft {
 // Each hole counts as one node.
 pub fn Draft.size(self) -> Size { @slots.size }
 
-// Removes the hole that should be filled next. It's the newest of those whose types say most, since
-// filling it may reveal the types of the others.
+// Removes the hole that should be filled next, which is the newest of the least vague.
 pub fn Draft.take_hole(edit self) -> Hole? {
-  vagueness = @holes.map(hole => @vagueness(hole.goal.wanted))
+  vagueness = @holes.map(hole => hole.goal.vagueness(@bindings))
   least = try vagueness.min()
   @holes.remove(try vagueness.find_last_where(rank => rank == least))
-}
-
-fn Draft.vagueness(self, wanted: Term) -> Int {
-  :known(shape) = @bindings.follow(wanted) else return 2
-  takes_unknown = shape.head is :function
-    and shape.parameters().any(parameter => @bindings.follow(parameter) is :unknown(_))
-  if takes_unknown { 1 } else { 0 }
 }
 
 // Puts a node in a slot, with a hole for each of its children.

@@ -18,7 +18,7 @@ pub data Limits {
   // As counted by `Expression.size`.
   max_size: Positive = 100,
   // A step is a small, fixed amount of work, so the same call always has the same outcome.
-  max_steps: Positive = 10_000_000,
+  max_steps: Positive = 20_000_000,
 }
 
 // Why a search ended. Either it had nothing left to try, or it reached the limit of this name.
@@ -48,6 +48,13 @@ pub fn Searcher.smallest(edit self, limits: Limits) -> Found {
   }
 
   Found { wirings: wirings.into_list(), ending }
+}
+
+// Returns the smallest way to complete a draft, as if every input were reusable.
+pub fn Searcher.complete(edit self, start: Draft, max_size: Int, edit budget: Budget) -> Draft
+    fails Ending {
+  var walk = Walk { start, single_use: Set(), max_size }
+  @next(edit walk, edit budget)
 }
 
 // A position among the ways to complete `start`.
@@ -101,9 +108,5 @@ fn Searcher.visit(edit self, take draft: Draft, edit walk: Walk, edit budget: Bu
 // Filling holes only adds uses, so a draft that overuses an input can't be mended.
 fn overuses(draft: Draft, single_use: Set<Text>) -> Bool {
   inputs = draft.components_among(single_use)
-  if not inputs.is_empty() {
-    usage.check_usage(draft.sketch(), inputs) catch _ { return true }
-  }
-
-  false
+  not inputs.is_empty() and not usage.allows(draft.sketch(), inputs)
 }

@@ -28,6 +28,11 @@ pub fn check_usage(expression: Expression, single_use: [Text]) fails Overused {
   if mentions_any(expression, inputs) { check_variables(expression, inputs, 0) }
 }
 
+pub fn allows(expression: Expression, single_use: [Text]) -> Bool {
+  check_usage(expression, single_use) catch _ { return false }
+  true
+}
+
 fn check_name(expression: Expression, name: Expression) fails Overused {
   claim if succeeds { is_never_consumed_twice(expression, name) }
 

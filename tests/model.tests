@@ -162,7 +162,8 @@ fn compare_with_model(world: World) {
   for size in 1..=max_size { expected.append(whole.expressions(size)) }
   expected.retain(wiring => spares_inputs(world, wiring))
 
-  found = find(world.components, world.wanted, Limits { max_wirings: 1_000_000, max_size }).0
+  outcome = find(world.components, world.wanted, Limits { max_wirings: 1_000_000, max_size })
+  found: List<Expression> = if outcome is :found(wirings, _) { wirings } else { [] }
   expect Set.of(found) == Set.of(expected)
   expect found.map(wiring => wiring.size()) == expected.map(wiring => wiring.size())
 }
