@@ -52,6 +52,18 @@ pub type Outcome =
 // Searches backward from the wanted type, for expressions that `check` accepts.
 pub fn find(components: [Component], wanted: Type, limits: Limits = Limits {}) -> Outcome
     fails BadDescription {
+  claim if succeeds and result is :found(wirings, _) {
+    search.is_smallest_first(wirings)
+      and search.has_no_repeats(wirings)
+      and 1 <= wirings.size <= limits.max_wirings
+  }
+
+  claim if succeeds and result is :found(wirings, _) {
+    every wiring in wirings {
+      wiring.size() <= limits.max_size and spares_single_use_inputs(components, wiring)
+    }
+  }
+
   problem = Problem.of(components, wanted)
   var searcher = search.Searcher.new(problem)
   found = searcher.smallest(limits)
@@ -66,6 +78,13 @@ pub fn find(components: [Component], wanted: Type, limits: Limits = Limits {}) -
     return :stalled(explanation.missing, ending)
   }
 
+  // The search is intricate, so the checker has the last word on what leaves the package.
+  for index, wiring in found.wirings {
+    invariant every done in found.wirings[..index] { spares_single_use_inputs(components, done) }
+
+    check_against(problem, components, wiring) catch _ { panic("the search built a bad wiring") }
+  }
+
   :found(found.wirings, found.ending)
 }
 
@@ -75,11 +94,15 @@ pub fn check(components: [Component], wanted: Type, wiring: Expression)
     fails BadDescription | TypeError | Overused {
   claim if succeeds { spares_single_use_inputs(components, wiring) }
 
-  typing.check_type(Problem.of(components, wanted), wiring)
-  usage.check_usage(
-    wiring,
-    components.filter(component => component.is_single_use).map(component => component.name),
-  )
+  check_against(Problem.of(components, wanted), components, wiring)
+}
+
+fn check_against(problem: Problem, components: [Component], wiring: Expression) {
+  claim if succeeds { spares_single_use_inputs(components, wiring) }
+
+  typing.check_type(problem, wiring)
+  inputs = components.filter(component => component.is_single_use)
+  usage.check_usage(wiring, inputs.map(input => input.name))
 }
 
 // No single-use input is consumed twice, whichever case each split takes, and however often the

@@ -33,26 +33,51 @@ pub fn Searcher.new(problem: Problem) -> Searcher {
   Searcher { estimator: Estimator.new(toolbox.catalog), toolbox }
 }
 
-pub fn Searcher.smallest(edit self, limits: Limits) -> Found {
-  start = Draft.new(Goal { wanted: @toolbox.problem.wanted }, Bindings.new())
-  var budget = Budget.new(limits.max_steps), wirings = Set<Expression>()
-  var walk = Walk { start, single_use: @toolbox.problem.single_use, max_size: limits.max_size }
-  var ending = Ending.max_wirings
-  while wirings.size < limits.max_wirings {
-    draft = @next(edit walk, edit budget) catch stop {
-      ending = stop
-      break
-    }
-
-    wirings.put(draft.sketch())
+pub spec fn is_smallest_first(wirings: [Expression]) -> Bool {
+  every later in 0..wirings.size {
+    every earlier in 0..later { wirings[earlier].size() <= wirings[later].size() }
   }
-
-  Found { wirings: wirings.into_list(), ending }
 }
 
+pub spec fn has_no_repeats(wirings: [Expression]) -> Bool {
+  every later in 0..wirings.size {
+    every earlier in 0..later { wirings[earlier] != wirings[later] }
+  }
+}
+
+pub fn Searcher.smallest(edit self, limits: Limits) -> Found {
+  claim is_smallest_first(result.wirings) and has_no_repeats(result.wirings)
+  claim result.wirings.size <= limits.max_wirings
+  claim every wiring in result.wirings { wiring.size() <= limits.max_size }
+
+  start = Draft.new(Goal { wanted: @toolbox.problem.wanted }, Bindings.new())
+  var budget = Budget.new(limits.max_steps), wirings = List<Expression>(), seen = Set<Expression>()
+  var walk = Walk { start, single_use: @toolbox.problem.single_use, max_size: limits.max_size }
+  while wirings.size < limits.max_wirings {
+    invariant walk.max_size == limits.max_size and wirings.size <= limits.max_wirings
+    invariant is_smallest_first(wirings) and has_no_repeats(wirings)
+    invariant every earlier in wirings { seen.has(earlier) and earlier.size() <= walk.size }
+
+    wiring =
+      (@next(edit walk, edit budget) catch ending { return Found { wirings, ending } }).wiring
+
+    // Two guesses at a generic result's type can lead to the same expression.
+    if seen.add(wiring) { wirings.push(wiring) }
+  }
+
+  Found { wirings, ending: :max_wirings }
+}
+
+// A finished draft.
+pub data Completion { wiring: Expression, bindings: Bindings }
+
 // Returns the smallest way to complete a draft, as if every input were reusable.
-pub fn Searcher.complete(edit self, start: Draft, max_size: Int, edit budget: Budget) -> Draft
-    fails Ending {
+pub fn Searcher.complete(
+  edit self,
+  start: Draft,
+  max_size: Positive,
+  edit budget: Budget,
+) -> Completion fails Ending {
   var walk = Walk { start, single_use: Set(), max_size }
   @next(edit walk, edit budget)
 }
@@ -61,30 +86,46 @@ pub fn Searcher.complete(edit self, start: Draft, max_size: Int, edit budget: Bu
 type Walk {
   start: Draft,
   single_use: Set<Text>,
-  max_size: Int,
+  max_size: Positive,
   // The size that the current pass is looking for, and the drafts that it has yet to visit.
   size: Int = 0,
   stack: List<Draft> = [],
   // The least size that a draft could have, among those that were too large for this pass.
   next_size: Int? = 1,
 }
+  claim @size <= @max_size
+  claim if @next_size is some(next) { next > @size }
 
-// Returns the next draft that has no holes.
-fn Searcher.next(edit self, edit walk: Walk, edit budget: Budget) -> Draft fails Ending {
+// Finishes the next draft.
+fn Searcher.next(edit self, edit walk: Walk, edit budget: Budget) -> Completion fails Ending {
+  claim walk.size >= old walk.size and walk.max_size == old walk.max_size
+  claim if succeeds { result.wiring.size() == walk.size }
+
   loop {
+    invariant walk.size >= old walk.size and walk.max_size == old walk.max_size
+
     while walk.stack.pop() is some(draft) {
       complete = @visit(draft, edit walk, edit budget) catch OutOfSteps(_) { fail :max_steps }
       if complete is some(found) { return found }
     }
 
-    walk.size = walk.next_size.take() else fail :exhausted
-    if walk.size > walk.max_size { fail :max_size }
+    size = walk.next_size.take() else fail :exhausted
+    if size > walk.max_size { fail :max_size }
+    walk.size = size
     walk.stack.push(walk.start)
   }
 }
 
-// Returns the draft if this pass is looking for it. Otherwise it's extended, put off or dropped.
-fn Searcher.visit(edit self, take draft: Draft, edit walk: Walk, edit budget: Budget) -> Draft? {
+// Finishes the draft if this pass is looking for it. Otherwise it's extended, put off or dropped.
+fn Searcher.visit(
+  edit self,
+  take draft: Draft,
+  edit walk: Walk,
+  edit budget: Budget,
+) -> Completion? {
+  claim walk.size == old walk.size and walk.max_size == old walk.max_size
+  claim if succeeds and result is some(found) { found.wiring.size() == walk.size }
+
   budget.spend(draft.size())
   if is_padded(edit draft, edit budget) or overuses(draft, walk.single_use) { return none }
 
@@ -102,7 +143,8 @@ fn Searcher.visit(edit self, take draft: Draft, edit walk: Walk, edit budget: Bu
   }
 
   // A smaller one was returned by an earlier pass.
-  if draft.size() == walk.size { draft } else { none }
+  wiring = draft.sketch()
+  if wiring.size() == walk.size { Completion { wiring, bindings: draft.bindings } } else { none }
 }
 
 // Filling holes only adds uses, so a draft that overuses an input can't be mended.

@@ -9,7 +9,7 @@ import ./expression { Expression }
 import ./missing { Missing, Reason, type_of }
 import ./problem { Problem }
 import ./recipes { Recipe, is_regress, recipes_for }
-import ./search { Ending, Limits, Searcher }
+import ./search { Completion, Ending, Limits, Searcher }
 import ./terms { Bindings, Scheme }
 import ./usage
 
@@ -21,9 +21,9 @@ pub fn explain(take searcher: Searcher, limits: Limits) -> Explanation {
   root = Goal { wanted: tracer.searcher.toolbox.problem.wanted }
   has_single_use = not tracer.searcher.toolbox.problem.single_use.is_empty()
   if has_single_use
-      and tracer.attempt(root, Bindings.new(), limits.max_steps / 2, edit budget) is some(draft) {
+      and tracer.attempt(root, Bindings.new(), limits.max_steps / 2, edit budget) is some(found) {
     return Explanation {
-      missing: overused_inputs(tracer.searcher.toolbox.problem, draft.sketch()),
+      missing: overused_inputs(tracer.searcher.toolbox.problem, found.wiring),
       limit: none,
     }
   }
@@ -74,9 +74,9 @@ fn Tracer.attempt(
   bindings: Bindings,
   steps: Size,
   edit budget: Budget,
-) -> Draft? {
+) -> Completion? {
   var share = budget.lend(steps)
-  found: Draft? = @searcher.complete(
+  found: Completion? = @searcher.complete(
     Draft.new(goal, bindings),
     @limits.max_size,
     edit share,
@@ -145,8 +145,8 @@ fn Tracer.without_met_needs(edit self, take recipe: Recipe, edit budget: Budget)
   needs = replace(edit recipe.needs, []).sorted_by(need => need.vagueness(recipe.bindings))
   for need in needs {
     has_failed = @keys.has(GoalKey.of(need, recipe.bindings, edit budget))
-    if not has_failed and @attempt(need, recipe.bindings, steps, edit budget) is some(draft) {
-      recipe.bindings = draft.bindings
+    if not has_failed and @attempt(need, recipe.bindings, steps, edit budget) is some(found) {
+      recipe.bindings = found.bindings
     } else {
       recipe.needs.push(need)
     }
