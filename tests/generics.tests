@@ -1,0 +1,55 @@
+// Rules that have to hold with generic components, which the model can't handle.
+
+import /src/helpers { described }
+import /wiring { Case, Component, Expression, Limits, Type, check, find, parse_type }
+import ./worlds { World, concrete_world, generic_world }
+
+fn wirings_in(world: World, limits: Limits) -> List<Expression> {
+  if find(world.components, world.wanted, limits) is :found(wirings, _) { wirings } else { [] }
+}
+
+test "each wiring passes the checker, and no two read the same" (seed: u64) {
+  world = generic_world(seed)
+  wirings = wirings_in(world, Limits { max_wirings: 50, max_steps: 30_000 })
+  for wiring in wirings { check(world.components, world.wanted, wiring) }
+  expect Set.of(wirings.map(wiring => wiring.text())).size == wirings.size
+}
+
+// Puts a type variable in place of each D.
+fn loosened(signature: Type) -> Type {
+  match signature {
+    :named("D", _) => :variable("d")
+    :named(_, _) | :variable(_) | :unit => signature
+    :pair(first, second) => :pair(loosened(first), loosened(second))
+    :variant(cases) => :variant(cases.map(case => Case { ..case, payload: loosened(case.payload) }))
+    :function(parameters, output) => :function(parameters.map(loosened), loosened(output))
+  }
+}
+
+test "making components more general loses no wiring" (seed: u64) {
+  limits = Limits { max_wirings: 1_000_000, max_size: 6 }
+  world = concrete_world(seed)
+  components =
+    world.components.map(item => Component { ..item, signature: loosened(item.signature) })
+  general = Set.of(wirings_in(World { components, wanted: world.wanted }, limits))
+  expect wirings_in(world, limits).all(wiring => general.has(wiring))
+}
+
+// This doesn't rely on the checker's rules. None of these components has to copy a coin, so any
+// wiring that got two cups out of one coin would have spent it twice.
+test "no generic component helps a wiring to spend one coin twice" {
+  helper = each(
+    "pass: fn(a) -> a",
+    "tag: fn(a) -> [left: a | right: a]",
+    "log: fn(a) -> (a, Line)",
+    "apply: fn(a, fn(a) -> b) -> b",
+    "twice: fn(fn() -> a) -> (a, a)",
+    "wrap: fn(fn(a) -> b) -> (fn(a) -> b, Line)",
+  )
+
+  (wanted, limits) = (parse_type("(Cup, Cup)"), Limits { max_wirings: 1, max_size: 14 })
+  with_one_coin = described(["once coin: Coin", "buy: fn(Coin) -> Cup", helper])
+  with_many = described(["coin: Coin", "buy: fn(Coin) -> Cup", helper])
+  expect find(with_one_coin, wanted, limits) is :stalled(_, :max_size | :exhausted)
+  expect find(with_many, wanted, limits) is :found(_, _)
+}

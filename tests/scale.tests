@@ -1,0 +1,48 @@
+// Large and hostile problems. Steps stand in for time, so these don't depend on the machine.
+
+import random
+import /wiring { Component, Ending, Limits, find, parse_type, reusable }
+
+fn smallest_size(components: [Component], wanted: Str, limits: Limits = Limits {}) -> Int? {
+  outcome = find(components, parse_type(wanted), Limits { ..limits, max_wirings: 1 })
+  if outcome is :found(wirings, _) { wirings[0].size() } else { none }
+}
+
+test "the shortest chain is found among 5,000 converters" {
+  // No converter gets more than 10 formats further, so it takes 30 calls to get from T0 to T300.
+  var rng = random.new(1), tools: List<Component> = [reusable("input", "T0")]
+  for hop in 0..30 {
+    tools.push(reusable("hop{hop}", "fn(T{hop * 10}) -> T{hop * 10 + 10}"))
+  }
+
+  while tools.size <= 5_000 {
+    from = 10 + rng.below(280)
+    tools.push(reusable("convert{tools.size}", "fn(T{from}) -> T{from + rng.below(21) - 10}"))
+  }
+
+  expect smallest_size(tools, "T300", Limits { max_steps: 1_000_000 }) == 61
+}
+
+test "errors are passed along a chain of ten steps that can fail" {
+  steps = List.filled_by(10, n => reusable("step{n}", "fn(T{n}) -> [ok: T{n + 1} | error: E]"))
+  expect smallest_size(steps, "fn(T0) -> [ok: T10 | error: E]") == 58
+}
+
+test "a wiring can be 500 calls deep, and a stall can be too" {
+  var links = List.filled_by(500, n => reusable("link{n}", "fn(T{n}) -> T{n + 1}"))
+  expect find(links, parse_type("T500")) is :stalled([only], :exhausted)
+    and only.needed_by.size == 500
+  links.push(reusable("input", "T0"))
+  expect smallest_size(links, "T500", Limits { max_size: Int.max_value() }) == 1_001
+}
+
+test "a wiring that would have 2^100 nodes is just too large" {
+  var tools = List.filled_by(100, n => reusable("join{n}", "fn(T{n}, T{n}) -> T{n + 1}"))
+  tools.push(reusable("input", "T0"))
+  expect find(tools, parse_type("T100")) == :stalled([], :max_size)
+}
+
+test "a search ends even if its goal's type doubles at each call" {
+  tools = [reusable("halve", "fn(Box<(a, a)>) -> Box<a>"), reusable("box", "Box<((A, B), (A, B))>")]
+  expect find(tools, parse_type("Box<C>"), Limits { max_steps: 100_000 }) is :stalled(_, :max_steps)
+}
