@@ -5,7 +5,7 @@ import ./draft { Draft, Form, Goal, Hole, Role, Subject }
 import ./guesses { guesses_for, is_given_its_result }
 import ./offers { Catalog }
 import ./problem { Problem }
-import ./terms { Scheme, Shape, Term }
+import ./terms { Bindings, Scheme, Shape, Term }
 
 // What the moves are made from.
 pub data Toolbox { problem: read Problem, catalog: Frozen<Catalog>, guesses: List<Scheme> }
@@ -15,40 +15,54 @@ pub fn Toolbox.of(problem: Problem) -> Toolbox {
   Toolbox { problem, catalog, guesses: guesses_for(problem) }
 }
 
-// `hole` has already been taken from `draft`.
-pub fn Toolbox.moves(self, draft: Draft, hole: Hole, edit budget: Budget) -> List<Draft> {
-  var mover = Mover { hole }
-  wanted = draft.bindings.follow(hole.goal.wanted)
-  for position, variable in hole.goal.scope.variables {
+// How an expression begins: with a name, or by building the wanted type from its parts.
+pub type Opening = variable(Size) | component(Text) | build(Frozen<Shape>)
+
+pub fn Toolbox.openings(self, goal: Goal, bindings: Bindings) -> List<Opening> {
+  wanted = bindings.follow(goal.wanted)
+  var openings = List<Opening>()
+  for position, variable in goal.scope.variables {
     // An empty case's payload would only be another way to write `()`.
-    if wanted.is_unit() and draft.bindings.follow(variable).is_unit() { continue }
-    var named = draft
-    named.fill(hole.slot, :variable(position))
-    mover.use_value(named, variable, @guesses, edit budget)
+    if wanted.is_unit() and bindings.follow(variable).is_unit() { continue }
+    openings.push(:variable(position))
   }
 
-  for name in @candidates(wanted) {
-    scheme = @problem.components[name]
-    var named = draft
-    named.fill(hole.slot, :component(name))
-    value = named.bindings.instantiate(scheme)
-    mover.use_value(
-      named,
-      value,
-      if is_given_its_result(scheme.term) { [] } else { @guesses },
-      edit budget,
-    )
+  match wanted {
+    :unknown(_) => for name, _ in @problem.components { openings.push(:component(name)) }
+    :known(shape) => {
+      for name in @catalog.candidates(shape.head) { openings.push(:component(name)) }
+      openings.push(:build(shape))
+    }
   }
 
-  if wanted is :known(shape) { mover.build(draft, shape.value) }
-  mover.drafts
+  openings
 }
 
-fn Toolbox.candidates(self, wanted: Term) -> List<Text> {
-  match wanted {
-    :known(shape) => @catalog.candidates(shape.head).into_list()
-    :unknown(_) => @problem.components.keys()
+// Returns the drafts that use an opening in a hole, which has already been taken from `draft`.
+pub fn Toolbox.moves(
+  self,
+  take draft: Draft,
+  hole: Hole,
+  opening: Opening,
+  edit budget: Budget,
+) -> List<Draft> {
+  var mover = Mover { hole }
+  match opening {
+    :variable(position) => {
+      draft.fill(hole.slot, :variable(position))
+      mover.use_value(draft, hole.goal.scope.variables[position], @guesses, edit budget)
+    }
+    :component(name) => {
+      scheme = @problem.components[name]
+      guesses: [Scheme] = if is_given_its_result(scheme.term) { [] } else { @guesses }
+      draft.fill(hole.slot, :component(name))
+      value = draft.bindings.instantiate(scheme)
+      mover.use_value(draft, value, guesses, edit budget)
+    }
+    :build(shape) => mover.build(draft, shape.value)
   }
+
+  mover.drafts
 }
 
 type Mover { hole: read Hole, drafts: List<Draft> = [] }

@@ -1,10 +1,10 @@
 // Finds wirings from the smallest up, by a depth-first pass over the drafts for each size in turn.
 
 import ./budget { Budget, OutOfSteps }
-import ./draft { Draft, Goal }
+import ./draft { Draft, Goal, Hole }
 import ./estimate { Estimator }
 import ./expression { Expression }
-import ./moves { Toolbox }
+import ./moves { Opening, Toolbox }
 import ./padding { is_padded }
 import ./problem { Problem }
 import ./terms { Bindings, Scheme }
@@ -82,14 +82,17 @@ pub fn Searcher.complete(
   @next(edit walk, edit budget)
 }
 
+// An opening's moves are only made when their turn comes, since one hole can have millions in all.
+type Task = visit(Draft) | extend(Frozen<Draft>, Hole, Opening)
+
 // A position among the ways to complete `start`.
 type Walk {
   start: Draft,
   single_use: Set<Text>,
   max_size: Positive,
-  // The size that the current pass is looking for, and the drafts that it has yet to visit.
+  // The size that the current pass is looking for, and what it has yet to do.
   size: Int = 0,
-  stack: List<Draft> = [],
+  stack: List<Task> = [],
   // The least size that a draft could have, among those that were too large for this pass.
   next_size: Int? = 1,
 }
@@ -104,15 +107,31 @@ fn Searcher.next(edit self, edit walk: Walk, edit budget: Budget) -> Completion 
   loop {
     invariant walk.size >= old walk.size and walk.max_size == old walk.max_size
 
-    while walk.stack.pop() is some(draft) {
-      complete = @visit(draft, edit walk, edit budget) catch OutOfSteps(_) { fail :max_steps }
+    while walk.stack.pop() is some(task) {
+      complete = @perform(task, edit walk, edit budget) catch OutOfSteps(_) { fail :max_steps }
       if complete is some(found) { return found }
     }
 
     size = walk.next_size.take() else fail :exhausted
     if size > walk.max_size { fail :max_size }
     walk.size = size
-    walk.stack.push(walk.start)
+    walk.stack.push(:visit(walk.start))
+  }
+}
+
+fn Searcher.perform(
+  edit self,
+  take task: Task,
+  edit walk: Walk,
+  edit budget: Budget,
+) -> Completion? {
+  match take task {
+    :visit(draft) => @visit(draft, edit walk, edit budget)
+    :extend(draft, hole, opening) => {
+      var drafts = @toolbox.moves(draft.value, hole, opening, edit budget)
+      while drafts.pop() is some(extended) { walk.stack.push(:visit(extended)) }
+      none
+    }
   }
 }
 
@@ -136,9 +155,10 @@ fn Searcher.visit(
   }
 
   if draft.take_hole() is some(hole) {
-    var extended = @toolbox.moves(draft, hole, edit budget)
-    extended.reverse()
-    walk.stack.append(extended)
+    openings = @toolbox.openings(hole.goal, draft.bindings)
+    budget.spend(openings.size)
+    shared = Frozen.of(draft)
+    for opening in reverse openings { walk.stack.push(:extend(shared, hole, opening)) }
     return none
   }
 
