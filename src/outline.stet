@@ -8,7 +8,7 @@ import ./terms { Bindings, Head, Term }
 pub type Outline =
   | anything
   | shaped(Head, List<Outline>)
-  // Any type from which this one can be got by calling, unpacking and splitting, including itself.
+  // Any type that has this one somewhere inside it, or is this one.
   | holding(Outline)
 
 // This keeps all of a type like [ok: List<Row> | error: Message]. It only affects speed.
@@ -26,9 +26,19 @@ pub fn Outline.needs_from(self, offer: Offer, edit budget: Budget) -> List<Outli
   var choices = List.filled(offer.unknown_count, Outline.anything)
 
   // The search may go on to take a generic result apart, so that needn't be this very type.
-  wanted: Outline = if offer.output is :unknown(_) { :holding(self) } else { self }
+  wanted: Outline = if offer.output is :unknown(_) { :holding(@held() else self) } else { self }
   if not wanted.matches(offer.output, edit choices) { return none }
   offer.needs.map(need => filled_in(need, choices).cut_to(kept_levels))
+}
+
+// Returns what some part of this holds. A holder of a holder is simplified to a holder of that, or
+// there would be an outline for each way to nest the generic containers.
+fn Outline.held(self) -> Outline? {
+  match self {
+    :anything => none
+    :holding(held) => held
+    :shaped(_, parts) => parts.filter_map(part => part.held()).first()
+  }
 }
 
 // Notes in `choices` what the term's unknowns would have to be.
@@ -56,12 +66,7 @@ fn Outline.may_be_in(self, term: Term, unknown_count: Size) -> Bool {
 
   // It may fit in several places, so no choice is forced.
   var ignored = List.filled(unknown_count, Outline.anything)
-  if @matches(term, edit ignored) { return true }
-  match shape.head {
-    :named(_) | :fixed(_) | :unit => false
-    :pair | :variant(_) => shape.parts.any(part => @may_be_in(part, unknown_count))
-    :function => @may_be_in(shape.output(), unknown_count)
-  }
+  @matches(term, edit ignored) or shape.parts.any(part => @may_be_in(part, unknown_count))
 }
 
 fn filled_in(term: Term, choices: [Outline]) -> Outline {

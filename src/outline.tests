@@ -22,5 +22,6 @@ test "a bare generic result may be anything that holds what's wanted" {
   future = Outline.shaped(:named("Future"), [:holding(outline("Row"))])
   expect needs("fn(Future<a>) -> a", outline("Row")) == [future]
   expect needs("fn(Url) -> Future<[ok: (Key, Row) | error]>", future) == [outline("Url")]
-  expect needs(each("fn() -> Future<List<Row>>", "fn() -> Future<fn(Row) -> Key>"), future) is none
+  expect needs("fn() -> Future<List<Key>>", future) is none
+  expect needs("fn(Future<a>) -> a", future) == [future]
 }

@@ -7,6 +7,9 @@ import ./outline { Outline }
 // One way to make an outline. The needs are the ids of outlines, and the rest is as in an Offer.
 pub data Route { size: Int, needs: List<Size> = [], is_part: Bool = false, paths: Paths = Paths {} }
 
+// An outline is kept for the whole search. Charging well for it lets the steps limit memory too.
+const steps_per_outline = 50
+
 pub type RouteMap {
   catalog: Frozen<Catalog>,
   // An outline's id is its position here.
@@ -62,7 +65,9 @@ pub fn RouteMap.routes_through(
   var routes = List<Route>()
   for offer in offers {
     needs = @outlines.key_at(id).needs_from(offer, edit budget) else continue
+    known = @outlines.size
     ids = needs.map(need => @id_of(need))
+    budget.spend((@outlines.size - known) * steps_per_outline)
     is_part = offer.may_be_shared()
     routes.push(Route { size: offer.size, needs: ids, is_part, paths: offer.paths })
   }

@@ -46,3 +46,10 @@ test "a search ends even if its goal's type doubles at each call" {
   tools = [reusable("halve", "fn(Box<(a, a)>) -> Box<a>"), reusable("box", "Box<((A, B), (A, B))>")]
   expect find(tools, parse_type("Box<C>"), Limits { max_steps: 100_000 }) is :stalled(_, :max_steps)
 }
+
+test "fifty generic accessors don't get in the way of a plain chain" {
+  var tools = List.filled_by(20, n => reusable("link{n}", "fn(T{n}) -> T{n + 1}"))
+  for n in 0..50 { tools.push(reusable("open{n}", "fn(Box{n}<a>) -> a")) }
+  tools.push(reusable("input", "Box3<Box7<T0>>"))
+  expect smallest_size(tools, "T20") == 45
+}
