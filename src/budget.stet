@@ -3,7 +3,7 @@
 
 pub data OutOfSteps {}
 
-pub type Budget { pub readonly steps_left: Int }
+pub unique type Budget { pub readonly steps_left: Int }
 
 pub fn Budget.new(steps: Int) -> Budget { Budget { steps_left: steps } }
 

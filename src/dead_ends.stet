@@ -16,6 +16,8 @@ pub data Unmet {
 pub fn dead_ends(goals: [Unmet]) -> List<Int> {
   // A limit may have kept the search from a goal that can be met.
   can_be_met = spread(goals, goals.map(_ => false))
+
+  // allow(slow-guard): It only checks the one start.
   matters = needs_except(goals, can_be_met).reached([0])
 
   is_end = goals.map(goal => goal.ways.is_empty() or goal.is_partly_met)

@@ -107,6 +107,7 @@ fn Draft.add_holes(edit self, goals: [Goal], position: Size) {
   for index, goal in goals { @holes.insert(position, Hole { slot: first + index, goal }) }
 }
 
+// allow(may-not-terminate): The slots form a tree.
 fn Draft.count_holes(self, slot: Size) -> Int {
   node = @slots[slot] else return 1
   var count = 0
@@ -136,6 +137,7 @@ pub fn Draft.components_among(self, names: Set<Text>) -> List<Text> {
 }
 
 // Returns the expression in a slot, with `()` in place of each hole.
+// allow(may-not-terminate): The slots form a tree.
 pub fn Draft.sketch(self, slot: Size = 0) -> Expression {
   node = @slots[slot] else return :unit
   first = node.first_child

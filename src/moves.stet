@@ -68,6 +68,7 @@ pub fn Toolbox.moves(
 type Mover { hole: read Hole, drafts: List<Draft> = [] }
 
 // Adds the ways to use the value that `draft` has in the hole's slot, whose type is `value`.
+// allow(may-not-terminate): Each call spends from the budget.
 fn Mover.use_value(
   edit self,
   take draft: Draft,

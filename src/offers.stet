@@ -35,6 +35,7 @@ pub fn offers_of(scheme: Scheme, source: Text? = none) -> List<Offer> {
   offers
 }
 
+// allow(may-not-terminate): Each call's output is a part of its caller's.
 fn add_offers(edit offers: List<Offer>, whole: Offer) {
   offers.push(whole)
   :known(shape) = whole.output else return
@@ -51,7 +52,7 @@ fn add_offers(edit offers: List<Offer>, whole: Offer) {
     }
     // The two nodes are the unpacking and its body.
     :pair => for output in shape.parts {
-      add_offers(edit offers, Offer { ..whole, output, size: whole.size + 2, is_part: true })
+      add_offers(edit offers, whole.part(output, 2, whole.paths))
     }
     :variant(labels) => for index, output in shape.parts {
       paths = Paths {
@@ -59,10 +60,13 @@ fn add_offers(edit offers: List<Offer>, whole: Offer) {
         last: whole.paths.last and index == labels.size - 1,
       }
 
-      size = whole.size + 1 + labels.size
-      add_offers(edit offers, Offer { ..whole, output, size, is_part: true, paths })
+      add_offers(edit offers, whole.part(output, 1 + labels.size, paths))
     }
   }
+}
+
+fn Offer.part(self, output: Term, extra_nodes: Size, paths: Paths) -> Offer {
+  Offer { ..self, output, size: @size + extra_nodes, is_part: true, paths }
 }
 
 // The offers of all of the components, by the heads of their outputs.

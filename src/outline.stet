@@ -14,6 +14,7 @@ pub type Outline =
 // This keeps all of a type like [ok: List<Row> | error: Message]. It only affects speed.
 const kept_levels = 3
 
+// allow(may-not-terminate): Each call has one level fewer.
 pub fn Outline.of(term: Term, bindings: Bindings, levels: Int = kept_levels) -> Outline {
   :known(shape) = bindings.follow(term) else return :anything
   if levels <= 0 { return :anything }

@@ -64,6 +64,7 @@ pub fn is_regress(recipe: Recipe, goal: Goal, catalog: Catalog, edit budget: Bud
   })
 }
 
+// allow(may-not-terminate): Each call spends from the budget.
 fn contains(whole: Term, part: Term, bindings: Bindings, edit budget: Budget) -> Bool {
   if bindings.are_same(whole, part, edit budget) { return true }
   :known(shape) = bindings.follow(whole) else return false

@@ -79,6 +79,7 @@ pub fn Bindings.follow(self, take term: Term) -> Term {
 
 // Binds unknowns so that the two terms are equal. If that can't be done, it returns false and may
 // leave some of them bound, so the caller has to discard these bindings.
+// allow(may-not-terminate): Each call spends from the budget.
 pub fn Bindings.unify(edit self, left: Term, right: Term, edit budget: Budget) -> Bool {
   budget.spend()
   match (@follow(left), @follow(right)) {
@@ -101,6 +102,7 @@ fn Bindings.bind(edit self, id: Size, term: Term, edit budget: Budget) -> Bool {
   true
 }
 
+// allow(may-not-terminate): Each call spends from the budget.
 fn Bindings.occurs(self, id: Size, term: Term, edit budget: Budget) -> Bool {
   budget.spend()
   match @follow(term) {
@@ -124,6 +126,7 @@ pub fn Bindings.generalize(self, term: Term, edit budget: Budget) -> Scheme {
   Scheme { term: renumbered, unknown_count: numbers.size }
 }
 
+// allow(may-not-terminate): Each call spends from the budget.
 fn Bindings.renumber(self, term: Term, edit numbers: Map<Size, Size>, edit budget: Budget) -> Term {
   budget.spend()
   match @follow(term) {
