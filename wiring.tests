@@ -93,6 +93,10 @@ test "a pair is unpacked once, for both of its parts" {
   expect first(1, tools, "Reply") == ["let (x0, x1) = open(mail) in reply(x1, x0)"]
 }
 
+test "one half of a pair can be called with the other" {
+  expect first(1, ["job: (Key, fn(Key) -> Row)"], "Row") == ["let (x0, x1) = job in x1(x0)"]
+}
+
 test "a variant is split where that gives the smallest wiring" {
   tools = [
     "upload: [text: Markdown | page: Html]",

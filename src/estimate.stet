@@ -132,10 +132,13 @@ fn Costs.consider(edit self, route: Route, costs_of: fn(Size) -> Costs) {
 
 fn cost_by(route: Route, cost_of: fn(Size) -> Cost?) -> Cost? {
   var own = route.size, shared = 0
-  for need in route.needs {
+  for index, need in route.needs {
     cost = try cost_of(need)
     own += cost.own
-    shared = max(shared, cost.whole - cost.own)
+
+    // A late need may come from the very unpacking that `route.size` has already counted.
+    is_late = index >= route.needs.size - route.late_needs
+    if not is_late { shared = max(shared, cost.whole - cost.own) }
   }
 
   // A part's own node may be just the variable that names it.

@@ -1,6 +1,6 @@
 // Lists all that can be got from a value, by calling it and taking the results apart.
 
-import ./terms { Head, Scheme, Term }
+import ./terms { Head, Scheme, Shape, Term }
 
 // For example, `load: fn(Path) -> (Head, Body)` offers itself, the pair and each half of it.
 pub data Offer {
@@ -14,6 +14,8 @@ pub data Offer {
   size: Int = 1,
   // Whether a pair or a variant is taken apart on the way.
   is_part: Bool = false,
+  // How many of the needs come after that, as the arguments of a function that was a part.
+  late_needs: Size = 0,
   paths: Paths = Paths {},
 }
 
@@ -41,15 +43,7 @@ fn add_offers(edit offers: List<Offer>, whole: Offer) {
   :known(shape) = whole.output else return
   match shape.head {
     :named(_) | :fixed(_) | :unit => {}
-    :function => {
-      needs = whole.needs + shape.parameters()
-      add_offers(edit offers, Offer {
-        ..whole,
-        output: shape.output(),
-        needs,
-        size: whole.size + 1,
-      })
-    }
+    :function => add_offers(edit offers, whole.called(shape.value))
     // The two nodes are the unpacking and its body.
     :pair => for output in shape.parts {
       add_offers(edit offers, whole.part(output, 2, whole.paths))
@@ -63,6 +57,12 @@ fn add_offers(edit offers: List<Offer>, whole: Offer) {
       add_offers(edit offers, whole.part(output, 1 + labels.size, paths))
     }
   }
+}
+
+fn Offer.called(self, function: Shape) -> Offer {
+  needs = @needs + function.parameters()
+  late_needs = if @is_part { @late_needs + function.parameters().size } else { 0 }
+  Offer { ..self, output: function.output(), needs, size: @size + 1, late_needs }
 }
 
 fn Offer.part(self, output: Term, extra_nodes: Size, paths: Paths) -> Offer {

@@ -5,7 +5,13 @@ import ./offers { Catalog, Offer, Paths }
 import ./outline { Outline }
 
 // One way to make an outline. The needs are the ids of outlines, and the rest is as in an Offer.
-pub data Route { size: Int, needs: List<Size> = [], is_part: Bool = false, paths: Paths = Paths {} }
+pub data Route {
+  size: Int,
+  needs: List<Size> = [],
+  is_part: Bool = false,
+  late_needs: Size = 0,
+  paths: Paths = Paths {},
+}
 
 // An outline is kept for the whole search. Charging well for it lets the steps limit memory too.
 const steps_per_outline = 50
@@ -68,8 +74,9 @@ pub fn RouteMap.routes_through(
     known = @outlines.size
     ids = needs.map(need => @id_of(need))
     budget.spend((@outlines.size - known) * steps_per_outline)
-    is_part = offer.may_be_shared()
-    routes.push(Route { size: offer.size, needs: ids, is_part, paths: offer.paths })
+
+    Offer { size, late_needs, paths, .. } = offer
+    routes.push(Route { size, needs: ids, is_part: offer.may_be_shared(), late_needs, paths })
   }
 
   routes
