@@ -13,3 +13,31 @@
 4. I never get two wirings that differ only in the names of their variables.
 5. If there's no wiring, I'm told which types are missing, and they really are.
 6. A search always ends, and tells me if a limit cut it short.
+
+## Other rules
+The search leaves out these expressions, though the checker accepts them. Rule 3 and `:exhausted`
+are about the rest.
+- It only calls, unpacks or splits a name or a call's result, never what it has just built. It has no
+  `let` for a plain value, so a result that's needed twice is worked out twice.
+- It skips padding: an unpacking whose parts go unused, a split whose arms are all the same and ignore
+  the payload, `fn(x) => f(x)`, a variable in place of `()`, and taking one value apart again inside
+  its own unpacking or split.
+- It unpacks only at the start of a wiring, a body or an arm, and takes independent pairs in one order.
+- It doesn't invent types. An argument that could have any type is never a new pair, case, function or
+  unit. A value whose type is still a variable is only taken apart as a shape that the description
+  supplies, with one such guess in a chain of calls. That isn't tried for a component like
+  `fn(a, Log) -> a`, whose own argument would do.
+
+Of outcomes:
+- Wirings of equal size come in no promised order, but the same call always gives the same outcome.
+- The missing types cover every route, so not all of them need be supplied, and supplying them may
+  reveal more. Types that only make each other are all listed, even if one is the wanted type.
+- Each missing type is listed once, nearest first, with those that some cases give at the end. Where
+  a generic argument could have several types, the list follows just the one with the smallest value.
+- A single-use input is only blamed when nothing else is missing.
+
+Of descriptions:
+- One is refused if it repeats a component's name or a variant's label, has a variant with no cases,
+  or nests a type more than 200 levels deep.
+- Names in the notation are ASCII letters, digits and `_`, and start with a letter. Names in terms that
+  are built directly can be any text.

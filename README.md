@@ -1,4 +1,92 @@
 # wiring
 
-A Stet package that finds ways to combine the functions and values that you have into a type that
-you want.
+A Stet package that finds the glue between what you have and what you need. Describe your functions
+and values by their types, and name the type that you want. It returns expressions of that type,
+smallest first, or lists the types that are missing. It handles generics, pairs, variants, functions
+as arguments, and inputs that may be used only once.
+
+Add it with `stet add PATH_TO_THIS_FOLDER local/wiring`, and then:
+
+```stet
+import local/wiring { reusable, single_use }
+
+fn main() {
+  components = [
+    single_use("upload", "Stream"),
+    reusable("sniff", "fn(Stream) -> [html: Html | text: Markdown]"),
+    reusable("to_html", "fn(Markdown) -> Html"),
+    reusable("render", "fn(Html, Font) -> Pdf"),
+  ]
+
+  for wanted in ["Html", "Pdf"] {
+    match wiring.find(components, wiring.parse_type(wanted)) {
+      :found(wirings, _) => Console.print("{wirings[0]}")
+      :stalled(missing, ending) => {
+        for item in missing { Console.print("missing {item}") }
+        if ending is not :exhausted { Console.print("stopped at {ending}") }
+      }
+    }
+  }
+}
+```
+
+```text
+match sniff(upload) { :html(x0) => x0; :text(x0) => to_html(x0) }
+missing Font, for render: nothing available makes it
+```
+
+demo/main.stet is a longer program to start from. Build it with `stet build demo/main.stet`.
+
+## Types
+A `Type` is plain data (src/types.stet). Build one directly, or with `parse_type`:
+
+| Notation | Meaning |
+|-|-|
+| `Page`, `List<Page>` | A named type, which only components can make or look into |
+| `a` | A type variable. A component's is chosen at each use. The wanted type's can't be chosen |
+| `(A, B)`, `()` | A pair, and the unit |
+| `[none \| some: A]` | A variant. The order of its cases doesn't matter |
+| `fn(A, B) -> C` | A function, which takes all of its arguments at once |
+
+## Wirings
+An `Expression` is plain data too (src/expression.stet), for you to print, translate or interpret.
+Its size is its number of nodes, so `f(x)` has size 3. Variables are numbered by position and have no
+names, so two expressions can't differ in those alone. `check(components, wanted, expression)` is the
+checker, and works on your own expressions as well.
+
+A single-use input is consumed at most once on any path. It may go unused, and each arm of a `match`
+may use it. So that it can't be consumed twice in a roundabout way:
+- It never appears inside a function that the wiring builds, since that could be called many times.
+- The parts of anything that was made from it are single-use too.
+- In a wiring that uses one, the parameters of the functions that it builds are single-use too.
+
+If such a value is safe to copy, say so with a component like `fn(Line) -> (Line, Line)`.
+
+## Limits
+Pass `find` a `Limits` to change these. Each outcome says which one ended the search, or `:exhausted`.
+
+| Limit | Default | |
+|-|-|-|
+| `max_wirings` | 10 | Use 1 if you only want the best, as looking for more can take all of the steps |
+| `max_size` | 100 | |
+| `max_steps` | 20,000,000 | Usually about a second in a built program. Explaining a stall may take as many again |
+
+A chain of 30 calls is found among 50,000 plain converters in 0.1 s. Higher-order generics cost far
+more. With nine list functions such as `map`, `fold` and `zip` on offer, a wiring of size 16 that
+builds a function takes 0.5 s, and much larger ones are out of reach. NOTES.md lists the kinds of
+expression that the search leaves out.
+
+## What's proved
+- No wiring that `find` returns or `check` accepts evaluates a single-use input twice, whichever arms
+  are taken and however often its functions are called. For `find`, this holds because each wiring
+  is checked on every call.
+- The wirings are in order of size, no two are equal, and they keep to `max_wirings` and `max_size`.
+
+**Checked on every call:** each wiring goes through the checker before `find` returns it, and one
+with the wrong type would be a panic.
+
+**Only tested:**
+- The checker's typing rules, its rules for parts and parameters, and how size is counted.
+- That no smaller wiring is passed over. Without generics, the search is compared with a slow model.
+- That missing types are really missing, and that supplying them leads to a wiring.
+- That every search ends, and the reading and writing of the notation.
