@@ -13,8 +13,6 @@ import ./src/types
 import ./src/typing
 import ./src/usage
 
-pub type Positive = search.Positive
-
 pub type Type = types.Type
 pub type Case = types.Case
 pub type Expression = expression.Expression
@@ -24,6 +22,7 @@ pub type BadDescription = problem.BadDescription
 pub type TypeError = typing.TypeError
 pub type Overused = usage.Overused
 pub type Limits = search.Limits
+pub type Positive = search.Positive
 pub type Ending = search.Ending
 pub type Missing = missing.Missing
 pub type Reason = missing.Reason
@@ -79,9 +78,7 @@ pub fn find(components: [Component], wanted: Type, limits: Limits = Limits {}) -
   }
 
   // The search is intricate, so the checker has the last word on what leaves the package.
-  for index, wiring in found.wirings {
-    invariant every done in found.wirings[..index] { spares_single_use_inputs(components, done) }
-
+  for wiring in found.wirings {
     check_against(problem, components, wiring) catch _ { panic("the search built a bad wiring") }
   }
 

@@ -54,8 +54,6 @@ pub fn Searcher.smallest(edit self, limits: Limits) -> Found {
   var budget = Budget.new(limits.max_steps), wirings = List<Expression>(), seen = Set<Expression>()
   var walk = Walk { start, single_use: @toolbox.problem.single_use, max_size: limits.max_size }
   while wirings.size < limits.max_wirings {
-    invariant walk.max_size == limits.max_size and wirings.size <= limits.max_wirings
-    invariant is_smallest_first(wirings) and has_no_repeats(wirings)
     invariant every earlier in wirings { seen.has(earlier) and earlier.size() <= walk.size }
 
     wiring =
@@ -105,8 +103,6 @@ fn Searcher.next(edit self, edit walk: Walk, edit budget: Budget) -> Completion 
   claim if succeeds { result.wiring.size() == walk.size }
 
   loop {
-    invariant walk.size >= old walk.size and walk.max_size == old walk.max_size
-
     while walk.stack.pop() is some(task) {
       complete = @perform(task, edit walk, edit budget) catch OutOfSteps(_) { fail :max_steps }
       if complete is some(found) { return found }

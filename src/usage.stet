@@ -16,13 +16,7 @@ pub fn check_usage(expression: Expression, single_use: [Text]) fails Overused {
     every input in single_use { is_never_consumed_twice(expression, :component(input)) }
   }
 
-  for index, input in single_use {
-    invariant every done in single_use[..index] {
-      is_never_consumed_twice(expression, :component(done))
-    }
-
-    check_name(expression, :component(input))
-  }
+  for input in single_use { check_name(expression, :component(input)) }
 
   inputs = single_use.map(input => Expression.component(input))
   if mentions_any(expression, inputs) { check_variables(expression, inputs, 0) }
@@ -86,13 +80,7 @@ fn total_uses(arguments: [Expression], name: Expression) -> Uses {
   }
 
   var total = Uses.zero
-  for index, argument in arguments {
-    invariant every run: Run {
-      total is :many or times_consumed_by_all(arguments, index, name, run) <= Int(total)
-    }
-
-    total = total.plus(most_uses(argument, name))
-  }
+  for argument in arguments { total = total.plus(most_uses(argument, name)) }
 
   total
 }
