@@ -1,0 +1,83 @@
+// A single-use function is never handed to another function, which might call it many times.
+
+import /src/helpers { described, wired }
+import /wiring { Limits, Overused, check, find, parse_type }
+
+const doc = "doc: Doc"
+const docs = "docs: List<Doc>"
+const map = "map: fn(List<a>, fn(a) -> b) -> List<b>"
+const send = "send: fn(Doc) -> Receipt"
+const send_once = "once send: fn(Doc) -> Receipt"
+
+// With `map` around, a hopeless search uses all of its steps.
+const limits = Limits { max_wirings: 1, max_steps: 100_000 }
+
+// Returns the first wiring, or else what's missing.
+fn answer(lines: [Str], wanted: Str) -> Text {
+  match find(described(lines), parse_type(wanted), limits) {
+    :found(wirings, _) => wirings[0].text()
+    :stalled(missing, _) => missing.map(item => "missing {item}").join("; ")
+  }
+}
+
+// Returns the name that the checker says is overused, or none if it accepts the wiring.
+fn overused(lines: [Str], wanted: Str, wiring: Str) -> Text? {
+  check(described(lines), parse_type(wanted), wired(wiring)) catch Overused(e) {
+    return e.name.text()
+  }
+
+  none
+}
+
+test "a single-use function isn't mapped over a list" {
+  expect answer([docs, map, send_once], "List<Receipt>")
+    == "missing fn(Doc) -> Receipt: send would have to be reusable"
+  expect overused([docs, map, send_once], "List<Receipt>", "map(docs, send)") == "send"
+  expect answer([docs, map, send], "List<Receipt>") == "map(docs, send)"
+}
+
+test "a wiring may call a single-use function itself, or return it" {
+  expect answer([doc, docs, map, send_once], "Receipt") == "send(doc)"
+  expect answer([doc, docs, map, send_once], "fn(Doc) -> Receipt") == "send"
+}
+
+test "a larger wiring takes the place of one that's refused" {
+  expect answer([doc, docs, map, send_once, "single: fn(a) -> List<a>"], "List<Receipt>")
+    == "single(send(doc))"
+}
+
+test "a function that's made from a single-use input isn't handed on" {
+  tools = [doc, docs, map, "once key: Key", "signer: fn(Key) -> fn(Doc) -> Signed"]
+  expect answer(tools, "Signed") == "signer(key)(doc)"
+  expect answer(tools, "List<Signed>") == "missing Key: key would have to be reusable"
+}
+
+test "each half of a pair that's built for an argument is judged alone" {
+  for_each = "each: fn((List<a>, fn(a) -> b)) -> List<b>"
+  expect overused([docs, send_once, for_each], "List<Receipt>", "each((docs, send))") == "send"
+  expect answer([docs, send_once, for_each], "List<Receipt>")
+    == "missing fn(Doc) -> Receipt: send would have to be reusable"
+  expect answer(["once docs: List<Doc>", send, for_each], "List<Receipt>") == "each((docs, send))"
+}
+
+test "a function that's part of a single-use input isn't handed on" {
+  tools = [doc, docs, map, "once kit: (Stamp, fn(Doc) -> Receipt)"]
+  expect overused(tools, "List<Receipt>", "let (x0, x1) = kit in map(docs, x1)") == "x1"
+  expect answer(tools, "Receipt") == "let (x0, x1) = kit in x1(doc)"
+}
+
+test "a single-use input with functions inside it isn't handed on" {
+  tools = [
+    docs,
+    "once senders: List<fn(Doc) -> Receipt>",
+    "apply_all: fn(List<fn(a) -> b>, List<a>) -> List<b>",
+  ]
+
+  expect overused(tools, "List<Receipt>", "apply_all(senders, docs)") == "senders"
+}
+
+test "a single-use callback can be handed on under a named type" {
+  tools = ["request: Request", "once reply: Callback", "serve: fn(Request, Callback) -> Done"]
+  expect find(described(tools), parse_type("Done"))
+    == :found([wired("serve(request, reply)")], :exhausted)
+}
