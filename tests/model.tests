@@ -2,7 +2,8 @@
 // It has no unification, no holes and no estimates, and so it can't handle generics.
 
 import /wiring { Arm, Expression, Limits, Overused, Type, check, find }
-import ./worlds { World, concrete_world }
+import ./single_use_model { keeps_single_use_rules }
+import ./worlds { World, callback_world, concrete_world }
 
 data Context { world: World, variables: List<Type> = [], opened: List<Expression> = [] }
 
@@ -160,7 +161,13 @@ fn compare_with_model(world: World) {
   whole = Place { context: Context { world }, wanted: world.wanted }
   var expected = List<Expression>()
   for size in 1..=max_size { expected.append(whole.expressions(size)) }
-  expected.retain(wiring => spares_inputs(world, wiring))
+  for wiring in expected {
+    if spares_inputs(world, wiring) != keeps_single_use_rules(world, wiring) {
+      panic("the checker and the model disagree about {wiring}")
+    }
+  }
+
+  expected.retain(wiring => keeps_single_use_rules(world, wiring))
 
   outcome = find(world.components, world.wanted, Limits { max_wirings: 1_000_000, max_size })
   found: List<Expression> = if outcome is :found(wirings, _) { wirings } else { [] }
@@ -170,4 +177,8 @@ fn compare_with_model(world: World) {
 
 test "the search finds just what the model does, smallest first" (seed: u64) {
   for offset in 0..5 { compare_with_model(concrete_world(seed +% u64(offset))) }
+}
+
+test "the search and the checker agree with the model where functions are passed" (seed: u64) {
+  compare_with_model(callback_world(seed))
 }

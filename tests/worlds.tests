@@ -17,6 +17,41 @@ pub fn concrete_world(seed: u64) -> World {
   World { components, wanted: any_type(edit rng, 2) }
 }
 
+// Returns a world with no type variables, in which functions are often made, wrapped and passed.
+pub fn callback_world(seed: u64) -> World {
+  var rng = random.new(seed)
+  (given, taken) = (any_parcel(edit rng, 2), any_parcel(edit rng, 2))
+  signatures = [
+    "A",
+    "fn(A) -> B",
+    given,
+    "fn(A) -> {[given, taken][rng.below(2)]}",
+    "fn({given}) -> C",
+    "fn({taken}) -> C",
+  ]
+
+  components = List.filled_by(signatures.size, index => Component {
+    name: "c{index}",
+    signature: parse_type(signatures[index]),
+    is_single_use: rng.below(3) == 0,
+  })
+
+  wanted = ["C", "(C, {taken})", "fn({taken}) -> C", "fn(fn({given}) -> B) -> B"][rng.below(4)]
+  World { components, wanted: parse_type(wanted) }
+}
+
+// Writes a type that may have a function inside it.
+fn any_parcel(edit rng: Rng, depth: Int) -> Text {
+  match rng.below(if depth == 0 { 2 } else { 7 }) {
+    0 => "A"
+    1 | 2 => "fn(A) -> B"
+    3 => "({any_parcel(edit rng, depth - 1)}, {any_parcel(edit rng, depth - 1)})"
+    4 => "[left: {any_parcel(edit rng, depth - 1)} | right: {any_parcel(edit rng, depth - 1)}]"
+    5 => "Box<{any_parcel(edit rng, depth - 1)}>"
+    else => "fn({any_parcel(edit rng, depth - 1)}) -> C"
+  }
+}
+
 const generics = [
   "fn(a) -> a",
   "fn(a) -> (a, a)",
