@@ -97,9 +97,9 @@ pub fn check(components: [Component], wanted: Type, wiring: Expression)
 fn check_against(problem: Problem, components: [Component], wiring: Expression) {
   claim if succeeds { spares_single_use_inputs(components, wiring) }
 
-  typing.check_type(problem, wiring)
+  node_types = typing.check_type(problem, wiring)
   inputs = components.filter(component => component.is_single_use)
-  usage.check_usage(wiring, inputs.map(input => input.name))
+  usage.check_usage(wiring, inputs.map(input => input.name), node_types)
 }
 
 // No single-use input is consumed twice, whichever case each split takes, and however often the

@@ -8,6 +8,7 @@ import ./moves { Opening, Toolbox }
 import ./padding { is_padded }
 import ./problem { Problem }
 import ./terms { Bindings, Scheme }
+import ./typing
 import ./usage
 
 pub type Positive = Int where it >= 1
@@ -150,6 +151,9 @@ fn Searcher.visit(
     return none
   }
 
+  // This costs more than the other tests, so it comes after them.
+  if hands_on_function(draft, @toolbox.problem, walk.single_use, edit budget) { return none }
+
   if draft.take_hole() is some(hole) {
     openings = @toolbox.openings(hole.goal, draft.bindings)
     budget.spend(openings.size)
@@ -166,5 +170,20 @@ fn Searcher.visit(
 // Filling holes only adds uses, so a draft that overuses an input can't be mended.
 fn overuses(draft: Draft, single_use: Set<Text>) -> Bool {
   inputs = draft.components_among(single_use)
-  not inputs.is_empty() and not usage.allows(draft.sketch(), inputs)
+  not inputs.is_empty() and not usage.allows(draft.sketch(), inputs, types: none)
+}
+
+// Filling holes never takes a function out of a type, so this can't be mended either. It goes by
+// the checker's types, since the draft's own may have a function that's only part of a guess.
+fn hands_on_function(
+  draft: Draft,
+  problem: Problem,
+  single_use: Set<Text>,
+  edit budget: Budget,
+) -> Bool {
+  inputs = draft.components_among(single_use)
+  if inputs.is_empty() { return false }
+
+  sketch = draft.sketch()
+  not usage.allows(sketch, inputs, typing.types_in_sketch(problem, sketch, edit budget))
 }

@@ -11,6 +11,7 @@ import ./problem { Problem }
 import ./recipes { Recipe, is_regress, recipes_for }
 import ./search { Completion, Ending, Limits, Searcher }
 import ./terms { Bindings, Scheme }
+import ./typing
 import ./usage
 
 // `limit` is one that cut the explanation short, so that it may be incomplete or blame too much.
@@ -34,7 +35,8 @@ pub fn explain(take searcher: Searcher, limits: Limits) -> Explanation {
 
 // Returns the single-use inputs that would have to be reusable for this wiring to pass.
 fn overused_inputs(problem: Problem, wiring: Expression) -> List<Missing> {
-  problem.single_use.keys().filter(name => not usage.allows(wiring, [name])).map(name => {
+  types = typing.check_type(problem, wiring) catch _ { panic("the search built a bad wiring") }
+  problem.single_use.keys().filter(name => not usage.allows(wiring, [name], types)).map(name => {
     Missing { signature: type_of(problem.components[name].term), reason: :single_use(name) }
   })
 }

@@ -111,6 +111,21 @@ fn Bindings.occurs(self, id: Size, term: Term, edit budget: Budget) -> Bool {
   }
 }
 
+// Whether a term is a function, or has one anywhere inside it.
+pub fn Bindings.holds_function(self, term: Term) -> Bool {
+  // Each unknown is followed just once, since a generic component can double a type's size.
+  var pending = List.filled(1, term), followed = Set<Size>()
+  while pending.pop() is some(next) {
+    match next {
+      :unknown(id) => if @values[id] is some(value) and followed.add(id) { pending.push(value) }
+      :known(shape) if shape.head is :function => return true
+      :known(shape) => pending.extend(shape.parts)
+    }
+  }
+
+  false
+}
+
 // Whether the terms are equal already, without binding anything.
 pub fn Bindings.are_same(self, left: Term, right: Term, edit budget: Budget) -> Bool {
   var numbers = Map<Size, Size>()

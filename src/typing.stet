@@ -1,6 +1,6 @@
 // Checks that an expression has the wanted type. Expressions carry no types, so this infers them.
 
-import ./budget { unlimited }
+import ./budget { Budget, OutOfSteps }
 import ./expression { Arm, Expression }
 import ./problem { Problem }
 import ./terms { Bindings, Term }
@@ -26,10 +26,23 @@ pub TypeError is Shown {
   }
 }
 
-pub fn check_type(problem: Problem, expression: Expression) fails TypeError {
-  var inference = Inference { problem }
-  inference.check(expression, problem.wanted, [])
-  inference.settle_cases()
+// The type that each node of an expression has where it's used. The nodes are numbered from 0, each
+// one before those inside it, and otherwise from left to right.
+pub type NodeTypes { terms: List<Term>, bindings: Bindings }
+
+pub fn NodeTypes.holds_function(self, node: Size) -> Bool { @bindings.holds_function(@terms[node]) }
+
+pub fn check_type(problem: Problem, expression: Expression) -> NodeTypes fails TypeError {
+  var inference = Inference { problem, budget: Budget.new(Int.max_value()) }
+  inference.types_in(expression) catch OutOfSteps(_) { panic("no run lasts for 2^63 steps") }
+}
+
+// Returns as much as is settled of the types in a draft's sketch, however its holes are filled.
+pub fn types_in_sketch(problem: Problem, sketch: Expression, edit budget: Budget) -> NodeTypes {
+  var inference = Inference { problem, budget: budget.lend(budget.steps_left), is_sketch: true }
+  types = inference.types_in(sketch) catch TypeError(_) { panic("the search built a bad draft") }
+  budget.take_back(take inference.budget)
+  types
 }
 
 // A case doesn't say what its variant's other cases are, so it has to wait until that's known.
@@ -37,12 +50,23 @@ data BuiltCase { variant: Term, label: Text, payload: Term }
 
 type Inference {
   problem: read Problem,
+  budget: Budget,
+  // A sketch has `()` in place of each hole, so there it fits any type.
+  is_sketch: Bool = false,
   bindings: Bindings = Bindings.new(),
   waiting: List<BuiltCase> = [],
+  node_terms: List<Term> = [],
+}
+
+fn Inference.types_in(edit self, expression: Expression) -> NodeTypes {
+  @check(expression, @problem.wanted, [])
+  @settle_cases()
+  NodeTypes { terms: @node_terms, bindings: @bindings }
 }
 
 fn Inference.check(edit self, expression: Expression, expected: Term, scope: [Term])
-    fails TypeError {
+    fails TypeError | OutOfSteps {
+  @node_terms.push(expected)
   match expression {
     :component(name) => {
       scheme = @problem.components.get(name) else fail :unknown_component(name)
@@ -51,7 +75,7 @@ fn Inference.check(edit self, expression: Expression, expected: Term, scope: [Te
     :variable(position) => {
       @fit(expression, scope.get(position) else fail :unbound_variable(position), expected)
     }
-    :unit => @fit(expression, Term(:unit), expected)
+    :unit => if not @is_sketch { @fit(expression, Term(:unit), expected) }
     :pair(first, second) => {
       parts = @fresh(2)
       @fit(expression, Term(:pair, parts), expected)
@@ -101,15 +125,16 @@ fn Inference.fresh_payloads(edit self, arms: [Arm]) -> Map<Text, Term> fails Typ
 }
 
 fn Inference.unify(edit self, left: Term, right: Term) -> Bool {
-  unlimited((edit budget) => @bindings.unify(left, right, edit budget))
+  @bindings.unify(left, right, edit @budget)
 }
 
-fn Inference.fit(edit self, expression: Expression, actual: Term, expected: Term) fails TypeError {
+fn Inference.fit(edit self, expression: Expression, actual: Term, expected: Term)
+    fails TypeError | OutOfSteps {
   if not @unify(actual, expected) { fail :mismatch(expression) }
 }
 
 // Checks a case against its variant, or else against a like case that's waiting, or else waits.
-fn Inference.settle(edit self, built: BuiltCase) fails TypeError {
+fn Inference.settle(edit self, built: BuiltCase) fails TypeError | OutOfSteps {
   variant = @bindings.follow(built.variant)
   payload = match variant {
     :known(shape) => {
@@ -127,7 +152,7 @@ fn Inference.cases_waiting_for(self, variant: Term) -> Map<Text, Term> {
   Map.of(cases, built => (built.label, built.payload))
 }
 
-fn Inference.settle_cases(edit self) fails TypeError {
+fn Inference.settle_cases(edit self) fails TypeError | OutOfSteps {
   // Settling one case may reveal the variant of another.
   loop {
     round = replace(edit @waiting, [])

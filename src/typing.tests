@@ -11,7 +11,7 @@ const library = [
   "map: fn(fn(a) -> b, List<a>) -> List<b>",
 ]
 
-fn checked(text: Str, wanted: Str) { check_type(posed(library, wanted), wired(text)) }
+fn checked(text: Str, wanted: Str) { _ = check_type(posed(library, wanted), wired(text)) }
 
 test "well-typed expressions of each form pass" {
   checked("(render(page, font), ())", "(Pdf, ())")

@@ -1,6 +1,7 @@
 // Checks that an expression consumes each single-use input at most once on any path.
 
 import ./expression { Expression }
+import ./typing { NodeTypes }
 
 // The component or the variable that could be consumed twice.
 pub data Overused { name: Expression }
@@ -11,7 +12,9 @@ pub Overused is Shown {
   }
 }
 
-pub fn check_usage(expression: Expression, single_use: [Text]) fails Overused {
+// Without the types, this leaves out the rule about arguments that hold functions.
+pub fn check_usage(expression: Expression, single_use: [Text], types: read NodeTypes?)
+    fails Overused {
   claim if succeeds {
     every input in single_use { is_never_consumed_twice(expression, :component(input)) }
   }
@@ -19,11 +22,12 @@ pub fn check_usage(expression: Expression, single_use: [Text]) fails Overused {
   for input in single_use { check_name(expression, :component(input)) }
 
   inputs = single_use.map(input => Expression.component(input))
-  if mentions_any(expression, inputs) { check_variables(expression, inputs, 0) }
+  var tracker = Tracker { types }
+  if mentions_any(expression, inputs) { tracker.check(expression, inputs, 0) }
 }
 
-pub fn allows(expression: Expression, single_use: [Text]) -> Bool {
-  check_usage(expression, single_use) catch _ { return false }
+pub fn allows(expression: Expression, single_use: [Text], types: read NodeTypes?) -> Bool {
+  check_usage(expression, single_use, types) catch _ { return false }
   true
 }
 
@@ -85,39 +89,71 @@ fn total_uses(arguments: [Expression], name: Expression) -> Uses {
   total
 }
 
+// Follows single-use inputs into variables and arguments. It visits each node once, in the order
+// that `NodeTypes` numbers them.
+type Tracker { types: read NodeTypes?, next_node: Size = 0 }
+
 // A variable that might hold a single-use input is single-use too, or the input could be consumed
 // twice under another name. `limited` has the single-use inputs and the variables in scope that
 // might hold one, and `depth` counts all of the variables in scope.
-fn check_variables(expression: Expression, limited: [Expression], depth: Size) fails Overused {
+fn Tracker.check(
+  edit self,
+  expression: Expression,
+  limited: [Expression],
+  depth: Size,
+  is_argument: Bool = false,
+) fails Overused {
+  node = @next_node
+  @next_node += 1
+
+  // Each part of a pair or a case is judged alone, as an argument of its own.
+  if is_argument and expression is not :pair(_, _) | :case(_, _) {
+    @check_argument(expression, node, limited)
+  }
+
   match expression {
     :component(_) | :variable(_) | :unit => {}
-    :case(_, payload) => check_variables(payload, limited, depth)
+    :case(_, payload) => @check(payload, limited, depth, is_argument)
     :pair(first, second) => {
-      check_variables(first, limited, depth)
-      check_variables(second, limited, depth)
+      @check(first, limited, depth, is_argument)
+      @check(second, limited, depth, is_argument)
     }
     :call(callee, arguments) => {
-      check_variables(callee, limited, depth)
-      for argument in arguments { check_variables(argument, limited, depth) }
+      @check(callee, limited, depth)
+      for argument in arguments { @check(argument, limited, depth, is_argument: true) }
     }
     // A component such as `map` could pass the input to any function that the wiring builds.
-    :function(count, body) => check_body(body, limited, depth, count, are_limited: true)
+    :function(count, body) => @check_body(body, limited, depth, count, are_limited: true)
     :unpack(subject, body) => {
-      check_variables(subject, limited, depth)
-      check_body(body, limited, depth, 2, are_limited: mentions_any(subject, limited))
+      @check(subject, limited, depth)
+      @check_body(body, limited, depth, 2, are_limited: mentions_any(subject, limited))
     }
     :split(subject, arms) => {
-      check_variables(subject, limited, depth)
+      @check(subject, limited, depth)
       for arm in arms {
-        check_body(arm.body, limited, depth, 1, are_limited: mentions_any(subject, limited))
+        @check_body(arm.body, limited, depth, 1, are_limited: mentions_any(subject, limited))
       }
     }
   }
 }
 
-// Checks a body that has `count` new variables.
-fn check_body(body: Expression, limited: [Expression], depth: Size, count: Size, are_limited: Bool)
+// Whoever is handed a function may call it any number of times.
+fn Tracker.check_argument(self, argument: Expression, node: Size, limited: [Expression])
     fails Overused {
+  types = @types else return
+  if not types.holds_function(node) { return }
+  if limited.first_where(name => argument.mentions(name)) is some(name) { fail Overused { name } }
+}
+
+// Checks a body that has `count` new variables.
+fn Tracker.check_body(
+  edit self,
+  body: Expression,
+  limited: [Expression],
+  depth: Size,
+  count: Size,
+  are_limited: Bool,
+) fails Overused {
   var inner = copy limited
   if are_limited {
     for position in depth..depth + count {
@@ -126,7 +162,7 @@ fn check_body(body: Expression, limited: [Expression], depth: Size, count: Size,
     }
   }
 
-  check_variables(body, inner, depth + count)
+  @check(body, inner, depth + count)
 }
 
 fn mentions_any(expression: Expression, names: [Expression]) -> Bool {

@@ -1,6 +1,6 @@
 import ./helpers { wired }
 
-fn checked(text: Str) { check_usage(wired(text), ["coin", "ticket"]) }
+fn checked(text: Str) { check_usage(wired(text), ["coin", "ticket"], types: none) }
 
 test "an input may be used once in each arm, or not at all" {
   checked(

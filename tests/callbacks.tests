@@ -8,6 +8,7 @@ const docs = "docs: List<Doc>"
 const map = "map: fn(List<a>, fn(a) -> b) -> List<b>"
 const send = "send: fn(Doc) -> Receipt"
 const send_once = "once send: fn(Doc) -> Receipt"
+const sink = "sink: fn(a) -> Done"
 
 // With `map` around, a hopeless search uses all of its steps.
 const limits = Limits { max_wirings: 1, max_steps: 100_000 }
@@ -80,4 +81,60 @@ test "a single-use callback can be handed on under a named type" {
   tools = ["request: Request", "once reply: Callback", "serve: fn(Request, Callback) -> Done"]
   expect find(described(tools), parse_type("Done"))
     == :found([wired("serve(request, reply)")], :exhausted)
+}
+
+test "pairs and cases are looked into at any depth, but a split is judged whole" {
+  tools = ["once coin: Coin", "once toss: [a | b]", send, "once stamp: fn() -> Mark", sink]
+  expect overused(tools, "Done", "sink((:some((coin, send)), toss))") is none
+  expect overused(tools, "Done", "sink((coin, :some((send, stamp))))") == "stamp"
+  expect overused(tools, "Done", `sink(match toss { :a(x0) => :none; :b(x0) => :some(send) })`)
+    == "toss"
+  expect overused(
+    tools,
+    "Done",
+    `match toss { :a(x0) => sink(:none); :b(x0) => sink(:some(send)) }`,
+  ) is none
+}
+
+test "an argument is judged by its type where it's used, even if a later one settles that" {
+  tools = ["once empty: List<a>", doc, send, "push: fn(List<a>, a) -> Done"]
+  expect overused(tools, "Done", "push(empty, doc)") is none
+  expect overused(tools, "Done", "push(empty, send)") == "empty"
+}
+
+test "a function that the wiring builds may use its parameters, but not hand on a function" {
+  tools = ["once docs: List<Doc>", map, "render: fn(Doc, Font) -> Pdf", "font: Font"]
+  expect answer(tools, "List<Pdf>") == "map(docs, fn(x0) => render(x0, font))"
+
+  mapper = "fn(fn(Doc) -> Receipt) -> List<Receipt>"
+  with_coin = ["once coin: Coin", docs, map]
+  expect answer(with_coin, mapper) == "fn(x0) => map(docs, x0)"
+  expect overused(with_coin, "(Coin, {mapper})", "(coin, fn(x0) => map(docs, x0))") == "x0"
+  expect answer(with_coin, "(Coin, {mapper})") == "missing Coin: coin would have to be reusable"
+}
+
+test "only the inputs that a refused argument comes from are blamed" {
+  expect answer(["once docs: List<Doc>", map, send_once], "List<Receipt>")
+    == "missing fn(Doc) -> Receipt: send would have to be reusable"
+  expect answer([docs, map, "once kit: (Stamp, fn(Doc) -> Receipt)"], "List<Receipt>")
+    == "missing (Stamp, fn(Doc) -> Receipt): kit would have to be reusable"
+}
+
+test "the search gives up on a refused argument before it tries the others" {
+  tools = ["once job: fn() -> Row", "retry: fn(Job<Row>, N) -> Done", "zero: N", "next: fn(N) -> N"]
+  expect find(described(tools + ["job_of: fn(fn() -> a) -> Job<a>"]), parse_type("Done"), limits)
+    is :stalled([_], :exhausted)
+}
+
+// To unpack what `open` gives, the search guesses that it has the shape of `kit`.
+test "a function that's only in the search's guess at a type doesn't count" {
+  tools = ["once parcel: Box<a>", "open: fn(Box<a>) -> a", "kit: fn(Key) -> (Stamp, fn() -> Row)"]
+
+  outcome = find(described(tools), parse_type("Stamp"), Limits { max_size: 5 })
+  expect outcome is :found(wirings, _) and wirings.has(wired("let (x0, x1) = open(parcel) in x0"))
+}
+
+test "an argument is judged even if its type has 2^80 parts" {
+  tools = ["once coin: Coin", "twin: fn(a) -> (a, a)", sink]
+  expect overused(tools, "Done", "sink({"twin(".repeat(80)}coin{")".repeat(80)})") is none
 }

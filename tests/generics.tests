@@ -1,8 +1,8 @@
 // Rules that have to hold with generic components, which the model can't handle.
 
 import /src/helpers { described }
-import /wiring { Case, Component, Expression, Limits, Type, check, find, parse_type }
-import ./worlds { World, concrete_world, generic_world }
+import /wiring { Case, Component, Expression, Limits, Overused, Type, check, find, parse_type }
+import ./worlds { World, callback_world, concrete_world, generic_world, with_generics }
 
 fn wirings_in(world: World, limits: Limits) -> List<Expression> {
   if find(world.components, world.wanted, limits) is :found(wirings, _) { wirings } else { [] }
@@ -33,6 +33,19 @@ test "making components more general loses no wiring" (seed: u64) {
     world.components.map(item => Component { ..item, signature: loosened(item.signature) })
   general = Set.of(wirings_in(World { components, wanted: world.wanted }, limits))
   expect wirings_in(world, limits).all(wiring => general.has(wiring))
+}
+
+fn is_accepted(world: World, wiring: Expression) -> Bool {
+  check(world.components, world.wanted, wiring) catch Overused(_) { return false }
+  true
+}
+
+test "making inputs single-use loses just the wirings that the checker refuses" (seed: u64) {
+  limits = Limits { max_wirings: 1_000_000, max_size: 7 }
+  world = with_generics(callback_world(seed), seed)
+  components = world.components.map(item => Component { ..item, is_single_use: false })
+  unrestricted = wirings_in(World { components, wanted: world.wanted }, limits)
+  expect wirings_in(world, limits) == unrestricted.filter(wiring => is_accepted(world, wiring))
 }
 
 // This doesn't rely on the checker's rules. None of these components has to copy a coin, so any

@@ -62,10 +62,9 @@ fn Scope.allows(self, expression: Expression, signature: Type) -> Bool {
     (:split(subject, arms), _) => {
       :variant(cases) = @type_of(subject) else panic("only a variant is split")
       are_single_use = @mentions_single_use(subject)
-      @allows(subject, @type_of(subject))
-        and arms.all(arm => {
-          @allows_body(arm.body, signature, [payload_type(cases, arm.label)], are_single_use)
-        })
+      @allows(subject, @type_of(subject)) and arms.all(arm => {
+        @allows_body(arm.body, signature, [payload_type(cases, arm.label)], are_single_use)
+      })
     }
     else => true
   }

@@ -65,9 +65,11 @@ const generics = [
   "fn([left: a | right: a]) -> a",
 ]
 
-// Returns a world that also has generic functions, and a box for them to work on.
-pub fn generic_world(seed: u64) -> World {
-  var rng = random.new(~seed), world = concrete_world(seed)
+pub fn generic_world(seed: u64) -> World { with_generics(concrete_world(seed), seed) }
+
+// Adds generic functions, and a box for them to work on.
+pub fn with_generics(take world: World, seed: u64) -> World {
+  var rng = random.new(~seed)
   world.components.push(Component {
     name: "box",
     signature: :named("Box", [any_type(edit rng, 2)]),
