@@ -1,7 +1,7 @@
 // An expression that's still being built, with a typed hole for each part that's left to find.
 
 import ./expression { Arm, Expression }
-import ./terms { Bindings, Term }
+import ./terms { Bindings, Shape, Term }
 
 // A node of an expression, without its subexpressions.
 pub type Form =
@@ -10,7 +10,8 @@ pub type Form =
   | unit
   | pair
   | case(Text)
-  | call
+  // This has the callee's type.
+  | call(Frozen<Shape>)
   | function(Size)
   | unpack
   | split(List<Text>)
@@ -136,6 +137,22 @@ pub fn Draft.components_among(self, names: Set<Text>) -> List<Text> {
   used
 }
 
+// Returns a sketch of each argument whose type is a function or has one inside it.
+pub fn Draft.function_arguments(self) -> List<Expression> {
+  var arguments = List<Expression>()
+  for slot in @slots {
+    node = slot else continue
+    :call(callee) = node.form else continue
+    for index, parameter in callee.parameters() {
+      if @bindings.holds_function(parameter) {
+        arguments.push(@sketch(node.first_child + 1 + index))
+      }
+    }
+  }
+
+  arguments
+}
+
 // Returns the expression in a slot, with `()` in place of each hole.
 // allow(may-not-terminate): The slots form a tree.
 pub fn Draft.sketch(self, slot: Size = 0) -> Expression {
@@ -154,7 +171,7 @@ pub fn Draft.sketch(self, slot: Size = 0) -> Expression {
       for index, label in labels { arms.push(Arm { label, body: @sketch(first + 1 + index) }) }
       :split(@sketch(first), arms)
     }
-    :call => {
+    :call(_) => {
       :call(
         @sketch(first),
         List.filled_by(node.child_count - 1, index => @sketch(first + 1 + index)),

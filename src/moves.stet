@@ -107,7 +107,7 @@ fn Mover.take_apart(
   match shape.head {
     :named(_) | :fixed(_) | :unit => {}
     :function => {
-      draft.wrap(@hole.slot, :call, @operands(shape.parameters()))
+      draft.wrap(@hole.slot, :call(shape), @operands(shape.parameters()))
       @use_value(draft, shape.output(), guesses, edit budget)
     }
     // Unpacking inside an operand would only repeat the wiring that unpacks before it.

@@ -184,6 +184,20 @@ fn hands_on_function(
   inputs = draft.components_among(single_use)
   if inputs.is_empty() { return false }
 
+  // Inference costs steps, so it's skipped for the many drafts that plainly keep the rule.
+  if not draft.function_arguments().any(argument => may_mention_single_use(argument, single_use)) {
+    return false
+  }
+
   sketch = draft.sketch()
   not usage.allows(sketch, inputs, typing.types_in_sketch(problem, sketch, edit budget))
+}
+
+// Any variable might be single-use. `overuses` has already kept all that is out of the functions
+// that the wiring builds.
+fn may_mention_single_use(argument: Expression, single_use: Set<Text>) -> Bool {
+  argument is not :function(_, _)
+    and argument.count(
+      node => node is :variable(_) or (node is :component(name) and single_use.has(name))
+    ) > 0
 }

@@ -1,7 +1,7 @@
 // Large and hostile problems. Steps stand in for time, so these don't depend on the machine.
 
 import random
-import /wiring { Component, Ending, Limits, find, parse_type, reusable }
+import /wiring { Component, Ending, Limits, find, parse_type, reusable, single_use }
 
 fn smallest_size(components: [Component], wanted: Str, limits: Limits = Limits {}) -> Int? {
   outcome = find(components, parse_type(wanted), Limits { ..limits, max_wirings: 1 })
@@ -52,4 +52,17 @@ test "fifty generic accessors don't get in the way of a plain chain" {
   for n in 0..50 { tools.push(reusable("open{n}", "fn(Box{n}<a>) -> a")) }
   tools.push(reusable("input", "Box3<Box7<T0>>"))
   expect smallest_size(tools, "T20") == 45
+}
+
+test "a single-use input costs no steps where it's never part of a function" {
+  tools = [
+    reusable("map", "fn(List<a>, fn(a) -> b) -> List<b>"),
+    reusable("render", "fn(Doc, Font) -> Pdf"),
+    reusable("font", "Font"),
+  ]
+
+  (wanted, limits) =
+    (parse_type("List<Pdf>"), Limits { max_wirings: 2, max_steps: 100 * each(1..50) })
+  expect find(tools + [single_use("docs", "List<Doc>")], wanted, limits)
+    == find(tools + [reusable("docs", "List<Doc>")], wanted, limits)
 }
