@@ -1,18 +1,19 @@
 # Notes
 
 ## Open questions about the spec
-- **Is what's made from a single-use input single-use too?** The spec doesn't say. We take the safer
-  answer, which is yes, since a generic component can hand the input straight back.
-- **Does a function that's called twice count as one path?** We say that it does. So a wiring never
-  mentions a single-use input inside a function that it builds.
+- **Does an argument "mention" the variables that it binds itself?** We say that it doesn't. In a
+  wiring that uses a single-use input, each parameter is single-use, so otherwise
+  `map(docs, fn(x0) => render(x0, font))` would be refused whenever `docs` is single-use.
 
 ## Rules that must always hold
 1. Every wiring that I get has the type that I asked for, and the included checker agrees.
 2. No wiring consumes one of my single-use inputs twice, whichever way its cases go.
-3. Smaller wirings come first, and no smaller one is passed over.
+3. Smaller wirings come first, and no smaller one that keeps these rules is passed over.
 4. I never get two wirings that differ only in the names of their variables.
 5. If there's no wiring, I'm told which types are missing, and they really are.
 6. A search always ends, and tells me if a limit cut it short.
+7. No wiring hands a single-use function to another function, whether bare, wrapped or made from a
+   single-use input.
 
 ## Other rules
 The search leaves out these expressions, though the checker accepts them. Rule 3 and `:exhausted`
@@ -27,6 +28,9 @@ are about the rest.
   unit. A value whose type is still a variable is only taken apart as a shape that the description
   supplies, with one such guess in a chain of calls. That isn't tried for a component like
   `fn(a, Log) -> a`, whose own argument would do.
+
+Of the checker:
+- A type that the wiring leaves open, or a variable of the wanted type, doesn't count as a function.
 
 Of outcomes:
 - Wirings of equal size come in no promised order, but the same call always gives the same outcome.

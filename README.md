@@ -62,6 +62,20 @@ may use it. So that it can't be consumed twice in a roundabout way:
 
 If such a value is safe to copy, say so with a component like `fn(Line) -> (Line, Line)`.
 
+A description can't say how often a component calls what it's given, so there's one more rule:
+- An argument of a call is refused if it mentions anything single-use (an input, or one of the parts
+  or parameters above), and its type, as used there, is a function or has one anywhere inside it.
+- Where the argument is a pair or a case that the wiring builds, each part is judged alone, at any
+  depth.
+
+So if `send` and `key` are single-use, `map(docs, send)` and `map(docs, signer(key))` are refused.
+The wiring may still call such a function once itself, as in `send(doc)`, or return it in its result.
+When only this rule stands in the way, the missing list says which input would have to be reusable.
+
+The rule has a limit. A component that does call its callback just once has to take it under a named
+type, as in `serve: fn(Request, Callback) -> Done` with a single-use `reply: Callback`. A component
+is trusted not to copy any other value that it's handed.
+
 ## Limits
 Pass `find` a `Limits` to change these. Each outcome says which one ended the search, or `:exhausted`.
 
@@ -79,14 +93,16 @@ expression that the search leaves out.
 ## What's proved
 - No wiring that `find` returns or `check` accepts evaluates a single-use input twice, whichever arms
   are taken and however often its functions are called. For `find`, this holds because each wiring
-  is checked on every call.
+  is checked on every call. The proof doesn't cover what a component does with its arguments.
 - The wirings are in order of size, no two are equal, and they keep to `max_wirings` and `max_size`.
 
 **Checked on every call:** each wiring goes through the checker before `find` returns it, and one
-with the wrong type would be a panic.
+that it refused would be a panic.
 
 **Only tested:**
 - The checker's typing rules, its rules for parts and parameters, and how size is counted.
+- That no single-use function is handed to another function. The checker is compared with a model of
+  the rules, and wirings are run with components that call what they're handed for each item.
 - That no smaller wiring is passed over. Without generics, the search is compared with a slow model.
 - That missing types are really missing, and that supplying them leads to a wiring.
 - That every search ends, and the reading and writing of the notation.
