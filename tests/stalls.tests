@@ -1,6 +1,6 @@
 import /src/helpers { described }
 import /wiring { Component, Limits, find, parse_type }
-import ./worlds { World, concrete_world }
+import ./worlds { World, callback_world, concrete_world }
 
 // Returns what's missing, as text. With `map` around, a hopeless search uses all of its steps.
 fn missing(lines: [Str], wanted: Str) -> List<Text> {
@@ -101,4 +101,8 @@ fn follow_advice(take world: World) {
 
 test "missing types really are missing, and supplying them leads to a wiring" (seed: u64) {
   follow_advice(concrete_world(seed))
+}
+
+test "the advice is as good where a single-use function can't be passed" (seed: u64) {
+  follow_advice(callback_world(seed))
 }
