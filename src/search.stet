@@ -193,8 +193,8 @@ fn hands_on_function(
   not usage.allows(sketch, inputs, typing.types_in_sketch(problem, sketch, edit budget))
 }
 
-// Any variable might be single-use. `overuses` has already kept all that is out of the functions
-// that the wiring builds.
+// Any variable might be single-use. A function that the wiring builds can't mention a single-use
+// name from outside it, since `overuses` has already refused that.
 fn may_mention_single_use(argument: Expression, single_use: Set<Text>) -> Bool {
   argument is not :function(_, _)
     and argument.count(
