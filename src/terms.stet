@@ -79,15 +79,30 @@ pub fn Bindings.follow(self, take term: Term) -> Term {
 
 // Binds unknowns so that the two terms are equal. If that can't be done, it returns false and may
 // leave some of them bound, so the caller has to discard these bindings.
-// allow(may-not-terminate): Each call spends from the budget.
 pub fn Bindings.unify(edit self, left: Term, right: Term, edit budget: Budget) -> Bool {
+  var unified = Set<(Term, Term)>()
+  @unify_once(left, right, edit unified, edit budget)
+}
+
+// A generic component can double a type's size by repeating an unknown. The checker has no limit on
+// its steps, so neither this nor `occurs` may go through that unknown's value each time.
+// allow(may-not-terminate): Each call spends from the budget.
+fn Bindings.unify_once(
+  edit self,
+  left: Term,
+  right: Term,
+  edit unified: Set<(Term, Term)>,
+  edit budget: Budget,
+) -> Bool {
   budget.spend()
   match (@follow(left), @follow(right)) {
     (:unknown(id), other) | (other, :unknown(id)) => @bind(id, other, edit budget)
     (:known(a), :known(b)) => {
       if a.head != b.head or a.parts.size != b.parts.size { return false }
+      may_recur = not a.parts.is_empty() and (left is :unknown(_) or right is :unknown(_))
+      if may_recur and not unified.add((left, right)) { return true }
       for index, part in a.parts {
-        if not @unify(part, b.parts[index], edit budget) { return false }
+        if not @unify_once(part, b.parts[index], edit unified, edit budget) { return false }
       }
 
       true
@@ -97,17 +112,30 @@ pub fn Bindings.unify(edit self, left: Term, right: Term, edit budget: Budget) -
 
 fn Bindings.bind(edit self, id: Size, term: Term, edit budget: Budget) -> Bool {
   if term == :unknown(id) { return true }
-  if @occurs(id, term, edit budget) { return false }
+  var searched = Set<Size>()
+  if @occurs(id, term, edit searched, edit budget) { return false }
   @values[id] = term
   true
 }
 
 // allow(may-not-terminate): Each call spends from the budget.
-fn Bindings.occurs(self, id: Size, term: Term, edit budget: Budget) -> Bool {
+fn Bindings.occurs(
+  self,
+  id: Size,
+  term: Term,
+  edit searched: Set<Size>,
+  edit budget: Budget,
+) -> Bool {
   budget.spend()
   match @follow(term) {
     :unknown(other) => other == id
-    :known(shape) => shape.parts.any(part => @occurs(id, part, edit budget))
+    :known(shape) => {
+      if not shape.parts.is_empty() and term is :unknown(name) and not searched.add(name) {
+        return false
+      }
+
+      shape.parts.any(part => @occurs(id, part, edit searched, edit budget))
+    }
   }
 }
 

@@ -61,3 +61,20 @@ test "a type that would contain itself is refused" {
   expect checked("same(id, fn(x0) => x0(x0))", "Bool") fails TypeError.mismatch(_)
   expect checked("same(id, fn(x0) => :more(x0))", "Bool") fails TypeError.wrong_case("more")
 }
+
+fn nested(name: Str, times: Size, inner: Str) -> Text {
+  "{"{name}(".repeat(times)}{inner}{")".repeat(times)}"
+}
+
+test "two types are compared even if each has 2^80 parts" {
+  tools = library[..] + ["twin: fn(a) -> (a, a)", "quad: fn(a) -> ((a, a), (a, a))"]
+
+  // In the second pair, the two types repeat their unknowns at different depths.
+  (first, second) = each(
+    (nested("twin", 80, "page"), nested("twin", 80, "page")),
+    (nested("quad", 40, "page"), "twin({nested("quad", 39, "twin(page)")})"),
+  )
+
+  wiring = wired("let (x0, x1) = ({first}, {second}) in same(x0, x1)")
+  _ = check_type(posed(tools, "Bool"), wiring)
+}

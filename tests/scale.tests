@@ -66,3 +66,15 @@ test "a single-use input costs no steps where it's never part of a function" {
   expect find(tools + [single_use("docs", "List<Doc>")], wanted, limits)
     == find(tools + [reusable("docs", "List<Doc>")], wanted, limits)
 }
+
+// The search meets `Sink<b>` while `b` is still open, but the checker only once it has 2^45 parts.
+test "a wiring is checked quickly even if its types double at each call" {
+  links = List.filled_by(45, n => reusable("link{n}", "fn(T{n}<a>) -> T{n + 1}<(a, a)>"))
+  tools = links + [
+    reusable("run", "fn(fn(a) -> T45<b>, Sink<b>, Box<a>) -> Done"),
+    reusable("sink", "Sink<a>"),
+    reusable("input", "Box<T0<A>>"),
+  ]
+
+  expect smallest_size(tools, "Done") == 96
+}
