@@ -71,6 +71,10 @@ fn shifted(term: Term, offset: Size) -> Term {
   }
 }
 
+pub fn Bindings.count(self) -> Size { @values.size }
+
+pub fn Bindings.value_of(self, id: Size) -> Term? { @values[id] }
+
 // Follows bindings until it reaches a known head, or an unknown that's still free.
 pub fn Bindings.follow(self, take term: Term) -> Term {
   while term is :unknown(id) and @values[id] is some(value) { term = value }

@@ -18,6 +18,17 @@ pub type Type =
 
 pub data Case { label: Text, payload: Type = :unit }
 
+// Whether it's a function, or has one anywhere inside it.
+pub spec fn Type.holds_function(self) -> Bool {
+  match self {
+    :variable(_) | :unit => false
+    :named(_, arguments) => any argument in arguments { argument.holds_function() }
+    :pair(first, second) => first.holds_function() or second.holds_function()
+    :variant(cases) => any case in cases { case.payload.holds_function() }
+    :function(_, _) => true
+  }
+}
+
 // Writes the notation that `parse_type` reads.
 pub Type is Shown {
   fn text(self) -> Text {

@@ -1,7 +1,9 @@
 // Checks that an expression has the wanted type. Expressions carry no types, so this infers them.
 
 import ./budget { Budget, OutOfSteps }
+import ./derivation { Derivation, TypedNode }
 import ./expression { Arm, Expression }
+import ./grounding { Grounder }
 import ./problem { Problem }
 import ./terms { Bindings, Term }
 
@@ -26,19 +28,13 @@ pub TypeError is Shown {
   }
 }
 
-// The type that each node of an expression has where it's used. The nodes are numbered from 0, each
-// one before those inside it, and otherwise from left to right.
-pub type NodeTypes { terms: List<Term>, bindings: Bindings }
-
-pub fn NodeTypes.holds_function(self, node: Size) -> Bool { @bindings.holds_function(@terms[node]) }
-
-pub fn check_type(problem: Problem, expression: Expression) -> NodeTypes fails TypeError {
+pub fn check_type(problem: Problem, expression: Expression) -> Derivation fails TypeError {
   var inference = Inference { problem, budget: Budget.new(Int.max_value()) }
   inference.types_in(expression) catch OutOfSteps(_) { panic("no run lasts for 2^63 steps") }
 }
 
 // Returns as much as is settled of the types in a draft's sketch, however its holes are filled.
-pub fn types_in_sketch(problem: Problem, sketch: Expression, edit budget: Budget) -> NodeTypes {
+pub fn types_in_sketch(problem: Problem, sketch: Expression, edit budget: Budget) -> Derivation {
   var inference = Inference { problem, budget: budget.lend(budget.steps_left), is_sketch: true }
   types = inference.types_in(sketch) catch TypeError(_) { panic("the search built a bad draft") }
   budget.take_back(take inference.budget)
@@ -55,18 +51,28 @@ type Inference {
   is_sketch: Bool = false,
   bindings: Bindings = Bindings.new(),
   waiting: List<BuiltCase> = [],
-  node_terms: List<Term> = [],
 }
 
-fn Inference.types_in(edit self, expression: Expression) -> NodeTypes {
-  @check(expression, @problem.wanted, [])
+// A `TypedNode` whose type may not be settled yet.
+data InferredNode { term: Term, parts: List<InferredNode> }
+
+fn InferredNode.grounded(self, edit grounder: Grounder) -> TypedNode {
+  parts = @parts.map(part => part.grounded(edit grounder))
+  TypedNode { type_id: grounder.id_of(@term), parts }
+}
+
+fn Inference.types_in(edit self, expression: Expression) -> Derivation {
+  inferred = @check(expression, @problem.wanted, [])
   @settle_cases()
-  NodeTypes { terms: @node_terms, bindings: @bindings }
+
+  var grounder = Grounder.new(@bindings)
+  root = inferred.grounded(edit grounder)
+  Derivation { table: grounder.into_table(), root }
 }
 
-fn Inference.check(edit self, expression: Expression, expected: Term, scope: [Term])
+fn Inference.check(edit self, expression: Expression, expected: Term, scope: [Term]) -> InferredNode
     fails TypeError | OutOfSteps {
-  @node_terms.push(expected)
+  var parts = List<InferredNode>()
   match expression {
     :component(name) => {
       scheme = @problem.components.get(name) else fail :unknown_component(name)
@@ -77,37 +83,41 @@ fn Inference.check(edit self, expression: Expression, expected: Term, scope: [Te
     }
     :unit => if not @is_sketch { @fit(expression, Term(:unit), expected) }
     :pair(first, second) => {
-      parts = @fresh(2)
-      @fit(expression, Term(:pair, parts), expected)
-      @check(first, parts[0], scope)
-      @check(second, parts[1], scope)
+      halves = @fresh(2)
+      @fit(expression, Term(:pair, halves), expected)
+      parts.push(@check(first, halves[0], scope))
+      parts.push(@check(second, halves[1], scope))
     }
     :case(label, payload) => {
       built = BuiltCase { variant: expected, label, payload: @bindings.fresh() }
       @settle(built)
-      @check(payload, built.payload, scope)
+      parts.push(@check(payload, built.payload, scope))
     }
     :call(callee, arguments) => {
       parameters = @fresh(arguments.size)
-      @check(callee, Term(:function, parameters + [expected]), scope)
-      for index, argument in arguments { @check(argument, parameters[index], scope) }
+      parts.push(@check(callee, Term(:function, parameters + [expected]), scope))
+      for index, argument in arguments { parts.push(@check(argument, parameters[index], scope)) }
     }
     :function(count, body) => {
       (parameters, output) = (@fresh(count), @bindings.fresh())
       @fit(expression, Term(:function, parameters + [output]), expected)
-      @check(body, output, scope + parameters)
+      parts.push(@check(body, output, scope + parameters))
     }
     :unpack(subject, body) => {
-      parts = @fresh(2)
-      @check(subject, Term(:pair, parts), scope)
-      @check(body, expected, scope + parts)
+      halves = @fresh(2)
+      parts.push(@check(subject, Term(:pair, halves), scope))
+      parts.push(@check(body, expected, scope + halves))
     }
     :split(subject, arms) => {
       payloads = @fresh_payloads(arms)
-      @check(subject, Term.variant(payloads), scope)
-      for arm in arms { @check(arm.body, expected, scope + [payloads[arm.label]]) }
+      parts.push(@check(subject, Term.variant(payloads), scope))
+      for arm in arms {
+        parts.push(@check(arm.body, expected, scope + [payloads[arm.label]]))
+      }
     }
   }
+
+  InferredNode { term: expected, parts }
 }
 
 fn Inference.fresh(edit self, count: Size) -> List<Term> {

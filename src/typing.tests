@@ -78,3 +78,16 @@ test "two types are compared even if each has 2^80 parts" {
   wiring = wired("let (x0, x1) = ({first}, {second}) in same(x0, x1)")
   _ = check_type(posed(tools, "Bool"), wiring)
 }
+
+test "each node gets its type where it's used, and equal types get the same id" {
+  root = check_type(posed(library, "Bool"), wired("same(id(page), page)")).root
+  [callee, first, second] = root.parts else panic("a call has a part for each subexpression")
+  expect first.type_id == second.type_id and first.parts[1].type_id == second.type_id
+  expect Set.of([root, callee, first].map(node => node.type_id)).size == 3
+}
+
+test "a type can be far deeper than the stack" {
+  tools =
+    library[..] + ["bury: fn(a) -> {"List<".repeat(190)}a{">".repeat(190)}", "drop: fn(a) -> ()"]
+  _ = check_type(posed(tools, "()"), wired("drop({nested("bury", 1_000, "page")})"))
+}

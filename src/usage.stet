@@ -1,7 +1,8 @@
 // Checks that an expression consumes each single-use input at most once on any path.
 
+import ./derivation { Derivation, TypedNode }
 import ./expression { Expression }
-import ./typing { NodeTypes }
+import ./type_table { TypeTable }
 
 // The component or the variable that could be consumed twice.
 pub data Overused { name: Expression }
@@ -13,7 +14,7 @@ pub Overused is Shown {
 }
 
 // Without the types, this leaves out the rule about arguments that hold functions.
-pub fn check_usage(expression: Expression, single_use: [Text], types: read NodeTypes?)
+pub fn check_usage(expression: Expression, single_use: [Text], types: read Derivation?)
     fails Overused {
   claim if succeeds {
     every input in single_use { is_never_consumed_twice(expression, :component(input)) }
@@ -22,11 +23,11 @@ pub fn check_usage(expression: Expression, single_use: [Text], types: read NodeT
   for input in single_use { check_name(expression, :component(input)) }
 
   inputs = single_use.map(input => Expression.component(input))
-  var tracker = Tracker { types }
-  if mentions_any(expression, inputs) { tracker.check(expression, inputs, 0) }
+  tracker = Tracker { table: types?.table }
+  if mentions_any(expression, inputs) { tracker.check(expression, types?.root, inputs, 0) }
 }
 
-pub fn allows(expression: Expression, single_use: [Text], types: read NodeTypes?) -> Bool {
+pub fn allows(expression: Expression, single_use: [Text], types: read Derivation?) -> Bool {
   check_usage(expression, single_use, types) catch _ { return false }
   true
 }
@@ -89,23 +90,20 @@ fn total_uses(arguments: [Expression], name: Expression) -> Uses {
   total
 }
 
-// Follows single-use inputs into variables and arguments. It visits each node once, in the order
-// that `NodeTypes` numbers them.
-type Tracker { types: read NodeTypes?, next_node: Size = 0 }
+// Follows single-use inputs into variables and arguments.
+type Tracker { table: read TypeTable? }
 
 // A variable that might hold a single-use input is single-use too, or the input could be consumed
 // twice under another name. `limited` has the single-use inputs and the variables in scope that
 // might hold one, and `depth` counts all of the variables in scope.
 fn Tracker.check(
-  edit self,
+  self,
   expression: Expression,
+  node: read TypedNode?,
   limited: [Expression],
   depth: Size,
   is_argument: Bool = false,
 ) fails Overused {
-  node = @next_node
-  @next_node += 1
-
   // Each part of a pair or a case is judged alone, as an argument of its own.
   if is_argument and expression is not :pair(_, _) | :case(_, _) {
     @check_argument(expression, node, limited)
@@ -113,42 +111,56 @@ fn Tracker.check(
 
   match expression {
     :component(_) | :variable(_) | :unit => {}
-    :case(_, payload) => @check(payload, limited, depth, is_argument)
+    :case(_, payload) => @check(payload, part(node, 0), limited, depth, is_argument)
     :pair(first, second) => {
-      @check(first, limited, depth, is_argument)
-      @check(second, limited, depth, is_argument)
+      @check(first, part(node, 0), limited, depth, is_argument)
+      @check(second, part(node, 1), limited, depth, is_argument)
     }
     :call(callee, arguments) => {
-      @check(callee, limited, depth)
-      for argument in arguments { @check(argument, limited, depth, is_argument: true) }
+      @check(callee, part(node, 0), limited, depth)
+      for index, argument in arguments {
+        @check(argument, part(node, 1 + index), limited, depth, is_argument: true)
+      }
     }
     // A component such as `map` could pass the input to any function that the wiring builds.
-    :function(count, body) => @check_body(body, limited, depth, count, are_limited: true)
+    :function(count, body) =>
+      @check_body(body, part(node, 0), limited, depth, count, are_limited: true)
     :unpack(subject, body) => {
-      @check(subject, limited, depth)
-      @check_body(body, limited, depth, 2, are_limited: mentions_any(subject, limited))
+      @check(subject, part(node, 0), limited, depth)
+      @check_body(
+        body,
+        part(node, 1),
+        limited,
+        depth,
+        2,
+        are_limited: mentions_any(subject, limited),
+      )
     }
     :split(subject, arms) => {
-      @check(subject, limited, depth)
-      for arm in arms {
-        @check_body(arm.body, limited, depth, 1, are_limited: mentions_any(subject, limited))
+      @check(subject, part(node, 0), limited, depth)
+      are_limited = mentions_any(subject, limited)
+      for index, arm in arms {
+        @check_body(arm.body, part(node, 1 + index), limited, depth, 1, are_limited)
       }
     }
   }
 }
 
+fn part(node: read TypedNode?, index: Size) -> read TypedNode? { (try node).parts[index] }
+
 // Whoever is handed a function may call it any number of times.
-fn Tracker.check_argument(self, argument: Expression, node: Size, limited: [Expression])
+fn Tracker.check_argument(self, argument: Expression, node: read TypedNode?, limited: [Expression])
     fails Overused {
-  types = @types else return
-  if not types.holds_function(node) { return }
+  (some(table), some(typed)) = (@table, node) else return
+  if not table.holds_function(typed.type_id) { return }
   if limited.first_where(name => argument.mentions(name)) is some(name) { fail Overused { name } }
 }
 
 // Checks a body that has `count` new variables.
 fn Tracker.check_body(
-  edit self,
+  self,
   body: Expression,
+  node: read TypedNode?,
   limited: [Expression],
   depth: Size,
   count: Size,
@@ -162,7 +174,7 @@ fn Tracker.check_body(
     }
   }
 
-  @check(body, inner, depth + count)
+  @check(body, node, inner, depth + count)
 }
 
 fn mentions_any(expression: Expression, names: [Expression]) -> Bool {
