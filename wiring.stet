@@ -3,6 +3,7 @@
 pub module
 
 import scan
+import ./src/audit
 import ./src/expression
 import ./src/missing
 import ./src/notation
@@ -11,6 +12,7 @@ import ./src/search
 import ./src/stalls
 import ./src/types
 import ./src/typing
+import ./src/typing_rules { Typing, shows_type }
 import ./src/usage
 
 pub type Type = types.Type
@@ -59,7 +61,9 @@ pub fn find(components: [Component], wanted: Type, limits: Limits = Limits {}) -
 
   claim if succeeds and result is :found(wirings, _) {
     every wiring in wirings {
-      wiring.size() <= limits.max_size and spares_single_use_inputs(components, wiring)
+      wiring.size() <= limits.max_size
+        and has_wanted_type(components, wanted, wiring)
+        and spares_single_use_inputs(components, wiring)
     }
   }
 
@@ -79,7 +83,9 @@ pub fn find(components: [Component], wanted: Type, limits: Limits = Limits {}) -
 
   // The search is intricate, so the checker has the last word on what leaves the package.
   for wiring in found.wirings {
-    check_against(problem, components, wiring) catch _ { panic("the search built a bad wiring") }
+    check_against(problem, components, wanted, wiring) catch _ {
+      panic("the search built a bad wiring")
+    }
   }
 
   :found(found.wirings, found.ending)
@@ -89,17 +95,28 @@ pub fn find(components: [Component], wanted: Type, limits: Limits = Limits {}) -
 // any path.
 pub fn check(components: [Component], wanted: Type, wiring: Expression)
     fails BadDescription | TypeError | Overused {
+  claim if succeeds { has_wanted_type(components, wanted, wiring) }
   claim if succeeds { spares_single_use_inputs(components, wiring) }
 
-  check_against(Problem.of(components, wanted), components, wiring)
+  check_against(Problem.of(components, wanted), components, wanted, wiring)
 }
 
-fn check_against(problem: Problem, components: [Component], wiring: Expression) {
+fn check_against(problem: Problem, components: [Component], wanted: Type, wiring: Expression) {
+  claim if succeeds { has_wanted_type(components, wanted, wiring) }
   claim if succeeds { spares_single_use_inputs(components, wiring) }
 
-  node_types = typing.check_type(problem, wiring)
+  derivation = typing.check_type(problem, wiring)
+  if not audit.confirms(derivation, components, wanted, wiring, problem) {
+    panic("inference gave a wiring the wrong types")
+  }
+
   inputs = components.filter(component => component.is_single_use)
-  usage.check_usage(wiring, inputs.map(input => input.name), node_types)
+  usage.check_usage(wiring, inputs.map(input => input.name), derivation)
+}
+
+// Each node can be given a type, so that the typing rules hold and the whole has the wanted type.
+pub spec fn has_wanted_type(components: [Component], wanted: Type, wiring: Expression) -> Bool {
+  any types: Typing { shows_type(types, components, wanted, wiring) }
 }
 
 // No single-use input is consumed twice, whichever case each split takes, and however often the

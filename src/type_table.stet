@@ -17,7 +17,7 @@ pub type Entry =
 
 pub data CaseEntry { label: Text, payload: TypeId }
 
-pub type TypeTable { pub readonly entries: List<Entry>, has_function: List<Bool> }
+pub type TypeTable { entries: List<Entry>, has_function: List<Bool> }
   claim @has_function.size == @entries.size
   claim every id, entry in @entries { is_made_of_earlier(entry, id) }
   claim every id, flag in @has_function { flag == type_at(@entries, id).holds_function() }
@@ -53,6 +53,23 @@ fn is_made_of_earlier(entry: Entry, id: TypeId) -> Bool {
   }
 }
 
+pub fn TypeTable.entry(self, id: TypeId) -> read Entry {
+  claim match result {
+    :variable(name) => @type_of(id) is :variable(own) and own == name
+    :named(name, ids) =>
+      @type_of(id) is :named(own, arguments) and own == name and arguments == @types_of(ids)
+    :unit => @type_of(id) is :unit
+    :pair(a, b) =>
+      @type_of(id) is :pair(first, second) and first == @type_of(a) and second == @type_of(b)
+    :variant(entries) => @type_of(id) is :variant(cases) and cases == @cases_of(entries)
+    :function(ids, last) => @type_of(id) is :function(parameters, output)
+      and parameters == @types_of(ids)
+      and output == @type_of(last)
+  }
+
+  @entries[id]
+}
+
 pub fn TypeTable.holds_function(self, id: TypeId) -> Bool {
   claim result == @type_of(id).holds_function()
 
@@ -61,6 +78,12 @@ pub fn TypeTable.holds_function(self, id: TypeId) -> Bool {
 
 // The type that an id stands for, written out in full.
 pub spec fn TypeTable.type_of(self, id: TypeId) -> Type { type_at(@entries, id) }
+
+pub spec fn TypeTable.types_of(self, ids: [TypeId]) -> [Type] { ids.map(id => @type_of(id)) }
+
+pub spec fn TypeTable.cases_of(self, entries: [CaseEntry]) -> [Case] {
+  entries.map(entry => Case { label: entry.label, payload: @type_of(entry.payload) })
+}
 
 spec fn type_at(entries: [Entry], id: Int) -> Type {
   decreases (id, 1)
