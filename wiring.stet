@@ -14,6 +14,7 @@ import ./src/types
 import ./src/typing
 import ./src/typing_rules { Typing, shows_type }
 import ./src/usage
+import ./src/usage_rules
 
 pub type Type = types.Type
 pub type Case = types.Case
@@ -62,7 +63,7 @@ pub fn find(components: [Component], wanted: Type, limits: Limits = Limits {}) -
   claim if succeeds and result is :found(wirings, _) {
     every wiring in wirings {
       wiring.size() <= limits.max_size
-        and has_wanted_type(components, wanted, wiring)
+        and is_valid_wiring(components, wanted, wiring)
         and spares_single_use_inputs(components, wiring)
     }
   }
@@ -95,14 +96,14 @@ pub fn find(components: [Component], wanted: Type, limits: Limits = Limits {}) -
 // any path.
 pub fn check(components: [Component], wanted: Type, wiring: Expression)
     fails BadDescription | TypeError | Overused {
-  claim if succeeds { has_wanted_type(components, wanted, wiring) }
+  claim if succeeds { is_valid_wiring(components, wanted, wiring) }
   claim if succeeds { spares_single_use_inputs(components, wiring) }
 
   check_against(Problem.of(components, wanted), components, wanted, wiring)
 }
 
 fn check_against(problem: Problem, components: [Component], wanted: Type, wiring: Expression) {
-  claim if succeeds { has_wanted_type(components, wanted, wiring) }
+  claim if succeeds { is_valid_wiring(components, wanted, wiring) }
   claim if succeeds { spares_single_use_inputs(components, wiring) }
 
   derivation = typing.check_type(problem, wiring)
@@ -114,9 +115,14 @@ fn check_against(problem: Problem, components: [Component], wanted: Type, wiring
   usage.check_usage(wiring, inputs.map(input => input.name), derivation)
 }
 
-// Each node can be given a type, so that the typing rules hold and the whole has the wanted type.
-pub spec fn has_wanted_type(components: [Component], wanted: Type, wiring: Expression) -> Bool {
-  any types: Typing { shows_type(types, components, wanted, wiring) }
+// Each node can be given a type, so that the typing rules hold, the whole has the wanted type, and
+// by those same types, the rules for single-use inputs are kept.
+pub spec fn is_valid_wiring(components: [Component], wanted: Type, wiring: Expression) -> Bool {
+  inputs = components.filter(component => component.is_single_use).map(input => input.name)
+  any types: Typing {
+    shows_type(types, components, wanted, wiring)
+      and usage_rules.keeps_single_use_rules(wiring, types, inputs)
+  }
 }
 
 // No single-use input is consumed twice, whichever case each split takes, and however often the
@@ -124,7 +130,7 @@ pub spec fn has_wanted_type(components: [Component], wanted: Type, wiring: Expre
 pub spec fn spares_single_use_inputs(components: [Component], wiring: Expression) -> Bool {
   every component in components {
     if component.is_single_use {
-      usage.is_never_consumed_twice(wiring, :component(component.name))
+      usage_rules.is_never_consumed_twice(wiring, :component(component.name))
     }
   }
 }

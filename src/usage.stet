@@ -3,6 +3,10 @@
 import ./derivation { Derivation, TypedNode }
 import ./expression { Expression }
 import ./type_table { TypeTable }
+import ./usage_rules {
+  Run, has_no_roundabout_reuse, is_never_consumed_twice, is_safe_body, is_single_use_function,
+  keeps_single_use_rules, mentions_single_use, times_consumed, times_consumed_by_all,
+}
 
 // The component or the variable that could be consumed twice.
 pub data Overused { name: Expression }
@@ -20,11 +24,14 @@ pub fn check_usage(expression: Expression, single_use: [Text], types: read Deriv
     every input in single_use { is_never_consumed_twice(expression, :component(input)) }
   }
 
+  claim if succeeds and types is some(derivation) {
+    keeps_single_use_rules(expression, derivation.typing(), single_use)
+  }
+
   for input in single_use { check_name(expression, :component(input)) }
 
-  inputs = single_use.map(input => Expression.component(input))
-  tracker = Tracker { table: types?.table }
-  if mentions_any(expression, inputs) { tracker.check(expression, types?.root, inputs, 0) }
+  tracker = Tracker { inputs: single_use, table: types?.table }
+  if tracker.is_limited(expression, []) { tracker.check(expression, types?.root, []) }
 }
 
 pub fn allows(expression: Expression, single_use: [Text], types: read Derivation?) -> Bool {
@@ -90,57 +97,42 @@ fn total_uses(arguments: [Expression], name: Expression) -> Uses {
   total
 }
 
-// Follows single-use inputs into variables and arguments.
-type Tracker { table: read TypeTable? }
+// Follows single-use inputs into variables and arguments. In its methods, `scope` says of each
+// variable whether it might hold a single-use input. If so it's single-use too, or the input could
+// be consumed twice under another name.
+type Tracker { inputs: [Text], table: read TypeTable? }
 
-// A variable that might hold a single-use input is single-use too, or the input could be consumed
-// twice under another name. `limited` has the single-use inputs and the variables in scope that
-// might hold one, and `depth` counts all of the variables in scope.
-fn Tracker.check(
-  self,
-  expression: Expression,
-  node: read TypedNode?,
-  limited: [Expression],
-  depth: Size,
-  is_argument: Bool = false,
-) fails Overused {
-  // Each part of a pair or a case is judged alone, as an argument of its own.
-  if is_argument and expression is not :pair(_, _) | :case(_, _) {
-    @check_argument(expression, node, limited)
+fn Tracker.check(self, expression: Expression, node: read TypedNode?, scope: [Bool])
+    fails Overused {
+  claim if succeeds and @table is some(table) and node is some(typed) {
+    has_no_roundabout_reuse(expression, typed.typing(table), @inputs, scope)
   }
 
   match expression {
     :component(_) | :variable(_) | :unit => {}
-    :case(_, payload) => @check(payload, part(node, 0), limited, depth, is_argument)
+    :case(_, payload) => @check(payload, part(node, 0), scope)
     :pair(first, second) => {
-      @check(first, part(node, 0), limited, depth, is_argument)
-      @check(second, part(node, 1), limited, depth, is_argument)
+      @check(first, part(node, 0), scope)
+      @check(second, part(node, 1), scope)
     }
     :call(callee, arguments) => {
-      @check(callee, part(node, 0), limited, depth)
+      @check(callee, part(node, 0), scope)
       for index, argument in arguments {
-        @check(argument, part(node, 1 + index), limited, depth, is_argument: true)
+        if part(node, 1 + index) is some(typed) { @check_argument(argument, typed, scope) }
+        @check(argument, part(node, 1 + index), scope)
       }
     }
     // A component such as `map` could pass the input to any function that the wiring builds.
-    :function(count, body) =>
-      @check_body(body, part(node, 0), limited, depth, count, are_limited: true)
+    :function(count, body) => @check_body(body, part(node, 0), scope, count, are_limited: true)
     :unpack(subject, body) => {
-      @check(subject, part(node, 0), limited, depth)
-      @check_body(
-        body,
-        part(node, 1),
-        limited,
-        depth,
-        2,
-        are_limited: mentions_any(subject, limited),
-      )
+      @check(subject, part(node, 0), scope)
+      @check_body(body, part(node, 1), scope, 2, are_limited: @is_limited(subject, scope))
     }
     :split(subject, arms) => {
-      @check(subject, part(node, 0), limited, depth)
-      are_limited = mentions_any(subject, limited)
+      @check(subject, part(node, 0), scope)
+      are_limited = @is_limited(subject, scope)
       for index, arm in arms {
-        @check_body(arm.body, part(node, 1 + index), limited, depth, 1, are_limited)
+        @check_body(arm.body, part(node, 1 + index), scope, 1, are_limited)
       }
     }
   }
@@ -149,11 +141,22 @@ fn Tracker.check(
 fn part(node: read TypedNode?, index: Size) -> read TypedNode? { (try node).parts[index] }
 
 // Whoever is handed a function may call it any number of times.
-fn Tracker.check_argument(self, argument: Expression, node: read TypedNode?, limited: [Expression])
+fn Tracker.check_argument(self, argument: Expression, node: TypedNode, scope: [Bool])
     fails Overused {
-  (some(table), some(typed)) = (@table, node) else return
-  if not table.holds_function(typed.type_id) { return }
-  if limited.first_where(name => argument.mentions(name)) is some(name) { fail Overused { name } }
+  claim if succeeds and @table is some(table) {
+    not is_single_use_function(argument, node.typing(table), @inputs, scope)
+  }
+
+  match argument {
+    :pair(first, second) => {
+      @check_argument(first, node.parts[0], scope)
+      @check_argument(second, node.parts[1], scope)
+    }
+    :case(_, payload) => @check_argument(payload, node.parts[0], scope)
+    else => if @table is some(table) and table.holds_function(node.type_id) {
+      if @limited_name_in(argument, scope) is some(name) { fail Overused { name } }
+    }
+  }
 }
 
 // Checks a body that has `count` new variables.
@@ -161,73 +164,51 @@ fn Tracker.check_body(
   self,
   body: Expression,
   node: read TypedNode?,
-  limited: [Expression],
-  depth: Size,
+  scope: [Bool],
   count: Size,
   are_limited: Bool,
 ) fails Overused {
-  var inner = copy limited
-  if are_limited {
-    for position in depth..depth + count {
-      check_name(body, :variable(position))
-      inner.push(:variable(position))
-    }
+  claim if succeeds and @table is some(table) and node is some(typed) {
+    is_safe_body(body, typed.typing(table), @inputs, scope, count, are_limited)
   }
 
-  @check(body, node, inner, depth + count)
+  if are_limited {
+    for position in scope.size..scope.size + count { check_name(body, :variable(position)) }
+  }
+
+  @check(body, node, scope + List.filled(count, are_limited))
 }
 
-fn mentions_any(expression: Expression, names: [Expression]) -> Bool {
-  names.any(name => expression.mentions(name))
+fn Tracker.is_limited(self, expression: Expression, scope: [Bool]) -> Bool {
+  @limited_name_in(expression, scope) is not none
 }
 
-// The rest of this file says what "consumed on a path" means, for the claims.
+// Returns the first single-use input or variable that's mentioned.
+fn Tracker.limited_name_in(self, expression: Expression, scope: [Bool]) -> Expression? {
+  claim (result is not none) == mentions_single_use(expression, @inputs, scope)
 
-// The choices that are made as an expression is evaluated. For a split, `arm` picks the case. For a
-// function, `parts` has a run for each time that it's called, and otherwise for each subexpression.
-pub data Run { arm: Size, parts: List<Run> }
-
-spec fn Run.part(self, index: Int) -> Run {
-  if 0 <= index < @parts.size { @parts[index] } else { self }
-}
-
-pub spec fn is_never_consumed_twice(expression: Expression, name: Expression) -> Bool {
-  every run: Run { times_consumed(expression, name, run) <= 1 }
-}
-
-spec fn times_consumed(expression: Expression, name: Expression, run: Run) -> Int {
   match expression {
-    :component(_) | :variable(_) => Int(expression == name)
-    :unit => 0
-    :case(_, payload) => times_consumed(payload, name, run)
-    :pair(first, second) | :unpack(first, second) => {
-      times_consumed(first, name, run.part(0)) + times_consumed(second, name, run.part(1))
-    }
+    :component(name) => if @inputs.has(name) { expression } else { none }
+    :variable(position) => if scope.get(position) == true { expression } else { none }
+    :unit => none
+    :case(_, inner) | :function(_, inner) => @limited_name_in(inner, scope)
+    :pair(first, second) | :unpack(first, second) =>
+      @limited_name_in(first, scope) else @limited_name_in(second, scope)
     :call(callee, arguments) => {
-      times_consumed(callee, name, run.part(0))
-        + times_consumed_by_all(arguments, arguments.size, name, run.part(1))
-    }
-    :function(_, body) => run.parts.sum(call => times_consumed(body, name, call))
-    :split(subject, arms) => {
-      in_arm = if run.arm < arms.size {
-        times_consumed(arms[run.arm].body, name, run.part(1))
-      } else {
-        0
+      if @limited_name_in(callee, scope) is some(name) { return name }
+      for argument in arguments {
+        if @limited_name_in(argument, scope) is some(name) { return name }
       }
 
-      times_consumed(subject, name, run.part(0)) + in_arm
+      none
+    }
+    :split(subject, arms) => {
+      if @limited_name_in(subject, scope) is some(name) { return name }
+      for arm in arms {
+        if @limited_name_in(arm.body, scope) is some(name) { return name }
+      }
+
+      none
     }
   }
-}
-
-// The total for the first `count` arguments.
-spec fn times_consumed_by_all(
-  arguments: [Expression],
-  count: Int,
-  name: Expression,
-  run: Run,
-) -> Int {
-  if count <= 0 or count > arguments.size { return 0 }
-  times_consumed_by_all(arguments, count - 1, name, run)
-    + times_consumed(arguments[count - 1], name, run.part(count - 1))
 }

@@ -1,0 +1,158 @@
+// Says what README.md's rules for single-use inputs mean, for the claims.
+
+import ./expression { Expression }
+import ./typing_rules { Typing }
+
+// `inputs` has the names of the single-use components.
+pub spec fn keeps_single_use_rules(wiring: Expression, typing: Typing, inputs: [Text]) -> Bool {
+  (every input in inputs { is_never_consumed_twice(wiring, :component(input)) })
+    and if mentions_single_use(wiring, inputs, []) {
+      has_no_roundabout_reuse(wiring, typing, inputs, [])
+    }
+}
+
+// `scope` says of each variable whether it's single-use.
+pub spec fn mentions_single_use(expression: Expression, inputs: [Text], scope: [Bool]) -> Bool {
+  match expression {
+    :component(name) => inputs.has(name)
+    :variable(position) => position < scope.size and scope[position]
+    :unit => false
+    :case(_, inner) | :function(_, inner) => mentions_single_use(inner, inputs, scope)
+    :pair(first, second) | :unpack(first, second) =>
+      mentions_single_use(first, inputs, scope) or mentions_single_use(second, inputs, scope)
+    :call(callee, arguments) => {
+      mentions_single_use(callee, inputs, scope)
+        or any argument in arguments { mentions_single_use(argument, inputs, scope) }
+    }
+    :split(subject, arms) => {
+      mentions_single_use(subject, inputs, scope)
+        or any arm in arms { mentions_single_use(arm.body, inputs, scope) }
+    }
+  }
+}
+
+// Every parameter is single-use, and so is every part of a value that mentions anything single-use.
+// None of those is consumed twice, and no call is handed a single-use function.
+pub spec fn has_no_roundabout_reuse(
+  expression: Expression,
+  typing: Typing,
+  inputs: [Text],
+  scope: [Bool],
+) -> Bool {
+  match expression {
+    :component(_) | :variable(_) | :unit => true
+    :case(_, payload) => has_no_roundabout_reuse(payload, typing.part(0), inputs, scope)
+    :pair(first, second) => {
+      has_no_roundabout_reuse(first, typing.part(0), inputs, scope)
+        and has_no_roundabout_reuse(second, typing.part(1), inputs, scope)
+    }
+    :call(callee, arguments) => {
+      has_no_roundabout_reuse(callee, typing.part(0), inputs, scope)
+        and every index, argument in arguments {
+          has_no_roundabout_reuse(argument, typing.part(1 + index), inputs, scope)
+            and not is_single_use_function(argument, typing.part(1 + index), inputs, scope)
+        }
+    }
+    :function(count, body) => is_safe_body(body, typing.part(0), inputs, scope, count, true)
+    :unpack(subject, body) => {
+      are_single_use = mentions_single_use(subject, inputs, scope)
+      has_no_roundabout_reuse(subject, typing.part(0), inputs, scope)
+        and is_safe_body(body, typing.part(1), inputs, scope, 2, are_single_use)
+    }
+    :split(subject, arms) => {
+      are_single_use = mentions_single_use(subject, inputs, scope)
+      has_no_roundabout_reuse(subject, typing.part(0), inputs, scope) and every index, arm in arms {
+        is_safe_body(arm.body, typing.part(1 + index), inputs, scope, 1, are_single_use)
+      }
+    }
+  }
+}
+
+// The body sees `count` more variables.
+pub spec fn is_safe_body(
+  body: Expression,
+  typing: Typing,
+  inputs: [Text],
+  scope: [Bool],
+  count: Size,
+  are_single_use: Bool,
+) -> Bool {
+  has_no_roundabout_reuse(
+    body,
+    typing,
+    inputs,
+    scope + range_list(0, count).map(_ => are_single_use),
+  )
+    and every position: Size {
+      if are_single_use and scope.size <= position < scope.size + count {
+        is_never_consumed_twice(body, :variable(position))
+      }
+    }
+}
+
+// Whether an argument is one, or has one inside it. The parts of a pair or a case that the wiring
+// builds are judged alone.
+pub spec fn is_single_use_function(
+  argument: Expression,
+  typing: Typing,
+  inputs: [Text],
+  scope: [Bool],
+) -> Bool {
+  match argument {
+    :pair(first, second) => {
+      is_single_use_function(first, typing.part(0), inputs, scope)
+        or is_single_use_function(second, typing.part(1), inputs, scope)
+    }
+    :case(_, payload) => is_single_use_function(payload, typing.part(0), inputs, scope)
+    else => mentions_single_use(argument, inputs, scope) and typing.signature.holds_function()
+  }
+}
+
+// The choices that are made as an expression is evaluated. For a split, `arm` picks the case. For a
+// function, `parts` has a run for each time that it's called, and otherwise for each subexpression.
+pub data Run { arm: Size, parts: List<Run> }
+
+spec fn Run.part(self, index: Int) -> Run {
+  if 0 <= index < @parts.size { @parts[index] } else { self }
+}
+
+pub spec fn is_never_consumed_twice(expression: Expression, name: Expression) -> Bool {
+  every run: Run { times_consumed(expression, name, run) <= 1 }
+}
+
+pub spec fn times_consumed(expression: Expression, name: Expression, run: Run) -> Int {
+  match expression {
+    :component(_) | :variable(_) => Int(expression == name)
+    :unit => 0
+    :case(_, payload) => times_consumed(payload, name, run)
+    :pair(first, second) | :unpack(first, second) => {
+      times_consumed(first, name, run.part(0)) + times_consumed(second, name, run.part(1))
+    }
+    :call(callee, arguments) => {
+      times_consumed(callee, name, run.part(0))
+        + times_consumed_by_all(arguments, arguments.size, name, run.part(1))
+    }
+    :function(_, body) => run.parts.sum(call => times_consumed(body, name, call))
+    :split(subject, arms) => {
+      in_arm = if run.arm < arms.size {
+        times_consumed(arms[run.arm].body, name, run.part(1))
+      } else {
+        0
+      }
+
+      times_consumed(subject, name, run.part(0)) + in_arm
+    }
+  }
+}
+
+// The total for the first `count` arguments.
+pub spec fn times_consumed_by_all(
+  arguments: [Expression],
+  count: Int,
+  name: Expression,
+  run: Run,
+) -> Int {
+  if count <= 0 or count > arguments.size { return 0 }
+  times_consumed_by_all(arguments, count - 1, name, run)
+    + times_consumed(arguments[count - 1], name, run.part(count - 1))
+}
