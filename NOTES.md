@@ -26,8 +26,9 @@ are about the rest.
 - It unpacks only at the start of a wiring, a body or an arm, and takes independent pairs in one order.
 - It doesn't invent types. An argument that could have any type is never a new pair, case, function or
   unit. A value whose type is still a variable is only taken apart as a shape that the description
-  supplies, with one such guess in a chain of calls. That isn't tried for a component like
-  `fn(a, Log) -> a`, whose own argument would do.
+  supplies, with one such guess in a chain of calls. A function only counts as supplied if it's stored
+  in a pair, a variant or a named type. No guess is tried for a component like `fn(a, Log) -> a`,
+  whose own argument would do.
 
 Of the checker:
 - A type that the wiring leaves open, or a variable of the wanted type, doesn't count as a function.

@@ -53,6 +53,19 @@ test "a later argument can settle the type of an earlier one" {
   expect all(tools, "Bytes") == ["encode((key, row), codec)"]
 }
 
+test "a value is built for a type that's only settled by another value of that type" {
+  tools = described([
+    "both: (Key, Key)",
+    "key: Key",
+    "same: fn(a, a) -> Done",
+    "or_else: fn(a, fn(Id) -> a) -> Done",
+  ])
+  outcome = find(tools, parse_type("Done"), Limits { max_wirings: 10_000, max_size: 7 })
+  expected =
+    each("same(both, (key, key))", "same((key, key), both)", "or_else(both, fn(x0) => (key, key))")
+  expect outcome is :found(wirings, _) and wirings.has(wired(expected))
+}
+
 test "a function is built for a component that takes one" {
   tools = [
     "map: fn(fn(a) -> b, List<a>) -> List<b>",

@@ -1,5 +1,6 @@
 // An expression that's still being built, with a typed hole for each part that's left to find.
 
+import ./budget { Budget }
 import ./expression { Arm, Expression }
 import ./terms { Bindings, Shape, Term }
 
@@ -60,7 +61,20 @@ pub fn Goal.vagueness(self, bindings: Bindings) -> Int {
   if takes_unknown { 1 } else { 0 }
 }
 
-pub data Hole { slot: Size, goal: Goal }
+pub data Hole {
+  slot: Size,
+  goal: Goal,
+  // Whether it has been put off until its type is known, so that a value can be built for it.
+  is_put_off: Bool = false,
+}
+
+fn Hole.vagueness(self, bindings: Bindings) -> Int {
+  if @is_put_off and bindings.follow(@goal.wanted) is :unknown(_) {
+    3
+  } else {
+    @goal.vagueness(bindings)
+  }
+}
 
 // Each step of the search copies a draft, so its nodes are shared. The root is in slot 0.
 pub type Draft {
@@ -79,9 +93,20 @@ pub fn Draft.size(self) -> Size { @slots.size }
 
 // Removes the hole that should be filled next, which is the newest of the least vague.
 pub fn Draft.take_hole(edit self) -> Hole? {
-  vagueness = @holes.map(hole => hole.goal.vagueness(@bindings))
+  vagueness = @holes.map(hole => hole.vagueness(@bindings))
   least = try vagueness.min()
   @holes.remove(try vagueness.find_last_where(rank => rank == least))
+}
+
+// Returns a hole that was taken, without filling it.
+pub fn Draft.put_off(edit self, hole: Hole) { @holes.push(Hole { ..hole, is_put_off: true }) }
+
+// Whether filling the holes could tell what an unknown is.
+pub fn Draft.may_settle(self, unknown: Size, edit budget: Budget) -> Bool {
+  @holes.any(hole => {
+    @bindings.has_unknown(hole.goal.wanted, unknown, edit budget)
+      or hole.goal.scope.variables.any(term => @bindings.has_unknown(term, unknown, edit budget))
+  })
 }
 
 // Puts a node in a slot, with a hole for each of its children.

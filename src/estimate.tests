@@ -43,7 +43,7 @@ fn smallest_completion(
   if draft.size() > max_size { return none }
   least = estimator.least_size(draft, max_size, edit budget)
   hole = draft.take_hole() else return draft.size()
-  smallest = try toolbox.openings(hole.goal, draft.bindings)
+  smallest = try toolbox.openings(hole, draft.bindings)
     .flat_map(opening => toolbox.moves(draft, hole, opening, edit budget))
     .filter_map(next => smallest_completion(toolbox, next, edit estimator, edit budget))
     .min()

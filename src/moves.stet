@@ -16,10 +16,20 @@ pub fn Toolbox.of(problem: Problem) -> Toolbox {
 }
 
 // How an expression begins: with a name, or by building the wanted type from its parts.
-pub type Opening = variable(Size) | component(Text) | build(Frozen<Shape>)
+pub type Opening =
+  | variable(Size)
+  | component(Text)
+  | build(Frozen<Shape>)
+  // The wanted type is this unknown, so it can only be built once another hole has settled that.
+  | build_later(Size)
 
-pub fn Toolbox.openings(self, goal: Goal, bindings: Bindings) -> List<Opening> {
+pub fn Toolbox.openings(self, hole: Hole, bindings: Bindings) -> List<Opening> {
+  goal = hole.goal
   wanted = bindings.follow(goal.wanted)
+  if hole.is_put_off {
+    return if wanted is :known(shape) { [:build(shape)] } else { [] }
+  }
+
   var openings = List<Opening>()
   for position, variable in goal.scope.variables {
     // An empty case's payload would only be another way to write `()`.
@@ -28,7 +38,10 @@ pub fn Toolbox.openings(self, goal: Goal, bindings: Bindings) -> List<Opening> {
   }
 
   match wanted {
-    :unknown(_) => for name, _ in @problem.components { openings.push(:component(name)) }
+    :unknown(id) => {
+      for name, _ in @problem.components { openings.push(:component(name)) }
+      openings.push(:build_later(id))
+    }
     :known(shape) => {
       for name in @catalog.candidates(shape.head) { openings.push(:component(name)) }
       openings.push(:build(shape))
@@ -60,6 +73,10 @@ pub fn Toolbox.moves(
       mover.use_value(draft, value, guesses, edit budget)
     }
     :build(shape) => mover.build(draft, shape.value)
+    :build_later(unknown) => if draft.may_settle(unknown, edit budget) {
+      draft.put_off(hole)
+      mover.drafts.push(draft)
+    }
   }
 
   mover.drafts

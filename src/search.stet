@@ -155,7 +155,7 @@ fn Searcher.visit(
   if hands_on_function(draft, @toolbox.problem, walk.single_use, edit budget) { return none }
 
   if draft.take_hole() is some(hole) {
-    openings = @toolbox.openings(hole.goal, draft.bindings)
+    openings = @toolbox.openings(hole, draft.bindings)
     budget.spend(openings.size)
     shared = Frozen.of(draft)
     for opening in reverse openings { walk.stack.push(:extend(shared, hole, opening)) }

@@ -116,10 +116,15 @@ fn Bindings.unify_once(
 
 fn Bindings.bind(edit self, id: Size, term: Term, edit budget: Budget) -> Bool {
   if term == :unknown(id) { return true }
-  var searched = Set<Size>()
-  if @occurs(id, term, edit searched, edit budget) { return false }
+  if @has_unknown(term, id, edit budget) { return false }
   @values[id] = term
   true
+}
+
+// Whether a free unknown is anywhere in a term.
+pub fn Bindings.has_unknown(self, term: Term, id: Size, edit budget: Budget) -> Bool {
+  var searched = Set<Size>()
+  @occurs(id, term, edit searched, edit budget)
 }
 
 // allow(may-not-terminate): Each call spends from the budget.

@@ -1,8 +1,12 @@
-// Rules that have to hold with generic components, which the model can't handle.
+// Rules that have to hold with generic components.
 
 import /src/helpers { described }
-import /wiring { Case, Component, Expression, Limits, Overused, Type, check, find, parse_type }
-import ./worlds { World, callback_world, concrete_world, generic_world, with_generics }
+import /wiring {
+  Case, Component, Expression, Limits, Overused, Positive, Type, check, find, parse_type,
+}
+import ./generic_model { instances_in }
+import ./single_use_model { instance_keeps_single_use_rules }
+import ./worlds { World, callback_world, concrete_world, generic_world, wild_world, with_generics }
 
 fn wirings_in(world: World, limits: Limits) -> List<Expression> {
   if find(world.components, world.wanted, limits) is :found(wirings, _) { wirings } else { [] }
@@ -38,6 +42,49 @@ test "making components more general loses no wiring" (seed: u64) {
 fn is_accepted(world: World, wiring: Expression) -> Bool {
   check(world.components, world.wanted, wiring) catch Overused(_) { return false }
   true
+}
+
+// Returns the model's wirings. A TypeError isn't caught, so the checker has to accept their types.
+fn modeled(world: World, max_size: Int) -> Set<Expression> {
+  var wirings = Set<Expression>()
+  for instance in instances_in(world, max_size) {
+    is_allowed = instance_keeps_single_use_rules(world, instance)
+    if is_allowed { wirings.add(instance.wiring) }
+
+    // A guess may have a function in it where any type would do, and then the refusal is no
+    // verdict.
+    if not is_allowed and instance.has_guess { continue }
+    if is_allowed != is_accepted(world, instance.wiring) {
+      panic("the checker and the model disagree about {instance.wiring}")
+    }
+  }
+
+  wirings
+}
+
+// The search may find more, since it can learn a type in time to take a value apart with no guess.
+fn compare_with_model(world: World, max_size: Positive) {
+  found = Set.of(wirings_in(world, Limits { max_wirings: 1_000_000, max_size }))
+  expect modeled(world, max_size).difference(found).map(wiring => wiring.text()) == []
+}
+
+test "no wiring that uses the usual generics is passed over" (seed: u64) {
+  compare_with_model(generic_world(seed), 7)
+}
+
+test "no wiring is passed over where generics pass functions along" (seed: u64) {
+  compare_with_model(with_generics(callback_world(seed), seed), 7)
+}
+
+test "no wiring that uses odd generics is passed over" (seed: u64) {
+  compare_with_model(wild_world(seed), 7)
+}
+
+// This keeps the generic model from passing those tests by finding too little.
+test "without generics, the generic model finds all that the search does" (seed: u64) {
+  world = concrete_world(seed)
+  expect modeled(world, 7)
+    == Set.of(wirings_in(world, Limits { max_wirings: 1_000_000, max_size: 7 }))
 }
 
 test "making inputs single-use loses just the wirings that the checker refuses" (seed: u64) {

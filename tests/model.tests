@@ -133,7 +133,7 @@ fn Place.uses_either_half(self, expression: Expression) -> Bool {
 }
 
 // Compares the names that two values start with. Variables come before components.
-fn sorts_before(left: Expression, right: Expression) -> Bool {
+pub fn sorts_before(left: Expression, right: Expression) -> Bool {
   match (left, right) {
     (:call(callee, _), _) => sorts_before(callee, right)
     (_, :call(callee, _)) => sorts_before(left, callee)

@@ -1,7 +1,8 @@
 // README.md's rules for single-use inputs, written out apart from the checker. It reads the types
-// off the description, so it only handles the wirings that the search's model builds.
+// off the description, so it only handles the wirings that the search's models build.
 
 import /wiring { Case, Expression, Type }
+import ./generic_model { Instance }
 import ./worlds { World }
 
 pub fn keeps_single_use_rules(world: World, wiring: Expression) -> Bool {
@@ -14,6 +15,16 @@ pub fn keeps_single_use_rules(world: World, wiring: Expression) -> Bool {
   scope = Scope { names }
   if not scope.mentions_single_use(wiring) { return true }
   names.all(name => name.is_spared_by(wiring)) and scope.allows(wiring, world.wanted)
+}
+
+// The rules go by each component's type where it's used, but an input's uses are counted together.
+pub fn instance_keeps_single_use_rules(world: World, instance: Instance) -> Bool {
+  inputs = world.components.filter(component => component.is_single_use)
+  inputs.all(input => uses(instance.wiring, :component(input.name)) <= 1)
+    and keeps_single_use_rules(
+      World { components: instance.uses, wanted: world.wanted },
+      instance.tagged,
+    )
 }
 
 data Name { written: Expression, signature: Type, is_single_use: Bool }

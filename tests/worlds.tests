@@ -103,3 +103,35 @@ fn any_function(edit rng: Rng, depth: Int) -> Type {
   count = [0, 1, 1, 1, 2][rng.below(5)]
   :function(List.filled_by(count, _ => any_type(edit rng, depth)), any_type(edit rng, depth))
 }
+
+// Returns a world whose generic components are random too, and so are often odd.
+pub fn wild_world(seed: u64) -> World {
+  var rng = random.new(seed)
+  components = List.filled_by(5, index => Component {
+    name: "c{index}",
+    signature: if index < 2 {
+      wild_type(edit rng, 2, ["A", "B"])
+    } else {
+      parameters =
+        List.filled_by(1 + rng.below(2), _ => wild_type(edit rng, 1, ["A", "a", "a", "b"]))
+      :function(parameters, wild_type(edit rng, 1, ["B", "C", "C", "a"]))
+    },
+    is_single_use: rng.below(5) == 0,
+  })
+
+  World { components, wanted: wild_type(edit rng, 1, ["B", "C", "C", "C", "a"]) }
+}
+
+fn wild_type(edit rng: Rng, depth: Int, leaves: [Str]) -> Type {
+  choice = if depth == 0 { 0 } else { rng.below(8) }
+  if choice < 4 { return parse_type(leaves[rng.below(leaves.size)]) }
+
+  (first, second) = (wild_type(edit rng, depth - 1, leaves), wild_type(edit rng, depth - 1, leaves))
+  match choice {
+    4 => :named("Box", [first])
+    5 => :pair(first, second)
+    6 => :function([first], second)
+    else =>
+      :variant([Case { label: "left", payload: first }, Case { label: "right", payload: second }])
+  }
+}

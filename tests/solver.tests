@@ -1,0 +1,72 @@
+// Solves equations between types, for the generic model. It shares nothing with the package's own
+// unification, and it expects a variant's cases to be in order.
+
+import /wiring { Case, Type }
+
+// An unknown is a variable whose name starts with "?". Any other variable equals only itself.
+pub data Solver { values: Map<Text, Type> = Map(), count: Int = 0 }
+
+pub fn is_unknown(signature: Type) -> Bool {
+  signature is :variable(name) and name.starts_with("?")
+}
+
+// Puts a new unknown in place of each variable.
+pub fn Solver.instance_of(edit self, signature: Type) -> Type {
+  @count += 1
+  renamed(signature, "?{@count}")
+}
+
+fn renamed(signature: Type, prefix: Str) -> Type {
+  if signature is :variable(name) { return :variable("{prefix}{name}") }
+  with_parts(signature, parts_of(signature).map(part => renamed(part, prefix)))
+}
+
+// Fills in all that's known.
+pub fn Solver.solved(self, signature: Type) -> Type {
+  if signature is :variable(name) and @values.get(name) is some(value) { return @solved(value) }
+  with_parts(signature, parts_of(signature).map(part => @solved(part)))
+}
+
+pub fn Solver.equate(edit self, left: Type, right: Type) -> Bool {
+  (a, b) = (@solved(left), @solved(right))
+  if a == b { return true }
+  if a is :variable(name) and is_unknown(a) {
+    if contains(b, a) { return false }
+    @values[name] = b
+    return true
+  }
+
+  if is_unknown(b) { return @equate(b, a) }
+  (parts, others) = (parts_of(a), parts_of(b))
+  if parts.size != others.size or with_parts(a, others) != b { return false }
+  for index, part in parts {
+    if not @equate(part, others[index]) { return false }
+  }
+
+  true
+}
+
+pub fn contains(whole: Type, part: Type) -> Bool {
+  whole == part or parts_of(whole).any(inner => contains(inner, part))
+}
+
+pub fn parts_of(signature: Type) -> List<Type> {
+  match signature {
+    :variable(_) | :unit => []
+    :named(_, arguments) => arguments
+    :pair(first, second) => [first, second]
+    :variant(cases) => cases.map(case => case.payload)
+    :function(parameters, output) => parameters + [output]
+  }
+}
+
+pub fn with_parts(signature: Type, take parts: List<Type>) -> Type {
+  match signature {
+    :variable(_) | :unit => signature
+    :named(name, _) => :named(name, parts)
+    :pair(_, _) => :pair(parts[0], parts[1])
+    :variant(cases) =>
+      :variant(List.filled_by(cases.size, at => Case { ..cases[at], payload: parts[at] }))
+    :function(_, _) => :function(parts[..parts.size - 1], parts[parts.size - 1])
+  }
+}
