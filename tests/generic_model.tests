@@ -129,15 +129,10 @@ fn Model.add_guesses(edit self, signature: Type, is_supplied: Bool, is_stored: B
 
 fn Model.steps_from(self, take partial: Partial) -> List<Partial> {
   ready = partial.holes.find_where(
-    hole => not (hole.is_waiting and is_unknown(partial.solver.solved(hole.wanted)))
+    hole => not (hole.is_waiting and is_unknown(partial.solver.outer_form(hole.wanted)))
   )
   hole = partial.holes.remove(ready else return [])
-  wanted = if is_unknown(hole.wanted) {
-    partial.solver.solved(hole.wanted)
-  } else {
-    copy hole.wanted
-  }
-
+  wanted = partial.solver.outer_form(hole.wanted)
   var found = partial.built(hole, wanted)
   if hole.is_waiting { return found }
   if is_unknown(wanted) {

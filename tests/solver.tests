@@ -21,17 +21,23 @@ fn renamed(signature: Type, prefix: Str) -> Type {
   with_parts(signature, parts_of(signature).map(part => renamed(part, prefix)))
 }
 
+// Fills in an unknown, but not the unknowns in its parts.
+pub fn Solver.outer_form(self, signature: Type) -> Type {
+  if signature is :variable(name) and @values.get(name) is some(value) { return @outer_form(value) }
+  signature
+}
+
 // Fills in all that's known.
 pub fn Solver.solved(self, signature: Type) -> Type {
-  if signature is :variable(name) and @values.get(name) is some(value) { return @solved(value) }
-  with_parts(signature, parts_of(signature).map(part => @solved(part)))
+  form = @outer_form(signature)
+  with_parts(form, parts_of(form).map(part => @solved(part)))
 }
 
 pub fn Solver.equate(edit self, left: Type, right: Type) -> Bool {
-  (a, b) = (@solved(left), @solved(right))
+  (a, b) = (@outer_form(left), @outer_form(right))
   if a == b { return true }
   if a is :variable(name) and is_unknown(a) {
-    if contains(b, a) { return false }
+    if contains(@solved(b), a) { return false }
     @values[name] = b
     return true
   }
@@ -46,7 +52,7 @@ pub fn Solver.equate(edit self, left: Type, right: Type) -> Bool {
   true
 }
 
-pub fn contains(whole: Type, part: Type) -> Bool {
+fn contains(whole: Type, part: Type) -> Bool {
   whole == part or parts_of(whole).any(inner => contains(inner, part))
 }
 

@@ -1,6 +1,8 @@
 import /src/helpers { described }
-import /wiring { Component, Limits, find, parse_type }
-import ./worlds { World, callback_world, concrete_world }
+import /wiring { Component, Limits, Missing, Type, find, parse_type }
+import ./generic_model { instances_in }
+import ./solver { parts_of, with_parts }
+import ./worlds { World, callback_world, concrete_world, generic_world, wild_world }
 
 // Returns what's missing, as text. With `map` around, a hopeless search uses all of its steps.
 fn missing(lines: [Str], wanted: Str) -> List<Text> {
@@ -105,4 +107,50 @@ test "missing types really are missing, and supplying them leads to a wiring" (s
 
 test "the advice is as good where a single-use function can't be passed" (seed: u64) {
   follow_advice(callback_world(seed))
+}
+
+// In a component, a variable of the wanted type would stand for any type, so this gives it a name.
+fn without_variables(signature: Type) -> Type {
+  if signature is :variable(name) { return :named("Some{name}", []) }
+  with_parts(signature, parts_of(signature).map(without_variables))
+}
+
+// Asks the model and not the search. Where any type would do, the model may use any.
+fn is_made_in(world: World, item: Missing) -> Bool {
+  probe = Component { name: "probe", signature: :function([item.signature], :named("Goal", [])) }
+  probed = World { components: world.components + [probe], wanted: :named("Goal", []) }
+  instances_in(probed, 6).any(instance => instance.wiring is :call(:component("probe"), _))
+}
+
+test "with generics too, missing types are missing, and supplying them helps" (seed: u64) {
+  var world = if seed % 2 == 0 { generic_world(seed) } else { wild_world(seed) }
+  world.wanted = without_variables(world.wanted)
+  if find(world.components, world.wanted, limits) is :stalled(types, :exhausted) {
+    expect not types.any(item => item.reason is not :single_use(_) and is_made_in(world, item))
+    follow_advice(world)
+  }
+}
+
+// Whether supplying what's said to be missing leads to a wiring, even if a limit was reached.
+fn is_mended(take world: World) -> Bool {
+  for round in 0..5 {
+    :stalled(types, _) = find(world.components, world.wanted, limits) else return true
+    for index, item in types {
+      world.components.push(Component { name: "added{round}_{index}", signature: item.signature })
+    }
+  }
+
+  false
+}
+
+// Most hopeless searches with generics end at a limit. Nothing is promised then, so this only keeps
+// the best guess from getting worse.
+test "the best guess at what's missing leads to a wiring nine times in ten" {
+  set_time_limit(120s)
+  worlds = List.filled_by(300, seed => generic_world(u64(seed))).filter(world => {
+    find(world.components, world.wanted, limits) is :stalled(_, :max_steps | :max_size)
+  })
+
+  expect worlds.size >= 50
+  expect worlds.count(is_mended) * 10 >= worlds.size * 9
 }
