@@ -9,6 +9,7 @@ import ./src/missing
 import ./src/notation
 import ./src/problem { Problem }
 import ./src/search
+import ./src/stall_audit { confirms_stall, is_fair_stall }
 import ./src/stalls
 import ./src/types
 import ./src/typing
@@ -68,6 +69,10 @@ pub fn find(components: [Component], wanted: Type, limits: Limits = Limits {}) -
     }
   }
 
+  claim if succeeds and result is :stalled(absent, ending) {
+    is_fair_stall(components, wanted, limits, absent, ending)
+  }
+
   problem = Problem.of(components, wanted)
   var searcher = search.Searcher.new(problem)
   found = searcher.smallest(limits)
@@ -77,6 +82,10 @@ pub fn find(components: [Component], wanted: Type, limits: Limits = Limits {}) -
       explanation.limit else :exhausted
     } else {
       found.ending
+    }
+
+    if not confirms_stall(components, wanted, limits, explanation.missing, ending) {
+      panic("the search passed over a chain of calls")
     }
 
     return :stalled(explanation.missing, ending)
