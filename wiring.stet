@@ -69,6 +69,10 @@ pub fn find(components: [Component], wanted: Type, limits: Limits = Limits {}) -
     }
   }
 
+  claim if succeeds and result is :found(wirings, ending) {
+    (ending is :max_wirings) == (wirings.size == limits.max_wirings)
+  }
+
   claim if succeeds and result is :stalled(absent, ending) {
     is_fair_stall(components, wanted, limits, absent, ending)
   }

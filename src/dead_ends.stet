@@ -14,6 +14,9 @@ pub data Unmet {
 
 // Returns the goals that hold up the wanted type, and can't be blamed on others that they need.
 pub fn dead_ends(goals: [Unmet]) -> List<Int> {
+  // The steps can run out before even the wanted type has been noted.
+  if goals.is_empty() { return [] }
+
   // A limit may have kept the search from a goal that can be met.
   can_be_met = spread(goals, goals.map(_ => false))
 

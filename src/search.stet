@@ -49,6 +49,7 @@ pub spec fn has_no_repeats(wirings: [Expression]) -> Bool {
 pub fn Searcher.smallest(edit self, limits: Limits) -> Found {
   claim is_smallest_first(result.wirings) and has_no_repeats(result.wirings)
   claim result.wirings.size <= limits.max_wirings
+  claim (result.ending is :max_wirings) == (result.wirings.size == limits.max_wirings)
   claim every wiring in result.wirings { wiring.size() <= limits.max_size }
 
   start = Draft.new(Goal { wanted: @toolbox.problem.wanted }, Bindings.new())
@@ -102,6 +103,7 @@ type Walk {
 fn Searcher.next(edit self, edit walk: Walk, edit budget: Budget) -> Completion fails Ending {
   claim walk.size >= old walk.size and walk.max_size == old walk.max_size
   claim if succeeds { result.wiring.size() == walk.size }
+  claim never fails :max_wirings
 
   loop {
     while walk.stack.pop() is some(task) {

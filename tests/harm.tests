@@ -124,3 +124,37 @@ test "no wiring calls a function twice that works only once" {
   wirings: List<Expression> = if outcome is :found(found, _) { found } else { [] }
   expect wirings.filter(wiring => shots_in(wiring) > 1).map(wiring => wiring.text()) == []
 }
+
+// Each of these holds just one coin.
+const purses = [
+  "purse: (Coin, Line)",
+  "purse: [heads: Coin | tails: Coin]",
+  "purse: Box<Coin>",
+  "purse: fn(Line) -> Coin",
+  "purse: (Line, fn() -> Coin)",
+  "purse: Box<fn(Line) -> Coin>",
+]
+
+// None of these has to copy a value, though some call a function twice.
+const movers = [
+  "log: fn(a) -> (a, Line)",
+  "apply: fn(a, fn(a) -> b) -> b",
+  "map: fn(Box<a>, fn(a) -> b) -> Box<b>",
+  "twice: fn(fn() -> a) -> (a, a)",
+  "both: fn((Line, fn(Line) -> a)) -> (a, a)",
+  "defer: fn(a) -> fn() -> a",
+]
+
+test "no two generic components get two coins out of a purse that has one" {
+  first = each(0..movers.size)
+  tools = [
+    "line: Line",
+    "open: fn(Box<a>) -> a",
+    movers[first],
+    movers[(first + each(1..=3)) % movers.size],
+  ]
+  (purse, wanted) = (each(purses), parse_type("(Coin, Coin)"))
+  limits = Limits { max_wirings: 1, max_size: 13, max_steps: 300_000 }
+  expect find(described(tools[..] + ["once {purse}"]), wanted, limits) is :stalled(_, _)
+  expect find(described(tools[..] + [purse]), wanted, Limits { max_wirings: 1 }) is :found(_, _)
+}

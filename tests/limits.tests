@@ -1,0 +1,32 @@
+// A limit only cuts a search short, and the outcome says when one has.
+
+import /wiring { Ending, Expression, Limits, find, parse_type }
+import ./worlds { World, generic_world, wild_world }
+
+fn searched(world: World, limits: Limits) -> (List<Expression>, Ending) {
+  match find(world.components, world.wanted, limits) {
+    :found(wirings, ending) => (wirings, ending)
+    :stalled(_, ending) => ([], ending)
+  }
+}
+
+test "tighter limits give the first of the same wirings, and the ending is true" (
+  seed: u64,
+  size: u8,
+  steps: u16,
+) {
+  world = if seed % 2 == 0 { generic_world(seed) } else { wild_world(seed) }
+  tight = Limits { max_wirings: 5, max_size: 1 + size % 10, max_steps: 1 + steps % 3_000 }
+  (few, ending) = searched(world, tight)
+  (many, _) = searched(world, Limits { max_wirings: 20, max_size: 12, max_steps: 30_000 })
+  expect many.first_items(few.size) == few
+
+  others = many[few.size..]
+  if ending is :exhausted { expect others.is_empty() }
+  if ending is :max_size { expect others.all(wiring => wiring.size() > tight.max_size) }
+}
+
+test "there may be fewer steps than the wanted type has parts" {
+  limits = Limits { max_steps: each(1..=4) }
+  expect find([], parse_type("(A, (B, C))"), limits) == :stalled([], :max_steps)
+}
