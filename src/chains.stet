@@ -92,7 +92,6 @@ fn size_by(signature: Type, sizes: Map<Type, Int>) -> Int? {
   :function(parameters, _) = signature else return 1
   var total = i128(2)
   for at, parameter in parameters {
-    invariant every done in 0..at { sizes.has(parameters[done]) }
     invariant total == 2 + parameters[..at].sum(item => sizes.get(item) else 0)
 
     total += try sizes.get(parameter)

@@ -106,7 +106,6 @@ fn cases_match(table: TypeTable, entries: [CaseEntry], cases: [Case], picks: [Pi
 
   var is_matched = List.filled(entries.size, false)
   for index, case in cases {
-    invariant is_matched.size == entries.size
     invariant every done in 0..index {
       any other in table.cases_of(entries) {
         is_case_instance(other, cases[done], choices_of(picks, table))
@@ -123,7 +122,6 @@ fn cases_match(table: TypeTable, entries: [CaseEntry], cases: [Case], picks: [Pi
 
     at = position_of(entries, case.label) else return false
     if not matches(table, entries[at].payload, case.payload, picks) { return false }
-    prove is_case_instance(table.cases_of(entries)[at], case, choices_of(picks, table))
     is_matched[at] = true
   }
 

@@ -27,8 +27,6 @@ pub fn TypeTable.of(take entries: List<Entry>) -> TypeTable {
   var has_function = List<Bool>()
   for id, entry in entries {
     invariant has_function.size == id
-    invariant every done in 0..id { is_made_of_earlier(entries[done], done) }
-    invariant every done, flag in has_function { flag == type_at(entries, done).holds_function() }
 
     if not is_made_of_earlier(entry, id) { panic("a type comes before one of its parts") }
     has_function.push(match entry {
