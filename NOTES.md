@@ -4,6 +4,9 @@
 - **Does an argument "mention" the variables that it binds itself?** We say that it doesn't. In a
   wiring that uses a single-use input, each parameter is single-use, so otherwise
   `map(docs, fn(x0) => render(x0, font))` would be refused whenever `docs` is single-use.
+- **Does rule 3 cover calling a function that has only passed through a type variable?** We say that
+  it doesn't, unless such a function is also stored inside another type. With `tag: fn(a) -> (a, Log)`,
+  the search leaves out `let (x0, x1) = tag(f) in x0(doc)`, since `f(doc)` can be written directly.
 
 ## Rules that must always hold
 1. Every wiring that I get has the type that I asked for, and the included checker agrees.

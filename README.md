@@ -91,18 +91,35 @@ builds a function takes 0.5 s, and much larger ones are out of reach. NOTES.md l
 expression that the search leaves out.
 
 ## What's proved
-- No wiring that `find` returns or `check` accepts evaluates a single-use input twice, whichever arms
-  are taken and however often its functions are called. For `find`, this holds because each wiring
-  is checked on every call. The proof doesn't cover what a component does with its arguments.
-- The wirings are in order of size, no two are equal, and they keep to `max_wirings` and `max_size`.
+These are about the calls that return.
+- Every wiring that `check` accepts has the wanted type, generics included. src/typing_rules.stet says
+  what that means, in terms of your own types.
+- By those same types, it keeps each of the single-use rules above (src/usage_rules.stet). No input,
+  part or parameter that's single-use is evaluated twice, whichever arms are taken and however often
+  its functions are called, and no call is handed a single-use function.
+- The wirings that `find` returns are in order of size, no two are equal, and they keep to
+  `max_wirings` and `max_size`. It ends at `:max_wirings` just when it has that many.
 
-**Checked on every call:** each wiring goes through the checker before `find` returns it, and one
-that it refused would be a panic.
+The proofs stop at the rules. They don't show that `check` accepts all that it should, that the rules
+are enough to prevent every reuse, or what a component does with its arguments.
+
+**Checked on every call.** Neither type inference nor the search is proved. A proved check confirms
+what each says, and a wrong answer would be a panic.
+- `check` confirms the type that it has inferred for each node.
+- Each wiring goes through `check` before `find` returns it, so the first two points hold for `find`.
+- `find` doesn't stall at `:exhausted` if a chain makes the wanted type, or at `:max_size` if a small
+  enough one does. At `:exhausted`, no chain makes a type that's listed as missing, unless the reason is
+  a single-use input. A chain only calls reusable functions on reusable values and on other such calls,
+  with the types just as they're written. So this says nothing of wirings that choose a type variable,
+  pass a component that's a function, or build or take apart a value, or of a stall at `:max_steps`.
 
 **Only tested:**
-- The checker's typing rules, its rules for parts and parameters, and how size is counted.
-- That no single-use function is handed to another function. The checker is compared with a model of
-  the rules, and wirings are run with components that call what they're handed for each item.
-- That no smaller wiring is passed over. Without generics, the search is compared with a slow model.
-- That missing types are really missing, and that supplying them leads to a wiring.
-- That every search ends, and the reading and writing of the notation.
+- That no smaller wiring is passed over. On random problems, the search is compared with one slow model
+  up to size 8, and with another that has generics up to size 7. Larger wirings only have examples.
+- That `check` accepts what those models build, and refuses just what their own single-use rules do.
+- That the single-use rules are enough. Wirings are run with components that call what they're handed
+  for each item, and searches try to get two coins out of one.
+- That missing types are really missing, beyond what chains show, and that supplying them leads to a
+  wiring, with generics and without. After a limit, the list is only a best guess.
+- That every search ends, and that tighter limits only cut its wirings short.
+- How size is counted, which descriptions are refused, and the reading and writing of the notation.
