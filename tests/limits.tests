@@ -1,5 +1,6 @@
 // A limit only cuts a search short, and the outcome says when one has.
 
+import /src/helpers { described, wired }
 import /wiring { Ending, Expression, Limits, find, parse_type }
 import ./worlds { World, generic_world, wild_world }
 
@@ -29,4 +30,14 @@ test "tighter limits give the first of the same wirings, and the ending is true"
 test "there may be fewer steps than the wanted type has parts" {
   limits = Limits { max_steps: each(1..=4) }
   expect find([], parse_type("(A, (B, C))"), limits) == :stalled([], :max_steps)
+}
+
+test "the largest Int is as good as no limit on steps" {
+  limits = Limits { max_steps: Int.max_value() }
+  expect find(described(["f: fn(A) -> B"]), parse_type("B"), limits) is :stalled([_], :exhausted)
+  expect find(described(["once coin: Coin"]), parse_type("(Coin, Coin)"), limits)
+    is :stalled([_], :exhausted)
+
+  tools = described(["once send: fn(A) -> B", "run: fn(fn(A) -> B) -> C", "cached: C"])
+  expect find(tools, parse_type("C"), limits) == :found([wired("cached")], :exhausted)
 }
