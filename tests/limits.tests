@@ -2,7 +2,7 @@
 
 import /src/helpers { described, wired }
 import /wiring { Ending, Expression, Limits, find, parse_type }
-import ./worlds { World, generic_world, wild_world }
+import ./worlds { World, callback_world, generic_world, wild_world }
 
 fn searched(world: World, limits: Limits) -> (List<Expression>, Ending) {
   match find(world.components, world.wanted, limits) {
@@ -25,6 +25,18 @@ test "tighter limits give the first of the same wirings, and the ending is true"
   others = many[few.size..]
   if ending is :exhausted { expect others.is_empty() }
   if ending is :max_size { expect others.all(wiring => wiring.size() > tight.max_size) }
+}
+
+test "a limit that wasn't reached can be raised to any height, and nothing changes" (seed: u64) {
+  world = each(callback_world(seed), wild_world(seed))
+  outcome = find(world.components, world.wanted, Limits { max_wirings: 5, max_steps: 30_000 })
+  (:found(_, ending) | :stalled(_, ending)) = outcome
+  if ending is :max_size | :max_steps { return }
+
+  height = Int.max_value() >> each(0, 1, 8, 32)
+  max_wirings = if ending is :max_wirings { 5 } else { height }
+  raised = Limits { max_wirings, max_size: height, max_steps: height }
+  expect find(world.components, world.wanted, raised) == outcome
 }
 
 test "there may be fewer steps than the wanted type has parts" {
