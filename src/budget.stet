@@ -3,17 +3,19 @@
 
 pub data OutOfSteps {}
 
-pub unique type Budget { pub readonly steps_left: Int }
+pub type Steps = Int where it >= 0
 
-pub fn Budget.new(steps: Int) -> Budget { Budget { steps_left: steps } }
+pub unique type Budget { pub readonly steps_left: Steps }
 
-pub fn Budget.spend(edit self, steps: Size = 1) fails OutOfSteps {
+pub fn Budget.new(steps: Steps) -> Budget { Budget { steps_left: steps } }
+
+pub fn Budget.spend(edit self, steps: Steps = 1) fails OutOfSteps {
   if steps > @steps_left { fail OutOfSteps {} }
   @steps_left -= steps
 }
 
 // Moves at most `steps` into a budget of their own.
-pub fn Budget.lend(edit self, steps: Size) -> Budget {
+pub fn Budget.lend(edit self, steps: Steps) -> Budget {
   share = Budget.new(min(steps, @steps_left))
   @steps_left -= share.steps_left
   share

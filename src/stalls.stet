@@ -2,7 +2,7 @@
 // argument, so this walks back from the wanted type again, and tries each need with a small search
 // of its own.
 
-import ./budget { Budget, OutOfSteps }
+import ./budget { Budget, OutOfSteps, Steps }
 import ./dead_ends { Unmet, dead_ends }
 import ./draft { Draft, Goal }
 import ./expression { Expression }
@@ -74,7 +74,7 @@ fn Tracer.attempt(
   edit self,
   goal: Goal,
   bindings: Bindings,
-  steps: Size,
+  steps: Steps,
   edit budget: Budget,
 ) -> Completion? {
   var share = budget.lend(steps)
