@@ -172,3 +172,13 @@ test "independent pairs are unpacked in just one order" {
   expect all(["q: (C, D)", "p: fn(C) -> (A, B)"], "A")
     == ["let (x0, x1) = q in let (x2, x3) = p(x0) in x2"]
 }
+
+test "values that build functions are the same if they only differ in their parameters' names" {
+  (tools, limits) =
+    (described(["run: fn(fn(A) -> A) -> (A, B)"]), Limits { max_wirings: 1_000, max_size: 13 })
+
+  :found(wirings, _) = find(tools, parse_type("(B, B)"), limits) else panic("there are wirings")
+  opening = "let (x0, x1) = run(fn(x0) => x0) in let (x2, x3) ="
+  expect wirings.has(wired("{opening} run(fn(x2) => x0) in (x1, x3)"))
+  expect not wirings.has(wired("{opening} run(fn(x2) => x2) in (x1, x3)"))
+}
