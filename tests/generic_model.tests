@@ -220,6 +220,16 @@ fn untagged(expression: Expression) -> Expression {
   with_children(expression, children_of(expression).map(untagged))
 }
 
+// Names the variables that an expression binds itself by counting from `depth`, where they start.
+// Two expressions are the same, wherever they are, if they're equal after this.
+pub fn placeless(expression: Expression, depth: Size) -> Expression {
+  if expression is :variable(position) and position >= depth {
+    return :component("own {position - depth}")
+  }
+
+  with_children(expression, children_of(expression).map(child => placeless(child, depth)))
+}
+
 fn children_of(expression: Expression) -> List<Expression> {
   match expression {
     :component(_) | :variable(_) | :unit => []
@@ -263,15 +273,15 @@ fn is_padded(expression: Expression, depth: Size, opened: [Expression]) -> Bool 
         and sorts_before(next, subject)
       should_swap
         or not (body.mentions(first) or body.mentions(second))
-        or opened.has(subject)
+        or opened.has(placeless(subject, depth))
         or is_padded(subject, depth, opened)
-        or is_padded(body, depth + 2, opened + [subject])
+        or is_padded(body, depth + 2, opened + [placeless(subject, depth)])
     }
     :split(subject, arms) => {
       arms.all(arm => arm.body == arms[0].body and not arm.body.mentions(first))
-        or opened.has(subject)
+        or opened.has(placeless(subject, depth))
         or is_padded(subject, depth, opened)
-        or arms.any(arm => is_padded(arm.body, depth + 1, opened + [subject]))
+        or arms.any(arm => is_padded(arm.body, depth + 1, opened + [placeless(subject, depth)]))
     }
     else => children_of(expression).any(child => is_padded(child, depth, opened))
   }

@@ -1,9 +1,10 @@
 // Compares the search with a slow model, which builds every wiring of each size from smaller ones.
 // It has no unification, no holes and no estimates, and so it can't handle generics.
 
-import /wiring { Arm, Expression, Limits, Overused, Type, check, find }
+import /wiring { Arm, Expression, Limits, Overused, Positive, Type, check, find }
+import ./generic_model { placeless }
 import ./single_use_model { keeps_single_use_rules }
-import ./worlds { World, callback_world, concrete_world }
+import ./worlds { World, bracket_world, callback_world, concrete_world }
 
 data Context { world: World, variables: List<Type> = [], opened: List<Expression> = [] }
 
@@ -96,7 +97,7 @@ fn Place.taken_apart(self, size: Int) -> List<Expression> {
   var found = List<Expression>()
   for subject_size in 1..size - 1 {
     for (subject, signature) in @context.values(subject_size) {
-      if not @context.opened.has(subject) {
+      if not @context.opened.has(placeless(subject, @context.variables.size)) {
         found.append(@openings(subject, signature, size - 1 - subject_size))
       }
     }
@@ -144,7 +145,8 @@ pub fn sorts_before(left: Expression, right: Expression) -> Bool {
 }
 
 fn Place.body(self, subject: Expression, variables: [Type]) -> Place {
-  Place { context: @context.inside(variables, [subject]), wanted: @wanted }
+  opened = placeless(subject, @context.variables.size)
+  Place { context: @context.inside(variables, [opened]), wanted: @wanted }
 }
 
 fn Place.new_variable(self, index: Int) -> Expression { :variable(@context.variables.size + index) }
@@ -155,9 +157,7 @@ fn spares_inputs(world: World, wiring: Expression) -> Bool {
   true
 }
 
-const max_size = 8
-
-fn compare_with_model(world: World) {
+fn compare_with_model(world: World, max_size: Positive = 8) {
   whole = Place { context: Context { world }, wanted: world.wanted }
   var expected = List<Expression>()
   for size in 1..=max_size { expected.append(whole.expressions(size)) }
@@ -181,4 +181,10 @@ test "the search finds just what the model does, smallest first" (seed: u64) {
 
 test "the search and the checker agree with the model where functions are passed" (seed: u64) {
   compare_with_model(callback_world(seed))
+}
+
+test "they agree on larger wirings, where a call that builds a function is taken apart" (
+  seed: u64,
+) {
+  compare_with_model(bracket_world(seed), 12)
 }

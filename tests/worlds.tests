@@ -52,6 +52,16 @@ fn any_parcel(edit rng: Rng, depth: Int) -> Text {
   }
 }
 
+// Returns a world whose one function takes a function, and gives something to take apart. It has few
+// enough wirings for a model to reach those with two such calls.
+pub fn bracket_world(seed: u64) -> World {
+  var rng = random.new(seed)
+  callback = ["fn(A) -> A", "fn(A, C) -> A", "fn(C) -> fn(A) -> A"][rng.below(3)]
+  output = ["(A, B)", "(B, A)", "[only: (A, B)]", "[left: A | right: B]"][rng.below(4)]
+  run = Component { name: "run", signature: parse_type("fn({callback}) -> {output}") }
+  World { components: [run], wanted: parse_type(["A", "B", "[none | some: B]"][rng.below(3)]) }
+}
+
 const generics = [
   "fn(a) -> a",
   "fn(a) -> (a, a)",
