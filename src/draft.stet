@@ -20,8 +20,8 @@ pub type Form =
 // A node's children are in consecutive slots.
 data Node { form: Form, first_child: Size, child_count: Size }
 
-// A value that's unpacked or split, and its type.
-pub data Subject { slot: Size, term: Term }
+// A value that's unpacked or split, its type, and the number of variables that it has in scope.
+pub data Subject { slot: Size, term: Term, depth: Size }
 
 // The types of the variables that a hole can use, and the values that were taken apart around it.
 pub data Scope { variables: List<Term> = [], subjects: List<Subject> = [] }

@@ -38,6 +38,25 @@ pub fn Expression.count(self, matches: fn(Expression) -> Bool) -> Int {
 
 pub fn Expression.mentions(self, name: Expression) -> Bool { @count(node => node == name) > 0 }
 
+// Rewrites an expression that has `depth` variables in scope, for a place that has `added` more.
+// The variables that it binds itself come after those, so their positions change.
+pub fn Expression.moved(self, depth: Size, added: Size) -> Expression {
+  match self {
+    :component(_) | :unit => self
+    :variable(position) => if position < depth { self } else { :variable(position + added) }
+    :pair(first, second) => :pair(first.moved(depth, added), second.moved(depth, added))
+    :case(label, payload) => :case(label, payload.moved(depth, added))
+    :call(callee, arguments) =>
+      :call(callee.moved(depth, added), arguments.map(argument => argument.moved(depth, added)))
+    :function(count, body) => :function(count, body.moved(depth, added))
+    :unpack(subject, body) => :unpack(subject.moved(depth, added), body.moved(depth, added))
+    :split(subject, arms) => :split(
+      subject.moved(depth, added),
+      arms.map(arm => Arm { label: arm.label, body: arm.body.moved(depth, added) }),
+    )
+  }
+}
+
 // Variables are written as x0, x1 and so on, with more x's if a component has a name like that.
 pub Expression is Shown {
   fn text(self) -> Text {

@@ -144,7 +144,7 @@ fn Mover.open(
 ) {
   Goal { wanted, scope, .. } = @hole.goal
   role: Role = if form is :unpack { :unpack_body } else { :block }
-  subject = Subject { slot: draft.size(), term: :known(shape) }
+  subject = Subject { slot: draft.size(), term: :known(shape), depth: scope.variables.size }
   bodies = groups.map(group => Goal { wanted, scope: scope.adding(group, [subject]), role })
   draft.wrap(@hole.slot, form, bodies)
   draft.reviews.push(:subject(subject, @hole.goal))

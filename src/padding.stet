@@ -33,8 +33,10 @@ fn binds_needlessly(expression: Expression, depth: Size) -> Bool {
 // A generic value may be taken apart twice, as long as that's at two different types.
 fn repeats(draft: Draft, subject: Subject, outer: Subject, edit budget: Budget) -> Bool {
   budget.spend()
-  draft.is_complete(outer.slot)
-    and draft.sketch(subject.slot) == draft.sketch(outer.slot)
+  if not draft.is_complete(outer.slot) { return false }
+
+  opened = draft.sketch(outer.slot).moved(outer.depth, subject.depth - outer.depth)
+  draft.sketch(subject.slot) == opened
     and draft.bindings.are_same(subject.term, outer.term, edit budget)
 }
 

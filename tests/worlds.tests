@@ -52,8 +52,8 @@ fn any_parcel(edit rng: Rng, depth: Int) -> Text {
   }
 }
 
-// Returns a world whose one function takes a function, and gives something to take apart. It has few
-// enough wirings for a model to reach those with two such calls.
+// Returns a world whose one function takes a function, and gives something to take apart. It has
+// few enough wirings for a model to reach those with two such calls.
 pub fn bracket_world(seed: u64) -> World {
   var rng = random.new(seed)
   callback = ["fn(A) -> A", "fn(A, C) -> A", "fn(C) -> fn(A) -> A"][rng.below(3)]
