@@ -23,6 +23,14 @@ test "the shortest chain is found among 5,000 converters" {
   expect smallest_size(tools, "T300", Limits { max_steps: 1_000_000 }) == 61
 }
 
+test "one call is found among 3,000 versions that can each be upgraded or exported" {
+  tools = List.filled_by(3_000, n => reusable("upgrade{n}", "fn(V{n}) -> V{n + 1}"))
+    + List.filled_by(3_000, n => reusable("export{n}", "fn(V{n}) -> Pdf"))
+    + [reusable("input", "V0")]
+
+  expect smallest_size(tools, "Pdf") == 3
+}
+
 test "errors are passed along a chain of ten steps that can fail" {
   steps = List.filled_by(10, n => reusable("step{n}", "fn(T{n}) -> [ok: T{n + 1} | error: E]"))
   expect smallest_size(steps, "fn(T0) -> [ok: T10 | error: E]") == 58
