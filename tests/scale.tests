@@ -1,6 +1,7 @@
 // Large and hostile problems. Steps stand in for time, so these don't depend on the machine.
 
 import random
+import /src/chains
 import /wiring { Component, Ending, Limits, find, parse_type, reusable, single_use }
 
 fn smallest_size(components: [Component], wanted: Str, limits: Limits = Limits {}) -> Int? {
@@ -29,6 +30,29 @@ test "one call is found among 3,000 versions that can each be upgraded or export
     + [reusable("input", "V0")]
 
   expect smallest_size(tools, "Pdf") == 3
+}
+
+test "steps grow in line with the converters, however they're linked and listed" (seed: u64) {
+  var rng = random.new(seed), tools: List<Component> = [reusable("input", "V{rng.below(301)}")]
+  (has_upgrades, has_downgrades) = [(true, false), (false, true), (true, true)][rng.below(3)]
+  for n in 0..300 {
+    if has_upgrades { tools.push(reusable("upgrade{n}", "fn(V{n}) -> V{n + 1}")) }
+    if has_downgrades { tools.push(reusable("downgrade{n}", "fn(V{n + 1}) -> V{n}")) }
+  }
+
+  stride = 1 + rng.below(3)
+  for n in 0..=300 / stride {
+    tools.push(reusable("export{n}", "fn(V{n * stride}) -> Pdf"))
+  }
+
+  match rng.below(3) {
+    0 => tools.reverse()
+    1 => rng.shuffle(edit tools)
+    else => {}
+  }
+
+  expect smallest_size(tools, "Pdf", Limits { max_steps: 70 * tools.size })
+    == chains.least_sizes(tools)[parse_type("Pdf")]
 }
 
 test "errors are passed along a chain of ten steps that can fail" {
