@@ -34,15 +34,27 @@ pub fn dead_ends(goals: [Unmet]) -> List<Int> {
   })
 }
 
+data Way { goal: Size, needs_left: Int }
+
 // Returns which goals could be met, if those that are marked were.
 fn spread(goals: [Unmet], take is_met: List<Bool>) -> List<Bool> {
-  var has_changed = true
-  while has_changed {
-    has_changed = false
-    for id, goal in reverse goals {
-      if not is_met[id] and goal.ways.any(way => way.all(need => is_met[need])) {
-        is_met[id] = true
-        has_changed = true
+  var ways = List<Way>(), ways_needing = List.filled(goals.size, List<Size>())
+  for id, goal in goals {
+    for needs in goal.ways {
+      if needs.is_empty() { is_met[id] = true }
+      for need in needs { ways_needing[need].push(ways.size) }
+      ways.push(Way { goal: id, needs_left: needs.size })
+    }
+  }
+
+  var newly_met = List.filled_by(goals.size, id => id).filter(id => is_met[id])
+  while newly_met.pop() is some(id) {
+    for at in ways_needing[id] {
+      edit way = ways[at]
+      way.needs_left -= 1
+      if way.needs_left == 0 and not is_met[way.goal] {
+        is_met[way.goal] = true
+        newly_met.push(way.goal)
       }
     }
   }

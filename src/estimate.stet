@@ -65,59 +65,91 @@ fn Estimator.least_for(edit self, goal: Goal, bindings: Bindings, edit budget: B
 }
 
 // The routes to one outline: those of any scope, and those through this scope's variables.
-data Choices { id: Size, common: Frozen<List<Route>>, local: List<Route> }
+data Choices { common: Frozen<List<Route>>, local: List<Route> }
 
-// Adds the costs of an outline, and of all that it could be made from.
-fn CostTable.work_out(edit self, root: Size, edit map: RouteMap, edit budget: Budget) {
-  pending = @uncosted_from(root, edit map, edit budget)
+fn Choices.count(self) -> Int { @common.value.size + @local.size }
 
-  // These start too high, so they're kept out of the table in case the steps run out.
-  var trial = Map.of(pending, choices => (choices.id, Costs {})), has_changed = true
-  while has_changed {
-    has_changed = false
-    for choices in reverse pending {
-      budget.spend(1 + choices.common.value.size + choices.local.size)
-      costs = choices.cheapest(need => trial.get(need) else @costs[need])
-      if trial.put(choices.id, costs) != costs { has_changed = true }
-    }
-  }
-
-  for id, costs in trial { @costs[id] = costs }
+fn Choices.route(self, index: Size) -> read Route {
+  if index < @common.value.size { @common.value[index] } else { @local[index - @common.value.size] }
 }
 
-// Returns the outlines without a cost that the root could be made from, nearest first.
-fn CostTable.uncosted_from(
-  self,
+// A route, as its outline's position in a worksheet, and an index in that outline's choices.
+type RouteId = (Size, Size)
+
+// An outline whose costs are being worked out. They start too high, and only go down.
+data Trial { costs: Costs = Costs {}, needed_by: List<RouteId> = [], is_queued: Bool = false }
+
+type Worksheet {
+  settled: read Map<Size, Costs>,
+  // These two are in step. The keys are the ids of outlines.
+  trials: Map<Size, Trial> = Map(),
+  choices: List<Choices> = [],
+  // The positions of the trials that have got cheaper since the routes that need them were tried.
+  queue: Deque<Size> = Deque(),
+}
+
+// Adds the costs of an outline, and of all that it could be made from. A route is only tried again
+// when one of its needs gets cheaper, so the order of the components hardly matters.
+fn CostTable.work_out(edit self, root: Size, edit map: RouteMap, edit budget: Budget) {
+  // The trials are kept out of the table until the end, in case the steps run out.
+  var sheet = Worksheet { settled: @costs }
+  ready = sheet.add_trials(root, @offers, edit map, edit budget)
+  sheet.try_routes(ready, edit budget)
+  while sheet.queue.pop_front() is some(at) {
+    sheet.trials.value_at(at).is_queued = false
+    sheet.try_routes(sheet.trials.value_at(at).needed_by, edit budget)
+  }
+
+  trials = take sheet.trials
+  for id, trial in trials { @costs[id] = trial.costs }
+}
+
+// Adds the root, and each outline without a cost that it could be made from. Returns the routes
+// that need none of those.
+fn Worksheet.add_trials(
+  edit self,
   root: Size,
+  offers: [Offer],
   edit map: RouteMap,
   edit budget: Budget,
-) -> List<Choices> {
-  var reached = Set.of([root]), pending = List<Choices>()
-  while pending.size < reached.size {
-    id = reached.key_at(pending.size)
+) -> List<RouteId> {
+  var ready = List<RouteId>()
+  @trials[root] = Trial {}
+  while @choices.size < @trials.size {
+    at = @choices.size
+    id = @trials.key_at(at)
     common = map.common_routes(id, edit budget)
-    local = map.routes_through(@offers, id, edit budget)
-    @add_uncosted_needs(common.value, edit reached)
-    @add_uncosted_needs(local, edit reached)
-    pending.push(Choices { id, common, local })
-  }
+    choices = Choices { common, local: map.routes_through(offers, id, edit budget) }
+    budget.spend(1 + choices.count())
+    for index in 0..choices.count() {
+      var is_ready = true
+      for need in choices.route(index).needs {
+        if @settled.has(need) { continue }
+        @trials.get_or_insert(need, Trial {}).needed_by.push((at, index))
+        is_ready = false
+      }
 
-  pending
-}
-
-fn CostTable.add_uncosted_needs(self, routes: [Route], edit reached: Set<Size>) {
-  for route in routes {
-    for need in route.needs {
-      if not @costs.has(need) { reached.add(need) }
+      if is_ready { ready.push((at, index)) }
     }
+
+    @choices.push(choices)
   }
+
+  ready
 }
 
-fn Choices.cheapest(self, costs_of: fn(Size) -> Costs) -> Costs {
-  var best = Costs {}
-  for route in @common.value { best.consider(route, costs_of) }
-  for route in @local { best.consider(route, costs_of) }
-  best
+fn Worksheet.try_routes(edit self, routes: [RouteId], edit budget: Budget) {
+  budget.spend(routes.size)
+  for (at, index) in routes {
+    var costs = @trials.value_at(at).costs
+    costs.consider(@choices[at].route(index), need => @trials.get(need)?.costs else @settled[need])
+
+    edit trial = @trials.value_at(at)
+    if costs == trial.costs { continue }
+    trial.costs = costs
+    if not trial.is_queued { @queue.push_back(at) }
+    trial.is_queued = true
+  }
 }
 
 fn Costs.consider(edit self, route: Route, costs_of: fn(Size) -> Costs) {
