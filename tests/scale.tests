@@ -79,6 +79,12 @@ test "a search ends even if its goal's type doubles at each call" {
   expect find(tools, parse_type("Box<C>"), Limits { max_steps: 100_000 }) is :stalled(_, :max_steps)
 }
 
+test "a variant with very many cases is split in time that's in line with them" {
+  cases = List.filled_by(300_000, n => "code{n}").join(" | ")
+  tools = [reusable("status", "[{cases}]"), reusable("page", "Page")]
+  expect find(tools, parse_type("Page")) == :found([:component("page")], :max_size)
+}
+
 test "fifty generic accessors don't get in the way of a plain chain" {
   var tools = List.filled_by(20, n => reusable("link{n}", "fn(T{n}) -> T{n + 1}"))
   for n in 0..50 { tools.push(reusable("open{n}", "fn(Box{n}<a>) -> a")) }
