@@ -130,7 +130,9 @@ pub fn Draft.wrap(edit self, slot: Size, take form: Form, others: [Goal]) {
 fn Draft.add_holes(edit self, goals: [Goal], position: Size) {
   first = @slots.size
   @slots.grow_by(goals.size, none)
-  for index, goal in goals { @holes.insert(position, Hole { slot: first + index, goal }) }
+  above = @holes.split_off(position)
+  for index, goal in reverse goals { @holes.push(Hole { slot: first + index, goal }) }
+  @holes.append(above)
 }
 
 // allow(may-not-terminate): The slots form a tree.

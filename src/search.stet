@@ -18,7 +18,7 @@ pub data Limits {
   max_wirings: Positive = 10,
   // As counted by `Expression.size`.
   max_size: Positive = 100,
-  // A step is a small, fixed amount of work, so the same call always has the same outcome.
+  // Steps count work and not time, so the same call always has the same outcome.
   max_steps: Positive = 20_000_000,
 }
 
