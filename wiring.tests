@@ -166,6 +166,12 @@ test "a generic component's result is called, unpacked or split" {
     == [`fn(x0) => match await(x0) { :new(x1) => x1; :old(x1) => x1 }`]
 }
 
+test "a function that a generic component got from its callback is called" {
+  tools = ["with_db: fn(fn(Db, Tx) -> a) -> a", "prepare: fn(Db, Tx) -> fn(Query) -> Rows"]
+  expect first(1, tools[..] + [each("query: Query", "once query: Query")], "Rows")
+    == ["with_db(prepare)(query)"]
+}
+
 test "independent pairs are unpacked in just one order" {
   expect all(["q: (C, D)", "p: (A, B)"], "(D, A)")
     == ["let (x0, x1) = p in let (x2, x3) = q in (x3, x0)"]
