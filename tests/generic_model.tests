@@ -113,17 +113,20 @@ fn Partial.built(take self, hole: Hole, wanted: Type) -> List<Partial> {
 
 data Model { world: World, max_size: Int, guesses: Set<Type> = Set() }
 
-// Collects the shapes that the description supplies.
-fn Model.add_guesses(edit self, signature: Type, is_supplied: Bool, is_stored: Bool = false) {
+// Collects the shapes that the description supplies. It leaves out just the functions that a wiring
+// has a name for already, which are the components and the wanted function's parameters.
+fn Model.add_guesses(edit self, signature: Type, is_supplied: Bool, has_name: Bool = true) {
+  parts_have_names = has_name and not is_supplied
   if signature is :function(parameters, output) {
-    if is_supplied and is_stored { @guesses.add(signature) }
-    for parameter in parameters { @add_guesses(parameter, not is_supplied) }
-    return @add_guesses(output, is_supplied)
+    if is_supplied and not has_name { @guesses.add(signature) }
+    for parameter in parameters { @add_guesses(parameter, not is_supplied, parts_have_names) }
+    return @add_guesses(output, is_supplied, parts_have_names)
   }
 
   if is_supplied and signature is :pair(_, _) | :variant(_) { @guesses.add(signature) }
+  is_named = signature is :named(_, _)
   for part in parts_of(signature) {
-    @add_guesses(part, is_supplied or signature is :named(_, _), is_stored: true)
+    @add_guesses(part, is_supplied or is_named, parts_have_names and not is_named)
   }
 }
 

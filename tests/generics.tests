@@ -6,7 +6,9 @@ import /wiring {
 }
 import ./generic_model { instances_in }
 import ./single_use_model { instance_keeps_single_use_rules }
-import ./worlds { World, callback_world, concrete_world, generic_world, wild_world, with_generics }
+import ./worlds {
+  World, callback_world, concrete_world, generic_world, runner_world, wild_world, with_generics,
+}
 
 fn wirings_in(world: World, limits: Limits) -> List<Expression> {
   if find(world.components, world.wanted, limits) is :found(wirings, _) { wirings } else { [] }
@@ -74,6 +76,10 @@ test "no wiring that uses the usual generics is passed over" (seed: u64) {
 
 test "no wiring is passed over where generics pass functions along" (seed: u64) {
   compare_with_model(with_generics(callback_world(seed), seed), 7)
+}
+
+test "no wiring is passed over where a generic gives back its callback's result" (seed: u64) {
+  compare_with_model(runner_world(seed), 7)
 }
 
 test "no wiring that uses odd generics is passed over" (seed: u64) {

@@ -40,6 +40,20 @@ pub fn callback_world(seed: u64) -> World {
   World { components, wanted: parse_type(wanted) }
 }
 
+// Returns a world with a generic component that calls a function, and gives back its result.
+pub fn runner_world(seed: u64) -> World {
+  var rng = random.new(seed)
+  parcel = any_parcel(edit rng, 1)
+  signatures = ["A", "fn(D) -> {parcel}", "fn(fn({["D", parcel][rng.below(2)]}) -> a) -> a"]
+  components = List.filled_by(signatures.size, index => Component {
+    name: "c{index}",
+    signature: parse_type(signatures[index]),
+    is_single_use: rng.below(3) == 0,
+  })
+
+  World { components, wanted: parse_type(["B", "C", "fn(A) -> B"][rng.below(3)]) }
+}
+
 // Writes a type that may have a function inside it.
 fn any_parcel(edit rng: Rng, depth: Int) -> Text {
   match rng.below(if depth == 0 { 2 } else { 7 }) {
