@@ -5,8 +5,9 @@
   wiring that uses a single-use input, each parameter is single-use, so otherwise
   `map(docs, fn(x0) => render(x0, font))` would be refused whenever `docs` is single-use.
 - **Does rule 3 cover calling a function that has only passed through a type variable?** We say that
-  it doesn't, unless such a function is also stored inside another type. With `tag: fn(a) -> (a, Log)`,
-  the search leaves out `let (x0, x1) = tag(f) in x0(doc)`, since `f(doc)` can be written directly.
+  it doesn't, if the function is a component or a parameter of the wanted type. With
+  `tag: fn(a) -> (a, Log)`, the search leaves out `let (x0, x1) = tag(f) in x0(doc)`, since `f(doc)` can
+  be written directly.
 
 ## Rules that must always hold
 1. Every wiring that I get has the type that I asked for, and the included checker agrees.
@@ -29,9 +30,9 @@ are about the rest.
 - It unpacks only at the start of a wiring, a body or an arm, and takes independent pairs in one order.
 - It doesn't invent types. An argument that could have any type is never a new pair, case, function or
   unit. A value whose type is still a variable is only taken apart as a shape that the description
-  supplies, with one such guess in a chain of calls. A function only counts as supplied if it's stored
-  in a pair, a variant or a named type. No guess is tried for a component like `fn(a, Log) -> a`,
-  whose own argument would do.
+  supplies, with one such guess in a chain of calls. A function that's itself a component, or a
+  parameter of the wanted type, isn't guessed. No guess is tried for a component like
+  `fn(a, Log) -> a`, whose own argument would do.
 
 Of the checker:
 - A type that the wiring leaves open, or a variable of the wanted type, doesn't count as a function.

@@ -10,10 +10,10 @@ pub fn guesses_for(problem: Problem) -> List<Scheme> {
   var collector = Collector {}
   for _, scheme in problem.components {
     term = collector.bindings.instantiate(scheme)
-    collector.visit(term, is_supplied: true, is_stored: false)
+    collector.visit(term, is_supplied: true, is_at_hand: true)
   }
 
-  collector.visit(problem.wanted, is_supplied: false, is_stored: false)
+  collector.visit(problem.wanted, is_supplied: false, is_at_hand: true)
   collector.found.into_list()
 }
 
@@ -29,22 +29,23 @@ pub fn is_given_its_result(signature: Term) -> Bool {
 type Collector { bindings: Bindings = Bindings.new(), found: Set<Scheme> = Set() }
 
 // A term is supplied if the wiring receives such a value, as opposed to having to provide it. It's
-// stored if it's inside a named type, a pair or a variant. A function that isn't stored can be
-// called directly, so it isn't worth guessing.
-fn Collector.visit(edit self, term: Term, is_supplied: Bool, is_stored: Bool) {
+// at hand if it's a component, or if building the wanted type leads to it. A function that's at
+// hand can be called directly, so it isn't worth guessing.
+fn Collector.visit(edit self, term: Term, is_supplied: Bool, is_at_hand: Bool) {
   :known(shape) = term else return
+  are_parts_at_hand = is_at_hand and not is_supplied
   match shape.head {
     :fixed(_) | :unit => {}
     // Nothing says whether a named type gives out its arguments or takes them in.
-    :named(_) => for part in shape.parts { @visit(part, is_supplied: true, is_stored: true) }
+    :named(_) => for part in shape.parts { @visit(part, is_supplied: true, is_at_hand: false) }
     :pair | :variant(_) => {
       if is_supplied { @add(term) }
-      for part in shape.parts { @visit(part, is_supplied, is_stored: true) }
+      for part in shape.parts { @visit(part, is_supplied, are_parts_at_hand) }
     }
     :function => {
-      if is_supplied and is_stored { @add(term) }
-      for parameter in shape.parameters() { @visit(parameter, not is_supplied, is_stored: false) }
-      @visit(shape.output(), is_supplied, is_stored: false)
+      if is_supplied and not is_at_hand { @add(term) }
+      for parameter in shape.parameters() { @visit(parameter, not is_supplied, are_parts_at_hand) }
+      @visit(shape.output(), is_supplied, are_parts_at_hand)
     }
   }
 }
