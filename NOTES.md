@@ -8,6 +8,20 @@
   it doesn't, if the function is a component or a parameter of the wanted type. With
   `tag: fn(a) -> (a, Log)`, the search leaves out `let (x0, x1) = tag(f) in x0(doc)`, since `f(doc)` can
   be written directly.
+- **Should one single-use input make every parameter single-use?** We say that it does, which is safe
+  but refuses more than the spec asks. With a single-use `out` and reusable `docs`, it refuses
+  `write(out, map(docs, fn(x0) => entry(title(x0), body(x0))))`, and blames `out`. The alternative is
+  to work out which parameters a single-use value could reach.
+- **May the search invent a value for an argument of any type?** We say that it may not. Given only a
+  single-use `sink: fn(a) -> Done`, it says that `sink` would have to be reusable, though the checker
+  accepts `sink(())`. The alternative is to try `()` there, which adds wirings to many searches.
+- **How far should the missing list look?** With `await: fn(Future<a>) -> a` and
+  `fetch: fn(Url) -> Future<(Font, Licence)>`, it names `Font`, and not the `Url` that would also do.
+  With `map`, `ids: List<Id>` and `pages: List<Html>`, it can follow `ids`, and so name `Html`.
+  Following those routes too would make longer lists.
+- **Should a stall at a limit list anything?** We give a best guess, which may be empty or name a type
+  that can be made. With `map` on offer, a hopeless search often ends that way. The alternative is to
+  list only what's certain, which would often be nothing.
 
 ## Rules that must always hold
 1. Every wiring that I get has the type that I asked for, and the included checker agrees.
@@ -39,8 +53,10 @@ Of the checker:
 
 Of outcomes:
 - Wirings of equal size come in no promised order, but the same call always gives the same outcome.
-- The missing types cover every route, so not all of them need be supplied, and supplying them may
-  reveal more. Types that only make each other are all listed, even if one is the wanted type.
+- A stall names a limit even if only the search for what's missing reached it.
+- The missing types come from many routes, so not all of them need be supplied, and supplying them may
+  reveal more. A route never takes a generic result apart, or uses one generic component twice. Types
+  that only make each other are all listed, even if one is the wanted type.
 - Each missing type is listed once, nearest first, with those that some cases give at the end. Where
   a generic argument could have several types, the list follows just the one with the smallest value.
 - A single-use input is only blamed when nothing else is missing.

@@ -87,8 +87,8 @@ Pass `find` a `Limits` to change these. Each outcome says which one ended the se
 
 A chain of 30 calls is found among 50,000 plain converters in 0.1 s. Higher-order generics cost far
 more. With nine list functions such as `map`, `fold` and `zip` on offer, a wiring of size 16 that
-builds a function takes 0.5 s, and much larger ones are out of reach. NOTES.md lists the kinds of
-expression that the search leaves out.
+builds a function takes 0.5 s, and much larger ones are out of reach. Steps take longer where a type
+has thousands of parts. NOTES.md lists the kinds of expression that the search leaves out.
 
 ## What's proved
 These are about the calls that return.
@@ -115,11 +115,15 @@ what each says, and a wrong answer would be a panic.
 
 **Only tested:**
 - That no smaller wiring is passed over. On random problems, the search is compared with one slow model
-  up to size 8, and with another that has generics up to size 7. Larger wirings only have examples.
+  up to size 8, and with another that has generics up to size 7. One narrow kind of problem is
+  compared up to size 12, and other large wirings only have examples.
+- That a search doesn't give up early. The claims would let any search stop at `:max_steps`. On plain
+  converters, tests hold it to a number of steps for each component.
 - That `check` accepts what those models build, and refuses just what their own single-use rules do.
 - That the single-use rules are enough. Wirings are run with components that call what they're handed
   for each item, and searches try to get two coins out of one.
 - That missing types are really missing, beyond what chains show, and that supplying them leads to a
   wiring, with generics and without. After a limit, the list is only a best guess.
-- That every search ends, and that tighter limits only cut its wirings short.
+- That every search ends, that tighter limits only cut its wirings short, and that raising a limit
+  that wasn't reached changes nothing.
 - How size is counted, which descriptions are refused, and the reading and writing of the notation.
