@@ -124,6 +124,6 @@ what each says, and a wrong answer would be a panic.
   for each item, and searches try to get two coins out of one.
 - That missing types are really missing, beyond what chains show, and that supplying them leads to a
   wiring, with generics and without. After a limit, the list is only a best guess.
-- That every search ends, that tighter limits only cut its wirings short, and that raising a limit
-  that wasn't reached changes nothing.
+- That every search ends, that tighter limits only cut its wirings short, and that looser ones
+  change nothing once it has ended as `:exhausted`.
 - How size is counted, which descriptions are refused, and the reading and writing of the notation.
