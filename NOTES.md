@@ -1,59 +1,60 @@
 # Notes
 
 ## Open questions about the spec
-- **Does an argument "mention" the variables that it binds itself?** We say that it doesn't. In a
-  wiring that uses a single-use input, each parameter is single-use, so otherwise
-  `map(docs, fn(x0) => render(x0, font))` would be refused whenever `docs` is single-use.
-- **Does rule 3 cover calling a function that has only passed through a type variable?** We say that
-  it doesn't, if the function is a component or a parameter of the wanted type. With
-  `tag: fn(a) -> (a, Log)`, the search leaves out `let (x0, x1) = tag(f) in x0(doc)`, since `f(doc)` can
-  be written directly.
-- **Should one single-use input make every parameter single-use?** We say that it does, which is safe
-  but refuses more than the spec asks. With a single-use `out` and reusable `docs`, it refuses
-  `write(out, map(docs, fn(x0) => entry(title(x0), body(x0))))`, and blames `out`. The alternative is
-  to work out which parameters a single-use value could reach.
-- **May the search invent a value for an argument of any type?** We say that it may not. Given only a
-  single-use `sink: fn(a) -> Done`, it says that `sink` would have to be reusable, though the checker
-  accepts `sink(())`. The alternative is to try `()` there, which adds wirings to many searches.
-- **How far should the missing list look?** With `await: fn(Future<a>) -> a` and
-  `fetch: fn(Url) -> Future<(Font, Licence)>`, it names `Font`, and not the `Url` that would also do.
-  With `map`, `ids: List<Id>` and `pages: List<Html>`, it can follow `ids`, and so name `Html`.
-  Following those routes too would make longer lists.
-- **Should a stall at a limit list anything?** We give a best guess, which may be empty or name a type
-  that can be made. With `map` on offer, a hopeless search often ends that way. The alternative is to
-  list only what's certain, which would often be nothing.
+- **May a name settle a type that would otherwise be left open?** We say that it may. With
+  `rows: fn(Stream) -> List<a>`, the first call in `(count(rows(s)), total(rows(s)))` has an open type,
+  so the rules don't ask for a name. Yet `let x0 = rows(s) in (count(x0), total(x0))` keeps them too,
+  and is the only wiring if `s` is single-use. Where both are allowed, just the smaller is returned.
 
 ## Rules that must always hold
 1. Every wiring that I get has the type that I asked for, and the included checker agrees.
 2. No wiring consumes one of my single-use inputs twice, whichever way its cases go.
-3. Smaller wirings come first, and no smaller one that keeps these rules is passed over.
-4. I never get two wirings that differ only in the names of their variables.
-5. If there's no wiring, I'm told which types are missing, and they really are.
+3. Smaller wirings come first, and no smaller one that keeps these rules is passed over. Size is
+   counted with the names in, however large a wiring would be written out.
+4. I never get two wirings that differ only in the names of their variables, or that are the same once
+   their named results are written out.
+5. If there's no wiring, I'm told which types are missing, and they really are. No input is blamed
+   where sharing gives a wiring.
 6. A search always ends, and tells me if a limit cut it short.
 7. No wiring hands a single-use function to another function, whether bare, wrapped or made from a
-   single-use input.
+   single-use input. A value of a shareable type counts as made from nothing single-use.
+8. No wiring that I get repeats a shareable call on any path, or has one inside a function that it
+   builds, unless the call needs a variable from inside that function.
+9. Only the types that I list are shared. With nothing listed, sharing changes no outcome and slows no
+   search.
 
 ## Other rules
 The search leaves out these expressions, though the checker accepts them. Rule 3 and `:exhausted`
 are about the rest.
-- It only calls, unpacks or splits a name or a call's result, never what it has just built. It has no
-  `let` for a plain value, so a result that's needed twice is worked out twice.
+- It only calls, unpacks or splits a name or a call's result, never what it has just built. It only
+  names a shareable call, so any other result that's needed twice is worked out twice.
 - It skips padding: an unpacking whose parts go unused, a split whose arms are all the same and ignore
-  the payload, `fn(x) => f(x)`, a variable in place of `()`, and taking one value apart again inside
-  its own unpacking or split.
+  the payload, `fn(x) => f(x)`, a parameter or a part in place of `()`, and taking one value apart
+  again inside its own unpacking or split. `let x0 = f() in fn() => x0` isn't padding.
 - It unpacks only at the start of a wiring, a body or an arm, and takes independent pairs in one order.
 - It doesn't invent types. An argument that could have any type is never a new pair, case, function or
-  unit. A value whose type is still a variable is only taken apart as a shape that the description
-  supplies, with one such guess in a chain of calls. A function that's itself a component, or a
-  parameter of the wanted type, isn't guessed. No guess is tried for a component like
-  `fn(a, Log) -> a`, whose own argument would do.
+  unit, so a single-use `sink: fn(a) -> Done` is blamed though the checker accepts `sink(())`. A value
+  whose type is still a variable is only taken apart as a shape that the description supplies, with one
+  such guess in a chain of calls. A function that's itself a component, or a parameter of the wanted
+  type, isn't guessed. No guess is tried for a component like `fn(a, Log) -> a`, whose own argument
+  would do.
 
 Of the checker:
 - A type that the wiring leaves open, or a variable of the wanted type, doesn't count as a function.
+- An expression doesn't "mention" the variables that it binds itself.
+- A wiring uses a single-use input even if that only goes into a shareable value, so its parameters are
+  still single-use, apart from the shareable ones.
+- A variant that's only known from the cases that the wiring builds has just those cases.
+
+Of sharing:
+- A variable that a listed type repeats, as in `(a, a)`, stands for the same type each time.
+- The body of an unpacking counts as a body, so a name that's only needed there goes inside it.
+- A path may take any arm of each split, even where two splits are of the same value.
 
 Of outcomes:
 - Wirings of equal size come in no promised order, but the same call always gives the same outcome.
-- A stall names a limit even if only the search for what's missing reached it.
+- A stall names a limit even if only the search for what's missing reached it. Its list is then a best
+  guess, which may be empty or name a type that can be made.
 - The missing types come from many routes, so not all of them need be supplied, and supplying them may
   reveal more. A route never takes a generic result apart, or uses one generic component twice. Types
   that only make each other are all listed, even if one is the wanted type.
