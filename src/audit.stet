@@ -67,6 +67,11 @@ fn Auditor.passes(self, expression: Expression, node: TypedNode, scope: [TypeId]
         and @part_passes(subject, subject_id, node, 0, scope)
         and @part_passes(body, node.type_id, node, 1, scope, [first_id, second_id])
     }
+    :let(value, body) => {
+      value_id = node.parts[0].type_id
+      @part_passes(value, value_id, node, 0, scope)
+        and @part_passes(body, node.type_id, node, 1, scope, [value_id])
+    }
     :split(subject, arms) => {
       subject_id = node.parts[0].type_id
       @table.entry(subject_id) is :variant(cases)

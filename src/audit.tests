@@ -30,6 +30,7 @@ test "the types that are inferred for each form are confirmed" {
     ("same(:left(:up), :right(id))", "Bool"),
     ("id(maybe)", "[none | some: Page]"),
     (split, "Page"),
+    ("let x0 = id(page) in (x0, x0)", "(Page, Page)"),
   )
 
   expect passes_for(wiring, wiring, wanted)
@@ -43,6 +44,8 @@ test "types that belong to another wiring are refused" {
     ("fn(x0) => page", "fn() => page", "fn(a) -> Page"),
     (":left(page)", ":right(page)", "[left: Page | right: Font]"),
     ("let (x0, x1) = both in x0", "let (x0, x1) = both in x1", "Page"),
+    ("let x0 = page in x0", "let x0 = font in x0", "Page"),
+    ("let x0 = font in page", "let x0 = font in x0", "Page"),
     (split, `match maybe { :some(x0) => x0 }`, "Page"),
     (split, `match maybe { :some(x0) => x0; :some(x0) => page }`, "Page"),
     (split, `match other { :some(x0) => x0; :none(x0) => page }`, "Page"),

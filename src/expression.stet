@@ -16,6 +16,8 @@ pub type Expression =
   | unpack(Expression, Expression)
   // Splits a variant into its cases, of which just one runs.
   | split(Expression, List<Arm>)
+  // Works a value out once. The second expression sees one more variable, which names the result.
+  | let(Expression, Expression)
 
 // The body sees one more variable, which is the case's payload, even if that's the unit.
 pub data Arm { label: Text, body: Expression }
@@ -28,7 +30,8 @@ pub fn Expression.count(self, matches: fn(Expression) -> Bool) -> Int {
   inside = match self {
     :component(_) | :variable(_) | :unit => 0
     :case(_, inner) | :function(_, inner) => inner.count(matches)
-    :pair(first, second) | :unpack(first, second) => first.count(matches) + second.count(matches)
+    :pair(first, second) | :unpack(first, second) | :let(first, second) =>
+      first.count(matches) + second.count(matches)
     :call(callee, arguments) => callee.count(matches) + arguments.sum(item => item.count(matches))
     :split(subject, arms) => subject.count(matches) + arms.sum(arm => arm.body.count(matches))
   }
@@ -50,6 +53,7 @@ pub fn Expression.moved(self, depth: Size, added: Size) -> Expression {
       :call(callee.moved(depth, added), arguments.map(argument => argument.moved(depth, added)))
     :function(count, body) => :function(count, body.moved(depth, added))
     :unpack(subject, body) => :unpack(subject.moved(depth, added), body.moved(depth, added))
+    :let(value, body) => :let(value.moved(depth, added), body.moved(depth, added))
     :split(subject, arms) => :split(
       subject.moved(depth, added),
       arms.map(arm => Arm { label: arm.label, body: arm.body.moved(depth, added) }),
@@ -94,6 +98,10 @@ fn written(expression: Expression, prefix: Str, depth: Int) -> Text {
       parts = "({prefix}{depth}, {prefix}{depth + 1})"
       "let {parts} = {enclosed(subject, prefix, depth)} in {written(body, prefix, depth + 2)}"
     }
+    :let(value, body) => {
+      name = "{prefix}{depth}"
+      "let {name} = {enclosed(value, prefix, depth)} in {written(body, prefix, depth + 1)}"
+    }
     :split(subject, arms) => {
       cases = arms.map(arm => {
         ":{arm.label}({prefix}{depth}) => {written(arm.body, prefix, depth + 1)}"
@@ -107,5 +115,5 @@ fn written(expression: Expression, prefix: Str, depth: Int) -> Text {
 // Puts parentheses around a form whose body would otherwise run on into what follows it.
 fn enclosed(expression: Expression, prefix: Str, depth: Int) -> Text {
   text = written(expression, prefix, depth)
-  if expression is :function(_, _) | :unpack(_, _) { "({text})" } else { text }
+  if expression is :function(_, _) | :unpack(_, _) | :let(_, _) { "({text})" } else { text }
 }

@@ -23,3 +23,12 @@ test "a variable is never shown with a component's name" {
 test "a function that's called on the spot is put in parentheses" {
   expect Expression.call(:function(1, :variable(0)), [:unit]).text() == "(fn(x0) => x0)(())"
 }
+
+test "a name counts as one node, and is numbered like any other variable" {
+  twice = Expression.let(:call(:component("load"), []), :pair(:variable(0), :variable(0)))
+  expect twice.size() == 6
+  expect twice.text() == "let x0 = load() in (x0, x0)"
+  expect Expression.let(twice, :variable(0)).text()
+    == "let x0 = (let x0 = load() in (x0, x0)) in x0"
+  expect twice.moved(0, 1) == :let(:call(:component("load"), []), :pair(:variable(1), :variable(1)))
+}

@@ -46,6 +46,14 @@ fn read_expression(edit input: Scanner) -> Expression {
     return :unpack(subject, read_expression(edit input))
   }
 
+  if input.eat_token("let x") {
+    _ = input.eat_word(name_bytes)
+    input.expect_token("=")
+    named = read_expression(edit input)
+    input.expect_token("in")
+    return :let(named, read_expression(edit input))
+  }
+
   var value = read_operand(edit input)
   while input.eat("(") { value = :call(value, read_arguments(edit input)) }
   value

@@ -108,6 +108,11 @@ fn Inference.check(edit self, expression: Expression, expected: Term, scope: [Te
       parts.push(@check(subject, Term(:pair, halves), scope))
       parts.push(@check(body, expected, scope + halves))
     }
+    :let(value, body) => {
+      named = @bindings.fresh()
+      parts.push(@check(value, named, scope))
+      parts.push(@check(body, expected, scope + [named]))
+    }
     :split(subject, arms) => {
       payloads = @fresh_payloads(arms)
       parts.push(@check(subject, Term.variant(payloads), scope))

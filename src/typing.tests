@@ -91,3 +91,10 @@ test "a type can be far deeper than the stack" {
     library[..] + ["bury: fn(a) -> {"List<".repeat(190)}a{">".repeat(190)}", "drop: fn(a) -> ()"]
   _ = check_type(posed(tools, "()"), wired("drop({nested("bury", 1_000, "page")})"))
 }
+
+test "a name can be given to any value, and has one type at all of its uses" {
+  checked("let x0 = render(page, font) in (x0, x0)", "(Pdf, Pdf)")
+  checked("let x0 = id in (x0(page), x0(page))", "(Page, Page)")
+  expect checked("let x0 = id in (x0(page), x0(font))", "(Page, Font)") fails TypeError.mismatch(_)
+  expect checked("let x0 = x0 in page", "Page") fails TypeError.unbound_variable(0)
+}

@@ -66,6 +66,10 @@ pub spec fn is_well_typed(
         and is_well_typed(subject, typing.part(0), components, scope)
         and has_type(body, own, typing.part(1), components, scope + [first_type, second_type])
     }
+    :let(value, body) => {
+      is_well_typed(value, typing.part(0), components, scope)
+        and has_type(body, own, typing.part(1), components, scope + [typing.part(0).signature])
+    }
     :split(subject, arms) => {
       typing.part(0).signature is :variant(cases)
         and is_well_typed(subject, typing.part(0), components, scope)

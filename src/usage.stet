@@ -63,7 +63,7 @@ fn most_uses(expression: Expression, name: Expression) -> Uses {
     :component(_) | :variable(_) => if expression == name { :one } else { :zero }
     :unit => :zero
     :case(_, payload) => most_uses(payload, name)
-    :pair(first, second) | :unpack(first, second) =>
+    :pair(first, second) | :unpack(first, second) | :let(first, second) =>
       most_uses(first, name).plus(most_uses(second, name))
     :call(callee, arguments) => most_uses(callee, name).plus(total_uses(arguments, name))
     // Whoever gets the function may call it any number of times.
@@ -127,6 +127,10 @@ fn Tracker.check(self, expression: Expression, node: read TypedNode?, scope: [Bo
     :unpack(subject, body) => {
       @check(subject, part(node, 0), scope)
       @check_body(body, part(node, 1), scope, 2, are_limited: @is_limited(subject, scope))
+    }
+    :let(value, body) => {
+      @check(value, part(node, 0), scope)
+      @check_body(body, part(node, 1), scope, 1, are_limited: @is_limited(value, scope))
     }
     :split(subject, arms) => {
       @check(subject, part(node, 0), scope)
@@ -192,7 +196,7 @@ fn Tracker.limited_name_in(self, expression: Expression, scope: [Bool]) -> Expre
     :variable(position) => if scope.get(position) == true { expression } else { none }
     :unit => none
     :case(_, inner) | :function(_, inner) => @limited_name_in(inner, scope)
-    :pair(first, second) | :unpack(first, second) =>
+    :pair(first, second) | :unpack(first, second) | :let(first, second) =>
       @limited_name_in(first, scope) else @limited_name_in(second, scope)
     :call(callee, arguments) => {
       if @limited_name_in(callee, scope) is some(name) { return name }

@@ -43,3 +43,11 @@ test "parameters are single-use only in a wiring that uses a single-use input" {
 
   expect checked(text) fails Overused { name: :variable(0) }
 }
+
+test "a named result is single-use if its value mentions anything single-use" {
+  checked(each("let x0 = tea(coin) in x0", "let x0 = tea(page) in buy(x0, x0, coin)"))
+  text = each("let x0 = tea(coin) in (x0, x0)", "let x0 = coin in fn() => x0")
+  expect checked(text) fails Overused { name: :variable(0) }
+  expect checked("let x0 = coin in let x1 = x0 in (x1, x1)") fails Overused { name: :variable(1) }
+  expect checked("let x0 = coin in coin") fails Overused { name: :component("coin") }
+}

@@ -18,7 +18,7 @@ pub spec fn mentions_single_use(expression: Expression, inputs: [Text], scope: [
     :variable(position) => position < scope.size and scope[position]
     :unit => false
     :case(_, inner) | :function(_, inner) => mentions_single_use(inner, inputs, scope)
-    :pair(first, second) | :unpack(first, second) =>
+    :pair(first, second) | :unpack(first, second) | :let(first, second) =>
       mentions_single_use(first, inputs, scope) or mentions_single_use(second, inputs, scope)
     :call(callee, arguments) => {
       mentions_single_use(callee, inputs, scope)
@@ -31,8 +31,8 @@ pub spec fn mentions_single_use(expression: Expression, inputs: [Text], scope: [
   }
 }
 
-// Every parameter is single-use, and so is every part of a value that mentions anything single-use.
-// None of those is consumed twice, and no call is handed a single-use function.
+// Every parameter is single-use, and so is every part or name of a value that mentions anything
+// single-use. None of those is consumed twice, and no call is handed a single-use function.
 pub spec fn has_no_roundabout_reuse(
   expression: Expression,
   typing: Typing,
@@ -58,6 +58,11 @@ pub spec fn has_no_roundabout_reuse(
       are_single_use = mentions_single_use(subject, inputs, scope)
       has_no_roundabout_reuse(subject, typing.part(0), inputs, scope)
         and is_safe_body(body, typing.part(1), inputs, scope, 2, are_single_use)
+    }
+    :let(value, body) => {
+      is_single_use = mentions_single_use(value, inputs, scope)
+      has_no_roundabout_reuse(value, typing.part(0), inputs, scope)
+        and is_safe_body(body, typing.part(1), inputs, scope, 1, is_single_use)
     }
     :split(subject, arms) => {
       are_single_use = mentions_single_use(subject, inputs, scope)
@@ -125,7 +130,7 @@ pub spec fn times_consumed(expression: Expression, name: Expression, run: Run) -
     :component(_) | :variable(_) => Int(expression == name)
     :unit => 0
     :case(_, payload) => times_consumed(payload, name, run)
-    :pair(first, second) | :unpack(first, second) => {
+    :pair(first, second) | :unpack(first, second) | :let(first, second) => {
       times_consumed(first, name, run.part(0)) + times_consumed(second, name, run.part(1))
     }
     :call(callee, arguments) => {

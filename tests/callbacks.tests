@@ -138,3 +138,9 @@ test "an argument is judged even if its type has 2^80 parts" {
   tools = ["once coin: Coin", "twin: fn(a) -> (a, a)", sink]
   expect overused(tools, "Done", "sink({"twin(".repeat(80)}coin{")".repeat(80)})") is none
 }
+
+test "a single-use function isn't handed on under a name of its own" {
+  wiring = "let x0 = send in map(docs, x0)"
+  expect overused([docs, map, send_once], "List<Receipt>", wiring) == "x0"
+  expect overused([docs, map, send], "List<Receipt>", wiring) is none
+}

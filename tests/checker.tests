@@ -16,7 +16,7 @@ const tools = [
 const labels = ["left", "right", "third"]
 
 fn any_expression(edit rng: Rng, levels: Int, depth: Size) -> Expression {
-  match rng.below(if levels == 0 { 3 } else { 11 }) {
+  match rng.below(if levels == 0 { 3 } else { 12 }) {
     0 | 1 if depth > 0 => :variable(rng.below(depth))
     0..=2 => [
       Expression.unit,
@@ -40,6 +40,10 @@ fn any_expression(edit rng: Rng, levels: Int, depth: Size) -> Expression {
     9 => :unpack(
       any_expression(edit rng, levels - 1, depth),
       any_expression(edit rng, levels - 1, depth + 2),
+    )
+    10 => :let(
+      any_expression(edit rng, levels - 1, depth),
+      any_expression(edit rng, levels - 1, depth + 1),
     )
     else => :split(
       any_expression(edit rng, levels - 1, depth),

@@ -237,7 +237,7 @@ fn children_of(expression: Expression) -> List<Expression> {
   match expression {
     :component(_) | :variable(_) | :unit => []
     :case(_, inner) | :function(_, inner) => [inner]
-    :pair(first, second) | :unpack(first, second) => [first, second]
+    :pair(first, second) | :unpack(first, second) | :let(first, second) => [first, second]
     :call(callee, arguments) => List.filled(1, callee) + arguments
     :split(subject, arms) => List.filled(1, subject) + arms.map(arm => arm.body)
   }
@@ -250,6 +250,7 @@ fn with_children(expression: Expression, children: [Expression]) -> Expression {
     :function(count, _) => :function(count, children[0])
     :pair(_, _) => :pair(children[0], children[1])
     :unpack(_, _) => :unpack(children[0], children[1])
+    :let(_, _) => :let(children[0], children[1])
     :call(_, _) => :call(children[0], children[1..])
     :split(_, arms) => :split(children[0], List.filled_by(arms.size, at => Arm {
       ..arms[at],

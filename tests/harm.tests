@@ -69,6 +69,7 @@ fn Machine.run(edit self, expression: Expression, scope: [Value]) -> Value {
       :pair(first, second) = @run(subject, scope) else panic("only a pair is unpacked")
       @run(body, scope + [first, second])
     }
+    :let(value, body) => @run(body, scope + [@run(value, scope)])
     :split(subject, arms) => {
       :case(label, payload) = @run(subject, scope) else panic("only a variant is split")
       arm = arms.first_where(arm => arm.label == label) else panic("each case has an arm")

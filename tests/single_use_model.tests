@@ -37,7 +37,8 @@ fn uses(expression: Expression, name: Expression) -> Int {
   match expression {
     :component(_) | :variable(_) | :unit => Int(expression == name)
     :case(_, payload) => uses(payload, name)
-    :pair(first, second) | :unpack(first, second) => uses(first, name) + uses(second, name)
+    :pair(first, second) | :unpack(first, second) | :let(first, second) =>
+      uses(first, name) + uses(second, name)
     :call(callee, arguments) => uses(callee, name) + arguments.sum(item => uses(item, name))
     :function(_, body) => 2 * uses(body, name)
     :split(subject, arms) =>
