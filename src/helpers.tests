@@ -4,6 +4,7 @@ import scan { Scanner }
 import ./expression { Arm, Expression }
 import ./notation
 import ./problem { Component, Problem }
+import ./types { Type }
 
 // Reads lines such as "render: fn(Html) -> Pdf". One that starts with "once" is single-use.
 pub fn described(lines: [Str]) -> List<Component> {
@@ -17,16 +18,18 @@ pub fn described(lines: [Str]) -> List<Component> {
   })
 }
 
-pub fn posed(lines: [Str], wanted: Str) -> Problem {
-  Problem.of(described(lines), notation.parse(wanted))
+pub fn parsed(signatures: [Str]) -> List<Type> { signatures.map(notation.parse) }
+
+pub fn posed(lines: [Str], wanted: Str, shareable: [Str] = []) -> Problem {
+  Problem.of(described(lines), notation.parse(wanted), parsed(shareable))
 }
 
 // Reads an expression from the text that it's shown as.
 pub fn wired(text: Str) -> Expression {
   var input = scan.new(text)
-  parsed = read_expression(edit input)
-  if parsed.text() != text { panic("the expression isn't written as it would be shown") }
-  parsed
+  wiring = read_expression(edit input)
+  if wiring.text() != text { panic("the expression isn't written as it would be shown") }
+  wiring
 }
 
 const name_bytes = ascii_set_where(c => c is 'a'..='z' | '0'..='9' | '_')
