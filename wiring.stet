@@ -64,7 +64,7 @@ pub fn find(components: [Component], wanted: Type, limits: Limits = Limits {}) -
   claim if succeeds and result is :found(wirings, _) {
     every wiring in wirings {
       wiring.size() <= limits.max_size
-        and is_valid_wiring(components, wanted, wiring)
+        and is_valid_wiring(components, wanted, wiring, [])
         and spares_single_use_inputs(components, wiring)
     }
   }
@@ -97,7 +97,7 @@ pub fn find(components: [Component], wanted: Type, limits: Limits = Limits {}) -
 
   // The search is intricate, so the checker has the last word on what leaves the package.
   for wiring in found.wirings {
-    check_against(problem, components, wanted, wiring) catch _ {
+    check_against(problem, components, wanted, wiring, []) catch _ {
       panic("the search built a bad wiring")
     }
   }
@@ -106,21 +106,27 @@ pub fn find(components: [Component], wanted: Type, limits: Limits = Limits {}) -
 }
 
 // Fails unless the wiring has the wanted type, and consumes each single-use input at most once on
-// any path.
-pub fn check(components: [Component], wanted: Type, wiring: Expression)
+// any path. `shareable` lists the types whose values are safe to use more than once.
+pub fn check(components: [Component], wanted: Type, wiring: Expression, shareable: [Type] = [])
     fails BadDescription | TypeError | Overused {
-  claim if succeeds { is_valid_wiring(components, wanted, wiring) }
+  claim if succeeds { is_valid_wiring(components, wanted, wiring, shareable) }
   claim if succeeds { spares_single_use_inputs(components, wiring) }
 
-  check_against(Problem.of(components, wanted), components, wanted, wiring)
+  check_against(Problem.of(components, wanted, shareable), components, wanted, wiring, shareable)
 }
 
-fn check_against(problem: Problem, components: [Component], wanted: Type, wiring: Expression) {
-  claim if succeeds { is_valid_wiring(components, wanted, wiring) }
+fn check_against(
+  problem: Problem,
+  components: [Component],
+  wanted: Type,
+  wiring: Expression,
+  shareable: [Type],
+) {
+  claim if succeeds { is_valid_wiring(components, wanted, wiring, shareable) }
   claim if succeeds { spares_single_use_inputs(components, wiring) }
 
   derivation = typing.check_type(problem, wiring)
-  if not audit.confirms(derivation, components, wanted, wiring, problem) {
+  if not audit.confirms(derivation, components, wanted, wiring, shareable, problem) {
     panic("inference gave a wiring the wrong types")
   }
 
@@ -130,11 +136,16 @@ fn check_against(problem: Problem, components: [Component], wanted: Type, wiring
 
 // Each node can be given a type, so that the typing rules hold, the whole has the wanted type, and
 // by those same types, the rules for single-use inputs are kept.
-pub spec fn is_valid_wiring(components: [Component], wanted: Type, wiring: Expression) -> Bool {
+pub spec fn is_valid_wiring(
+  components: [Component],
+  wanted: Type,
+  wiring: Expression,
+  shareable: [Type],
+) -> Bool {
   inputs = components.filter(component => component.is_single_use).map(input => input.name)
   any types: Typing {
     shows_type(types, components, wanted, wiring)
-      and usage_rules.keeps_single_use_rules(wiring, types, inputs)
+      and usage_rules.keeps_single_use_rules(wiring, types, inputs, shareable)
   }
 }
 

@@ -4,24 +4,28 @@
 import ./derivation { Derivation, TypedNode }
 import ./expression { Arm, Expression }
 import ./instances { is_exactly, is_use_of, position_of }
+import ./marks { marks_for }
 import ./problem { Component, Problem }
 import ./type_table { CaseEntry, TypeId, TypeTable }
 import ./types { Type }
 import ./typing_rules { handle_each_case, has_type, is_well_typed, shows_type }
 
-// The problem only says where to look for a component in the list.
+// The problem only says where to look in the lists.
 pub fn confirms(
   derivation: Derivation,
   components: [Component],
   wanted: Type,
   wiring: Expression,
+  shareable: [Type],
   problem: Problem,
 ) -> Bool {
   claim if result { shows_type(derivation.typing(), components, wanted, wiring) }
+  claim if result { derivation.marks_only(shareable) }
 
   auditor = Auditor { table: derivation.table, components, problem }
   is_exactly(derivation.table, derivation.root.type_id, wanted)
     and auditor.passes(wiring, derivation.root, [])
+    and derivation.is_shareable == marks_for(derivation.table, shareable, problem.shareable)
 }
 
 type Auditor { table: read TypeTable, components: [Component], problem: read Problem }

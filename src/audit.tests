@@ -18,7 +18,7 @@ fn passes_for(inferred: Str, claimed: Str, wanted: Str, claimed_type: Str? = non
   problem = posed(library, wanted)
   derivation = typing.check_type(problem, wired(inferred))
   signature = notation.parse(claimed_type else wanted)
-  confirms(derivation, described(library), signature, wired(claimed), problem)
+  confirms(derivation, described(library), signature, wired(claimed), [], problem)
 }
 
 const split = `match maybe { :some(x0) => x0; :none(x0) => page }`

@@ -1,7 +1,7 @@
 // Moves the types that inference has settled into a table, where equal types have equal ids.
 
 import ./terms { Bindings, Head, Shape, Term }
-import ./type_table { CaseEntry, Entry, TypeId, TypeTable }
+import ./type_table { CaseEntry, Entry, TypeId, TypeTable, open_type }
 
 pub type Grounder {
   bindings: read Bindings,
@@ -21,17 +21,20 @@ pub fn Grounder.into_table(take self) -> TypeTable { TypeTable.of(@entries.into_
 
 type Task = visit(Term) | assemble(Frozen<Shape>) | remember(Size)
 
-// Any type would do for an unknown that's still free, so it's taken to be the unit. This doesn't
-// recurse, since generic components can make a type far deeper than any in the description.
+// This doesn't recurse, since generic components can make a type far deeper than any in the
+// description.
 pub fn Grounder.id_of(edit self, term: Term) -> TypeId {
   @tasks.push(:visit(term))
   while @tasks.pop() is some(task) {
     match task {
       :visit(:unknown(unknown)) => if @ids_of_unknowns[unknown] is some(id) {
         @ids.push(id)
-      } else {
+      } else if @bindings.value_of(unknown) is some(value) {
         @tasks.push(:remember(unknown))
-        @tasks.push(:visit(@bindings.value_of(unknown) else Term(:unit)))
+        @tasks.push(:visit(value))
+      } else {
+        id = @add(open_type())
+        @ids.push(id)
       }
       :visit(:known(shape)) => {
         @tasks.push(:assemble(shape))

@@ -17,6 +17,10 @@ pub type Entry =
 
 pub data CaseEntry { label: Text, payload: TypeId }
 
+// Stands in for a type that a wiring leaves open. Any type would do there, and a variable is one
+// that's neither shareable nor a function.
+pub fn open_type() -> Entry { :variable("") }
+
 pub type TypeTable { entries: List<Entry>, has_function: List<Bool> }
   claim @has_function.size == @entries.size
   claim every id, entry in @entries { is_made_of_earlier(entry, id) }
@@ -50,6 +54,8 @@ fn is_made_of_earlier(entry: Entry, id: TypeId) -> Bool {
     :function(parameters, output) => parameters.all(parameter => parameter < id) and output < id
   }
 }
+
+pub fn TypeTable.size(self) -> Size { @entries.size }
 
 pub fn TypeTable.entry(self, id: TypeId) -> read Entry {
   claim match result {

@@ -4,6 +4,7 @@ import ./budget { Budget, OutOfSteps }
 import ./derivation { Derivation, TypedNode }
 import ./expression { Arm, Expression }
 import ./grounding { Grounder }
+import ./marks { hopeful_marks_for, marks_for }
 import ./problem { Problem }
 import ./terms { Bindings, Term }
 
@@ -67,7 +68,14 @@ fn Inference.types_in(edit self, expression: Expression) -> Derivation {
 
   var grounder = Grounder.new(@bindings)
   root = inferred.grounded(edit grounder)
-  Derivation { table: grounder.into_table(), root }
+  (table, shareable) = (grounder.into_table(), @problem.shareable)
+  is_shareable = if @is_sketch {
+    hopeful_marks_for(table, shareable)
+  } else {
+    marks_for(table, shareable.listed, shareable)
+  }
+
+  Derivation { table, is_shareable, root }
 }
 
 fn Inference.check(edit self, expression: Expression, expected: Term, scope: [Term]) -> InferredNode

@@ -1,8 +1,11 @@
 // Checks that an expression consumes each single-use input at most once on any path.
 
+import arrays
 import ./derivation { Derivation, TypedNode }
 import ./expression { Expression }
-import ./type_table { TypeTable }
+import ./instances { position_of }
+import ./types { Type }
+import ./typing_rules { Typing }
 import ./usage_rules {
   Run, has_no_roundabout_reuse, is_never_consumed_twice, is_safe_body, is_single_use_function,
   keeps_single_use_rules, mentions_single_use, times_consumed, times_consumed_by_all,
@@ -17,7 +20,8 @@ pub Overused is Shown {
   }
 }
 
-// Without the types, this leaves out the rule about arguments that hold functions.
+// Without the types, this leaves out the rule about arguments that hold functions, and takes
+// nothing to be shareable.
 pub fn check_usage(expression: Expression, single_use: [Text], types: read Derivation?)
     fails Overused {
   claim if succeeds {
@@ -25,13 +29,17 @@ pub fn check_usage(expression: Expression, single_use: [Text], types: read Deriv
   }
 
   claim if succeeds and types is some(derivation) {
-    keeps_single_use_rules(expression, derivation.typing(), single_use)
+    every listed: List<Type> {
+      if derivation.marks_only(listed) {
+        keeps_single_use_rules(expression, derivation.typing(), single_use, listed)
+      }
+    }
   }
 
   for input in single_use { check_name(expression, :component(input)) }
 
-  tracker = Tracker { inputs: single_use, table: types?.table }
-  if tracker.is_limited(expression, []) { tracker.check(expression, types?.root, []) }
+  tracker = Tracker { inputs: single_use, types }
+  if tracker.is_limited(expression, none, []) { tracker.check(expression, types?.root, []) }
 }
 
 pub fn allows(expression: Expression, single_use: [Text], types: read Derivation?) -> Bool {
@@ -100,12 +108,26 @@ fn total_uses(arguments: [Expression], name: Expression) -> Uses {
 // Follows single-use inputs into variables and arguments. In its methods, `scope` says of each
 // variable whether it might hold a single-use input. If so it's single-use too, or the input could
 // be consumed twice under another name.
-type Tracker { inputs: [Text], table: read TypeTable? }
+type Tracker { inputs: [Text], types: read Derivation? }
+
+// The marks are only proved to be on shareable types, and not on all of them. So the variables that
+// the rules make single-use are among those that a tracker does.
+spec fn is_among(actual: [Bool], tracked: [Bool]) -> Bool {
+  actual.size == tracked.size and every index, flag in actual {
+    if flag { tracked[index] }
+  }
+}
 
 fn Tracker.check(self, expression: Expression, node: read TypedNode?, scope: [Bool])
     fails Overused {
-  claim if succeeds and @table is some(table) and node is some(typed) {
-    has_no_roundabout_reuse(expression, typed.typing(table), @inputs, scope)
+  claim if succeeds and @types is some(types) and node is some(typed) {
+    every listed: List<Type> {
+      every actual: List<Bool> {
+        if types.marks_only(listed) and is_among(actual, scope) {
+          has_no_roundabout_reuse(expression, typed.typing(types.table), @inputs, listed, actual)
+        }
+      }
+    }
   }
 
   match expression {
@@ -123,20 +145,27 @@ fn Tracker.check(self, expression: Expression, node: read TypedNode?, scope: [Bo
       }
     }
     // A component such as `map` could pass the input to any function that the wiring builds.
-    :function(count, body) => @check_body(body, part(node, 0), scope, count, are_limited: true)
+    :function(count, body) => {
+      parameters = List.filled_by(count, index => not @gives_shareable(node, index))
+      @check_body(body, part(node, 0), scope, parameters)
+    }
     :unpack(subject, body) => {
       @check(subject, part(node, 0), scope)
-      @check_body(body, part(node, 1), scope, 2, are_limited: @is_limited(subject, scope))
+      is_limited = @is_limited(subject, part(node, 0), scope)
+      halves =
+        arrays.map([0, 1], index => is_limited and not @gives_shareable(part(node, 0), index))
+      @check_body(body, part(node, 1), scope, halves)
     }
     :let(value, body) => {
       @check(value, part(node, 0), scope)
-      @check_body(body, part(node, 1), scope, 1, are_limited: @is_limited(value, scope))
+      @check_body(body, part(node, 1), scope, [@is_limited(value, part(node, 0), scope)])
     }
     :split(subject, arms) => {
       @check(subject, part(node, 0), scope)
-      are_limited = @is_limited(subject, scope)
+      is_limited = @is_limited(subject, part(node, 0), scope)
       for index, arm in arms {
-        @check_body(arm.body, part(node, 1 + index), scope, 1, are_limited)
+        payload = is_limited and not @has_shareable_payload(part(node, 0), arm.label)
+        @check_body(arm.body, part(node, 1 + index), scope, [payload])
       }
     }
   }
@@ -144,11 +173,35 @@ fn Tracker.check(self, expression: Expression, node: read TypedNode?, scope: [Bo
 
 fn part(node: read TypedNode?, index: Size) -> read TypedNode? { (try node).parts[index] }
 
+// Whether this parameter of a function, or this half of a pair, is marked as shareable.
+fn Tracker.gives_shareable(self, node: read TypedNode?, index: Size) -> Bool {
+  (some(types), some(typed)) = (@types, node) else return false
+  match types.table.entry(typed.type_id) {
+    :function(parameters, _) => types.is_shareable[parameters[index]]
+    :pair(first, second) => types.is_shareable[if index == 0 { first } else { second }]
+    else => false
+  }
+}
+
+fn Tracker.has_shareable_payload(self, node: read TypedNode?, label: Str) -> Bool {
+  @types is some(types)
+    and node is some(typed)
+    and types.table.entry(typed.type_id) is :variant(cases)
+    and position_of(cases, label) is some(at)
+    and types.is_shareable[cases[at].payload]
+}
+
 // Whoever is handed a function may call it any number of times.
 fn Tracker.check_argument(self, argument: Expression, node: TypedNode, scope: [Bool])
     fails Overused {
-  claim if succeeds and @table is some(table) {
-    not is_single_use_function(argument, node.typing(table), @inputs, scope)
+  claim if succeeds and @types is some(types) {
+    every listed: List<Type> {
+      every actual: List<Bool> {
+        if types.marks_only(listed) and is_among(actual, scope) {
+          not is_single_use_function(argument, node.typing(types.table), @inputs, listed, actual)
+        }
+      }
+    }
   }
 
   match argument {
@@ -157,59 +210,88 @@ fn Tracker.check_argument(self, argument: Expression, node: TypedNode, scope: [B
       @check_argument(second, node.parts[1], scope)
     }
     :case(_, payload) => @check_argument(payload, node.parts[0], scope)
-    else => if @table is some(table) and table.holds_function(node.type_id) {
-      if @limited_name_in(argument, scope) is some(name) { fail Overused { name } }
+    else => if @types is some(types) and types.table.holds_function(node.type_id) {
+      if @limited_name_in(argument, node, scope) is some(name) { fail Overused { name } }
     }
   }
 }
 
-// Checks a body that has `count` new variables.
-fn Tracker.check_body(
+// Checks a body that has new variables. `added` says of each whether it's single-use.
+fn Tracker.check_body(self, body: Expression, node: read TypedNode?, scope: [Bool], added: [Bool])
+    fails Overused {
+  claim if succeeds and @types is some(types) and node is some(typed) {
+    every listed: List<Type> {
+      every actual: List<Bool> {
+        every more: List<Bool> {
+          if types.marks_only(listed) and is_among(actual, scope) and is_among(more, added) {
+            is_safe_body(body, typed.typing(types.table), @inputs, listed, actual, more)
+          }
+        }
+      }
+    }
+  }
+
+  for index, is_limited in added {
+    if is_limited { check_name(body, :variable(scope.size + index)) }
+  }
+
+  @check(body, node, scope + added)
+}
+
+fn Tracker.is_limited(self, expression: Expression, node: read TypedNode?, scope: [Bool]) -> Bool {
+  @limited_name_in(expression, node, scope) is not none
+}
+
+// Returns the first single-use input or variable that's mentioned. Given the expression's types, it
+// doesn't look inside what's shareable.
+fn Tracker.limited_name_in(
   self,
-  body: Expression,
+  expression: Expression,
   node: read TypedNode?,
   scope: [Bool],
-  count: Size,
-  are_limited: Bool,
-) fails Overused {
-  claim if succeeds and @table is some(table) and node is some(typed) {
-    is_safe_body(body, typed.typing(table), @inputs, scope, count, are_limited)
+) -> Expression? {
+  claim if node is none {
+    every typing: Typing {
+      (result is not none) == mentions_single_use(expression, typing, @inputs, [], scope)
+    }
   }
 
-  if are_limited {
-    for position in scope.size..scope.size + count { check_name(body, :variable(position)) }
+  claim if result is none and @types is some(types) and node is some(typed) {
+    every listed: List<Type> {
+      every actual: List<Bool> {
+        if types.marks_only(listed) and is_among(actual, scope) {
+          not mentions_single_use(expression, typed.typing(types.table), @inputs, listed, actual)
+        }
+      }
+    }
   }
 
-  @check(body, node, scope + List.filled(count, are_limited))
-}
-
-fn Tracker.is_limited(self, expression: Expression, scope: [Bool]) -> Bool {
-  @limited_name_in(expression, scope) is not none
-}
-
-// Returns the first single-use input or variable that's mentioned.
-fn Tracker.limited_name_in(self, expression: Expression, scope: [Bool]) -> Expression? {
-  claim (result is not none) == mentions_single_use(expression, @inputs, scope)
+  if @types is some(types) and node is some(typed) and types.is_shareable[typed.type_id] {
+    return none
+  }
 
   match expression {
     :component(name) => if @inputs.has(name) { expression } else { none }
     :variable(position) => if scope.get(position) == true { expression } else { none }
     :unit => none
-    :case(_, inner) | :function(_, inner) => @limited_name_in(inner, scope)
-    :pair(first, second) | :unpack(first, second) | :let(first, second) =>
-      @limited_name_in(first, scope) else @limited_name_in(second, scope)
+    :case(_, inner) | :function(_, inner) => @limited_name_in(inner, part(node, 0), scope)
+    :pair(first, second) | :unpack(first, second) | :let(first, second) => @limited_name_in(
+      first,
+      part(node, 0),
+      scope,
+    ) else @limited_name_in(second, part(node, 1), scope)
     :call(callee, arguments) => {
-      if @limited_name_in(callee, scope) is some(name) { return name }
-      for argument in arguments {
-        if @limited_name_in(argument, scope) is some(name) { return name }
+      if @limited_name_in(callee, part(node, 0), scope) is some(name) { return name }
+      for index, argument in arguments {
+        if @limited_name_in(argument, part(node, 1 + index), scope) is some(name) { return name }
       }
 
       none
     }
     :split(subject, arms) => {
-      if @limited_name_in(subject, scope) is some(name) { return name }
-      for arm in arms {
-        if @limited_name_in(arm.body, scope) is some(name) { return name }
+      if @limited_name_in(subject, part(node, 0), scope) is some(name) { return name }
+      for index, arm in arms {
+        if @limited_name_in(arm.body, part(node, 1 + index), scope) is some(name) { return name }
       }
 
       none

@@ -1,98 +1,143 @@
 // Says what README.md's rules for single-use inputs mean, for the claims.
 
 import ./expression { Expression }
+import ./sharing_rules { is_shareable }
+import ./types { Type }
 import ./typing_rules { Typing }
 
-// `inputs` has the names of the single-use components.
-pub spec fn keeps_single_use_rules(wiring: Expression, typing: Typing, inputs: [Text]) -> Bool {
+// `inputs` has the names of the single-use components, and `listed` the types that the caller lists
+// as shareable. A wiring uses an input even if that only goes into a shareable value.
+pub spec fn keeps_single_use_rules(
+  wiring: Expression,
+  typing: Typing,
+  inputs: [Text],
+  listed: [Type],
+) -> Bool {
   (every input in inputs { is_never_consumed_twice(wiring, :component(input)) })
-    and if mentions_single_use(wiring, inputs, []) {
-      has_no_roundabout_reuse(wiring, typing, inputs, [])
+    and if mentions_single_use(wiring, typing, inputs, [], []) {
+      has_no_roundabout_reuse(wiring, typing, inputs, listed, [])
     }
 }
 
-// `scope` says of each variable whether it's single-use.
-pub spec fn mentions_single_use(expression: Expression, inputs: [Text], scope: [Bool]) -> Bool {
+// `scope` says of each variable whether it's single-use. An expression of a shareable type counts
+// as mentioning nothing single-use.
+pub spec fn mentions_single_use(
+  expression: Expression,
+  typing: Typing,
+  inputs: [Text],
+  listed: [Type],
+  scope: [Bool],
+) -> Bool {
+  if is_shareable(typing.signature, listed) { return false }
   match expression {
     :component(name) => inputs.has(name)
     :variable(position) => position < scope.size and scope[position]
     :unit => false
-    :case(_, inner) | :function(_, inner) => mentions_single_use(inner, inputs, scope)
-    :pair(first, second) | :unpack(first, second) | :let(first, second) =>
-      mentions_single_use(first, inputs, scope) or mentions_single_use(second, inputs, scope)
+    :case(_, inner) | :function(_, inner) =>
+      mentions_single_use(inner, typing.part(0), inputs, listed, scope)
+    :pair(first, second) | :unpack(first, second) | :let(first, second) => {
+      mentions_single_use(first, typing.part(0), inputs, listed, scope)
+        or mentions_single_use(second, typing.part(1), inputs, listed, scope)
+    }
     :call(callee, arguments) => {
-      mentions_single_use(callee, inputs, scope)
-        or any argument in arguments { mentions_single_use(argument, inputs, scope) }
+      mentions_single_use(callee, typing.part(0), inputs, listed, scope)
+        or any index, argument in arguments {
+          mentions_single_use(argument, typing.part(1 + index), inputs, listed, scope)
+        }
     }
     :split(subject, arms) => {
-      mentions_single_use(subject, inputs, scope)
-        or any arm in arms { mentions_single_use(arm.body, inputs, scope) }
+      mentions_single_use(subject, typing.part(0), inputs, listed, scope)
+        or any index, arm in arms {
+          mentions_single_use(arm.body, typing.part(1 + index), inputs, listed, scope)
+        }
     }
   }
 }
 
-// Every parameter is single-use, and so is every part or name of a value that mentions anything
-// single-use. None of those is consumed twice, and no call is handed a single-use function.
+// Unless its type is shareable, every parameter is single-use, and so is every part or name of a
+// value that mentions anything single-use. None of those is consumed twice, and no call is handed a
+// single-use function.
 pub spec fn has_no_roundabout_reuse(
   expression: Expression,
   typing: Typing,
   inputs: [Text],
+  listed: [Type],
   scope: [Bool],
 ) -> Bool {
   match expression {
     :component(_) | :variable(_) | :unit => true
-    :case(_, payload) => has_no_roundabout_reuse(payload, typing.part(0), inputs, scope)
+    :case(_, payload) => has_no_roundabout_reuse(payload, typing.part(0), inputs, listed, scope)
     :pair(first, second) => {
-      has_no_roundabout_reuse(first, typing.part(0), inputs, scope)
-        and has_no_roundabout_reuse(second, typing.part(1), inputs, scope)
+      has_no_roundabout_reuse(first, typing.part(0), inputs, listed, scope)
+        and has_no_roundabout_reuse(second, typing.part(1), inputs, listed, scope)
     }
     :call(callee, arguments) => {
-      has_no_roundabout_reuse(callee, typing.part(0), inputs, scope)
+      has_no_roundabout_reuse(callee, typing.part(0), inputs, listed, scope)
         and every index, argument in arguments {
-          has_no_roundabout_reuse(argument, typing.part(1 + index), inputs, scope)
-            and not is_single_use_function(argument, typing.part(1 + index), inputs, scope)
+          has_no_roundabout_reuse(argument, typing.part(1 + index), inputs, listed, scope)
+            and not is_single_use_function(argument, typing.part(1 + index), inputs, listed, scope)
         }
     }
-    :function(count, body) => is_safe_body(body, typing.part(0), inputs, scope, count, true)
+    :function(count, body) => {
+      parameters =
+        range_list(0, count).map(index => not gives_shareable(typing.signature, index, listed))
+      is_safe_body(body, typing.part(0), inputs, listed, scope, parameters)
+    }
     :unpack(subject, body) => {
-      are_single_use = mentions_single_use(subject, inputs, scope)
-      has_no_roundabout_reuse(subject, typing.part(0), inputs, scope)
-        and is_safe_body(body, typing.part(1), inputs, scope, 2, are_single_use)
+      is_single_use = mentions_single_use(subject, typing.part(0), inputs, listed, scope)
+      parts = range_list(0, 2).map(
+        index => is_single_use and not gives_shareable(typing.part(0).signature, index, listed)
+      )
+      has_no_roundabout_reuse(subject, typing.part(0), inputs, listed, scope)
+        and is_safe_body(body, typing.part(1), inputs, listed, scope, parts)
     }
     :let(value, body) => {
-      is_single_use = mentions_single_use(value, inputs, scope)
-      has_no_roundabout_reuse(value, typing.part(0), inputs, scope)
-        and is_safe_body(body, typing.part(1), inputs, scope, 1, is_single_use)
+      is_single_use = mentions_single_use(value, typing.part(0), inputs, listed, scope)
+      has_no_roundabout_reuse(value, typing.part(0), inputs, listed, scope)
+        and is_safe_body(body, typing.part(1), inputs, listed, scope, [is_single_use])
     }
     :split(subject, arms) => {
-      are_single_use = mentions_single_use(subject, inputs, scope)
-      has_no_roundabout_reuse(subject, typing.part(0), inputs, scope) and every index, arm in arms {
-        is_safe_body(arm.body, typing.part(1 + index), inputs, scope, 1, are_single_use)
-      }
+      is_single_use = mentions_single_use(subject, typing.part(0), inputs, listed, scope)
+      has_no_roundabout_reuse(subject, typing.part(0), inputs, listed, scope)
+        and every index, arm in arms {
+          is_safe_body(arm.body, typing.part(1 + index), inputs, listed, scope, [
+            is_single_use
+              and not has_shareable_payload(typing.part(0).signature, arm.label, listed),
+          ])
+        }
     }
   }
 }
 
-// The body sees `count` more variables.
+// Whether this parameter of a function, or this half of a pair, has a shareable type.
+pub spec fn gives_shareable(signature: Type, index: Int, listed: [Type]) -> Bool {
+  match signature {
+    :function(parameters, _) =>
+      0 <= index < parameters.size and is_shareable(parameters[index], listed)
+    :pair(first, second) => is_shareable(if index == 0 { first } else { second }, listed)
+    else => false
+  }
+}
+
+pub spec fn has_shareable_payload(signature: Type, label: Text, listed: [Type]) -> Bool {
+  signature is :variant(cases)
+    and any case in cases { case.label == label and is_shareable(case.payload, listed) }
+}
+
+// The body sees more variables, and `added` says of each whether it's single-use.
 pub spec fn is_safe_body(
   body: Expression,
   typing: Typing,
   inputs: [Text],
+  listed: [Type],
   scope: [Bool],
-  count: Size,
-  are_single_use: Bool,
+  added: [Bool],
 ) -> Bool {
-  has_no_roundabout_reuse(
-    body,
-    typing,
-    inputs,
-    scope + range_list(0, count).map(_ => are_single_use),
-  )
-    and every position: Size {
-      if are_single_use and scope.size <= position < scope.size + count {
-        is_never_consumed_twice(body, :variable(position))
-      }
+  has_no_roundabout_reuse(body, typing, inputs, listed, scope + added) and every position: Size {
+    if scope.size <= position < scope.size + added.size and added[position - scope.size] {
+      is_never_consumed_twice(body, :variable(position))
     }
+  }
 }
 
 // Whether an argument is one, or has one inside it. The parts of a pair or a case that the wiring
@@ -101,15 +146,17 @@ pub spec fn is_single_use_function(
   argument: Expression,
   typing: Typing,
   inputs: [Text],
+  listed: [Type],
   scope: [Bool],
 ) -> Bool {
   match argument {
     :pair(first, second) => {
-      is_single_use_function(first, typing.part(0), inputs, scope)
-        or is_single_use_function(second, typing.part(1), inputs, scope)
+      is_single_use_function(first, typing.part(0), inputs, listed, scope)
+        or is_single_use_function(second, typing.part(1), inputs, listed, scope)
     }
-    :case(_, payload) => is_single_use_function(payload, typing.part(0), inputs, scope)
-    else => mentions_single_use(argument, inputs, scope) and typing.signature.holds_function()
+    :case(_, payload) => is_single_use_function(payload, typing.part(0), inputs, listed, scope)
+    else => mentions_single_use(argument, typing, inputs, listed, scope)
+      and typing.signature.holds_function()
   }
 }
 
