@@ -52,9 +52,14 @@ pub type Outcome =
   // missing types are a best guess, or there may be none to list.
   | stalled(List<Missing>, Ending)
 
-// Searches backward from the wanted type, for expressions that `check` accepts.
-pub fn find(components: [Component], wanted: Type, limits: Limits = Limits {}) -> Outcome
-    fails BadDescription {
+// Searches backward from the wanted type, for expressions that `check` accepts. A call whose result
+// has one of the `shareable` types is worked out once, and named if it's needed again.
+pub fn find(
+  components: [Component],
+  wanted: Type,
+  limits: Limits = Limits {},
+  shareable: [Type] = [],
+) -> Outcome fails BadDescription {
   claim if succeeds and result is :found(wirings, _) {
     search.is_smallest_first(wirings)
       and search.has_no_repeats(wirings)
@@ -64,7 +69,7 @@ pub fn find(components: [Component], wanted: Type, limits: Limits = Limits {}) -
   claim if succeeds and result is :found(wirings, _) {
     every wiring in wirings {
       wiring.size() <= limits.max_size
-        and is_valid_wiring(components, wanted, wiring, [])
+        and is_valid_wiring(components, wanted, wiring, shareable)
         and spares_single_use_inputs(components, wiring)
     }
   }
@@ -77,7 +82,7 @@ pub fn find(components: [Component], wanted: Type, limits: Limits = Limits {}) -
     is_fair_stall(components, wanted, limits, absent, ending)
   }
 
-  problem = Problem.of(components, wanted)
+  problem = Problem.of(components, wanted, shareable)
   var searcher = search.Searcher.new(problem)
   found = searcher.smallest(limits)
   if found.wirings.is_empty() {
@@ -97,7 +102,7 @@ pub fn find(components: [Component], wanted: Type, limits: Limits = Limits {}) -
 
   // The search is intricate, so the checker has the last word on what leaves the package.
   for wiring in found.wirings {
-    check_against(problem, components, wanted, wiring, []) catch _ {
+    check_against(problem, components, wanted, wiring, shareable) catch _ {
       panic("the search built a bad wiring")
     }
   }

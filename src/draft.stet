@@ -17,8 +17,27 @@ pub type Form =
   | unpack
   | split(List<Text>)
 
+pub fn Form.with_parts(self, take parts: List<Expression>) -> Expression {
+  match self {
+    :component(name) => :component(name)
+    :variable(position) => :variable(position)
+    :unit => :unit
+    :pair => :pair(parts.remove(0), parts.remove(0))
+    :case(label) => :case(label, parts.remove(0))
+    :function(count) => :function(count, parts.remove(0))
+    :unpack => :unpack(parts.remove(0), parts.remove(0))
+    :call(_) => :call(parts.remove(0), parts)
+    :split(labels) => {
+      subject = parts.remove(0)
+      var arms = List<Arm>()
+      for index, body in take parts { arms.push(Arm { label: labels[index], body }) }
+      :split(subject, arms)
+    }
+  }
+}
+
 // A node's children are in consecutive slots.
-data Node { form: Form, first_child: Size, child_count: Size }
+pub data Node { form: Form, first_child: Size, child_count: Size }
 
 // A value that's unpacked or split, its type, and the number of variables that it has in scope.
 pub data Subject { slot: Size, term: Term, depth: Size }
@@ -80,16 +99,25 @@ fn Hole.vagueness(self, bindings: Bindings) -> Int {
 pub type Draft {
   slots: List<Frozen<Node>?>,
   pub readonly holes: List<Hole>,
+  // The number of variables that the root has in scope.
+  pub readonly given_count: Size,
   pub bindings: Bindings,
   pub reviews: List<Review> = [],
 }
 
 pub fn Draft.new(goal: Goal, take bindings: Bindings) -> Draft {
-  Draft { slots: [none], holes: [Hole { slot: 0, goal }], bindings }
+  Draft {
+    slots: [none],
+    holes: [Hole { slot: 0, goal }],
+    given_count: goal.scope.variables.size,
+    bindings,
+  }
 }
 
 // Each hole counts as one node.
 pub fn Draft.size(self) -> Size { @slots.size }
+
+pub fn Draft.node(self, slot: Size) -> Frozen<Node>? { @slots[slot] }
 
 // Removes the hole that should be filled next, which is the newest of the least vague.
 pub fn Draft.take_hole(edit self) -> Hole? {

@@ -4,21 +4,29 @@
 import ./budget { Budget }
 import ./draft { Draft, Goal, Subject }
 import ./expression { Expression }
+import ./graph { Graph }
+import ./layout { sketch_of }
 
 // Carries out the draft's reviews whose parts are now complete, and removes them.
-pub fn is_padded(edit draft: Draft, edit budget: Budget) -> Bool {
+pub fn is_padded(edit draft: Draft, graph: read Graph?, edit budget: Budget) -> Bool {
   draft.take_due_reviews().any(review => match review {
-    :binder(slot, depth) => binds_needlessly(draft.sketch(slot), depth)
+    :binder(slot, depth) => binds_needlessly(sketch_of(draft, graph, slot, edit budget), depth)
     :subject(subject, goal) => {
-      goal.scope.subjects.any(outer => repeats(draft, subject, outer, edit budget))
-        or is_out_of_order(draft, subject, goal)
+      goal.scope.subjects.any(outer => repeats(draft, graph, subject, outer, edit budget))
+        or is_out_of_order(draft, graph, subject, goal, edit budget)
     }
   })
+}
+
+// Whether a wiring has padding that a review let pass, because a call might have been named.
+pub fn is_padded_as_written(wiring: Expression) -> Bool {
+  wiring.count(node => node is :function(0, :call(:component(_) | :variable(_), []))) > 0
 }
 
 // `depth` is the position of the first variable that the expression binds.
 fn binds_needlessly(expression: Expression, depth: Size) -> Bool {
   match expression {
+    :let(_, body) => binds_needlessly(body, depth + 1)
     :unpack(_, body) => not uses_a_half(body, depth)
     :split(_, arms) =>
       arms.all(arm => arm.body == arms[0].body and not arm.body.mentions(:variable(depth)))
@@ -31,32 +39,45 @@ fn binds_needlessly(expression: Expression, depth: Size) -> Bool {
 }
 
 // A generic value may be taken apart twice, as long as that's at two different types.
-fn repeats(draft: Draft, subject: Subject, outer: Subject, edit budget: Budget) -> Bool {
+fn repeats(
+  draft: Draft,
+  graph: read Graph?,
+  subject: Subject,
+  outer: Subject,
+  edit budget: Budget,
+) -> Bool {
   budget.spend()
   if not draft.is_complete(outer.slot) { return false }
 
-  opened = draft.sketch(outer.slot).moved(outer.depth, subject.depth - outer.depth)
-  draft.sketch(subject.slot) == opened
+  opened =
+    sketch_of(draft, graph, outer.slot, edit budget).moved(outer.depth, subject.depth - outer.depth)
+  sketch_of(draft, graph, subject.slot, edit budget) == opened
     and draft.bindings.are_same(subject.term, outer.term, edit budget)
 }
 
 // Two pairs that are unpacked one after the other, and don't depend on each other, could go in
 // either order. Only one is kept, or n pairs would have n! orders.
-fn is_out_of_order(draft: Draft, subject: Subject, goal: Goal) -> Bool {
+fn is_out_of_order(
+  draft: Draft,
+  graph: read Graph?,
+  subject: Subject,
+  goal: Goal,
+  edit budget: Budget,
+) -> Bool {
   is_pair = subject.term is :known(shape) and shape.head is :pair
   if not is_pair or goal.role is not :unpack_body { return false }
 
   previous = goal.scope.subjects.last() else panic("a body's scope has its unpacking's subject")
-  value = draft.sketch(subject.slot)
+  value = sketch_of(draft, graph, subject.slot, edit budget)
   not uses_a_half(value, goal.scope.variables.size - 2)
-    and sort_key(value) < sort_key(draft.sketch(previous.slot))
+    and sort_key(value) < sort_key(sketch_of(draft, graph, previous.slot, edit budget))
 }
 
 fn sort_key(subject: Expression) -> (Text, Int) {
   match subject {
     :variable(position) => ("", position)
     :component(name) => (name, 0)
-    :call(callee, _) => sort_key(callee)
+    :call(inner, _) | :let(_, inner) => sort_key(inner)
     else => panic("only names and calls are taken apart")
   }
 }

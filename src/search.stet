@@ -4,6 +4,9 @@ import ./budget { Budget, OutOfSteps }
 import ./draft { Draft, Goal, Hole }
 import ./estimate { Estimator }
 import ./expression { Expression }
+import ./finishing { finished }
+import ./graph { Graph }
+import ./layout { lay_out, sketch_of }
 import ./moves { Opening, Toolbox }
 import ./padding { is_padded }
 import ./problem { Problem }
@@ -54,7 +57,13 @@ pub fn Searcher.smallest(edit self, limits: Limits) -> Found {
 
   start = Draft.new(Goal { wanted: @toolbox.problem.wanted }, Bindings.new())
   var budget = Budget.new(limits.max_steps), wirings = List<Expression>(), seen = Set<Expression>()
-  var walk = Walk { start, single_use: @toolbox.problem.single_use, max_size: limits.max_size }
+  var walk = Walk {
+    start,
+    is_whole: true,
+    single_use: @toolbox.problem.single_use,
+    max_size: limits.max_size,
+  }
+
   while wirings.size < limits.max_wirings {
     invariant every earlier in wirings { seen.has(earlier) and earlier.size() <= walk.size }
 
@@ -71,14 +80,16 @@ pub fn Searcher.smallest(edit self, limits: Limits) -> Found {
 // A finished draft.
 pub data Completion { wiring: Expression, bindings: Bindings }
 
-// Returns the smallest way to complete a draft, as if every input were reusable.
+// Returns the smallest way to meet a goal, as if every input were reusable.
 pub fn Searcher.complete(
   edit self,
-  start: Draft,
+  goal: Goal,
+  bindings: Bindings,
   max_size: Positive,
   edit budget: Budget,
 ) -> Completion fails Ending {
-  var walk = Walk { start, single_use: Set(), max_size }
+  is_whole = goal.wanted == @toolbox.problem.wanted and goal.scope.variables.is_empty()
+  var walk = Walk { start: Draft.new(goal, bindings), is_whole, single_use: Set(), max_size }
   @next(edit walk, edit budget)
 }
 
@@ -88,6 +99,8 @@ type Task = visit(Draft) | extend(Frozen<Draft>, Hole, Opening)
 // A position among the ways to complete `start`.
 type Walk {
   start: Draft,
+  // Whether `start` is for the wanted type, and has no variables in scope.
+  is_whole: Bool,
   single_use: Set<Text>,
   max_size: Positive,
   // The size that the current pass is looking for, and what it has yet to do.
@@ -145,16 +158,27 @@ fn Searcher.visit(
   claim if succeeds and result is some(found) { found.wiring.size() == walk.size }
 
   budget.spend(draft.size())
-  if is_padded(edit draft, edit budget) or overuses(draft, walk.single_use) { return none }
-
-  least_size = try @estimator.least_size(draft, walk.size, edit budget)
-  if least_size > walk.size {
-    walk.next_size = min(walk.next_size else least_size, least_size)
-    return none
+  problem = @toolbox.problem
+  graph: Graph? = if problem.shareable.is_empty() {
+    none
+  } else {
+    Graph.of(draft, problem.shareable, edit budget)
   }
 
-  // This costs more than the other tests, so it comes after them.
-  if hands_on_function(draft, @toolbox.problem, walk.single_use, edit budget) { return none }
+  if is_padded(edit draft, graph, edit budget) { return none }
+  if graph is none and overuses(draft, walk.single_use) { return none }
+
+  least_size = try @estimator.least_size(draft, walk.size, edit budget)
+  if walk.puts_off(least_size) { return none }
+
+  // These cost more than the other tests, so they come after them.
+  is_refused = if graph is some(linked) {
+    overuses_if_shared(draft, linked, problem, walk.single_use, edit budget)
+  } else {
+    hands_on_function(draft, problem, walk.single_use, edit budget)
+  }
+
+  if is_refused { return none }
 
   if draft.take_hole() is some(hole) {
     openings = @toolbox.openings(hole, draft.bindings)
@@ -164,15 +188,58 @@ fn Searcher.visit(
     return none
   }
 
-  // A smaller one was returned by an earlier pass.
-  wiring = draft.sketch()
-  if wiring.size() == walk.size { Completion { wiring, bindings: draft.bindings } } else { none }
+  wiring = if graph is some(linked) {
+    try walk.wiring_of(draft, linked, problem, edit budget)
+  } else {
+    draft.sketch()
+  }
+
+  // Its names can make it larger than its estimate. A smaller one was returned by an earlier pass.
+  size = wiring.size()
+  if walk.puts_off(size) or size < walk.size { return none }
+  Completion { wiring, bindings: draft.bindings }
+}
+
+// Leaves a size to a later pass, if it's too large for this one.
+fn Walk.puts_off(edit self, size: Int) -> Bool {
+  if size > @size { @next_size = min(@next_size else size, size) }
+  size > @size
+}
+
+fn Walk.wiring_of(
+  self,
+  draft: Draft,
+  graph: Graph,
+  problem: Problem,
+  edit budget: Budget,
+) -> Expression? {
+  if @is_whole {
+    return finished(graph, problem, draft.components_among(@single_use), edit budget)
+  }
+
+  // The checker can't be asked about one need of a stall, so the draft's own types have to do.
+  lay_out(graph, 0, graph.calls_that_are(:yes), edit budget).expression
 }
 
 // Filling holes only adds uses, so a draft that overuses an input can't be mended.
 fn overuses(draft: Draft, single_use: Set<Text>) -> Bool {
   inputs = draft.components_among(single_use)
   not inputs.is_empty() and not usage.allows(draft.sketch(), inputs, types: none)
+}
+
+// Tests all of the single-use rules, taking each type to be shareable that could turn out to be.
+fn overuses_if_shared(
+  draft: Draft,
+  graph: Graph,
+  problem: Problem,
+  single_use: Set<Text>,
+  edit budget: Budget,
+) -> Bool {
+  inputs = draft.components_among(single_use)
+  if inputs.is_empty() { return false }
+
+  sketch = sketch_of(draft, graph, 0, edit budget)
+  not usage.allows(sketch, inputs, typing.types_in_sketch(problem, sketch, edit budget))
 }
 
 // Filling holes never takes a function out of a type, so this can't be mended either. It goes by

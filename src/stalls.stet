@@ -4,7 +4,7 @@
 
 import ./budget { Budget, OutOfSteps, Steps }
 import ./dead_ends { Unmet, dead_ends }
-import ./draft { Draft, Goal }
+import ./draft { Goal }
 import ./expression { Expression }
 import ./missing { Missing, Reason, type_of }
 import ./problem { Problem }
@@ -79,7 +79,8 @@ fn Tracer.attempt(
 ) -> Completion? {
   var share = budget.lend(steps)
   found: Completion? = @searcher.complete(
-    Draft.new(goal, bindings),
+    goal,
+    bindings,
     @limits.max_size,
     edit share,
   ) catch ending {

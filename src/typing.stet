@@ -36,8 +36,22 @@ pub fn check_type(problem: Problem, expression: Expression) -> Derivation fails 
 
 // Returns as much as is settled of the types in a draft's sketch, however its holes are filled.
 pub fn types_in_sketch(problem: Problem, sketch: Expression, edit budget: Budget) -> Derivation {
-  var inference = Inference { problem, budget: budget.lend(budget.steps_left), is_sketch: true }
-  types = inference.types_in(sketch) catch TypeError(_) { panic("the search built a bad draft") }
+  types_of_built(problem, sketch, is_sketch: true, edit budget)
+}
+
+// Returns the types in a wiring that the search has finished.
+pub fn types_in_wiring(problem: Problem, wiring: Expression, edit budget: Budget) -> Derivation {
+  types_of_built(problem, wiring, is_sketch: false, edit budget)
+}
+
+fn types_of_built(
+  problem: Problem,
+  built: Expression,
+  is_sketch: Bool,
+  edit budget: Budget,
+) -> Derivation {
+  var inference = Inference { problem, budget: budget.lend(budget.steps_left), is_sketch }
+  types = inference.types_in(built) catch TypeError(_) { panic("the search built a bad draft") }
   budget.take_back(take inference.budget)
   types
 }
