@@ -79,7 +79,7 @@ pub fn find(
   }
 
   claim if succeeds and result is :stalled(absent, ending) {
-    is_fair_stall(components, wanted, limits, absent, ending)
+    is_fair_stall(components, wanted, limits, shareable, absent, ending)
   }
 
   problem = Problem.of(components, wanted, shareable)
@@ -93,7 +93,7 @@ pub fn find(
       found.ending
     }
 
-    if not confirms_stall(components, wanted, limits, explanation.missing, ending) {
+    if not confirms_stall(components, wanted, limits, shareable, explanation.missing, ending) {
       panic("the search passed over a chain of calls")
     }
 

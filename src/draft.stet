@@ -2,6 +2,7 @@
 
 import ./budget { Budget }
 import ./expression { Arm, Expression }
+import ./graph { Graph }
 import ./terms { Bindings, Shape, Term }
 
 // A node of an expression, without its subexpressions.
@@ -16,12 +17,15 @@ pub type Form =
   | function(Size)
   | unpack
   | split(List<Text>)
+  // The result of the shareable call that's in this slot.
+  | reuse(Size)
 
 pub fn Form.with_parts(self, take parts: List<Expression>) -> Expression {
   match self {
     :component(name) => :component(name)
     :variable(position) => :variable(position)
     :unit => :unit
+    :reuse(_) => panic("a reuse is laid out as its call")
     :pair => :pair(parts.remove(0), parts.remove(0))
     :case(label) => :case(label, parts.remove(0))
     :function(count) => :function(count, parts.remove(0))
@@ -171,12 +175,15 @@ fn Draft.count_holes(self, slot: Size) -> Int {
   count
 }
 
-pub fn Draft.is_complete(self, slot: Size) -> Bool { @count_holes(slot) == 0 }
+// A draft that reuses calls needs its graph, to tell whether those have holes.
+pub fn Draft.is_complete(self, slot: Size, graph: read Graph?) -> Bool {
+  if graph is some(linked) { linked.is_complete(slot) } else { @count_holes(slot) == 0 }
+}
 
-pub fn Draft.take_due_reviews(edit self) -> List<Review> {
+pub fn Draft.take_due_reviews(edit self, graph: read Graph?) -> List<Review> {
   var due = List<Review>()
   for review in replace(edit @reviews, []) {
-    if @is_complete(review.slot()) { due.push(review) } else { @reviews.push(review) }
+    if @is_complete(review.slot(), graph) { due.push(review) } else { @reviews.push(review) }
   }
 
   due
@@ -217,6 +224,7 @@ pub fn Draft.sketch(self, slot: Size = 0) -> Expression {
     :component(name) => :component(name)
     :variable(position) => :variable(position)
     :unit => :unit
+    :reuse(_) => panic("a draft that reuses a call is sketched from its graph")
     :pair => :pair(@sketch(first), @sketch(first + 1))
     :case(label) => :case(label, @sketch(first))
     :function(count) => :function(count, @sketch(first))

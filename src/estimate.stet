@@ -4,14 +4,23 @@
 
 import ./budget { Budget }
 import ./draft { Draft, Goal }
+import ./graph { Graph, Vertex }
 import ./offers { Catalog, Offer, offers_of }
 import ./outline { Outline }
 import ./routes { Route, RouteMap }
+import ./shareable { Shareable }
 import ./terms { Bindings, Scheme }
 
-// Two lower bounds on the nodes that it takes to make a value. Several values may be parts of one
-// result, so `own` leaves out the nodes that they might share, and is the only one that adds up.
-data Cost { whole: Int, own: Int }
+// Lower bounds on the nodes that it takes to make a value.
+data Cost {
+  whole: Int,
+  // This counts a shareable value as one node, since other holes may use it too. So it adds up over
+  // a draft's holes.
+  unshared: Int,
+  // Several values may be parts of one result, so this also leaves out the nodes that they might
+  // have in common. It's the only one that adds up over a call's arguments.
+  own: Int,
+}
 
 // A wiring has to work on every path, so any one path gives a bound. We follow the two that `Paths`
 // describes. A cost is none if nothing can make the value on that path.
@@ -30,13 +39,26 @@ pub type Estimator {
   tables: Map<List<Size>, CostTable>,
 }
 
-pub fn Estimator.new(take catalog: Frozen<Catalog>) -> Estimator {
-  Estimator { map: RouteMap.new(catalog), numbers: Map(), tables: Map() }
+pub fn Estimator.new(
+  take catalog: Frozen<Catalog>,
+  take shareable: Frozen<Shareable>,
+) -> Estimator {
+  Estimator { map: RouteMap.new(catalog, shareable), numbers: Map(), tables: Map() }
 }
 
 // Returns none if the draft can't be completed. It may stop early once the bound is over `enough`.
-pub fn Estimator.least_size(edit self, draft: Draft, enough: Int, edit budget: Budget) -> Int? {
+pub fn Estimator.least_size(
+  edit self,
+  draft: Draft,
+  graph: read Graph?,
+  enough: Int,
+  edit budget: Budget,
+) -> Int? {
   var total: Int = draft.size()
+  if graph is some(linked) {
+    total += linked.reused().keys().sum(slot => cost_of_reuse(linked.vertices[slot]))
+  }
+
   for hole in reverse draft.holes {
     least = try @least_for(hole.goal, draft.bindings, edit budget)
     total += least - 1
@@ -45,6 +67,9 @@ pub fn Estimator.least_size(edit self, draft: Draft, enough: Int, edit budget: B
 
   total
 }
+
+// A call that's reused gets a `let` and one more use of its name, or else is written in two arms.
+fn cost_of_reuse(call: Vertex) -> Int { min(2, call.children.size) }
 
 fn Estimator.least_for(edit self, goal: Goal, bindings: Bindings, edit budget: Budget) -> Int? {
   budget.spend()
@@ -61,11 +86,11 @@ fn Estimator.least_for(edit self, goal: Goal, bindings: Bindings, edit budget: B
   if not table.costs.has(id) { table.work_out(id, edit @map, edit budget) }
 
   Costs { first, last } = table.costs[id]
-  max((try first).whole, (try last).whole)
+  max((try first).unshared, (try last).unshared)
 }
 
 // The routes to one outline: those of any scope, and those through this scope's variables.
-data Choices { common: Frozen<List<Route>>, local: List<Route> }
+data Choices { common: Frozen<List<Route>>, local: List<Route>, may_be_shareable: Bool }
 
 fn Choices.count(self) -> Int { @common.value.size + @local.size }
 
@@ -119,7 +144,8 @@ fn Worksheet.add_trials(
     at = @choices.size
     id = @trials.key_at(at)
     common = map.common_routes(id, edit budget)
-    choices = Choices { common, local: map.routes_through(offers, id, edit budget) }
+    local = map.routes_through(offers, id, edit budget)
+    choices = Choices { common, local, may_be_shareable: map.verdict(id, edit budget) is not :no }
     budget.spend(1 + choices.count())
     for index in 0..choices.count() {
       var is_ready = true
@@ -142,7 +168,12 @@ fn Worksheet.try_routes(edit self, routes: [RouteId], edit budget: Budget) {
   budget.spend(routes.size)
   for (at, index) in routes {
     var costs = @trials.value_at(at).costs
-    costs.consider(@choices[at].route(index), need => @trials.get(need)?.costs else @settled[need])
+    choices = @choices[at]
+    costs.consider(
+      choices.route(index),
+      choices.may_be_shareable,
+      need => @trials.get(need)?.costs else @settled[need],
+    )
 
     edit trial = @trials.value_at(at)
     if costs == trial.costs { continue }
@@ -152,36 +183,47 @@ fn Worksheet.try_routes(edit self, routes: [RouteId], edit budget: Budget) {
   }
 }
 
-fn Costs.consider(edit self, route: Route, costs_of: fn(Size) -> Costs) {
+fn Costs.consider(edit self, route: Route, may_be_shareable: Bool, costs_of: fn(Size) -> Costs) {
   if route.paths.first {
-    @first = lower(@first, cost_by(route, need => costs_of(need).first))
+    @first = lower(@first, cost_by(route, may_be_shareable, need => costs_of(need).first))
   }
 
   if route.paths.last {
-    @last = lower(@last, cost_by(route, need => costs_of(need).last))
+    @last = lower(@last, cost_by(route, may_be_shareable, need => costs_of(need).last))
   }
 }
 
-fn cost_by(route: Route, cost_of: fn(Size) -> Cost?) -> Cost? {
-  var own = route.size, shared = 0
+fn cost_by(route: Route, may_be_shareable: Bool, cost_of: fn(Size) -> Cost?) -> Cost? {
+  var own = route.size, beyond_own = 0, unshared_beyond_own = 0
   for index, need in route.needs {
     cost = try cost_of(need)
     own += cost.own
 
     // A late need may come from the very unpacking that `route.size` has already counted.
     is_late = index >= route.needs.size - route.late_needs
-    if not is_late { shared = max(shared, cost.whole - cost.own) }
+    if is_late { continue }
+    beyond_own = max(beyond_own, cost.whole - cost.own)
+    unshared_beyond_own = max(unshared_beyond_own, cost.unshared - cost.own)
   }
 
-  // A part's own node may be just the variable that names it.
+  // The node of a part or a shareable value may be just the variable that names it.
   Cost {
-    whole: min(own + shared, highest_cost),
-    own: if route.is_part { 1 } else { min(own, highest_cost) },
+    whole: min(own + beyond_own, highest_cost),
+    unshared: if route.opens_shareable or may_be_shareable {
+      1
+    } else {
+      min(own + unshared_beyond_own, highest_cost)
+    },
+    own: if route.is_part or may_be_shareable { 1 } else { min(own, highest_cost) },
   }
 }
 
 fn lower(left: Cost?, right: Cost?) -> Cost? {
   a = left else return right
   b = right else return left
-  Cost { whole: min(a.whole, b.whole), own: min(a.own, b.own) }
+  Cost {
+    whole: min(a.whole, b.whole),
+    unshared: min(a.unshared, b.unshared),
+    own: min(a.own, b.own),
+  }
 }

@@ -11,8 +11,8 @@ fn empty_draft(problem: Problem) -> Draft {
 fn estimate(lines: [Str], wanted: Str) -> Int? {
   problem = posed(lines, wanted)
   toolbox = Toolbox.of(problem)
-  var estimator = Estimator.new(toolbox.catalog)
-  unlimited((edit budget) => estimator.least_size(empty_draft(problem), 100, edit budget))
+  var estimator = Estimator.new(toolbox.catalog, problem.shareable)
+  unlimited((edit budget) => estimator.least_size(empty_draft(problem), none, 100, edit budget))
 }
 
 test "the bound is exact for plain calls" {
@@ -41,7 +41,7 @@ fn smallest_completion(
   edit budget: Budget,
 ) -> Int? {
   if draft.size() > max_size { return none }
-  least = estimator.least_size(draft, max_size, edit budget)
+  least = estimator.least_size(draft, none, max_size, edit budget)
   hole = draft.take_hole() else return draft.size()
   smallest = try toolbox.openings(hole, draft.bindings)
     .flat_map(opening => toolbox.moves(draft, hole, opening, edit budget))
@@ -56,7 +56,7 @@ test "no estimate is higher than the truth, with generics too" (seed: u64) {
   world = generic_world(seed)
   problem = Problem.of(world.components, world.wanted)
   toolbox = Toolbox.of(problem)
-  var estimator = Estimator.new(toolbox.catalog)
+  var estimator = Estimator.new(toolbox.catalog, problem.shareable)
   _ = unlimited(
     (edit budget) => smallest_completion(toolbox, empty_draft(problem), edit estimator, edit budget)
   )

@@ -4,6 +4,7 @@
 import ./budget { Budget }
 import ./draft { Draft, Node }
 import ./shareable { Shareable, Verdict }
+import ./terms { Term }
 
 // A block is a function's body, an unpacking's body or an arm, and is known by its slot. The root's
 // slot stands for the variables that the whole draft is given.
@@ -12,7 +13,9 @@ pub data Vertex {
   node: Frozen<Node>?,
   // The block that binds each variable in scope.
   scope: Frozen<List<Size>>,
+  // Where a child reuses a call, this has the call's own slot.
   children: List<Size> = [],
+  is_complete: Bool = false,
   // The blocks around it whose variables it uses, in order.
   needs: List<Size> = [],
   // Whether it's a shareable call.
@@ -20,6 +23,11 @@ pub data Vertex {
 }
 
 pub fn Vertex.is_call(self) -> Bool { @node?.form is some(:call(_)) }
+
+// Returns the type of a call that is shareable, or could turn out to be.
+pub fn Vertex.shareable_result(self) -> Term? {
+  if @verdict is not :no and @node?.form is some(:call(callee)) { callee.output() } else { none }
+}
 
 pub fn Vertex.is_function(self) -> Bool { @node?.form is some(:function(_)) }
 
@@ -34,27 +42,35 @@ pub fn Vertex.bound_by(self, index: Size) -> Size? {
 }
 
 // It has a vertex for each slot.
-pub type Graph { pub readonly vertices: List<Vertex> }
+pub type Graph {
+  pub readonly vertices: List<Vertex>,
+  // The slots that the root leads to, each after its children.
+  pub readonly order: List<Size> = [],
+}
 
 // Making a vertex takes about as long as this many of the search's other steps.
 pub const steps_per_vertex = 3
 
-pub fn Graph.of(draft: Draft, shareable: Shareable, edit budget: Budget) -> Graph {
+// Returns none if a call is reused but isn't shareable, or is reused outside a block that it needs.
+pub fn Graph.of(draft: Draft, shareable: Shareable, edit budget: Budget) -> Graph? {
   budget.spend(draft.size() * steps_per_vertex)
   scope = Frozen.of(List.filled(draft.given_count, Size(0)))
   var graph = Graph {
     vertices: List.filled_by(draft.size(), slot => Vertex { node: draft.node(slot), scope }),
   }
 
-  graph.add_scopes(0)
-  graph.link(0)
   for edit vertex in graph.vertices {
     if vertex.node?.form is some(:call(callee)) {
       vertex.verdict = shareable.verdict(callee.output(), draft.bindings, edit budget)
     }
   }
 
-  graph
+  if graph.reused().any(slot => graph.vertices[slot].verdict is :no) { return none }
+
+  var is_linked = List.filled(draft.size(), false)
+  graph.add_scopes(0)
+  graph.link(0, edit is_linked)
+  if graph.vertices[0].needs.any(block => block != 0) { none } else { graph }
 }
 
 // allow(may-not-terminate): The slots form a tree.
@@ -72,23 +88,55 @@ fn Graph.add_scopes(edit self, slot: Size) {
   }
 }
 
-// allow(may-not-terminate): The slots form a tree.
-fn Graph.link(edit self, slot: Size) {
-  node = copy @vertices[slot].node else return
-  children = List.filled_by(node.child_count, index => Size(node.first_child + index))
-  var needs = List<Size>()
-  if node.form is :variable(position) { needs.push(@vertices[slot].scope.value[position]) }
-  for index, child in children {
-    @link(child)
-    for block in @vertices[child].needs {
-      if block != node.first_child + index { needs.push(block) }
+// allow(may-not-terminate): Each slot is linked once.
+fn Graph.link(edit self, slot: Size, edit is_linked: List<Bool>) {
+  if replace(edit is_linked[slot], true) { return }
+  if copy @vertices[slot].node is some(node) {
+    children = List.filled_by(node.child_count, index => @resolved(node.first_child + index))
+    var needs = List<Size>()
+    if node.form is :variable(position) { needs.push(@vertices[slot].scope.value[position]) }
+    for index, child in children {
+      @link(child, edit is_linked)
+      for block in @vertices[child].needs {
+        if block != node.first_child + index { needs.push(block) }
+      }
     }
+
+    needs.sort()
+    needs.dedup()
+    @vertices[slot].is_complete = children.all(child => @vertices[child].is_complete)
+    @vertices[slot].children = children
+    @vertices[slot].needs = needs
   }
 
-  needs.sort()
-  needs.dedup()
-  @vertices[slot].children = children
-  @vertices[slot].needs = needs
+  @order.push(slot)
+}
+
+// Returns the slot of the call that a slot reuses, or else that slot itself.
+pub fn Graph.resolved(self, slot: Size) -> Size {
+  if @vertices[slot].node?.form is some(:reuse(call)) { call } else { slot }
+}
+
+pub fn Graph.is_complete(self, slot: Size) -> Bool { @vertices[@resolved(slot)].is_complete }
+
+// Returns the slots of the calls that are reused.
+pub fn Graph.reused(self) -> Set<Size> {
+  var calls = Set<Size>()
+  for vertex in @vertices {
+    if vertex.node?.form is some(:reuse(call)) { calls.put(call) }
+  }
+
+  calls
+}
+
+// Says of each slot whether it leads to this hole.
+pub fn Graph.waiting_for(self, hole: Size) -> List<Bool> {
+  var waits = List.filled(@vertices.size, false)
+  for slot in @order {
+    waits[slot] = slot == hole or @vertices[slot].children.any(child => waits[child])
+  }
+
+  waits
 }
 
 // Says of each slot whether it has a call whose verdict is at least this good.

@@ -16,7 +16,7 @@ pub fn lay_out(graph: Graph, slot: Size, is_shared: [Bool], edit budget: Budget)
   scope = graph.vertices[slot].scope.value
   var writer = Writer { graph, is_shared }
   for position, block in reverse scope { writer.positions[block] = position }
-  expression = writer.block(slot, scope.size, edit budget)
+  expression = writer.block(graph.resolved(slot), scope.size, edit budget)
   Layout { expression, sources: take writer.sources }
 }
 

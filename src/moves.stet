@@ -15,10 +15,13 @@ pub fn Toolbox.of(problem: Problem) -> Toolbox {
   Toolbox { problem, catalog, guesses: guesses_for(problem) }
 }
 
-// How an expression begins: with a name, or by building the wanted type from its parts.
+// How an expression begins: with a name or an earlier result, or by building the wanted type from
+// its parts.
 pub type Opening =
   | variable(Size)
   | component(Text)
+  // The slot of a shareable call that the draft already has, and the type of its result.
+  | reuse(Size, Term)
   | build(Frozen<Shape>)
   // The wanted type is this unknown, so it can only be built once another hole has settled that.
   | build_later(Size)
@@ -71,6 +74,10 @@ pub fn Toolbox.moves(
       draft.fill(hole.slot, :component(name))
       value = draft.bindings.instantiate(scheme)
       mover.use_value(draft, value, guesses, edit budget)
+    }
+    :reuse(slot, result) => {
+      draft.fill(hole.slot, :reuse(slot))
+      mover.use_value(draft, result, @guesses, edit budget)
     }
     :build(shape) => mover.build(draft, shape.value)
     :build_later(unknown) => if draft.may_settle(unknown, edit budget) {

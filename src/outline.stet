@@ -21,6 +21,12 @@ pub fn Outline.of(term: Term, bindings: Bindings, levels: Int = kept_levels) -> 
   :shaped(shape.head, shape.parts.map(part => Outline.of(part, bindings, levels - 1)))
 }
 
+// Returns a term that has a new unknown wherever this is vague.
+pub fn Outline.term(self, edit bindings: Bindings) -> Term {
+  :shaped(head, parts) = self else return bindings.fresh()
+  Term(head, parts.map(part => part.term(edit bindings)))
+}
+
 // Returns what an offer needs in order to give this, or none if it can't.
 pub fn Outline.needs_from(self, offer: Offer, edit budget: Budget) -> List<Outline>? {
   budget.spend(1 + offer.needs.size)

@@ -9,7 +9,7 @@ import ./layout { sketch_of }
 
 // Carries out the draft's reviews whose parts are now complete, and removes them.
 pub fn is_padded(edit draft: Draft, graph: read Graph?, edit budget: Budget) -> Bool {
-  draft.take_due_reviews().any(review => match review {
+  draft.take_due_reviews(graph).any(review => match review {
     :binder(slot, depth) => binds_needlessly(sketch_of(draft, graph, slot, edit budget), depth)
     :subject(subject, goal) => {
       goal.scope.subjects.any(outer => repeats(draft, graph, subject, outer, edit budget))
@@ -47,7 +47,7 @@ fn repeats(
   edit budget: Budget,
 ) -> Bool {
   budget.spend()
-  if not draft.is_complete(outer.slot) { return false }
+  if not draft.is_complete(outer.slot, graph) { return false }
 
   opened =
     sketch_of(draft, graph, outer.slot, edit budget).moved(outer.depth, subject.depth - outer.depth)

@@ -41,7 +41,7 @@ pub data Problem {
   components: Map<Text, Scheme>,
   single_use: Set<Text>,
   wanted: Term,
-  shareable: Shareable,
+  shareable: Frozen<Shareable>,
 }
 
 pub fn Problem.of(components: [Component], wanted: Type, listed: [Type] = []) -> Problem
@@ -53,7 +53,7 @@ pub fn Problem.of(components: [Component], wanted: Type, listed: [Type] = []) ->
     if component.is_single_use { single_use.add(component.name) }
   }
 
-  shareable = shareable_of(listed)
+  shareable = Frozen.of(shareable_of(listed))
   for name in single_use { check_input(name, schemes[name], shareable) }
 
   Problem { components: schemes, single_use, wanted: scheme_of(wanted, :fixed).term, shareable }

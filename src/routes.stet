@@ -3,6 +3,8 @@
 import ./budget { Budget }
 import ./offers { Catalog, Offer, Paths }
 import ./outline { Outline }
+import ./shareable { Shareable, Verdict }
+import ./terms { Bindings }
 
 // One way to make an outline. The needs are the ids of outlines, and the rest is as in an Offer.
 pub data Route {
@@ -11,6 +13,8 @@ pub data Route {
   is_part: Bool = false,
   late_needs: Size = 0,
   paths: Paths = Paths {},
+  // Whether what it takes apart could be shareable.
+  opens_shareable: Bool = false,
 }
 
 // An outline is kept for the whole search. Charging well for it lets the steps limit memory too.
@@ -18,13 +22,14 @@ const steps_per_outline = 50
 
 pub type RouteMap {
   catalog: Frozen<Catalog>,
+  shareable: Frozen<Shareable>,
   // An outline's id is its position here.
   outlines: Set<Outline>,
   found: Map<Size, Frozen<List<Route>>>,
 }
 
-pub fn RouteMap.new(take catalog: Frozen<Catalog>) -> RouteMap {
-  RouteMap { catalog, outlines: Set(), found: Map() }
+pub fn RouteMap.new(take catalog: Frozen<Catalog>, take shareable: Frozen<Shareable>) -> RouteMap {
+  RouteMap { catalog, shareable, outlines: Set(), found: Map() }
 }
 
 pub fn RouteMap.id_of(edit self, outline: Outline) -> Size {
@@ -33,6 +38,13 @@ pub fn RouteMap.id_of(edit self, outline: Outline) -> Size {
   if @outlines.position(outline) is some(id) { return id }
   @outlines.add(outline)
   @outlines.size - 1
+}
+
+pub fn RouteMap.verdict(self, id: Size, edit budget: Budget) -> Verdict {
+  if @shareable.is_empty() { return :no }
+  var bindings = Bindings.new()
+  term = @outlines.key_at(id).term(edit bindings)
+  @shareable.verdict(term, bindings, edit budget)
 }
 
 // Returns the routes that are open in any scope.
@@ -76,7 +88,9 @@ pub fn RouteMap.routes_through(
     budget.spend((@outlines.size - known) * steps_per_outline)
 
     Offer { size, late_needs, paths, .. } = offer
-    routes.push(Route { size, needs: ids, is_part: offer.may_be_shared(), late_needs, paths })
+    is_part = offer.may_be_shared()
+    opens_shareable = is_part and @shareable.has_pair_or_variant
+    routes.push(Route { size, needs: ids, is_part, late_needs, paths, opens_shareable })
   }
 
   routes

@@ -10,6 +10,7 @@ import ./layout { lay_out, sketch_of }
 import ./moves { Opening, Toolbox }
 import ./padding { is_padded }
 import ./problem { Problem }
+import ./reuse { builds_a_call_twice, reuses_for }
 import ./terms { Bindings, Scheme }
 import ./typing
 import ./usage
@@ -34,7 +35,7 @@ pub type Searcher { pub readonly toolbox: Toolbox, estimator: Estimator }
 
 pub fn Searcher.new(problem: Problem) -> Searcher {
   toolbox = Toolbox.of(problem)
-  Searcher { estimator: Estimator.new(toolbox.catalog), toolbox }
+  Searcher { estimator: Estimator.new(toolbox.catalog, problem.shareable), toolbox }
 }
 
 pub spec fn is_smallest_first(wirings: [Expression]) -> Bool {
@@ -162,18 +163,19 @@ fn Searcher.visit(
   graph: Graph? = if problem.shareable.is_empty() {
     none
   } else {
-    Graph.of(draft, problem.shareable, edit budget)
+    try Graph.of(draft, problem.shareable, edit budget)
   }
 
   if is_padded(edit draft, graph, edit budget) { return none }
   if graph is none and overuses(draft, walk.single_use) { return none }
 
-  least_size = try @estimator.least_size(draft, walk.size, edit budget)
+  least_size = try @estimator.least_size(draft, graph, walk.size, edit budget)
   if walk.puts_off(least_size) { return none }
 
   // These cost more than the other tests, so they come after them.
   is_refused = if graph is some(linked) {
-    overuses_if_shared(draft, linked, problem, walk.single_use, edit budget)
+    builds_a_call_twice(draft, linked, edit budget)
+      or overuses_if_shared(draft, linked, problem, walk.single_use, edit budget)
   } else {
     hands_on_function(draft, problem, walk.single_use, edit budget)
   }
@@ -181,7 +183,8 @@ fn Searcher.visit(
   if is_refused { return none }
 
   if draft.take_hole() is some(hole) {
-    openings = @toolbox.openings(hole, draft.bindings)
+    var openings = @toolbox.openings(hole, draft.bindings)
+    if graph is some(linked) { openings.append(reuses_for(hole, linked, draft.bindings)) }
     budget.spend(openings.size)
     shared = Frozen.of(draft)
     for opening in reverse openings { walk.stack.push(:extend(shared, hole, opening)) }
@@ -213,6 +216,9 @@ fn Walk.wiring_of(
   problem: Problem,
   edit budget: Budget,
 ) -> Expression? {
+  // A call whose type is left open isn't shareable. Another draft has a copy in place of each
+  // reuse.
+  if graph.reused().any(slot => graph.vertices[slot].verdict is not :yes) { return none }
   if @is_whole {
     return finished(graph, problem, draft.components_among(@single_use), edit budget)
   }

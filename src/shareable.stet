@@ -20,6 +20,8 @@ pub type Shareable {
   pub readonly listed: List<Type> = [],
   schemes: List<Scheme> = [],
   by_head: Map<Head, List<Size>> = Map(),
+  // Whether a value that's unpacked or split could be shareable.
+  pub readonly has_pair_or_variant: Bool = false,
 }
 
 pub fn Shareable.new() -> Shareable { Shareable {} }
@@ -27,6 +29,7 @@ pub fn Shareable.new() -> Shareable { Shareable {} }
 pub fn Shareable.add(edit self, take listed: Type, scheme: Scheme) {
   :known(shape) = scheme.term else panic("a bare variable is refused")
   @by_head.get_or_insert(shape.head, []).push(@listed.size)
+  if shape.head is :pair | :variant(_) { @has_pair_or_variant = true }
   @listed.push(listed)
   @schemes.push(scheme)
 }

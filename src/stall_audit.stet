@@ -11,6 +11,7 @@ pub spec fn is_fair_stall(
   components: [Component],
   wanted: Type,
   limits: Limits,
+  shareable: [Type],
   absent: [Missing],
   ending: Ending,
 ) -> Bool {
@@ -20,20 +21,32 @@ pub spec fn is_fair_stall(
         item.reason is :single_use(_) or has_no_chain(item.signature, components)
       }
     }
-    :max_size => has_no_chain_within(limits.max_size, wanted, components)
+    :max_size =>
+      has_no_chain_within(room_for_chains(components, limits, shareable), wanted, components)
     :max_steps => true
     :max_wirings => false
   }
+}
+
+// The size of a chain that's sure to fit once its names are in. Naming a call only adds to a
+// chain's size if the call has no arguments and is used twice, and then 4 nodes become 5.
+pub fn room_for_chains(components: [Component], limits: Limits, shareable: [Type]) -> Int {
+  if shareable.is_empty() { return limits.max_size }
+  growable = components.count(component => component.signature is :function([], _))
+  limits.max_size - min(growable, limits.max_size.ceil_div(5))
 }
 
 pub fn confirms_stall(
   components: [Component],
   wanted: Type,
   limits: Limits,
+  shareable: [Type],
   absent: [Missing],
   ending: Ending,
 ) -> Bool {
-  claim if result { is_fair_stall(components, wanted, limits, absent, ending) }
+  claim if result {
+    is_fair_stall(components, wanted, limits, shareable, absent, ending)
+  }
 
   match ending {
     :exhausted => {
@@ -42,7 +55,7 @@ pub fn confirms_stall(
         and absent.all(item => item.reason is :single_use(_) or not sizes.has(item.signature))
     }
     :max_size => if chains.least_sizes(components).get(wanted) is some(least) {
-      least > limits.max_size
+      least > room_for_chains(components, limits, shareable)
     } else {
       true
     }

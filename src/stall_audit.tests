@@ -14,7 +14,7 @@ const tools = [
 ]
 
 fn is_confirmed(wanted: Str, ending: Ending, max_size: Int = 100, absent: [Missing] = []) -> Bool {
-  confirms_stall(described(tools), notation.parse(wanted), Limits { max_size }, absent, ending)
+  confirms_stall(described(tools), notation.parse(wanted), Limits { max_size }, [], absent, ending)
 }
 
 fn listed(signature: Str, reason: Reason) -> List<Missing> {

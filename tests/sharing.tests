@@ -1,7 +1,7 @@
 // The search works a shareable call out once, and names it where it has to.
 
 import /src/helpers { described, parsed }
-import /wiring { Limits, Outcome, find, parse_type }
+import /wiring { BadDescription, Limits, Outcome, find, parse_type }
 
 pub fn searched(lines: [Str], listed: [Str], wanted: Str, limits: Limits = Limits {}) -> Outcome {
   find(described(lines), parse_type(wanted), limits, parsed(listed))
@@ -24,6 +24,120 @@ const docs = "docs: List<Doc>"
 const map = "map: fn(List<a>, fn(a) -> b) -> List<b>"
 const derive = "derive: fn(Key) -> Secret"
 const sign = "sign: fn(Secret, Doc) -> Signed"
+
+const shop = [
+  "env: Env",
+  "once request: Request",
+  "config: fn(Env) -> Config",
+  "db_url: fn(Config) -> Url",
+  "connect: fn(Url) -> Db",
+  "users: fn(Db) -> Users",
+  "orders: fn(Db) -> Orders",
+  "logger: fn(Config) -> Logger",
+  "mailer: fn(Config, Logger) -> Mailer",
+  "shop: fn(Users, Orders, Mailer, Logger) -> Shop",
+  "handle: fn(Shop, Request, Logger) -> Response",
+]
+
+test "an application reads its configuration once, and connects once" {
+  names = "let x0 = config(env) in let x1 = connect(db_url(x0)) in let x2 = logger(x0) in"
+  expect all(shop, ["Config", "Db", "Logger"], "Response")
+    == ["{names} handle(shop(users(x1), orders(x1), mailer(x0, x2), x2), request, x2)"]
+
+  (listed, size, connections) = each((3, 31, 1), (1, 35, 2), (0, 43, 2))
+  expect searched(shop, ["Config", "Db", "Logger"][..listed], "Response")
+      is :found([only], :exhausted)
+    and only.size() == size
+    and only.count(node => node == :component("connect")) == connections
+}
+
+fn blamed(lines: [Str], listed: [Str], wanted: Str) -> List<Text> {
+  :stalled(missing, :exhausted) =
+    searched(lines, listed, wanted) else panic("the search has to stall")
+  missing.map(item => item.text())
+}
+
+const s_is_blamed: List<Text> = ["Stream: s would have to be reusable"]
+
+test "a stream that's read once feeds both a hash and a parser" {
+  tools = [
+    "once s: Stream",
+    "read: fn(Stream) -> Bytes",
+    "hash: fn(Bytes) -> Digest",
+    "parse: fn(Bytes) -> Doc",
+  ]
+  expect all(tools, ["Bytes"], "(Digest, Doc)") == ["let x0 = read(s) in (hash(x0), parse(x0))"]
+  expect blamed(tools, ["Digest", "Doc"], "(Digest, Doc)") == s_is_blamed
+  expect searched(tools, ["Stream"], "(Digest, Doc)") fails BadDescription.shareable_input("s")
+}
+
+test "only an input that sharing can't spare is blamed" {
+  tools = ["once s: Stream", "once coin: Coin", "read: fn(Stream) -> Bytes"]
+  expect blamed(tools, ["Bytes"], "((Bytes, Bytes), (Coin, Coin))")
+    == ["Coin: coin would have to be reusable"]
+  expect blamed(tools, ["Bytes"], "((Bytes, Bytes), Key)") == ["Key: nothing available makes it"]
+}
+
+test "a name goes in the one arm that needs it" {
+  tools = [
+    each("s: Stream", "once s: Stream"),
+    "job: [drop: Why | sum: Salt | view: Style]",
+    "read: fn(Stream) -> Bytes",
+    "close: fn(Stream, Why) -> Out",
+    "hash: fn(Bytes, Salt) -> Out",
+    "diff: fn(Bytes, Bytes, Style) -> Out",
+  ]
+
+  expect all(tools, ["Bytes"], "Out") == [
+    `match job { :drop(x0) => close(s, x0); :sum(x0) => hash(read(s), x0); :view(x0) => let x1 = read(s) in diff(x1, x1, x0) }`,
+  ]
+}
+
+test "a result that's needed beside a split is named before it, and used in each arm" {
+  tools = [
+    "once s: Stream",
+    "job: [a: A | b: B]",
+    "read: fn(Stream) -> Bytes",
+    "f: fn(Bytes, A) -> Out",
+    "g: fn(Bytes, B) -> Out",
+  ]
+  expect first(tools, ["Bytes"], "(Out, Bytes)")
+    == `let x0 = read(s) in (match job { :a(x1) => f(x0, x1); :b(x1) => g(x0, x1) }, x0)`
+}
+
+test "a generic listed type makes a list of shareable rows shareable" {
+  tools = [
+    "once s: Stream",
+    "rows: fn(Stream) -> List<Row>",
+    "count: fn(List<a>) -> Count",
+    "total: fn(List<Row>) -> Sum",
+  ]
+  expect all(tools, ["List<a>", "Row"], "(Count, Sum)")
+    == ["let x0 = rows(s) in (count(x0), total(x0))"]
+  expect blamed(tools, [each("List<a>", "Row")], "(Count, Sum)") == s_is_blamed
+  expect searched(tools, [each("a", "List<fn(Row) -> Row>")], "(Count, Sum)") fails BadDescription(
+    _
+  )
+  expect searched(
+    tools[..] + ["once spare: List<a>"],
+    ["List<Row>"],
+    "(Count, Sum)",
+  ) fails BadDescription.input_unifies_with_listed("spare")
+}
+
+test "a generic call is only shared at one type" {
+  (tools, listed) = (["nil: fn() -> List<a>"], ["List<a>", "A", "B"])
+  expect all(tools, listed, "(List<A>, List<A>)") == ["let x0 = nil() in (x0, x0)"]
+  expect all(tools, listed, each("(List<A>, List<B>)", "(List<C>, List<C>)", "(List<a>, List<a>)"))
+    == ["(nil(), nil())"]
+}
+
+test "the size limit counts the names, even where they make a wiring larger" {
+  tools = ["new: fn() -> Id", "link: fn(Id, Id) -> Link"]
+  expect searched(tools, [], "Link", Limits { max_size: 6 }) is :found(_, _)
+  expect searched(tools, ["Id"], "Link", Limits { max_size: 6 }) == :stalled([], :max_size)
+  expect searched(tools, ["Id"], "Link", Limits { max_size: 7 }) is :found(_, _)
+}
 
 test "a callback may use a shareable parameter twice" {
   tools = [

@@ -1,0 +1,62 @@
+// A draft has each shareable call just once, even if several arms need it. Every other hole that
+// wants that result points to it, and the layout decides where to write it.
+
+import ./budget { Budget }
+import ./draft { Draft, Hole }
+import ./expression { Expression }
+import ./graph { Graph }
+import ./layout { sketch_of }
+import ./moves { Opening }
+import ./terms { Bindings, Scheme, Term }
+
+// Returns the ways to fill a hole with a result that the draft already has, or to take one apart.
+pub fn reuses_for(hole: Hole, graph: Graph, bindings: Bindings) -> List<Opening> {
+  var openings = List<Opening>()
+  if hole.is_put_off { return openings }
+
+  scope = graph.vertices[hole.slot].scope.value
+  waits = graph.waiting_for(hole.slot)
+  for slot, vertex in graph.vertices {
+    result = vertex.shareable_result() else continue
+    if not waits[slot]
+        and vertex.needs.all(block => scope.has(block))
+        and may_lead_to(bindings.follow(result), bindings.follow(hole.goal.wanted)) {
+      openings.push(:reuse(slot, result))
+    }
+  }
+
+  openings
+}
+
+fn may_lead_to(result: Term, wanted: Term) -> Bool {
+  (:known(given), :known(needed)) = (result, wanted) else return true
+  given.head == needed.head or given.head is :pair | :variant(_)
+}
+
+// Whether a shareable call has been built twice. Another draft reuses the first in place of the
+// second.
+pub fn builds_a_call_twice(draft: Draft, graph: Graph, edit budget: Budget) -> Bool {
+  var alike = Map<(Scheme, List<Size>), List<Size>>()
+  for slot, vertex in graph.vertices {
+    if vertex.verdict is :yes and vertex.is_complete and vertex.shareable_result() is some(result) {
+      key = (draft.bindings.generalize(result, edit budget), vertex.needs)
+      alike.get_or_insert(key, []).push(slot)
+    }
+  }
+
+  alike.any((_, slots) => slots.size > 1 and have_a_repeat(draft, graph, slots, edit budget))
+}
+
+// The calls use the variables of the same blocks, but may have different numbers of others in
+// scope.
+fn have_a_repeat(draft: Draft, graph: Graph, slots: [Size], edit budget: Budget) -> Bool {
+  depths = slots.map(slot => graph.vertices[slot].scope.value.size)
+  deepest = depths.max() else return false
+  var seen = Set<Expression>()
+  for index, slot in slots {
+    call = sketch_of(draft, graph, slot, edit budget)
+    if not seen.add(call.moved(depths[index], deepest - depths[index])) { return true }
+  }
+
+  false
+}
