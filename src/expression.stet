@@ -39,6 +39,31 @@ pub fn Expression.count(self, matches: fn(Expression) -> Bool) -> Int {
   inside + Int(matches(self))
 }
 
+// A subexpression, and how many more variables it sees than the expression around it.
+pub data Part { expression: read Expression, added: Size = 0 }
+
+// Returns the subexpressions from left to right.
+pub fn parts_of(expression: Expression) -> List<Part> {
+  match expression {
+    :component(_) | :variable(_) | :unit => []
+    :case(_, payload) => [Part { expression: payload }]
+    :function(count, body) => [Part { expression: body, added: count }]
+    :pair(first, second) => [Part { expression: first }, Part { expression: second }]
+    :unpack(subject, body) => [Part { expression: subject }, Part { expression: body, added: 2 }]
+    :let(value, body) => [Part { expression: value }, Part { expression: body, added: 1 }]
+    :call(callee, arguments) => {
+      var parts: List<Part> = [Part { expression: callee }]
+      for argument in arguments { parts.push(Part { expression: argument }) }
+      parts
+    }
+    :split(subject, arms) => {
+      var parts: List<Part> = [Part { expression: subject }]
+      for arm in arms { parts.push(Part { expression: arm.body, added: 1 }) }
+      parts
+    }
+  }
+}
+
 pub fn Expression.mentions(self, name: Expression) -> Bool { @count(node => node == name) > 0 }
 
 // Rewrites an expression that has `depth` variables in scope, for a place that has `added` more.

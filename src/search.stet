@@ -11,6 +11,7 @@ import ./moves { Opening, Toolbox }
 import ./padding { is_padded }
 import ./problem { Problem }
 import ./reuse { builds_a_call_twice, reuses_for }
+import ./spellings { Spellings }
 import ./terms { Bindings, Scheme }
 import ./typing
 import ./usage
@@ -109,6 +110,8 @@ type Walk {
   stack: List<Task> = [],
   // The least size that a draft could have, among those that were too large for this pass.
   next_size: Int? = 1,
+  // The wirings so far, if any types are shareable.
+  spellings: Spellings = Spellings.new(),
 }
   claim @size <= @max_size
   claim if @next_size is some(next) { next > @size }
@@ -200,6 +203,12 @@ fn Searcher.visit(
   // Its names can make it larger than its estimate. A smaller one was returned by an earlier pass.
   size = wiring.size()
   if walk.puts_off(size) or size < walk.size { return none }
+
+  // Where a name settles an open type, the wiring without it may keep the rules as well.
+  if graph is not none and walk.is_whole and not walk.spellings.add(wiring, edit budget) {
+    return none
+  }
+
   Completion { wiring, bindings: draft.bindings }
 }
 

@@ -132,6 +132,20 @@ test "a generic call is only shared at one type" {
     == ["(nil(), nil())"]
 }
 
+test "a name may settle an open type, but the wiring is only returned in its smaller form" {
+  (users, listed) =
+    (["count: fn(List<a>) -> Count", "total: fn(List<Row>) -> Sum"], ["List<a>", "Row"])
+  expect all(users[..] + ["nil: fn() -> List<a>"], listed, "(Count, Sum)")
+    == ["(count(nil()), total(nil()))"]
+  expect all(users[..] + ["once s: Stream", "rows: fn(Stream) -> List<a>"], listed, "(Count, Sum)")
+    == ["let x0 = rows(s) in (count(x0), total(x0))"]
+  expect all(
+    users[..] + ["s: Stream", "rows: fn(Stream, Stream) -> List<a>"],
+    listed,
+    "(Count, Sum)",
+  ) == ["let x0 = rows(s, s) in (count(x0), total(x0))"]
+}
+
 test "the size limit counts the names, even where they make a wiring larger" {
   tools = ["new: fn() -> Id", "link: fn(Id, Id) -> Link"]
   expect searched(tools, [], "Link", Limits { max_size: 6 }) is :found(_, _)
