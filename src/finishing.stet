@@ -40,7 +40,7 @@ pub fn finished(
 
     if not is_settled { continue }
     is_refused = has_unshared
-      or is_padded_as_written(layout.expression)
+      or is_padded_as_written(layout.expression, types.root)
       or not usage.allows(layout.expression, inputs, types)
     return if is_refused { none } else { layout.expression }
   }

@@ -13,6 +13,8 @@ pub data Vertex {
   node: Frozen<Node>?,
   // The block that binds each variable in scope.
   scope: Frozen<List<Size>>,
+  // The slot of the node that it was built for, and not of any that reuse it.
+  parent: Size = 0,
   // Where a child reuses a call, this has the call's own slot.
   children: List<Size> = [],
   is_complete: Bool = false,
@@ -20,6 +22,9 @@ pub data Vertex {
   needs: List<Size> = [],
   // Whether it's a shareable call.
   verdict: Verdict = :no,
+  // Whether it has holes, and has all of those on its paths, and isn't inside a function. If so,
+  // nothing that's yet to be built inside it can be named outside it.
+  is_alone: Bool = false,
 }
 
 pub fn Vertex.is_call(self) -> Bool { @node?.form is some(:call(_)) }
@@ -70,6 +75,7 @@ pub fn Graph.of(draft: Draft, shareable: Shareable, edit budget: Budget) -> Grap
   var is_linked = List.filled(draft.size(), false)
   graph.add_scopes(0)
   graph.link(0, edit is_linked)
+  if not graph.vertices[0].is_complete { graph.mark_alone(0) }
   if graph.vertices[0].needs.any(block => block != 0) { none } else { graph }
 }
 
@@ -84,6 +90,7 @@ fn Graph.add_scopes(edit self, slot: Size) {
     }
 
     @vertices[child].scope = scope
+    @vertices[child].parent = slot
     @add_scopes(child)
   }
 }
@@ -110,6 +117,33 @@ fn Graph.link(edit self, slot: Size, edit is_linked: List<Bool>) {
   }
 
   @order.push(slot)
+}
+
+// allow(may-not-terminate): Each slot is marked once.
+fn Graph.mark_alone(edit self, slot: Size) {
+  if replace(edit @vertices[slot].is_alone, true) or @vertices[slot].is_function() { return }
+  unfinished = @vertices[slot].children.filter(child => not @vertices[child].is_complete)
+  if unfinished.size == 1 or @is_fork(slot) {
+    for child in unfinished { @mark_alone(child) }
+  }
+}
+
+// Whether it's a split whose arms can't come to share anything more with each other.
+pub fn Graph.is_fork(self, slot: Size) -> Bool {
+  vertex = @vertices[slot]
+  vertex.is_alone and vertex.node?.form is some(:split(_)) and @is_complete(vertex.children[0])
+}
+
+// Whether a node could end up outside one that it was built in, as part of a call that's named.
+pub fn Graph.may_leave(self, inner: Size, outer: Size) -> Bool {
+  if @vertices[outer].is_alone and not @is_complete(inner) { return false }
+  var slot = inner
+  while slot != outer {
+    if @vertices[slot].verdict is not :no { return true }
+    slot = @vertices[slot].parent
+  }
+
+  false
 }
 
 // Returns the slot of the call that a slot reuses, or else that slot itself.

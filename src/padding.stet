@@ -2,10 +2,12 @@
 // real alternatives, and one pair among the components would give every type endless wirings.
 
 import ./budget { Budget }
+import ./derivation { TypedNode }
 import ./draft { Draft, Goal, Subject }
-import ./expression { Expression }
+import ./expression { Expression, parts_of }
 import ./graph { Graph }
 import ./layout { sketch_of }
+import ./type_table { TypeId }
 
 // Carries out the draft's reviews whose parts are now complete, and removes them.
 pub fn is_padded(edit draft: Draft, graph: read Graph?, edit budget: Budget) -> Bool {
@@ -18,9 +20,33 @@ pub fn is_padded(edit draft: Draft, graph: read Graph?, edit budget: Budget) -> 
   })
 }
 
-// Whether a wiring has padding that a review let pass, because a call might have been named.
-pub fn is_padded_as_written(wiring: Expression) -> Bool {
+// Whether a wiring has padding that depends on where its names went, so that a review let it pass.
+pub fn is_padded_as_written(wiring: Expression, types: TypedNode) -> Bool {
   wiring.count(node => node is :function(0, :call(:component(_) | :variable(_), []))) > 0
+    or opens_again(wiring, types, 0, [])
+}
+
+// A value that's unpacked or split, and the number of variables that it has in scope.
+data Opened { value: read Expression, type_id: TypeId, depth: Size }
+
+fn opens_again(expression: Expression, node: TypedNode, depth: Size, around: [Opened]) -> Bool {
+  var inside = copy around
+  if expression is :unpack(value, _) | :split(value, _) {
+    type_id = node.parts[0].type_id
+    is_repeat = around.any(
+      outer => outer.type_id == type_id
+        and outer.value.moved(outer.depth, depth - outer.depth) == value
+    )
+    if is_repeat { return true }
+    inside.push(Opened { value, type_id, depth })
+  }
+
+  for index, part in parts_of(expression) {
+    opened: [Opened] = if index == 0 { around } else { inside }
+    if opens_again(part.expression, node.parts[index], depth + part.added, opened) { return true }
+  }
+
+  false
 }
 
 // `depth` is the position of the first variable that the expression binds.
@@ -48,6 +74,13 @@ fn repeats(
 ) -> Bool {
   budget.spend()
   if not draft.is_complete(outer.slot, graph) { return false }
+  if graph is some(linked)
+      and linked.may_leave(
+        linked.vertices[subject.slot].parent,
+        linked.vertices[outer.slot].parent,
+      ) {
+    return false
+  }
 
   opened =
     sketch_of(draft, graph, outer.slot, edit budget).moved(outer.depth, subject.depth - outer.depth)

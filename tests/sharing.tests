@@ -207,3 +207,27 @@ test "a type that's only shareable in the search's guess doesn't count" {
   expect texts.has("fn() => let (x0, x1) = open(parcel) in x0")
   expect not texts.any(text => text.starts_with("let x0 = open(parcel)"))
 }
+
+const modes = [
+  "mode: [live: Host | mock: Path]",
+  "remote: fn(Host) -> Url",
+  "local: fn(Path) -> Url",
+  "once connect: fn(Url) -> Db",
+  "serve: fn(Host, Db) -> App",
+  "replay: fn(Path, Db) -> App",
+]
+
+test "a named call may split a value that's also split around one of its uses" {
+  db = `let x0 = connect(match mode { :live(x0) => remote(x0); :mock(x0) => local(x0) }) in`
+  app = `match mode { :live(x1) => serve(x1, x0); :mock(x1) => replay(x1, x0) }`
+  (wanted, expected) = each(("(App, Db)", "{db} ({app}, x0)"), ("(Db, App)", "{db} (x0, {app})"))
+  outcome = searched(modes, ["Db"], wanted, Limits { max_wirings: 100, max_size: 23 })
+  expect outcome is :found(wirings, _) and wirings.any(wiring => wiring.text() == expected)
+}
+
+test "but no wiring splits a value inside its own split" {
+  expect all(modes, ["Db"], "App") == [
+    `match mode { :live(x0) => serve(x0, connect(remote(x0))); :mock(x0) => replay(x0, connect(local(x0))) }`,
+  ]
+  expect all(modes[..] + ["key: Key"], ["Db"], "(App, Key)").all(text => text.count("match") == 1)
+}
