@@ -218,7 +218,7 @@ fn Model.taken_apart(
   [partial.filled(hole, contents)]
 }
 
-fn untagged(expression: Expression) -> Expression {
+pub fn untagged(expression: Expression) -> Expression {
   if expression is :component(name) { return :component(name.cut('#').0) }
   with_children(expression, children_of(expression).map(untagged))
 }
@@ -233,7 +233,7 @@ pub fn placeless(expression: Expression, depth: Size) -> Expression {
   with_children(expression, children_of(expression).map(child => placeless(child, depth)))
 }
 
-fn children_of(expression: Expression) -> List<Expression> {
+pub fn children_of(expression: Expression) -> List<Expression> {
   match expression {
     :component(_) | :variable(_) | :unit => []
     :case(_, inner) | :function(_, inner) => [inner]
@@ -243,7 +243,7 @@ fn children_of(expression: Expression) -> List<Expression> {
   }
 }
 
-fn with_children(expression: Expression, children: [Expression]) -> Expression {
+pub fn with_children(expression: Expression, children: [Expression]) -> Expression {
   match expression {
     :component(_) | :variable(_) | :unit => expression
     :case(label, _) => :case(label, children[0])
@@ -261,7 +261,7 @@ fn with_children(expression: Expression, children: [Expression]) -> Expression {
 
 // `depth` counts the variables in scope, and `opened` has the values that are taken apart around
 // it.
-fn is_padded(expression: Expression, depth: Size, opened: [Expression]) -> Bool {
+pub fn is_padded(expression: Expression, depth: Size, opened: [Expression]) -> Bool {
   (first, second) = (Expression.variable(depth), Expression.variable(depth + 1))
   match expression {
     :function(count, body) => {
@@ -281,6 +281,7 @@ fn is_padded(expression: Expression, depth: Size, opened: [Expression]) -> Bool 
         or is_padded(subject, depth, opened)
         or is_padded(body, depth + 2, opened + [placeless(subject, depth)])
     }
+    :let(value, body) => is_padded(value, depth, opened) or is_padded(body, depth + 1, opened)
     :split(subject, arms) => {
       arms.all(arm => arm.body == arms[0].body and not arm.body.mentions(first))
         or opened.has(placeless(subject, depth))

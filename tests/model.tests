@@ -152,15 +152,21 @@ fn Place.body(self, subject: Expression, variables: [Type]) -> Place {
 fn Place.new_variable(self, index: Int) -> Expression { :variable(@context.variables.size + index) }
 
 // A TypeError isn't caught, so this also tests that the checker accepts all that the model builds.
-fn spares_inputs(world: World, wiring: Expression) -> Bool {
-  check(world.components, world.wanted, wiring) catch Overused(_) { return false }
+pub fn spares_inputs(world: World, wiring: Expression) -> Bool {
+  check(world.components, world.wanted, wiring, world.shareable) catch Overused(_) { return false }
   true
 }
 
-fn compare_with_model(world: World, max_size: Positive = 8) {
+// Returns the wirings that have no names, smallest first, whatever they do with single-use inputs.
+pub fn wirings_up_to(world: World, max_size: Int) -> List<Expression> {
   whole = Place { context: Context { world }, wanted: world.wanted }
-  var expected = List<Expression>()
-  for size in 1..=max_size { expected.append(whole.expressions(size)) }
+  var wirings = List<Expression>()
+  for size in 1..=max_size { wirings.append(whole.expressions(size)) }
+  wirings
+}
+
+fn compare_with_model(world: World, max_size: Positive = 8) {
+  var expected = wirings_up_to(world, max_size)
   for wiring in expected {
     if spares_inputs(world, wiring) != keeps_single_use_rules(world, wiring) {
       panic("the checker and the model disagree about {wiring}")

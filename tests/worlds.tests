@@ -2,8 +2,10 @@
 
 import random { Rng }
 import /wiring { Case, Component, Type, parse_type }
+import ./solver { parts_of }
+import ./typed { is_shareable }
 
-pub data World { components: List<Component>, wanted: Type }
+pub data World { components: List<Component>, wanted: Type, shareable: List<Type> = [] }
 
 // Returns a world with no type variables, whose variants have their cases in order.
 pub fn concrete_world(seed: u64) -> World {
@@ -158,4 +160,69 @@ fn wild_type(edit rng: Rng, depth: Int, leaves: [Str]) -> Type {
     else =>
       :variant([Case { label: "left", payload: first }, Case { label: "right", payload: second }])
   }
+}
+
+// Lists some of the world's own types as shareable. Inputs that would be refused become reusable.
+pub fn with_sharing(take world: World, seed: u64) -> World {
+  var rng = random.new(seed ^ 0x5ace), pending = world.components.map(item => item.signature)
+  var types = Set.of(["Box<a>", "(a, b)", "()"].map(parse_type))
+  while pending.pop() is some(signature) {
+    if signature is not :variable(_) and not signature.text().contains("fn(") {
+      types.put(signature)
+    }
+
+    pending.append(parts_of(signature))
+  }
+
+  world.shareable =
+    types.keys().filter(signature => rng.below(if signature is :named(_, _) { 3 } else { 9 }) < 2)
+  for edit component in world.components {
+    if is_shareable(component.signature, world.shareable) or may_unify(component.signature) {
+      component.is_single_use = false
+    }
+  }
+
+  world
+}
+
+fn may_unify(signature: Type) -> Bool {
+  signature is :variable(_)
+    or (signature is not :function(_, _) and parts_of(signature).any(may_unify))
+}
+
+// Each of these needs a B or a C more than once, or in a place that it may have to leave.
+const consumers = [
+  "fn(B, B) -> D",
+  "fn(B, C) -> D",
+  "fn(C, C) -> D",
+  "fn(fn(A) -> B) -> D",
+  "fn(fn(E) -> C, B) -> D",
+  "fn(fn() -> fn(A) -> C) -> D",
+  "fn(E, B, B) -> D",
+  "fn(B) -> (C, E)",
+  "fn(B) -> [left: C | right: E]",
+  "fn(E, B) -> C",
+  "[left: A | right: E]",
+  "[left: D | right: E]",
+  "(A, E)",
+]
+
+// Returns a world with no type variables, in which results are often needed twice. It has few
+// enough wirings for a model to reach those with several names.
+pub fn sharing_world(seed: u64) -> World {
+  var rng = random.new(seed)
+  var signatures: List<Str> = [
+    "A",
+    ["fn(A) -> B", "fn() -> B"][rng.below(2)],
+    ["fn(B) -> C", "fn(A, B) -> C"][rng.below(2)],
+  ]
+  for _ in 0..2 + rng.below(2) { signatures.push_unique(consumers[rng.below(consumers.size)]) }
+  components = List.filled_by(signatures.size, index => Component {
+    name: "c{index}",
+    signature: parse_type(signatures[index]),
+    is_single_use: rng.below(4) == 0,
+  })
+
+  wanted = ["D", "D", "(B, D)", "(D, B)", "(C, C)", "(C, (B, C))", "fn(E) -> D", "fn(A) -> (C, B)"]
+  with_sharing(World { components, wanted: parse_type(wanted[rng.below(wanted.size)]) }, seed)
 }

@@ -1,0 +1,225 @@
+// A slow model of sharing. It takes the wirings that the other models build, and puts in the names
+// that README.md's rules ask for, one at a time, by comparing calls as they're written.
+
+import /wiring { Component, Expression, Limits, Positive, Type, find }
+import ./generic_model {
+  Instance, children_of, instances_in, is_padded, placeless, untagged, with_children,
+}
+import ./model { spares_inputs, wirings_up_to }
+import ./single_use_model { instance_keeps_single_use_rules, keeps_single_use_rules }
+import ./typed { Typed, is_shareable, typed }
+import ./worlds {
+  World, callback_world, concrete_world, generic_world, sharing_world, wild_world, with_generics,
+  with_sharing,
+}
+
+// What makes two calls the same.
+data Call { written: Expression, signature: Type }
+
+fn call_of(node: Typed) -> Call {
+  Call { written: placeless(untagged(node.expression), node.scope.size), signature: node.signature }
+}
+
+fn Call.is_at(self, node: Typed) -> Bool {
+  node.expression is :call(_, _) and node.signature == @signature and call_of(node) == self
+}
+
+fn Call.count_in(self, node: Typed) -> Int {
+  Int(@is_at(node)) + node.parts.sum(part => @count_in(part))
+}
+
+// How often it's made on the worst path, if each function is called twice.
+fn Call.times_in(self, node: Typed) -> Int {
+  times = node.parts.map(part => @times_in(part))
+  Int(@is_at(node)) + match node.expression {
+    :function(_, _) => 2 * times[0]
+    :split(_, _) => times[0] + (times[1..].max() else 0)
+    else => times.sum()
+  }
+}
+
+// Whether the arms of one split, or the body of one unpacking, have all `count` of its uses.
+fn Call.fits_inner_block(self, node: Typed, count: Int) -> Bool {
+  match node.expression {
+    :function(_, _) => false
+    :split(_, _) | :unpack(_, _) => node.parts[1..].sum(body => @count_in(body)) == count
+      or @fits_inner_block(node.parts[0], count)
+    else => node.parts.any(part => @fits_inner_block(part, count))
+  }
+}
+
+fn nodes_in(node: Typed) -> List<Typed> { List.filled(1, node) + node.parts.flat_map(nodes_in) }
+
+fn renumbered(expression: Expression, from: Size, by: Int) -> Expression {
+  if expression is :variable(position) and position >= from { return :variable(position + by) }
+  with_children(expression, children_of(expression).map(child => renumbered(child, from, by)))
+}
+
+// Puts a new variable in place of the call.
+fn Call.replaced_in(self, node: Typed, position: Size) -> Expression {
+  if @is_at(node) { return :variable(position) }
+  if node.parts.is_empty() { return renumbered(node.expression, position, 1) }
+  with_children(node.expression, node.parts.map(part => @replaced_in(part, position)))
+}
+
+fn has_to_be_named(world: World, node: Typed, block: Typed) -> Bool {
+  if node.expression is not :call(_, _) or not is_shareable(node.signature, world.shareable) {
+    return false
+  }
+
+  for position in block.scope.size..node.scope.size {
+    if node.expression.mentions(:variable(position)) { return false }
+  }
+
+  call = call_of(node)
+  call.times_in(block) > 1 and not call.fits_inner_block(block, call.count_in(block))
+}
+
+// Names the largest call first, since that may leave just one copy of those inside it.
+fn with_names(world: World, block: Typed) -> Expression {
+  candidates = nodes_in(block).filter(node => has_to_be_named(world, node, block))
+  node =
+    candidates.max_by(node => node.expression.size()) else return with_inner_names(world, block)
+  depth = block.scope.size
+  value = renumbered(node.expression, node.scope.size, depth - node.scope.size)
+  named = Expression.let(value, call_of(node).replaced_in(block, depth))
+  with_names(world, typed(world, named, block.signature, block.scope))
+}
+
+fn with_inner_names(world: World, node: Typed) -> Expression {
+  with_children(node.expression, List.filled_by(node.parts.size, index => {
+    is_block = node.expression is :function(_, _)
+      or (index > 0 and node.expression is :split(_, _) | :unpack(_, _))
+    if is_block {
+      with_names(world, node.parts[index])
+    } else {
+      with_inner_names(world, node.parts[index])
+    }
+  }))
+}
+
+fn shared(world: World, wiring: Expression) -> Expression {
+  with_names(world, typed(world, wiring, world.wanted))
+}
+
+// With `leaves_marks`, each `let` leaves a mark. That shows where the names were, but not their
+// order.
+fn written_out(expression: Expression, leaves_marks: Bool = false, depth: Size = 0) -> Expression {
+  if expression is :let(value, body) {
+    rest = written_out(substituted(body, value, depth, depth + 1), leaves_marks, depth)
+    return if leaves_marks { :case("let", rest) } else { rest }
+  }
+
+  children = children_of(expression)
+  with_children(expression, List.filled_by(children.size, index => {
+    written_out(children[index], leaves_marks, depth + bound_by(expression, index))
+  }))
+}
+
+// Removes the variable at `position`, and puts its value in its place.
+fn substituted(
+  expression: Expression,
+  value: Expression,
+  position: Size,
+  depth: Size,
+) -> Expression {
+  if expression == :variable(position) { return renumbered(value, position, depth - 1 - position) }
+  if expression is :variable(_) { return renumbered(expression, position, -1) }
+  children = children_of(expression)
+  with_children(expression, List.filled_by(children.size, index => {
+    substituted(children[index], value, position, depth + bound_by(expression, index))
+  }))
+}
+
+fn bound_by(expression: Expression, index: Size) -> Size {
+  match expression {
+    :function(count, _) => count
+    :unpack(_, _) if index > 0 => 2
+    :split(_, _) | :let(_, _) if index > 0 => 1
+    else => 0
+  }
+}
+
+fn marked(wiring: Expression) -> Text { written_out(wiring, leaves_marks: true).text() }
+
+fn wirings_in(world: World, max_size: Positive) -> List<Expression> {
+  limits = Limits { max_wirings: 1_000_000, max_size }
+  match find(world.components, world.wanted, limits, world.shareable) {
+    :found(wirings, _) => wirings
+    :stalled(_, _) => []
+  }
+}
+
+// `unnamed` has all of the wirings up to `written_size`, before their names are put in.
+fn compare_with_model(world: World, max_size: Positive, unnamed: [Expression], written_size: Int) {
+  var expected = unnamed.map(wiring => shared(world, wiring))
+  expected.retain(wiring => wiring.size() <= max_size)
+  for wiring in expected {
+    if spares_inputs(world, wiring) != keeps_single_use_rules(world, wiring) {
+      panic("the checker and the model disagree about {wiring}")
+    }
+  }
+
+  expected.retain(wiring => keeps_single_use_rules(world, wiring))
+
+  found = wirings_in(world, max_size)
+  expect Set.of(found.map(wiring => written_out(wiring))).size == found.size
+  for wiring in found {
+    expect marked(shared(world, written_out(wiring))) == marked(wiring)
+    expect keeps_single_use_rules(world, wiring)
+  }
+
+  // A wiring can be padded written out, and yet not with its names in.
+  in_reach = found.filter(wiring => {
+    plain = written_out(wiring)
+    plain == wiring or (plain.size() <= written_size and not is_padded(plain, 0, []))
+  })
+
+  (modeled, reached) = (Set.of(expected.map(marked)), Set.of(in_reach.map(marked)))
+  expect modeled.difference(reached).keys() == []
+  expect reached.difference(modeled).keys() == []
+}
+
+test "the search finds just what the model does, where results are often needed twice" (seed: u64) {
+  world = sharing_world(seed)
+  compare_with_model(world, 9, wirings_up_to(world, 9), 9)
+}
+
+// The model can't build wirings this large, so they come from a search that has nothing listed.
+test "they agree on wirings that are large enough for several names and arms" (seed: u64) {
+  world = sharing_world(seed)
+  components = world.components.map(item => Component { ..item, is_single_use: false })
+  compare_with_model(world, 16, wirings_in(World { components, wanted: world.wanted }, 18), 18)
+}
+
+test "they agree on other problems, whichever types are listed" (seed: u64) {
+  world =
+    with_sharing(if seed % 2 == 0 { concrete_world(seed) } else { callback_world(seed) }, seed)
+  compare_with_model(world, 8, wirings_up_to(world, 8), 8)
+}
+
+// The search may name more, where that settles an open type and gives a smaller wiring.
+fn compare_with_generic_model(world: World, max_size: Positive) {
+  found = wirings_in(world, max_size)
+  by_plain = Map.of(found, wiring => (written_out(wiring), wiring))
+  expect by_plain.size == found.size
+  for instance in instances_in(world, max_size) {
+    // A guess may have a shareable type where any type would do.
+    if instance.has_guess { continue }
+    tagged = shared(World { ..world, components: instance.uses }, instance.tagged)
+    wiring = untagged(tagged)
+    is_allowed = instance_keeps_single_use_rules(world, Instance { ..instance, wiring, tagged })
+    if is_allowed != spares_inputs(world, wiring) {
+      panic("the checker and the model disagree about {wiring}")
+    }
+
+    if not is_allowed or wiring.size() > max_size { continue }
+    returned = by_plain.get(instance.wiring) else panic("{wiring} was passed over")
+    expect marked(returned) == marked(wiring) or returned.size() < wiring.size()
+  }
+}
+
+test "with generics, no wiring is passed over, and each has the names that it needs" (seed: u64) {
+  world = each(generic_world(seed), wild_world(seed), with_generics(sharing_world(seed), seed))
+  compare_with_generic_model(with_sharing(world, seed), 7)
+}
