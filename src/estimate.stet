@@ -2,13 +2,16 @@
 // the drafts that are too large for its current pass, and drop those that can never be completed.
 // A bound that's too low only costs time, but one that's too high loses wirings.
 
+part shared_estimate
+
 import ./budget { Budget }
 import ./draft { Draft, Goal }
-import ./graph { Graph, Vertex }
+import ./graph { Graph }
 import ./offers { Catalog, Offer, offers_of }
 import ./outline { Outline }
+import ./regions { Tally, cost_of_reuse }
 import ./routes { Route, RouteMap }
-import ./shareable { Shareable }
+import ./shareable { Shareable, Verdict }
 import ./terms { Bindings, Scheme }
 
 // Lower bounds on the nodes that it takes to make a value.
@@ -30,7 +33,11 @@ data Costs { first: Cost? = none, last: Cost? = none }
 const highest_cost = 1 << 32
 
 // The offers of a scope's variables, and the costs in that scope by the ids of outlines.
-data CostTable { offers: List<Offer>, costs: Map<Size, Costs> = Map() }
+data CostTable {
+  offers: List<Offer>,
+  costs: Map<Size, Costs> = Map(),
+  cores: Map<Size, Frozen<Core>> = Map(),
+}
 
 pub type Estimator {
   map: RouteMap,
@@ -54,43 +61,54 @@ pub fn Estimator.least_size(
   enough: Int,
   edit budget: Budget,
 ) -> Int? {
-  var total: Int = draft.size()
-  if graph is some(linked) {
-    total += linked.reused().keys().sum(slot => cost_of_reuse(linked.vertices[slot]))
-  }
+  if graph is some(linked) { return @least_size_if_shared(draft, linked, edit budget) }
 
+  var total: Int = draft.size()
   for hole in reverse draft.holes {
-    least = try @least_for(hole.goal, draft.bindings, edit budget)
-    total += least - 1
+    total += (try @estimate(hole.goal, draft.bindings, edit budget)).whole() - 1
     if total > enough { break }
   }
 
   total
 }
 
-// A call that's reused gets a `let` and one more use of its name, or else is written in two arms.
-fn cost_of_reuse(call: Vertex) -> Int { min(2, call.children.size) }
+// A goal's costs, with the position of its scope's table and the id of its outline.
+data Estimate { table: Size, id: Size, first: Cost, last: Cost }
 
-fn Estimator.least_for(edit self, goal: Goal, bindings: Bindings, edit budget: Budget) -> Int? {
+fn Estimate.whole(self) -> Int { max(@first.whole, @last.whole) }
+
+fn Estimate.unshared(self) -> Int { max(@first.unshared, @last.unshared) }
+
+fn Estimator.estimate(edit self, goal: Goal, bindings: Bindings, edit budget: Budget) -> Estimate? {
   budget.spend()
   variables = goal.scope.variables.map(variable => bindings.generalize(variable, edit budget))
   var key = variables.map(variable => @numbers.get_or_insert(variable, @numbers.size))
   key.sort()
   key.dedup()
 
-  edit table = @tables.get_or_insert_by(key, () => CostTable {
-    offers: variables.flat_map(variable => offers_of(variable)),
-  })
+  at = @tables.position(key) else @tables.size
+  if at == @tables.size {
+    @tables[key] = CostTable { offers: variables.flat_map(variable => offers_of(variable)) }
+  }
 
+  edit table = @tables.value_at(at)
   id = @map.id_of(Outline.of(goal.wanted, bindings))
   if not table.costs.has(id) { table.work_out(id, edit @map, edit budget) }
 
   Costs { first, last } = table.costs[id]
-  max((try first).unshared, (try last).unshared)
+  Estimate { table: at, id, first: try first, last: try last }
 }
 
 // The routes to one outline: those of any scope, and those through this scope's variables.
-data Choices { common: Frozen<List<Route>>, local: List<Route>, may_be_shareable: Bool }
+data Choices { common: Frozen<List<Route>>, local: List<Route>, verdict: Verdict }
+
+fn Choices.of(id: Size, offers: [Offer], edit map: RouteMap, edit budget: Budget) -> Choices {
+  common = map.common_routes(id, edit budget)
+  local = map.routes_through(offers, id, edit budget)
+  choices = Choices { common, local, verdict: map.verdict(id, edit budget) }
+  budget.spend(1 + choices.count())
+  choices
+}
 
 fn Choices.count(self) -> Int { @common.value.size + @local.size }
 
@@ -143,10 +161,7 @@ fn Worksheet.add_trials(
   while @choices.size < @trials.size {
     at = @choices.size
     id = @trials.key_at(at)
-    common = map.common_routes(id, edit budget)
-    local = map.routes_through(offers, id, edit budget)
-    choices = Choices { common, local, may_be_shareable: map.verdict(id, edit budget) is not :no }
-    budget.spend(1 + choices.count())
+    choices = Choices.of(id, offers, edit map, edit budget)
     for index in 0..choices.count() {
       var is_ready = true
       for need in choices.route(index).needs {
@@ -171,7 +186,7 @@ fn Worksheet.try_routes(edit self, routes: [RouteId], edit budget: Budget) {
     choices = @choices[at]
     costs.consider(
       choices.route(index),
-      choices.may_be_shareable,
+      choices.verdict is not :no,
       need => @trials.get(need)?.costs else @settled[need],
     )
 

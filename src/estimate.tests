@@ -1,8 +1,10 @@
-import /tests/worlds { generic_world }
+import /tests/worlds { generic_world, sharing_world, with_sharing }
 import ./budget { unlimited }
 import ./helpers { posed }
+import ./layout { lay_out }
 import ./moves { Toolbox }
 import ./problem { Problem }
+import ./reuse { reuses_for }
 
 fn empty_draft(problem: Problem) -> Draft {
   Draft.new(Goal { wanted: problem.wanted }, Bindings.new())
@@ -60,4 +62,63 @@ test "no estimate is higher than the truth, with generics too" (seed: u64) {
   _ = unlimited(
     (edit budget) => smallest_completion(toolbox, empty_draft(problem), edit estimator, edit budget)
   )
+}
+
+fn shared_estimate(lines: [Str], listed: [Str], wanted: Str) -> Int? {
+  problem = posed(lines, wanted, listed)
+  var estimator = Estimator.new(Toolbox.of(problem).catalog, problem.shareable)
+  draft = empty_draft(problem)
+  unlimited((edit budget) => {
+    estimator.least_size(draft, Graph.of(draft, problem.shareable, edit budget), 100, edit budget)
+  })
+}
+
+test "the bound counts a shareable call once, with its name" {
+  tools = ["a: A", "f: fn(A, A, A) -> B", "g: fn(B) -> C", "h: fn(B, C) -> D", "i: fn(C, B) -> D"]
+
+  // This is the size of `let x0 = f(a, a, a) in h(x0, g(x0))`.
+  expect shared_estimate(tools, ["B", "C"][..each(1, 2)], "D") == 12
+}
+
+test "the bound follows a chain of shareable calls, even if no link is unavoidable" {
+  tools = ["a: A", "f: fn(A) -> B", "g: fn(A) -> C", "h: fn(B) -> D", "i: fn(C) -> D"]
+  expect shared_estimate(tools, ["B", "C", "D"], "D") == 5
+}
+
+// The same as `smallest_completion`, with the moves that reuse a call. A draft that builds a call
+// twice is let through, so this tries more drafts than the search does.
+fn smallest_if_shared(
+  toolbox: Toolbox,
+  take draft: Draft,
+  most_nodes: Int,
+  edit estimator: Estimator,
+  edit budget: Budget,
+) -> Int? {
+  if draft.size() > most_nodes { return none }
+  graph = try Graph.of(draft, toolbox.problem.shareable, edit budget)
+  least = estimator.least_size(draft, graph, Int.max_value(), edit budget)
+  smallest = try if draft.take_hole() is some(hole) {
+    (toolbox.openings(hole, draft.bindings) + reuses_for(hole, graph, draft.bindings))
+      .flat_map(opening => toolbox.moves(draft, hole, opening, edit budget))
+      .filter_map(
+        next => smallest_if_shared(toolbox, next, most_nodes, edit estimator, edit budget)
+      )
+      .min()
+  } else {
+    lay_out(graph, 0, graph.calls_that_are(:maybe), edit budget).expression.size()
+  }
+
+  expect least is some(bound) and bound <= smallest
+  smallest
+}
+
+test "no estimate is higher than the truth where calls are shared" (seed: u64) {
+  (world, most_nodes) =
+    each((sharing_world(seed), 13), (with_sharing(generic_world(seed), seed), 7))
+  problem = Problem.of(world.components, world.wanted, world.shareable)
+  toolbox = Toolbox.of(problem)
+  var estimator = Estimator.new(toolbox.catalog, problem.shareable)
+  _ = unlimited((edit budget) => {
+    smallest_if_shared(toolbox, empty_draft(problem), most_nodes, edit estimator, edit budget)
+  })
 }

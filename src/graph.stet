@@ -51,6 +51,8 @@ pub type Graph {
   pub readonly vertices: List<Vertex>,
   // The slots that the root leads to, each after its children.
   pub readonly order: List<Size> = [],
+  // The slots of the calls that are reused.
+  pub readonly reused: Set<Size> = Set(),
 }
 
 // Making a vertex takes about as long as this many of the search's other steps.
@@ -67,10 +69,12 @@ pub fn Graph.of(draft: Draft, shareable: Shareable, edit budget: Budget) -> Grap
   for edit vertex in graph.vertices {
     if vertex.node?.form is some(:call(callee)) {
       vertex.verdict = shareable.verdict(callee.output(), draft.bindings, edit budget)
+    } else if vertex.node?.form is some(:reuse(call)) {
+      graph.reused.put(call)
     }
   }
 
-  if graph.reused().any(slot => graph.vertices[slot].verdict is :no) { return none }
+  if graph.reused.any(slot => graph.vertices[slot].verdict is :no) { return none }
 
   var is_linked = List.filled(draft.size(), false)
   graph.add_scopes(0)
@@ -119,9 +123,12 @@ fn Graph.link(edit self, slot: Size, edit is_linked: List<Bool>) {
   @order.push(slot)
 }
 
-// allow(may-not-terminate): Each slot is marked once.
+// It stops at a call that's reused, since that may have other holes beside it in its other place.
+// allow(may-not-terminate): The graph has no cycles.
 fn Graph.mark_alone(edit self, slot: Size) {
-  if replace(edit @vertices[slot].is_alone, true) or @vertices[slot].is_function() { return }
+  if @reused.has(slot) { return }
+  @vertices[slot].is_alone = true
+  if @vertices[slot].is_function() { return }
   unfinished = @vertices[slot].children.filter(child => not @vertices[child].is_complete)
   if unfinished.size == 1 or @is_fork(slot) {
     for child in unfinished { @mark_alone(child) }
@@ -152,16 +159,6 @@ pub fn Graph.resolved(self, slot: Size) -> Size {
 }
 
 pub fn Graph.is_complete(self, slot: Size) -> Bool { @vertices[@resolved(slot)].is_complete }
-
-// Returns the slots of the calls that are reused.
-pub fn Graph.reused(self) -> Set<Size> {
-  var calls = Set<Size>()
-  for vertex in @vertices {
-    if vertex.node?.form is some(:reuse(call)) { calls.put(call) }
-  }
-
-  calls
-}
 
 // Says of each slot whether it leads to this hole.
 pub fn Graph.waiting_for(self, hole: Size) -> List<Bool> {

@@ -21,6 +21,22 @@ pub fn Outline.of(term: Term, bindings: Bindings, levels: Int = kept_levels) -> 
   :shaped(shape.head, shape.parts.map(part => Outline.of(part, bindings, levels - 1)))
 }
 
+// Whether it's the outline of just one type.
+pub fn Outline.is_exact(self) -> Bool {
+  self is :shaped(_, parts) and parts.all(part => part.is_exact())
+}
+
+// Whether the type that it stands for could be one whose outline is exact.
+pub fn Outline.may_be(self, exact: Outline) -> Bool {
+  (:shaped(head, parts), :shaped(exact_head, exact_parts)) = (self, exact) else return true
+  if head != exact_head or parts.size != exact_parts.size { return false }
+  for index, part in parts {
+    if not part.may_be(exact_parts[index]) { return false }
+  }
+
+  true
+}
+
 // Returns a term that has a new unknown wherever this is vague.
 pub fn Outline.term(self, edit bindings: Bindings) -> Term {
   :shaped(head, parts) = self else return bindings.fresh()

@@ -39,7 +39,7 @@ pub fn builds_a_call_twice(draft: Draft, graph: Graph, edit budget: Budget) -> B
   var alike = Map<(Scheme, List<Size>), List<Size>>()
   for slot, vertex in graph.vertices {
     if vertex.verdict is :yes and vertex.is_complete and vertex.shareable_result() is some(result) {
-      key = (draft.bindings.generalize(result, edit budget), vertex.needs)
+      key = (draft.bindings.generalize(result, edit budget), copy vertex.needs)
       alike.get_or_insert(key, []).push(slot)
     }
   }

@@ -40,6 +40,8 @@ pub fn RouteMap.id_of(edit self, outline: Outline) -> Size {
   @outlines.size - 1
 }
 
+pub fn RouteMap.outline(self, id: Size) -> read Outline { @outlines.key_at(id) }
+
 pub fn RouteMap.verdict(self, id: Size, edit budget: Budget) -> Verdict {
   if @shareable.is_empty() { return :no }
   var bindings = Bindings.new()

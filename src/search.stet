@@ -227,7 +227,7 @@ fn Walk.wiring_of(
 ) -> Expression? {
   // A call whose type is left open isn't shareable. Another draft has a copy in place of each
   // reuse.
-  if graph.reused().any(slot => graph.vertices[slot].verdict is not :yes) { return none }
+  if graph.reused.any(slot => graph.vertices[slot].verdict is not :yes) { return none }
   if @is_whole {
     return finished(graph, problem, draft.components_among(@single_use), edit budget)
   }

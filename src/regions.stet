@@ -1,0 +1,79 @@
+// Counts the nodes that a graph is sure to take once it's laid out, and groups its holes by which
+// of them could come to share a call.
+
+import ./budget { Budget }
+import ./graph { Graph }
+
+// `size` counts each hole as one node.
+pub data Tally { size: Int = 0, regions: List<Region> = [] }
+
+// Holes that could share calls with each other, but not with those of another region.
+pub data Region {
+  holes: List<Size> = [],
+  // The calls that they could reuse. Each is true if the tally may already have the cost of its
+  // name.
+  calls: Map<Size, Bool> = Map(),
+}
+
+// What it costs at least to use a call again. It gets a `let` and one more use of its name, or else
+// its nodes are written in another arm.
+pub fn cost_of_reuse(nodes_inside: Int) -> Int { min(2, nodes_inside) }
+
+pub fn Tally.of(graph: Graph, edit budget: Budget) -> Tally {
+  var tally = Tally {}
+  tally.add_block(graph, 0, Region {}, edit budget)
+  tally
+}
+
+// allow(may-not-terminate): Each call spends from the budget.
+fn Tally.add_block(edit self, graph: Graph, root: Size, take region: Region, edit budget: Budget) {
+  budget.spend(1 + region.calls.size)
+  fork = @add_nodes(graph, root, edit region) else {
+    if not region.holes.is_empty() { @regions.push(region) }
+    return
+  }
+
+  // One name outside the split would serve all of its arms, so no arm is charged for it.
+  calls = Map.of(region.calls.keys(), slot => (slot, true))
+  for arm in graph.vertices[fork].children[1..] {
+    @add_block(graph, arm, Region { calls }, edit budget)
+  }
+}
+
+// Counts each call once. It leaves out the arms of a fork, and returns that fork's slot.
+// allow(may-not-terminate): The graph has no cycles.
+fn Tally.add_nodes(edit self, graph: Graph, slot: Size, edit region: Region) -> Size? {
+  vertex = graph.vertices[slot]
+  @size += 1
+  if edit region.calls.get(slot) is some(is_paid_for) {
+    if not is_paid_for { @size += cost_of_reuse(vertex.children.size) }
+    is_paid_for = true
+    return none
+  }
+
+  if vertex.node is none { region.holes.push(slot) }
+  if vertex.verdict is not :no { region.calls[slot] = false }
+  if graph.is_fork(slot) {
+    _ = @add_nodes(graph, vertex.children[0], edit region)
+    return slot
+  }
+
+  var fork: Size? = none
+  for child in vertex.children { fork = @add_nodes(graph, child, edit region) else fork }
+  fork
+}
+
+// Returns how many nodes a hole could be spared by reusing calls, or none if those have holes too.
+pub fn Region.nodes_to_spare(self, hole: Size, graph: Graph, edit budget: Budget) -> Int? {
+  budget.spend(graph.vertices.size)
+  waits = graph.waiting_for(hole)
+  var pending = @calls.keys().filter(slot => not waits[slot]), seen = Set<Size>(), count = 0
+  while pending.pop() is some(slot) {
+    if not graph.is_complete(slot) { return none }
+    if not seen.add(slot) { continue }
+    count += graph.vertices[slot].children.size
+    pending.extend(graph.vertices[slot].children)
+  }
+
+  count
+}

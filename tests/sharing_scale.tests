@@ -1,0 +1,77 @@
+// Wirings that are small once shared. Steps stand in for time.
+
+import random
+import /wiring {
+  Component, Expression, Limits, Outcome, Type, find, parse_type, reusable, single_use,
+}
+
+// Each step needs the two before it.
+fn ladder(last: Int, name: Str = "f") -> List<Component> {
+  List.filled_by(last - 1, n => reusable("{name}{n + 2}", "fn(S{n + 1}, S{n}) -> S{n + 2}"))
+}
+
+fn starts() -> List<Component> { [reusable("s0", "S0"), reusable("s1", "S1")] }
+
+fn climbed(tools: [Component], last: Int, limits: Limits = Limits {}) -> Outcome {
+  find(tools, parse_type("S{last}"), limits, List.filled_by(last - 1, n => parse_type("S{n + 2}")))
+}
+
+fn first_size(outcome: Outcome) -> Int? {
+  if outcome is :found(wirings, _) { wirings[0].size() } else { none }
+}
+
+const quickly = Limits { max_wirings: 1, max_steps: 1_000_000 }
+
+test "a wiring of size 92 is found, though it would have size 32,836 written out" {
+  :found([only], _) = climbed(starts() + ladder(20), 20) else panic("there's just one")
+  names = ["f2(s1, s0)", "f3(x0, s1)"][..].map(call => Text(call))
+    + List.filled_by(15, n => "f{n + 4}(x{n + 1}, x{n})")
+  lets = List.filled_by(17, n => "let x{n} = {names[n]} in ").join("")
+  expect only.text() == "{lets}f20(f19(x16, x15), x16)"
+  expect only.size() == 92
+  expect climbed(starts() + ladder(20), 20, Limits { max_size: 91 }) == :stalled([], :max_size)
+}
+
+test "it's found quickly even if each step can be taken in two ways" {
+  tools = starts() + ladder(20) + ladder(20, "g") + [reusable("other", "S0")]
+  expect first_size(climbed(tools, 20, quickly)) == 92
+}
+
+test "an input is blamed even if the wiring that needs it twice is only small once shared" {
+  tools = [reusable("s0", "S0"), single_use("s1", "S1")][..] + ladder(20)
+  expect climbed(tools, 20) is :stalled([only], :exhausted) and only.reason == :single_use("s1")
+}
+
+test "a wiring that would have 2^100 nodes is found once it's shared" {
+  tools =
+    List.filled_by(100, n => reusable("join{n}", "fn(S{n + 1}, S{n + 1}) -> S{n + 2}")) + starts()
+  expect first_size(climbed(tools, 101, Limits { max_wirings: 1, max_size: 500 })) == 499
+}
+
+test "the shortest chain is found among 5,000 converters whose results are all shareable" {
+  var rng = random.new(1), tools = starts()
+  for hop in 0..30 {
+    tools.push(reusable("hop{hop}", "fn(S{hop * 10}) -> S{hop * 10 + 10}"))
+  }
+
+  while tools.size <= 5_000 {
+    from = 12 + rng.below(278)
+    tools.push(reusable("convert{tools.size}", "fn(S{from}) -> S{from + rng.below(21) - 10}"))
+  }
+
+  expect first_size(climbed(tools, 300, Limits { max_wirings: 1, max_steps: 3_000_000 })) == 61
+}
+
+test "arms that each work the same result out don't slow the search" {
+  labels = ["a", "b", "c", "d", "e"]
+  tools = starts()
+    + ladder(5)
+    + labels.map(label => reusable("run_{label}", "fn(S5, Job_{label}) -> S6"))
+    + [
+      reusable("job", "[{labels.map(label => "{label}: Job_{label}").join(" | ")}]"),
+      reusable("tweak", "fn(S2) -> S2"),
+      reusable("adjust", "fn(S3) -> S3"),
+    ]
+
+  expect first_size(climbed(tools, 6, Limits { ..quickly, max_size: 200 })) == 102
+}
