@@ -36,7 +36,9 @@ const highest_cost = 1 << 32
 data CostTable {
   offers: List<Offer>,
   costs: Map<Size, Costs> = Map(),
+  // These two are only filled in where some types are shareable.
   cores: Map<Size, Frozen<Core>> = Map(),
+  one_way: Map<Size, Bool> = Map(),
 }
 
 pub type Estimator {

@@ -186,8 +186,12 @@ fn Searcher.visit(
   if is_refused { return none }
 
   if draft.take_hole() is some(hole) {
-    var openings = @toolbox.openings(hole, draft.bindings)
-    if graph is some(linked) { openings.append(reuses_for(hole, linked, draft.bindings)) }
+    openings = if graph is some(linked) {
+      @openings_if_shared(hole, linked, draft.bindings, edit budget)
+    } else {
+      @toolbox.openings(hole, draft.bindings)
+    }
+
     budget.spend(openings.size)
     shared = Frozen.of(draft)
     for opening in reverse openings { walk.stack.push(:extend(shared, hole, opening)) }
@@ -210,6 +214,29 @@ fn Searcher.visit(
   }
 
   Completion { wiring, bindings: draft.bindings }
+}
+
+fn Searcher.openings_if_shared(
+  edit self,
+  hole: Hole,
+  graph: Graph,
+  bindings: Bindings,
+  edit budget: Budget,
+) -> List<Opening> {
+  reuses = reuses_for(hole, graph, bindings)
+  ready = reuses.filter(opening => {
+    opening is :reuse(slot, result)
+      and graph.vertices[slot].verdict is :yes
+      and graph.is_complete(slot)
+      and bindings.are_same(result, hole.goal.wanted, edit budget)
+  })
+
+  // Any other opening would only lead to the same call, and it can take very long to find that out.
+  if not ready.is_empty() and @estimator.has_one_way(hole.goal, bindings, edit budget) {
+    return ready
+  }
+
+  @toolbox.openings(hole, bindings) + reuses
 }
 
 // Leaves a size to a later pass, if it's too large for this one.

@@ -119,3 +119,33 @@ fn CostTable.core(edit self, id: Size, edit map: RouteMap, edit budget: Budget) 
 fn in_both(left: [Size], take right: List<Size>) -> List<Size> {
   left.filter_map(item => right.swap_remove(try right.find(item)))
 }
+
+// Whether there's at most one expression that meets a goal, apart from padded ones. The caller has
+// to know of one, as that's what limits the recursion.
+pub fn Estimator.has_one_way(
+  edit self,
+  goal: Goal,
+  bindings: Bindings,
+  edit budget: Budget,
+) -> Bool {
+  estimate = @estimate(goal, bindings, edit budget) else return false
+
+  // A table is shared by the scopes that only differ in how many variables they have of each type.
+  @tables.key_at(estimate.table).size == goal.scope.variables.size
+    and @tables.value_at(estimate.table).has_one_way(estimate.id, edit @map, edit budget)
+}
+
+// allow(may-not-terminate): Each call that recurses spends from the budget.
+fn CostTable.has_one_way(edit self, id: Size, edit map: RouteMap, edit budget: Budget) -> Bool {
+  if @one_way.get(id) is some(answer) { return answer }
+
+  // The route for a function, or for any type at all, stands for many.
+  if map.outline(id) is :anything | :shaped(:function, _) { return false }
+
+  choices = Choices.of(id, @offers, edit map, edit budget)
+  answer = choices.count() == 1
+    and not choices.route(0).is_part
+    and choices.route(0).needs.all(need => @has_one_way(need, edit map, edit budget))
+  @one_way[id] = answer
+  answer
+}

@@ -231,3 +231,12 @@ test "but no wiring splits a value inside its own split" {
   ]
   expect all(modes[..] + ["key: Key"], ["Db"], "(App, Key)").all(text => text.count("match") == 1)
 }
+
+test "calls with different arguments are different calls, even of one function and type" {
+  expect Set.of(all(["load: fn(Path) -> Doc"], ["Doc"], "fn(Path, Path) -> (Doc, Doc)")) == Set.of([
+    Text("fn(x0, x1) => (load(x0), load(x1))"),
+    "fn(x0, x1) => (load(x1), load(x0))",
+    "fn(x0, x1) => let x2 = load(x0) in (x2, x2)",
+    "fn(x0, x1) => let x2 = load(x1) in (x2, x2)",
+  ])
+}

@@ -23,7 +23,7 @@ fn first_size(outcome: Outcome) -> Int? {
 const quickly = Limits { max_wirings: 1, max_steps: 1_000_000 }
 
 test "a wiring of size 92 is found, though it would have size 32,836 written out" {
-  :found([only], _) = climbed(starts() + ladder(20), 20) else panic("there's just one")
+  :found([only], :exhausted) = climbed(starts() + ladder(20), 20) else panic("there's just one")
   names = ["f2(s1, s0)", "f3(x0, s1)"][..].map(call => Text(call))
     + List.filled_by(15, n => "f{n + 4}(x{n + 1}, x{n})")
   lets = List.filled_by(17, n => "let x{n} = {names[n]} in ").join("")
@@ -32,7 +32,12 @@ test "a wiring of size 92 is found, though it would have size 32,836 written out
   expect climbed(starts() + ladder(20), 20, Limits { max_size: 91 }) == :stalled([], :max_size)
 }
 
-test "it's found quickly even if each step can be taken in two ways" {
+test "a search doesn't try to build again what has just one way to be built" {
+  limits = Limits { max_size: Int.max_value(), max_steps: 2_000_000 }
+  expect climbed(starts() + ladder(60), 60, limits) is :found([_], :exhausted)
+}
+
+test "a wiring is found quickly even if each step can be taken in two ways" {
   tools = starts() + ladder(20) + ladder(20, "g") + [reusable("other", "S0")]
   expect first_size(climbed(tools, 20, quickly)) == 92
 }
