@@ -91,7 +91,7 @@ pub data Hole {
   is_put_off: Bool = false,
 }
 
-fn Hole.vagueness(self, bindings: Bindings) -> Int {
+pub fn Hole.vagueness(self, bindings: Bindings) -> Int {
   if @is_put_off and bindings.follow(@goal.wanted) is :unknown(_) {
     3
   } else {
@@ -129,6 +129,8 @@ pub fn Draft.take_hole(edit self) -> Hole? {
   least = try vagueness.min()
   @holes.remove(try vagueness.find_last_where(rank => rank == least))
 }
+
+pub fn Draft.take_hole_at(edit self, position: Size) -> Hole { @holes.remove(position) }
 
 // Returns a hole that was taken, without filling it.
 pub fn Draft.put_off(edit self, hole: Hole) { @holes.push(Hole { ..hole, is_put_off: true }) }

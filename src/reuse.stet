@@ -9,6 +9,47 @@ import ./layout { sketch_of }
 import ./moves { Opening }
 import ./terms { Bindings, Scheme, Term }
 
+// Whether the draft already has a shareable call of the type that a hole wants.
+type Supply = absent | complete | unfinished
+
+// Removes the hole that should be filled next. One that could reuse a call waits for the others in
+// its block. By then the draft's size is nearly known, which rules out most ways to build a second
+// call.
+pub fn take_hole_if_shared(edit draft: Draft, graph: Graph, edit budget: Budget) -> Hole? {
+  vagueness = draft.holes.map(hole => hole.vagueness(draft.bindings))
+  least = try vagueness.min()
+  ready = List.filled_by(vagueness.size, at => Size(at)).filter(at => vagueness[at] == least)
+  supplies = supplies_for(draft, graph, edit budget)
+  scopes = draft.holes.map(hole => graph.vertices[hole.slot].scope)
+  newest = scopes[ready[ready.size - 1]].value
+
+  // It doesn't wait for an inner block, since a split's arms can't be estimated apart until it's
+  // filled.
+  outer = ready.filter(at => {
+    scope = scopes[at].value
+    supplies[at] is not :absent and scope.size < newest.size and scope == newest[..scope.size]
+  })
+
+  candidates = if outer.is_empty() { ready.filter(at => scopes[at].value == newest) } else { outer }
+  draft.take_hole_at(try candidates.min_by(at => (Int(supplies[at]), -at)))
+}
+
+// Returns the supply for each hole.
+fn supplies_for(draft: Draft, graph: Graph, edit budget: Budget) -> List<Supply> {
+  var by_type = Map<Scheme, Supply>()
+  for vertex in graph.vertices {
+    if vertex.verdict is :yes and vertex.shareable_result() is some(result) {
+      edit supply =
+        by_type.get_or_insert(draft.bindings.generalize(result, edit budget), :unfinished)
+      if vertex.is_complete { supply = :complete }
+    }
+  }
+
+  draft.holes.map(
+    hole => by_type.get(draft.bindings.generalize(hole.goal.wanted, edit budget)) else :absent
+  )
+}
+
 // Returns the ways to fill a hole with a result that the draft already has, or to take one apart.
 pub fn reuses_for(hole: Hole, graph: Graph, bindings: Bindings) -> List<Opening> {
   var openings = List<Opening>()

@@ -10,7 +10,7 @@ import ./layout { lay_out, sketch_of }
 import ./moves { Opening, Toolbox }
 import ./padding { is_padded }
 import ./problem { Problem }
-import ./reuse { builds_a_call_twice, reuses_for }
+import ./reuse { builds_a_call_twice, reuses_for, take_hole_if_shared }
 import ./spellings { Spellings }
 import ./terms { Bindings, Scheme }
 import ./typing
@@ -185,7 +185,13 @@ fn Searcher.visit(
 
   if is_refused { return none }
 
-  if draft.take_hole() is some(hole) {
+  next = if graph is some(linked) {
+    take_hole_if_shared(edit draft, linked, edit budget)
+  } else {
+    draft.take_hole()
+  }
+
+  if next is some(hole) {
     openings = if graph is some(linked) {
       @openings_if_shared(hole, linked, draft.bindings, edit budget)
     } else {

@@ -80,3 +80,15 @@ test "arms that each work the same result out don't slow the search" {
 
   expect first_size(climbed(tools, 6, Limits { ..quickly, max_size: 200 })) == 102
 }
+
+test "the smallest wiring is found where many types can be made in two ways" (seed: u64) {
+  var rng = random.new(seed), tools = starts()
+  for n in 2..=20 {
+    for name in ["f", "g"][..if n % 4 == 0 { 2 } else { 1 }] {
+      needs = List.filled_by(2 + rng.below(2), _ => "S{max(0, n - 1 - rng.below(5))}")
+      tools.push(reusable("{name}{n}", "fn({needs.join(", ")}) -> S{n}"))
+    }
+  }
+
+  expect climbed(tools, 20, Limits { ..quickly, max_size: 200 }) is :found(_, :max_wirings)
+}
