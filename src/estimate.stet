@@ -9,7 +9,7 @@ import ./draft { Draft, Goal }
 import ./graph { Graph }
 import ./offers { Catalog, Offer, offers_of }
 import ./outline { Outline }
-import ./regions { Tally, cost_of_reuse }
+import ./regions { Region, Tally, cost_of_reuse }
 import ./routes { Route, RouteMap }
 import ./shareable { Shareable, Verdict }
 import ./terms { Bindings, Scheme }
@@ -17,7 +17,7 @@ import ./terms { Bindings, Scheme }
 // Lower bounds on the nodes that it takes to make a value.
 data Cost {
   whole: Int,
-  // This counts a shareable value as one node, since other holes may use it too. So it adds up over
+  // This counts a shareable call as one node, since other holes may use it too. So it adds up over
   // a draft's holes.
   unshared: Int,
   // Several values may be parts of one result, so this also leaves out the nodes that they might
@@ -226,7 +226,7 @@ fn cost_by(route: Route, may_be_shareable: Bool, cost_of: fn(Size) -> Cost?) -> 
   // The node of a part or a shareable value may be just the variable that names it.
   Cost {
     whole: min(own + beyond_own, highest_cost),
-    unshared: if route.opens_shareable or may_be_shareable {
+    unshared: if route.opens_shareable or (route.is_direct and may_be_shareable) {
       1
     } else {
       min(own + unshared_beyond_own, highest_cost)

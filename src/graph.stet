@@ -15,6 +15,10 @@ pub data Vertex {
   scope: Frozen<List<Size>>,
   // The slot of the node that it was built for, and not of any that reuse it.
   parent: Size = 0,
+  // It and the nodes that were built inside it have these numbers, in the order that they're
+  // written.
+  first_number: Size = 0,
+  last_number: Size = 0,
   // Where a child reuses a call, this has the call's own slot.
   children: List<Size> = [],
   is_complete: Bool = false,
@@ -77,14 +81,16 @@ pub fn Graph.of(draft: Draft, shareable: Shareable, edit budget: Budget) -> Grap
   if graph.reused.any(slot => graph.vertices[slot].verdict is :no) { return none }
 
   var is_linked = List.filled(draft.size(), false)
-  graph.add_scopes(0)
+  graph.add_scopes(0, 0)
   graph.link(0, edit is_linked)
   if not graph.vertices[0].is_complete { graph.mark_alone(0) }
   if graph.vertices[0].needs.any(block => block != 0) { none } else { graph }
 }
 
 // allow(may-not-terminate): The slots form a tree.
-fn Graph.add_scopes(edit self, slot: Size) {
+fn Graph.add_scopes(edit self, slot: Size, number: Size) {
+  @vertices[slot].first_number = number
+  @vertices[slot].last_number = number
   node = copy @vertices[slot].node else return
   for index in 0..node.child_count {
     child = node.first_child + index
@@ -95,7 +101,8 @@ fn Graph.add_scopes(edit self, slot: Size) {
 
     @vertices[child].scope = scope
     @vertices[child].parent = slot
-    @add_scopes(child)
+    @add_scopes(child, @vertices[slot].last_number + 1)
+    @vertices[slot].last_number = @vertices[child].last_number
   }
 }
 
@@ -139,6 +146,11 @@ fn Graph.mark_alone(edit self, slot: Size) {
 pub fn Graph.is_fork(self, slot: Size) -> Bool {
   vertex = @vertices[slot]
   vertex.is_alone and vertex.node?.form is some(:split(_)) and @is_complete(vertex.children[0])
+}
+
+// Whether one node was built inside another.
+pub fn Graph.encloses(self, outer: Size, inner: Size) -> Bool {
+  @vertices[outer].first_number < @vertices[inner].first_number <= @vertices[outer].last_number
 }
 
 // Whether a node could end up outside one that it was built in, as part of a call that's named.

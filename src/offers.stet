@@ -14,6 +14,8 @@ pub data Offer {
   size: Int = 1,
   // Whether a pair or a variant is taken apart on the way.
   is_part: Bool = false,
+  // The types of those pairs and variants.
+  opened: List<Term> = [],
   // How many of the needs come after that, as the arguments of a function that was a part.
   late_needs: Size = 0,
   paths: Paths = Paths {},
@@ -66,7 +68,14 @@ fn Offer.called(self, function: Shape) -> Offer {
 }
 
 fn Offer.part(self, output: Term, extra_nodes: Size, paths: Paths) -> Offer {
-  Offer { ..self, output, size: @size + extra_nodes, is_part: true, paths }
+  Offer {
+    ..self,
+    output,
+    size: @size + extra_nodes,
+    is_part: true,
+    opened: @opened + [@output],
+    paths,
+  }
 }
 
 // The offers of all of the components, by the heads of their outputs.

@@ -63,17 +63,19 @@ fn Tally.add_nodes(edit self, graph: Graph, slot: Size, edit region: Region) -> 
   fork
 }
 
-// Returns how many nodes a hole could be spared by reusing calls, or none if those have holes too.
+// Returns the most nodes that one reuse could save a hole, or none if a call that it could reuse
+// has holes too.
 pub fn Region.nodes_to_spare(self, hole: Size, graph: Graph, edit budget: Budget) -> Int? {
   budget.spend(graph.vertices.size)
   waits = graph.waiting_for(hole)
-  var pending = @calls.keys().filter(slot => not waits[slot]), seen = Set<Size>(), count = 0
-  while pending.pop() is some(slot) {
+  var inside = List.filled(graph.vertices.size, 0), most = 0
+  for slot in graph.order {
+    inside[slot] =
+      min(graph.vertices[slot].children.sum(child => 1 + inside[child]), graph.vertices.size)
+    if not @calls.has(slot) or waits[slot] { continue }
     if not graph.is_complete(slot) { return none }
-    if not seen.add(slot) { continue }
-    count += graph.vertices[slot].children.size
-    pending.extend(graph.vertices[slot].children)
+    most = max(most, inside[slot])
   }
 
-  count
+  most
 }

@@ -36,18 +36,19 @@ pub fn take_hole_if_shared(edit draft: Draft, graph: Graph, edit budget: Budget)
 
 // Returns the supply for each hole.
 fn supplies_for(draft: Draft, graph: Graph, edit budget: Budget) -> List<Supply> {
-  var by_type = Map<Scheme, Supply>()
-  for vertex in graph.vertices {
+  var by_type = Map<Scheme, List<Size>>()
+  for slot, vertex in graph.vertices {
     if vertex.verdict is :yes and vertex.shareable_result() is some(result) {
-      edit supply =
-        by_type.get_or_insert(draft.bindings.generalize(result, edit budget), :unfinished)
-      if vertex.is_complete { supply = :complete }
+      by_type.get_or_insert(draft.bindings.generalize(result, edit budget), []).push(slot)
     }
   }
 
-  draft.holes.map(
-    hole => by_type.get(draft.bindings.generalize(hole.goal.wanted, edit budget)) else :absent
-  )
+  draft.holes.map(hole => {
+    calls = by_type.get(draft.bindings.generalize(hole.goal.wanted, edit budget))
+      else return Supply.absent
+    if calls.any(call => graph.is_complete(call)) { return :complete }
+    if calls.all(call => graph.encloses(call, hole.slot)) { :absent } else { :unfinished }
+  })
 }
 
 // Returns the ways to fill a hole with a result that the draft already has, or to take one apart.

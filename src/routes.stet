@@ -13,8 +13,10 @@ pub data Route {
   is_part: Bool = false,
   late_needs: Size = 0,
   paths: Paths = Paths {},
-  // Whether what it takes apart could be shareable.
+  // Whether it takes apart something that could be shareable, and whether it can give its value
+  // without taking anything apart.
   opens_shareable: Bool = false,
+  is_direct: Bool = true,
 }
 
 // An outline is kept for the whole search. Charging well for it lets the steps limit memory too.
@@ -90,10 +92,26 @@ pub fn RouteMap.routes_through(
     budget.spend((@outlines.size - known) * steps_per_outline)
 
     Offer { size, late_needs, paths, .. } = offer
-    is_part = offer.may_be_shared()
-    opens_shareable = is_part and @shareable.has_pair_or_variant
-    routes.push(Route { size, needs: ids, is_part, late_needs, paths, opens_shareable })
+    routes.push(Route {
+      size,
+      needs: ids,
+      is_part: offer.may_be_shared(),
+      late_needs,
+      paths,
+      opens_shareable: @may_open_shareable(offer, edit budget),
+      is_direct: not offer.is_part,
+    })
   }
 
   routes
+}
+
+fn RouteMap.may_open_shareable(self, offer: Offer, edit budget: Budget) -> Bool {
+  if not @shareable.has_pair_or_variant { return false }
+
+  // The search may go on to take a generic result apart.
+  if offer.output is :unknown(_) { return true }
+  var bindings = Bindings.new()
+  opened = bindings.instantiate_together(offer.opened, offer.unknown_count)
+  opened.any(term => @shareable.verdict(term, bindings, edit budget) is not :no)
 }

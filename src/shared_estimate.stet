@@ -19,72 +19,93 @@ fn Estimator.least_size_if_shared(
   edit budget: Budget,
 ) -> Int? {
   tally = Tally.of(graph, edit budget)
-  positions =
-    Map.of(List.filled_by(draft.holes.size, at => Size(at)), at => (draft.holes[at].slot, at))
+  goals = Map.of(draft.holes, hole => (hole.slot, hole.goal))
   var total = tally.size
   for region in tally.regions {
-    holes = region.holes.sorted_by(slot => positions[slot])
-    var estimates = List<Estimate>()
-    for slot in holes {
-      estimate = try @estimate(draft.holes[positions[slot]].goal, draft.bindings, edit budget)
+    var holes = List<(Size, Estimate)>()
+    for slot in region.holes {
+      estimate = try @estimate(goals[slot], draft.bindings, edit budget)
       total += estimate.unshared() - 1
-      estimates.push(estimate)
+      holes.push((slot, estimate))
     }
 
-    // Only the newest hole gets the first bound, as that takes a pass over the graph.
-    var in_chain = estimates[holes.size - 1].whole() - estimates[holes.size - 1].unshared()
-    if in_chain > 0 {
-      in_chain -= region.nodes_to_spare(holes[holes.size - 1], graph, edit budget) else in_chain
+    stock = Stock.of(region, graph, draft.bindings, edit @map, edit budget)
+    var inside = @unavoidable_nodes(holes, stock, graph, edit budget)
+    for (slot, estimate) in holes {
+      in_chain = estimate.whole() - estimate.unshared()
+      if in_chain > inside and region.nodes_to_spare(slot, graph, edit budget) is some(spared) {
+        inside = max(inside, in_chain - spared)
+      }
     }
 
-    at_hand = region.calls.filter_map((slot, is_paid_for) => {
-      (Outline.of(try graph.vertices[slot].shareable_result(), draft.bindings), is_paid_for)
-    })
-
-    total += max(in_chain, @unavoidable_nodes(estimates, at_hand, edit budget))
+    total += inside
   }
 
   total
 }
 
-// Adds up the shareable values that the holes can't do without, and the names of those that they
-// need twice. `at_hand` has the calls that they could reuse, and whether each name is paid for.
-fn Estimator.unavoidable_nodes(
-  edit self,
-  holes: [Estimate],
-  at_hand: [(Outline, Bool)],
-  edit budget: Budget,
-) -> Int {
-  budget.spend(at_hand.size)
+// The calls that a region has, by the ids of their outlines if those are exact.
+data Stock {
+  region: read Region,
+  exact: Map<Size, List<Size>> = Map(),
+  vague: Set<Outline> = Set(),
+}
 
-  // How many times each outline has been needed, up to the two that make any difference.
-  var uses = Map<Size, Int>(), vague = List<Outline>(), total = 0
-  for (outline, is_paid_for) in at_hand {
+fn Stock.of(
+  region: Region,
+  graph: Graph,
+  bindings: Bindings,
+  edit map: RouteMap,
+  edit budget: Budget,
+) -> Stock {
+  budget.spend(region.calls.size)
+  var stock = Stock { region }
+  for slot, _ in region.calls {
+    result = graph.vertices[slot].shareable_result() else panic("a region only lists such calls")
+    outline = Outline.of(result, bindings)
     if outline.is_exact() {
-      edit count = uses.get_or_insert(@map.id_of(outline), 1)
-      if is_paid_for { count = 2 }
+      stock.exact.get_or_insert(map.id_of(outline), []).push(slot)
     } else {
-      vague.push_unique(outline)
+      stock.vague.put(outline)
     }
   }
 
-  for hole in holes {
-    var pending = List.filled(1, hole.id)
-    while pending.pop() is some(id) {
-      budget.spend(1 + vague.size)
-      earlier = uses.get(id) else 0
-      if earlier >= 2 { continue }
-      uses[id] = earlier + 1
+  stock
+}
 
-      core = @tables.value_at(hole.table).core(id, edit @map, edit budget)
-      match core.verdict {
-        :no => pending.extend(core.needs)
-        :maybe => {}
-        :yes if vague.any(outline => outline.may_be(@map.outline(id))) => {}
-        :yes if earlier == 1 => total += cost_of_reuse(core.own - 1)
-        :yes => {
+// Returns the calls with this outline that a hole might reuse, which are those that it isn't
+// inside.
+fn Stock.calls_for(self, id: Size, hole: Size, graph: Graph) -> List<Size> {
+  calls = @exact.get(id) else return []
+  calls.filter(call => not graph.encloses(call, hole))
+}
+
+// Adds up the shareable values that the holes can't do without, and the names of those that they
+// need again.
+fn Estimator.unavoidable_nodes(
+  edit self,
+  holes: [(Size, Estimate)],
+  stock: Stock,
+  graph: Graph,
+  edit budget: Budget,
+) -> Int {
+  // The outlines that have been counted once, and those that have been counted again.
+  var made = Set<Size>(), repeated = Set<Size>(), total = 0
+  for (hole, estimate) in holes {
+    var pending = List.filled(1, estimate.id)
+    while pending.pop() is some(id) {
+      budget.spend(1 + stock.vague.size)
+      core = @tables.value_at(estimate.table).core(id, edit @map, edit budget)
+      if core.verdict is :no {
+        if made.add(id) or repeated.add(id) { pending.extend(core.needs) }
+      } else if core.verdict is :yes
+          and not stock.vague.any(call => call.may_be(@map.outline(id))) {
+        calls = stock.calls_for(id, hole, graph)
+        if calls.is_empty() and made.add(id) {
           total += core.own - 1
           pending.extend(core.needs)
+        } else if not calls.any(call => stock.region.calls[call]) and repeated.add(id) {
+          total += cost_of_reuse(core.own - 1)
         }
       }
     }
@@ -93,18 +114,31 @@ fn Estimator.unavoidable_nodes(
   total
 }
 
+// How many outlines deep to look for a route that goes in a circle. It only affects speed.
+const longest_circle = 100
+
 // The outline has to have a cost on the first path.
-fn CostTable.core(edit self, id: Size, edit map: RouteMap, edit budget: Budget) -> Frozen<Core> {
+fn CostTable.core(
+  edit self,
+  id: Size,
+  edit map: RouteMap,
+  edit budget: Budget,
+  levels: Int = longest_circle,
+) -> Frozen<Core> {
   if @cores.get(id) is some(core) { return core }
 
   choices = Choices.of(id, @offers, edit map, edit budget)
   var own: Int = highest_cost, needs: List<Size>? = none
   for index in 0..choices.count() {
     route = choices.route(index)
+    if not route.paths.first { continue }
+    cost = cost_by(route, may_be_shareable: false, need => @costs[need].first) else continue
 
     // However often a route such as `fn(Font) -> Font` is taken, another one has to come first.
-    if not route.paths.first or route.needs.has(id) { continue }
-    cost = cost_by(route, may_be_shareable: false, need => @costs[need].first) else continue
+    if not route.is_part and @leads_back(route.needs, id, edit map, edit budget, levels) {
+      continue
+    }
+
     own = min(own, cost.own)
     needs = if route.is_part { [] } else { in_both(needs else route.needs, route.needs) }
   }
@@ -115,13 +149,35 @@ fn CostTable.core(edit self, id: Size, edit map: RouteMap, edit budget: Budget) 
   core
 }
 
+// Whether one of the needs can only be made from this outline. If so, it costs more.
+// allow(may-not-terminate): Each call has one level fewer.
+fn CostTable.leads_back(
+  edit self,
+  needs: [Size],
+  id: Size,
+  edit map: RouteMap,
+  edit budget: Budget,
+  levels: Int,
+) -> Bool {
+  var pending = copy needs, seen = Set<Size>()
+  while pending.pop() is some(need) {
+    budget.spend()
+    if need == id { return true }
+    is_dearer = (@costs[need].first?.whole else 0) > (@costs[id].first?.whole else 0)
+    if levels > 0 and is_dearer and seen.add(need) {
+      pending.extend(@core(need, edit map, edit budget, levels - 1).needs)
+    }
+  }
+
+  false
+}
+
 // An item is kept as many times as both lists have it.
 fn in_both(left: [Size], take right: List<Size>) -> List<Size> {
   left.filter_map(item => right.swap_remove(try right.find(item)))
 }
 
-// Whether there's at most one expression that meets a goal, apart from padded ones. The caller has
-// to know of one, as that's what limits the recursion.
+// Whether there's at most one expression that meets a goal, apart from padded ones.
 pub fn Estimator.has_one_way(
   edit self,
   goal: Goal,

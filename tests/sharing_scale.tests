@@ -92,3 +92,18 @@ test "the smallest wiring is found where many types can be made in two ways" (se
 
   expect climbed(tools, 20, Limits { ..quickly, max_size: 200 }) is :found(_, :max_wirings)
 }
+
+test "routes that go in a circle don't hide a wiring" {
+  back = each(0, 1)
+  circles = List.filled_by(19, n => reusable("back{n}", "fn(S{n + 2}) -> S{n + 2 - back}"))
+  expect first_size(climbed(starts() + ladder(20) + circles, 20, quickly)) == 92
+}
+
+test "listing their types doesn't slow a chain of ten steps that can fail" {
+  steps = List.filled_by(10, n => reusable("step{n}", "fn(T{n}) -> [ok: T{n + 1} | error: E]"))
+  others = ["E", "(Key, Row)"]
+  listed = List.filled_by(11, n => parse_type("T{n}")) + others.map(parse_type)
+  wanted = parse_type("fn(T0) -> [ok: T10 | error: E]")
+  expect first_size(find(steps, wanted, Limits { max_wirings: 1, max_steps: 5_000_000 }, listed))
+    == 58
+}
