@@ -89,6 +89,8 @@ pub data Hole {
   goal: Goal,
   // Whether it has been put off until its type is known, so that a value can be built for it.
   is_put_off: Bool = false,
+  // It's false if an unpacking or a split here could only be padding.
+  may_open: Bool = true,
 }
 
 pub fn Hole.vagueness(self, bindings: Bindings) -> Int {

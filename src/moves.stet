@@ -134,6 +134,7 @@ fn Mover.take_apart(
       draft.wrap(@hole.slot, :call(shape), @operands(shape.parameters()))
       @use_value(draft, shape.output(), guesses, edit budget)
     }
+    :pair | :variant(_) if not @hole.may_open => {}
     // Unpacking inside an operand would only repeat the wiring that unpacks before it.
     :pair => if @hole.goal.role is not :operand { @open(draft, shape, :unpack, [shape.parts]) }
     :variant(labels) =>

@@ -23,11 +23,10 @@ pub fn take_hole_if_shared(edit draft: Draft, graph: Graph, edit budget: Budget)
   scopes = draft.holes.map(hole => graph.vertices[hole.slot].scope)
   newest = scopes[ready[ready.size - 1]].value
 
-  // It doesn't wait for an inner block, since a split's arms can't be estimated apart until it's
-  // filled.
+  // The holes around a block go first, since until then a split's arms can't be estimated apart.
   outer = ready.filter(at => {
     scope = scopes[at].value
-    supplies[at] is not :absent and scope.size < newest.size and scope == newest[..scope.size]
+    scope.size < newest.size and scope == newest[..scope.size]
   })
 
   candidates = if outer.is_empty() { ready.filter(at => scopes[at].value == newest) } else { outer }
@@ -68,6 +67,20 @@ pub fn reuses_for(hole: Hole, graph: Graph, bindings: Bindings) -> List<Opening>
   }
 
   openings
+}
+
+// Whether an opening reuses a call that's complete, is shareable and has just the hole's type.
+pub fn is_ready_for(
+  hole: Hole,
+  opening: Opening,
+  graph: Graph,
+  bindings: Bindings,
+  edit budget: Budget,
+) -> Bool {
+  opening is :reuse(slot, result)
+    and graph.vertices[slot].verdict is :yes
+    and graph.is_complete(slot)
+    and bindings.are_same(result, hole.goal.wanted, edit budget)
 }
 
 fn may_lead_to(result: Term, wanted: Term) -> Bool {

@@ -10,7 +10,7 @@ import ./layout { lay_out, sketch_of }
 import ./moves { Opening, Toolbox }
 import ./padding { is_padded }
 import ./problem { Problem }
-import ./reuse { builds_a_call_twice, reuses_for, take_hole_if_shared }
+import ./reuse { builds_a_call_twice, is_ready_for, reuses_for, take_hole_if_shared }
 import ./spellings { Spellings }
 import ./terms { Bindings, Scheme }
 import ./typing
@@ -185,19 +185,7 @@ fn Searcher.visit(
 
   if is_refused { return none }
 
-  next = if graph is some(linked) {
-    take_hole_if_shared(edit draft, linked, edit budget)
-  } else {
-    draft.take_hole()
-  }
-
-  if next is some(hole) {
-    openings = if graph is some(linked) {
-      @openings_if_shared(hole, linked, draft.bindings, edit budget)
-    } else {
-      @toolbox.openings(hole, draft.bindings)
-    }
-
+  if @next_choice(edit draft, graph, edit budget) is some((hole, openings)) {
     budget.spend(openings.size)
     shared = Frozen.of(draft)
     for opening in reverse openings { walk.stack.push(:extend(shared, hole, opening)) }
@@ -222,27 +210,31 @@ fn Searcher.visit(
   Completion { wiring, bindings: draft.bindings }
 }
 
-fn Searcher.openings_if_shared(
+// Takes the next hole from the draft, and returns it with the ways to begin filling it.
+fn Searcher.next_choice(
   edit self,
-  hole: Hole,
-  graph: Graph,
-  bindings: Bindings,
+  edit draft: Draft,
+  graph: read Graph?,
   edit budget: Budget,
-) -> List<Opening> {
-  reuses = reuses_for(hole, graph, bindings)
-  ready = reuses.filter(opening => {
-    opening is :reuse(slot, result)
-      and graph.vertices[slot].verdict is :yes
-      and graph.is_complete(slot)
-      and bindings.are_same(result, hole.goal.wanted, edit budget)
-  })
-
-  // Any other opening would only lead to the same call, and it can take very long to find that out.
-  if not ready.is_empty() and @estimator.has_one_way(hole.goal, bindings, edit budget) {
-    return ready
+) -> (Hole, List<Opening>)? {
+  linked = graph else {
+    hole = try draft.take_hole()
+    return (hole, @toolbox.openings(hole, draft.bindings))
   }
 
-  @toolbox.openings(hole, bindings) + reuses
+  var hole = try take_hole_if_shared(edit draft, linked, edit budget)
+  reuses = reuses_for(hole, linked, draft.bindings)
+
+  // Anything else would be padded or build a call twice, and it can take very long to find that
+  // out.
+  if @estimator.has_one_way(hole.goal, draft.bindings, edit budget) {
+    hole.may_open = false
+    ready =
+      reuses.filter(opening => is_ready_for(hole, opening, linked, draft.bindings, edit budget))
+    if not ready.is_empty() { return (hole, ready) }
+  }
+
+  (hole, @toolbox.openings(hole, draft.bindings) + reuses)
 }
 
 // Leaves a size to a later pass, if it's too large for this one.

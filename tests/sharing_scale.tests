@@ -12,8 +12,10 @@ fn ladder(last: Int, name: Str = "f") -> List<Component> {
 
 fn starts() -> List<Component> { [reusable("s0", "S0"), reusable("s1", "S1")] }
 
+fn steps_to(last: Int) -> List<Type> { List.filled_by(last - 1, n => parse_type("S{n + 2}")) }
+
 fn climbed(tools: [Component], last: Int, limits: Limits = Limits {}) -> Outcome {
-  find(tools, parse_type("S{last}"), limits, List.filled_by(last - 1, n => parse_type("S{n + 2}")))
+  find(tools, parse_type("S{last}"), limits, steps_to(last))
 }
 
 fn first_size(outcome: Outcome) -> Int? {
@@ -78,7 +80,9 @@ test "arms that each work the same result out don't slow the search" {
       reusable("adjust", "fn(S3) -> S3"),
     ]
 
-  expect first_size(climbed(tools, 6, Limits { ..quickly, max_size: 200 })) == 102
+  (wanted, size) = each(("S6", 102), ("(S6, S0)", 104))
+  limits = Limits { ..quickly, max_size: 200 }
+  expect first_size(find(tools, parse_type(wanted), limits, steps_to(6))) == size
 }
 
 test "the smallest wiring is found where many types can be made in two ways" (seed: u64) {
@@ -106,4 +110,9 @@ test "listing their types doesn't slow a chain of ten steps that can fail" {
   wanted = parse_type("fn(T0) -> [ok: T10 | error: E]")
   expect first_size(find(steps, wanted, Limits { max_wirings: 1, max_steps: 5_000_000 }, listed))
     == 58
+}
+
+test "a variant that's of no use isn't split at every step" {
+  tools = starts() + ladder(20) + [reusable("flag", "[on | off]")]
+  expect climbed(tools, 20, Limits { max_steps: 1_000_000 }) is :found([_], :exhausted)
 }
