@@ -5,14 +5,14 @@
 part shared_estimate
 
 import ./budget { Budget }
-import ./draft { Draft, Goal }
+import ./draft { Draft, Goal, Hole }
 import ./graph { Graph }
 import ./offers { Catalog, Offer, offers_of }
 import ./outline { Outline }
-import ./regions { Region, Tally, cost_of_reuse }
+import ./regions { Calls, Region, Tally, cost_of_reuse }
 import ./routes { Route, RouteMap }
 import ./shareable { Shareable, Verdict }
-import ./terms { Bindings, Scheme }
+import ./terms { Bindings, Scheme, Term }
 
 // Lower bounds on the nodes that it takes to make a value.
 data Cost {
@@ -82,8 +82,15 @@ fn Estimate.whole(self) -> Int { max(@first.whole, @last.whole) }
 fn Estimate.unshared(self) -> Int { max(@first.unshared, @last.unshared) }
 
 fn Estimator.estimate(edit self, goal: Goal, bindings: Bindings, edit budget: Budget) -> Estimate? {
+  table = @table_for(goal.scope.variables, bindings, edit budget)
+  id = @map.id_of(Outline.of(goal.wanted, bindings))
+  @estimate_in(table, id, edit budget)
+}
+
+// Returns the position of the table for a scope that has these variables.
+fn Estimator.table_for(edit self, scope: [Term], bindings: Bindings, edit budget: Budget) -> Size {
   budget.spend()
-  variables = goal.scope.variables.map(variable => bindings.generalize(variable, edit budget))
+  variables = scope.map(variable => bindings.generalize(variable, edit budget))
   var key = variables.map(variable => @numbers.get_or_insert(variable, @numbers.size))
   key.sort()
   key.dedup()
@@ -93,8 +100,11 @@ fn Estimator.estimate(edit self, goal: Goal, bindings: Bindings, edit budget: Bu
     @tables[key] = CostTable { offers: variables.flat_map(variable => offers_of(variable)) }
   }
 
+  at
+}
+
+fn Estimator.estimate_in(edit self, at: Size, id: Size, edit budget: Budget) -> Estimate? {
   edit table = @tables.value_at(at)
-  id = @map.id_of(Outline.of(goal.wanted, bindings))
   if not table.costs.has(id) { table.work_out(id, edit @map, edit budget) }
 
   Costs { first, last } = table.costs[id]

@@ -1,10 +1,11 @@
-import /tests/worlds { generic_world, sharing_world, with_sharing }
+import random { Rng }
+import /tests/worlds { application_world, generic_world, sharing_world, with_sharing }
 import ./budget { unlimited }
-import ./helpers { posed }
+import ./helpers { described, posed }
 import ./layout { lay_out }
 import ./moves { Toolbox }
 import ./problem { Problem }
-import ./reuse { reuses_for }
+import ./reuse { reuses_for, take_hole_if_shared }
 
 fn empty_draft(problem: Problem) -> Draft {
   Draft.new(Goal { wanted: problem.wanted }, Bindings.new())
@@ -121,4 +122,51 @@ test "no estimate is higher than the truth where calls are shared" (seed: u64) {
   _ = unlimited((edit budget) => {
     smallest_if_shared(toolbox, empty_draft(problem), most_nodes, edit estimator, edit budget)
   })
+}
+
+// Completes a draft by random moves, which reaches far larger wirings than trying them all does.
+// Returns its size and the highest estimate on the way, or none if it comes to a dead end.
+fn random_completion(
+  toolbox: Toolbox,
+  edit rng: Rng,
+  edit estimator: Estimator,
+  edit budget: Budget,
+) -> (Int, Int)? {
+  shareable = toolbox.problem.shareable
+  var draft = empty_draft(toolbox.problem), highest = 0
+  loop {
+    graph = try Graph.of(draft, shareable, edit budget)
+    highest =
+      max(highest, estimator.least_size(draft, graph, 0, edit budget) else panic("it's possible"))
+    hole = take_hole_if_shared(edit draft, graph, edit budget)
+      else return (
+        lay_out(graph, 0, graph.calls_that_are(:maybe), edit budget).expression.size(),
+        highest,
+      )
+
+    if draft.size() > 60 { return none }
+    choices = (toolbox.openings(hole, draft.bindings) + reuses_for(hole, graph, draft.bindings))
+      .flat_map(opening => toolbox.moves(draft, hole, opening, edit budget))
+      .filter_map(next => {
+        linked = try Graph.of(next, shareable, edit budget)
+        (next, try estimator.least_size(next, linked, 0, edit budget))
+      })
+
+    // A wiring has to be about as small as it can be, for an estimate that's too high to show.
+    draft =
+      (try choices.min_by(choice => choice.0.size() + rng.below(3) + 8 * Int(rng.below(12) == 0))).0
+  }
+}
+
+test "no estimate is higher than the size of a large wiring that it leads to" (seed: u64) {
+  world = application_world(seed)
+  added = each(List<Str>(), ["id: fn(a) -> a"], ["wrap: fn(a) -> Box<a>", "open: fn(Box<a>) -> a"])
+  problem = Problem.of(world.components + described(added), world.wanted, world.shareable)
+  toolbox = Toolbox.of(problem)
+  var estimator = Estimator.new(toolbox.catalog, problem.shareable), rng = random.new(seed)
+  for _ in 0..3 {
+    found =
+      unlimited((edit budget) => random_completion(toolbox, edit rng, edit estimator, edit budget))
+    if found is some((size, highest)) { expect highest <= size }
+  }
 }

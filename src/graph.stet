@@ -15,6 +15,8 @@ pub data Vertex {
   scope: Frozen<List<Size>>,
   // The slot of the node that it was built for, and not of any that reuse it.
   parent: Size = 0,
+  // The slot of the innermost function that it was built in.
+  function: Size? = none,
   // It and the nodes that were built inside it have these numbers, in the order that they're
   // written.
   first_number: Size = 0,
@@ -26,8 +28,8 @@ pub data Vertex {
   needs: List<Size> = [],
   // Whether it's a shareable call.
   verdict: Verdict = :no,
-  // Whether it has holes, and has all of those on its paths, and isn't inside a function. If so,
-  // nothing that's yet to be built inside it can be named outside it.
+  // Whether it has holes, and has all of those on its paths. If so, a call that's yet to be built
+  // inside it can only be named outside it in order to leave a function.
   is_alone: Bool = false,
 }
 
@@ -101,6 +103,12 @@ fn Graph.add_scopes(edit self, slot: Size, number: Size) {
 
     @vertices[child].scope = scope
     @vertices[child].parent = slot
+    @vertices[child].function = if node.form is :function(_) {
+      slot
+    } else {
+      @vertices[slot].function
+    }
+
     @add_scopes(child, @vertices[slot].last_number + 1)
     @vertices[slot].last_number = @vertices[child].last_number
   }
@@ -135,14 +143,14 @@ fn Graph.link(edit self, slot: Size, edit is_linked: List<Bool>) {
 fn Graph.mark_alone(edit self, slot: Size) {
   if @reused.has(slot) { return }
   @vertices[slot].is_alone = true
-  if @vertices[slot].is_function() { return }
   unfinished = @vertices[slot].children.filter(child => not @vertices[child].is_complete)
   if unfinished.size == 1 or @is_fork(slot) {
     for child in unfinished { @mark_alone(child) }
   }
 }
 
-// Whether it's a split whose arms can't come to share anything more with each other.
+// Whether it's a split whose arms can't come to share any more calls, except for those that leave a
+// function.
 pub fn Graph.is_fork(self, slot: Size) -> Bool {
   vertex = @vertices[slot]
   vertex.is_alone and vertex.node?.form is some(:split(_)) and @is_complete(vertex.children[0])
@@ -153,12 +161,19 @@ pub fn Graph.encloses(self, outer: Size, inner: Size) -> Bool {
   @vertices[outer].first_number < @vertices[inner].first_number <= @vertices[outer].last_number
 }
 
+// Whether a node uses no variable that's bound inside another, as far as it's built.
+pub fn Graph.is_free_of(self, slot: Size, outer: Size) -> Bool {
+  not @vertices[slot].needs.any(block => @encloses(outer, block))
+}
+
 // Whether a node could end up outside one that it was built in, as part of a call that's named.
 pub fn Graph.may_leave(self, inner: Size, outer: Size) -> Bool {
-  if @vertices[outer].is_alone and not @is_complete(inner) { return false }
+  // If nothing beside it could reuse the call, that only leaves along with a function around it.
+  is_alone = @vertices[outer].is_alone and not @is_complete(inner)
+  left = if is_alone { @vertices[outer].function else return false } else { outer }
   var slot = inner
   while slot != outer {
-    if @vertices[slot].verdict is not :no { return true }
+    if @vertices[slot].verdict is not :no and @is_free_of(slot, left) { return true }
     slot = @vertices[slot].parent
   }
 

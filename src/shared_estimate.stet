@@ -18,96 +18,139 @@ fn Estimator.least_size_if_shared(
   graph: Graph,
   edit budget: Budget,
 ) -> Int? {
-  tally = Tally.of(graph, edit budget)
-  goals = Map.of(draft.holes, hole => (hole.slot, hole.goal))
-  var total = tally.size
-  for region in tally.regions {
-    var holes = List<(Size, Estimate)>()
-    for slot in region.holes {
-      estimate = try @estimate(goals[slot], draft.bindings, edit budget)
-      total += estimate.unshared() - 1
-      holes.push((slot, estimate))
-    }
-
-    stock = Stock.of(region, graph, draft.bindings, edit @map, edit budget)
-    var inside = @unavoidable_nodes(holes, stock, graph, edit budget)
-    for (slot, estimate) in holes {
-      in_chain = estimate.whole() - estimate.unshared()
-      if in_chain > inside and region.nodes_to_spare(slot, graph, edit budget) is some(spared) {
-        inside = max(inside, in_chain - spared)
-      }
-    }
-
-    total += inside
+  var needs = Map<Size, Need>()
+  for hole in draft.holes {
+    estimate = try @estimate(hole.goal, draft.bindings, edit budget)
+    needs[hole.slot] = Need { hole, estimate }
   }
 
-  total
+  tally = Tally.of(graph, edit budget)
+  var hoisted = Ledger.of(tally.hoisted, graph, draft.bindings, edit @map, edit budget)
+
+  // The chains of the regions inside functions don't add up, as they may be hoisted and overlap.
+  var total = tally.size, unavoidable_in_functions = 0, chain_in_functions = 0
+  for region in tally.regions {
+    var own = Ledger.of(region.calls, graph, draft.bindings, edit @map, edit budget)
+    var unavoidable = 0
+    for slot in region.holes {
+      need = needs[slot]
+      outside = region.function.map(function => {
+        variables =
+          need.hole.goal.scope.variables.first_items(graph.vertices[function].scope.value.size)
+        @table_for(variables, draft.bindings, edit budget)
+      })
+
+      total += need.estimate.unshared() - 1
+      unavoidable += @unavoidable_nodes(need, outside, graph, edit own, edit hoisted, edit budget)
+    }
+
+    chain = longest_chain(tally, region, needs, graph, over: unavoidable, edit budget)
+    if region.function is none {
+      total += chain
+    } else {
+      unavoidable_in_functions += unavoidable
+      chain_in_functions = max(chain_in_functions, chain)
+    }
+  }
+
+  total + max(unavoidable_in_functions, chain_in_functions)
 }
 
-// The calls that a region has, by the ids of their outlines if those are exact.
-data Stock {
-  region: read Region,
-  exact: Map<Size, List<Size>> = Map(),
-  vague: Set<Outline> = Set(),
-}
+data Need { hole: read Hole, estimate: Estimate }
 
-fn Stock.of(
+// Returns the most nodes that one hole is sure to add inside shareable calls, or `over` if that's
+// more.
+fn longest_chain(
+  tally: Tally,
   region: Region,
+  needs: Map<Size, Need>,
+  graph: Graph,
+  over: Int,
+  edit budget: Budget,
+) -> Int {
+  var longest = over
+  for slot in region.holes {
+    length = needs[slot].estimate.whole() - needs[slot].estimate.unshared()
+    if length <= longest { continue }
+    spared = tally.nodes_to_spare(region, slot, graph, edit budget) else continue
+    longest = max(longest, length - spared)
+  }
+
+  longest
+}
+
+// The calls that some holes could reuse, and what those holes have been charged for so far.
+data Ledger {
+  // The slots of the calls with each exact outline, and whether their names are paid for.
+  exact: Map<Size, List<(Size, Bool)>> = Map(),
+  vague: Set<Outline> = Set(),
+  // The outlines that have been counted once, and those that have been counted again.
+  made: Set<Size> = Set(),
+  repeated: Set<Size> = Set(),
+}
+
+fn Ledger.of(
+  calls: Calls,
   graph: Graph,
   bindings: Bindings,
   edit map: RouteMap,
   edit budget: Budget,
-) -> Stock {
-  budget.spend(region.calls.size)
-  var stock = Stock { region }
-  for slot, _ in region.calls {
-    result = graph.vertices[slot].shareable_result() else panic("a region only lists such calls")
+) -> Ledger {
+  budget.spend(calls.size)
+  var ledger = Ledger {}
+  for slot, is_paid_for in calls {
+    result = graph.vertices[slot].shareable_result() else panic("only such calls are listed")
     outline = Outline.of(result, bindings)
     if outline.is_exact() {
-      stock.exact.get_or_insert(map.id_of(outline), []).push(slot)
+      ledger.exact.get_or_insert(map.id_of(outline), []).push((slot, is_paid_for))
     } else {
-      stock.vague.put(outline)
+      ledger.vague.put(outline)
     }
   }
 
-  stock
+  ledger
 }
 
-// Returns the calls with this outline that a hole might reuse, which are those that it isn't
-// inside.
-fn Stock.calls_for(self, id: Size, hole: Size, graph: Graph) -> List<Size> {
+// Says of each call that a hole might reuse for this outline whether its name may be paid for.
+fn Ledger.offers(self, id: Size, hole: Size, graph: Graph, map: RouteMap) -> List<Bool> {
+  if @vague.any(call => call.may_be(map.outline(id))) { return [true] }
   calls = @exact.get(id) else return []
-  calls.filter(call => not graph.encloses(call, hole))
+  calls.filter(call => not graph.encloses(call.0, hole)).map(call => call.1)
 }
 
-// Adds up the shareable values that the holes can't do without, and the names of those that they
-// need again.
+// Adds up the shareable values that a hole can't do without, and the names of those that are needed
+// again. If its region is inside a function, `outside` is the table for the scope around that.
 fn Estimator.unavoidable_nodes(
   edit self,
-  holes: [(Size, Estimate)],
-  stock: Stock,
+  need: Need,
+  outside: Size?,
   graph: Graph,
+  edit own: Ledger,
+  edit hoisted: Ledger,
   edit budget: Budget,
 ) -> Int {
-  // The outlines that have been counted once, and those that have been counted again.
-  var made = Set<Size>(), repeated = Set<Size>(), total = 0
-  for (hole, estimate) in holes {
-    var pending = List.filled(1, estimate.id)
-    while pending.pop() is some(id) {
-      budget.spend(1 + stock.vague.size)
-      core = @tables.value_at(estimate.table).core(id, edit @map, edit budget)
-      if core.verdict is :no {
-        if made.add(id) or repeated.add(id) { pending.extend(core.needs) }
-      } else if core.verdict is :yes
-          and not stock.vague.any(call => call.may_be(@map.outline(id))) {
-        calls = stock.calls_for(id, hole, graph)
-        if calls.is_empty() and made.add(id) {
-          total += core.own - 1
-          pending.extend(core.needs)
-        } else if not calls.any(call => stock.region.calls[call]) and repeated.add(id) {
-          total += cost_of_reuse(core.own - 1)
-        }
-      }
+  var pending = List.filled(1, need.estimate.id), total = 0
+  while pending.pop() is some(id) {
+    budget.spend(1 + own.vague.size + hoisted.vague.size)
+    core = @tables.value_at(need.estimate.table).core(id, edit @map, edit budget)
+    if core.verdict is :no and (own.made.add(id) or own.repeated.add(id)) {
+      pending.extend(core.needs)
+    }
+
+    if core.verdict is not :yes { continue }
+
+    is_hoisted = outside is some(table) and @estimate_in(table, id, edit budget) is not none
+    var offers = own.offers(id, need.hole.slot, graph, @map)
+    if is_hoisted {
+      offers.append(hoisted.offers(id, need.hole.slot, graph, @map))
+    }
+
+    edit ledger = if is_hoisted { hoisted } else { own }
+    if offers.is_empty() and ledger.made.add(id) {
+      total += core.own - 1
+      pending.extend(core.needs)
+    } else if not offers.has(true) and ledger.repeated.add(id) {
+      total += cost_of_reuse(core.own - 1)
     }
   }
 
@@ -135,9 +178,7 @@ fn CostTable.core(
     cost = cost_by(route, may_be_shareable: false, need => @costs[need].first) else continue
 
     // However often a route such as `fn(Font) -> Font` is taken, another one has to come first.
-    if not route.is_part and @leads_back(route.needs, id, edit map, edit budget, levels) {
-      continue
-    }
+    if route.is_direct and @leads_back(route.needs, id, edit map, edit budget, levels) { continue }
 
     own = min(own, cost.own)
     needs = if route.is_part { [] } else { in_both(needs else route.needs, route.needs) }

@@ -9,8 +9,8 @@ import ./model { spares_inputs, wirings_up_to }
 import ./single_use_model { instance_keeps_single_use_rules, keeps_single_use_rules }
 import ./typed { Typed, is_shareable, typed }
 import ./worlds {
-  World, callback_world, concrete_world, generic_world, sharing_world, wild_world, with_generics,
-  with_sharing,
+  World, application_world, callback_world, concrete_world, generic_world, sharing_world,
+  wild_world, with_generics, with_sharing,
 }
 
 // What makes two calls the same.
@@ -187,9 +187,14 @@ test "the search finds just what the model does, where results are often needed 
 
 // The model can't build wirings this large, so they come from a search that has nothing listed.
 test "they agree on wirings that are large enough for several names and arms" (seed: u64) {
-  world = sharing_world(seed)
+  (world, size) = each((sharing_world(seed), 16), (application_world(seed), 20))
   components = world.components.map(item => Component { ..item, is_single_use: false })
-  compare_with_model(world, 16, wirings_in(World { components, wanted: world.wanted }, 18), 18)
+  compare_with_model(
+    world,
+    size,
+    wirings_in(World { components, wanted: world.wanted }, size + 2),
+    size + 2,
+  )
 }
 
 test "they agree on other problems, whichever types are listed" (seed: u64) {

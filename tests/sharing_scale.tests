@@ -69,20 +69,23 @@ test "the shortest chain is found among 5,000 converters whose results are all s
   expect first_size(climbed(tools, 300, Limits { max_wirings: 1, max_steps: 3_000_000 })) == 61
 }
 
-test "arms that each work the same result out don't slow the search" {
+test "arms that each need the same result don't slow the search" {
   labels = ["a", "b", "c", "d", "e"]
-  tools = starts()
-    + ladder(5)
+  job = "[{labels.map(label => "{label}: Job_{label}").join(" | ")}]"
+  tools = ladder(5)
     + labels.map(label => reusable("run_{label}", "fn(S5, Job_{label}) -> S6"))
-    + [
-      reusable("job", "[{labels.map(label => "{label}: Job_{label}").join(" | ")}]"),
-      reusable("tweak", "fn(S2) -> S2"),
-      reusable("adjust", "fn(S3) -> S3"),
-    ]
+    + [reusable("tweak", "fn(S2) -> S2"), reusable("adjust", "fn(S3) -> S3")]
 
-  (wanted, size) = each(("S6", 102), ("(S6, S0)", 104))
+  // Each arm has its own calls, except where those can leave the function.
+  (inputs, wanted, size) = each(
+    (starts() + [reusable("job", job)], Text("S6"), 102),
+    (starts() + [reusable("job", job)], Text("(S6, S0)"), 104),
+    (starts(), "fn({job}) -> S6", 41),
+    (List<Component>(), "fn(S0, S1, {job}) -> S6", 103),
+  )
+
   limits = Limits { ..quickly, max_size: 200 }
-  expect first_size(find(tools, parse_type(wanted), limits, steps_to(6))) == size
+  expect first_size(find(tools + inputs, parse_type(wanted), limits, steps_to(6))) == size
 }
 
 test "the smallest wiring is found where many types can be made in two ways" (seed: u64) {
@@ -98,8 +101,12 @@ test "the smallest wiring is found where many types can be made in two ways" (se
 }
 
 test "routes that go in a circle don't hide a wiring" {
-  back = each(0, 1)
-  circles = List.filled_by(19, n => reusable("back{n}", "fn(S{n + 2}) -> S{n + 2 - back}"))
+  circles = each(
+    List.filled_by(19, n => reusable("tweak{n}", "fn(S{n + 2}) -> S{n + 2}")),
+    List.filled_by(19, n => reusable("back{n}", "fn(S{n + 2}) -> S{n + 1}")),
+    List.filled(1, reusable("id", "fn(a) -> a")),
+  )
+
   expect first_size(climbed(starts() + ladder(20) + circles, 20, quickly)) == 92
 }
 

@@ -226,3 +226,48 @@ pub fn sharing_world(seed: u64) -> World {
   wanted = ["D", "D", "(B, D)", "(D, B)", "(C, C)", "(C, (B, C))", "fn(E) -> D", "fn(A) -> (C, B)"]
   with_sharing(World { components, wanted: parse_type(wanted[rng.below(wanted.size)]) }, seed)
 }
+
+// Each of these gives an application a choice, a part or a detour.
+const extras = [
+  "fn(T2) -> T2",
+  "fn(T4) -> T1",
+  "fn(T1) -> (T2, T3)",
+  "fn(T0) -> [a: T1 | b: T2]",
+  "fn(T2) -> (T2, T2)",
+  "fn(fn(T0) -> T3) -> T4",
+  "fn() -> T1",
+]
+
+// Returns a world of services that need each other, and a job whose cases each need some of them.
+// It can always be wired, if its inputs are reusable.
+pub fn application_world(seed: u64) -> World {
+  var rng = random.new(seed), signatures: List<Text> = ["[a: A | b: B]"]
+  for n in [1, 2, 3, 4, 1 + rng.below(4)] {
+    needs = List.filled_by(1 + rng.below(2), _ => "T{max(0, n - 1 - rng.below(2))}")
+    signatures.push("fn({needs.join(", ")}) -> T{n}")
+  }
+
+  for job in ["A", "B"] {
+    signatures.push("fn({job}, T{2 + rng.below(3)}, T{1 + rng.below(4)}) -> Out")
+  }
+
+  for _ in 0..rng.below(3) { signatures.push(extras[rng.below(extras.size)]) }
+
+  wanted = [
+    "Out",
+    "(Out, T3)",
+    "(T4, T4)",
+    "fn(A) -> Out",
+    "fn(T1) -> Out",
+    "fn(T0) -> Out",
+    "fn(T0) -> fn(T2) -> Out",
+  ][rng.below(7)]
+  if not wanted.starts_with("fn(T0)") { signatures.push("T0") }
+  components = List.filled_by(signatures.size, index => Component {
+    name: "c{index}",
+    signature: parse_type(signatures[index]),
+    is_single_use: rng.below(8) == 0,
+  })
+
+  with_sharing(World { components, wanted: parse_type(wanted) }, seed)
+}
