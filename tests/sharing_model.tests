@@ -9,7 +9,7 @@ import ./model { spares_inputs, wirings_up_to }
 import ./single_use_model { instance_keeps_single_use_rules, keeps_single_use_rules }
 import ./typed { Typed, is_shareable, typed }
 import ./worlds {
-  World, application_world, callback_world, concrete_world, generic_world, sharing_world,
+  World, application_world, box_world, callback_world, concrete_world, generic_world, sharing_world,
   wild_world, with_generics, with_sharing,
 }
 
@@ -227,4 +227,14 @@ fn compare_with_generic_model(world: World, max_size: Positive) {
 test "with generics, no wiring is passed over, and each has the names that it needs" (seed: u64) {
   world = each(generic_world(seed), wild_world(seed), with_generics(sharing_world(seed), seed))
   compare_with_generic_model(with_sharing(world, seed), 7)
+}
+
+test "nor is one passed over where a call's type is settled late" (seed: u64) {
+  compare_with_generic_model(box_world(seed), 10)
+}
+
+test "listing a type that no value has changes nothing" (seed: u64) {
+  world = each(concrete_world(seed), generic_world(seed), wild_world(seed))
+  listed = World { ..world, shareable: [:named("Unused", [])] }
+  expect Set.of(wirings_in(listed, 7)) == Set.of(wirings_in(world, 7))
 }

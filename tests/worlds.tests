@@ -271,3 +271,39 @@ pub fn application_world(seed: u64) -> World {
 
   with_sharing(World { components, wanted: parse_type(wanted) }, seed)
 }
+
+// Each of these makes or uses a box, and most leave its contents to be settled elsewhere.
+const box_tools = [
+  "fn(a) -> Box<a>",
+  "fn(A) -> Box<a>",
+  "fn(A) -> Box<B>",
+  "fn(Box<a>) -> C",
+  "fn(Box<B>) -> D",
+  "fn(Box<a>, Box<a>) -> C",
+  "fn(Box<a>, a) -> D",
+  "fn(fn(A) -> Box<a>) -> D",
+  "fn(Box<a>) -> a",
+  "fn(Box<a>) -> (a, C)",
+  "fn(A) -> Box<(B, C)>",
+  "[left: A | right: B]",
+]
+
+// Returns a world in which a generic call's type, and so whether it's shareable, is settled late.
+pub fn box_world(seed: u64) -> World {
+  var rng = random.new(seed)
+  var signatures: List<Str> = copy ["A", "fn() -> Box<a>"][..1 + rng.below(2)]
+  for _ in 0..4 { signatures.push_unique(box_tools[rng.below(box_tools.size)]) }
+  components = List.filled_by(signatures.size, index => Component {
+    name: "c{index}",
+    signature: parse_type(signatures[index]),
+    is_single_use: rng.below(4) == 0,
+  })
+
+  wanted = [
+    "C", "D", "(C, D)", "(D, C)", "(C, C)", "(Box<B>, C)", "(B, Box<B>)", "fn(B) -> C", "fn() -> D",
+  ]
+  var world =
+    with_sharing(World { components, wanted: parse_type(wanted[rng.below(wanted.size)]) }, seed)
+  world.shareable.append([parse_type("Box<a>"), parse_type("B")])
+  world
+}

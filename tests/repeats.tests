@@ -1,0 +1,97 @@
+// Runs wirings on symbols, and counts how often each shareable result is worked out. This knows
+// nothing of where names are meant to go.
+
+import /src/derivation { Derivation, TypedNode }
+import /src/expression { parts_of }
+import /src/problem { Problem }
+import /src/typing
+import /wiring { Expression, Limits, find }
+import ./generic_model { children_of, with_children }
+import ./worlds {
+  application_world, box_world, sharing_world, wild_world, with_generics, with_sharing,
+}
+
+// A call that has values in place of its variables, and the id of its type.
+type Work = (Expression, Size)
+
+// `values` has one for each variable in scope.
+fn value_of(expression: Expression, values: [Expression], own_count: Size = 0) -> Expression {
+  match expression {
+    :variable(position) => values[position]
+    :let(value, body) => value_of(body, values + [value_of(value, values, own_count)], own_count)
+    else => with_children(expression, parts_of(expression).map(part => {
+      own = List.filled_by(part.added, index => Expression.variable(own_count + index))
+      value_of(part.expression, values + own, own_count + part.added)
+    }))
+  }
+}
+
+type Runner { types: read Derivation, symbols: Int = 0 }
+
+// Returns how often each is done on its worst path, if each function is called twice.
+fn Runner.run(
+  edit self,
+  expression: Expression,
+  node: TypedNode,
+  values: [Expression],
+) -> Map<Work, Int> {
+  var done = Map<Work, Int>(), in_arms = Map<Work, Int>()
+  if expression is :call(_, _) and @types.is_shareable[node.type_id] {
+    done[(value_of(expression, values), node.type_id)] = 1
+  }
+
+  for index, part in parts_of(expression) {
+    for _ in 0..if expression is :function(_, _) { 2 } else { 1 } {
+      added = List.filled_by(part.added, _ => {
+        if expression is :let(value, _) { return value_of(value, values) }
+        @symbols += 1
+        Expression.component("symbol {@symbols}")
+      })
+
+      for work, times in @run(part.expression, node.parts[index], values + added) {
+        if expression is :split(_, _) and index > 0 {
+          in_arms[work] = max(times, in_arms.get(work) else 0)
+        } else {
+          done.get_or_insert(work, 0) += times
+        }
+      }
+    }
+  }
+
+  for work, times in in_arms { done.get_or_insert(work, 0) += times }
+  done
+}
+
+fn names_only_shareable_calls(expression: Expression, node: TypedNode, types: Derivation) -> Bool {
+  if expression is :let(value, _)
+      and not (value is :call(_, _) and types.is_shareable[node.parts[0].type_id]) {
+    return false
+  }
+
+  children = children_of(expression)
+  List
+    .filled_by(children.size, at => names_only_shareable_calls(children[at], node.parts[at], types))
+    .all(is_so => is_so)
+}
+
+test "no wiring works a shareable result out twice, or names any other" (seed: u64) {
+  world = each(
+    box_world(seed),
+    application_world(seed),
+    with_sharing(wild_world(seed), seed),
+    with_sharing(with_generics(sharing_world(seed), seed), seed),
+  )
+
+  limits = Limits { max_wirings: 40, max_steps: 200_000 }
+  :found(wirings, _) = find(world.components, world.wanted, limits, world.shareable) else return
+  problem = Problem.of(world.components, world.wanted, world.shareable)
+  for wiring in wirings {
+    types = typing.check_type(problem, wiring)
+    var runner = Runner { types }
+    if runner.run(wiring, types.root, []).any((_, times) => times > 1) {
+      panic("{wiring} repeats a call")
+    }
+
+    expect names_only_shareable_calls(wiring, types.root, types)
+  }
+}
