@@ -1,6 +1,5 @@
 // Decides whether a type in a table is an instance of one that the caller described.
 
-import ./sharing_rules { chooses_each_variable }
 import ./type_table { CaseEntry, TypeId, TypeTable }
 import ./types { Case, Type }
 import ./typing_rules { Choice, are_instances, have_same_cases, is_case_instance, is_instance }
@@ -21,37 +20,6 @@ pub fn is_use_of(table: TypeTable, id: TypeId, described: Type) -> Bool {
   var picks = List<Pick>()
   add_picks(table, id, described, edit picks)
   matches(table, id, described, picks)
-}
-
-// If it's a use of the described type, this returns the type that each variable stands for.
-pub fn choices_in(table: TypeTable, id: TypeId, described: Type) -> List<TypeId>? {
-  claim if result is some(ids) {
-    any choices: List<Choice> {
-      is_instance(table.type_of(id), described, choices)
-        and chooses_each_variable(choices, described)
-        and choices.size == ids.size
-        and every index, choice in choices { choice.chosen == table.type_of(ids[index]) }
-    }
-  }
-
-  var picks = List<Pick>()
-  add_picks(table, id, described, edit picks)
-  is_use = matches(table, id, described, picks) and picks_each_variable(picks, described, table)
-  if is_use { picks.map(pick => pick.chosen) } else { none }
-}
-
-fn picks_each_variable(picks: [Pick], described: Type, table: TypeTable) -> Bool {
-  claim if result { chooses_each_variable(choices_of(picks, table), described) }
-
-  match described {
-    :variable(name) => picks.any(pick => pick.variable == name)
-    :unit => true
-    :named(_, arguments) => arguments.all(item => picks_each_variable(picks, item, table))
-    :pair(first, second) =>
-      picks_each_variable(picks, first, table) and picks_each_variable(picks, second, table)
-    :variant(cases) => cases.all(case => picks_each_variable(picks, case.payload, table))
-    :function(_, _) => false
-  }
 }
 
 // A `Choice` that has an id in place of its type.

@@ -1,11 +1,11 @@
 // Marks the shareable types in a table.
 
-import ./instances { choices_in }
+import ./instances { is_use_of }
 import ./shareable { Shareable }
-import ./sharing_rules { is_shareable, is_shareable_within }
+import ./sharing_rules { has_shareable_parts, is_fit_case, is_fit_part, is_shareable }
 import ./terms { Head }
-import ./type_table { Entry, TypeId, TypeTable, open_type }
-import ./types { Type }
+import ./type_table { CaseEntry, Entry, TypeId, TypeTable, open_type }
+import ./types { Case, Type }
 
 pub spec fn are_only_shareable(marks: [Bool], table: TypeTable, listed: [Type]) -> Bool {
   every id, is_marked in marks {
@@ -21,20 +21,86 @@ pub fn marks_for(table: TypeTable, listed: [Type], index: Shareable) -> List<Boo
   var marks = List<Bool>()
   for id in 0..table.size() {
     invariant marks.size == id
-    invariant every done, is_marked in marks {
-      if is_marked { is_shareable_within(table.type_of(done), listed, done) }
-    }
+    invariant are_only_shareable(marks, table, listed)
 
     candidates = index.with_head(head_of(table.entry(id)))
-    marks.push(candidates.any(at => is_listed_by(listed[at], table, id, marks)))
+    marks.push(
+      candidates.any(
+        at => is_use_of(table, id, listed[at]) and has_marked_parts(table, id, listed[at], marks)
+      )
+    )
   }
 
   marks
 }
 
-// `marks` has one for each earlier type.
-fn is_listed_by(pattern: Type, table: TypeTable, id: TypeId, marks: [Bool]) -> Bool {
-  choices_in(table, id, pattern) is some(chosen) and chosen.all(part => marks.get(part) == true)
+// `marks` has one for each earlier type, and so for each part.
+fn has_marked_parts(table: TypeTable, id: TypeId, pattern: Type, marks: [Bool]) -> Bool {
+  claim every listed: List<Type> {
+    if result and are_only_shareable(marks, table, listed) {
+      has_shareable_parts(table.type_of(id), pattern, listed)
+    }
+  }
+
+  match (pattern, table.entry(id)) {
+    (:unit, _) => true
+    (:named(_, patterns), :named(_, ids)) => {
+      if ids.size != patterns.size { return false }
+      for index, part in ids {
+        if not is_marked_part(table, part, patterns[index], marks) { return false }
+      }
+
+      true
+    }
+    (:pair(a, b), :pair(first, second)) =>
+      is_marked_part(table, first, a, marks) and is_marked_part(table, second, b, marks)
+    (:variant(patterns), :variant(cases)) => {
+      for index, case in cases {
+        invariant every listed: List<Type> {
+          every done in 0..index {
+            if are_only_shareable(marks, table, listed) {
+              is_fit_case(table.cases_of(cases)[done], patterns, listed)
+            }
+          }
+        }
+
+        if not is_marked_case(table, case, patterns, marks) { return false }
+      }
+
+      true
+    }
+    else => false
+  }
+}
+
+fn is_marked_case(table: TypeTable, case: CaseEntry, patterns: [Case], marks: [Bool]) -> Bool {
+  claim every listed: List<Type> {
+    if result and are_only_shareable(marks, table, listed) {
+      is_fit_case(
+        Case { label: case.label, payload: table.type_of(case.payload) },
+        patterns,
+        listed,
+      )
+    }
+  }
+
+  for other in patterns {
+    if other.label == case.label and not is_marked_part(table, case.payload, other.payload, marks) {
+      return false
+    }
+  }
+
+  true
+}
+
+fn is_marked_part(table: TypeTable, id: TypeId, pattern: Type, marks: [Bool]) -> Bool {
+  claim every listed: List<Type> {
+    if result and are_only_shareable(marks, table, listed) {
+      is_fit_part(table.type_of(id), pattern, listed)
+    }
+  }
+
+  if pattern is :variable(_) { marks[id] } else { has_marked_parts(table, id, pattern, marks) }
 }
 
 // Marks each type of a sketch that could turn out to be shareable, once its holes are filled.

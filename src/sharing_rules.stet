@@ -1,36 +1,64 @@
 // Says which types are shareable, for the claims.
 
-import ./types { Type }
+import ./types { Case, Type }
 import ./typing_rules { Choice, is_instance }
 
 // Whether it matches a listed type, each of whose variables stands for a shareable type.
 pub spec fn is_shareable(signature: Type, listed: [Type]) -> Bool {
-  any levels: Size { is_shareable_within(signature, listed, levels) }
-}
-
-// `levels` limits how many listed types are nested, so that no type is shareable because it is.
-pub spec fn is_shareable_within(signature: Type, listed: [Type], levels: Size) -> Bool {
-  decreases levels
+  decreases (node_count(signature), 1)
 
   any pattern in listed {
-    any choices: List<Choice> {
-      is_instance(signature, pattern, choices)
-        and chooses_each_variable(choices, pattern)
-        and every choice in choices {
-          any fewer in 0..levels { is_shareable_within(choice.chosen, listed, fewer) }
-        }
-    }
+    has_shareable_parts(signature, pattern, listed)
+      and any choices: List<Choice> { is_instance(signature, pattern, choices) }
   }
 }
 
-pub spec fn chooses_each_variable(choices: [Choice], pattern: Type) -> Bool {
+// Whether it has a shareable type wherever the pattern has a variable inside it. No bare variable
+// or function can be listed.
+pub spec fn has_shareable_parts(actual: Type, pattern: Type, listed: [Type]) -> Bool {
+  decreases (node_count(actual), 0)
+
   match pattern {
-    :variable(name) => any choice in choices { choice.variable == name }
+    :variable(_) | :function(_, _) => false
     :unit => true
-    :named(_, arguments) => every argument in arguments { chooses_each_variable(choices, argument) }
-    :pair(first, second) =>
-      chooses_each_variable(choices, first) and chooses_each_variable(choices, second)
-    :variant(cases) => every case in cases { chooses_each_variable(choices, case.payload) }
-    :function(_, _) => false
+    :named(_, patterns) => {
+      actual is :named(_, arguments)
+        and arguments.size == patterns.size
+        and every index, argument in arguments { is_fit_part(argument, patterns[index], listed) }
+    }
+    :pair(a, b) => actual is :pair(first, second)
+      and is_fit_part(first, a, listed)
+      and is_fit_part(second, b, listed)
+    :variant(patterns) => actual is :variant(cases)
+      and every case in cases { is_fit_case(case, patterns, listed) }
+  }
+}
+
+pub spec fn is_fit_case(case: Case, patterns: [Case], listed: [Type]) -> Bool {
+  decreases (node_count(case.payload), 3)
+
+  every other in patterns {
+    if other.label == case.label { is_fit_part(case.payload, other.payload, listed) }
+  }
+}
+
+pub spec fn is_fit_part(actual: Type, pattern: Type, listed: [Type]) -> Bool {
+  decreases (node_count(actual), 2)
+
+  if pattern is :variable(_) {
+    is_shareable(actual, listed)
+  } else {
+    has_shareable_parts(actual, pattern, listed)
+  }
+}
+
+spec fn node_count(signature: Type) -> Int {
+  claim result >= 1
+
+  1 + match signature {
+    :variable(_) | :unit | :function(_, _) => 0
+    :named(_, arguments) => arguments.sum(argument => node_count(argument))
+    :pair(first, second) => node_count(first) + node_count(second)
+    :variant(cases) => cases.sum(case => node_count(case.payload))
   }
 }

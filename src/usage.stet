@@ -2,13 +2,14 @@
 
 import arrays
 import ./derivation { Derivation, TypedNode }
-import ./expression { Expression }
+import ./expression { Arm, Expression }
 import ./instances { position_of }
 import ./types { Type }
 import ./typing_rules { Typing }
 import ./usage_rules {
-  Run, has_no_roundabout_reuse, is_never_consumed_twice, is_safe_body, is_single_use_function,
-  keeps_single_use_rules, mentions_single_use, times_consumed, times_consumed_by_all,
+  Run, has_no_roundabout_reuse, is_never_consumed_twice, is_safe_argument, is_safe_arm,
+  is_safe_body, is_single_use_function, keeps_single_use_rules, mentions_single_use, times_consumed,
+  times_consumed_by_all,
 }
 
 // The component or the variable that could be consumed twice.
@@ -140,6 +141,24 @@ fn Tracker.check(self, expression: Expression, node: read TypedNode?, scope: [Bo
     :call(callee, arguments) => {
       @check(callee, part(node, 0), scope)
       for index, argument in arguments {
+        invariant if @types is some(types) and node is some(call) {
+          every listed: List<Type> {
+            every actual: List<Bool> {
+              every done in 0..index {
+                if types.marks_only(listed) and is_among(actual, scope) {
+                  is_safe_argument(
+                    arguments[done],
+                    call.typing(types.table).part(1 + done),
+                    @inputs,
+                    listed,
+                    actual,
+                  )
+                }
+              }
+            }
+          }
+        }
+
         if part(node, 1 + index) is some(typed) { @check_argument(argument, typed, scope) }
         @check(argument, part(node, 1 + index), scope)
       }
@@ -163,12 +182,35 @@ fn Tracker.check(self, expression: Expression, node: read TypedNode?, scope: [Bo
     :split(subject, arms) => {
       @check(subject, part(node, 0), scope)
       is_limited = @is_limited(subject, part(node, 0), scope)
-      for index, arm in arms {
-        payload = is_limited and not @has_shareable_payload(part(node, 0), arm.label)
-        @check_body(arm.body, part(node, 1 + index), scope, [payload])
+      for index, arm in arms { @check_arm(arm, node, index, scope, is_limited) }
+    }
+  }
+}
+
+// `is_limited` says whether the subject of the split mentions anything single-use.
+fn Tracker.check_arm(
+  self,
+  arm: Arm,
+  split: read TypedNode?,
+  index: Size,
+  scope: [Bool],
+  is_limited: Bool,
+) fails Overused {
+  claim if succeeds and @types is some(types) and split is some(typed) {
+    every listed: List<Type> {
+      every actual: List<Bool> {
+        if types.marks_only(listed) and is_among(actual, scope) {
+          is_safe_arm(arm, typed.typing(types.table), index, @inputs, listed, actual, false)
+            and if is_limited {
+              is_safe_arm(arm, typed.typing(types.table), index, @inputs, listed, actual, true)
+            }
+        }
       }
     }
   }
+
+  payload = is_limited and not @has_shareable_payload(part(split, 0), arm.label)
+  @check_body(arm.body, part(split, 1 + index), scope, [payload])
 }
 
 fn part(node: read TypedNode?, index: Size) -> read TypedNode? { (try node).parts[index] }

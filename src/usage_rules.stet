@@ -1,6 +1,6 @@
 // Says what README.md's rules for single-use inputs mean, for the claims.
 
-import ./expression { Expression }
+import ./expression { Arm, Expression }
 import ./sharing_rules { is_shareable }
 import ./types { Type }
 import ./typing_rules { Typing }
@@ -74,8 +74,7 @@ pub spec fn has_no_roundabout_reuse(
     :call(callee, arguments) => {
       has_no_roundabout_reuse(callee, typing.part(0), inputs, listed, scope)
         and every index, argument in arguments {
-          has_no_roundabout_reuse(argument, typing.part(1 + index), inputs, listed, scope)
-            and not is_single_use_function(argument, typing.part(1 + index), inputs, listed, scope)
+          is_safe_argument(argument, typing.part(1 + index), inputs, listed, scope)
         }
     }
     :function(count, body) => {
@@ -100,13 +99,35 @@ pub spec fn has_no_roundabout_reuse(
       is_single_use = mentions_single_use(subject, typing.part(0), inputs, listed, scope)
       has_no_roundabout_reuse(subject, typing.part(0), inputs, listed, scope)
         and every index, arm in arms {
-          is_safe_body(arm.body, typing.part(1 + index), inputs, listed, scope, [
-            is_single_use
-              and not has_shareable_payload(typing.part(0).signature, arm.label, listed),
-          ])
+          is_safe_arm(arm, typing, index, inputs, listed, scope, is_single_use)
         }
     }
   }
+}
+
+pub spec fn is_safe_argument(
+  argument: Expression,
+  typing: Typing,
+  inputs: [Text],
+  listed: [Type],
+  scope: [Bool],
+) -> Bool {
+  has_no_roundabout_reuse(argument, typing, inputs, listed, scope)
+    and not is_single_use_function(argument, typing, inputs, listed, scope)
+}
+
+// `is_single_use` says whether the subject of the split mentions anything single-use.
+pub spec fn is_safe_arm(
+  arm: Arm,
+  split: Typing,
+  index: Int,
+  inputs: [Text],
+  listed: [Type],
+  scope: [Bool],
+  is_single_use: Bool,
+) -> Bool {
+  payload = is_single_use and not has_shareable_payload(split.part(0).signature, arm.label, listed)
+  is_safe_body(arm.body, split.part(1 + index), inputs, listed, scope, [payload])
 }
 
 // Whether this parameter of a function, or this half of a pair, has a shareable type.
