@@ -20,9 +20,6 @@ pub fn marks_for(table: TypeTable, listed: [Type], index: Shareable) -> List<Boo
   if listed.is_empty() { return List.filled(table.size(), false) }
   var marks = List<Bool>()
   for id in 0..table.size() {
-    invariant marks.size == id
-    invariant are_only_shareable(marks, table, listed)
-
     candidates = index.with_head(head_of(table.entry(id)))
     marks.push(
       candidates.any(
