@@ -101,8 +101,13 @@ fn Mover.use_value(
   edit budget: Budget,
 ) {
   budget.spend(draft.size())
-  var as_it_is = draft
-  if as_it_is.bindings.unify(value, @hole.goal.wanted, edit budget) { @drafts.push(as_it_is) }
+  if draft.bindings.have_different_heads(value, @hole.goal.wanted) {
+    // This is what the unification would have spent. Skipping it saves a copy of the draft.
+    budget.spend()
+  } else {
+    var as_it_is = draft
+    if as_it_is.bindings.unify(value, @hole.goal.wanted, edit budget) { @drafts.push(as_it_is) }
+  }
 
   match draft.bindings.follow(value) {
     :known(shape) => @take_apart(draft, shape, guesses, edit budget)

@@ -14,8 +14,8 @@ pub data Offer {
   size: Int = 1,
   // Whether a pair or a variant is taken apart on the way.
   is_part: Bool = false,
-  // The types of those pairs and variants.
-  opened: List<Term> = [],
+  // The types of those pairs and variants. The parts of one share a list.
+  opened: Frozen<List<Term>>? = none,
   // How many of the needs come after that, as the arguments of a function that was a part.
   late_needs: Size = 0,
   paths: Paths = Paths {},
@@ -47,16 +47,20 @@ fn add_offers(edit offers: List<Offer>, whole: Offer) {
     :named(_) | :fixed(_) | :unit => {}
     :function => add_offers(edit offers, whole.called(shape.value))
     // The two nodes are the unpacking and its body.
-    :pair => for output in shape.parts {
-      add_offers(edit offers, whole.part(output, 2, whole.paths))
+    :pair => {
+      pair = whole.opening()
+      for output in shape.parts { add_offers(edit offers, pair.part(output, 2, whole.paths)) }
     }
-    :variant(labels) => for index, output in shape.parts {
-      paths = Paths {
-        first: whole.paths.first and index == 0,
-        last: whole.paths.last and index == labels.size - 1,
-      }
+    :variant(labels) => {
+      variant = whole.opening()
+      for index, output in shape.parts {
+        paths = Paths {
+          first: whole.paths.first and index == 0,
+          last: whole.paths.last and index == labels.size - 1,
+        }
 
-      add_offers(edit offers, whole.part(output, 1 + labels.size, paths))
+        add_offers(edit offers, variant.part(output, 1 + labels.size, paths))
+      }
     }
   }
 }
@@ -67,15 +71,13 @@ fn Offer.called(self, function: Shape) -> Offer {
   Offer { ..self, output: function.output(), needs, size: @size + 1, late_needs }
 }
 
+fn Offer.opening(self) -> Offer {
+  earlier: [Term] = if @opened is some(terms) { terms.value } else { [] }
+  Offer { ..self, is_part: true, opened: Frozen.of(earlier + [@output]) }
+}
+
 fn Offer.part(self, output: Term, extra_nodes: Size, paths: Paths) -> Offer {
-  Offer {
-    ..self,
-    output,
-    size: @size + extra_nodes,
-    is_part: true,
-    opened: @opened + [@output],
-    paths,
-  }
+  Offer { ..self, output, size: @size + extra_nodes, paths }
 }
 
 // The offers of all of the components, by the heads of their outputs.

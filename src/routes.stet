@@ -111,7 +111,8 @@ fn RouteMap.may_open_shareable(self, offer: Offer, edit budget: Budget) -> Bool 
 
   // The search may go on to take a generic result apart.
   if offer.output is :unknown(_) { return true }
+  terms = offer.opened else return false
   var bindings = Bindings.new()
-  opened = bindings.instantiate_together(offer.opened, offer.unknown_count)
+  opened = bindings.instantiate_together(terms.value, offer.unknown_count)
   opened.any(term => @shareable.verdict(term, bindings, edit budget) is not :no)
 }

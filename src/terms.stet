@@ -81,6 +81,10 @@ pub fn Bindings.follow(self, take term: Term) -> Term {
   term
 }
 
+pub fn Bindings.have_different_heads(self, left: Term, right: Term) -> Bool {
+  @follow(left) is :known(a) and @follow(right) is :known(b) and a.head != b.head
+}
+
 // Binds unknowns so that the two terms are equal. If that can't be done, it returns false and may
 // leave some of them bound, so the caller has to discard these bindings.
 pub fn Bindings.unify(edit self, left: Term, right: Term, edit budget: Budget) -> Bool {
