@@ -1,8 +1,8 @@
 // Marks the shareable types in a table.
 
-import ./instances { is_use_of }
+import ./instances { is_use_of, position_of }
 import ./shareable { Shareable }
-import ./sharing_rules { has_shareable_parts, is_fit_case, is_fit_part, is_shareable }
+import ./sharing_rules { has_fit_case, has_shareable_parts, is_fit_part, is_shareable }
 import ./terms { Head }
 import ./type_table { CaseEntry, Entry, TypeId, TypeTable, open_type }
 import ./types { Case, Type }
@@ -52,16 +52,16 @@ fn has_marked_parts(table: TypeTable, id: TypeId, pattern: Type, marks: [Bool]) 
     (:pair(a, b), :pair(first, second)) =>
       is_marked_part(table, first, a, marks) and is_marked_part(table, second, b, marks)
     (:variant(patterns), :variant(cases)) => {
-      for index, case in cases {
+      for index, other in patterns {
         invariant every listed: List<Type> {
           every done in 0..index {
             if are_only_shareable(marks, table, listed) {
-              is_fit_case(table.cases_of(cases)[done], patterns, listed)
+              has_fit_case(table.cases_of(cases), patterns[done], listed)
             }
           }
         }
 
-        if not is_marked_case(table, case, patterns, marks) { return false }
+        if not has_marked_case(table, cases, other, marks) { return false }
       }
 
       true
@@ -70,24 +70,15 @@ fn has_marked_parts(table: TypeTable, id: TypeId, pattern: Type, marks: [Bool]) 
   }
 }
 
-fn is_marked_case(table: TypeTable, case: CaseEntry, patterns: [Case], marks: [Bool]) -> Bool {
+fn has_marked_case(table: TypeTable, cases: [CaseEntry], pattern: Case, marks: [Bool]) -> Bool {
   claim every listed: List<Type> {
     if result and are_only_shareable(marks, table, listed) {
-      is_fit_case(
-        Case { label: case.label, payload: table.type_of(case.payload) },
-        patterns,
-        listed,
-      )
+      has_fit_case(table.cases_of(cases), pattern, listed)
     }
   }
 
-  for other in patterns {
-    if other.label == case.label and not is_marked_part(table, case.payload, other.payload, marks) {
-      return false
-    }
-  }
-
-  true
+  position_of(cases, pattern.label) is some(at)
+    and is_marked_part(table, cases[at].payload, pattern.payload, marks)
 }
 
 fn is_marked_part(table: TypeTable, id: TypeId, pattern: Type, marks: [Bool]) -> Bool {

@@ -7,7 +7,8 @@ import ./expression { Expression }
 import ./graph { Graph }
 import ./layout { sketch_of }
 import ./moves { Opening }
-import ./terms { Bindings, Scheme, Term }
+import ./outline { Outline }
+import ./terms { Bindings, Term }
 
 // Whether the draft already has a shareable call of the type that a hole wants.
 type Supply = absent | complete | unfinished
@@ -19,7 +20,8 @@ pub fn take_hole_if_shared(edit draft: Draft, graph: Graph, edit budget: Budget)
   vagueness = draft.holes.map(hole => hole.vagueness(draft.bindings))
   least = try vagueness.min()
   ready = List.filled_by(vagueness.size, at => Size(at)).filter(at => vagueness[at] == least)
-  supplies = supplies_for(draft, graph, edit budget)
+  budget.spend(draft.size())
+  supplies = supplies_for(draft, graph)
   scopes = draft.holes.map(hole => graph.vertices[hole.slot].scope)
   newest = scopes[ready[ready.size - 1]].value
 
@@ -34,17 +36,16 @@ pub fn take_hole_if_shared(edit draft: Draft, graph: Graph, edit budget: Budget)
 }
 
 // Returns the supply for each hole.
-fn supplies_for(draft: Draft, graph: Graph, edit budget: Budget) -> List<Supply> {
-  var by_type = Map<Scheme, List<Size>>()
+fn supplies_for(draft: Draft, graph: Graph) -> List<Supply> {
+  var by_outline = Map<Outline, List<Size>>()
   for slot, vertex in graph.vertices {
     if vertex.verdict is :yes and vertex.shareable_result() is some(result) {
-      by_type.get_or_insert(draft.bindings.generalize(result, edit budget), []).push(slot)
+      by_outline.get_or_insert(Outline.of(result, draft.bindings), []).push(slot)
     }
   }
 
   draft.holes.map(hole => {
-    calls = by_type.get(draft.bindings.generalize(hole.goal.wanted, edit budget))
-      else return Supply.absent
+    calls = by_outline.get(Outline.of(hole.goal.wanted, draft.bindings)) else return Supply.absent
     if calls.any(call => graph.is_complete(call)) { return :complete }
     if calls.all(call => graph.encloses(call, hole.slot)) { :absent } else { :unfinished }
   })
@@ -91,10 +92,10 @@ fn may_lead_to(result: Term, wanted: Term) -> Bool {
 // Whether a shareable call has been built twice. Another draft reuses the first in place of the
 // second.
 pub fn builds_a_call_twice(draft: Draft, graph: Graph, edit budget: Budget) -> Bool {
-  var alike = Map<(Scheme, List<Size>), List<Size>>()
+  var alike = Map<(Outline, List<Size>), List<Size>>()
   for slot, vertex in graph.vertices {
     if vertex.verdict is :yes and vertex.is_complete and vertex.shareable_result() is some(result) {
-      key = (draft.bindings.generalize(result, edit budget), copy vertex.needs)
+      key = (Outline.of(result, draft.bindings), copy vertex.needs)
       alike.get_or_insert(key, []).push(slot)
     }
   }
@@ -107,10 +108,13 @@ pub fn builds_a_call_twice(draft: Draft, graph: Graph, edit budget: Budget) -> B
 fn have_a_repeat(draft: Draft, graph: Graph, slots: [Size], edit budget: Budget) -> Bool {
   depths = slots.map(slot => graph.vertices[slot].scope.value.size)
   deepest = depths.max() else return false
-  var seen = Set<Expression>()
+  var types = Map<Expression, List<Term>>()
   for index, slot in slots {
     call = sketch_of(draft, graph, slot, edit budget)
-    if not seen.add(call.moved(depths[index], deepest - depths[index])) { return true }
+    result = graph.vertices[slot].shareable_result() else panic("it's shareable")
+    edit earlier = types.get_or_insert(call.moved(depths[index], deepest - depths[index]), [])
+    if earlier.any(other => draft.bindings.are_same(other, result, edit budget)) { return true }
+    earlier.push(result)
   }
 
   false

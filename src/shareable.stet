@@ -101,7 +101,7 @@ fn Matcher.fit(
         return own
       }
 
-      if @bindings.are_same(first, term, edit budget) { return own }
+      if first == term or @bindings.are_same(first, term, edit budget) { return own }
       are_settled = own is :yes and @verdict(first, edit budget) is :yes
       if are_settled { :no } else { worse(own, :maybe) }
     }

@@ -25,12 +25,13 @@ fn Estimator.least_size_if_shared(
   }
 
   tally = Tally.of(graph, edit budget)
-  var hoisted = Ledger.of(tally.hoisted, graph, draft.bindings, edit @map, edit budget)
+  outlines = outlines_of_calls(graph, draft.bindings, edit @map)
+  var hoisted = Ledger.of(tally.hoisted, outlines, edit budget)
 
   // The chains of the regions inside functions don't add up, as they may be hoisted and overlap.
   var total = tally.size, unavoidable_in_functions = 0, chain_in_functions = 0
   for region in tally.regions {
-    var own = Ledger.of(region.calls, graph, draft.bindings, edit @map, edit budget)
+    var own = Ledger.of(region.calls, outlines, edit budget)
     var unavoidable = 0
     for slot in region.holes {
       need = needs[slot]
@@ -83,28 +84,38 @@ fn longest_chain(
 data Ledger {
   // The slots of the calls with each exact outline, and whether their names are paid for.
   exact: Map<Size, List<(Size, Bool)>> = Map(),
-  vague: Set<Outline> = Set(),
+  vague: Set<Size> = Set(),
   // The outlines that have been counted once, and those that have been counted again.
   made: Set<Size> = Set(),
   repeated: Set<Size> = Set(),
 }
 
-fn Ledger.of(
-  calls: Calls,
+// The id of the outline of a call's result.
+data CallOutline { id: Size, is_exact: Bool }
+
+fn outlines_of_calls(
   graph: Graph,
   bindings: Bindings,
   edit map: RouteMap,
-  edit budget: Budget,
-) -> Ledger {
+) -> Map<Size, CallOutline> {
+  var outlines = Map<Size, CallOutline>()
+  for slot, vertex in graph.vertices {
+    outline = Outline.of(vertex.shareable_result() else continue, bindings)
+    outlines[slot] = CallOutline { id: map.id_of(outline), is_exact: outline.is_exact() }
+  }
+
+  outlines
+}
+
+fn Ledger.of(calls: Calls, outlines: Map<Size, CallOutline>, edit budget: Budget) -> Ledger {
   budget.spend(calls.size)
   var ledger = Ledger {}
   for slot, is_paid_for in calls {
-    result = graph.vertices[slot].shareable_result() else panic("only such calls are listed")
-    outline = Outline.of(result, bindings)
-    if outline.is_exact() {
-      ledger.exact.get_or_insert(map.id_of(outline), []).push((slot, is_paid_for))
+    CallOutline { id, is_exact } = outlines[slot]
+    if is_exact {
+      ledger.exact.get_or_insert(id, []).push((slot, is_paid_for))
     } else {
-      ledger.vague.put(outline)
+      ledger.vague.put(id)
     }
   }
 
@@ -113,7 +124,7 @@ fn Ledger.of(
 
 // Says of each call that a hole might reuse for this outline whether its name may be paid for.
 fn Ledger.offers(self, id: Size, hole: Size, graph: Graph, map: RouteMap) -> List<Bool> {
-  if @vague.any(call => call.may_be(map.outline(id))) { return [true] }
+  if @vague.any(call => map.outline(call).may_be(map.outline(id))) { return [true] }
   calls = @exact.get(id) else return []
   calls.filter(call => not graph.encloses(call.0, hole)).map(call => call.1)
 }

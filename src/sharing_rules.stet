@@ -30,15 +30,15 @@ pub spec fn has_shareable_parts(actual: Type, pattern: Type, listed: [Type]) -> 
       and is_fit_part(first, a, listed)
       and is_fit_part(second, b, listed)
     :variant(patterns) => actual is :variant(cases)
-      and every case in cases { is_fit_case(case, patterns, listed) }
+      and every other in patterns { has_fit_case(cases, other, listed) }
   }
 }
 
-pub spec fn is_fit_case(case: Case, patterns: [Case], listed: [Type]) -> Bool {
-  decreases (node_count(case.payload), 3)
+pub spec fn has_fit_case(cases: [Case], pattern: Case, listed: [Type]) -> Bool {
+  decreases (cases.sum(case => node_count(case.payload)), 3)
 
-  every other in patterns {
-    if other.label == case.label { is_fit_part(case.payload, other.payload, listed) }
+  any case in cases {
+    case.label == pattern.label and is_fit_part(case.payload, pattern.payload, listed)
   }
 }
 

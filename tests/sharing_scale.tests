@@ -123,3 +123,15 @@ test "a variant that's of no use isn't split at every step" {
   tools = starts() + ladder(20) + [reusable("flag", "[on | off]")]
   expect climbed(tools, 20, Limits { max_steps: 1_000_000 }) is :found([_], :exhausted)
 }
+
+test "a wiring is found quickly even if its shareable types double at each call" {
+  tools = List.filled_by(45, n => reusable("link{n}", "fn(T{n}<a>) -> T{n + 1}<(a, a)>")) + [
+    reusable("run", "fn(fn(a) -> T45<b>, Sink<b>, Box<a>) -> Done"),
+    reusable("sink", "Sink<a>"),
+    reusable("input", "Box<T0<A>>"),
+  ]
+
+  listed =
+    List.filled_by(46, n => parse_type("T{n}<a>")) + ["A", each("(a, a)", "(a, b)")].map(parse_type)
+  expect first_size(find(tools, parse_type("Done"), Limits { max_wirings: 1 }, listed)) == 96
+}
