@@ -240,3 +240,20 @@ test "calls with different arguments are different calls, even of one function a
     "fn(x0, x1) => let x2 = load(x1) in (x2, x2)",
   ])
 }
+
+test "a call that's only made for its effect is shared if the unit is listed" {
+  expect all(["start: fn() -> ()"], ["()"], "((), ())")
+    == ["((), ())", "(start(), ())", "((), start())", "let x0 = start() in (x0, x0)"]
+}
+
+test "a shareable variant is worked out once, and split wherever it's needed" {
+  tools = [
+    "once s: Stream",
+    "peek: fn(Stream) -> [a: A | b: B]",
+    "log: fn([a: A | b: B]) -> Line",
+    "f: fn(A) -> Out",
+    "g: fn(B) -> Out",
+  ]
+  expect first(tools, ["[a: A | b: B]"], "(Line, Out)")
+    == `let x0 = peek(s) in (log(x0), match x0 { :a(x1) => f(x1); :b(x1) => g(x1) })`
+}
