@@ -30,7 +30,8 @@ are about the rest.
   names a shareable call, so any other result that's needed twice is worked out twice.
 - It skips padding: an unpacking whose parts go unused, a split whose arms are all the same and ignore
   the payload, `fn(x) => f(x)`, a parameter or a part in place of `()`, and taking one value apart
-  again inside its own unpacking or split. `let x0 = f() in fn() => x0` isn't padding.
+  again inside its own unpacking or split. Padding is judged with the names in, so
+  `let x0 = f() in fn() => x0` isn't padded.
 - It unpacks only at the start of a wiring, a body or an arm, and takes independent pairs in one order.
 - It doesn't invent types. An argument that could have any type is never a new pair, case, function or
   unit, so a single-use `sink: fn(a) -> Done` is blamed though the checker accepts `sink(())`. A value

@@ -3,7 +3,7 @@
 A Stet package that finds the glue between what you have and what you need. Describe your functions
 and values by their types, and name the type that you want. It returns expressions of that type,
 smallest first, or lists the types that are missing. It handles generics, pairs, variants, functions
-as arguments, and inputs that may be used only once.
+as arguments, inputs that may be used only once, and results that are worked out once and shared.
 
 Add it with `stet add PATH_TO_THIS_FOLDER local/wiring`, and then:
 
@@ -57,14 +57,14 @@ checker, and works on your own expressions as well.
 A single-use input is consumed at most once on any path. It may go unused, and each arm of a `match`
 may use it. So that it can't be consumed twice in a roundabout way:
 - It never appears inside a function that the wiring builds, since that could be called many times.
-- The parts of anything that was made from it are single-use too.
+- The parts of anything that was made from it are single-use too, and so is a name for such a value.
 - In a wiring that uses one, the parameters of the functions that it builds are single-use too.
 
-If such a value is safe to copy, say so with a component like `fn(Line) -> (Line, Line)`.
+If such a value is safe to copy, list its type as shareable (below).
 
 A description can't say how often a component calls what it's given, so there's one more rule:
-- An argument of a call is refused if it mentions anything single-use (an input, or one of the parts
-  or parameters above), and its type, as used there, is a function or has one anywhere inside it.
+- An argument of a call is refused if it mentions anything single-use (an input, or one of the parts,
+  names or parameters above), and its type, as used there, is a function or has one anywhere inside it.
 - Where the argument is a pair or a case that the wiring builds, each part is judged alone, at any
   depth.
 
@@ -75,6 +75,54 @@ When only this rule stands in the way, the missing list says which input would h
 The rule has a limit. A component that does call its callback just once has to take it under a named
 type, as in `serve: fn(Request, Callback) -> Done` with a single-use `reply: Callback`. A component
 is trusted not to copy any other value that it's handed.
+
+## Sharing
+A result that's needed twice is worked out twice, unless you list its type as shareable. `find` and
+`check` both take the list.
+
+```stet
+components = [
+  single_use("s", "Stream"),
+  reusable("read", "fn(Stream) -> Bytes"),
+  reusable("hash", "fn(Bytes) -> Digest"),
+  reusable("parse", "fn(Bytes) -> Doc"),
+]
+
+shareable = [wiring.parse_type("Bytes")]
+outcome = wiring.find(components, wiring.parse_type("(Digest, Doc)"), shareable: shareable)
+```
+
+```text
+let x0 = read(s) in (hash(x0), parse(x0))
+```
+
+**The list is taken on trust.** Nothing checks that a listed type is safe to use twice, or that two
+equal calls would give results that can stand in for each other. If you list a type that hides a
+single-use input, such as a reader that wraps the stream, a wiring may use that many times.
+
+A type is shareable if it matches a listed one, each of whose variables stands for any shareable type.
+So listing `List<a>` and `Row` makes `List<Row>` shareable. Nothing else is: not an unlisted pair, unit
+or variant, a variable of the wanted type, or a type that the wiring leaves open. A description is
+refused if:
+- A listed type is a bare variable, has a function in it, or would be refused as a component's type.
+- A single-use input's type is shareable, or is generic and unifies with a listed type.
+
+`let x0 = VALUE in BODY` is the expression `:let(value, body)`, and its size is 1 plus theirs. The value
+is worked out once, and has one type at all of its uses. `check` allows a value of any type.
+
+A parameter, part or name of a shareable type is never single-use. In the rules above for parts, names
+and arguments, an expression of a shareable type mentions nothing single-use, whatever it was made
+from. An input is still consumed at most once on any path, and never inside a function that's built.
+
+A call is shareable if its result's type is. `check` doesn't ask for these, but in what `find` returns:
+- No shareable call is written twice on one path, with the same arguments and type. Separate arms are
+  separate paths.
+- No shareable call stands inside a function that the wiring builds, unless it needs a variable from
+  inside that function. So you get `let x0 = derive(key) in fn(x1) => sign(x0, x1)`.
+- Only shareable calls are named, and only where those two rules need it. A name goes at the start of
+  the innermost arm or body that will do, or else of the wiring.
+- No two wirings are the same once their names are written out. Their order and `max_size` go by the
+  size with the names in.
 
 ## Limits
 Pass `find` a `Limits` to change these. Each outcome says which one ended the search, or `:exhausted`.
@@ -88,15 +136,25 @@ Pass `find` a `Limits` to change these. Each outcome says which one ended the se
 A chain of 30 calls is found among 50,000 plain converters in 0.1 s. Higher-order generics cost far
 more. With nine list functions such as `map`, `fold` and `zip` on offer, a wiring of size 16 that
 builds a function takes 0.5 s, and much larger ones are out of reach. Steps take longer where a type
-has thousands of parts. NOTES.md lists the kinds of expression that the search leaves out.
+has thousands of parts.
+
+With sharing, a wiring of size 92 that would have size 32,836 written out takes 2 ms. But the smallest
+shared wiring is hard to find where many shareable types can each be made from different things, and
+the search may then stop at `max_steps`. Among 25 services that need each other, it took at most 0.3 s
+where 10 had a second provider, and ran out of steps 3 times in 20 where 20 did. Two long chains among
+many converters whose results are all listed can do that too, and so can a chain of eight steps whose
+`[ok | error]` results are listed. It helps to list only the types that you need shared.
+
+NOTES.md lists the kinds of expression that the search leaves out.
 
 ## What's proved
 These are about the calls that return.
 - Every wiring that `check` accepts has the wanted type, generics included. src/typing_rules.stet says
   what that means, in terms of your own types.
 - By those same types, it keeps each of the single-use rules above (src/usage_rules.stet). No input,
-  part or parameter that's single-use is evaluated twice, whichever arms are taken and however often
-  its functions are called, and no call is handed a single-use function.
+  part, name or parameter that's single-use is evaluated twice, whichever arms are taken and however
+  often its functions are called, and no call is handed a single-use function. Only a type that your
+  list makes shareable is let off (src/sharing_rules.stet), and an input never is.
 - The wirings that `find` returns are in order of size, no two are equal, and they keep to
   `max_wirings` and `max_size`. It ends at `:max_wirings` just when it has that many.
 
@@ -105,18 +163,24 @@ are enough to prevent every reuse, or what a component does with its arguments.
 
 **Checked on every call.** Neither type inference nor the search is proved. A proved check confirms
 what each says, and a wrong answer would be a panic.
-- `check` confirms the type that it has inferred for each node.
+- `check` confirms the type that it has inferred for each node, and which of those are shareable.
 - Each wiring goes through `check` before `find` returns it, so the first two points hold for `find`.
 - `find` doesn't stall at `:exhausted` if a chain makes the wanted type, or at `:max_size` if a small
   enough one does. At `:exhausted`, no chain makes a type that's listed as missing, unless the reason is
   a single-use input. A chain only calls reusable functions on reusable values and on other such calls,
   with the types just as they're written. So this says nothing of wirings that choose a type variable,
   pass a component that's a function, or build or take apart a value, or of a stall at `:max_steps`.
+  A chain's size is counted without names. Where types are listed, it has to be under `max_size` by 1
+  for each function without parameters, up to a fifth of it, since naming such a call can add a node.
 
 **Only tested:**
 - That no smaller wiring is passed over. On random problems, the search is compared with one slow model
   up to size 8, and with another that has generics up to size 7. One narrow kind of problem is
   compared up to size 12, and other large wirings only have examples.
+- The four rules for what `find` shares, and that sharing passes no smaller wiring over. A slow model
+  puts names into the wirings of those two models, and of searches that have nothing listed, up to size
+  20. Wirings are also run on symbols, to see that no shareable call repeats.
+- That a type that's left open isn't shareable. The proof would let it stand for one that is.
 - That a search doesn't give up early. The claims would let any search stop at `:max_steps`. On plain
   converters, tests hold it to a number of steps for each component.
 - That `check` accepts what those models build, and refuses just what their own single-use rules do.
