@@ -17,7 +17,7 @@ type Meaning =
 
 pub fn Spellings.new() -> Spellings { Spellings { parts: Set(), wirings: Set() } }
 
-// Returns false if an earlier wiring was the same.
+// Returns false if an earlier wiring was the same. The wiring has to bind all of its variables.
 pub fn Spellings.add(edit self, wiring: Expression, edit budget: Budget) -> Bool {
   var scope = List<Meaning>()
   number = @number_of(wiring, edit scope, 0, edit budget)
@@ -63,6 +63,8 @@ fn Spellings.number_of_variable(
   depth: Size,
   edit budget: Budget,
 ) -> Size {
+  require position < scope.size
+
   if scope[position] is :variable(written) {
     return @intern(Spelling { words: words_for(:variable(written)), parts: [] })
   }

@@ -1,9 +1,20 @@
 import ./budget { unlimited }
 import ./helpers { wired }
 
+data Unbound {}
+
+fn is_closed(expression: Expression, depth: Size = 0) -> Bool {
+  if expression is :variable(position) { return position < depth }
+  parts_of(expression).all(part => is_closed(part.expression, depth + part.added))
+}
+
 fn are_same(first: Str, second: Str) -> Bool {
   var spellings = Spellings.new()
   wirings = [wired(first), wired(second)]
+
+  // The search only compares wirings whose types it has inferred, which refuses an unbound
+  // variable.
+  if not wirings.all(wiring => is_closed(wiring)) { fail Unbound {} }
   not unlimited((edit budget) => wirings.all(wiring => spellings.add(wiring, edit budget)))
 }
 
