@@ -21,8 +21,7 @@ pub spec fn is_fair_stall(
         item.reason is :single_use(_) or has_no_chain(item.signature, components)
       }
     }
-    :max_size =>
-      has_no_chain_within(room_for_chains(components, limits, shareable), wanted, components)
+    :max_size => has_no_chain_within(sure_to_fit(components, limits, shareable), wanted, components)
     :max_steps => true
     :max_wirings => false
   }
@@ -30,7 +29,19 @@ pub spec fn is_fair_stall(
 
 // The size of a chain that's sure to fit once its names are in. Naming a call only adds to a
 // chain's size if the call has no arguments and is used twice, and then 4 nodes become 5.
-pub fn room_for_chains(components: [Component], limits: Limits, shareable: [Type]) -> Int {
+pub spec fn sure_to_fit(components: [Component], limits: Limits, shareable: [Type]) -> Int {
+  growable = if shareable.is_empty() {
+    0
+  } else {
+    components.count(component => component.signature is :function([], _))
+  }
+
+  max(limits.max_size - growable, limits.max_size * 4 / 5)
+}
+
+fn room_for_chains(components: [Component], limits: Limits, shareable: [Type]) -> Int {
+  claim result == sure_to_fit(components, limits, shareable)
+
   if shareable.is_empty() { return limits.max_size }
   growable = components.count(component => component.signature is :function([], _))
   limits.max_size - min(growable, limits.max_size.ceil_div(5))

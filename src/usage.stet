@@ -1,6 +1,5 @@
 // Checks that an expression consumes each single-use input at most once on any path.
 
-import arrays
 import ./derivation { Derivation, TypedNode }
 import ./expression { Arm, Expression }
 import ./instances { position_of }
@@ -171,8 +170,7 @@ fn Tracker.check(self, expression: Expression, node: read TypedNode?, scope: [Bo
     :unpack(subject, body) => {
       @check(subject, part(node, 0), scope)
       is_limited = @is_limited(subject, part(node, 0), scope)
-      halves =
-        arrays.map([0, 1], index => is_limited and not @gives_shareable(part(node, 0), index))
+      halves = List.filled_by(2, index => is_limited and not @gives_shareable(part(node, 0), index))
       @check_body(body, part(node, 1), scope, halves)
     }
     :let(value, body) => {
