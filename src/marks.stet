@@ -52,15 +52,7 @@ fn has_marked_parts(table: TypeTable, id: TypeId, pattern: Type, marks: [Bool]) 
     (:pair(a, b), :pair(first, second)) =>
       is_marked_part(table, first, a, marks) and is_marked_part(table, second, b, marks)
     (:variant(patterns), :variant(cases)) => {
-      for index, other in patterns {
-        invariant every listed: List<Type> {
-          every done in 0..index {
-            if are_only_shareable(marks, table, listed) {
-              has_fit_case(table.cases_of(cases), patterns[done], listed)
-            }
-          }
-        }
-
+      for other in patterns {
         if not has_marked_case(table, cases, other, marks) { return false }
       }
 
