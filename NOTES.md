@@ -1,10 +1,9 @@
 # Notes
 
 ## Open questions about the spec
-- **May a name settle a type that would otherwise be left open?** We say that it may. With
-  `rows: fn(Stream) -> List<a>`, the first call in `(count(rows(s)), total(rows(s)))` has an open type,
-  so the rules don't ask for a name. Yet `let x0 = rows(s) in (count(x0), total(x0))` keeps them too,
-  and is the only wiring if `s` is single-use. Where both are allowed, just the smaller is returned.
+- **What should a stall say if there are wirings, but none uses all that's required?** We list the types
+  that are missing on the routes to the components that were left out. If none is, we name those
+  components, each with its own type and the reason `:required`, though that type isn't missing.
 
 ## Rules that must always hold
 1. Every wiring that I get has the type that I asked for, and the included checker agrees.
@@ -22,10 +21,13 @@
    builds, unless the call needs a variable from inside that function.
 9. Only the types that I list are shared. With nothing listed, sharing changes no outcome and slows no
    search.
+10. Every wiring that I get uses every component that I require. Rules 3 and 5 are about the wirings
+    that do.
+11. With nothing required, the mark changes no outcome and slows no search.
 
 ## Other rules
 The search leaves out these expressions, though the checker accepts them. Rule 3 and `:exhausted`
-are about the rest.
+are about the rest, even where only one of these would use a required component.
 - It only calls, unpacks or splits a name or a call's result, never what it has just built. It only
   names a shareable call, so any other result that's needed twice is worked out twice.
 - It skips padding: an unpacking whose parts go unused, a split whose arms are all the same and ignore
@@ -48,6 +50,9 @@ Of the checker:
 - A variant that's only known from the cases that the wiring builds has just those cases.
 
 Of sharing:
+- A name may settle a type that would otherwise be left open. With `rows: fn(Stream) -> List<a>`, the
+  rules don't ask for the name in `let x0 = rows(s) in (count(x0), total(x0))`, but allow it. Where the
+  wiring without it is allowed too, just the smaller is returned.
 - A variable that a listed type repeats, as in `(a, a)`, stands for the same type each time.
 - The body of an unpacking counts as a body, so a name that's only needed there goes inside it.
 - A path may take any arm of each split, even where two splits are of the same value.
@@ -61,7 +66,8 @@ Of outcomes:
   that only make each other are all listed, even if one is the wanted type.
 - Each missing type is listed once, nearest first, with those that some cases give at the end. Where
   a generic argument could have several types, the list follows just the one with the smallest value.
-- A single-use input is only blamed when nothing else is missing.
+- A single-use input or a required component is only blamed when nothing else is missing.
+- Where required components can't all be used together, the later ones in the description are blamed.
 
 Of descriptions:
 - One is refused if it repeats a component's name or a variant's label, has a variant with no cases,
