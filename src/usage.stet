@@ -296,6 +296,11 @@ fn Tracker.limited_name_in(
     }
   }
 
+  // With types too, what it finds is a mention, as the rules are where no type is listed.
+  claim if result is not none {
+    every typing: Typing { mentions_single_use(expression, typing, @inputs, [], scope) }
+  }
+
   claim if result is none and @types is some(types) and node is some(typed) {
     every listed: List<Type> {
       every actual: List<Bool> {
