@@ -8,6 +8,7 @@ import ./src/expression
 import ./src/missing
 import ./src/notation
 import ./src/problem { Problem }
+import ./src/requirements { uses_all_required }
 import ./src/search
 import ./src/stall_audit { confirms_stall, is_fair_stall }
 import ./src/stalls
@@ -25,6 +26,7 @@ pub type Component = problem.Component
 pub type BadDescription = problem.BadDescription
 pub type TypeError = typing.TypeError
 pub type Overused = usage.Overused
+pub type LeftOut = requirements.LeftOut
 pub type Limits = search.Limits
 pub type Positive = search.Positive
 pub type Ending = search.Ending
@@ -43,6 +45,11 @@ pub fn reusable(name: Str, signature: Str) -> Component fails scan.ParseError {
 // Describes a function or a value that a wiring may use at most once on any path.
 pub fn single_use(name: Str, signature: Str) -> Component fails scan.ParseError {
   Component { name, signature: parse_type(signature), is_single_use: true }
+}
+
+// Marks a component as one that every wiring has to use, if only in one arm.
+pub fn required(take component: Component) -> Component {
+  Component { ..component, is_required: true }
 }
 
 pub type Outcome =
@@ -110,14 +117,23 @@ pub fn find(
   :found(found.wirings, found.ending)
 }
 
-// Fails unless the wiring has the wanted type, and consumes each single-use input at most once on
-// any path. `shareable` lists the types whose values are safe to use more than once.
+// Fails unless the wiring has the wanted type, consumes each single-use input at most once on any
+// path, and uses each required component. It's refused for the first of those that it breaks.
+// `shareable` lists the types whose values are safe to use more than once.
 pub fn check(components: [Component], wanted: Type, wiring: Expression, shareable: [Type] = [])
-    fails BadDescription | TypeError | Overused {
+    fails BadDescription | TypeError | Overused | LeftOut {
   claim if succeeds { is_valid_wiring(components, wanted, wiring, shareable) }
   claim if succeeds { spares_single_use_inputs(components, wiring) }
+  claim if succeeds { uses_all_required(components, wiring) }
+
+  // A wiring is only refused for leaving a component out if it does, and has no other fault.
+  claim if fails LeftOut(_) {
+    not uses_all_required(components, wiring)
+      and is_valid_wiring(components, wanted, wiring, shareable)
+  }
 
   check_against(Problem.of(components, wanted, shareable), components, wanted, wiring, shareable)
+  requirements.check_required(components, wiring)
 }
 
 fn check_against(

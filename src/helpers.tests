@@ -6,14 +6,17 @@ import ./notation
 import ./problem { Component, Problem }
 import ./types { Type }
 
-// Reads lines such as "render: fn(Html) -> Pdf". One that starts with "once" is single-use.
+// Reads lines such as "render: fn(Html) -> Pdf". It may start with "required", and then with "once"
+// if it's single-use.
 pub fn described(lines: [Str]) -> List<Component> {
   lines.map(line => {
-    (name, signature) = line.trim_prefix("once ").cut(':')
+    unmarked = line.trim_prefix("required ")
+    (name, signature) = unmarked.trim_prefix("once ").cut(':')
     Component {
       name,
       signature: notation.parse(signature else panic("a line needs a colon")),
-      is_single_use: line.starts_with("once "),
+      is_single_use: unmarked.starts_with("once "),
+      is_required: line.starts_with("required "),
     }
   })
 }

@@ -6,7 +6,12 @@ import ./terms { Bindings, Scheme, Term }
 import ./types { Case, Type, max_nesting }
 
 // A function or a value that a wiring may use.
-pub data Component { name: Text, signature: Type, is_single_use: Bool = false }
+pub data Component {
+  name: Text,
+  signature: Type,
+  is_single_use: Bool = false,
+  is_required: Bool = false,
+}
 
 pub type BadDescription =
   | repeated_name(Text)
