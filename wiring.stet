@@ -78,6 +78,7 @@ pub fn find(
       wiring.size() <= limits.max_size
         and is_valid_wiring(components, wanted, wiring, shareable)
         and spares_single_use_inputs(components, wiring)
+        and uses_all_required(components, wiring)
     }
   }
 
@@ -133,7 +134,6 @@ pub fn check(components: [Component], wanted: Type, wiring: Expression, shareabl
   }
 
   check_against(Problem.of(components, wanted, shareable), components, wanted, wiring, shareable)
-  requirements.check_required(components, wiring)
 }
 
 fn check_against(
@@ -145,6 +145,11 @@ fn check_against(
 ) {
   claim if succeeds { is_valid_wiring(components, wanted, wiring, shareable) }
   claim if succeeds { spares_single_use_inputs(components, wiring) }
+  claim if succeeds { uses_all_required(components, wiring) }
+  claim if fails LeftOut(_) {
+    not uses_all_required(components, wiring)
+      and is_valid_wiring(components, wanted, wiring, shareable)
+  }
 
   derivation = typing.check_type(problem, wiring)
   if not audit.confirms(derivation, components, wanted, wiring, shareable, problem) {
@@ -153,6 +158,7 @@ fn check_against(
 
   inputs = components.filter(component => component.is_single_use)
   usage.check_usage(wiring, inputs.map(input => input.name), derivation)
+  requirements.check_required(components, wiring)
 }
 
 // Each node can be given a type, so that the typing rules hold, the whole has the wanted type, and

@@ -203,6 +203,12 @@ pub fn Draft.components_among(self, names: Set<Text>) -> List<Text> {
   used
 }
 
+// Returns the names in a set whose components it doesn't use.
+pub fn Draft.unused_among(self, names: Set<Text>) -> Set<Text> {
+  if names.is_empty() { return Set() }
+  names.difference(Set.of(@components_among(names)))
+}
+
 // Returns a sketch of each argument whose type is a function or has one inside it.
 pub fn Draft.function_arguments(self) -> List<Expression> {
   var arguments = List<Expression>()

@@ -45,23 +45,31 @@ pub BadDescription is Shown {
 pub data Problem {
   components: Map<Text, Scheme>,
   single_use: Set<Text>,
+  required: Set<Text>,
   wanted: Term,
   shareable: Frozen<Shareable>,
 }
 
 pub fn Problem.of(components: [Component], wanted: Type, listed: [Type] = []) -> Problem
     fails BadDescription {
-  var schemes = Map<Text, Scheme>(), single_use = Set<Text>()
+  var schemes = Map<Text, Scheme>(), single_use = Set<Text>(), required = Set<Text>()
   for component in components {
     if schemes.has(component.name) { fail :repeated_name(component.name) }
     schemes[component.name] = scheme_of(component.signature, :generic)
     if component.is_single_use { single_use.add(component.name) }
+    if component.is_required { required.add(component.name) }
   }
 
   shareable = Frozen.of(shareable_of(listed))
   for name in single_use { check_input(name, schemes[name], shareable) }
 
-  Problem { components: schemes, single_use, wanted: scheme_of(wanted, :fixed).term, shareable }
+  Problem {
+    components: schemes,
+    single_use,
+    required,
+    wanted: scheme_of(wanted, :fixed).term,
+    shareable,
+  }
 }
 
 fn shareable_of(listed: [Type]) -> Shareable fails BadDescription {

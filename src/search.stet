@@ -63,6 +63,7 @@ pub fn Searcher.smallest(edit self, limits: Limits) -> Found {
     start,
     is_whole: true,
     single_use: @toolbox.problem.single_use,
+    required: @toolbox.problem.required,
     max_size: limits.max_size,
   }
 
@@ -104,6 +105,7 @@ type Walk {
   // Whether `start` is for the wanted type, and has no variables in scope.
   is_whole: Bool,
   single_use: Set<Text>,
+  required: Set<Text> = Set(),
   max_size: Positive,
   // The size that the current pass is looking for, and what it has yet to do.
   size: Int = 0,
@@ -171,6 +173,8 @@ fn Searcher.visit(
 
   if is_padded(edit draft, graph, edit budget) { return none }
   if graph is none and overuses(draft, walk.single_use) { return none }
+
+  if draft.holes.is_empty() and not draft.unused_among(walk.required).is_empty() { return none }
 
   least_size = try @estimator.least_size(draft, graph, walk.size, edit budget)
   if walk.puts_off(least_size) { return none }

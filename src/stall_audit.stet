@@ -6,7 +6,8 @@ import ./problem { Component }
 import ./search { Ending, Limits }
 import ./types { Type }
 
-// Unless the steps ran out, no chain of plain calls was passed over, or makes a missing type.
+// Unless the steps ran out, no chain of plain calls was passed over, or makes a missing type. A
+// chain to the wanted type only counts if nothing is required, as it may leave that out.
 pub spec fn is_fair_stall(
   components: [Component],
   wanted: Type,
@@ -15,13 +16,15 @@ pub spec fn is_fair_stall(
   absent: [Missing],
   ending: Ending,
 ) -> Bool {
+  has_required = any component in components { component.is_required }
   match ending {
     :exhausted => {
-      has_no_chain(wanted, components) and every item in absent {
+      (has_required or has_no_chain(wanted, components)) and every item in absent {
         item.reason is :single_use(_) or has_no_chain(item.signature, components)
       }
     }
-    :max_size => has_no_chain_within(sure_to_fit(components, limits, shareable), wanted, components)
+    :max_size => has_required
+      or has_no_chain_within(sure_to_fit(components, limits, shareable), wanted, components)
     :max_steps => true
     :max_wirings => false
   }
@@ -59,14 +62,15 @@ pub fn confirms_stall(
     is_fair_stall(components, wanted, limits, shareable, absent, ending)
   }
 
+  has_required = components.any(component => component.is_required)
   match ending {
     :exhausted => {
       sizes = chains.least_sizes(components)
-      not sizes.has(wanted)
+      (has_required or not sizes.has(wanted))
         and absent.all(item => item.reason is :single_use(_) or not sizes.has(item.signature))
     }
     :max_size => if chains.least_sizes(components).get(wanted) is some(least) {
-      least > room_for_chains(components, limits, shareable)
+      has_required or least > room_for_chains(components, limits, shareable)
     } else {
       true
     }

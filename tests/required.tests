@@ -1,7 +1,10 @@
 // A component can be marked as one that every wiring has to use.
 
 import /src/helpers { described, wired }
-import /wiring { LeftOut, Overused, TypeError, check, parse_type, required, reusable, single_use }
+import /wiring {
+  Ending, LeftOut, Limits, Overused, TypeError, check, parse_type, required, reusable, single_use,
+}
+import ./sharing { searched }
 
 fn checked(lines: [Str], wanted: Str, wiring: Str) {
   check(described(lines), parse_type(wanted), wired(wiring))
@@ -49,4 +52,100 @@ test "a name counts wherever it appears" {
 
 test "a case's label isn't a use of a component with that name" {
   expect checked(["required none: Int"], "[none]", ":none") fails LeftOut { name: "none" }
+}
+
+// Returns the wirings as text, and why the search ended.
+fn found(
+  lines: [Str],
+  wanted: Str,
+  limits: Limits = Limits {},
+  listed: [Str] = [],
+) -> (List<Text>, Ending) {
+  match searched(lines, listed, wanted, limits) {
+    :found(wirings, ending) => (wirings.map(wiring => wiring.text()), ending)
+    :stalled(_, ending) => ([], ending)
+  }
+}
+
+const just_one = Limits { max_wirings: 1 }
+
+test "the best wiring no longer ignores the input" {
+  tools = ["parse: fn(Text) -> [none | some: Json]", "load: fn(Json) -> Config"]
+  wanted = "[none | some: Config]"
+  best = `match parse(doc) { :none(x0) => :none; :some(x0) => :some(load(x0)) }`
+  expect found(["required doc: Text"] + tools[..], wanted, just_one).0 == [best]
+  expect wired(best).size() == 10
+  expect found(["doc: Text"] + tools[..], wanted, just_one).0 == [":none"]
+}
+
+test "each required value is used at least once" {
+  (both, ending) = found(["required w: Int", "required h: Int", area], "Size")
+  expect both.sorted() == ["area(h, w)", "area(w, h)"] and ending == :exhausted
+  expect found(["required w: Int", "h: Int", area], "Size").0.sorted()
+    == ["area(h, w)", "area(w, h)", "area(w, w)"]
+}
+
+test "wirings that leave a component out don't count toward the limit" {
+  (page, render) = ("page: Html", "render: fn(Html) -> Pdf")
+  expect found([page, "required clean: fn(Html) -> Html", render], "Pdf", Limits { max_wirings: 2 })
+    == (["render(clean(page))", "render(clean(clean(page)))"], :max_wirings)
+  expect found([page, "required once clean: fn(Html) -> Html", render], "Pdf")
+    == (["render(clean(page))"], :exhausted)
+}
+
+test "a use in just one arm is enough" {
+  tools = [
+    "required once tx: Tx",
+    "job: [save: Row | skip: Why]",
+    "note: fn(Why) -> Done",
+    "ignore: fn(Row) -> Done",
+    "commit: fn(Tx, Row) -> Done",
+  ]
+
+  expect found(tools, "Done")
+    == ([`match job { :save(x0) => commit(tx, x0); :skip(x0) => note(x0) }`], :exhausted)
+}
+
+test "a use in a function that the wiring builds is enough" {
+  tools = [
+    "docs: List<Doc>",
+    "map: fn(List<a>, fn(a) -> b) -> List<b>",
+    "required stamp: Stamp",
+    "plain: fn(Doc) -> Page",
+    "stamped: fn(Doc, Stamp) -> Page",
+  ]
+
+  best = "map(docs, fn(x0) => stamped(x0, stamp))"
+  expect found(tools, "List<Page>").0[0] == best and wired(best).size() == 8
+}
+
+test "a use in a named result is enough" {
+  tools = [
+    "defaults: Config",
+    "required env: Env",
+    "config: fn(Env) -> Config",
+    "db: fn(Config) -> Db",
+    "log: fn(Config) -> Log",
+    "app: fn(Db, Log) -> App",
+  ]
+
+  (wirings, ending) = found(tools, "App", listed: ["Config"])
+  expect wirings[..2].sorted()
+    == ["app(db(config(env)), log(defaults))", "app(db(defaults), log(config(env)))"]
+  expect wirings[2..] == ["let x0 = config(env) in app(db(x0), log(x0))"] and ending == :exhausted
+}
+
+test "no padding is added to get a name in" {
+  unused = each("required both: (Key, Row)", "required flag: [off | on]", "required key: Key")
+  expect found(["page: Page", unused], "Page") == ([], :exhausted)
+}
+
+test "a required variant is split if its arms can differ" {
+  expect found(["a: Page", "b: Page", "required flag: [off | on]"], "Page").0.sorted()
+    == [`match flag { :off(x0) => a; :on(x0) => b }`, `match flag { :off(x0) => b; :on(x0) => a }`]
+}
+
+test "a wiring that fits max_size only by leaving a component out isn't returned" {
+  tools = ["page: Html", "required clean: fn(Html) -> Html", "render: fn(Html) -> Pdf"]
+  expect found(tools, "Pdf", Limits { max_size: 4 }) == ([], :max_size)
 }
