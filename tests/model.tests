@@ -1,10 +1,10 @@
 // Compares the search with a slow model, which builds every wiring of each size from smaller ones.
 // It has no unification, no holes and no estimates, and so it can't handle generics.
 
-import /wiring { Arm, Expression, Limits, Overused, Positive, Type, check, find }
+import /wiring { Arm, Expression, LeftOut, Limits, Overused, Positive, Type, check, find }
 import ./generic_model { placeless }
 import ./single_use_model { keeps_single_use_rules }
-import ./worlds { World, bracket_world, callback_world, concrete_world }
+import ./worlds { World, bracket_world, callback_world, concrete_world, with_required }
 
 data Context { world: World, variables: List<Type> = [], opened: List<Expression> = [] }
 
@@ -152,9 +152,20 @@ fn Place.body(self, subject: Expression, variables: [Type]) -> Place {
 fn Place.new_variable(self, index: Int) -> Expression { :variable(@context.variables.size + index) }
 
 // A TypeError isn't caught, so this also tests that the checker accepts all that the model builds.
-pub fn spares_inputs(world: World, wiring: Expression) -> Bool {
-  check(world.components, world.wanted, wiring, world.shareable) catch Overused(_) { return false }
+pub fn passes_check(world: World, wiring: Expression) -> Bool {
+  check(world.components, world.wanted, wiring, world.shareable) catch Overused(_) | LeftOut(_) {
+    return false
+  }
+
   true
+}
+
+pub fn uses_required(world: World, wiring: Expression) -> Bool {
+  world.components.all(item => not item.is_required or wiring.mentions(:component(item.name)))
+}
+
+pub fn is_allowed_in(world: World, wiring: Expression) -> Bool {
+  keeps_single_use_rules(world, wiring) and uses_required(world, wiring)
 }
 
 // Returns the wirings that have no names, smallest first, whatever they do with single-use inputs.
@@ -168,12 +179,12 @@ pub fn wirings_up_to(world: World, max_size: Int) -> List<Expression> {
 fn compare_with_model(world: World, max_size: Positive = 8) {
   var expected = wirings_up_to(world, max_size)
   for wiring in expected {
-    if spares_inputs(world, wiring) != keeps_single_use_rules(world, wiring) {
+    if passes_check(world, wiring) != is_allowed_in(world, wiring) {
       panic("the checker and the model disagree about {wiring}")
     }
   }
 
-  expected.retain(wiring => keeps_single_use_rules(world, wiring))
+  expected.retain(wiring => is_allowed_in(world, wiring))
 
   outcome = find(world.components, world.wanted, Limits { max_wirings: 1_000_000, max_size })
   found: List<Expression> = if outcome is :found(wirings, _) { wirings } else { [] }
@@ -183,6 +194,10 @@ fn compare_with_model(world: World, max_size: Positive = 8) {
 
 test "the search finds just what the model does, smallest first" (seed: u64) {
   for offset in 0..5 { compare_with_model(concrete_world(seed +% u64(offset))) }
+}
+
+test "they agree where some components are required" (seed: u64) {
+  compare_with_model(with_required(each(concrete_world(seed), callback_world(seed)), seed))
 }
 
 test "the search and the checker agree with the model where functions are passed" (seed: u64) {

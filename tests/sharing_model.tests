@@ -5,12 +5,12 @@ import /wiring { Component, Expression, Limits, Positive, Type, find }
 import ./generic_model {
   Instance, children_of, instances_in, is_padded, placeless, untagged, with_children,
 }
-import ./model { spares_inputs, wirings_up_to }
-import ./single_use_model { instance_keeps_single_use_rules, keeps_single_use_rules }
+import ./model { is_allowed_in, passes_check, wirings_up_to }
+import ./single_use_model { instance_keeps_single_use_rules }
 import ./typed { Typed, is_shareable, typed }
 import ./worlds {
   World, application_world, box_world, callback_world, concrete_world, generic_world, sharing_world,
-  wild_world, with_generics, with_sharing,
+  wild_world, with_generics, with_required, with_sharing,
 }
 
 // What makes two calls the same.
@@ -142,7 +142,7 @@ fn bound_by(expression: Expression, index: Size) -> Size {
 
 fn marked(wiring: Expression) -> Text { written_out(wiring, leaves_marks: true).text() }
 
-fn wirings_in(world: World, max_size: Positive) -> List<Expression> {
+pub fn wirings_in(world: World, max_size: Positive) -> List<Expression> {
   limits = Limits { max_wirings: 1_000_000, max_size }
   match find(world.components, world.wanted, limits, world.shareable) {
     :found(wirings, _) => wirings
@@ -155,18 +155,18 @@ fn compare_with_model(world: World, max_size: Positive, unnamed: [Expression], w
   var expected = unnamed.map(wiring => shared(world, wiring))
   expected.retain(wiring => wiring.size() <= max_size)
   for wiring in expected {
-    if spares_inputs(world, wiring) != keeps_single_use_rules(world, wiring) {
+    if passes_check(world, wiring) != is_allowed_in(world, wiring) {
       panic("the checker and the model disagree about {wiring}")
     }
   }
 
-  expected.retain(wiring => keeps_single_use_rules(world, wiring))
+  expected.retain(wiring => is_allowed_in(world, wiring))
 
   found = wirings_in(world, max_size)
   expect Set.of(found.map(wiring => written_out(wiring))).size == found.size
   for wiring in found {
     expect marked(shared(world, written_out(wiring))) == marked(wiring)
-    expect keeps_single_use_rules(world, wiring)
+    expect is_allowed_in(world, wiring)
   }
 
   // A wiring can be padded written out, and yet not with its names in.
@@ -182,6 +182,11 @@ fn compare_with_model(world: World, max_size: Positive, unnamed: [Expression], w
 
 test "the search finds just what the model does, where results are often needed twice" (seed: u64) {
   world = sharing_world(seed)
+  compare_with_model(world, 9, wirings_up_to(world, 9), 9)
+}
+
+test "they agree where some components are required too" (seed: u64) {
+  world = with_required(sharing_world(seed), seed)
   compare_with_model(world, 9, wirings_up_to(world, 9), 9)
 }
 
@@ -214,7 +219,7 @@ fn compare_with_generic_model(world: World, max_size: Positive) {
     tagged = shared(World { ..world, components: instance.uses }, instance.tagged)
     wiring = untagged(tagged)
     is_allowed = instance_keeps_single_use_rules(world, Instance { ..instance, wiring, tagged })
-    if is_allowed != spares_inputs(world, wiring) {
+    if is_allowed != passes_check(world, wiring) {
       panic("the checker and the model disagree about {wiring}")
     }
 

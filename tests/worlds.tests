@@ -190,6 +190,17 @@ fn may_unify(signature: Type) -> Bool {
     or (signature is not :function(_, _) and parts_of(signature).any(may_unify))
 }
 
+// Marks from one to three of the world's components as required.
+pub fn with_required(take world: World, seed: u64) -> World {
+  var rng = random.new(seed ^ 0x4eed)
+  for _ in 0..1 + rng.below(3) {
+    at = rng.below(world.components.size)
+    world.components[at].is_required = true
+  }
+
+  world
+}
+
 // Each of these needs a B or a C more than once, or in a place that it may have to leave.
 const consumers = [
   "fn(B, B) -> D",
