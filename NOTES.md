@@ -2,8 +2,8 @@
 
 ## Open questions about the spec
 - **What should a stall say if there are wirings, but none uses all that's required?** We list the types
-  that are missing on the routes to the components that were left out. If none is, we name those
-  components, each with its own type and the reason `:required`, though that type isn't missing.
+  that are missing on the routes to the components that were left out. Then we name those components,
+  each with the reason `:required` and its own type, which isn't a missing one.
 
 ## Rules that must always hold
 1. Every wiring that I get has the type that I asked for, and the included checker agrees.
@@ -66,8 +66,9 @@ Of outcomes:
   that only make each other are all listed, even if one is the wanted type.
 - Each missing type is listed once, nearest first, with those that some cases give at the end. Where
   a generic argument could have several types, the list follows just the one with the smallest value.
-- A single-use input or a required component is only blamed when nothing else is missing.
-- Where required components can't all be used together, the later ones in the description are blamed.
+- A single-use input is only blamed when nothing else is missing.
+- A required component is only blamed if there's a wiring without it, were every input reusable. Where
+  several can't be used together, the later ones in the description are blamed.
 
 Of descriptions:
 - One is refused if it repeats a component's name or a variant's label, has a variant with no cases,

@@ -94,7 +94,7 @@ pub fn find(
   var searcher = search.Searcher.new(problem)
   found = searcher.smallest(limits)
   if found.wirings.is_empty() {
-    explanation = stalls.explain(searcher, limits)
+    explanation = stalls.explain(problem, searcher, limits)
     ending = if found.ending is :exhausted {
       explanation.limit else :exhausted
     } else {

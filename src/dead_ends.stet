@@ -2,7 +2,7 @@
 
 import graph { Graph }
 
-// A goal that the search couldn't meet. Goals are numbered by position, and 0 is the wanted type.
+// A goal that the search couldn't meet. Goals are numbered by position.
 pub data Unmet {
   // For each way to meet this goal, the unmet goals that it needs.
   ways: List<List<Int>> = [],
@@ -12,16 +12,17 @@ pub data Unmet {
   is_explored: Bool = true,
 }
 
-// Returns the goals that hold up the wanted type, and can't be blamed on others that they need.
-pub fn dead_ends(goals: [Unmet]) -> List<Int> {
+// Returns the goals that hold up the first `start_count`, and can't be blamed on others that they
+// need.
+pub fn dead_ends(goals: [Unmet], start_count: Size = 1) -> List<Int> {
   // The steps can run out before even the wanted type has been noted.
   if goals.is_empty() { return [] }
 
   // A limit may have kept the search from a goal that can be met.
   can_be_met = spread(goals, goals.map(_ => false))
 
-  // allow(slow-guard): It only checks the one start.
-  matters = needs_except(goals, can_be_met).reached([0])
+  // allow(slow-guard): It only checks the starts.
+  matters = needs_except(goals, can_be_met).reached(List.filled_by(start_count, id => id))
 
   is_end = goals.map(goal => goal.ways.is_empty() or goal.is_partly_met)
 

@@ -17,6 +17,9 @@ pub type Reason =
   | only_in_some_cases
   // This single-use input has the type, but a wiring would need a reusable one.
   | single_use(Text)
+  // This required component has the type. There are wirings, but none was found that uses it along
+  // with the earlier required ones that have a place.
+  | required(Text)
 
 pub Missing is Shown {
   fn text(self) -> Text {
@@ -24,6 +27,7 @@ pub Missing is Shown {
       :nothing_makes_it => "nothing available makes it"
       :only_in_some_cases => "only some cases of a variant give it"
       :single_use(name) => "{name} would have to be reusable"
+      :required(name) => "{name} is required, and no place was found for it"
     }
 
     users = @needed_by.reversed().map(name => ", for {name}").join("")

@@ -108,6 +108,11 @@ pub fn Catalog.with_head(self, head: Head) -> [Offer] {
   if @by_head.get(head) is some(offers) { offers } else { [] }
 }
 
+// Returns the offers whose output is known to be a pair or a variant.
+pub fn Catalog.subjects(self) -> List<Offer> {
+  @by_head.keys().filter(head => head is :pair | :variant(_)).flat_map(head => @by_head[head])
+}
+
 // Returns the components that could begin an expression whose type has this head.
 pub fn Catalog.candidates(self, head: Head) -> Set<Text> {
   Set.of(@with_head(head).filter_map(offer => offer.source)).union(@versatile)

@@ -29,6 +29,19 @@ pub fn recipes_for(
   built + offers.filter_map(offer => recipe_from(offer, goal, bindings, edit budget))
 }
 
+// Lists the ways to get a variant that could be split for a goal, whatever the goal's type.
+pub fn recipes_to_split(
+  goal: Goal,
+  take bindings: Bindings,
+  catalog: Catalog,
+  edit budget: Budget,
+) -> List<Recipe> {
+  any_type = Goal { ..goal, wanted: bindings.fresh() }
+  catalog.subjects()
+    .filter(offer => offer.output is :known(shape) and shape.head is :variant(_))
+    .filter_map(offer => recipe_from(offer, any_type, bindings, edit budget))
+}
+
 fn ways_to_build(shape: Shape, goal: Goal) -> List<List<Goal>> {
   parts = shape.parts.map(wanted => Goal { wanted, scope: goal.scope })
   match shape.head {

@@ -83,16 +83,25 @@ pub fn Searcher.smallest(edit self, limits: Limits) -> Found {
 // A finished draft.
 pub data Completion { wiring: Expression, bindings: Bindings }
 
-// Returns the smallest way to meet a goal, as if every input were reusable.
+// Returns the smallest way to meet a goal with all of the required components, as if every input
+// were reusable.
 pub fn Searcher.complete(
   edit self,
   goal: Goal,
   bindings: Bindings,
+  required: Set<Text>,
   max_size: Positive,
   edit budget: Budget,
 ) -> Completion fails Ending {
   is_whole = goal.wanted == @toolbox.problem.wanted and goal.scope.variables.is_empty()
-  var walk = Walk { start: Draft.new(goal, bindings), is_whole, single_use: Set(), max_size }
+  var walk = Walk {
+    start: Draft.new(goal, bindings),
+    is_whole,
+    single_use: Set(),
+    required,
+    max_size,
+  }
+
   @next(edit walk, edit budget)
 }
 
@@ -105,7 +114,7 @@ type Walk {
   // Whether `start` is for the wanted type, and has no variables in scope.
   is_whole: Bool,
   single_use: Set<Text>,
-  required: Set<Text> = Set(),
+  required: Set<Text>,
   max_size: Positive,
   // The size that the current pass is looking for, and what it has yet to do.
   size: Int = 0,

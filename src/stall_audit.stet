@@ -20,7 +20,7 @@ pub spec fn is_fair_stall(
   match ending {
     :exhausted => {
       (has_required or has_no_chain(wanted, components)) and every item in absent {
-        item.reason is :single_use(_) or has_no_chain(item.signature, components)
+        item.reason is :single_use(_) | :required(_) or has_no_chain(item.signature, components)
       }
     }
     :max_size => has_required
@@ -67,7 +67,9 @@ pub fn confirms_stall(
     :exhausted => {
       sizes = chains.least_sizes(components)
       (has_required or not sizes.has(wanted))
-        and absent.all(item => item.reason is :single_use(_) or not sizes.has(item.signature))
+        and absent.all(
+          item => item.reason is :single_use(_) | :required(_) or not sizes.has(item.signature)
+        )
     }
     :max_size => if chains.least_sizes(components).get(wanted) is some(least) {
       has_required or least > room_for_chains(components, limits, shareable)

@@ -2,13 +2,16 @@
 // argument, so this walks back from the wanted type again, and tries each need with a small search
 // of its own.
 
+part left_out
+
+import graph { Graph }
 import ./budget { Budget, OutOfSteps, Steps }
 import ./dead_ends { Unmet, dead_ends }
 import ./draft { Goal }
 import ./expression { Expression }
 import ./missing { Missing, Reason, type_of }
 import ./problem { Problem }
-import ./recipes { Recipe, is_regress, recipes_for }
+import ./recipes { Recipe, is_regress, recipes_for, recipes_to_split }
 import ./search { Completion, Ending, Limits, Searcher }
 import ./terms { Bindings, Scheme }
 import ./typing
@@ -17,20 +20,22 @@ import ./usage
 // `limit` is one that cut the explanation short, so that it may be incomplete or blame too much.
 pub data Explanation { missing: List<Missing>, limit: Ending? }
 
-pub fn explain(take searcher: Searcher, limits: Limits) -> Explanation {
+pub fn explain(problem: Problem, take searcher: Searcher, limits: Limits) -> Explanation {
   var tracer = Tracer { searcher, limits }, budget = Budget.new(limits.max_steps)
-  root = Goal { wanted: tracer.searcher.toolbox.problem.wanted }
-  has_single_use = not tracer.searcher.toolbox.problem.single_use.is_empty()
-  if has_single_use
-      and tracer.attempt(root, Bindings.new(), limits.max_steps / 2, edit budget) is some(found) {
-    return Explanation {
-      missing: overused_inputs(tracer.searcher.toolbox.problem, found.wiring),
-      limit: none,
-    }
+  root = Goal { wanted: problem.wanted }
+  if not problem.single_use.is_empty()
+      and tracer.attempt(root, Bindings.new(), limits.max_steps / 2, edit budget, problem.required)
+        is some(found) {
+    return Explanation { missing: overused_inputs(problem, found.wiring), limit: none }
   }
 
-  tracer.trace_from(root, edit budget) catch OutOfSteps(_) { tracer.limit = :max_steps }
-  Explanation { missing: tracer.missing(), limit: tracer.limit }
+  left_out = tracer.left_out(root, problem.required, edit budget)
+  tracer.trace_from(root, left_out, edit budget) catch OutOfSteps(_) { tracer.limit = :max_steps }
+  blamed = left_out.keys().map(name => {
+    Missing { signature: type_of(problem.components[name].term), reason: :required(name) }
+  })
+
+  Explanation { missing: tracer.missing() + blamed, limit: tracer.limit }
 }
 
 // Returns the single-use inputs that would have to be reusable for this wiring to pass.
@@ -60,13 +65,37 @@ data Lead {
   unmet: Unmet = Unmet { is_explored: false },
 }
 
+// A generic component could lead to new types forever, so a chain only goes through it once.
+fn Lead.has_been_through(self, recipe: Recipe) -> Bool {
+  recipe.is_generic and recipe.source is some(name) and @needed_by.has(name)
+}
+
+fn Lead.chain_through(self, recipe: Recipe) -> List<Text> {
+  var chain = copy @needed_by
+  if recipe.source is some(name) { chain.push(name) }
+  chain
+}
+
+// These two are in step, and a goal's number is its position in them.
+type Trail { keys: Set<GoalKey> = Set(), leads: List<Lead> = [] }
+
+// Adds the lead if its goal is new.
+fn Trail.number_of(edit self, take lead: Lead, edit budget: Budget) -> Int {
+  budget.spend(lead.needed_by.size)
+  key = GoalKey.of(lead.goal, lead.bindings, edit budget)
+  if @keys.position(key) is some(number) { return number }
+  @keys.put(key)
+  @leads.push(lead)
+  @leads.size - 1
+}
+
 type Tracer {
   searcher: Searcher,
   limits: Limits,
   limit: Ending? = none,
-  // These two are in step, and a goal's number is its position in them.
-  keys: Set<GoalKey> = Set(),
-  leads: List<Lead> = [],
+  trail: Trail = Trail {},
+  // How many of the first leads the others were traced from.
+  start_count: Size = 0,
 }
 
 // Searches for one goal, for at most `steps`, as if every input were reusable.
@@ -76,11 +105,13 @@ fn Tracer.attempt(
   bindings: Bindings,
   steps: Steps,
   edit budget: Budget,
+  required: Set<Text> = Set(),
 ) -> Completion? {
   var share = budget.lend(steps)
   found: Completion? = @searcher.complete(
     goal,
     bindings,
+    required,
     @limits.max_size,
     edit share,
   ) catch ending {
@@ -92,36 +123,38 @@ fn Tracer.attempt(
   found
 }
 
-fn Tracer.trace_from(edit self, root: Goal, edit budget: Budget) {
-  _ = @number_of(Lead { goal: root, bindings: Bindings.new(), needed_by: [] }, edit budget)
+// Starts at the wanted type, unless that can be made by leaving some required components out.
+fn Tracer.trace_from(edit self, root: Goal, left_out: Set<Text>, edit budget: Budget) {
+  whole = Lead { goal: root, bindings: Bindings.new(), needed_by: [] }
+  if left_out.is_empty() {
+    @start_at(whole, edit budget)
+  } else {
+    steps = @steps_per_need()
+    for lead in @needs_on_the_way(whole, left_out, edit budget) {
+      if @attempt(lead.goal, lead.bindings, steps, edit budget) is none {
+        @start_at(lead, edit budget)
+      }
+    }
+  }
+
   var next = 0
-  while next < @leads.size {
+  while next < @trail.leads.size {
     unmet = @explore(next, edit budget)
-    @leads[next].unmet = unmet
+    @trail.leads[next].unmet = unmet
     next += 1
   }
 }
 
-// Adds the lead if its goal is new.
-fn Tracer.number_of(edit self, take lead: Lead, edit budget: Budget) -> Int {
-  budget.spend(lead.needed_by.size)
-  key = GoalKey.of(lead.goal, lead.bindings, edit budget)
-  if @keys.position(key) is some(number) { return number }
-  @keys.put(key)
-  @leads.push(lead)
-  @leads.size - 1
+fn Tracer.start_at(edit self, lead: Lead, edit budget: Budget) {
+  @start_count = @trail.number_of(lead, edit budget) + 1
 }
 
 fn Tracer.explore(edit self, number: Size, edit budget: Budget) -> Unmet {
-  lead = copy @leads[number]
+  lead = copy @trail.leads[number]
   catalog = copy @searcher.toolbox.catalog
   var unmet = Unmet {}
   for candidate in take recipes_for(lead.goal, lead.bindings, catalog.value, edit budget) {
-    // A generic component could lead to new types forever, so a chain only goes through it once.
-    if candidate.is_generic and candidate.source is some(name) and lead.needed_by.has(name) {
-      continue
-    }
-
+    if lead.has_been_through(candidate) { continue }
     recipe = @without_met_needs(candidate, edit budget)
     if is_regress(recipe, lead.goal, catalog.value, edit budget) { continue }
     if recipe.needs.is_empty() and recipe.is_conditional {
@@ -129,10 +162,9 @@ fn Tracer.explore(edit self, number: Size, edit budget: Budget) -> Unmet {
       continue
     }
 
-    var needed_by = copy lead.needed_by
-    if recipe.source is some(name) { needed_by.push(name) }
+    needed_by = lead.chain_through(recipe)
     unmet.ways.push(recipe.needs.map(goal => {
-      @number_of(Lead { goal, bindings: recipe.bindings, needed_by }, edit budget)
+      @trail.number_of(Lead { goal, bindings: recipe.bindings, needed_by }, edit budget)
     }))
   }
 
@@ -142,12 +174,14 @@ fn Tracer.explore(edit self, number: Size, edit budget: Budget) -> Unmet {
 // With generics, a hopeless attempt uses all the steps that it's given. This leaves room for many.
 const attempts_per_budget = 100
 
+fn Tracer.steps_per_need(self) -> Steps { @limits.max_steps / attempts_per_budget }
+
 // Each need that's met settles its unknowns for those that come after it.
 fn Tracer.without_met_needs(edit self, take recipe: Recipe, edit budget: Budget) -> Recipe {
-  steps = @limits.max_steps / attempts_per_budget
+  steps = @steps_per_need()
   needs = replace(edit recipe.needs, []).sorted_by(need => need.vagueness(recipe.bindings))
   for need in needs {
-    has_failed = @keys.has(GoalKey.of(need, recipe.bindings, edit budget))
+    has_failed = @trail.keys.has(GoalKey.of(need, recipe.bindings, edit budget))
     if not has_failed and @attempt(need, recipe.bindings, steps, edit budget) is some(found) {
       recipe.bindings = found.bindings
     } else {
@@ -161,9 +195,9 @@ fn Tracer.without_met_needs(edit self, take recipe: Recipe, edit budget: Budget)
 // Lists each type once, nearest first, but with those that some cases give at the end.
 fn Tracer.missing(self) -> List<Missing> {
   var by_type = Map<Scheme, Missing>()
-  for number in dead_ends(@leads.map(lead => lead.unmet)) {
-    lead = @leads[number]
-    wanted = @keys.key_at(number).wanted
+  for number in dead_ends(@trail.leads.map(lead => lead.unmet), @start_count) {
+    lead = @trail.leads[number]
+    wanted = @trail.keys.key_at(number).wanted
     reason: Reason = if lead.unmet.is_partly_met { :only_in_some_cases } else { :nothing_makes_it }
     if not by_type.has(wanted) {
       by_type[wanted] = Missing {

@@ -1,0 +1,127 @@
+// What a search says when it finds no wiring that uses all of the required components.
+
+import /wiring { Component, Limits, find }
+import ./sharing { searched }
+import ./worlds {
+  World, callback_world, concrete_world, generic_world, sharing_world, wild_world, with_required,
+}
+
+// Returns what's missing, as text. With `map` around, a hopeless search uses all of its steps.
+fn missing(lines: [Str], wanted: Str) -> List<Text> {
+  :stalled(types, _) =
+    searched(lines, [], wanted, Limits { max_steps: 200_000 }) else panic("a wiring was found")
+  types.map(item => item.text())
+}
+
+const no_place = "is required, and no place was found for it"
+
+test "a required component that nothing can use is named" {
+  expect missing(["page: Page", "required key: Key", "load: fn(Path) -> Page"], "Page")
+    == ["Key: key {no_place}"]
+}
+
+test "what a required function lacks is traced to its far end" {
+  tools = [
+    "page: Html",
+    "required clean: fn(Html, Policy) -> Html",
+    "read: fn(Path) -> Policy",
+    "render: fn(Html) -> Pdf",
+  ]
+
+  expect missing(tools, "Pdf") == [
+    "Path, for read, for clean, for render: nothing available makes it",
+    "fn(Html, Policy) -> Html: clean {no_place}",
+  ]
+}
+
+test "what's missing on the way to a required value is listed, and what's missing elsewhere isn't" {
+  tools = [
+    "docs: List<Doc>",
+    "map: fn(List<a>, fn(a) -> b) -> List<b>",
+    "required stamp: Stamp",
+    "plain: fn(Doc) -> Page",
+    "scan: fn(Paper) -> Page",
+    "stamped: fn(Doc, Stamp, Font) -> Page",
+  ]
+
+  expect missing(tools, "List<Page>")
+    == ["Font, for stamped, for map: nothing available makes it", "Stamp: stamp {no_place}"]
+}
+
+test "what's missing for a variant that would decide between wirings is listed" {
+  tools = ["required doc: Doc", "validate: fn(Doc, Schema) -> [invalid | valid]"]
+  expect missing(tools, "[no | yes]")
+    == ["Schema, for validate: nothing available makes it", "Doc: doc {no_place}"]
+  expect missing(["required {tools[1]}"], "fn(Doc) -> [no | yes]") == [
+    "Schema, for validate: nothing available makes it",
+    "fn(Doc, Schema) -> [invalid | valid]: validate {no_place}",
+  ]
+}
+
+test "of required components that can't go together, the later ones are named" {
+  tools = [
+    "required a: Int",
+    "required b: Int",
+    "required show: fn(Int) -> Text",
+    "required c: Int",
+  ]
+  expect missing(tools, "Text") == ["Int: b {no_place}", "Int: c {no_place}"]
+}
+
+test "a required component isn't blamed if there's no wiring without it either" {
+  expect missing(["required page: Html", "render: fn(Html, Font) -> Pdf"], "Pdf")
+    == ["Font, for render: nothing available makes it"]
+}
+
+test "a single-use input is blamed if the required components would need it twice" {
+  tools = [
+    "once coin: Coin",
+    "water: Cup",
+    "required tea: fn(Coin) -> Cup",
+    "required soup: fn(Coin) -> Cup",
+  ]
+
+  expect missing(tools, "(Cup, Cup)") == ["Coin: coin would have to be reusable"]
+}
+
+const limits = Limits { max_wirings: 1, max_steps: 100_000 }
+
+// Supplies each missing type, or else stops requiring what's blamed, until a wiring is found or a
+// limit is reached.
+fn follow_advice(take world: World) {
+  while find(world.components, world.wanted, limits) is :stalled(types, :exhausted) {
+    expect not types.is_empty()
+    unmarked = world.components.map(item => Component { ..item, is_required: false })
+    absent = types.filter(item => item.reason is not :required(_))
+    for item in absent {
+      is_makeable = find(unmarked, item.signature, limits) is :found(_, _)
+      expect is_makeable == (item.reason is :single_use(_))
+      name = "added{world.components.size}"
+      world.components.push(Component { name, signature: item.signature })
+    }
+
+    for edit component in world.components {
+      // Another value of its type wouldn't do, if the input is itself required.
+      if types.any(item => item.reason == :single_use(component.name)) {
+        component.is_single_use = false
+      }
+
+      if absent.is_empty() and types.any(item => item.reason == :required(component.name)) {
+        expect component.is_required
+        component.is_required = false
+      }
+    }
+
+    expect world.components.size < 30
+  }
+}
+
+test "missing types really are missing, and following the advice leads to a wiring" (seed: u64) {
+  follow_advice(with_required(each(concrete_world(seed), callback_world(seed)), seed))
+}
+
+test "a search that has tried everything always says what stood in its way" (seed: u64) {
+  world = with_required(each(generic_world(seed), wild_world(seed), sharing_world(seed)), seed)
+  outcome = find(world.components, world.wanted, limits, world.shareable)
+  expect outcome is not :stalled([], :exhausted)
+}
