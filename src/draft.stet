@@ -205,7 +205,6 @@ pub fn Draft.components_among(self, names: Set<Text>) -> List<Text> {
 
 // Returns the names in a set whose components it doesn't use.
 pub fn Draft.unused_among(self, names: Set<Text>) -> Set<Text> {
-  if names.is_empty() { return Set() }
   names.difference(Set.of(@components_among(names)))
 }
 

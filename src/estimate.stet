@@ -2,16 +2,17 @@
 // the drafts that are too large for its current pass, and drop those that can never be completed.
 // A bound that's too low only costs time, but one that's too high loses wirings.
 
-part shared_estimate
+part required_estimate, shared_estimate
 
 import ./budget { Budget }
 import ./draft { Draft, Goal, Hole }
 import ./graph { Graph }
 import ./offers { Catalog, Offer, offers_of }
 import ./outline { Outline }
+import ./problem { Problem }
 import ./regions { Calls, Region, Tally, cost_of_reuse }
 import ./routes { Route, RouteMap }
-import ./shareable { Shareable, Verdict }
+import ./shareable { Verdict }
 import ./terms { Bindings, Scheme, Term }
 
 // Lower bounds on the nodes that it takes to make a value.
@@ -39,6 +40,8 @@ data CostTable {
   // These two are only filled in where some types are shareable.
   cores: Map<Size, Frozen<Core>> = Map(),
   one_way: Map<Size, Bool> = Map(),
+  // This is only filled in where some components are required.
+  grammar: Grammar = Grammar {},
 }
 
 pub type Estimator {
@@ -46,13 +49,16 @@ pub type Estimator {
   // Each distinct type of variable gets a number, and a scope's key is its numbers in order.
   numbers: Map<Scheme, Size>,
   tables: Map<List<Size>, CostTable>,
+  groups: List<Set<Text>>,
 }
 
-pub fn Estimator.new(
-  take catalog: Frozen<Catalog>,
-  take shareable: Frozen<Shareable>,
-) -> Estimator {
-  Estimator { map: RouteMap.new(catalog, shareable), numbers: Map(), tables: Map() }
+pub fn Estimator.new(take catalog: Frozen<Catalog>, problem: Problem) -> Estimator {
+  Estimator {
+    map: RouteMap.new(catalog, problem.shareable),
+    numbers: Map(),
+    tables: Map(),
+    groups: groups_of(problem),
+  }
 }
 
 // Returns none if the draft can't be completed. It may stop early once the bound is over `enough`.

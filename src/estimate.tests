@@ -14,7 +14,7 @@ fn empty_draft(problem: Problem) -> Draft {
 fn estimate(lines: [Str], wanted: Str) -> Int? {
   problem = posed(lines, wanted)
   toolbox = Toolbox.of(problem)
-  var estimator = Estimator.new(toolbox.catalog, problem.shareable)
+  var estimator = Estimator.new(toolbox.catalog, problem)
   unlimited((edit budget) => estimator.least_size(empty_draft(problem), none, 100, edit budget))
 }
 
@@ -59,7 +59,7 @@ test "no estimate is higher than the truth, with generics too" (seed: u64) {
   world = generic_world(seed)
   problem = Problem.of(world.components, world.wanted)
   toolbox = Toolbox.of(problem)
-  var estimator = Estimator.new(toolbox.catalog, problem.shareable)
+  var estimator = Estimator.new(toolbox.catalog, problem)
   _ = unlimited(
     (edit budget) => smallest_completion(toolbox, empty_draft(problem), edit estimator, edit budget)
   )
@@ -67,7 +67,7 @@ test "no estimate is higher than the truth, with generics too" (seed: u64) {
 
 fn shared_estimate(lines: [Str], listed: [Str], wanted: Str) -> Int? {
   problem = posed(lines, wanted, listed)
-  var estimator = Estimator.new(Toolbox.of(problem).catalog, problem.shareable)
+  var estimator = Estimator.new(Toolbox.of(problem).catalog, problem)
   draft = empty_draft(problem)
   unlimited((edit budget) => {
     estimator.least_size(draft, Graph.of(draft, problem.shareable, edit budget), 100, edit budget)
@@ -118,7 +118,7 @@ test "no estimate is higher than the truth where calls are shared" (seed: u64) {
     each((sharing_world(seed), 13), (with_sharing(generic_world(seed), seed), 7))
   problem = Problem.of(world.components, world.wanted, world.shareable)
   toolbox = Toolbox.of(problem)
-  var estimator = Estimator.new(toolbox.catalog, problem.shareable)
+  var estimator = Estimator.new(toolbox.catalog, problem)
   _ = unlimited((edit budget) => {
     smallest_if_shared(toolbox, empty_draft(problem), most_nodes, edit estimator, edit budget)
   })
@@ -163,7 +163,7 @@ test "no estimate is higher than the size of a large wiring that it leads to" (s
   added = each(List<Str>(), ["id: fn(a) -> a"], ["wrap: fn(a) -> Box<a>", "open: fn(Box<a>) -> a"])
   problem = Problem.of(world.components + described(added), world.wanted, world.shareable)
   toolbox = Toolbox.of(problem)
-  var estimator = Estimator.new(toolbox.catalog, problem.shareable), rng = random.new(seed)
+  var estimator = Estimator.new(toolbox.catalog, problem), rng = random.new(seed)
   for _ in 0..3 {
     found =
       unlimited((edit budget) => random_completion(toolbox, edit rng, edit estimator, edit budget))

@@ -1,5 +1,6 @@
 // Lists all that can be got from a value, by calling it and taking the results apart.
 
+import ./budget { Budget }
 import ./terms { Head, Scheme, Shape, Term }
 
 // For example, `load: fn(Path) -> (Head, Body)` offers itself, the pair and each half of it.
@@ -23,6 +24,11 @@ pub data Offer {
 
 // Whether the output may be just one part of a result. A generic one may be taken apart in turn.
 pub fn Offer.may_be_shared(self) -> Bool { @is_part or @output is :unknown(_) }
+
+// Whether the output is known to be a pair or a variant.
+pub fn Offer.is_subject(self) -> Bool {
+  @output is :known(shape) and shape.head is :pair | :variant(_)
+}
 
 // Whether something is reached if every split takes its first case, and if every one takes its
 // last.
@@ -109,9 +115,13 @@ pub fn Catalog.with_head(self, head: Head) -> [Offer] {
 }
 
 // Returns the offers whose output is known to be a pair or a variant.
-pub fn Catalog.subjects(self) -> List<Offer> {
+pub fn Catalog.subjects(self, edit budget: Budget) -> List<Offer> {
+  budget.spend(@by_head.size)
   @by_head.keys().filter(head => head is :pair | :variant(_)).flat_map(head => @by_head[head])
 }
+
+// It's true of any catalog that has subjects, and is quicker than looking for them.
+pub fn Catalog.may_have_subjects(self) -> Bool { not @versatile.is_empty() }
 
 // Returns the components that could begin an expression whose type has this head.
 pub fn Catalog.candidates(self, head: Head) -> Set<Text> {

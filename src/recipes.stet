@@ -37,7 +37,7 @@ pub fn recipes_to_split(
   edit budget: Budget,
 ) -> List<Recipe> {
   any_type = Goal { ..goal, wanted: bindings.fresh() }
-  catalog.subjects()
+  catalog.subjects(edit budget)
     .filter(offer => offer.output is :known(shape) and shape.head is :variant(_))
     .filter_map(offer => recipe_from(offer, any_type, bindings, edit budget))
 }

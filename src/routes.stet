@@ -23,7 +23,7 @@ pub data Route {
 const steps_per_outline = 50
 
 pub type RouteMap {
-  catalog: Frozen<Catalog>,
+  pub readonly catalog: Frozen<Catalog>,
   shareable: Frozen<Shareable>,
   // An outline's id is its position here.
   outlines: Set<Outline>,
@@ -86,15 +86,11 @@ pub fn RouteMap.routes_through(
 ) -> List<Route> {
   var routes = List<Route>()
   for offer in offers {
-    needs = @outlines.key_at(id).needs_from(offer, edit budget) else continue
-    known = @outlines.size
-    ids = needs.map(need => @id_of(need))
-    budget.spend((@outlines.size - known) * steps_per_outline)
-
+    needs = @needs_of(offer, id, edit budget) else continue
     Offer { size, late_needs, paths, .. } = offer
     routes.push(Route {
       size,
-      needs: ids,
+      needs,
       is_part: offer.may_be_shared(),
       late_needs,
       paths,
@@ -104,6 +100,15 @@ pub fn RouteMap.routes_through(
   }
 
   routes
+}
+
+// Returns the ids of what an offer needs in order to give an outline, or none if it can't.
+pub fn RouteMap.needs_of(edit self, offer: Offer, id: Size, edit budget: Budget) -> List<Size>? {
+  needs = try @outlines.key_at(id).needs_from(offer, edit budget)
+  known = @outlines.size
+  ids = needs.map(need => @id_of(need))
+  budget.spend((@outlines.size - known) * steps_per_outline)
+  ids
 }
 
 fn RouteMap.may_open_shareable(self, offer: Offer, edit budget: Budget) -> Bool {

@@ -36,7 +36,7 @@ pub type Searcher { pub readonly toolbox: Toolbox, estimator: Estimator }
 
 pub fn Searcher.new(problem: Problem) -> Searcher {
   toolbox = Toolbox.of(problem)
-  Searcher { estimator: Estimator.new(toolbox.catalog, problem.shareable), toolbox }
+  Searcher { estimator: Estimator.new(toolbox.catalog, problem), toolbox }
 }
 
 pub spec fn is_smallest_first(wirings: [Expression]) -> Bool {
@@ -183,10 +183,16 @@ fn Searcher.visit(
   if is_padded(edit draft, graph, edit budget) { return none }
   if graph is none and overuses(draft, walk.single_use) { return none }
 
-  if draft.holes.is_empty() and not draft.unused_among(walk.required).is_empty() { return none }
-
   least_size = try @estimator.least_size(draft, graph, walk.size, edit budget)
   if walk.puts_off(least_size) { return none }
+
+  // This also drops a finished draft that leaves a required component out.
+  if not walk.required.is_empty()
+      and walk.puts_off(
+        try @estimator.least_size_using(walk.required, draft, walk.size, edit budget)
+      ) {
+    return none
+  }
 
   // These cost more than the other tests, so they come after them.
   is_refused = if graph is some(linked) {
