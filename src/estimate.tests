@@ -1,5 +1,7 @@
 import random { Rng }
-import /tests/worlds { application_world, generic_world, sharing_world, with_sharing }
+import /tests/worlds {
+  application_world, concrete_world, generic_world, sharing_world, wild_world, with_sharing,
+}
 import ./budget { unlimited }
 import ./helpers { described, posed }
 import ./layout { lay_out }
@@ -168,5 +170,42 @@ test "no estimate is higher than the size of a large wiring that it leads to" (s
     found =
       unlimited((edit budget) => random_completion(toolbox, edit rng, edit estimator, edit budget))
     if found is some((size, highest)) { expect highest <= size }
+  }
+}
+
+// Completes a draft by random moves, and then holds the estimate of each draft on the way to its
+// size, with all that it used as required. This reaches wide splits that have names in every arm.
+fn check_random_wiring(problem: Problem, edit rng: Rng, edit budget: Budget) {
+  toolbox = Toolbox.of(problem)
+  var estimator = Estimator.new(toolbox.catalog, problem), drafts = List<Draft>()
+  var draft = empty_draft(problem)
+  while not draft.holes.is_empty() {
+    if draft.size() > 40 { return }
+    drafts.push(draft)
+    graph = Graph.of(draft, problem.shareable, edit budget) else return
+    hole = draft.take_hole() else panic("it has one")
+    choices = (toolbox.openings(hole, draft.bindings) + reuses_for(hole, graph, draft.bindings))
+      .flat_map(opening => toolbox.moves(draft, hole, opening, edit budget))
+      .filter(next => estimator.least_size(next, none, Int.max_value(), edit budget) is not none)
+    draft = choices.min_by(next => next.size() + rng.below(6)) else return
+  }
+
+  if Graph.of(draft, problem.shareable, edit budget) is none { return }
+  required = Set.of(draft.components_among(Set.of(problem.components.keys())))
+  estimator = Estimator.new(toolbox.catalog, Problem { ..problem, required })
+  for earlier in drafts {
+    least = estimator.least_size_using(required, earlier, Int.max_value(), edit budget)
+    expect least is some(bound) and bound <= draft.size()
+  }
+}
+
+test "no estimate for required components is higher than the size of a wiring that uses them" (
+  seed: u64,
+) {
+  world = each(concrete_world(seed), wild_world(seed), sharing_world(seed), application_world(seed))
+  problem = Problem.of(world.components, world.wanted, world.shareable)
+  var rng = random.new(seed)
+  for _ in 0..3 {
+    unlimited((edit budget) => check_random_wiring(problem, edit rng, edit budget))
   }
 }

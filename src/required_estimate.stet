@@ -38,20 +38,23 @@ pub fn Estimator.least_size_using(
   var least = filled + unused.size
   if unused.is_empty() or least > enough { return least }
 
-  places = draft.holes.map(hole => @place_of(hole.goal, draft.bindings, edit budget))
-  for number, group in @groups {
-    count = group.count(name => unused.has(name))
-    if count == 0 { continue }
+  // Either path gives a bound, and the two only differ where there's something to split.
+  for path in [Track.first, :last][..1 + Int(@map.catalog.may_have_subjects())] {
+    places = draft.holes.map(hole => @place_of(hole.goal, path, draft.bindings, edit budget))
+    for number, group in @groups {
+      count = group.count(name => unused.has(name))
+      if count == 0 { continue }
 
-    var sizes: Sizes = [filled]
-    for (table, kind) in places {
-      edit grammar = @tables.value_at(table).grammar
-      grammar.settle(number, group, edit budget)
-      sizes = joined(sizes, grammar.sheets[number].sizes[kind], count, edit budget)
+      var sizes: Sizes = [filled]
+      for (table, kind) in places {
+        edit grammar = @tables.value_at(table).grammar
+        grammar.settle(number, group, edit budget)
+        sizes = joined(sizes, grammar.sheets[number].sizes[kind], count, edit budget)
+      }
+
+      least = max(least, try sizes.get(count))
+      if least > enough { return least }
     }
-
-    least = max(least, try sizes.get(count))
-    if least > enough { break }
   }
 
   least
@@ -61,13 +64,14 @@ pub fn Estimator.least_size_using(
 fn Estimator.place_of(
   edit self,
   goal: Goal,
+  path: Track,
   bindings: Bindings,
   edit budget: Budget,
 ) -> (Size, Size) {
   at = @table_for(goal.scope.variables, bindings, edit budget)
   id = @map.id_of(Outline.of(goal.wanted, bindings))
   edit table = @tables.value_at(at)
-  kind = table.grammar.position_of(:outline(id))
+  kind = table.grammar.position_of(Kind.of(id, path))
   table.grammar.add_rules(table.offers, edit @map, edit budget)
   (at, kind)
 }
@@ -87,8 +91,16 @@ fn joined(left: [Int], right: [Int], most: Size, edit budget: Budget) -> Sizes {
   sizes
 }
 
-// What an expression can be wanted for. A subject is any value that's unpacked or split.
-type Kind = outline(Size) | subject
+// What an expression is wanted for, and which path through the splits around it it's on.
+data Kind { purpose: Purpose, path: Track }
+
+// A subject is a value that's unpacked or split, and it's true if that takes several arms.
+type Purpose = outline(Size) | subject(Bool)
+
+// The first two are the paths that `Paths` describes.
+type Track = first | last | any
+
+fn Kind.of(id: Size, path: Track) -> Kind { Kind { purpose: :outline(id), path } }
 
 // One form that an expression could take. Its size leaves out its needs.
 data Rule {
@@ -99,54 +111,82 @@ data Rule {
   is_open: Bool = false,
 }
 
-// Returns the rules for a kind, in a scope whose variables make these offers. Unlike routes, they
-// cover every arm, and take each part or shareable value to be at hand as one node.
-fn rules_for(kind: Kind, local: [Offer], edit map: RouteMap, edit budget: Budget) -> List<Rule> {
-  catalog = copy map.catalog
-  var rules = List<Rule>()
-  :outline(id) = kind else {
-    anything = map.id_of(:anything)
-    for offer in local.filter(offer => offer.is_subject()) + catalog.subjects(edit budget) {
-      rules.push(rule_from(offer, anything, edit map, edit budget) else continue)
-    }
-
-    return rules + [Rule { size: 1 }]
-  }
+// Unlike routes, rules cover every arm. They take each shareable value, and each part that its path
+// could reach, to be at hand as one node. `local` has the offers of the scope's variables.
+fn rules_for(
+  id: Size,
+  path: Track,
+  local: [Offer],
+  edit map: RouteMap,
+  edit budget: Budget,
+) -> List<Rule> {
+  (catalog, outline) = (copy map.catalog, copy map.outline(id))
 
   // A result that could have any type may be called or taken apart in turn.
-  outline = copy map.outline(id)
   has_universal =
     not catalog.universal.is_empty() or local.any(offer => offer.output is :unknown(_))
   if has_universal { return [Rule { size: 1, is_open: true }] }
   :shaped(head, parts) = outline else return [Rule { size: 1, is_open: true }]
 
-  kinds = parts.map(part => Kind.outline(map.id_of(part)))
-  match head {
-    :named(_) | :fixed(_) => {}
-    :unit | :pair => rules.push(Rule { size: 1, needs: kinds })
-    :variant(_) => for payload in kinds { rules.push(Rule { size: 1, needs: [payload] }) }
-    :function => rules.push(Rule { size: 2, is_open: true })
+  kinds = parts.map(part => Kind.of(map.id_of(part), path))
+  var rules: List<Rule> = match head {
+    :named(_) | :fixed(_) => []
+    :unit | :pair => [Rule { size: 1, needs: kinds }]
+    :variant(_) => kinds.map(payload => Rule { size: 1, needs: [payload] })
+    :function => [Rule { size: 2, is_open: true }]
   }
 
-  for offer in local + catalog.with_head(head) {
-    rules.push(rule_from(offer, id, edit map, edit budget) else continue)
-  }
-
+  rules.append(rules_through(local + catalog.with_head(head), id, path, edit map, edit budget))
   if map.verdict(id, edit budget) is not :no { rules.push(Rule { size: 1 }) }
 
-  // These are an unpacking or a split with its first body, and each further arm.
   if catalog.may_have_subjects() or local.any(offer => offer.is_subject()) {
-    rules.push(Rule { size: 1, needs: [:subject, kind] })
-    rules.push(Rule { size: 0, needs: [kind, kind] })
+    (body, other_arms) = (Kind.of(id, path), Kind.of(id, :any))
+    rules.push(Rule { size: 1, needs: [Kind { purpose: :subject(false), path }, body] })
+    rules.push(Rule { size: 1, needs: [Kind { purpose: :subject(true), path }, body, other_arms] })
+
+    // This lets `other_arms` stand for any number of them.
+    if path is :any {
+      rules.push(Rule { size: 0, needs: [other_arms, other_arms] })
+    }
   }
 
   rules
 }
 
-fn rule_from(offer: Offer, id: Size, edit map: RouteMap, edit budget: Budget) -> Rule? {
-  ids = try map.needs_of(offer, id, edit budget)
-  if offer.is_part { return Rule { size: 1, is_open: offer.late_needs > 0 } }
-  Rule { size: offer.size, needs: ids.map(need => Kind.outline(need)), source: offer.source }
+fn rules_for_subjects(
+  has_arms: Bool,
+  path: Track,
+  local: [Offer],
+  edit map: RouteMap,
+  edit budget: Budget,
+) -> List<Rule> {
+  var offers = local.filter(offer => offer.is_subject()) + map.catalog.subjects(edit budget)
+  offers.retain(
+    offer => has_arms == (offer.output is :known(shape) and shape.head is :variant([_, _, ..]))
+  )
+
+  anything = map.id_of(:anything)
+  var rules = rules_through(offers, anything, path, edit map, edit budget)
+  if map.shareable.has_pair_or_variant { rules.push(Rule { size: 1 }) }
+  rules
+}
+
+fn rules_through(
+  offers: [Offer],
+  id: Size,
+  path: Track,
+  edit map: RouteMap,
+  edit budget: Budget,
+) -> List<Rule> {
+  offers.filter_map(offer => {
+    needs = try map.needs_of(offer, id, edit budget)
+    if (path is :first and not offer.paths.first) or (path is :last and not offer.paths.last) {
+      return none
+    }
+
+    if offer.is_part { return Rule { size: 1, is_open: offer.late_needs > 0 } }
+    Rule { size: offer.size, needs: needs.map(need => Kind.of(need, path)), source: offer.source }
+  })
 }
 
 // The rules of one scope, for the kinds that its goals lead to. The steps can run out at any point,
@@ -178,7 +218,13 @@ fn Grammar.position_of(edit self, kind: Kind) -> Size {
 
 fn Grammar.add_rules(edit self, local: [Offer], edit map: RouteMap, edit budget: Budget) {
   while @done_count < @kinds.size {
-    for rule in take rules_for(@kinds.key_at(@done_count), local, edit map, edit budget) {
+    Kind { purpose, path } = copy @kinds.key_at(@done_count)
+    rules = match purpose {
+      :outline(id) => rules_for(id, path, local, edit map, edit budget)
+      :subject(has_arms) => rules_for_subjects(has_arms, path, local, edit map, edit budget)
+    }
+
+    for rule in take rules {
       for need in rule.needs {
         at = @position_of(need)
         @needed_by[at].push(@rules.size)

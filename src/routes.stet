@@ -24,7 +24,7 @@ const steps_per_outline = 50
 
 pub type RouteMap {
   pub readonly catalog: Frozen<Catalog>,
-  shareable: Frozen<Shareable>,
+  pub readonly shareable: Frozen<Shareable>,
   // An outline's id is its position here.
   outlines: Set<Outline>,
   found: Map<Size, Frozen<List<Route>>>,

@@ -55,6 +55,12 @@ test "a required detour is found among 5,000 converters" {
   expect first_size(searched(tools, "T300", 1_000_000)) == 83
 }
 
+test "a step that can fail doesn't hide it, whichever case comes first" {
+  fallible = reusable("try", "fn(T140) -> [ok: T150 | {each("error", "timeout")}: Why]")
+  tools = converters() + [fallible, required(reusable("back", "fn(T200) -> T100"))]
+  expect first_size(searched(tools, "T300", 1_000_000)) == 83
+}
+
 test "a required component that can't be used ends a search that has endless wirings" {
   unusable = required(reusable("extra", each("Key", "fn(T50) -> Key", "fn(T50, Key) -> T50")))
   outcome = searched(converters() + [unusable], "T300", Limits {}.max_steps)
