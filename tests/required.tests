@@ -149,3 +149,35 @@ test "a wiring that fits max_size only by leaving a component out isn't returned
   tools = ["page: Html", "required clean: fn(Html) -> Html", "render: fn(Html) -> Pdf"]
   expect found(tools, "Pdf", Limits { max_size: 4 }) == ([], :max_size)
 }
+
+const pages = ["required a: Page", "required b: Page", "required c: Page", "required d: Page"]
+
+test "each arm of a wide split can use another required component" {
+  tools = pages[..] + ["season: [autumn | spring | summer | winter]"]
+  expect found(tools, "Page", Limits { max_wirings: 100, max_size: 6 }).0.size == 24
+}
+
+test "a named result is split twice to make room for them" {
+  tools = pages[..] + ["key: Key", "test: fn(Key, Key, Key, Key) -> [off | on]"]
+  limits = Limits { max_wirings: 100, max_size: 16 }
+  (wirings, _) = found(tools, "(Page, Page)", limits, ["[off | on]"])
+
+  // The rest split it once, and have a pair in each arm.
+  expect wirings.count(text => text.starts_with("let")) == 24 and wirings.size == 48
+}
+
+test "a required value can be the argument of a function that was a part" {
+  expect found(["required key: Key", "kit: (Log, fn(Key) -> Row)"], "Row").0
+    == ["let (x0, x1) = kit in x1(key)"]
+}
+
+test "a required value can be the argument of a parameter whose type is settled late" {
+  tools = [
+    "required key: Key",
+    "apply: fn(fn(fn(Log) -> a) -> Done, Box<a>) -> Out",
+    "box: Box<fn(Key) -> Done>",
+    "log: Log",
+  ]
+
+  expect found(tools, "Out", just_one).0 == ["apply(fn(x0) => x0(log)(key), box)"]
+}
