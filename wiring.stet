@@ -109,8 +109,12 @@ pub fn find(
   }
 
   // The search is intricate, so the checker has the last word on what leaves the package.
+  has_required = components.any(component => component.is_required)
   for wiring in found.wirings {
-    check_against(problem, components, wanted, wiring, shareable) catch _ {
+    {
+      check_against(problem, components, wanted, wiring, shareable)
+      if has_required { requirements.check_required(components, wiring) }
+    } catch _ {
       panic("the search built a bad wiring")
     }
   }
@@ -134,6 +138,7 @@ pub fn check(components: [Component], wanted: Type, wiring: Expression, shareabl
   }
 
   check_against(Problem.of(components, wanted, shareable), components, wanted, wiring, shareable)
+  requirements.check_required(components, wiring)
 }
 
 fn check_against(
@@ -145,11 +150,6 @@ fn check_against(
 ) {
   claim if succeeds { is_valid_wiring(components, wanted, wiring, shareable) }
   claim if succeeds { spares_single_use_inputs(components, wiring) }
-  claim if succeeds { uses_all_required(components, wiring) }
-  claim if fails LeftOut(_) {
-    not uses_all_required(components, wiring)
-      and is_valid_wiring(components, wanted, wiring, shareable)
-  }
 
   derivation = typing.check_type(problem, wiring)
   if not audit.confirms(derivation, components, wanted, wiring, shareable, problem) {
@@ -158,7 +158,6 @@ fn check_against(
 
   inputs = components.filter(component => component.is_single_use)
   usage.check_usage(wiring, inputs.map(input => input.name), derivation)
-  requirements.check_required(components, wiring)
 }
 
 // Each node can be given a type, so that the typing rules hold, the whole has the wanted type, and

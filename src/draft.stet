@@ -196,6 +196,7 @@ pub fn Draft.take_due_reviews(edit self, graph: read Graph?) -> List<Review> {
 // Returns the names of the components that it uses and that are in a set.
 pub fn Draft.components_among(self, names: Set<Text>) -> List<Text> {
   var used = List<Text>()
+  if names.is_empty() { return used }
   for slot in @slots {
     if slot?.form is some(:component(name)) and names.has(name) { used.push(name) }
   }

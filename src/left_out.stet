@@ -38,7 +38,7 @@ fn Tracer.needs_on_the_way(
 ) -> List<Lead> {
   catalog = copy @searcher.toolbox.catalog
   var trail = Trail {}, ways_of = List<List<Way>>(), scopes = Set<List<Scheme>>()
-  _ = trail.number_of(whole, edit budget)
+  _ = trail.number_of(whole.goal, whole.bindings, [], edit budget)
   while ways_of.size < trail.leads.size {
     lead = copy trail.leads[ways_of.size]
     var recipes = recipes_for(lead.goal, lead.bindings, catalog.value, edit budget)
@@ -53,8 +53,7 @@ fn Tracer.needs_on_the_way(
     recipes.retain(recipe => not lead.has_been_through(recipe))
     ways_of.push(recipes.map(recipe => {
       needed_by = lead.chain_through(recipe)
-      needs =
-        @leads_for(recipe, needed_by, edit budget).map(need => trail.number_of(need, edit budget))
+      needs = @number_needs(recipe, needed_by, edit trail, edit budget)
       Way { needs, needed_by, is_target: recipe.source is some(name) and names.has(name) }
     }))
   }
@@ -75,21 +74,21 @@ fn Tracer.needs_on_the_way(
 }
 
 // Each need of a generic recipe settles its unknowns for those that come after it.
-fn Tracer.leads_for(
+fn Tracer.number_needs(
   edit self,
   recipe: Recipe,
   needed_by: [Text],
+  edit trail: Trail,
   edit budget: Budget,
-) -> List<Lead> {
-  var leads = List<Lead>(), bindings = copy recipe.bindings
+) -> List<Int> {
+  var numbers = List<Int>(), bindings = copy recipe.bindings
   for goal in recipe.needs.sorted_by(need => need.vagueness(recipe.bindings)) {
-    leads.push(Lead { goal, bindings, needed_by })
-    if recipe.is_generic
-        and leads.size < recipe.needs.size
-        and @attempt(goal, bindings, @steps_per_need(), edit budget) is some(found) {
+    numbers.push(trail.number_of(goal, bindings, needed_by, edit budget))
+    if not recipe.is_generic or numbers.size == recipe.needs.size { continue }
+    if @attempt(goal, bindings, @steps_per_need(), edit budget) is some(found) {
       bindings = found.bindings
     }
   }
 
-  leads
+  numbers
 }

@@ -53,6 +53,7 @@ pub data Problem {
 pub fn Problem.of(components: [Component], wanted: Type, listed: [Type] = []) -> Problem
     fails BadDescription {
   var schemes = Map<Text, Scheme>(), single_use = Set<Text>(), required = Set<Text>()
+  schemes.reserve(components.size)
   for component in components {
     if schemes.has(component.name) { fail :repeated_name(component.name) }
     schemes[component.name] = scheme_of(component.signature, :generic)

@@ -103,7 +103,12 @@ pub fn RouteMap.routes_through(
 }
 
 // Returns the ids of what an offer needs in order to give an outline, or none if it can't.
-pub fn RouteMap.needs_of(edit self, offer: Offer, id: Size, edit budget: Budget) -> List<Size>? {
+pub inline fn RouteMap.needs_of(
+  edit self,
+  offer: Offer,
+  id: Size,
+  edit budget: Budget,
+) -> List<Size>? {
   needs = try @outlines.key_at(id).needs_from(offer, edit budget)
   known = @outlines.size
   ids = needs.map(need => @id_of(need))

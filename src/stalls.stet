@@ -79,13 +79,19 @@ fn Lead.chain_through(self, recipe: Recipe) -> List<Text> {
 // These two are in step, and a goal's number is its position in them.
 type Trail { keys: Set<GoalKey> = Set(), leads: List<Lead> = [] }
 
-// Adds the lead if its goal is new.
-fn Trail.number_of(edit self, take lead: Lead, edit budget: Budget) -> Int {
-  budget.spend(lead.needed_by.size)
-  key = GoalKey.of(lead.goal, lead.bindings, edit budget)
+// Adds a lead if the goal is new.
+fn Trail.number_of(
+  edit self,
+  goal: Goal,
+  bindings: Bindings,
+  needed_by: [Text],
+  edit budget: Budget,
+) -> Int {
+  budget.spend(needed_by.size)
+  key = GoalKey.of(goal, bindings, edit budget)
   if @keys.position(key) is some(number) { return number }
   @keys.put(key)
-  @leads.push(lead)
+  @leads.push(Lead { goal, bindings, needed_by })
   @leads.size - 1
 }
 
@@ -146,7 +152,7 @@ fn Tracer.trace_from(edit self, root: Goal, left_out: Set<Text>, edit budget: Bu
 }
 
 fn Tracer.start_at(edit self, lead: Lead, edit budget: Budget) {
-  @start_count = @trail.number_of(lead, edit budget) + 1
+  @start_count = @trail.number_of(lead.goal, lead.bindings, lead.needed_by, edit budget) + 1
 }
 
 fn Tracer.explore(edit self, number: Size, edit budget: Budget) -> Unmet {
@@ -164,7 +170,7 @@ fn Tracer.explore(edit self, number: Size, edit budget: Budget) -> Unmet {
 
     needed_by = lead.chain_through(recipe)
     unmet.ways.push(recipe.needs.map(goal => {
-      @trail.number_of(Lead { goal, bindings: recipe.bindings, needed_by }, edit budget)
+      @trail.number_of(goal, recipe.bindings, needed_by, edit budget)
     }))
   }
 
