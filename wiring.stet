@@ -132,8 +132,8 @@ pub fn check(components: [Component], wanted: Type, wiring: Expression, shareabl
   claim if succeeds { uses_all_required(components, wiring) }
 
   // A wiring is only refused for leaving a component out if it does, and has no other fault.
-  claim if fails LeftOut(_) {
-    not uses_all_required(components, wiring)
+  claim if fails LeftOut(error) {
+    requirements.is_first_left_out(error.name, components, wiring)
       and is_valid_wiring(components, wanted, wiring, shareable)
   }
 

@@ -12,14 +12,7 @@ pub LeftOut is Shown {
 
 pub fn check_required(components: [Component], wiring: Expression) fails LeftOut {
   claim succeeds == uses_all_required(components, wiring)
-  claim if fails LeftOut(error) {
-    any at, component in components {
-      component.name == error.name
-        and component.is_required
-        and not appears_in(wiring, component.name)
-        and uses_all_required(components[..at], wiring)
-    }
-  }
+  claim if fails LeftOut(error) { is_first_left_out(error.name, components, wiring) }
 
   for component in components {
     if component.is_required and not has_name(wiring, component.name) {
@@ -57,6 +50,15 @@ fn has_name(expression: Expression, name: Text) -> Bool {
 pub spec fn uses_all_required(components: [Component], wiring: Expression) -> Bool {
   every component in components {
     if component.is_required { appears_in(wiring, component.name) }
+  }
+}
+
+pub spec fn is_first_left_out(name: Text, components: [Component], wiring: Expression) -> Bool {
+  any at, component in components {
+    component.name == name
+      and component.is_required
+      and not appears_in(wiring, name)
+      and uses_all_required(components[..at], wiring)
   }
 }
 
