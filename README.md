@@ -3,7 +3,8 @@
 A Stet package that finds the glue between what you have and what you need. Describe your functions
 and values by their types, and name the type that you want. It returns expressions of that type,
 smallest first, or lists the types that are missing. It handles generics, pairs, variants, functions
-as arguments, inputs that may be used only once, and results that are worked out once and shared.
+as arguments, inputs that may be used only once, components that have to be used, and results that
+are worked out once and shared.
 
 Add it with `stet add PATH_TO_THIS_FOLDER local/wiring`, and then:
 
@@ -76,6 +77,40 @@ The rule has a limit. A component that does call its callback just once has to t
 type, as in `serve: fn(Request, Callback) -> Done` with a single-use `reply: Callback`. A component
 is trusted not to copy any other value that it's handed.
 
+## Required components
+The smallest wiring may ignore something that you care about. Wrap any component in `required`, or set
+its `is_required`, and `find` only returns and counts the wirings that use it.
+
+```stet
+components = [
+  reusable("page", "Html"),
+  wiring.required(single_use("clean", "fn(Html) -> Html")),
+  reusable("render", "fn(Html) -> Pdf"),
+]
+
+outcome = wiring.find(components, wiring.parse_type("Pdf"))
+```
+
+```text
+render(clean(page))
+```
+
+A wiring uses a component if its name appears anywhere in it, even in just one arm, in a named result
+or in a function that it builds. So the mark doesn't promise that it runs, or that it affects the
+result. It changes nothing else about the component, and the search adds no padding to get a name in.
+
+`check` fails with `LeftOut`, which names the first required component that a wiring doesn't use. A
+wiring that's ill-typed or breaks a single-use rule is refused for that instead.
+
+If there are wirings but none uses all that's required, the stall lists the types that are missing on
+the way to those components. Then it names the components, with the reason `:required`. Had `clean`
+needed a Policy too, you'd get:
+
+```text
+Policy, for clean, for render: nothing available makes it
+fn(Html, Policy) -> Html: clean is required, and no place was found for it
+```
+
 ## Sharing
 A result that's needed twice is worked out twice, unless you list its type as shareable. `find` and
 `check` both take the list.
@@ -145,6 +180,14 @@ where 10 had a second provider, and ran out of steps 3 times in 20 where 20 did.
 many converters whose results are all listed can do that too, and so can a chain of eight steps whose
 `[ok | error]` results are listed. It helps to list only the types that you need shared.
 
+A required converter that adds 11 calls to that chain of 30 is found among the 50,000 in 0.1 s too. But
+the search may stop at `max_steps` where very many smaller wirings leave a required component out, and
+that component could hide in a pair, an arm, a shared call or a generic result:
+- Among 200 random functions, with one, two or three required, it ran out of steps 0, 1 and 4 times
+  in 40. Where a tenth of them could fail, it did so 4, 12 and 18 times.
+- Six required filters are placed with `id: fn(a) -> a` on offer, but ten aren't. Without it, they are.
+- Where `:none` would do, a required input is carried through five steps that can fail, but not six.
+
 NOTES.md lists the kinds of expression that the search leaves out.
 
 ## What's proved
@@ -155,8 +198,13 @@ These are about the calls that return.
   part, name or parameter that's single-use is evaluated twice, whichever arms are taken and however
   often its functions are called, and no call is handed a single-use function. Only a type that your
   list makes shareable is let off (src/sharing_rules.stet), and an input never is.
+- It uses every required component. `check` only fails with `LeftOut` if one is left out and the two
+  points above hold, and it names the first such in the description.
 - The wirings that `find` returns are in order of size, no two are equal, and they keep to
   `max_wirings` and `max_size`. It ends at `:max_wirings` just when it has that many.
+
+Where no type is listed, the checker finds a single-use mention in an expression just where the rules
+do. With types listed, it's only proved to miss none.
 
 The proofs stop at the rules. They don't show that `check` accepts all that it should, that the rules
 are enough to prevent every reuse, or what a component does with its arguments.
@@ -164,12 +212,13 @@ are enough to prevent every reuse, or what a component does with its arguments.
 **Checked on every call.** Neither type inference nor the search is proved. A proved check confirms
 what each says, and a wrong answer would be a panic.
 - `check` confirms the type that it has inferred for each node, and which of those are shareable.
-- Each wiring goes through `check` before `find` returns it, so the first two points hold for `find`.
+- Each wiring goes through `check` before `find` returns it, so the first three points hold for `find`.
 - `find` doesn't stall at `:exhausted` if a chain makes the wanted type, or at `:max_size` if a small
-  enough one does. At `:exhausted`, no chain makes a type that's listed as missing, unless the reason is
-  a single-use input. A chain only calls reusable functions on reusable values and on other such calls,
-  with the types just as they're written. So this says nothing of wirings that choose a type variable,
-  pass a component that's a function, or build or take apart a value, or of a stall at `:max_steps`.
+  enough one does, so long as nothing is required. At `:exhausted`, no chain makes a type that's listed
+  as missing, unless the reason is a single-use input or a required component.
+  A chain only calls reusable functions on reusable values and on other such calls, with the types just
+  as they're written. So this says nothing of wirings that choose a type variable, pass a component
+  that's a function, or build or take apart a value, or of a stall at `:max_steps`.
   A chain's size is counted without names. Where types are listed, it has to be under `max_size` by 1
   for each function without parameters, up to a fifth of it, since naming such a call can add a node.
 
@@ -180,6 +229,9 @@ what each says, and a wrong answer would be a panic.
 - The four rules for what `find` shares, and that sharing passes no smaller wiring over. A slow model
   puts names into the wirings of those two models, and of searches that have nothing listed, up to size
   20. Wirings are also run on symbols, to see that no shareable call repeats.
+- That requiring components passes over no wiring that uses them. The search is compared with the slow
+  models, and with sifting the wirings of a search that has nothing required.
+- Which required components a stall names, and what it says is missing on the way to them.
 - That a type that's left open isn't shareable. The proof would let it stand for one that is.
 - That a search doesn't give up early. The claims would let any search stop at `:max_steps`. On plain
   converters, tests hold it to a number of steps for each component.

@@ -20,6 +20,14 @@ test "a required component that nothing can use is named" {
     == ["Key: key {no_place}"]
 }
 
+test "what a required function lacks is listed" {
+  tools = ["page: Html", "required once clean: fn(Html, Policy) -> Html", "render: fn(Html) -> Pdf"]
+  expect missing(tools, "Pdf") == [
+    "Policy, for clean, for render: nothing available makes it",
+    "fn(Html, Policy) -> Html: clean {no_place}",
+  ]
+}
+
 test "what a required function lacks is traced to its far end" {
   tools = [
     "page: Html",
