@@ -191,41 +191,46 @@ that component could hide in a pair, an arm, a shared call or a generic result:
 NOTES.md lists the kinds of expression that the search leaves out.
 
 ## What's proved
-These are about the calls that return.
-- Every wiring that `check` accepts has the wanted type, generics included. src/typing_rules.stet says
-  what that means, in terms of your own types.
-- By those same types, it keeps each of the single-use rules above (src/usage_rules.stet). No input,
-  part, name or parameter that's single-use is evaluated twice, whichever arms are taken and however
-  often its functions are called, and no call is handed a single-use function. Only a type that your
-  list makes shareable is let off (src/sharing_rules.stet), and an input never is.
-- It uses every required component. `check` only fails with `LeftOut` if one is left out and the two
-  points above hold, and it names the first such in the description.
-- The wirings that `find` returns are in order of size, no two are equal, and they keep to
-  `max_wirings` and `max_size`. It ends at `:max_wirings` just when it has that many.
+These are about the calls that return. Every wiring that `check` accepts:
+- Has the wanted type, generics included. src/typing_rules.stet says what that means.
+- Keeps each of the single-use rules above (src/usage_rules.stet). No single-use input, part, name or
+  parameter is evaluated twice, whichever arms are taken and however often its functions are called.
+  No call is handed a single-use function. Only a type that your list makes shareable is let off
+  (src/sharing_rules.stet), and an input never is.
+- Has the name of every required component in it. That doesn't mean that the component runs.
 
-Where no type is listed, the checker finds a single-use mention in an expression just where the rules
-do. With types listed, it's only proved to miss none.
+If `check` fails with `LeftOut`, the wiring has no other fault, and the component that's named is the
+first required one that it leaves out.
 
-The proofs stop at the rules. They don't show that `check` accepts all that it should, that the rules
-are enough to prevent every reuse, or what a component does with its arguments.
+The wirings that `find` returns are in order of size, no two are equal, and they keep to `max_wirings`
+and `max_size`. It ends at `:max_wirings` just when it has that many.
 
-**Checked on every call.** Neither type inference nor the search is proved. A proved check confirms
-what each says, and a wrong answer would be a panic.
-- `check` confirms the type that it has inferred for each node, and which of those are shareable.
-- Each wiring goes through `check` before `find` returns it, so the first three points hold for `find`.
-- `find` doesn't stall at `:exhausted` if a chain makes the wanted type, or at `:max_size` if a small
-  enough one does, so long as nothing is required. At `:exhausted`, no chain makes a type that's listed
-  as missing, unless the reason is a single-use input or a required component.
-  A chain only calls reusable functions on reusable values and on other such calls, with the types just
-  as they're written. So this says nothing of wirings that choose a type variable, pass a component
-  that's a function, or build or take apart a value, or of a stall at `:max_steps`.
-  A chain's size is counted without names. Where types are listed, it has to be under `max_size` by 1
-  for each function without parameters, up to a fifth of it, since naming such a call can add a node.
+It isn't proved that `check` is right to refuse a wiring as ill-typed, or for a single-use rule. One
+step of that is: where no type is listed, and given which variables are single-use, it only finds a
+single-use name in an expression that has one. Nor is it proved that the rules prevent every reuse,
+or what a component does with its arguments.
+
+**Checked on every call.** Neither type inference nor the search is proved. Proved code checks these
+parts of their answers, and panics if one is wrong.
+- Before `check` accepts a wiring, it confirms each type that it inferred, and that those it took to be
+  shareable are.
+- `find` checks each wiring as `check` does, so the three points above hold for what it returns.
+- A stall is checked against *chains*. A chain only calls reusable functions, on reusable values and on
+  other such calls, with the types just as they're written. So it never chooses a type variable,
+  passes a component that's a function, or builds or takes apart a value.
+  - If nothing is required, `find` doesn't stall at `:exhausted` where a chain makes the wanted type, or
+    at `:max_size` where such a chain fits that limit. If types are listed, the chain may have to leave
+    up to a fifth of `max_size` spare, for names.
+  - At `:exhausted`, no chain makes a type that's listed as missing, unless the entry blames a
+    single-use input or a required component.
+  - Nothing is checked of a stall at `:max_steps`.
 
 **Only tested:**
-- That no smaller wiring is passed over. On random problems, the search is compared with one slow model
-  up to size 8, and with another that has generics up to size 7. One narrow kind of problem is
-  compared up to size 12, and other large wirings only have examples.
+- That no smaller wiring is passed over, and that none is left at `:exhausted`. Both leave out the kinds
+  that NOTES.md lists, even where only one of those would use a required component. On random problems,
+  the search is compared with one slow model up to size 8, and with another that has generics up to
+  size 7. One narrow kind of problem is compared up to size 12, and other large wirings only have
+  examples.
 - The four rules for what `find` shares, and that sharing passes no smaller wiring over. A slow model
   puts names into the wirings of those two models, and of searches that have nothing listed, up to size
   20. Wirings are also run on symbols, to see that no shareable call repeats.
