@@ -8,13 +8,13 @@ pub fn searched(lines: [Str], listed: [Str], wanted: Str, limits: Limits = Limit
 }
 
 // Returns all of the wirings, as text, of a type that has few.
-fn all(lines: [Str], listed: [Str], wanted: Str) -> List<Text> {
+pub fn all(lines: [Str], listed: [Str], wanted: Str) -> List<Text> {
   :found(wirings, :exhausted) =
     searched(lines, listed, wanted) else panic("the search has to end with some")
   wirings.map(wiring => wiring.text())
 }
 
-fn first(lines: [Str], listed: [Str], wanted: Str) -> Text {
+pub fn first(lines: [Str], listed: [Str], wanted: Str) -> Text {
   outcome = searched(lines, listed, wanted, Limits { max_wirings: 1 })
   :found(wirings, _) = outcome else panic("there's a wiring")
   wirings[0].text()
