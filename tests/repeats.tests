@@ -8,7 +8,8 @@ import /src/typing
 import /wiring { Expression, Limits, find }
 import ./generic_model { children_of, with_children }
 import ./worlds {
-  application_world, box_world, sharing_world, wild_world, with_generics, with_sharing,
+  World, application_world, box_world, settings_world, sharing_world, wild_world, with_generics,
+  with_sharing,
 }
 
 // A call that has values in place of its variables, and the id of its type.
@@ -28,12 +29,19 @@ fn value_of(expression: Expression, values: [Expression], own_count: Size = 0) -
 
 type Runner { types: read Derivation, symbols: Int = 0 }
 
-// Returns how often each is done on its worst path, if each function is called twice.
+fn Runner.new_symbol(edit self) -> Expression {
+  @symbols += 1
+  :component("symbol {@symbols}")
+}
+
+// Returns how often each is done on its worst path, if each function is called twice. `round` is a
+// symbol for the present call of the innermost function.
 fn Runner.run(
   edit self,
   expression: Expression,
   node: TypedNode,
   values: [Expression],
+  round: Expression = :unit,
 ) -> Map<Work, Int> {
   var done = Map<Work, Int>(), in_arms = Map<Work, Int>()
   if expression is :call(_, _) and @types.is_shareable[node.type_id] {
@@ -42,13 +50,17 @@ fn Runner.run(
 
   for index, part in parts_of(expression) {
     for _ in 0..if expression is :function(_, _) { 2 } else { 1 } {
-      added = List.filled_by(part.added, _ => {
-        if expression is :let(value, _) { return value_of(value, values) }
-        @symbols += 1
-        Expression.component("symbol {@symbols}")
+      added = List.filled_by(part.added, at => match expression {
+        :let(value, _) => value_of(value, values)
+        :unpack(value, _) | :split(value, _) => {
+          place = "variable {at} of body {index} of type {node.parts[0].type_id}"
+          Expression.case(place, :pair(round, value_of(value, values)))
+        }
+        else => @new_symbol()
       })
 
-      for work, times in @run(part.expression, node.parts[index], values + added) {
+      inner = if expression is :function(_, _) { @new_symbol() } else { round }
+      for work, times in @run(part.expression, node.parts[index], values + added, inner) {
         if expression is :split(_, _) and index > 0 {
           in_arms[work] = max(times, in_arms.get(work) else 0)
         } else {
@@ -60,6 +72,16 @@ fn Runner.run(
 
   for work, times in in_arms { done.get_or_insert(work, 0) += times }
   done
+}
+
+fn types_in(world: World, wiring: Expression) -> Derivation {
+  typing.check_type(Problem.of(world.components, world.wanted, world.shareable), wiring)
+}
+
+pub fn repeats_work(world: World, wiring: Expression) -> Bool {
+  types = types_in(world, wiring)
+  var runner = Runner { types }
+  runner.run(wiring, types.root, []).any((_, times) => times > 1)
 }
 
 fn names_only_shareable_calls(expression: Expression, node: TypedNode, types: Derivation) -> Bool {
@@ -78,20 +100,17 @@ test "no wiring works a shareable result out twice, or names any other" (seed: u
   world = each(
     box_world(seed),
     application_world(seed),
+    settings_world(seed),
+    with_generics(settings_world(seed), seed),
     with_sharing(wild_world(seed), seed),
     with_sharing(with_generics(sharing_world(seed), seed), seed),
   )
 
   limits = Limits { max_wirings: 40, max_steps: 200_000 }
   :found(wirings, _) = find(world.components, world.wanted, limits, world.shareable) else return
-  problem = Problem.of(world.components, world.wanted, world.shareable)
   for wiring in wirings {
-    types = typing.check_type(problem, wiring)
-    var runner = Runner { types }
-    if runner.run(wiring, types.root, []).any((_, times) => times > 1) {
-      panic("{wiring} repeats a call")
-    }
-
+    if repeats_work(world, wiring) { panic("{wiring} repeats a call") }
+    types = types_in(world, wiring)
     expect names_only_shareable_calls(wiring, types.root, types)
   }
 }

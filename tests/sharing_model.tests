@@ -1,16 +1,18 @@
 // A slow model of sharing. It takes the wirings that the other models build, and puts in the names
-// that README.md's rules ask for, one at a time, by comparing calls as they're written.
+// that README.md's rules ask for, one at a time, by comparing calls as they're written. Then it
+// drops the wirings that still repeat a call when they're run.
 
 import /wiring { Component, Expression, Limits, Positive, Type, find }
 import ./generic_model {
   Instance, children_of, instances_in, is_padded, placeless, untagged, with_children,
 }
 import ./model { is_allowed_in, passes_check, wirings_up_to }
+import ./repeats { repeats_work }
 import ./single_use_model { instance_keeps_single_use_rules }
 import ./typed { Typed, is_shareable, typed }
 import ./worlds {
-  World, application_world, box_world, callback_world, concrete_world, generic_world, sharing_world,
-  wild_world, with_generics, with_required, with_sharing,
+  World, application_world, box_world, callback_world, concrete_world, generic_world,
+  settings_world, sharing_world, wild_world, with_generics, with_required, with_sharing,
 }
 
 // What makes two calls the same.
@@ -160,7 +162,7 @@ fn compare_with_model(world: World, max_size: Positive, unnamed: [Expression], w
     }
   }
 
-  expected.retain(wiring => is_allowed_in(world, wiring))
+  expected.retain(wiring => is_allowed_in(world, wiring) and not repeats_work(world, wiring))
 
   found = wirings_in(world, max_size)
   expect Set.of(found.map(wiring => written_out(wiring))).size == found.size
@@ -192,7 +194,8 @@ test "they agree where some components are required too" (seed: u64) {
 
 // The model can't build wirings this large, so they come from a search that has nothing listed.
 test "they agree on wirings that are large enough for several names and arms" (seed: u64) {
-  (world, size) = each((sharing_world(seed), 16), (application_world(seed), 20))
+  (world, size) =
+    each((sharing_world(seed), 16), (application_world(seed), 20), (settings_world(seed), 18))
   components = world.components.map(item => Component { ..item, is_single_use: false })
   compare_with_model(
     world,
@@ -223,7 +226,7 @@ fn compare_with_generic_model(world: World, max_size: Positive) {
       panic("the checker and the model disagree about {wiring}")
     }
 
-    if not is_allowed or wiring.size() > max_size { continue }
+    if not is_allowed or wiring.size() > max_size or repeats_work(world, wiring) { continue }
     returned = by_plain.get(instance.wiring) else panic("{wiring} was passed over")
     expect marked(returned) == marked(wiring) or returned.size() < wiring.size()
   }

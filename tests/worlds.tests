@@ -318,3 +318,54 @@ pub fn box_world(seed: u64) -> World {
   world.shareable.append([parse_type("Box<a>"), parse_type("B")])
   world
 }
+
+// Each of these gives a B, but only once a value has been taken apart.
+const settings: List<List<Str>> = [
+  ["[left: A | right: E]", "fn(A) -> B", "fn(E) -> B"],
+  ["[left: A | right: B]", "fn(A) -> B"],
+  ["[only: A]", "fn(A) -> B"],
+  ["[only: (A, E)]", "fn(E) -> B"],
+  ["(A, E)", "fn(A) -> B"],
+  ["(A, [only: E])", "fn(E) -> B"],
+  ["fn() -> [only: A]", "fn(A) -> B"],
+  ["fn() -> (A, E)", "fn(E) -> B"],
+  ["[only: fn() -> B]"],
+  ["fn(fn(D) -> D) -> [only: A]", "fn(A) -> B"],
+  ["[only: A]", "fn(A, fn(D) -> D) -> B"],
+]
+
+// Each of these wants a B twice, or in a function.
+const clients = [
+  "fn(B, B) -> C",
+  "fn(B) -> C",
+  "fn(fn() -> B) -> C",
+  "fn(fn(A) -> B, B) -> C",
+  "fn(fn(fn() -> B) -> B) -> C",
+]
+
+// Returns a world with no type variables, in which shareable calls need payloads and parts.
+pub fn settings_world(seed: u64) -> World {
+  var rng = random.new(seed)
+  signatures = settings[rng.below(settings.size)] + [clients[rng.below(clients.size)]]
+  components = List.filled_by(signatures.size, index => Component {
+    name: "c{index}",
+    signature: parse_type(signatures[index]),
+    is_single_use: rng.below(12) == 0,
+  })
+
+  wanted = [
+    "C",
+    "(B, B)",
+    "(B, C)",
+    "fn(D) -> B",
+    "fn(D) -> C",
+    "(fn() -> B, B)",
+    "fn([only: A]) -> (B, B)",
+    "fn((A, E)) -> fn() -> B",
+    "fn([left: D | right: D]) -> B",
+  ]
+  var world =
+    with_sharing(World { components, wanted: parse_type(wanted[rng.below(wanted.size)]) }, seed)
+  world.shareable.push_unique(parse_type("B"))
+  world
+}
