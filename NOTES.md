@@ -1,9 +1,7 @@
 # Notes
 
 ## Open questions about the spec
-- **What should a stall say if there are wirings, but none uses all that's required?** We list the types
-  that are missing on the routes to the components that were left out. Then we name those components,
-  each with the reason `:required` and its own type, which isn't a missing one.
+None.
 
 ## Rules that must always hold
 1. Every wiring that I get has the type that I asked for, and the included checker agrees.
@@ -18,7 +16,8 @@
 7. No wiring hands a single-use function to another function, whether bare, wrapped or made from a
    single-use input. A value of a shareable type counts as made from nothing single-use.
 8. No wiring that I get repeats a shareable call on any path, or has one inside a function that it
-   builds, unless the call needs a variable from inside that function.
+   builds, unless the call needs a variable from inside that function. Two splits or unpackings of the
+   same value give the same payloads or parts.
 9. Only the types that I list are shared. With nothing listed, sharing changes no outcome and slows no
    search.
 10. Every wiring that I get uses every component that I require. Rules 3 and 5 are about the wirings
@@ -67,6 +66,8 @@ Of outcomes:
 - Each missing type is listed once, nearest first, with those that some cases give at the end. Where
   a generic argument could have several types, the list follows just the one with the smallest value.
 - A single-use input is only blamed when nothing else is missing.
+- If there are wirings, but none uses all that's required, a stall lists the types that are missing on
+  the routes to the components that were left out, and then those components, each with its own type.
 - A required component is only blamed if there's a wiring without it, were every input reusable. Where
   several can't be used together, the later ones in the description are blamed.
 

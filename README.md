@@ -151,7 +151,9 @@ from. An input is still consumed at most once on any path, and never inside a fu
 
 A call is shareable if its result's type is. `check` doesn't ask for these, but in what `find` returns:
 - No shareable call is written twice on one path, with the same arguments and type. Separate arms are
-  separate paths.
+  separate paths. Two splits or unpackings of the same value give the same payloads or parts, and values
+  are the same if they have the same type and are written alike, once names are written out. So a value
+  is split once, around all that shares a call on its payload.
 - No shareable call stands inside a function that the wiring builds, unless it needs a variable from
   inside that function. So you get `let x0 = derive(key) in fn(x1) => sign(x0, x1)`.
 - Only shareable calls are named, and only where those two rules need it. A name goes at the start of

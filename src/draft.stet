@@ -109,6 +109,8 @@ pub type Draft {
   pub readonly given_count: Size,
   pub bindings: Bindings,
   pub reviews: List<Review> = [],
+  // Whether it takes a value apart on a guess at its type.
+  pub has_guess: Bool = false,
 }
 
 pub fn Draft.new(goal: Goal, take bindings: Bindings) -> Draft {

@@ -8,6 +8,7 @@ import ./graph { Graph }
 import ./layout { lay_out }
 import ./padding { is_padded_as_written }
 import ./problem { Problem }
+import ./repeats { repeats_a_call }
 import ./typing
 import ./usage
 
@@ -42,6 +43,7 @@ pub fn finished(
     is_refused = has_unshared
       or is_padded_as_written(layout.expression, types.root)
       or not usage.allows(layout.expression, inputs, types)
+      or repeats_a_call(layout.expression, types, edit budget)
     return if is_refused { none } else { layout.expression }
   }
 }

@@ -52,6 +52,12 @@ pub fn Vertex.bound_by(self, index: Size) -> Size? {
   }
 }
 
+// Returns the block that binds a variable, and the variable's position among that block's own.
+pub fn Vertex.binding_of(self, position: Size) -> (Size, Size) {
+  block = @scope.value[position]
+  (block, position - (@scope.value.find(block) else panic("it's there")))
+}
+
 // It has a vertex for each slot.
 pub type Graph {
   pub readonly vertices: List<Vertex>,
@@ -159,6 +165,30 @@ pub fn Graph.is_fork(self, slot: Size) -> Bool {
 // Whether one node was built inside another.
 pub fn Graph.encloses(self, outer: Size, inner: Size) -> Bool {
   @vertices[outer].first_number < @vertices[inner].first_number <= @vertices[outer].last_number
+}
+
+// Whether neither of two nodes was built in another arm of a split than the other.
+pub fn Graph.share_a_path(self, left: Size, right: Size) -> Bool {
+  var child = left
+  while child != 0 and not @encloses(@vertices[child].parent, right) {
+    child = @vertices[child].parent
+  }
+
+  outer = @vertices[@vertices[child].parent]
+  if outer.node?.form is not some(:split(_)) { return true }
+  subject = outer.children[0]
+  [left, right].any(slot => slot == subject or @encloses(subject, slot))
+}
+
+// Returns the value whose payload or halves a block binds, if it's an arm or an unpacking's body.
+pub fn Graph.subject_of(self, block: Size) -> Size? {
+  binder = @vertices[@vertices[block].parent]
+  if block == 0 or binder.is_function() { none } else { binder.children[0] }
+}
+
+// Returns a node's position among the children of the one that it was built for.
+pub fn Graph.position_of(self, slot: Size) -> Size {
+  slot - (@vertices[@vertices[slot].parent].node?.first_child else panic("it has children"))
 }
 
 // Whether a node uses no variable that's bound inside another, as far as it's built.

@@ -123,9 +123,8 @@ fn Writer.operand(edit self, slot: Size, depth: Size, edit budget: Budget) -> Ex
   vertex = graph.vertices[slot]
   node = vertex.node else return :unit
   if node.form is :variable(position) {
-    block = vertex.scope.value[position]
-    first = vertex.scope.value.find(block) else panic("it's there")
-    return :variable(@positions[block] + position - first)
+    (block, offset) = vertex.binding_of(position)
+    return :variable(@positions[block] + offset)
   }
 
   var parts = List<Expression>()

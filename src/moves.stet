@@ -118,6 +118,7 @@ fn Mover.use_value(
 // Takes a value of unknown type apart, on the guess that it has a certain shape.
 fn Mover.guess(edit self, take draft: Draft, value: Term, guess: Scheme, edit budget: Budget) {
   budget.spend(draft.size())
+  draft.has_guess = true
   guessed = draft.bindings.instantiate(guess)
   if draft.bindings.unify(value, guessed, edit budget) and guessed is :known(shape) {
     // There's no second guess, since a generic function's result would invite one without end.

@@ -10,6 +10,7 @@ import ./layout { lay_out, sketch_of }
 import ./moves { Opening, Toolbox }
 import ./padding { is_padded }
 import ./problem { Problem }
+import ./repeats { is_sure_to_repeat }
 import ./reuse { builds_a_call_twice, is_ready_for, reuses_for, take_hole_if_shared }
 import ./spellings { Spellings }
 import ./terms { Bindings, Scheme }
@@ -197,6 +198,7 @@ fn Searcher.visit(
   // These cost more than the other tests, so they come after them.
   is_refused = if graph is some(linked) {
     builds_a_call_twice(draft, linked, edit budget)
+      or (walk.is_whole and is_sure_to_repeat(draft, linked, problem, edit budget))
       or overuses_if_shared(draft, linked, problem, walk.single_use, edit budget)
   } else {
     hands_on_function(draft, problem, walk.single_use, edit budget)

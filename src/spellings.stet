@@ -10,8 +10,10 @@ pub type Spellings { parts: Set<Spelling>, wirings: Set<Size> }
 data Spelling { words: List<Text>, parts: List<Size> }
 
 // What a variable stands for once names are written out.
-type Meaning =
+pub type Meaning =
   | variable(Size)
+  // A variable from outside the expression, by a number that the caller chooses.
+  | symbol(Size)
   // A named value, and its number at each depth where it has been written out.
   | value(Expression, Map<Size, Size>)
 
@@ -24,9 +26,9 @@ pub fn Spellings.add(edit self, wiring: Expression, edit budget: Budget) -> Bool
   @wirings.add(number)
 }
 
-// `depth` counts the variables in scope that aren't names.
+// `depth` counts the variables in scope that aren't names or symbols.
 // allow(may-not-terminate): Each call spends from the budget.
-fn Spellings.number_of(
+pub fn Spellings.number_of(
   edit self,
   expression: Expression,
   edit scope: List<Meaning>,
@@ -67,6 +69,10 @@ fn Spellings.number_of_variable(
 
   if scope[position] is :variable(written) {
     return @intern(Spelling { words: words_for(:variable(written)), parts: [] })
+  }
+
+  if scope[position] is :symbol(symbol) {
+    return @intern(Spelling { words: ["symbol", "{symbol}"], parts: [] })
   }
 
   if scope[position] is :value(_, numbers) and numbers.get(depth) is some(number) { return number }

@@ -35,7 +35,7 @@ fn Runner.new_symbol(edit self) -> Expression {
 }
 
 // Returns how often each is done on its worst path, if each function is called twice. `round` is a
-// symbol for the present call of the innermost function.
+// symbol that sets a function's second call apart.
 fn Runner.run(
   edit self,
   expression: Expression,
@@ -49,7 +49,7 @@ fn Runner.run(
   }
 
   for index, part in parts_of(expression) {
-    for _ in 0..if expression is :function(_, _) { 2 } else { 1 } {
+    for turn in 0..if expression is :function(_, _) { 2 } else { 1 } {
       added = List.filled_by(part.added, at => match expression {
         :let(value, _) => value_of(value, values)
         :unpack(value, _) | :split(value, _) => {
@@ -59,7 +59,7 @@ fn Runner.run(
         else => @new_symbol()
       })
 
-      inner = if expression is :function(_, _) { @new_symbol() } else { round }
+      inner = if turn > 0 { @new_symbol() } else { round }
       for work, times in @run(part.expression, node.parts[index], values + added, inner) {
         if expression is :split(_, _) and index > 0 {
           in_arms[work] = max(times, in_arms.get(work) else 0)
