@@ -54,3 +54,54 @@ test "the payloads of two values of one type aren't the same" {
     "match b {once}",
   ]
 }
+
+const pair_tools = ["cfg: (Url, Port)", "connect: fn(Url, Port) -> Db"]
+const handler = "h: fn(Db, Req) -> Resp"
+
+test "a handler connects once, though its configuration is a pair" {
+  only = "let (x0, x1) = cfg in let x2 = connect(x0, x1) in fn(x3) => h(x2, x3)"
+  expect all(pair_tools[..] + [handler], ["Db"], "fn(Req) -> Resp") == [only]
+  expect wired(only).size() == 12
+}
+
+test "a handler connects once, though its configuration is a variant" {
+  only = `match cfg { :file(x0) => let x1 = open(x0) in fn(x2) => h(x1, x2); :url(x0) => let x1 = connect(x0) in fn(x2) => h(x1, x2) }`
+  expect all(shop()[..3] + [handler], ["Db"], "fn(Req) -> Resp") == [only]
+  expect wired(only).size() == 20
+}
+
+test "map doesn't connect for each document" {
+  tools = pair_tools[..]
+    + ["docs: List<Doc>", "map: fn(List<a>, fn(a) -> b) -> List<b>", "save: fn(Db, Doc) -> Id"]
+
+  best = "let (x0, x1) = cfg in let x2 = connect(x0, x1) in map(docs, fn(x3) => save(x2, x3))"
+  expect searched(tools, ["Db"], "List<Id>") is :found(wirings, _) and wirings[0].text() == best
+  expect wired(best).size() == 15
+}
+
+test "a call stays in a function if it needs the parts of a parameter" {
+  expect all([pair_tools[1], "ping: fn(Db) -> Resp"], ["Db"], "fn((Url, Port)) -> Resp")
+    == ["fn(x0) => let (x1, x2) = x0 in ping(connect(x1, x2))"]
+}
+
+test "it leaves an inner function, whose parameters it doesn't need" {
+  expect all([pair_tools[1], handler], ["Db"], "fn((Url, Port)) -> fn(Req) -> Resp")
+    == ["fn(x0) => let (x1, x2) = x0 in let x3 = connect(x1, x2) in fn(x4) => h(x3, x4)"]
+}
+
+test "it stays in an inner function whose parameter it needs, though it needs none of the outer's" {
+  expect all(["connect: fn(Url) -> Db"], ["Db"], "fn(Req) -> fn(Url) -> (Req, Db)")
+    == ["fn(x0) => fn(x1) => (x0, connect(x1))"]
+}
+
+test "an outside value may be taken apart in a function, for a call that isn't shareable" {
+  expect all(pair_tools[..] + [handler], ["Resp"], "fn(Req) -> Resp")
+    .has("fn(x0) => let (x1, x2) = cfg in h(connect(x1, x2), x0)")
+}
+
+test "the checker still accepts a handler that connects on every request" {
+  wiring = wired("fn(x0) => let (x1, x2) = cfg in h(connect(x1, x2), x0)")
+  check(described(pair_tools[..] + [handler]), parse_type("fn(Req) -> Resp"), wiring, parsed([
+    "Db",
+  ]))
+}
