@@ -34,14 +34,12 @@ fn Runner.new_symbol(edit self) -> Expression {
   :component("symbol {@symbols}")
 }
 
-// Returns how often each is done on its worst path, if each function is called twice. `round` is a
-// symbol that sets a function's second call apart.
+// Returns how often each is done on its worst path, if each function is called twice.
 fn Runner.run(
   edit self,
   expression: Expression,
   node: TypedNode,
   values: [Expression],
-  round: Expression = :unit,
 ) -> Map<Work, Int> {
   var done = Map<Work, Int>(), in_arms = Map<Work, Int>()
   if expression is :call(_, _) and @types.is_shareable[node.type_id] {
@@ -49,18 +47,17 @@ fn Runner.run(
   }
 
   for index, part in parts_of(expression) {
-    for turn in 0..if expression is :function(_, _) { 2 } else { 1 } {
+    for _ in 0..if expression is :function(_, _) { 2 } else { 1 } {
       added = List.filled_by(part.added, at => match expression {
         :let(value, _) => value_of(value, values)
         :unpack(value, _) | :split(value, _) => {
           place = "variable {at} of body {index} of type {node.parts[0].type_id}"
-          Expression.case(place, :pair(round, value_of(value, values)))
+          Expression.case(place, value_of(value, values))
         }
         else => @new_symbol()
       })
 
-      inner = if turn > 0 { @new_symbol() } else { round }
-      for work, times in @run(part.expression, node.parts[index], values + added, inner) {
+      for work, times in @run(part.expression, node.parts[index], values + added) {
         if expression is :split(_, _) and index > 0 {
           in_arms[work] = max(times, in_arms.get(work) else 0)
         } else {
