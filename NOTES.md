@@ -1,7 +1,8 @@
 # Notes
 
 ## Open questions about the spec
-None.
+- **Must a shareable call in nested functions need a parameter of each?** We only ask that of the
+  innermost. In `fn(x0) => fn(x1) => connect(x1)`, the call doesn't need `x0`, but has nowhere else to go.
 
 ## Rules that must always hold
 1. Every wiring that I get has the type that I asked for, and the included checker agrees.
@@ -16,8 +17,9 @@ None.
 7. No wiring hands a single-use function to another function, whether bare, wrapped or made from a
    single-use input. A value of a shareable type counts as made from nothing single-use.
 8. No wiring that I get repeats a shareable call on any path, or has one inside a function that it
-   builds, unless the call needs a variable from inside that function. Two splits or unpackings of the
-   same value give the same payloads or parts.
+   builds, unless the call needs one of that function's parameters, directly or through parts, payloads
+   or names that come from one. Two splits or unpackings of the same value give the same payloads or
+   parts.
 9. Only the types that I list are shared. With nothing listed, sharing changes no outcome and slows no
    search.
 10. Every wiring that I get uses every component that I require. Rules 3 and 5 are about the wirings

@@ -154,8 +154,10 @@ A call is shareable if its result's type is. `check` doesn't ask for these, but 
   separate paths. Two splits or unpackings of the same value give the same payloads or parts, and values
   are the same if they have the same type and are written alike, once names are written out. So a value
   is split once, around all that shares a call on its payload.
-- No shareable call stands inside a function that the wiring builds, unless it needs a variable from
-  inside that function. So you get `let x0 = derive(key) in fn(x1) => sign(x0, x1)`.
+- No shareable call stands inside a function that the wiring builds, unless it needs one of that
+  function's parameters, directly or through parts, payloads or names that come from one. So you get
+  `let x0 = derive(key) in fn(x1) => sign(x0, x1)`, and if the key is a part or a payload of an outside
+  value, that's taken apart before the function. Of nested functions, only the innermost counts.
 - Only shareable calls are named, and only where those two rules need it. A name goes at the start of
   the innermost arm or body that will do, or else of the wiring.
 - No two wirings are the same once their names are written out. Their order and `max_size` go by the

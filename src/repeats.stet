@@ -4,18 +4,64 @@
 
 import ./budget { Budget }
 import ./derivation { Derivation, TypedNode }
-import ./draft { Draft }
 import ./expression { Expression, parts_of }
-import ./graph { Graph, Vertex }
-import ./problem { Problem }
 import ./spellings { Meaning, Spellings }
-import ./terms { Bindings }
 import ./type_table { TypeId }
 
+// Whether it has a shareable call twice on one path, or one that's the same on every call of the
+// function that it stands in.
 pub fn repeats_a_call(wiring: Expression, types: Derivation, edit budget: Budget) -> Bool {
   if wiring.count(node => node is :unpack(_, _) | :split(_, _)) == 0 { return false }
   var finder = Finder { types }
-  finder.calls_in(wiring, types.root, edit budget) is none
+  has_stranded_call(wiring, types.root, types, [], is_in_function: false, edit budget)
+    or finder.calls_in(wiring, types.root, edit budget) is none
+}
+
+// Whether a shareable call needs none of the parameters of the innermost function around it. Inside
+// a function, `varies` says of each variable whether it comes from one of those.
+fn has_stranded_call(
+  expression: Expression,
+  node: TypedNode,
+  types: Derivation,
+  varies: [Bool],
+  is_in_function: Bool,
+  edit budget: Budget,
+) -> Bool {
+  if is_in_function
+      and expression is :call(_, _)
+      and types.is_shareable[node.type_id]
+      and not mentions_any(expression, varies, edit budget) {
+    return true
+  }
+
+  if expression is :function(count, body) {
+    inside = List.filled(varies.size, false) + List.filled(count, true)
+    return has_stranded_call(body, node.parts[0], types, inside, is_in_function: true, edit budget)
+  }
+
+  does_value_vary = expression is :let(value, _) | :unpack(value, _) | :split(value, _)
+    and mentions_any(value, varies, edit budget)
+  for index, part in parts_of(expression) {
+    inside = varies + List.filled(part.added, does_value_vary)
+    if has_stranded_call(
+      part.expression,
+      node.parts[index],
+      types,
+      inside,
+      is_in_function,
+      edit budget,
+    ) {
+      return true
+    }
+  }
+
+  false
+}
+
+// `flags` has one for each variable in scope.
+fn mentions_any(expression: Expression, flags: [Bool], edit budget: Budget) -> Bool {
+  budget.spend(expression.size())
+  expression.count(node => node is :variable(position) and flags.get(position) == true) > 0
 }
 
 // Two values are the same if they have the same type, and are spelled alike.
@@ -97,77 +143,4 @@ fn Finder.meaning_of(
 
   @symbols.put(symbol)
   :symbol(@symbols.position(symbol) else panic("it's there"))
-}
-
-// Whether a draft is sure to make a call twice, however its holes are filled. This only saves time.
-pub fn is_sure_to_repeat(
-  draft: Draft,
-  graph: Graph,
-  problem: Problem,
-  edit budget: Budget,
-) -> Bool {
-  // The checker's types can be more open than those that come from a guess.
-  if draft.has_guess { return false }
-
-  calls = graph.order.filter(slot => {
-    vertex = graph.vertices[slot]
-    vertex.verdict is :yes
-      and vertex.is_complete
-      and vertex.needs.any(block => graph.subject_of(block) is not none)
-  })
-
-  twins = Twins { graph, bindings: draft.bindings, problem }
-  for later, slot in calls {
-    for earlier in calls[..later] {
-      if twins.are_same(earlier, slot, edit budget) and graph.share_a_path(earlier, slot) {
-        return true
-      }
-    }
-  }
-
-  false
-}
-
-data Twins { graph: read Graph, bindings: read Bindings, problem: read Problem }
-
-// Whether two complete nodes are sure to be the same value.
-fn Twins.are_same(self, left: Size, right: Size, edit budget: Budget) -> Bool {
-  if left == right { return true }
-  if not @are_alike(left, right, edit budget) { return false }
-  match (@graph.vertices[left].node?.form, @graph.vertices[right].node?.form) {
-    (some(:call(a)), some(:call(b))) => @bindings.are_same(a.output(), b.output(), edit budget)
-    (some(:component(name)), _) => @problem.components[name].unknown_count == 0
-    else => true
-  }
-}
-
-// Whether they're written alike, taking the payloads and parts of the same value to be alike.
-// allow(may-not-terminate): Each call spends from the budget.
-fn Twins.are_alike(self, left: Size, right: Size, edit budget: Budget) -> Bool {
-  budget.spend()
-  graph = @graph
-  (a, b) = (graph.vertices[left], graph.vertices[right])
-  (some(first), some(second)) = (a.node, b.node) else return false
-  if left == right { return true }
-  match (first.form, second.form) {
-    (:variable(p), :variable(q)) => {
-      ((block, offset), (other, other_offset)) = (a.binding_of(p), b.binding_of(q))
-      if offset != other_offset { return false }
-      if block == other { return true }
-      (some(subject), some(twin)) =
-        (graph.subject_of(block), graph.subject_of(other)) else return false
-      graph.position_of(block) == graph.position_of(other) and @are_same(subject, twin, edit budget)
-    }
-    (:call(_), :call(_)) => @have_alike_children(a, b, edit budget)
-    else => first.form == second.form and @have_alike_children(a, b, edit budget)
-  }
-}
-
-fn Twins.have_alike_children(self, a: Vertex, b: Vertex, edit budget: Budget) -> Bool {
-  if a.children.size != b.children.size { return false }
-  for index, child in a.children {
-    if not @are_alike(child, b.children[index], edit budget) { return false }
-  }
-
-  true
 }

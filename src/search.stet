@@ -10,9 +10,9 @@ import ./layout { lay_out, sketch_of }
 import ./moves { Opening, Toolbox }
 import ./padding { is_padded }
 import ./problem { Problem }
-import ./repeats { is_sure_to_repeat }
 import ./reuse { builds_a_call_twice, is_ready_for, reuses_for, take_hole_if_shared }
 import ./spellings { Spellings }
+import ./sure_repeats { is_sure_to_repeat }
 import ./terms { Bindings, Scheme }
 import ./typing
 import ./usage
