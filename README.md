@@ -177,6 +177,11 @@ more. With nine list functions such as `map`, `fold` and `zip` on offer, a wirin
 builds a function takes 0.5 s, and much larger ones are out of reach. Steps take longer where a type
 has thousands of parts.
 
+A form with up to eight `[ok | error]` values, and one function that takes all of their payloads, is
+wired within the default steps, whatever the cases are called. Each value nearly triples the work, so
+seven take 0.1 s at most. Ten are within reach if the failing case's name sorts the same way in all of
+them. If the values are required it's six, and if they're the results of calls it's five.
+
 With sharing, a wiring of size 92 that would have size 32,836 written out takes 2 ms. But the smallest
 shared wiring is hard to find where many shareable types can each be made from different things, and
 the search may then stop at `max_steps`. Among 25 services that need each other, it took at most 0.3 s

@@ -68,8 +68,9 @@ fn Review.slot(self) -> Size {
 }
 
 pub type Role =
-  // A whole wiring, a function's body or an arm.
+  // A whole wiring or a function's body.
   | block
+  | arm
   | unpack_body
   // An argument, a payload or half of a pair.
   | operand

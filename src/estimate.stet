@@ -2,8 +2,9 @@
 // the drafts that are too large for its current pass, and drop those that can never be completed.
 // A bound that's too low only costs time, but one that's too high loses wirings.
 
-part required_estimate, shared_estimate
+part learned_estimate, required_estimate, shared_estimate
 
+import ./attempts { Attempt, Extent }
 import ./budget { Budget }
 import ./draft { Draft, Goal, Hole }
 import ./graph { Graph }
@@ -37,6 +38,8 @@ const highest_cost = 1 << 32
 data CostTable {
   offers: List<Offer>,
   costs: Map<Size, Costs> = Map(),
+  // The least sizes of the arms that the search has failed to fill, or none for one that can't be.
+  lessons: Map<ArmKey, Extent?> = Map(),
   // These two are only filled in where some types are shareable.
   cores: Map<Size, Frozen<Core>> = Map(),
   one_way: Map<Size, Bool> = Map(),
@@ -90,7 +93,8 @@ fn Estimate.unshared(self) -> Int { max(@first.unshared, @last.unshared) }
 fn Estimator.estimate(edit self, goal: Goal, bindings: Bindings, edit budget: Budget) -> Estimate? {
   table = @table_for(goal.scope.variables, bindings, edit budget)
   id = @map.id_of(Outline.of(goal.wanted, bindings))
-  @estimate_in(table, id, edit budget)
+  estimate = try @estimate_in(table, id, edit budget)
+  @tables.value_at(table).with_lesson(estimate, goal, bindings, edit budget)
 }
 
 // Returns the position of the table for a scope that has these variables.

@@ -162,6 +162,8 @@ pub fn Graph.is_fork(self, slot: Size) -> Bool {
   vertex.is_alone and vertex.node?.form is some(:split(_)) and @is_complete(vertex.children[0])
 }
 
+pub fn Graph.has_shareable_call(self) -> Bool { @vertices.any(vertex => vertex.verdict is not :no) }
+
 // Whether one node was built inside another.
 pub fn Graph.encloses(self, outer: Size, inner: Size) -> Bool {
   @vertices[outer].first_number < @vertices[inner].first_number <= @vertices[outer].last_number

@@ -157,7 +157,7 @@ fn Mover.open(
   groups: [List<Term>],
 ) {
   Goal { wanted, scope, .. } = @hole.goal
-  role: Role = if form is :unpack { :unpack_body } else { :block }
+  role: Role = if form is :unpack { :unpack_body } else { :arm }
   subject = Subject { slot: draft.size(), term: :known(shape), depth: scope.variables.size }
   bodies = groups.map(group => Goal { wanted, scope: scope.adding(group, [subject]), role })
   draft.wrap(@hole.slot, form, bodies)

@@ -1,5 +1,6 @@
 // Finds wirings from the smallest up, by a depth-first pass over the drafts for each size in turn.
 
+import ./attempts { Attempts, Extent }
 import ./budget { Budget, OutOfSteps }
 import ./draft { Draft, Goal, Hole }
 import ./estimate { Estimator }
@@ -107,7 +108,7 @@ pub fn Searcher.complete(
 }
 
 // An opening's moves are only made when their turn comes, since one hole can have millions in all.
-type Task = visit(Draft) | extend(Frozen<Draft>, Hole, Opening)
+type Task = visit(Draft) | extend(Frozen<Draft>, Hole, Opening) | end_attempt
 
 // A position among the ways to complete `start`.
 type Walk {
@@ -122,6 +123,7 @@ type Walk {
   stack: List<Task> = [],
   // The least size that a draft could have, among those that were too large for this pass.
   next_size: Int? = 1,
+  attempts: Attempts = Attempts.new(),
   // The wirings so far, if any types are shareable.
   spellings: Spellings = Spellings.new(),
 }
@@ -160,6 +162,10 @@ fn Searcher.perform(
       while drafts.pop() is some(extended) { walk.stack.push(:visit(extended)) }
       none
     }
+    :end_attempt => {
+      if walk.attempts.end() is some(attempt) { @estimator.learn_from(attempt, edit budget) }
+      none
+    }
   }
 }
 
@@ -174,6 +180,7 @@ fn Searcher.visit(
   claim if succeeds and result is some(found) { found.wiring.size() == walk.size }
 
   budget.spend(draft.size())
+  walk.attempts.spoil_those_filled_in(draft)
   problem = @toolbox.problem
   graph: Graph? = if problem.shareable.is_empty() {
     none
@@ -182,17 +189,26 @@ fn Searcher.visit(
   }
 
   if is_padded(edit draft, graph, edit budget) { return none }
-  if graph is none and overuses(draft, walk.single_use) { return none }
+  if graph is none and overuses(draft, walk.single_use) { return walk.refuse() }
 
   least_size = try @estimator.least_size(draft, graph, walk.size, edit budget)
-  if walk.puts_off(least_size) { return none }
+
+  // What an arm costs then depends on the calls that it shares with the rest of the draft.
+  if graph is some(linked) and linked.has_shareable_call() { walk.attempts.spoil_all() }
+  if walk.puts_off(least_size) {
+    if graph is none {
+      walk.attempts.note_put_off(Extent { whole: least_size, unshared: least_size })
+    } else if not walk.attempts.are_all_spoiled() {
+      walk.attempts.note_put_off(try @estimator.extent_of(draft, edit budget))
+    }
+
+    return none
+  }
 
   // This also drops a finished draft that leaves a required component out.
-  if not walk.required.is_empty()
-      and walk.puts_off(
-        try @estimator.least_size_using(walk.required, draft, walk.size, edit budget)
-      ) {
-    return none
+  if not walk.required.is_empty() {
+    least = @estimator.least_size_using(walk.required, draft, walk.size, edit budget)
+    if walk.puts_off(least else return walk.refuse()) { return walk.refuse() }
   }
 
   // These cost more than the other tests, so they come after them.
@@ -204,11 +220,12 @@ fn Searcher.visit(
     hands_on_function(draft, problem, walk.single_use, edit budget)
   }
 
-  if is_refused { return none }
+  if is_refused { return walk.refuse() }
 
   if @next_choice(edit draft, graph, edit budget) is some((hole, openings)) {
     budget.spend(openings.size)
     shared = Frozen.of(draft)
+    walk.turn_to(hole, shared)
     for opening in reverse openings { walk.stack.push(:extend(shared, hole, opening)) }
     return none
   }
@@ -262,6 +279,23 @@ fn Searcher.next_choice(
 fn Walk.puts_off(edit self, size: Int) -> Bool {
   if size > @size { @next_size = min(@next_size else size, size) }
   size > @size
+}
+
+// Drops a draft for a reason that may not apply where one of its arms comes up again.
+fn Walk.refuse(edit self) -> Completion? {
+  @attempts.spoil_all()
+  none
+}
+
+// Notes that the next tasks are the ways to fill a hole, which has been taken from `rest`.
+fn Walk.turn_to(edit self, hole: Hole, rest: Frozen<Draft>) {
+  @attempts.spoil_those_without(hole)
+
+  // A hole that was put off has only some of its ways left.
+  if hole.goal.role is :arm and not hole.is_put_off {
+    @attempts.begin(rest, hole)
+    @stack.push(:end_attempt)
+  }
 }
 
 fn Walk.wiring_of(

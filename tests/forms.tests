@@ -25,6 +25,11 @@ test "five, six or seven validated fields are wired" {
   expect best.count(node => node is :case("ok", :call(:component("f"), _))) == 1
 }
 
+test "an arm that can't be filled doesn't keep a search from running dry" {
+  tools = ["p: [a: A | b: B | c: A]", "on: [no | yes]", "up: [no | yes]", "f: fn(A) -> R"]
+  expect find(described(tools), parse_type("R")) is :stalled(_, :exhausted)
+}
+
 // Either case may sort first, and each variant may differ from the others.
 fn fallible(payload: Str, failure: Str, edit rng: Rng) -> Text {
   labels = [("ok", "error"), ("ok", "problem"), ("left", "right"), ("right", "left")][rng.below(4)]
