@@ -1,0 +1,53 @@
+// Of the wirings that differ only in the order of independent unpackings, just one is returned.
+
+import /src/helpers { described }
+import /wiring { Expression, find, parse_type }
+
+// Returns all of the wirings of a type that has few.
+fn all(lines: [Text], wanted: Str) -> List<Expression> {
+  :found(wirings, :exhausted) = find(described(lines.map(line => line[..])), parse_type(wanted))
+    else panic("the search has to end with some")
+  wirings
+}
+
+fn sizes_of(wirings: [Expression]) -> List<Int> { wirings.map(wiring => wiring.size()) }
+
+test "nested pairs are unpacked in one order" {
+  tools: List<Text> = [
+    "user: (Name, (Age, Email))",
+    "site: (Host, (Port, Path))",
+    "link: fn(Email, Path) -> Url",
+  ]
+  expect sizes_of(all(tools, "Url")) == [12]
+}
+
+test "pairs that come from one function are unpacked in one order" {
+  tools: List<Text> = [
+    "s: Doc",
+    "t: Doc",
+    "parse: fn(Doc) -> (Head, Body)",
+    "join: fn(Head, Body) -> Out",
+  ]
+  both = "let (x0, x1) = parse(s) in let (x2, x3) = parse(t) in"
+  wirings = all(tools, "Out")
+  expect sizes_of(wirings) == [8, 8, 12, 12]
+  expect wirings.map(wiring => wiring.text()).sorted() == [
+    "let (x0, x1) = parse(s) in join(x0, x1)",
+    "{both} join(x0, x3)",
+    "{both} join(x2, x1)",
+    "let (x0, x1) = parse(t) in join(x0, x1)",
+  ]
+}
+
+fn records(count: Int) -> List<Text> { List.filled_by(count, n => "r{n}: (A{n}, (B{n}, C{n}))") }
+
+test "copies of one wiring don't hide the second" {
+  tools = records(4) + ["f: fn(C0, C1, C2, C3) -> R", "z: Z", "g: fn(C0, C1, C2, C3, Z) -> R"]
+  wirings = all(tools, "R")
+  expect sizes_of(wirings) == [22, 23]
+  expect wirings[0].mentions(:component("f")) and wirings[1].mentions(:component("g"))
+}
+
+test "six records are wired" {
+  expect sizes_of(all(records(6) + ["f: fn(C0, C1, C2, C3, C4, C5) -> R"], "R")) == [32]
+}
