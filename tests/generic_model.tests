@@ -1,8 +1,8 @@
 // A slow model for generic problems. It tries every way to fill the holes of an expression, from
-// left to right and with no estimates, and leaves out what NOTES.md says that the search does.
+// left to right and with no estimates, and leaves out what NOTES.md says that the search does,
+// except that it has every order of unpackings.
 
 import /wiring { Arm, Component, Expression, Type }
-import ./model { sorts_before }
 import ./solver { Solver, is_unknown, parts_of }
 import ./worlds { World }
 
@@ -271,12 +271,7 @@ pub fn is_padded(expression: Expression, depth: Size, opened: [Expression]) -> B
       forwards or is_padded(body, depth + count, opened)
     }
     :unpack(subject, body) => {
-      should_swap = body is :unpack(next, _)
-        and not next.mentions(first)
-        and not next.mentions(second)
-        and sorts_before(next, subject)
-      should_swap
-        or not (body.mentions(first) or body.mentions(second))
+      not (body.mentions(first) or body.mentions(second))
         or opened.has(placeless(subject, depth))
         or is_padded(subject, depth, opened)
         or is_padded(body, depth + 2, opened + [placeless(subject, depth)])

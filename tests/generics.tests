@@ -5,6 +5,7 @@ import /wiring {
   Case, Component, Expression, Limits, Overused, Positive, Type, check, find, parse_type,
 }
 import ./generic_model { instances_in }
+import ./reordering { unordered }
 import ./single_use_model { instance_keeps_single_use_rules }
 import ./worlds {
   World, callback_world, concrete_world, generic_world, runner_world, wild_world, with_generics,
@@ -51,7 +52,7 @@ fn modeled(world: World, max_size: Int) -> Set<Expression> {
   var wirings = Set<Expression>()
   for instance in instances_in(world, max_size) {
     is_allowed = instance_keeps_single_use_rules(world, instance)
-    if is_allowed { wirings.add(instance.wiring) }
+    if is_allowed { wirings.add(unordered(instance.wiring)) }
 
     // A guess may have a function in it where any type would do, and then the refusal is no
     // verdict.
@@ -66,7 +67,7 @@ fn modeled(world: World, max_size: Int) -> Set<Expression> {
 
 // The search may find more, since it can learn a type in time to take a value apart with no guess.
 fn compare_with_model(world: World, max_size: Positive) {
-  found = Set.of(wirings_in(world, Limits { max_wirings: 1_000_000, max_size }))
+  found = Set.of(wirings_in(world, Limits { max_wirings: 1_000_000, max_size }).map(unordered))
   expect modeled(world, max_size).difference(found).map(wiring => wiring.text()) == []
 }
 
@@ -90,7 +91,7 @@ test "no wiring that uses odd generics is passed over" (seed: u64) {
 test "without generics, the generic model finds all that the search does" (seed: u64) {
   world = concrete_world(seed)
   expect modeled(world, 7)
-    == Set.of(wirings_in(world, Limits { max_wirings: 1_000_000, max_size: 7 }))
+    == Set.of(wirings_in(world, Limits { max_wirings: 1_000_000, max_size: 7 }).map(unordered))
 }
 
 test "making inputs single-use loses just the wirings that the checker refuses" (seed: u64) {

@@ -3,8 +3,11 @@
 
 import /wiring { Arm, Expression, LeftOut, Limits, Overused, Positive, Type, check, find }
 import ./generic_model { placeless }
+import ./reordering { unordered }
 import ./single_use_model { keeps_single_use_rules }
-import ./worlds { World, bracket_world, callback_world, concrete_world, with_required }
+import ./worlds {
+  World, bracket_world, callback_world, concrete_world, record_world, with_required,
+}
 
 data Context { world: World, variables: List<Type> = [], opened: List<Expression> = [] }
 
@@ -110,12 +113,7 @@ fn Place.openings(self, subject: Expression, signature: Type, size: Int) -> List
   var found = List<Expression>()
   if signature is :pair(first, second) and not @is_operand {
     for bodies in fillings([@body(subject, [first, second])], size) {
-      should_swap = bodies[0] is :unpack(next, _)
-        and not @uses_either_half(next)
-        and sorts_before(next, subject)
-      if @uses_either_half(bodies[0]) and not should_swap {
-        found.push(:unpack(subject, bodies[0]))
-      }
+      if @uses_either_half(bodies[0]) { found.push(:unpack(subject, bodies[0])) }
     }
   } else if signature is :variant(cases) {
     for bodies in fillings(cases.map(case => @body(subject, [case.payload])), size) {
@@ -131,17 +129,6 @@ fn Place.openings(self, subject: Expression, signature: Type, size: Int) -> List
 
 fn Place.uses_either_half(self, expression: Expression) -> Bool {
   [0, 1].any(index => expression.mentions(@new_variable(index)))
-}
-
-// Compares the names that two values start with. Variables come before components.
-pub fn sorts_before(left: Expression, right: Expression) -> Bool {
-  match (left, right) {
-    (:call(callee, _), _) => sorts_before(callee, right)
-    (_, :call(callee, _)) => sorts_before(left, callee)
-    (:variable(a), :variable(b)) => a < b
-    (:component(a), :component(b)) => a < b
-    else => left is :variable(_)
-  }
 }
 
 fn Place.body(self, subject: Expression, variables: [Type]) -> Place {
@@ -169,6 +156,7 @@ pub fn is_allowed_in(world: World, wiring: Expression) -> Bool {
 }
 
 // Returns the wirings that have no names, smallest first, whatever they do with single-use inputs.
+// It has every order of their unpackings.
 pub fn wirings_up_to(world: World, max_size: Int) -> List<Expression> {
   whole = Place { context: Context { world }, wanted: world.wanted }
   var wirings = List<Expression>()
@@ -184,11 +172,11 @@ fn compare_with_model(world: World, max_size: Positive = 8) {
     }
   }
 
-  expected.retain(wiring => is_allowed_in(world, wiring))
+  expected = Set.of(expected.filter(wiring => is_allowed_in(world, wiring)).map(unordered)).keys()
 
   outcome = find(world.components, world.wanted, Limits { max_wirings: 1_000_000, max_size })
   found: List<Expression> = if outcome is :found(wirings, _) { wirings } else { [] }
-  expect Set.of(found) == Set.of(expected)
+  expect Set.of(found.map(unordered)) == Set.of(expected)
   expect found.map(wiring => wiring.size()) == expected.map(wiring => wiring.size())
 }
 
@@ -208,4 +196,10 @@ test "they agree on larger wirings, where a call that builds a function is taken
   seed: u64,
 ) {
   compare_with_model(bracket_world(seed), 12)
+}
+
+test "they agree where several pairs are unpacked, and the search has one order of each" (
+  seed: u64,
+) {
+  compare_with_model(record_world(seed), 12)
 }

@@ -7,11 +7,12 @@ import ./generic_model {
   Instance, children_of, instances_in, is_padded, placeless, untagged, with_children,
 }
 import ./model { is_allowed_in, passes_check, wirings_up_to }
+import ./reordering { unordered }
 import ./repeats { repeats_work }
 import ./single_use_model { instance_keeps_single_use_rules }
 import ./typed { Typed, is_shareable, typed }
 import ./worlds {
-  World, application_world, box_world, callback_world, concrete_world, generic_world,
+  World, application_world, box_world, callback_world, concrete_world, generic_world, record_world,
   settings_world, sharing_world, wild_world, with_generics, with_required, with_sharing,
 }
 
@@ -142,6 +143,8 @@ fn bound_by(expression: Expression, index: Size) -> Size {
   }
 }
 
+pub fn plain_form(wiring: Expression) -> Expression { unordered(written_out(wiring)) }
+
 fn marked(wiring: Expression) -> Text { written_out(wiring, leaves_marks: true).text() }
 
 pub fn wirings_in(world: World, max_size: Positive) -> List<Expression> {
@@ -165,7 +168,7 @@ fn compare_with_model(world: World, max_size: Positive, unnamed: [Expression], w
   expected.retain(wiring => is_allowed_in(world, wiring) and not repeats_work(world, wiring))
 
   found = wirings_in(world, max_size)
-  expect Set.of(found.map(wiring => written_out(wiring))).size == found.size
+  expect Set.of(found.map(plain_form)).size == found.size
   for wiring in found {
     expect marked(shared(world, written_out(wiring))) == marked(wiring)
     expect is_allowed_in(world, wiring)
@@ -177,7 +180,10 @@ fn compare_with_model(world: World, max_size: Positive, unnamed: [Expression], w
     plain == wiring or (plain.size() <= written_size and not is_padded(plain, 0, []))
   })
 
-  (modeled, reached) = (Set.of(expected.map(marked)), Set.of(in_reach.map(marked)))
+  (modeled, reached) = (
+    Set.of(expected.map(wiring => plain_form(wiring).text())),
+    Set.of(in_reach.map(wiring => plain_form(wiring).text())),
+  )
   expect modeled.difference(reached).keys() == []
   expect reached.difference(modeled).keys() == []
 }
@@ -194,8 +200,12 @@ test "they agree where some components are required too" (seed: u64) {
 
 // The model can't build wirings this large, so they come from a search that has nothing listed.
 test "they agree on wirings that are large enough for several names and arms" (seed: u64) {
-  (world, size) =
-    each((sharing_world(seed), 16), (application_world(seed), 20), (settings_world(seed), 18))
+  (world, size) = each(
+    (sharing_world(seed), 16),
+    (application_world(seed), 20),
+    (settings_world(seed), 18),
+    (with_sharing(record_world(seed), seed), 14),
+  )
   components = world.components.map(item => Component { ..item, is_single_use: false })
   compare_with_model(
     world,
@@ -214,7 +224,7 @@ test "they agree on other problems, whichever types are listed" (seed: u64) {
 // The search may name more, where that settles an open type and gives a smaller wiring.
 fn compare_with_generic_model(world: World, max_size: Positive) {
   found = wirings_in(world, max_size)
-  by_plain = Map.of(found, wiring => (written_out(wiring), wiring))
+  by_plain = Map.of(found, wiring => (plain_form(wiring), wiring))
   expect by_plain.size == found.size
   for instance in instances_in(world, max_size) {
     // A guess may have a shareable type where any type would do.
@@ -227,7 +237,8 @@ fn compare_with_generic_model(world: World, max_size: Positive) {
     }
 
     if not is_allowed or wiring.size() > max_size or repeats_work(world, wiring) { continue }
-    returned = by_plain.get(instance.wiring) else panic("{wiring} was passed over")
+    returned = by_plain.get(unordered(instance.wiring)) else panic("{wiring} was passed over")
+    if written_out(returned) != instance.wiring { continue }
     expect marked(returned) == marked(wiring) or returned.size() < wiring.size()
   }
 }

@@ -1,7 +1,9 @@
 // Of the wirings that differ only in the order of independent unpackings, just one is returned.
 
 import /src/helpers { described }
-import /wiring { Expression, find, parse_type }
+import /wiring { Expression, Limits, find, parse_type }
+import ./sharing_model { plain_form }
+import ./worlds { record_world, with_sharing }
 
 // Returns all of the wirings of a type that has few.
 fn all(lines: [Text], wanted: Str) -> List<Expression> {
@@ -50,4 +52,19 @@ test "copies of one wiring don't hide the second" {
 
 test "six records are wired" {
   expect sizes_of(all(records(6) + ["f: fn(C0, C1, C2, C3, C4, C5) -> R"], "R")) == [32]
+}
+
+// Each of these can give a pair that's written alike at two types, or whose argument is chosen
+// late.
+const generics = ["pipe: fn() -> (Box<a>, A)", "tag: fn(a) -> (B, E)", "both: (Box<a>, B)"]
+
+test "no two wirings differ only in the order of their unpackings, with generics and sharing too" (
+  seed: u64,
+) {
+  var world = record_world(seed)
+  world.components.append(described(generics[Int(seed % 4)..].first_items(1)))
+  if each(false, true) { world = with_sharing(world, seed) }
+  limits = Limits { max_wirings: 60, max_steps: 200_000 }
+  :found(wirings, _) = find(world.components, world.wanted, limits, world.shareable) else return
+  expect Set.of(wirings.map(plain_form)).size == wirings.size
 }

@@ -369,3 +369,30 @@ pub fn settings_world(seed: u64) -> World {
   world.shareable.push_unique(parse_type("B"))
   world
 }
+
+// Each of these gives a pair.
+const records = [
+  "(A, B)",
+  "(E, (E, A))",
+  "((B, E), E)",
+  "(E, (B, A))",
+  "fn(D) -> (A, B)",
+  "fn(A) -> (B, E)",
+  "fn() -> (E, A)",
+  "fn(fn() -> A) -> (E, B)",
+]
+
+// Returns a world with no type variables, whose wirings unpack several pairs in a row.
+pub fn record_world(seed: u64) -> World {
+  var rng = random.new(seed), signatures: List<Str> = ["D", "D"]
+  for _ in 0..2 + rng.below(2) { signatures.push(records[rng.below(records.size)]) }
+  rng.shuffle(edit signatures)
+  components = List.filled_by(signatures.size, index => Component {
+    name: "c{index}",
+    signature: parse_type(signatures[index]),
+    is_single_use: rng.below(8) == 0,
+  })
+
+  wanted = ["(A, B)", "(B, B)", "fn((D, A)) -> (A, B)"][rng.below(3)]
+  World { components, wanted: parse_type(wanted) }
+}
