@@ -9,8 +9,8 @@
 2. No wiring consumes one of my single-use inputs twice, whichever way its cases go.
 3. Smaller wirings come first, and no smaller one that keeps these rules is passed over. Size is
    counted with the names in, however large a wiring would be written out.
-4. I never get two wirings that differ only in the names of their variables, or that are the same once
-   their named results are written out.
+4. I never get two wirings that differ only in the names of their variables or the order of
+   independent unpackings, or that are the same once their named results are written out.
 5. If there's no wiring, I'm told which types are missing, and they really are. No input is blamed
    where sharing gives a wiring.
 6. A search always ends, and tells me if a limit cut it short.
@@ -35,7 +35,8 @@ are about the rest, even where only one of these would use a required component.
   the payload, `fn(x) => f(x)`, a parameter or a part in place of `()`, and taking one value apart
   again inside its own unpacking or split. Padding is judged with the names in, so
   `let x0 = f() in fn() => x0` isn't padded.
-- It unpacks only at the start of a wiring, a body or an arm, and takes independent pairs in one order.
+- It unpacks only at the start of a wiring, a body or an arm. Independent pairs in a row are taken in
+  one order, but it's another wiring if one moves into or out of a function or an arm.
 - It doesn't invent types. An argument that could have any type is never a new pair, case, function or
   unit, so a single-use `sink: fn(a) -> Done` is blamed though the checker accepts `sink(())`. A value
   whose type is still a variable is only taken apart as a shape that the description supplies, with one

@@ -52,8 +52,9 @@ A `Type` is plain data (src/types.stet). Build one directly, or with `parse_type
 ## Wirings
 An `Expression` is plain data too (src/expression.stet), for you to print, translate or interpret.
 Its size is its number of nodes, so `f(x)` has size 3. Variables are numbered by position and have no
-names, so two expressions can't differ in those alone. `check(components, wanted, expression)` is the
-checker, and works on your own expressions as well.
+names, so two expressions can't differ in those alone. Of the wirings that differ only in the order of
+independent unpackings, you get just one. `check(components, wanted, expression)` is the checker, and
+works on your own expressions as well.
 
 A single-use input is consumed at most once on any path. It may go unused, and each arm of a `match`
 may use it. So that it can't be consumed twice in a roundabout way:
@@ -180,7 +181,8 @@ has thousands of parts.
 A form with up to eight `[ok | error]` values, and one function that takes all of their payloads, is
 wired within the default steps, whatever the cases are called. Each value nearly triples the work, so
 seven take 0.1 s at most. Ten are within reach if the failing case's name sorts the same way in all of
-them. If the values are required it's six, and if they're the results of calls it's five.
+them. If the values are required it's six, and if they're the results of calls it's five. Seven records can
+each be unpacked two levels deep, or six if types are listed.
 
 With sharing, a wiring of size 92 that would have size 32,836 written out takes 2 ms. But the smallest
 shared wiring is hard to find where many shareable types can each be made from different things, and

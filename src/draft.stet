@@ -44,7 +44,13 @@ pub fn Form.with_parts(self, take parts: List<Expression>) -> Expression {
 pub data Node { form: Form, first_child: Size, child_count: Size }
 
 // A value that's unpacked or split, its type, and the number of variables that it has in scope.
-pub data Subject { slot: Size, term: Term, depth: Size }
+pub data Subject {
+  slot: Size,
+  term: Term,
+  depth: Size,
+  // Whether it's taken apart at the very start of an unpacking's body.
+  follows_unpacking: Bool,
+}
 
 // The types of the variables that a hole can use, and the values that were taken apart around it.
 pub data Scope { variables: List<Term> = [], subjects: List<Subject> = [] }

@@ -158,7 +158,13 @@ fn Mover.open(
 ) {
   Goal { wanted, scope, .. } = @hole.goal
   role: Role = if form is :unpack { :unpack_body } else { :arm }
-  subject = Subject { slot: draft.size(), term: :known(shape), depth: scope.variables.size }
+  subject = Subject {
+    slot: draft.size(),
+    term: :known(shape),
+    depth: scope.variables.size,
+    follows_unpacking: @hole.goal.role is :unpack_body,
+  }
+
   bodies = groups.map(group => Goal { wanted, scope: scope.adding(group, [subject]), role })
   draft.wrap(@hole.slot, form, bodies)
   draft.reviews.push(:subject(subject, @hole.goal))

@@ -3,10 +3,11 @@
 
 import ./budget { Budget }
 import ./derivation { TypedNode }
-import ./draft { Draft, Goal, Subject }
+import ./draft { Draft, Subject }
 import ./expression { Expression, parts_of }
 import ./graph { Graph }
 import ./layout { sketch_of }
+import ./ordering { is_out_of_order, uses_a_half }
 import ./type_table { TypeId }
 
 // Carries out the draft's reviews whose parts are now complete, and removes them.
@@ -86,36 +87,4 @@ fn repeats(
     sketch_of(draft, graph, outer.slot, edit budget).moved(outer.depth, subject.depth - outer.depth)
   sketch_of(draft, graph, subject.slot, edit budget) == opened
     and draft.bindings.are_same(subject.term, outer.term, edit budget)
-}
-
-// Two pairs that are unpacked one after the other, and don't depend on each other, could go in
-// either order. Only one is kept, or n pairs would have n! orders.
-fn is_out_of_order(
-  draft: Draft,
-  graph: read Graph?,
-  subject: Subject,
-  goal: Goal,
-  edit budget: Budget,
-) -> Bool {
-  is_pair = subject.term is :known(shape) and shape.head is :pair
-  if not is_pair or goal.role is not :unpack_body { return false }
-
-  previous = goal.scope.subjects.last() else panic("a body's scope has its unpacking's subject")
-  value = sketch_of(draft, graph, subject.slot, edit budget)
-  not uses_a_half(value, goal.scope.variables.size - 2)
-    and sort_key(value) < sort_key(sketch_of(draft, graph, previous.slot, edit budget))
-}
-
-fn sort_key(subject: Expression) -> (Text, Int) {
-  match subject {
-    :variable(position) => ("", position)
-    :component(name) => (name, 0)
-    :call(inner, _) | :let(_, inner) => sort_key(inner)
-    else => panic("only names and calls are taken apart")
-  }
-}
-
-// `position` is that of the variable that holds a pair's first half.
-fn uses_a_half(expression: Expression, position: Size) -> Bool {
-  expression.mentions(:variable(position)) or expression.mentions(:variable(position + 1))
 }

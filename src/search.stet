@@ -9,6 +9,7 @@ import ./finishing { finished }
 import ./graph { Graph }
 import ./layout { lay_out, sketch_of }
 import ./moves { Opening, Toolbox }
+import ./ordering { Token, unordered_key }
 import ./padding { is_padded }
 import ./problem { Problem }
 import ./reuse { builds_a_call_twice, is_ready_for, reuses_for, take_hole_if_shared }
@@ -126,6 +127,8 @@ type Walk {
   attempts: Attempts = Attempts.new(),
   // The wirings so far, if any types are shareable.
   spellings: Spellings = Spellings.new(),
+  // The keys of those that unpack several pairs.
+  unordered: Set<List<Token>> = Set(),
 }
   claim @size <= @max_size
   claim if @next_size is some(next) { next > @size }
@@ -240,8 +243,7 @@ fn Searcher.visit(
   size = wiring.size()
   if walk.puts_off(size) or size < walk.size { return none }
 
-  // Where a name settles an open type, the wiring without it may keep the rules as well.
-  if graph is not none and walk.is_whole and not walk.spellings.add(wiring, edit budget) {
+  if walk.is_whole and not walk.add_if_new(wiring, has_sharing: graph is not none, edit budget) {
     return none
   }
 
@@ -296,6 +298,17 @@ fn Walk.turn_to(edit self, hole: Hole, rest: Frozen<Draft>) {
     @attempts.begin(rest, hole)
     @stack.push(:end_attempt)
   }
+}
+
+// Returns false if an earlier wiring was the same, apart from its names or the order of its
+// unpackings.
+fn Walk.add_if_new(edit self, wiring: Expression, has_sharing: Bool, edit budget: Budget) -> Bool {
+  if wiring.count(node => node is :unpack(_, _)) > 1 and not @unordered.add(unordered_key(wiring)) {
+    return false
+  }
+
+  // Where a name settles an open type, the wiring without it may keep the rules as well.
+  not has_sharing or @spellings.add(wiring, edit budget)
 }
 
 fn Walk.wiring_of(

@@ -95,7 +95,7 @@ fn Spellings.intern(edit self, take spelling: Spelling) -> Size {
 }
 
 // Returns what tells a node from the others that have the same parts.
-fn words_for(expression: Expression) -> List<Text> {
+pub fn words_for(expression: Expression) -> List<Text> {
   match expression {
     :component(name) => ["component", name]
     :variable(position) => ["variable", "{position}"]
@@ -106,6 +106,6 @@ fn words_for(expression: Expression) -> List<Text> {
     :function(count, _) => ["function", "{count}"]
     :unpack(_, _) => ["unpack"]
     :split(_, arms) => List.filled(1, Text("split")) + arms.map(arm => arm.label)
-    :let(_, _) => panic("a name is written out")
+    :let(_, _) => ["let"]
   }
 }

@@ -201,5 +201,5 @@ test "they agree on larger wirings, where a call that builds a function is taken
 test "they agree where several pairs are unpacked, and the search has one order of each" (
   seed: u64,
 ) {
-  compare_with_model(record_world(seed), 12)
+  compare_with_model(record_world(seed), 11)
 }

@@ -1,7 +1,7 @@
 // Of the wirings that differ only in the order of independent unpackings, just one is returned.
 
 import /src/helpers { described }
-import /wiring { Expression, Limits, find, parse_type }
+import /wiring { Expression, Limits, Positive, find, parse_type }
 import ./sharing_model { plain_form }
 import ./worlds { record_world, with_sharing }
 
@@ -52,6 +52,24 @@ test "copies of one wiring don't hide the second" {
 
 test "six records are wired" {
   expect sizes_of(all(records(6) + ["f: fn(C0, C1, C2, C3, C4, C5) -> R"], "R")) == [32]
+}
+
+fn texts_up_to(max_size: Positive, lines: [Str], wanted: Str) -> List<Text> {
+  outcome = find(described(lines), parse_type(wanted), Limits { max_wirings: 1_000, max_size })
+  :found(wirings, _) = outcome else panic("there are wirings")
+  wirings.map(wiring => wiring.text())
+}
+
+test "a generic pair that's unpacked at two types is unpacked in one order" {
+  expect texts_up_to(12, ["pipe: fn() -> (In<a>, Out<a>)"], "(In<Key>, Out<Row>)").size == 1
+}
+
+test "an order isn't dropped in favor of one that's padded" {
+  pair = each("both", "two")
+  tools: List<Text> = ["{pair}: (A, B)", "run: fn(fn() -> A) -> (C, D)"]
+  expect texts_up_to(12, tools.map(line => line[..]), "(C, B)").has(
+    "let (x0, x1) = run(fn() => let (x0, x1) = {pair} in x0) in let (x2, x3) = {pair} in (x0, x3)"
+  )
 }
 
 // Each of these can give a pair that's written alike at two types, or whose argument is chosen
