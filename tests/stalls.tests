@@ -51,6 +51,32 @@ test "the trail goes through generics, functions and pairs" {
     == ["List<any1>, for count: nothing available makes it"]
 }
 
+const await = "await: fn(Future<a>) -> a"
+const run = "run: fn(Pool, Query<a>) -> Future<a>"
+
+// Returns the components in one of their orders, and a test tries each.
+fn in_any_order(take lines: List<Str>) -> List<Str> {
+  var shuffled = List<Str>()
+  while not lines.is_empty() { shuffled.push(lines.remove(each(0..lines.size))) }
+  shuffled
+}
+
+test "the trail goes through one generic component to another" {
+  expect missing(in_any_order([await, run, "q: Query<User>"]), "User")
+    == ["Pool, for run, for await: nothing available makes it"]
+}
+
+test "it may end at a type that has the wanted one in it" {
+  expect missing(in_any_order([await, run, "pool: Pool"]), "User")
+    == ["Query<User>, for run, for await: nothing available makes it"]
+  expect missing([await], "User") == ["User: nothing available makes it"]
+}
+
+test "an encoder lacks the serializer for the value at hand" {
+  expect missing(in_any_order(["enc: fn(a, Ser<a>) -> Bytes", "u: User"]), "Bytes")
+    == ["Ser<User>, for enc: nothing available makes it"]
+}
+
 test "a case that nothing handles is reported" {
   tools = [
     "text: Text",
