@@ -67,7 +67,11 @@ Of outcomes:
   reveal more. A route never takes a generic result apart, or uses one generic component twice. Types
   that only make each other are all listed, even if one is the wanted type.
 - Each missing type is listed once, nearest first, with those that some cases give at the end. Where
-  a generic argument could have several types, the list follows just the one with the smallest value.
+  a generic argument could have several types, the list follows just the one with the smallest value,
+  and not a function where any type would do.
+- A route only goes from a type to one that holds it, as from `User` to `Future<User>`, if generic
+  components lead there from something that isn't generic, such as a `Query<User>`. If the stall would
+  otherwise name just the wanted type, any generic maker will do that doesn't need that type again.
 - A single-use input is only blamed when nothing else is missing.
 - If there are wirings, but none uses all that's required, a stall lists the types that are missing on
   the routes to the components that were left out, and then those components, each with its own type.

@@ -26,7 +26,13 @@ pub type Opening =
   // The wanted type is this unknown, so it can only be built once another hole has settled that.
   | build_later(Size)
 
-pub fn Toolbox.openings(self, hole: Hole, bindings: Bindings) -> List<Opening> {
+// With `has_values_first`, a hole of any type tries the components that are functions last.
+pub fn Toolbox.openings(
+  self,
+  hole: Hole,
+  bindings: Bindings,
+  has_values_first: Bool = false,
+) -> List<Opening> {
   goal = hole.goal
   wanted = bindings.follow(goal.wanted)
   if hole.is_put_off {
@@ -43,6 +49,7 @@ pub fn Toolbox.openings(self, hole: Hole, bindings: Bindings) -> List<Opening> {
   match wanted {
     :unknown(id) => {
       for name, _ in @problem.components { openings.push(:component(name)) }
+      if has_values_first { openings.sort_by(opening => @is_function(opening)) }
       openings.push(:build_later(id))
     }
     :known(shape) => {
@@ -52,6 +59,12 @@ pub fn Toolbox.openings(self, hole: Hole, bindings: Bindings) -> List<Opening> {
   }
 
   openings
+}
+
+fn Toolbox.is_function(self, opening: Opening) -> Bool {
+  opening is :component(name)
+    and @problem.components[name].term is :known(shape)
+    and shape.head is :function
 }
 
 // Returns the drafts that use an opening in a hole, which has already been taken from `draft`.

@@ -93,21 +93,41 @@ pub type Catalog {
   pub readonly universal: List<Offer>,
   // The components that could begin an expression of any type, being universal or having parts.
   versatile: Set<Text>,
+  // The types that are somewhere inside a named output, as List<a> is in Future<List<a>>.
+  wrapped: Map<Head, List<Scheme>>,
 }
 
 pub fn Catalog.of(components: Map<Text, Scheme>) -> Catalog {
-  var catalog = Catalog { by_head: Map(), universal: [], versatile: Set() }
+  var catalog = Catalog { by_head: Map(), universal: [], versatile: Set(), wrapped: Map() }
   for name, scheme in components {
     for offer in offers_of(scheme, name) {
       if offer.may_be_shared() { catalog.versatile.add(name) }
       match offer.output {
         :unknown(_) => catalog.universal.push(offer)
-        :known(shape) => catalog.by_head.get_or_insert(shape.head, []).push(offer)
+        :known(shape) => {
+          if shape.head is :named(_) { catalog.add_wrapped(shape.parts, offer.unknown_count) }
+          catalog.by_head.get_or_insert(shape.head, []).push(offer)
+        }
       }
     }
   }
 
   catalog
+}
+
+// allow(may-not-terminate): Each call's terms are parts of one of its caller's.
+fn Catalog.add_wrapped(edit self, terms: [Term], unknown_count: Size) {
+  for term in terms {
+    :known(shape) = term else continue
+    if shape.parts.is_empty() { continue }
+    @wrapped.get_or_insert(shape.head, []).push(Scheme { term, unknown_count })
+    @add_wrapped(shape.parts, unknown_count)
+  }
+}
+
+// It leaves out the types that have no parts.
+pub fn Catalog.wrapped_with_head(self, head: Head) -> [Scheme] {
+  if @wrapped.get(head) is some(schemes) { schemes } else { [] }
 }
 
 pub fn Catalog.with_head(self, head: Head) -> [Offer] {

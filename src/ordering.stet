@@ -88,6 +88,7 @@ fn long_key(
   tokens
 }
 
+// allow(may-not-terminate): Each call's expression is a part of its caller's.
 fn add_tokens(expression: Expression, edit tokens: List<Token>) {
   parts = parts_of(expression)
   tokens.push(match expression {

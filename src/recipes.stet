@@ -2,6 +2,7 @@
 // search's moves, these leave out any unpacking or split that doesn't give the goal's own type.
 
 import ./budget { Budget }
+import ./dead_ends { Unmet }
 import ./draft { Goal }
 import ./offers { Catalog, Offer, offers_of }
 import ./terms { Bindings, Scheme, Shape, Term }
@@ -12,6 +13,7 @@ pub data Recipe {
   // The component that it uses, if any.
   source: Text? = none,
   is_generic: Bool = false,
+  has_generic_output: Bool = false,
   // Whether it only works in some cases of a variant.
   is_conditional: Bool = false,
 }
@@ -55,36 +57,38 @@ fn ways_to_build(shape: Shape, goal: Goal) -> List<List<Goal>> {
 fn recipe_from(offer: Offer, goal: Goal, take bindings: Bindings, edit budget: Budget) -> Recipe? {
   terms =
     bindings.instantiate_together(List.filled(1, offer.output) + offer.needs, offer.unknown_count)
+  has_generic_output =
+    offer.unknown_count > 0 and bindings.generalize(terms[0], edit budget).unknown_count > 0
   if not bindings.unify(terms[0], goal.wanted, edit budget) { return none }
   Recipe {
     needs: terms[1..].map(wanted => Goal { wanted, scope: goal.scope }),
     bindings,
     source: offer.source,
     is_generic: offer.unknown_count > 0,
+    has_generic_output,
     is_conditional: not (offer.paths.first and offer.paths.last),
   }
 }
 
-// Whether a recipe only puts the question off. To make a Font, `bold` needs a Font, and `first`
-// needs a List<Font>. It's the Font that's missing, unless some component is there to make that
-// very list.
-pub fn is_regress(recipe: Recipe, goal: Goal, catalog: Catalog, edit budget: Budget) -> Bool {
-  recipe.needs.any(need => {
-    if recipe.bindings.are_same(need.wanted, goal.wanted, edit budget) { return true }
-    recipe.is_generic
-      and contains(need.wanted, goal.wanted, recipe.bindings, edit budget)
-      and not has_own_maker(need, recipe.bindings, catalog, edit budget)
-  })
+// An unmet goal, as it was when the walk first reached it.
+pub data Lead {
+  goal: Goal,
+  bindings: Bindings,
+  needed_by: List<Text>,
+  unmet: Unmet = Unmet { is_explored: false },
 }
 
-// allow(may-not-terminate): Each call spends from the budget.
-fn contains(whole: Term, part: Term, bindings: Bindings, edit budget: Budget) -> Bool {
-  if bindings.are_same(whole, part, edit budget) { return true }
-  :known(shape) = bindings.follow(whole) else return false
-  shape.parts.any(inner => contains(inner, part, bindings, edit budget))
+// A generic component could lead to new types forever, so a chain only goes through it once.
+pub fn Lead.has_been_through(self, recipe: Recipe) -> Bool {
+  recipe.is_generic and recipe.source is some(name) and @needed_by.has(name)
 }
 
-fn has_own_maker(goal: Goal, bindings: Bindings, catalog: Catalog, edit budget: Budget) -> Bool {
-  recipes_for(goal, bindings, catalog, edit budget)
-    .any(recipe => recipe.source is not none and not recipe.is_generic)
+pub fn Lead.chain_through(self, recipe: Recipe) -> List<Text> {
+  var chain = copy @needed_by
+  if recipe.source is some(name) { chain.push(name) }
+  chain
+}
+
+pub fn Lead.next(self, recipe: Recipe, need: Goal) -> Lead {
+  Lead { goal: need, bindings: recipe.bindings, needed_by: @chain_through(recipe) }
 }

@@ -225,7 +225,10 @@ fn Searcher.visit(
 
   if is_refused { return walk.refuse() }
 
-  if @next_choice(edit draft, graph, edit budget) is some((hole, openings)) {
+  // One need of a stall settles types for the others, and a value says more of those than a
+  // function.
+  if @next_choice(edit draft, graph, has_values_first: not walk.is_whole, edit budget)
+      is some((hole, openings)) {
     budget.spend(openings.size)
     shared = Frozen.of(draft)
     walk.turn_to(hole, shared)
@@ -255,11 +258,12 @@ fn Searcher.next_choice(
   edit self,
   edit draft: Draft,
   graph: read Graph?,
+  has_values_first: Bool,
   edit budget: Budget,
 ) -> (Hole, List<Opening>)? {
   linked = graph else {
     hole = try draft.take_hole()
-    return (hole, @toolbox.openings(hole, draft.bindings))
+    return (hole, @toolbox.openings(hole, draft.bindings, has_values_first))
   }
 
   var hole = try take_hole_if_shared(edit draft, linked, edit budget)
@@ -274,7 +278,7 @@ fn Searcher.next_choice(
     if not ready.is_empty() { return (hole, ready) }
   }
 
-  (hole, @toolbox.openings(hole, draft.bindings) + reuses)
+  (hole, @toolbox.openings(hole, draft.bindings, has_values_first) + reuses)
 }
 
 // Leaves a size to a later pass, if it's too large for this one.

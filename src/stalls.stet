@@ -10,8 +10,10 @@ import ./dead_ends { Unmet, dead_ends }
 import ./draft { Goal }
 import ./expression { Expression }
 import ./missing { Missing, Reason, type_of }
+import ./moves { Toolbox }
 import ./problem { Problem }
-import ./recipes { Recipe, is_regress, recipes_for, recipes_to_split }
+import ./recipes { Lead, Recipe, recipes_for, recipes_to_split }
+import ./regress { is_regress, leaves_of }
 import ./search { Completion, Ending, Limits, Searcher }
 import ./terms { Bindings, Scheme }
 import ./typing
@@ -57,25 +59,6 @@ fn GoalKey.of(goal: Goal, bindings: Bindings, edit budget: Budget) -> GoalKey {
   }
 }
 
-// An unmet goal, as it was when the walk first reached it.
-data Lead {
-  goal: Goal,
-  bindings: Bindings,
-  needed_by: List<Text>,
-  unmet: Unmet = Unmet { is_explored: false },
-}
-
-// A generic component could lead to new types forever, so a chain only goes through it once.
-fn Lead.has_been_through(self, recipe: Recipe) -> Bool {
-  recipe.is_generic and recipe.source is some(name) and @needed_by.has(name)
-}
-
-fn Lead.chain_through(self, recipe: Recipe) -> List<Text> {
-  var chain = copy @needed_by
-  if recipe.source is some(name) { chain.push(name) }
-  chain
-}
-
 // These two are in step, and a goal's number is its position in them.
 type Trail { keys: Set<GoalKey> = Set(), leads: List<Lead> = [] }
 
@@ -93,6 +76,11 @@ fn Trail.number_of(
   @keys.put(key)
   @leads.push(Lead { goal, bindings, needed_by })
   @leads.size - 1
+}
+
+fn Trail.numbers_of(edit self, recipe: Recipe, lead: Lead, edit budget: Budget) -> List<Int> {
+  needed_by = lead.chain_through(recipe)
+  recipe.needs.map(goal => @number_of(goal, recipe.bindings, needed_by, edit budget))
 }
 
 type Tracer {
@@ -158,23 +146,38 @@ fn Tracer.start_at(edit self, lead: Lead, edit budget: Budget) {
 fn Tracer.explore(edit self, number: Size, edit budget: Budget) -> Unmet {
   lead = copy @trail.leads[number]
   catalog = copy @searcher.toolbox.catalog
-  var unmet = Unmet {}
+  var unmet = Unmet {}, regresses = List<Recipe>()
   for candidate in take recipes_for(lead.goal, lead.bindings, catalog.value, edit budget) {
     if lead.has_been_through(candidate) { continue }
     recipe = @without_met_needs(candidate, edit budget)
-    if is_regress(recipe, lead.goal, catalog.value, edit budget) { continue }
-    if recipe.needs.is_empty() and recipe.is_conditional {
+    if is_regress(recipe, lead, catalog.value, :source, edit budget) {
+      regresses.push(recipe)
+    } else if recipe.needs.is_empty() and recipe.is_conditional {
       unmet.is_partly_met = true
-      continue
+    } else {
+      unmet.ways.push(@trail.numbers_of(recipe, lead, edit budget))
     }
+  }
 
-    needed_by = lead.chain_through(recipe)
-    unmet.ways.push(recipe.needs.map(goal => {
-      @trail.number_of(goal, recipe.bindings, needed_by, edit budget)
-    }))
+  // To say that nothing makes the wanted type tells the caller nothing.
+  is_dead_end = unmet.ways.is_empty() and not unmet.is_partly_met
+  if is_dead_end and not regresses.is_empty() and @is_just_what_is_wanted(lead, edit budget) {
+    for recipe in regresses {
+      if not is_regress(recipe, lead, catalog.value, :maker, edit budget) {
+        unmet.ways.push(@trail.numbers_of(recipe, lead, edit budget))
+      }
+    }
   }
 
   unmet
+}
+
+// Whether a lead is for the wanted type or a part of it, or holds that for generic accessors.
+fn Tracer.is_just_what_is_wanted(self, lead: Lead, edit budget: Budget) -> Bool {
+  Toolbox { problem, catalog, .. } = @searcher.toolbox
+  lead.needed_by.all(name => catalog.universal.any(offer => offer.source == name))
+    and leaves_of(lead.goal.wanted, lead.bindings, edit budget)
+      .has_any(leaves_of(problem.wanted, lead.bindings, edit budget))
 }
 
 // With generics, a hopeless attempt uses all the steps that it's given. This leaves room for many.
@@ -189,13 +192,24 @@ fn Tracer.without_met_needs(edit self, take recipe: Recipe, edit budget: Budget)
   for need in needs {
     has_failed = @trail.keys.has(GoalKey.of(need, recipe.bindings, edit budget))
     if not has_failed and @attempt(need, recipe.bindings, steps, edit budget) is some(found) {
-      recipe.bindings = found.bindings
+      recipe.bindings = settled_by(found, need, recipe.bindings)
     } else {
       recipe.needs.push(need)
     }
   }
 
   recipe
+}
+
+// A function will do for an argument that can have any type, but it's unlikely to be what was
+// meant.
+fn settled_by(found: Completion, need: Goal, bindings: Bindings) -> Bindings {
+  is_function = found.bindings.follow(need.wanted) is :known(shape) and shape.head is :function
+  if is_function and bindings.follow(need.wanted) is :unknown(_) {
+    bindings
+  } else {
+    found.bindings
+  }
 }
 
 // Lists each type once, nearest first, but with those that some cases give at the end.

@@ -1,7 +1,7 @@
 // Making a pipeline's components generic doesn't change what its stall says is missing.
 
 import random { Rng }
-import /wiring { Component, find, parse_type, reusable }
+import /wiring { Component, Limits, find, parse_type, reusable }
 
 // Each stage needs a tool of its own. `plain` has its signature at the types that it's used at.
 data Stage { generic: Text, plain: Text }
@@ -28,28 +28,44 @@ fn stages(edit rng: Rng) -> List<Stage> {
   found
 }
 
+// With several generic accessors around, a hopeless search can use all of its steps.
 fn missing(take components: List<Component>, wanted: Str, edit rng: Rng) -> List<Text> {
   rng.shuffle(edit components)
-  :stalled(types, :exhausted) =
-    find(components, parse_type(wanted)) else panic("the search has to stall")
+  outcome = find(components, parse_type(wanted), Limits { max_steps: 500_000 })
+  :stalled(types, _) = outcome else panic("a wiring was found")
   types.map(item => item.text())
+}
+
+fn components_of(pipeline: [Stage], is_generic: Bool) -> List<Component> {
+  List.filled_by(pipeline.size, n => {
+    reusable("stage{n}", if is_generic { pipeline[n].generic } else { pipeline[n].plain })
+  })
+}
+
+fn tools_for(pipeline: [Stage]) -> List<Component> {
+  List.filled_by(pipeline.size, n => reusable("tool{n}", "Tool{n}"))
 }
 
 test "a forgotten tool is named, however the stages wrap and unwrap their value" (seed: u64) {
   var rng = random.new(seed)
   pipeline = stages(edit rng)
-  var values = List.filled_by(pipeline.size, n => reusable("tool{n}", "Tool{n}"))
-  values.push(reusable("input", "W0<User>"))
-  forgotten = values.remove(rng.below(values.size))
+  var others = tools_for(pipeline)
+  forgotten = others.remove(rng.below(others.size))
+  others.append([reusable("input", "W0<User>"), reusable("show", "fn(User) -> Page")])
 
-  // Behind another component, it's the User that's missing if nothing points to the pipeline.
-  wanted = if forgotten.name == "input" { "User" } else { each("User", "Page") }
-  values.push(reusable("show", "fn(User) -> Page"))
-  generic = List.filled_by(pipeline.size, n => reusable("stage{n}", pipeline[n].generic))
-  plain = List.filled_by(pipeline.size, n => reusable("stage{n}", pipeline[n].plain))
-  expected = missing(values + plain, wanted, edit rng)
+  wanted = each("User", "Page")
+  expected = missing(others + components_of(pipeline, is_generic: false), wanted, edit rng)
   expect expected.size == 1 and expected[0].starts_with("{forgotten.signature}, for stage")
-  expect missing(values + generic, wanted, edit rng) == expected
+  expect missing(others + components_of(pipeline, is_generic: true), wanted, edit rng) == expected
+}
+
+// Generic stages could start from many types, so nothing says which one the input should have.
+test "a forgotten input is traced to a type that a stage takes" (seed: u64) {
+  var rng = random.new(seed)
+  pipeline = stages(edit rng)
+  items = missing(tools_for(pipeline) + components_of(pipeline, is_generic: true), "User", edit rng)
+  expect not items.is_empty()
+    and items.all(item => item.contains("<User>") and item.contains(", for stage"))
 }
 
 const encoders = [

@@ -72,6 +72,39 @@ test "it may end at a type that has the wanted one in it" {
   expect missing([await], "User") == ["User: nothing available makes it"]
 }
 
+test "a type isn't traced through generics that nothing points to, unless it's all there is to say" {
+  tools = [await, run, "pool: Pool", "q: Query<User>", "show: fn(User, Font) -> Page"]
+  expect missing(tools, "Page") == ["Font, for show: nothing available makes it"]
+  expect missing([await, "fetch: fn(Url) -> Future<a>"], "User")
+    == ["Url, for fetch, for await: nothing available makes it"]
+}
+
+test "nor is it traced through generics that need it again" {
+  again = each(
+    "ready: fn(a) -> Future<a>",
+    "retry: fn(Future<a>, Policy) -> Future<a>",
+    "join: fn(Future<Future<a>>) -> Future<a>",
+    "then: fn(Future<a>, fn(a) -> b) -> Future<b>",
+  )
+
+  expect missing([await, again, "page: Future<Page>"], "User")
+    == ["User: nothing available makes it"]
+}
+
+test "a missing list isn't traced to a list of lists" {
+  tools = ["first: fn(List<a>) -> a", "map: fn(List<a>, fn(a) -> b) -> List<b>"]
+  chunks = ["flatten: fn(List<List<a>>) -> List<a>", "chunks: fn(List<a>, Int) -> List<List<a>>"]
+  expect missing(tools[..] + chunks[..each(0, 2)], "List<Int>")
+    == ["List<Int>: nothing available makes it"]
+}
+
+test "fifty generic accessors aren't tried in every order" {
+  tools = List.filled_by(50, n => "open{n}: fn(Box{n}<a>) -> a") + ["input: Box3<Box7<A>>"]
+  expect find(described(tools.map(line => line[..])), parse_type("B"))
+      is :stalled([only], :exhausted)
+    and only.needed_by.is_empty()
+}
+
 test "an encoder lacks the serializer for the value at hand" {
   expect missing(in_any_order(["enc: fn(a, Ser<a>) -> Bytes", "u: User"]), "Bytes")
     == ["Ser<User>, for enc: nothing available makes it"]

@@ -5,10 +5,11 @@ import ./helpers { posed }
 fn useful_sources(lines: [Str], wanted: Str) -> List<Text> {
   problem = posed(lines, wanted)
   (goal, catalog) = (Goal { wanted: problem.wanted }, Catalog.of(problem.components))
+  lead = Lead { goal, bindings: Bindings.new(), needed_by: [] }
   unlimited((edit budget) => {
     recipes = recipes_for(goal, Bindings.new(), catalog, edit budget)
     recipes
-      .filter(recipe => not is_regress(recipe, goal, catalog, edit budget))
+      .filter(recipe => not is_regress(recipe, lead, catalog, :source, edit budget))
       .filter_map(recipe => recipe.source)
   })
 }
