@@ -180,7 +180,7 @@ has thousands of parts.
 
 A form with up to eight `[ok | error]` values, and one function that takes all of their payloads, is
 wired within the default steps, whatever the cases are called. Each value nearly triples the work, so
-seven take 0.1 s at most. Ten are within reach if the failing case's name sorts the same way in all of
+seven take up to 0.1 s. Ten are within reach if the failing case's name sorts the same way in all of
 them. If the values are required it's six, and if they're the results of calls it's five. Seven records can
 each be unpacked two levels deep, or six if types are listed.
 
@@ -190,6 +190,12 @@ the search may then stop at `max_steps`. Among 25 services that need each other,
 where 10 had a second provider, and ran out of steps 3 times in 20 where 20 did. Two long chains among
 many converters whose results are all listed can do that too, and so can a chain of eight steps whose
 `[ok | error]` results are listed. It helps to list only the types that you need shared.
+
+Only calls are named, so a shared call on a payload is written in each arm, along with all that uses it.
+Each such variant therefore at least doubles a wiring. Two variants whose results are each needed twice
+give size 94, three give 270, which takes a higher `max_size`, and four are out of reach. That's where
+each result has just one way to be made. If it has another, or the variants come out of a pair or a
+generic call, the search may stop at `max_steps` with two, or even with one in a large wiring.
 
 A required converter that adds 11 calls to that chain of 30 is found among the 50,000 in 0.1 s too. But
 the search may stop at `max_steps` where very many smaller wirings leave a required component out, and

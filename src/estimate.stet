@@ -2,7 +2,7 @@
 // the drafts that are too large for its current pass, and drop those that can never be completed.
 // A bound that's too low only costs time, but one that's too high loses wirings.
 
-part learned_estimate, required_estimate, shared_estimate
+part learned_estimate, required_estimate, shared_estimate, tied_calls
 
 import ./attempts { Attempt, Extent }
 import ./budget { Budget }
@@ -40,9 +40,10 @@ data CostTable {
   costs: Map<Size, Costs> = Map(),
   // The least sizes of the arms that the search has failed to fill, or none for one that can't be.
   lessons: Map<ArmKey, Extent?> = Map(),
-  // These two are only filled in where some types are shareable.
+  // These three are only filled in where some types are shareable.
   cores: Map<Size, Frozen<Core>> = Map(),
   one_way: Map<Size, Bool> = Map(),
+  origins: Map<Size, Origin> = Map(),
   // This is only filled in where some components are required.
   grammar: Grammar = Grammar {},
 }

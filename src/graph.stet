@@ -198,6 +198,19 @@ pub fn Graph.is_free_of(self, slot: Size, outer: Size) -> Bool {
   not @vertices[slot].needs.any(block => @encloses(outer, block))
 }
 
+// Returns the innermost function around a node, unless a shareable call could take the node out of
+// it.
+pub fn Graph.function_holding(self, inner: Size) -> Size? {
+  function = try @vertices[inner].function
+  var slot = inner
+  while slot != function {
+    if @vertices[slot].verdict is not :no { return none }
+    slot = @vertices[slot].parent
+  }
+
+  function
+}
+
 // Whether a node could end up outside one that it was built in, as part of a call that's named.
 pub fn Graph.may_leave(self, inner: Size, outer: Size) -> Bool {
   // If nothing beside it could reuse the call, that only leaves along with a function around it.

@@ -25,6 +25,15 @@ pub data Offer {
 // Whether the output may be just one part of a result. A generic one may be taken apart in turn.
 pub fn Offer.may_be_shared(self) -> Bool { @is_part or @output is :unknown(_) }
 
+// Whether it's a part that's neither generic nor the unit, and that an argument can't get by a
+// split of its own, as it could from a variant with one case.
+pub fn Offer.is_plain_part(self) -> Bool {
+  @unknown_count == 0
+    and not @output.is_unit()
+    and @opened is some(terms)
+    and not terms.value.any(term => term is :known(shape) and shape.head is :variant([_]))
+}
+
 // Whether the output is known to be a pair or a variant.
 pub fn Offer.is_subject(self) -> Bool {
   @output is :known(shape) and shape.head is :pair | :variant(_)
@@ -95,6 +104,7 @@ pub type Catalog {
   versatile: Set<Text>,
   // The types that are somewhere inside a named output, as List<a> is in Future<List<a>>.
   wrapped: Map<Head, List<Scheme>>,
+  pub readonly has_plain_parts: Bool = false,
 }
 
 pub fn Catalog.of(components: Map<Text, Scheme>) -> Catalog {
@@ -102,6 +112,7 @@ pub fn Catalog.of(components: Map<Text, Scheme>) -> Catalog {
   for name, scheme in components {
     for offer in offers_of(scheme, name) {
       if offer.may_be_shared() { catalog.versatile.add(name) }
+      if offer.is_plain_part() { catalog.has_plain_parts = true }
       match offer.output {
         :unknown(_) => catalog.universal.push(offer)
         :known(shape) => {

@@ -17,6 +17,7 @@ pub data Route {
   // without taking anything apart.
   opens_shareable: Bool = false,
   is_direct: Bool = true,
+  is_plain_part: Bool = false,
 }
 
 // An outline is kept for the whole search. Charging well for it lets the steps limit memory too.
@@ -96,6 +97,7 @@ pub fn RouteMap.routes_through(
       paths,
       opens_shareable: @may_open_shareable(offer, edit budget),
       is_direct: not offer.is_part,
+      is_plain_part: offer.is_plain_part(),
     })
   }
 

@@ -218,6 +218,7 @@ fn Searcher.visit(
   is_refused = if graph is some(linked) {
     builds_a_call_twice(draft, linked, edit budget)
       or (walk.is_whole and is_sure_to_repeat(draft, linked, problem, edit budget))
+      or (walk.is_whole and @estimator.repeats_a_tied_call(draft, linked, edit budget))
       or overuses_if_shared(draft, linked, problem, walk.single_use, edit budget)
   } else {
     hands_on_function(draft, problem, walk.single_use, edit budget)

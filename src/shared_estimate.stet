@@ -10,6 +10,9 @@ data Core {
   // The fewest nodes that a route takes, if each shareable value that it needs is just one.
   own: Int,
   needs: List<Size>,
+  // How many routes that's about, and whether others were left out for going in a circle.
+  route_count: Int,
+  has_circle: Bool,
 }
 
 fn Estimator.least_size_if_shared(
@@ -182,21 +185,31 @@ fn CostTable.core(
   if @cores.get(id) is some(core) { return core }
 
   choices = Choices.of(id, @offers, edit map, edit budget)
-  var own: Int = highest_cost, needs: List<Size>? = none
+  var own: Int = highest_cost, needs: List<Size>? = none, route_count = 0, has_circle = false
   for index in 0..choices.count() {
     route = choices.route(index)
     if not route.paths.first { continue }
     cost = cost_by(route, may_be_shareable: false, need => @costs[need].first) else continue
 
     // However often a route such as `fn(Font) -> Font` is taken, another one has to come first.
-    if route.is_direct and @leads_back(route.needs, id, edit map, edit budget, levels) { continue }
+    if route.is_direct and @leads_back(route.needs, id, edit map, edit budget, levels) {
+      has_circle = true
+      continue
+    }
 
+    route_count += 1
     own = min(own, cost.own)
     needs = if route.is_part { [] } else { in_both(needs else route.needs, route.needs) }
   }
 
-  core =
-    Frozen.of(Core { verdict: choices.verdict, own, needs: needs else panic("it has a route") })
+  core = Frozen.of(Core {
+    verdict: choices.verdict,
+    own,
+    needs: needs else panic("it has a route"),
+    route_count,
+    has_circle,
+  })
+
   @cores[id] = core
   core
 }
@@ -237,10 +250,13 @@ pub fn Estimator.has_one_way(
   edit budget: Budget,
 ) -> Bool {
   estimate = @estimate(goal, bindings, edit budget) else return false
-
-  // A table is shared by the scopes that only differ in how many variables they have of each type.
-  @tables.key_at(estimate.table).size == goal.scope.variables.size
+  @counts_each_of(estimate.table, goal.scope.variables)
     and @tables.value_at(estimate.table).has_one_way(estimate.id, edit @map, edit budget)
+}
+
+// A table is shared by the scopes that only differ in how many variables they have of each type.
+fn Estimator.counts_each_of(self, table: Size, variables: [Term]) -> Bool {
+  @tables.key_at(table).size == variables.size
 }
 
 // allow(may-not-terminate): Each call that recurses spends from the budget.

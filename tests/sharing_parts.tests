@@ -2,7 +2,7 @@
 
 import /src/helpers { described, parsed, wired }
 import /wiring { check, parse_type }
-import ./sharing { all, searched }
+import ./sharing { all, first, searched }
 
 const location = "[file: Path | url: Url]"
 const drivers = ["open: fn(Path) -> Db", "connect: fn(Url) -> Db"]
@@ -53,6 +53,32 @@ test "the payloads of two values of one type aren't the same" {
     "match a {once}",
     "match b {once}",
   ]
+}
+
+test "the variant needn't be split around all that uses the call, if another call holds the split" {
+  expect first(shop() + ["tune: fn(Db) -> Db"], ["Db"], "App")
+    == "let x0 = tune(match cfg {db_arms}) in app(users(x0), orders(x0))"
+
+  tools = shop()[..3] + ["repo: fn(Db) -> Repo", "app: fn(Repo, Repo) -> App"]
+  expect first(tools, ["Db", "Repo"], "App") == "let x0 = repo(match cfg {db_arms}) in app(x0, x0)"
+}
+
+test "nor if the call can split it in its own argument" {
+  expect all(["cfg: [file: Path]", drivers[0]], ["Db"], "(Db, Db)")
+    .has(`let x0 = open(match cfg { :file(x0) => x0 }) in (x0, x0)`)
+}
+
+test "a generic value has other payloads at another type" {
+  tools = [
+    "cfg: [file: (Path, List<a>) | url: Url]",
+    "open: fn(Path) -> Db",
+    "users: fn(Db, List<User>) -> Users",
+    "orders: fn(Db, List<Order>) -> Orders",
+    "remote: fn(Url) -> Users",
+    "shop: fn(Url) -> Orders",
+  ]
+
+  expect first(tools, ["Db"], "(Users, Orders)").count("open(") == 2
 }
 
 const pair_tools = ["cfg: (Url, Port)", "connect: fn(Url, Port) -> Db"]

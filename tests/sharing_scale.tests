@@ -135,3 +135,35 @@ test "a wiring is found quickly even if its shareable types double at each call"
     List.filled_by(46, n => parse_type("T{n}<a>")) + ["A", each("(a, a)", "(a, b)")].map(parse_type)
   expect first_size(find(tools, parse_type("Done"), Limits { max_wirings: 1 }, listed)) == 96
 }
+
+// Each variant gives the location of a store of its own.
+fn stores(count: Int) -> List<Component> {
+  List.filled_by(count, n => n).flat_map(n => [
+    reusable("cfg{n}", "[file: Path{n} | url: Url{n}]"),
+    reusable("open{n}", "fn(Path{n}) -> S{n + 2}"),
+    reusable("connect{n}", "fn(Url{n}) -> S{n + 2}"),
+  ])
+}
+
+test "a store whose location is a variant is shared by twelve services" {
+  services = List.filled_by(12, n => reusable("service{n}", "fn(S2) -> T{n}"))
+  app = reusable("app", "fn({List.filled_by(12, n => "T{n}").join(", ")}) -> App")
+  expect find(
+    stores(1) + services + [app],
+    parse_type("App"),
+    Limits { max_steps: 200_000 },
+    steps_to(2),
+  ) is :found([only], :exhausted) and only.size() == 86
+}
+
+test "two such stores are shared, and kept out of a handler" {
+  tools = stores(2) + [
+    reusable("a", "fn(S2) -> A"),
+    reusable("b", "fn(S3) -> B"),
+    reusable("app", "fn(A, A, B, B) -> App"),
+    reusable("h", "fn(S2, S3, Req) -> Resp"),
+  ]
+
+  (wanted, size) = each(("App", 94), ("fn(Req) -> Resp", 62))
+  expect first_size(find(tools, parse_type(wanted), quickly, steps_to(3))) == size
+}
