@@ -2,7 +2,8 @@
 
 ## Open questions about the spec
 - **Must a shareable call in nested functions need a parameter of each?** We only ask that of the
-  innermost. In `fn(x0) => fn(x1) => connect(x1)`, the call doesn't need `x0`, but has nowhere else to go.
+  innermost. In `fn(x0) => fn(x1) => connect(x1)`, the call doesn't need `x0`, but has nowhere else
+  to go.
 
 ## Rules that must always hold
 1. Every wiring that I get has the type that I asked for, and the included checker agrees.
@@ -69,9 +70,10 @@ Of outcomes:
 - Each missing type is listed once, nearest first, with those that some cases give at the end. Where
   a generic argument could have several types, the list follows just the one with the smallest value,
   and not a function where any type would do.
-- A route only goes from a type to one that holds it, as from `User` to `Future<User>`, if generic
-  components lead there from something that isn't generic, such as a `Query<User>`. If the stall would
-  otherwise name just the wanted type, any generic maker will do that doesn't need that type again.
+- A route only goes back through a generic result to a type that holds it, as from `User` to
+  `Future<User>`, if something that isn't generic leads there, such as a `Query<User>` by way of `run`.
+  If the stall would otherwise name just the wanted type, any generic maker of the holder will do,
+  unless it needs that type again.
 - A single-use input is only blamed when nothing else is missing.
 - If there are wirings, but none uses all that's required, a stall lists the types that are missing on
   the routes to the components that were left out, and then those components, each with its own type.

@@ -181,8 +181,9 @@ has thousands of parts.
 A form with up to eight `[ok | error]` values, and one function that takes all of their payloads, is
 wired within the default steps, whatever the cases are called. Each value nearly triples the work, so
 seven take up to 0.1 s. Ten are within reach if the failing case's name sorts the same way in all of
-them. If the values are required it's six, and if they're the results of calls it's five. Seven records can
-each be unpacked two levels deep, or six if types are listed.
+them. If the values are required it's six, and if they're the results of calls it's five.
+
+Seven independent records can each be unpacked two levels deep, or six if any types are listed.
 
 With sharing, a wiring of size 92 that would have size 32,836 written out takes 2 ms. But the smallest
 shared wiring is hard to find where many shareable types can each be made from different things, and
@@ -192,7 +193,7 @@ many converters whose results are all listed can do that too, and so can a chain
 `[ok | error]` results are listed. It helps to list only the types that you need shared.
 
 Only calls are named, so a shared call on a payload is written in each arm, along with all that uses it.
-Each such variant therefore at least doubles a wiring. Two variants whose results are each needed twice
+Each such variant therefore about doubles a wiring. Two variants whose results are each needed twice
 give size 94, three give 270, which takes a higher `max_size`, and four are out of reach. That's where
 each result has just one way to be made. If it has another, or the variants come out of a pair or a
 generic call, the search may stop at `max_steps` with two, or even with one in a large wiring.
@@ -246,22 +247,26 @@ parts of their answers, and panics if one is wrong.
 - That no smaller wiring is passed over, and that none is left at `:exhausted`. Both leave out the kinds
   that NOTES.md lists, even where only one of those would use a required component. On random problems,
   the search is compared with one slow model up to size 8, and with another that has generics up to
-  size 7. One narrow kind of problem is compared up to size 12, and other large wirings only have
-  examples.
+  size 7. Two narrow kinds of problem are compared up to sizes 11 and 12. Forms are compared with
+  themselves under other names up to size 24, and other large wirings only have examples.
+- That no two wirings differ only in the order of independent unpackings. Every swap is tried on the
+  wirings of random problems.
 - The four rules for what `find` shares, and that sharing passes no smaller wiring over. A slow model
   puts names into the wirings of those two models, and of searches that have nothing listed, up to size
-  20. Wirings are also run on symbols, to see that no shareable call repeats.
+  20. Wirings are also run on symbols, to see that no shareable call repeats, in two splits of one
+  value or on two calls of a function.
 - That requiring components passes over no wiring that uses them. The search is compared with the slow
   models, and with sifting the wirings of a search that has nothing required.
 - Which required components a stall names, and what it says is missing on the way to them.
 - That a type that's left open isn't shareable. The proof would let it stand for one that is.
 - That a search doesn't give up early. The claims would let any search stop at `:max_steps`. On plain
-  converters, tests hold it to a number of steps for each component.
+  converters, tests hold it to a number of steps for each component, and on forms to a fixed number.
 - That `check` accepts what those models build, and refuses just what their own single-use rules do.
 - That the single-use rules are enough. Wirings are run with components that call what they're handed
   for each item, and searches try to get two coins out of one.
 - That missing types are really missing, beyond what chains show, and that supplying them leads to a
-  wiring, with generics and without. After a limit, the list is only a best guess.
+  wiring, with generics and without. After a limit, the list is only a best guess. A random pipeline
+  that lacks one tool gets the same list whether or not its stages are generic.
 - That every search ends, that tighter limits only cut its wirings short, and that looser ones
   change nothing once it has ended as `:exhausted`.
 - How size is counted, which descriptions are refused, and the reading and writing of the notation.
