@@ -252,8 +252,33 @@ test "nor is one passed over where a call's type is settled late" (seed: u64) {
   compare_with_generic_model(box_world(seed), 10)
 }
 
-test "listing a type that no value has changes nothing" (seed: u64) {
-  world = each(concrete_world(seed), generic_world(seed), wild_world(seed))
+// Returns the wirings that are only found with, or only without, listing a type that no value has.
+fn changed_by_listing(world: World) -> List<Expression> {
   listed = World { ..world, shareable: [:named("Unused", [])] }
-  expect Set.of(wirings_in(listed, 7)) == Set.of(wirings_in(world, 7))
+  (before, after) = (Set.of(wirings_in(world, 7)), Set.of(wirings_in(listed, 7)))
+  before.difference(after).keys() + after.difference(before).keys()
+}
+
+// A list changes the order in which holes are filled. So a parameter's type may be known in time to
+// call it, or take it apart, where NOTES.md says that it isn't guessed.
+fn is_lucky_find(world: World, wiring: Expression) -> Bool {
+  opened = wiring.count(
+    node => node is :call(:variable(_), _) | :unpack(:variable(_), _) | :split(:variable(_), _)
+  )
+  opened > 0 and not instances_in(world, 7).any(instance => instance.wiring == wiring)
+}
+
+test "listing a type that no value has changes nothing" (seed: u64) {
+  expect changed_by_listing(each(concrete_world(seed), generic_world(seed))) == []
+}
+
+test "with odd generics, it only changes wirings that the search doesn't promise" (seed: u64) {
+  world = wild_world(seed)
+  expect changed_by_listing(world).all(wiring => is_lucky_find(world, wiring))
+}
+
+test "it may let a callback call its parameter, whose type another argument settles" {
+  world = wild_world(10963356989171609667)
+  changed = changed_by_listing(world)
+  expect changed.size == 4 and changed.all(wiring => is_lucky_find(world, wiring))
 }
