@@ -214,7 +214,8 @@ fn Searcher.visit(
     if walk.puts_off(least else return walk.refuse()) { return walk.refuse() }
   }
 
-  // These cost more than the other tests, so they come after them.
+  // These cost more than the other tests, so they come after them. One need of a stall may repeat a
+  // call on a payload, as it only has to show that there's a way.
   is_refused = if graph is some(linked) {
     builds_a_call_twice(draft, linked, edit budget)
       or (walk.is_whole and is_sure_to_repeat(draft, linked, problem, edit budget))
