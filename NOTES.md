@@ -1,43 +1,33 @@
 # Notes
 
-## Open questions about the spec
-- **Must a shareable call in nested functions need a parameter of each?** We only ask that of the
-  innermost. In `fn(x0) => fn(x1) => connect(x1)`, the call doesn't need `x0`, but has nowhere else
-  to go.
-
 ## Rules that must always hold
 1. Every wiring that I get has the type that I asked for, and the included checker agrees.
-2. No wiring consumes one of my single-use inputs twice, whichever way its cases go.
-3. Smaller wirings come first, and no smaller one that keeps these rules is passed over. Size is
-   counted with the names in, however large a wiring would be written out.
+2. No wiring consumes one of my single-use inputs twice, whichever way its cases go, or hands a
+   single-use function to another function, whether bare, wrapped or made from a single-use input. A
+   value of a shareable type counts as made from nothing single-use.
+3. I get the smallest wirings that keep these rules and use every component that I require, in order
+   of size, with none passed over. Size is counted with the names in, however large a wiring would be
+   written out. If there's no such wiring, I'm told which types are missing, and they really are. No
+   input is blamed where sharing gives one.
 4. I never get two wirings that differ only in the names of their variables or the order of
    independent unpackings, or that are the same once their named results are written out.
-5. If there's no wiring, I'm told which types are missing, and they really are. No input is blamed
-   where sharing gives a wiring.
-6. A search always ends, and tells me if a limit cut it short.
-7. No wiring hands a single-use function to another function, whether bare, wrapped or made from a
-   single-use input. A value of a shareable type counts as made from nothing single-use.
-8. No wiring that I get repeats a shareable call on any path, or has one inside a function that it
-   builds, unless the call needs one of that function's parameters, directly or through parts, payloads
-   or names that come from one. Two splits or unpackings of the same value give the same payloads or
-   parts.
-9. Only the types that I list are shared. With nothing listed, sharing changes no outcome and slows no
-   search.
-10. Every wiring that I get uses every component that I require. Rules 3 and 5 are about the wirings
-    that do.
-11. With nothing required, the mark changes no outcome and slows no search.
+5. A search always ends, and tells me if a limit cut it short.
+6. Only the types that I list are shared, and no wiring that I get repeats a shareable call on any
+   path. Nor does it have one inside a function that it builds, unless the call needs one of that
+   function's parameters, directly or through parts, payloads or names that come from one. Of nested
+   functions, only the innermost counts, so `fn(x0) => fn(x1) => connect(x1)` is allowed. Two splits
+   or unpackings of the same value give the same payloads or parts.
 
 ## Other rules
 The search leaves out these expressions, though the checker accepts them. Rule 3 and `:exhausted`
 are about the rest, even where only one of these would use a required component.
-- It only calls, unpacks or splits a name or a call's result, never what it has just built. It only
-  names a shareable call, so any other result that's needed twice is worked out twice.
+- It only calls, unpacks or splits a name or a call's result, never what it has just built.
 - It skips padding: an unpacking whose parts go unused, a split whose arms are all the same and ignore
   the payload, `fn(x) => f(x)`, a parameter or a part in place of `()`, and taking one value apart
   again inside its own unpacking or split. Padding is judged with the names in, so
   `let x0 = f() in fn() => x0` isn't padded.
-- It unpacks only at the start of a wiring, a body or an arm. Independent pairs in a row are taken in
-  one order, but it's another wiring if one moves into or out of a function or an arm.
+- It unpacks only at the start of a wiring, a body or an arm. It's another wiring, and not just
+  another order, if an unpacking moves into or out of a function or an arm.
 - It doesn't invent types. An argument that could have any type is never a new pair, case, function or
   unit, so a single-use `sink: fn(a) -> Done` is blamed though the checker accepts `sink(())`. A value
   whose type is still a variable is only taken apart as a shape that the description supplies, with one
@@ -53,6 +43,9 @@ Of the checker:
 - A variant that's only known from the cases that the wiring builds has just those cases.
 
 Of sharing:
+- Listing a type can add wirings that aren't promised, even if no value has that type. They call or
+  take apart a callback's parameter, whose type the search then happens to know without a guess.
+  Listing a type that no value has loses no wiring, unless a limit cuts the search short.
 - A name may settle a type that would otherwise be left open. With `rows: fn(Stream) -> List<a>`, the
   rules don't ask for the name in `let x0 = rows(s) in (count(x0), total(x0))`, but allow it. Where the
   wiring without it is allowed too, just the smaller is returned.
@@ -68,17 +61,17 @@ Of outcomes:
   reveal more. A route never takes a generic result apart, or uses one generic component twice. Types
   that only make each other are all listed, even if one is the wanted type.
 - Each missing type is listed once, nearest first, with those that some cases give at the end. Where
-  a generic argument could have several types, the list follows just the one with the smallest value,
-  and not a function where any type would do.
+  a generic argument could have several types, the list follows just the one with the smallest value.
+  Where any type would do, that isn't a function, except on the way to a required component that was
+  left out.
 - A route only goes back through a generic result to a type that holds it, as from `User` to
   `Future<User>`, if something that isn't generic leads there, such as a `Query<User>` by way of `run`.
   If the stall would otherwise name just the wanted type, any generic maker of the holder will do,
   unless it needs that type again.
 - A single-use input is only blamed when nothing else is missing.
-- If there are wirings, but none uses all that's required, a stall lists the types that are missing on
-  the routes to the components that were left out, and then those components, each with its own type.
 - A required component is only blamed if there's a wiring without it, were every input reusable. Where
-  several can't be used together, the later ones in the description are blamed.
+  several can't be used together, the later ones in the description are blamed. Each is listed with
+  its own type.
 
 Of descriptions:
 - One is refused if it repeats a component's name or a variant's label, has a variant with no cases,
