@@ -1,7 +1,7 @@
 // What a search says when it finds no wiring that uses all of the required components.
 
 import /wiring { Component, Limits, find }
-import ./sharing { searched }
+import ./sharing { first, searched }
 import ./worlds {
   World, callback_world, concrete_world, generic_world, sharing_world, wild_world, with_required,
 }
@@ -64,6 +64,23 @@ test "what's missing for a variant that would decide between wirings is listed" 
     "Schema, for validate: nothing available makes it",
     "fn(Doc, Schema) -> [invalid | valid]: validate {no_place}",
   ]
+}
+
+test "what a required generic function lacks is listed, behind another generic one" {
+  tools = [
+    "cached: User",
+    "await: fn(Future<a>) -> a",
+    "required run: fn(Pool, Query<a>) -> Future<a>",
+    "q: Query<User>",
+  ]
+
+  expect searched(tools, [], "User") is :stalled(_, :exhausted)
+  expect missing(tools, "User") == [
+    "Pool, for run, for await: nothing available makes it",
+    "fn(Pool, Query<any1>) -> Future<any1>: run {no_place}",
+  ]
+
+  expect first(tools[..] + ["pool: Pool"], [], "User") == "await(run(pool, q))"
 }
 
 test "of required components that can't go together, the later ones are named" {

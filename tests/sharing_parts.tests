@@ -131,3 +131,43 @@ test "the checker still accepts a handler that connects on every request" {
     "Db",
   ]))
 }
+
+test "two handlers share the one database that's opened" {
+  tools = shop()[..3]
+    + [handler, "g: fn(Db, Msg) -> Ack", "serve: fn(fn(Req) -> Resp, fn(Msg) -> Ack) -> Server"]
+
+  only = `match cfg { :file(x0) => let x1 = open(x0) in serve(fn(x2) => h(x1, x2), fn(x2) => g(x1, x2)); :url(x0) => let x1 = connect(x0) in serve(fn(x2) => h(x1, x2), fn(x2) => g(x1, x2)) }`
+  expect all(tools, ["Db"], "Server") == [only]
+  expect wired(only).size() == 34
+}
+
+test "a variant is split in an argument that's a handler, unless it's single-use" {
+  tools = drivers[..] + [handler, "serve: fn(fn(Req) -> Resp) -> Server"]
+  inside = `serve(match cfg { :file(x0) => let x1 = open(x0) in fn(x2) => h(x1, x2); :url(x0) => let x1 = connect(x0) in fn(x2) => h(x1, x2) })`
+  around = `match cfg { :file(x0) => let x1 = open(x0) in serve(fn(x2) => h(x1, x2)); :url(x0) => let x1 = connect(x0) in serve(fn(x2) => h(x1, x2)) }`
+  expect all(["cfg: [file: Path | url: Url]"] + tools, ["Db"], "Server") == [inside, around]
+  expect all(["once cfg: [file: Path | url: Url]"] + tools, ["Db"], "Server") == [around]
+  expect wired(inside).size() == 22 and wired(around).size() == 24
+}
+
+test "two calls on a payload are both named, in the arm that has it" {
+  tools = [
+    "env: Env",
+    "load: fn(Env) -> [ok: Config | error: E]",
+    "connect: fn(Config) -> Db",
+    "log: fn(Config) -> Log",
+    "users: fn(Db, Log) -> Users",
+    "orders: fn(Db, Log) -> Orders",
+    "app: fn(Users, Orders) -> App",
+  ]
+
+  only = `match load(env) { :error(x0) => :error(x0); :ok(x0) => let x1 = connect(x0) in let x2 = log(x0) in :ok(app(users(x1, x2), orders(x1, x2))) }`
+  expect all(tools, ["Db", "Log"], "[ok: App | error: E]") == [only]
+  expect wired(only).size() == 25
+}
+
+test "a required single-use migration is run once, on whichever database is opened" {
+  best = "let x0 = migrate(match cfg {db_arms}) in app(users(x0), orders(x0))"
+  expect first(shop() + ["required once migrate: fn(Db) -> Db"], ["Db"], "App") == best
+  expect wired(best).size() == 19
+}

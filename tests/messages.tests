@@ -1,0 +1,28 @@
+// The texts that a caller can show when a wiring or a description is refused.
+
+import /src/helpers { described, parsed, wired }
+import /wiring { check, find, parse_type }
+
+fn refusal_of(wiring: Str) -> Text {
+  check(described(["once coin: Coin"]), parse_type("(Coin, Coin)"), wired(wiring)) catch error {
+    return "{error}"
+  }
+
+  panic("the wiring was accepted")
+}
+
+test "the checker says why it refuses a wiring" {
+  expect refusal_of("(coin, coin)") == "coin is single-use, and could be consumed more than once"
+  expect refusal_of("(coin, cent)") == "no component is named cent"
+  expect refusal_of("(coin, ())") == "() has the wrong type for its place"
+}
+
+fn fault_in(lines: [Str], listed: [Str] = []) -> Text {
+  _ = find(described(lines), :unit, shareable: parsed(listed)) catch error { return "{error}" }
+  panic("the description was accepted")
+}
+
+test "a description that's refused says what's wrong with it" {
+  expect fault_in(["coin: Coin", "coin: Key"]) == "two components are named coin"
+  expect fault_in(["once s: Stream"], ["Stream"]) == "s is single-use, but its type is shareable"
+}
