@@ -252,11 +252,12 @@ test "nor is one passed over where a call's type is settled late" (seed: u64) {
   compare_with_generic_model(box_world(seed), 10)
 }
 
-// Returns the wirings that are only found with, or only without, listing a type that no value has.
-fn changed_by_listing(world: World) -> List<Expression> {
+// Lists a type that no value has, and returns the wirings that this adds. It mustn't lose any.
+fn gained_by_listing(world: World) -> List<Expression> {
   listed = World { ..world, shareable: [:named("Unused", [])] }
   (before, after) = (Set.of(wirings_in(world, 7)), Set.of(wirings_in(listed, 7)))
-  before.difference(after).keys() + after.difference(before).keys()
+  expect before.difference(after).map(wiring => wiring.text()) == []
+  after.difference(before).keys()
 }
 
 // A list changes the order in which holes are filled. So a parameter's type may be known in time to
@@ -269,16 +270,16 @@ fn is_lucky_find(world: World, wiring: Expression) -> Bool {
 }
 
 test "listing a type that no value has changes nothing" (seed: u64) {
-  expect changed_by_listing(each(concrete_world(seed), generic_world(seed))) == []
+  expect gained_by_listing(each(concrete_world(seed), generic_world(seed))) == []
 }
 
-test "with odd generics, it only changes wirings that the search doesn't promise" (seed: u64) {
+test "with odd generics, it loses no wiring, and only adds some that aren't promised" (seed: u64) {
   world = wild_world(seed)
-  expect changed_by_listing(world).all(wiring => is_lucky_find(world, wiring))
+  expect gained_by_listing(world).all(wiring => is_lucky_find(world, wiring))
 }
 
 test "it may let a callback call its parameter, whose type another argument settles" {
   world = wild_world(10963356989171609667)
-  changed = changed_by_listing(world)
-  expect changed.size == 4 and changed.all(wiring => is_lucky_find(world, wiring))
+  gained = gained_by_listing(world)
+  expect gained.size == 4 and gained.all(wiring => is_lucky_find(world, wiring))
 }
