@@ -15,6 +15,7 @@ import ./problem { Problem }
 import ./reuse { builds_a_call_twice, is_ready_for, reuses_for, take_hole_if_shared }
 import ./spellings { Spellings }
 import ./sure_repeats { is_sure_to_repeat }
+import ./target { Target }
 import ./terms { Bindings, Scheme }
 import ./typing
 import ./usage
@@ -64,7 +65,7 @@ pub fn Searcher.smallest(edit self, limits: Limits) -> Found {
   var budget = Budget.new(limits.max_steps), wirings = List<Expression>(), seen = Set<Expression>()
   var walk = Walk {
     start,
-    is_whole: true,
+    target: :whole_wiring,
     single_use: @toolbox.problem.single_use,
     required: @toolbox.problem.required,
     max_size: limits.max_size,
@@ -99,7 +100,7 @@ pub fn Searcher.complete(
   is_whole = goal.wanted == @toolbox.problem.wanted and goal.scope.variables.is_empty()
   var walk = Walk {
     start: Draft.new(goal, bindings),
-    is_whole,
+    target: if is_whole { :whole_wiring } else { :need_of_stall },
     single_use: Set(),
     required,
     max_size,
@@ -114,8 +115,7 @@ type Task = visit(Draft) | extend(Frozen<Draft>, Hole, Opening) | end_attempt
 // A position among the ways to complete `start`.
 type Walk {
   start: Draft,
-  // Whether `start` is for the wanted type, and has no variables in scope.
-  is_whole: Bool,
+  target: Target,
   single_use: Set<Text>,
   required: Set<Text>,
   max_size: Positive,
@@ -214,12 +214,12 @@ fn Searcher.visit(
     if walk.puts_off(least else return walk.refuse()) { return walk.refuse() }
   }
 
-  // These cost more than the other tests, so they come after them. One need of a stall may repeat a
-  // call on a payload, as it only has to show that there's a way.
+  // These cost more than the other tests, so they come after them.
   is_refused = if graph is some(linked) {
     builds_a_call_twice(draft, linked, edit budget)
-      or (walk.is_whole and is_sure_to_repeat(draft, linked, problem, edit budget))
-      or (walk.is_whole and @estimator.repeats_a_tied_call(draft, linked, edit budget))
+      or (walk.target.foresees_repeats and is_sure_to_repeat(draft, linked, problem, edit budget))
+      or (walk.target.foresees_repeats
+        and @estimator.repeats_a_tied_call(draft, linked, edit budget))
       or overuses_if_shared(draft, linked, problem, walk.single_use, edit budget)
   } else {
     hands_on_function(draft, problem, walk.single_use, edit budget)
@@ -227,9 +227,7 @@ fn Searcher.visit(
 
   if is_refused { return walk.refuse() }
 
-  // One need of a stall settles types for the others, and a value says more of those than a
-  // function.
-  if @next_choice(edit draft, graph, has_values_first: not walk.is_whole, edit budget)
+  if @next_choice(edit draft, graph, walk.target.has_values_first, edit budget)
       is some((hole, openings)) {
     budget.spend(openings.size)
     shared = Frozen.of(draft)
@@ -248,7 +246,8 @@ fn Searcher.visit(
   size = wiring.size()
   if walk.puts_off(size) or size < walk.size { return none }
 
-  if walk.is_whole and not walk.add_if_new(wiring, has_sharing: graph is not none, edit budget) {
+  if walk.target.drops_copies
+      and not walk.add_if_new(wiring, has_sharing: graph is not none, edit budget) {
     return none
   }
 
@@ -327,11 +326,11 @@ fn Walk.wiring_of(
   // A call whose type is left open isn't shareable. Another draft has a copy in place of each
   // reuse.
   if graph.reused.any(slot => graph.vertices[slot].verdict is not :yes) { return none }
-  if @is_whole {
+  if @target.asks_checker {
     return finished(graph, problem, draft.components_among(@single_use), edit budget)
   }
 
-  // The checker can't be asked about one need of a stall, so the draft's own types have to do.
+  // The draft's own types have to do.
   lay_out(graph, 0, graph.calls_that_are(:yes), edit budget).expression
 }
 
