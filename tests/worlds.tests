@@ -7,6 +7,15 @@ import ./typed { is_shareable }
 
 pub data World { components: List<Component>, wanted: Type, shareable: List<Type> = [] }
 
+// Names the components c0, c1 and so on, and draws which of them are single-use.
+fn components_of(signatures: [Str], single_use_one_in: Int, edit rng: Rng) -> List<Component> {
+  List.filled_by(signatures.size, index => Component {
+    name: "c{index}",
+    signature: parse_type(signatures[index]),
+    is_single_use: rng.below(single_use_one_in) == 0,
+  })
+}
+
 // Returns a world with no type variables, whose variants have their cases in order.
 pub fn concrete_world(seed: u64) -> World {
   var rng = random.new(seed)
@@ -32,11 +41,7 @@ pub fn callback_world(seed: u64) -> World {
     "fn({taken}) -> C",
   ]
 
-  components = List.filled_by(signatures.size, index => Component {
-    name: "c{index}",
-    signature: parse_type(signatures[index]),
-    is_single_use: rng.below(3) == 0,
-  })
+  components = components_of(signatures, single_use_one_in: 3, edit rng)
 
   wanted = ["C", "(C, {taken})", "fn({taken}) -> C", "fn(fn({given}) -> B) -> B"][rng.below(4)]
   World { components, wanted: parse_type(wanted) }
@@ -47,11 +52,7 @@ pub fn runner_world(seed: u64) -> World {
   var rng = random.new(seed)
   parcel = any_parcel(edit rng, 1)
   signatures = ["A", "fn(D) -> {parcel}", "fn(fn({["D", parcel][rng.below(2)]}) -> a) -> a"]
-  components = List.filled_by(signatures.size, index => Component {
-    name: "c{index}",
-    signature: parse_type(signatures[index]),
-    is_single_use: rng.below(3) == 0,
-  })
+  components = components_of(signatures, single_use_one_in: 3, edit rng)
 
   World { components, wanted: parse_type(["B", "C", "fn(A) -> B"][rng.below(3)]) }
 }
@@ -228,11 +229,7 @@ pub fn sharing_world(seed: u64) -> World {
     ["fn(B) -> C", "fn(A, B) -> C"][rng.below(2)],
   ]
   for _ in 0..2 + rng.below(2) { signatures.push_unique(consumers[rng.below(consumers.size)]) }
-  components = List.filled_by(signatures.size, index => Component {
-    name: "c{index}",
-    signature: parse_type(signatures[index]),
-    is_single_use: rng.below(4) == 0,
-  })
+  components = components_of(signatures, single_use_one_in: 4, edit rng)
 
   wanted = ["D", "D", "(B, D)", "(D, B)", "(C, C)", "(C, (B, C))", "fn(E) -> D", "fn(A) -> (C, B)"]
   with_sharing(World { components, wanted: parse_type(wanted[rng.below(wanted.size)]) }, seed)
@@ -274,11 +271,7 @@ pub fn application_world(seed: u64) -> World {
     "fn(T0) -> fn(T2) -> Out",
   ][rng.below(7)]
   if not wanted.starts_with("fn(T0)") { signatures.push("T0") }
-  components = List.filled_by(signatures.size, index => Component {
-    name: "c{index}",
-    signature: parse_type(signatures[index]),
-    is_single_use: rng.below(8) == 0,
-  })
+  components = components_of(signatures, single_use_one_in: 8, edit rng)
 
   with_sharing(World { components, wanted: parse_type(wanted) }, seed)
 }
@@ -304,11 +297,7 @@ pub fn box_world(seed: u64) -> World {
   var rng = random.new(seed)
   var signatures: List<Str> = copy ["A", "fn() -> Box<a>"][..1 + rng.below(2)]
   for _ in 0..4 { signatures.push_unique(box_tools[rng.below(box_tools.size)]) }
-  components = List.filled_by(signatures.size, index => Component {
-    name: "c{index}",
-    signature: parse_type(signatures[index]),
-    is_single_use: rng.below(4) == 0,
-  })
+  components = components_of(signatures, single_use_one_in: 4, edit rng)
 
   wanted = [
     "C", "D", "(C, D)", "(D, C)", "(C, C)", "(Box<B>, C)", "(B, Box<B>)", "fn(B) -> C", "fn() -> D",
@@ -347,11 +336,7 @@ const clients = [
 pub fn settings_world(seed: u64) -> World {
   var rng = random.new(seed)
   signatures = settings[rng.below(settings.size)] + [clients[rng.below(clients.size)]]
-  components = List.filled_by(signatures.size, index => Component {
-    name: "c{index}",
-    signature: parse_type(signatures[index]),
-    is_single_use: rng.below(12) == 0,
-  })
+  components = components_of(signatures, single_use_one_in: 12, edit rng)
 
   wanted = [
     "C",
@@ -387,11 +372,7 @@ pub fn record_world(seed: u64) -> World {
   var rng = random.new(seed), signatures: List<Str> = ["D", "D"]
   for _ in 0..2 + rng.below(2) { signatures.push(records[rng.below(records.size)]) }
   rng.shuffle(edit signatures)
-  components = List.filled_by(signatures.size, index => Component {
-    name: "c{index}",
-    signature: parse_type(signatures[index]),
-    is_single_use: rng.below(8) == 0,
-  })
+  components = components_of(signatures, single_use_one_in: 8, edit rng)
 
   wanted = ["(A, B)", "(B, B)", "fn((D, A)) -> (A, B)"][rng.below(3)]
   World { components, wanted: parse_type(wanted) }
