@@ -3,7 +3,8 @@
 // except that it has every order of unpackings.
 
 import /wiring { Arm, Component, Expression, Type }
-import ./solver { Solver, is_unknown, parts_of }
+import ./helpers/trees { children_of, parts_of, placeless, with_children }
+import ./solver { Solver, is_unknown }
 import ./worlds { World }
 
 // A wiring, and a copy in which each use of a component has a name of its own, such as "map#2".
@@ -221,42 +222,6 @@ fn Model.taken_apart(
 pub fn untagged(expression: Expression) -> Expression {
   if expression is :component(name) { return :component(name.cut('#').0) }
   with_children(expression, children_of(expression).map(untagged))
-}
-
-// Names the variables that an expression binds itself by counting from `depth`, where they start.
-// Two expressions are the same, wherever they are, if they're equal after this.
-pub fn placeless(expression: Expression, depth: Size) -> Expression {
-  if expression is :variable(position) and position >= depth {
-    return :component("own {position - depth}")
-  }
-
-  with_children(expression, children_of(expression).map(child => placeless(child, depth)))
-}
-
-pub fn children_of(expression: Expression) -> List<Expression> {
-  match expression {
-    :component(_) | :variable(_) | :unit => []
-    :case(_, inner) | :function(_, inner) => [inner]
-    :pair(first, second) | :unpack(first, second) | :let(first, second) => [first, second]
-    :call(callee, arguments) => List.filled(1, callee) + arguments
-    :split(subject, arms) => List.filled(1, subject) + arms.map(arm => arm.body)
-  }
-}
-
-pub fn with_children(expression: Expression, children: [Expression]) -> Expression {
-  match expression {
-    :component(_) | :variable(_) | :unit => expression
-    :case(label, _) => :case(label, children[0])
-    :function(count, _) => :function(count, children[0])
-    :pair(_, _) => :pair(children[0], children[1])
-    :unpack(_, _) => :unpack(children[0], children[1])
-    :let(_, _) => :let(children[0], children[1])
-    :call(_, _) => :call(children[0], children[1..])
-    :split(_, arms) => :split(children[0], List.filled_by(arms.size, at => Arm {
-      ..arms[at],
-      body: children[1 + at],
-    }))
-  }
 }
 
 // `depth` counts the variables in scope, and `opened` has the values that are taken apart around

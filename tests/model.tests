@@ -2,7 +2,7 @@
 // It has no unification, no holes and no estimates, and so it can't handle generics.
 
 import /wiring { Arm, Expression, LeftOut, Limits, Overused, Positive, Type, check, find }
-import ./generic_model { placeless }
+import ./helpers/trees { placeless }
 import ./reordering { unordered }
 import ./single_use_model { keeps_single_use_rules }
 import ./worlds {

@@ -3,7 +3,7 @@
 
 import /src/expression { parts_of }
 import /wiring { Expression }
-import ./generic_model { children_of, with_children }
+import ./helpers/trees { children_of, with_children, written_out }
 
 // Returns the same one of a wiring's reorderings, whichever of them it's given.
 pub fn unordered(wiring: Expression) -> Expression {
@@ -15,6 +15,9 @@ pub fn unordered(wiring: Expression) -> Expression {
 
   found.keys().min_by(other => other.text()) else panic("it has the wiring")
 }
+
+// The same, for a wiring that may have names. They're written out.
+pub fn plain_form(wiring: Expression) -> Expression { unordered(written_out(wiring)) }
 
 // Returns each way to swap two neighbouring unpackings. `depth` counts the variables in scope.
 fn swaps_in(expression: Expression, depth: Size) -> List<Expression> {

@@ -6,7 +6,7 @@ import /src/expression { parts_of }
 import /src/problem { Problem }
 import /src/typing
 import /wiring { Expression, Limits, find }
-import ./generic_model { children_of, with_children }
+import ./helpers/trees { children_of, with_children }
 import ./worlds {
   World, application_world, box_world, settings_world, sharing_world, wild_world, with_generics,
   with_sharing,

@@ -3,11 +3,10 @@
 // drops the wirings that still repeat a call when they're run.
 
 import /wiring { Component, Expression, Limits, Positive, Type, find }
-import ./generic_model {
-  Instance, children_of, instances_in, is_padded, placeless, untagged, with_children,
-}
+import ./generic_model { Instance, instances_in, is_padded, untagged }
+import ./helpers/trees { children_of, placeless, renumbered, with_children, written_out }
 import ./model { is_allowed_in, passes_check, wirings_up_to }
-import ./reordering { unordered }
+import ./reordering { plain_form, unordered }
 import ./repeats { repeats_work }
 import ./single_use_model { instance_keeps_single_use_rules }
 import ./typed { Typed, is_shareable, typed }
@@ -52,11 +51,6 @@ fn Call.fits_inner_block(self, node: Typed, count: Int) -> Bool {
 }
 
 fn nodes_in(node: Typed) -> List<Typed> { List.filled(1, node) + node.parts.flat_map(nodes_in) }
-
-fn renumbered(expression: Expression, from: Size, by: Int) -> Expression {
-  if expression is :variable(position) and position >= from { return :variable(position + by) }
-  with_children(expression, children_of(expression).map(child => renumbered(child, from, by)))
-}
 
 // Puts a new variable in place of the call.
 fn Call.replaced_in(self, node: Typed, position: Size) -> Expression {
@@ -104,46 +98,6 @@ fn with_inner_names(world: World, node: Typed) -> Expression {
 fn shared(world: World, wiring: Expression) -> Expression {
   with_names(world, typed(world, wiring, world.wanted))
 }
-
-// With `leaves_marks`, each `let` leaves a mark. That shows where the names were, but not their
-// order.
-fn written_out(expression: Expression, leaves_marks: Bool = false, depth: Size = 0) -> Expression {
-  if expression is :let(value, body) {
-    rest = written_out(substituted(body, value, depth, depth + 1), leaves_marks, depth)
-    return if leaves_marks { :case("let", rest) } else { rest }
-  }
-
-  children = children_of(expression)
-  with_children(expression, List.filled_by(children.size, index => {
-    written_out(children[index], leaves_marks, depth + bound_by(expression, index))
-  }))
-}
-
-// Removes the variable at `position`, and puts its value in its place.
-fn substituted(
-  expression: Expression,
-  value: Expression,
-  position: Size,
-  depth: Size,
-) -> Expression {
-  if expression == :variable(position) { return renumbered(value, position, depth - 1 - position) }
-  if expression is :variable(_) { return renumbered(expression, position, -1) }
-  children = children_of(expression)
-  with_children(expression, List.filled_by(children.size, index => {
-    substituted(children[index], value, position, depth + bound_by(expression, index))
-  }))
-}
-
-fn bound_by(expression: Expression, index: Size) -> Size {
-  match expression {
-    :function(count, _) => count
-    :unpack(_, _) if index > 0 => 2
-    :split(_, _) | :let(_, _) if index > 0 => 1
-    else => 0
-  }
-}
-
-pub fn plain_form(wiring: Expression) -> Expression { unordered(written_out(wiring)) }
 
 fn marked(wiring: Expression) -> Text { written_out(wiring, leaves_marks: true).text() }
 

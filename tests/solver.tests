@@ -1,7 +1,8 @@
 // Solves equations between types, for the generic model. It shares nothing with the package's own
 // unification, and it expects a variant's cases to be in order.
 
-import /wiring { Case, Type }
+import /wiring { Type }
+import ./helpers/trees { parts_of, with_parts }
 
 // An unknown is a variable whose name starts with "?". Any other variable equals only itself.
 pub data Solver { values: Map<Text, Type> = Map(), count: Int = 0 }
@@ -54,25 +55,4 @@ pub fn Solver.equate(edit self, left: Type, right: Type) -> Bool {
 
 fn contains(whole: Type, part: Type) -> Bool {
   whole == part or parts_of(whole).any(inner => contains(inner, part))
-}
-
-pub fn parts_of(signature: Type) -> List<Type> {
-  match signature {
-    :variable(_) | :unit => []
-    :named(_, arguments) => arguments
-    :pair(first, second) => [first, second]
-    :variant(cases) => cases.map(case => case.payload)
-    :function(parameters, output) => parameters + [output]
-  }
-}
-
-pub fn with_parts(signature: Type, take parts: List<Type>) -> Type {
-  match signature {
-    :variable(_) | :unit => signature
-    :named(name, _) => :named(name, parts)
-    :pair(_, _) => :pair(parts[0], parts[1])
-    :variant(cases) =>
-      :variant(List.filled_by(cases.size, at => Case { ..cases[at], payload: parts[at] }))
-    :function(_, _) => :function(parts[..parts.size - 1], parts[parts.size - 1])
-  }
 }

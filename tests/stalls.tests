@@ -1,7 +1,7 @@
 import /src/helpers { described }
 import /wiring { Component, Limits, Missing, Type, find, parse_type }
 import ./generic_model { instances_in }
-import ./solver { parts_of, with_parts }
+import ./helpers/trees { parts_of, with_parts }
 import ./worlds { World, callback_world, concrete_world, generic_world, wild_world }
 
 // Returns what's missing, as text. With `map` around, a hopeless search uses all of its steps.

@@ -2,7 +2,7 @@
 // call and take apart names and calls, and whose components' types are as they're used.
 
 import /wiring { Expression, Type }
-import ./solver { parts_of, with_parts }
+import ./helpers/trees { parts_of, with_parts }
 import ./worlds { World }
 
 // `scope` has the types of the variables.

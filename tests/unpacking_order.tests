@@ -2,7 +2,7 @@
 
 import /src/helpers { described }
 import /wiring { Expression, Limits, Positive, find, parse_type }
-import ./sharing_model { plain_form }
+import ./reordering { plain_form }
 import ./worlds { record_world, with_sharing }
 
 // Returns all of the wirings of a type that has few.

@@ -2,7 +2,7 @@
 
 import random { Rng }
 import /wiring { Case, Component, Type, parse_type }
-import ./solver { parts_of }
+import ./helpers/trees { parts_of }
 import ./typed { is_shareable }
 
 pub data World { components: List<Component>, wanted: Type, shareable: List<Type> = [] }
