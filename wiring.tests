@@ -1,23 +1,6 @@
 import ./src/helpers { described, wired }
-
-// Returns the first few wirings, as text.
-fn first(count: Int, lines: [Str], wanted: Str) -> List<Text> {
-  outcome = find(described(lines), parse_type(wanted), Limits { max_wirings: count })
-  :found(wirings, _) = outcome else return []
-  wirings.map(wiring => wiring.text())
-}
-
-// Returns all of the wirings, as text, of a type that has few.
-fn all(lines: [Str], wanted: Str) -> List<Text> {
-  expect ending(lines, wanted, Limits { max_wirings: 100 }) == :exhausted
-  first(100, lines, wanted)
-}
-
-fn ending(lines: [Str], wanted: Str, limits: Limits) -> Ending {
-  match find(described(lines), parse_type(wanted), limits) {
-    :found(_, reason) | :stalled(_, reason) => reason
-  }
-}
+import ./tests/helpers/examples { all, first, searched }
+import ./tests/helpers/outcomes { ending_of, texts_of }
 
 test "calls are chained, and the shorter chain comes first" {
   tools = [
@@ -74,22 +57,24 @@ test "a function is built for a component that takes one" {
     "font: Font",
   ]
 
-  expect first(1, tools, "List<Pdf>") == ["map(fn(x0) => render(x0, font), pages)"]
+  expect first(tools, "List<Pdf>") == "map(fn(x0) => render(x0, font), pages)"
 }
 
 test "single-use inputs are shared out, and kept out of functions" {
   expect all(["once dime: Coin", "once cent: Coin"], "(Coin, Coin)")
     == ["(dime, cent)", "(cent, dime)"]
-  expect all(["once dime: Coin"], each("(Coin, Coin)", "fn() -> Coin")) == []
+  expect searched(["once dime: Coin"], each("(Coin, Coin)", "fn() -> Coin"))
+    is :stalled(_, :exhausted)
   expect all(["once sign: fn(Pdf) -> Pdf", "pdf: Pdf"], "Pdf") == ["pdf", "sign(pdf)"]
 }
 
 test "the limit that ended a search is named" {
   endless = ["zero: N", "next: fn(N) -> N"]
-  expect first(3, endless, "N") == ["zero", "next(zero)", "next(next(zero))"]
-  expect ending(endless, "N", Limits {}) == :max_wirings
-  expect ending(endless, "N", Limits { max_size: 5 }) == :max_size
-  expect ending(endless, "N", Limits { max_steps: 50 }) == :max_steps
+  expect texts_of(searched(endless, "N", limits: Limits { max_wirings: 3 }))
+    == ["zero", "next(zero)", "next(next(zero))"]
+  expect ending_of(searched(endless, "N")) == :max_wirings
+  expect ending_of(searched(endless, "N", limits: Limits { max_size: 5 })) == :max_size
+  expect ending_of(searched(endless, "N", limits: Limits { max_steps: 50 })) == :max_steps
 }
 
 test "the checker looks at both the type and the uses" {
@@ -100,14 +85,14 @@ test "the checker looks at both the type and the uses" {
 }
 
 test "a pair is unpacked once, for both of its parts" {
-  expect first(1, [], "fn((a, b)) -> (b, a)") == ["fn(x0) => let (x1, x2) = x0 in (x2, x1)"]
+  expect first([], "fn((a, b)) -> (b, a)") == "fn(x0) => let (x1, x2) = x0 in (x2, x1)"
 
   tools = ["once mail: Mail", "open: fn(Mail) -> (Head, Body)", "reply: fn(Body, Head) -> Reply"]
-  expect first(1, tools, "Reply") == ["let (x0, x1) = open(mail) in reply(x1, x0)"]
+  expect first(tools, "Reply") == "let (x0, x1) = open(mail) in reply(x1, x0)"
 }
 
 test "one half of a pair can be called with the other" {
-  expect first(1, ["job: (Key, fn(Key) -> Row)"], "Row") == ["let (x0, x1) = job in x1(x0)"]
+  expect first(["job: (Key, fn(Key) -> Row)"], "Row") == "let (x0, x1) = job in x1(x0)"
 }
 
 test "a variant is split where that gives the smallest wiring" {
@@ -117,7 +102,7 @@ test "a variant is split where that gives the smallest wiring" {
     "render: fn(Html) -> Pdf",
   ]
 
-  expect first(2, tools, "Pdf") == [
+  expect texts_of(searched(tools, "Pdf", limits: Limits { max_wirings: 2 })) == [
     `render(match upload { :page(x0) => x0; :text(x0) => to_html(x0) })`,
     `match upload { :page(x0) => render(x0); :text(x0) => render(to_html(x0)) }`,
   ]
@@ -131,12 +116,12 @@ test "each arm may consume the same single-use input" {
     "ladle: fn(Soup, Coin) -> Cup",
   ]
 
-  expect first(1, tools, "Cup")
-    == [`match order { :soup(x0) => ladle(x0, coin); :tea(x0) => brew(x0, coin) }`]
+  expect first(tools, "Cup")
+    == `match order { :soup(x0) => ladle(x0, coin); :tea(x0) => brew(x0, coin) }`
 }
 
 test "a single-use input can't be doubled by unpacking it" {
-  expect all(["once purse: (Coin, Key)"], "(Coin, Coin)") == []
+  expect searched(["once purse: (Coin, Key)"], "(Coin, Coin)") is :stalled(_, :exhausted)
 }
 
 test "a wiring isn't returned again with padding" {
@@ -154,22 +139,22 @@ test "what only looks like padding is kept" {
     `fn(x0) => match x0 { :off(x1) => :yes; :on(x1) => :no }`,
   ]
 
-  expect first(1, ["pipe: fn() -> (In<a>, Out<a>)"], "(In<Key>, Out<Row>)")
-    == ["let (x0, x1) = pipe() in let (x2, x3) = pipe() in (x0, x3)"]
+  expect first(["pipe: fn() -> (In<a>, Out<a>)"], "(In<Key>, Out<Row>)")
+    == "let (x0, x1) = pipe() in let (x2, x3) = pipe() in (x0, x3)"
 }
 
 test "a generic component's result is called, unpacked or split" {
   waiter = "await: fn(Future<a>) -> a"
-  expect first(1, [waiter, "job: Future<fn() -> Row>"], "Row") == ["await(job)()"]
-  expect first(1, [waiter, "job: Future<(Key, Row)>"], "Row") == ["let (x0, x1) = await(job) in x1"]
-  expect first(1, [waiter], "fn(Future<[new: a | old: a]>) -> a")
-    == [`fn(x0) => match await(x0) { :new(x1) => x1; :old(x1) => x1 }`]
+  expect first([waiter, "job: Future<fn() -> Row>"], "Row") == "await(job)()"
+  expect first([waiter, "job: Future<(Key, Row)>"], "Row") == "let (x0, x1) = await(job) in x1"
+  expect first([waiter], "fn(Future<[new: a | old: a]>) -> a")
+    == `fn(x0) => match await(x0) { :new(x1) => x1; :old(x1) => x1 }`
 }
 
 test "a function that a generic component got from its callback is called" {
   tools = ["with_db: fn(fn(Db, Tx) -> a) -> a", "prepare: fn(Db, Tx) -> fn(Query) -> Rows"]
-  expect first(1, tools[..] + [each("query: Query", "once query: Query")], "Rows")
-    == ["with_db(prepare)(query)"]
+  expect first(tools[..] + [each("query: Query", "once query: Query")], "Rows")
+    == "with_db(prepare)(query)"
 }
 
 test "independent pairs are unpacked in just one order" {

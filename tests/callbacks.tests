@@ -1,7 +1,8 @@
 // A single-use function is never handed to another function, which might call it many times.
 
 import /src/helpers { described, wired }
-import /wiring { Limits, Overused, check, find, parse_type }
+import /wiring { Limits, find, parse_type }
+import ./helpers/examples { overused }
 
 const doc = "doc: Doc"
 const docs = "docs: List<Doc>"
@@ -19,15 +20,6 @@ fn answer(lines: [Str], wanted: Str) -> Text {
     :found(wirings, _) => wirings[0].text()
     :stalled(missing, _) => missing.map(item => "missing {item}").join("; ")
   }
-}
-
-// Returns the name that the checker says is overused, or none if it accepts the wiring.
-fn overused(lines: [Str], wanted: Str, wiring: Str) -> Text? {
-  check(described(lines), parse_type(wanted), wired(wiring)) catch Overused(e) {
-    return e.name.text()
-  }
-
-  none
 }
 
 test "a single-use function isn't mapped over a list" {

@@ -2,6 +2,7 @@
 
 import random { Rng }
 import /wiring { Component, Limits, find, parse_type, reusable }
+import ./helpers/outcomes { missing_of }
 
 // Each stage needs a tool of its own. `plain` has its signature at the types that it's used at.
 data Stage { generic: Text, plain: Text }
@@ -29,11 +30,13 @@ fn stages(edit rng: Rng) -> List<Stage> {
 }
 
 // With several generic accessors around, a hopeless search can use all of its steps.
-fn missing(take components: List<Component>, wanted: Str, edit rng: Rng) -> List<Text> {
+fn missing_when_shuffled(
+  take components: List<Component>,
+  wanted: Str,
+  edit rng: Rng,
+) -> List<Text> {
   rng.shuffle(edit components)
-  outcome = find(components, parse_type(wanted), Limits { max_steps: 500_000 })
-  :stalled(types, _) = outcome else panic("a wiring was found")
-  types.map(item => item.text())
+  missing_of(find(components, parse_type(wanted), Limits { max_steps: 500_000 }))
 }
 
 fn components_of(pipeline: [Stage], is_generic: Bool) -> List<Component> {
@@ -54,16 +57,22 @@ test "a forgotten tool is named, however the stages wrap and unwrap their value"
   others.append([reusable("input", "W0<User>"), reusable("show", "fn(User) -> Page")])
 
   wanted = each("User", "Page")
-  expected = missing(others + components_of(pipeline, is_generic: false), wanted, edit rng)
+  expected =
+    missing_when_shuffled(others + components_of(pipeline, is_generic: false), wanted, edit rng)
   expect expected.size == 1 and expected[0].starts_with("{forgotten.signature}, for stage")
-  expect missing(others + components_of(pipeline, is_generic: true), wanted, edit rng) == expected
+  expect missing_when_shuffled(others + components_of(pipeline, is_generic: true), wanted, edit rng)
+    == expected
 }
 
 // Generic stages could start from many types, so nothing says which one the input should have.
 test "a forgotten input is traced to a type that a stage takes" (seed: u64) {
   var rng = random.new(seed)
   pipeline = stages(edit rng)
-  items = missing(tools_for(pipeline) + components_of(pipeline, is_generic: true), "User", edit rng)
+  items = missing_when_shuffled(
+    tools_for(pipeline) + components_of(pipeline, is_generic: true),
+    "User",
+    edit rng,
+  )
   expect not items.is_empty()
     and items.all(item => item.contains("<User>") and item.contains(", for stage"))
 }
@@ -82,6 +91,6 @@ test "an argument of any type is taken to be the value at hand, and not a functi
   value = each("User", "List<User>", "Sink<Bytes>")
   var components: List<Component> = [reusable("enc", each(encoders)), reusable("value", value)]
   for n in 0..rng.below(4) { components.push(reusable("other{n}", functions[n])) }
-  expect missing(components, "Bytes", edit rng)
+  expect missing_when_shuffled(components, "Bytes", edit rng)
     == ["Ser<{value}>, for enc: nothing available makes it"]
 }

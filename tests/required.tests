@@ -4,7 +4,8 @@ import /src/helpers { described, wired }
 import /wiring {
   Ending, LeftOut, Limits, Overused, TypeError, check, parse_type, required, reusable, single_use,
 }
-import ./sharing { searched }
+import ./helpers/examples { searched }
+import ./helpers/outcomes { ending_of, texts_of }
 
 fn checked(lines: [Str], wanted: Str, wiring: Str) {
   check(described(lines), parse_type(wanted), wired(wiring))
@@ -58,13 +59,11 @@ test "a case's label isn't a use of a component with that name" {
 fn found(
   lines: [Str],
   wanted: Str,
-  limits: Limits = Limits {},
   listed: [Str] = [],
+  limits: Limits = Limits {},
 ) -> (List<Text>, Ending) {
-  match searched(lines, listed, wanted, limits) {
-    :found(wirings, ending) => (wirings.map(wiring => wiring.text()), ending)
-    :stalled(_, ending) => ([], ending)
-  }
+  outcome = searched(lines, wanted, listed, limits)
+  (texts_of(outcome), ending_of(outcome))
 }
 
 const just_one = Limits { max_wirings: 1 }
@@ -73,9 +72,9 @@ test "the best wiring no longer ignores the input" {
   tools = ["parse: fn(Text) -> [none | some: Json]", "load: fn(Json) -> Config"]
   wanted = "[none | some: Config]"
   best = `match parse(doc) { :none(x0) => :none; :some(x0) => :some(load(x0)) }`
-  expect found(["required doc: Text"] + tools[..], wanted, just_one).0 == [best]
+  expect found(["required doc: Text"] + tools[..], wanted, limits: just_one).0 == [best]
   expect wired(best).size() == 10
-  expect found(["doc: Text"] + tools[..], wanted, just_one).0 == [":none"]
+  expect found(["doc: Text"] + tools[..], wanted, limits: just_one).0 == [":none"]
 }
 
 test "each required value is used at least once" {
@@ -87,8 +86,10 @@ test "each required value is used at least once" {
 
 test "wirings that leave a component out don't count toward the limit" {
   (page, render) = ("page: Html", "render: fn(Html) -> Pdf")
-  expect found([page, "required clean: fn(Html) -> Html", render], "Pdf", Limits { max_wirings: 2 })
-    == (["render(clean(page))", "render(clean(clean(page)))"], :max_wirings)
+  expect found([page, "required clean: fn(Html) -> Html", render], "Pdf", limits: Limits {
+    max_wirings: 2,
+  }) == (["render(clean(page))", "render(clean(clean(page)))"], :max_wirings)
+
   expect found([page, "required once clean: fn(Html) -> Html", render], "Pdf")
     == (["render(clean(page))"], :exhausted)
 }
@@ -147,20 +148,20 @@ test "a required variant is split if its arms can differ" {
 
 test "a wiring that fits max_size only by leaving a component out isn't returned" {
   tools = ["page: Html", "required clean: fn(Html) -> Html", "render: fn(Html) -> Pdf"]
-  expect found(tools, "Pdf", Limits { max_size: 4 }) == ([], :max_size)
+  expect found(tools, "Pdf", limits: Limits { max_size: 4 }) == ([], :max_size)
 }
 
 const pages = ["required a: Page", "required b: Page", "required c: Page", "required d: Page"]
 
 test "each arm of a wide split can use another required component" {
   tools = pages[..] + ["season: [autumn | spring | summer | winter]"]
-  expect found(tools, "Page", Limits { max_wirings: 100, max_size: 6 }).0.size == 24
+  expect found(tools, "Page", limits: Limits { max_wirings: 100, max_size: 6 }).0.size == 24
 }
 
 test "a named result is split twice to make room for them" {
   tools = pages[..] + ["key: Key", "test: fn(Key, Key, Key, Key) -> [off | on]"]
   limits = Limits { max_wirings: 100, max_size: 16 }
-  (wirings, _) = found(tools, "(Page, Page)", limits, ["[off | on]"])
+  (wirings, _) = found(tools, "(Page, Page)", ["[off | on]"], limits)
 
   // The rest split it once, and have a pair in each arm.
   expect wirings.count(text => text.starts_with("let")) == 24 and wirings.size == 48
@@ -179,5 +180,5 @@ test "a required value can be the argument of a parameter whose type is settled 
     "log: Log",
   ]
 
-  expect found(tools, "Out", just_one).0 == ["apply(fn(x0) => x0(log)(key), box)"]
+  expect found(tools, "Out", limits: just_one).0 == ["apply(fn(x0) => x0(log)(key), box)"]
 }

@@ -1,16 +1,9 @@
 // What a search says when it finds no wiring that uses all of the required components.
 
 import /wiring { Component, Limits, find }
-import ./sharing { first, searched }
+import ./helpers/examples { first, missing, searched }
 import ./worlds {
   World, callback_world, concrete_world, generic_world, sharing_world, wild_world, with_required,
-}
-
-// Returns what's missing, as text. With `map` around, a hopeless search uses all of its steps.
-fn missing(lines: [Str], wanted: Str) -> List<Text> {
-  :stalled(types, _) =
-    searched(lines, [], wanted, Limits { max_steps: 200_000 }) else panic("a wiring was found")
-  types.map(item => item.text())
 }
 
 const no_place = "is required, and no place was found for it"
@@ -74,13 +67,13 @@ test "what a required generic function lacks is listed, behind another generic o
     "q: Query<User>",
   ]
 
-  expect searched(tools, [], "User") is :stalled(_, :exhausted)
+  expect searched(tools, "User") is :stalled(_, :exhausted)
   expect missing(tools, "User") == [
     "Pool, for run, for await: nothing available makes it",
     "fn(Pool, Query<any1>) -> Future<any1>: run {no_place}",
   ]
 
-  expect first(tools[..] + ["pool: Pool"], [], "User") == "await(run(pool, q))"
+  expect first(tools[..] + ["pool: Pool"], "User") == "await(run(pool, q))"
 }
 
 test "of required components that can't go together, the later ones are named" {

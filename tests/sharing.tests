@@ -1,24 +1,8 @@
 // The search works a shareable call out once, and names it where it has to.
 
-import /src/helpers { described, parsed }
-import /wiring { BadDescription, Limits, Outcome, find, parse_type }
-
-pub fn searched(lines: [Str], listed: [Str], wanted: Str, limits: Limits = Limits {}) -> Outcome {
-  find(described(lines), parse_type(wanted), limits, parsed(listed))
-}
-
-// Returns all of the wirings, as text, of a type that has few.
-pub fn all(lines: [Str], listed: [Str], wanted: Str) -> List<Text> {
-  :found(wirings, :exhausted) =
-    searched(lines, listed, wanted) else panic("the search has to end with some")
-  wirings.map(wiring => wiring.text())
-}
-
-pub fn first(lines: [Str], listed: [Str], wanted: Str) -> Text {
-  outcome = searched(lines, listed, wanted, Limits { max_wirings: 1 })
-  :found(wirings, _) = outcome else panic("there's a wiring")
-  wirings[0].text()
-}
+import /wiring { BadDescription, Limits }
+import ./helpers/examples { all, first, searched }
+import ./helpers/outcomes { ending_of, missing_of }
 
 const docs = "docs: List<Doc>"
 const map = "map: fn(List<a>, fn(a) -> b) -> List<b>"
@@ -41,20 +25,20 @@ const shop = [
 
 test "an application reads its configuration once, and connects once" {
   names = "let x0 = config(env) in let x1 = connect(db_url(x0)) in let x2 = logger(x0) in"
-  expect all(shop, ["Config", "Db", "Logger"], "Response")
+  expect all(shop, "Response", ["Config", "Db", "Logger"])
     == ["{names} handle(shop(users(x1), orders(x1), mailer(x0, x2), x2), request, x2)"]
 
   (listed, size, connections) = each((3, 31, 1), (1, 35, 2), (0, 43, 2))
-  expect searched(shop, ["Config", "Db", "Logger"][..listed], "Response")
+  expect searched(shop, "Response", ["Config", "Db", "Logger"][..listed])
       is :found([only], :exhausted)
     and only.size() == size
     and only.count(node => node == :component("connect")) == connections
 }
 
-fn blamed(lines: [Str], listed: [Str], wanted: Str) -> List<Text> {
-  :stalled(missing, :exhausted) =
-    searched(lines, listed, wanted) else panic("the search has to stall")
-  missing.map(item => item.text())
+fn blamed(lines: [Str], wanted: Str, listed: [Str]) -> List<Text> {
+  outcome = searched(lines, wanted, listed)
+  expect ending_of(outcome) == :exhausted
+  missing_of(outcome)
 }
 
 const s_is_blamed: List<Text> = ["Stream: s would have to be reusable"]
@@ -66,16 +50,16 @@ test "a stream that's read once feeds both a hash and a parser" {
     "hash: fn(Bytes) -> Digest",
     "parse: fn(Bytes) -> Doc",
   ]
-  expect all(tools, ["Bytes"], "(Digest, Doc)") == ["let x0 = read(s) in (hash(x0), parse(x0))"]
-  expect blamed(tools, ["Digest", "Doc"], "(Digest, Doc)") == s_is_blamed
-  expect searched(tools, ["Stream"], "(Digest, Doc)") fails BadDescription.shareable_input("s")
+  expect all(tools, "(Digest, Doc)", ["Bytes"]) == ["let x0 = read(s) in (hash(x0), parse(x0))"]
+  expect blamed(tools, "(Digest, Doc)", ["Digest", "Doc"]) == s_is_blamed
+  expect searched(tools, "(Digest, Doc)", ["Stream"]) fails BadDescription.shareable_input("s")
 }
 
 test "only an input that sharing can't spare is blamed" {
   tools = ["once s: Stream", "once coin: Coin", "read: fn(Stream) -> Bytes"]
-  expect blamed(tools, ["Bytes"], "((Bytes, Bytes), (Coin, Coin))")
+  expect blamed(tools, "((Bytes, Bytes), (Coin, Coin))", ["Bytes"])
     == ["Coin: coin would have to be reusable"]
-  expect blamed(tools, ["Bytes"], "((Bytes, Bytes), Key)") == ["Key: nothing available makes it"]
+  expect blamed(tools, "((Bytes, Bytes), Key)", ["Bytes"]) == ["Key: nothing available makes it"]
 }
 
 test "a name goes in the one arm that needs it" {
@@ -88,7 +72,7 @@ test "a name goes in the one arm that needs it" {
     "diff: fn(Bytes, Bytes, Style) -> Out",
   ]
 
-  expect all(tools, ["Bytes"], "Out") == [
+  expect all(tools, "Out", ["Bytes"]) == [
     `match job { :drop(x0) => close(s, x0); :sum(x0) => hash(read(s), x0); :view(x0) => let x1 = read(s) in diff(x1, x1, x0) }`,
   ]
 }
@@ -101,7 +85,7 @@ test "a result that's needed beside a split is named before it, and used in each
     "f: fn(Bytes, A) -> Out",
     "g: fn(Bytes, B) -> Out",
   ]
-  expect first(tools, ["Bytes"], "(Out, Bytes)")
+  expect first(tools, "(Out, Bytes)", ["Bytes"])
     == `let x0 = read(s) in (match job { :a(x1) => f(x0, x1); :b(x1) => g(x0, x1) }, x0)`
 }
 
@@ -112,45 +96,43 @@ test "a generic listed type makes a list of shareable rows shareable" {
     "count: fn(List<a>) -> Count",
     "total: fn(List<Row>) -> Sum",
   ]
-  expect all(tools, ["List<a>", "Row"], "(Count, Sum)")
+  expect all(tools, "(Count, Sum)", ["List<a>", "Row"])
     == ["let x0 = rows(s) in (count(x0), total(x0))"]
-  expect blamed(tools, [each("List<a>", "Row")], "(Count, Sum)") == s_is_blamed
-  expect searched(tools, [each("a", "List<fn(Row) -> Row>")], "(Count, Sum)") fails BadDescription(
+  expect blamed(tools, "(Count, Sum)", [each("List<a>", "Row")]) == s_is_blamed
+  expect searched(tools, "(Count, Sum)", [each("a", "List<fn(Row) -> Row>")]) fails BadDescription(
     _
   )
-  expect searched(
-    tools[..] + ["once spare: List<a>"],
-    ["List<Row>"],
-    "(Count, Sum)",
-  ) fails BadDescription.input_unifies_with_listed("spare")
+  expect searched(tools[..] + ["once spare: List<a>"], "(Count, Sum)", [
+    "List<Row>",
+  ]) fails BadDescription.input_unifies_with_listed("spare")
 }
 
 test "a generic call is only shared at one type" {
   (tools, listed) = (["nil: fn() -> List<a>"], ["List<a>", "A", "B"])
-  expect all(tools, listed, "(List<A>, List<A>)") == ["let x0 = nil() in (x0, x0)"]
-  expect all(tools, listed, each("(List<A>, List<B>)", "(List<C>, List<C>)", "(List<a>, List<a>)"))
+  expect all(tools, "(List<A>, List<A>)", listed) == ["let x0 = nil() in (x0, x0)"]
+  expect all(tools, each("(List<A>, List<B>)", "(List<C>, List<C>)", "(List<a>, List<a>)"), listed)
     == ["(nil(), nil())"]
 }
 
 test "a name may settle an open type, but the wiring is only returned in its smaller form" {
   (users, listed) =
     (["count: fn(List<a>) -> Count", "total: fn(List<Row>) -> Sum"], ["List<a>", "Row"])
-  expect all(users[..] + ["nil: fn() -> List<a>"], listed, "(Count, Sum)")
+  expect all(users[..] + ["nil: fn() -> List<a>"], "(Count, Sum)", listed)
     == ["(count(nil()), total(nil()))"]
-  expect all(users[..] + ["once s: Stream", "rows: fn(Stream) -> List<a>"], listed, "(Count, Sum)")
+  expect all(users[..] + ["once s: Stream", "rows: fn(Stream) -> List<a>"], "(Count, Sum)", listed)
     == ["let x0 = rows(s) in (count(x0), total(x0))"]
   expect all(
     users[..] + ["s: Stream", "rows: fn(Stream, Stream) -> List<a>"],
-    listed,
     "(Count, Sum)",
+    listed,
   ) == ["let x0 = rows(s, s) in (count(x0), total(x0))"]
 }
 
 test "the size limit counts the names, even where they make a wiring larger" {
   tools = ["new: fn() -> Id", "link: fn(Id, Id) -> Link"]
-  expect searched(tools, [], "Link", Limits { max_size: 6 }) is :found(_, _)
-  expect searched(tools, ["Id"], "Link", Limits { max_size: 6 }) == :stalled([], :max_size)
-  expect searched(tools, ["Id"], "Link", Limits { max_size: 7 }) is :found(_, _)
+  expect searched(tools, "Link", limits: Limits { max_size: 6 }) is :found(_, _)
+  expect searched(tools, "Link", ["Id"], Limits { max_size: 6 }) == :stalled([], :max_size)
+  expect searched(tools, "Link", ["Id"], Limits { max_size: 7 }) is :found(_, _)
 }
 
 test "a callback may use a shareable parameter twice" {
@@ -164,44 +146,44 @@ test "a callback may use a shareable parameter twice" {
     "write: fn(Sink, List<Entry>) -> Done",
   ]
 
-  expect first(tools, ["Doc"], "Done")
+  expect first(tools, "Done", ["Doc"])
     == "write(out, map(docs, fn(x0) => entry(title(x0), body(x0))))"
 }
 
 test "a shareable call is taken out of a function that it doesn't depend on" {
-  expect all([each("key: Key", "once key: Key"), derive, sign], ["Secret"], "fn(Doc) -> Signed")
+  expect all([each("key: Key", "once key: Key"), derive, sign], "fn(Doc) -> Signed", ["Secret"])
     == ["let x0 = derive(key) in fn(x1) => sign(x0, x1)"]
 
   tools = ["once key: Key", derive, docs, map, "signer: fn(Secret) -> fn(Doc) -> Signed"]
-  expect first(tools, ["Secret"], "List<Signed>") == "map(docs, signer(derive(key)))"
+  expect first(tools, "List<Signed>", ["Secret"]) == "map(docs, signer(derive(key)))"
 }
 
 test "it only leaves the functions that it can, and takes its own arguments along" {
-  expect all([derive, sign], ["Secret"], "fn(Key) -> fn(Doc) -> Signed")
+  expect all([derive, sign], "fn(Key) -> fn(Doc) -> Signed", ["Secret"])
     == ["fn(x0) => let x1 = derive(x0) in fn(x2) => sign(x1, x2)"]
-  expect all(["load: fn() -> Key", derive, sign], ["Key", "Secret"], "fn(Doc) -> Signed")
+  expect all(["load: fn() -> Key", derive, sign], "fn(Doc) -> Signed", ["Key", "Secret"])
     == ["let x0 = derive(load()) in fn(x1) => sign(x0, x1)"]
-  expect all(["keys: (Key, Id)", derive, sign], ["Secret"], "fn(Doc) -> Signed")
+  expect all(["keys: (Key, Id)", derive, sign], "fn(Doc) -> Signed", ["Secret"])
     .has("let (x0, x1) = keys in let x2 = derive(x0) in fn(x3) => sign(x2, x3)")
 }
 
 test "a function that returns a named result isn't padding" {
-  expect all(["load: fn() -> Key"], ["Key"], "fn() -> Key")
+  expect all(["load: fn() -> Key"], "fn() -> Key", ["Key"])
     == ["load", "let x0 = load() in fn() => x0"]
-  expect all(["once load: fn() -> Key", "retry: fn(fn() -> Key) -> Done"], ["Key"], "Done")
+  expect all(["once load: fn() -> Key", "retry: fn(fn() -> Key) -> Done"], "Done", ["Key"])
     == ["let x0 = load() in retry(fn() => x0)"]
 }
 
 test "a call whose type is left open stays where it is" {
   tools = ["nil: fn() -> List<a>", "retry: fn(fn() -> List<a>) -> Done"]
-  expect all(tools, ["List<a>", "()"], "Done") == ["retry(nil)"]
+  expect all(tools, "Done", ["List<a>", "()"]) == ["retry(nil)"]
 }
 
 // To unpack what `open` gives, the search guesses that it has the shape of `kit`.
 test "a type that's only shareable in the search's guess doesn't count" {
   tools = ["parcel: Box<a>", "open: fn(Box<a>) -> a", "kit: fn(Key) -> (Stamp, Row)"]
   outcome =
-    searched(tools, ["(Stamp, Row)"], "fn() -> Stamp", Limits { max_wirings: 100, max_size: 8 })
+    searched(tools, "fn() -> Stamp", ["(Stamp, Row)"], Limits { max_wirings: 100, max_size: 8 })
   :found(wirings, _) = outcome else panic("there are wirings")
   texts = wirings.map(wiring => wiring.text())
   expect texts.has("fn() => let (x0, x1) = open(parcel) in x0")
@@ -221,19 +203,19 @@ test "a named call may split a value that's also split around one of its uses" {
   db = `let x0 = connect(match mode { :live(x0) => remote(x0); :mock(x0) => local(x0) }) in`
   app = `match mode { :live(x1) => serve(x1, x0); :mock(x1) => replay(x1, x0) }`
   (wanted, expected) = each(("(App, Db)", "{db} ({app}, x0)"), ("(Db, App)", "{db} (x0, {app})"))
-  outcome = searched(modes, ["Db"], wanted, Limits { max_wirings: 100, max_size: 23 })
+  outcome = searched(modes, wanted, ["Db"], Limits { max_wirings: 100, max_size: 23 })
   expect outcome is :found(wirings, _) and wirings.any(wiring => wiring.text() == expected)
 }
 
 test "but no wiring splits a value inside its own split" {
-  expect all(modes, ["Db"], "App") == [
+  expect all(modes, "App", ["Db"]) == [
     `match mode { :live(x0) => serve(x0, connect(remote(x0))); :mock(x0) => replay(x0, connect(local(x0))) }`,
   ]
-  expect all(modes[..] + ["key: Key"], ["Db"], "(App, Key)").all(text => text.count("match") == 1)
+  expect all(modes[..] + ["key: Key"], "(App, Key)", ["Db"]).all(text => text.count("match") == 1)
 }
 
 test "calls with different arguments are different calls, even of one function and type" {
-  expect Set.of(all(["load: fn(Path) -> Doc"], ["Doc"], "fn(Path, Path) -> (Doc, Doc)")) == Set.of([
+  expect Set.of(all(["load: fn(Path) -> Doc"], "fn(Path, Path) -> (Doc, Doc)", ["Doc"])) == Set.of([
     Text("fn(x0, x1) => (load(x0), load(x1))"),
     "fn(x0, x1) => (load(x1), load(x0))",
     "fn(x0, x1) => let x2 = load(x0) in (x2, x2)",
@@ -242,7 +224,7 @@ test "calls with different arguments are different calls, even of one function a
 }
 
 test "a call that's only made for its effect is shared if the unit is listed" {
-  expect all(["start: fn() -> ()"], ["()"], "((), ())")
+  expect all(["start: fn() -> ()"], "((), ())", ["()"])
     == ["((), ())", "(start(), ())", "((), start())", "let x0 = start() in (x0, x0)"]
 }
 
@@ -254,6 +236,6 @@ test "a shareable variant is worked out once, and split wherever it's needed" {
     "f: fn(A) -> Out",
     "g: fn(B) -> Out",
   ]
-  expect first(tools, ["[a: A | b: B]"], "(Line, Out)")
+  expect first(tools, "(Line, Out)", ["[a: A | b: B]"])
     == `let x0 = peek(s) in (log(x0), match x0 { :a(x1) => f(x1); :b(x1) => g(x1) })`
 }

@@ -2,7 +2,7 @@
 
 import /src/helpers { described, parsed, wired }
 import /wiring { check, parse_type }
-import ./sharing { all, first, searched }
+import ./helpers/examples { all, first, searched }
 
 const location = "[file: Path | url: Url]"
 const drivers = ["open: fn(Path) -> Db", "connect: fn(Url) -> Db"]
@@ -22,19 +22,19 @@ const shared_arms = `{ :file(x0) => let x1 = open(x0) in app(users(x1), orders(x
 const db_arms = `{ :file(x0) => open(x0); :url(x0) => connect(x0) }`
 
 test "a database whose location is a variant is opened once" {
-  expect all(shop(), ["Db"], "App") == ["match cfg {shared_arms}"]
+  expect all(shop(), "App", ["Db"]) == ["match cfg {shared_arms}"]
   expect wired("match cfg {shared_arms}").size() == 26
 }
 
 test "it's opened once if the variant is a call's result" {
   tools = ["env: Env", "load: fn(Env) -> [file: Path | url: Url]"] + shop()[1..]
-  expect searched(tools, ["Db"], "App") is :found([only], _)
+  expect searched(tools, "App", ["Db"]) is :found([only], _)
     and only.text() == "match load(env) {shared_arms}"
     and only.size() == 28
 }
 
 test "a value may be split twice where no shareable call repeats" {
-  wirings = all(shop(), ["Users"][..each(0, 1)], "App")
+  wirings = all(shop(), "App", ["Users"][..each(0, 1)])
   best = "app(users(match cfg {db_arms}), orders(match cfg {db_arms}))"
   expect wirings.size == 5 and wirings[0] == best and wired(best).size() == 22
   check(described(shop()), parse_type("App"), wired(best), parsed(["Db"]))
@@ -42,7 +42,7 @@ test "a value may be split twice where no shareable call repeats" {
 
 test "the payloads of two values of one type aren't the same" {
   tools = drivers[..] + ["a: {location}", "b: {location}"]
-  :found(wirings, _) = searched(tools, ["Db"], "(Db, Db)") else panic("there are wirings")
+  :found(wirings, _) = searched(tools, "(Db, Db)", ["Db"]) else panic("there are wirings")
   once =
     `{ :file(x0) => let x1 = open(x0) in (x1, x1); :url(x0) => let x1 = connect(x0) in (x1, x1) }`
 
@@ -56,15 +56,15 @@ test "the payloads of two values of one type aren't the same" {
 }
 
 test "the variant needn't be split around all that uses the call, if another call holds the split" {
-  expect first(shop() + ["tune: fn(Db) -> Db"], ["Db"], "App")
+  expect first(shop() + ["tune: fn(Db) -> Db"], "App", ["Db"])
     == "let x0 = tune(match cfg {db_arms}) in app(users(x0), orders(x0))"
 
   tools = shop()[..3] + ["repo: fn(Db) -> Repo", "app: fn(Repo, Repo) -> App"]
-  expect first(tools, ["Db", "Repo"], "App") == "let x0 = repo(match cfg {db_arms}) in app(x0, x0)"
+  expect first(tools, "App", ["Db", "Repo"]) == "let x0 = repo(match cfg {db_arms}) in app(x0, x0)"
 }
 
 test "nor if the call can split it in its own argument" {
-  expect all(["cfg: [file: Path]", drivers[0]], ["Db"], "(Db, Db)")
+  expect all(["cfg: [file: Path]", drivers[0]], "(Db, Db)", ["Db"])
     .has(`let x0 = open(match cfg { :file(x0) => x0 }) in (x0, x0)`)
 }
 
@@ -78,7 +78,7 @@ test "a generic value has other payloads at another type" {
     "shop: fn(Url) -> Orders",
   ]
 
-  expect first(tools, ["Db"], "(Users, Orders)").count("open(") == 2
+  expect first(tools, "(Users, Orders)", ["Db"]).count("open(") == 2
 }
 
 const pair_tools = ["cfg: (Url, Port)", "connect: fn(Url, Port) -> Db"]
@@ -86,13 +86,13 @@ const handler = "h: fn(Db, Req) -> Resp"
 
 test "a handler connects once, though its configuration is a pair" {
   only = "let (x0, x1) = cfg in let x2 = connect(x0, x1) in fn(x3) => h(x2, x3)"
-  expect all(pair_tools[..] + [handler], ["Db"], "fn(Req) -> Resp") == [only]
+  expect all(pair_tools[..] + [handler], "fn(Req) -> Resp", ["Db"]) == [only]
   expect wired(only).size() == 12
 }
 
 test "a handler connects once, though its configuration is a variant" {
   only = `match cfg { :file(x0) => let x1 = open(x0) in fn(x2) => h(x1, x2); :url(x0) => let x1 = connect(x0) in fn(x2) => h(x1, x2) }`
-  expect all(shop()[..3] + [handler], ["Db"], "fn(Req) -> Resp") == [only]
+  expect all(shop()[..3] + [handler], "fn(Req) -> Resp", ["Db"]) == [only]
   expect wired(only).size() == 20
 }
 
@@ -101,27 +101,27 @@ test "map doesn't connect for each document" {
     + ["docs: List<Doc>", "map: fn(List<a>, fn(a) -> b) -> List<b>", "save: fn(Db, Doc) -> Id"]
 
   best = "let (x0, x1) = cfg in let x2 = connect(x0, x1) in map(docs, fn(x3) => save(x2, x3))"
-  expect searched(tools, ["Db"], "List<Id>") is :found(wirings, _) and wirings[0].text() == best
+  expect searched(tools, "List<Id>", ["Db"]) is :found(wirings, _) and wirings[0].text() == best
   expect wired(best).size() == 15
 }
 
 test "a call stays in a function if it needs the parts of a parameter" {
-  expect all([pair_tools[1], "ping: fn(Db) -> Resp"], ["Db"], "fn((Url, Port)) -> Resp")
+  expect all([pair_tools[1], "ping: fn(Db) -> Resp"], "fn((Url, Port)) -> Resp", ["Db"])
     == ["fn(x0) => let (x1, x2) = x0 in ping(connect(x1, x2))"]
 }
 
 test "it leaves an inner function, whose parameters it doesn't need" {
-  expect all([pair_tools[1], handler], ["Db"], "fn((Url, Port)) -> fn(Req) -> Resp")
+  expect all([pair_tools[1], handler], "fn((Url, Port)) -> fn(Req) -> Resp", ["Db"])
     == ["fn(x0) => let (x1, x2) = x0 in let x3 = connect(x1, x2) in fn(x4) => h(x3, x4)"]
 }
 
 test "it stays in an inner function whose parameter it needs, though it needs none of the outer's" {
-  expect all(["connect: fn(Url) -> Db"], ["Db"], "fn(Req) -> fn(Url) -> (Req, Db)")
+  expect all(["connect: fn(Url) -> Db"], "fn(Req) -> fn(Url) -> (Req, Db)", ["Db"])
     == ["fn(x0) => fn(x1) => (x0, connect(x1))"]
 }
 
 test "an outside value may be taken apart in a function, for a call that isn't shareable" {
-  expect all(pair_tools[..] + [handler], ["Resp"], "fn(Req) -> Resp")
+  expect all(pair_tools[..] + [handler], "fn(Req) -> Resp", ["Resp"])
     .has("fn(x0) => let (x1, x2) = cfg in h(connect(x1, x2), x0)")
 }
 
@@ -137,7 +137,7 @@ test "two handlers share the one database that's opened" {
     + [handler, "g: fn(Db, Msg) -> Ack", "serve: fn(fn(Req) -> Resp, fn(Msg) -> Ack) -> Server"]
 
   only = `match cfg { :file(x0) => let x1 = open(x0) in serve(fn(x2) => h(x1, x2), fn(x2) => g(x1, x2)); :url(x0) => let x1 = connect(x0) in serve(fn(x2) => h(x1, x2), fn(x2) => g(x1, x2)) }`
-  expect all(tools, ["Db"], "Server") == [only]
+  expect all(tools, "Server", ["Db"]) == [only]
   expect wired(only).size() == 34
 }
 
@@ -145,8 +145,8 @@ test "a variant is split in an argument that's a handler, unless it's single-use
   tools = drivers[..] + [handler, "serve: fn(fn(Req) -> Resp) -> Server"]
   inside = `serve(match cfg { :file(x0) => let x1 = open(x0) in fn(x2) => h(x1, x2); :url(x0) => let x1 = connect(x0) in fn(x2) => h(x1, x2) })`
   around = `match cfg { :file(x0) => let x1 = open(x0) in serve(fn(x2) => h(x1, x2)); :url(x0) => let x1 = connect(x0) in serve(fn(x2) => h(x1, x2)) }`
-  expect all(["cfg: [file: Path | url: Url]"] + tools, ["Db"], "Server") == [inside, around]
-  expect all(["once cfg: [file: Path | url: Url]"] + tools, ["Db"], "Server") == [around]
+  expect all(["cfg: [file: Path | url: Url]"] + tools, "Server", ["Db"]) == [inside, around]
+  expect all(["once cfg: [file: Path | url: Url]"] + tools, "Server", ["Db"]) == [around]
   expect wired(inside).size() == 22 and wired(around).size() == 24
 }
 
@@ -162,12 +162,12 @@ test "two calls on a payload are both named, in the arm that has it" {
   ]
 
   only = `match load(env) { :error(x0) => :error(x0); :ok(x0) => let x1 = connect(x0) in let x2 = log(x0) in :ok(app(users(x1, x2), orders(x1, x2))) }`
-  expect all(tools, ["Db", "Log"], "[ok: App | error: E]") == [only]
+  expect all(tools, "[ok: App | error: E]", ["Db", "Log"]) == [only]
   expect wired(only).size() == 25
 }
 
 test "a required single-use migration is run once, on whichever database is opened" {
   best = "let x0 = migrate(match cfg {db_arms}) in app(users(x0), orders(x0))"
-  expect first(shop() + ["required once migrate: fn(Db) -> Db"], ["Db"], "App") == best
+  expect first(shop() + ["required once migrate: fn(Db) -> Db"], "App", ["Db"]) == best
   expect wired(best).size() == 19
 }

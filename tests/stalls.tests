@@ -1,15 +1,9 @@
 import /src/helpers { described }
 import /wiring { Component, Limits, Missing, Type, find, parse_type }
 import ./generic_model { instances_in }
+import ./helpers/examples { missing }
 import ./helpers/trees { parts_of, with_parts }
 import ./worlds { World, callback_world, concrete_world, generic_world, wild_world }
-
-// Returns what's missing, as text. With `map` around, a hopeless search uses all of its steps.
-fn missing(lines: [Str], wanted: Str) -> List<Text> {
-  outcome = find(described(lines), parse_type(wanted), Limits { max_steps: 200_000 })
-  :stalled(types, _) = outcome else panic("a wiring was found")
-  types.map(item => item.text())
-}
 
 test "each missing argument is traced to its far end" {
   tools = [

@@ -1,21 +1,16 @@
 // Of the wirings that differ only in the order of independent unpackings, just one is returned.
 
-import /src/helpers { described }
-import /wiring { Expression, Limits, Positive, find, parse_type }
+import /src/helpers { described, wired }
+import /wiring { Limits, Positive, find }
+import ./helpers/examples { all, searched }
+import ./helpers/outcomes { texts_of }
 import ./reordering { plain_form }
 import ./worlds { record_world, with_sharing }
 
-// Returns all of the wirings of a type that has few.
-fn all(lines: [Text], wanted: Str) -> List<Expression> {
-  :found(wirings, :exhausted) = find(described(lines.map(line => line[..])), parse_type(wanted))
-    else panic("the search has to end with some")
-  wirings
-}
-
-fn sizes_of(wirings: [Expression]) -> List<Int> { wirings.map(wiring => wiring.size()) }
+fn sizes_of(wirings: [Text]) -> List<Int> { wirings.map(text => wired(text).size()) }
 
 test "nested pairs are unpacked in one order" {
-  tools: List<Text> = [
+  tools = [
     "user: (Name, (Age, Email))",
     "site: (Host, (Port, Path))",
     "link: fn(Email, Path) -> Url",
@@ -24,16 +19,11 @@ test "nested pairs are unpacked in one order" {
 }
 
 test "pairs that come from one function are unpacked in one order" {
-  tools: List<Text> = [
-    "s: Doc",
-    "t: Doc",
-    "parse: fn(Doc) -> (Head, Body)",
-    "join: fn(Head, Body) -> Out",
-  ]
+  tools = ["s: Doc", "t: Doc", "parse: fn(Doc) -> (Head, Body)", "join: fn(Head, Body) -> Out"]
   both = "let (x0, x1) = parse(s) in let (x2, x3) = parse(t) in"
   wirings = all(tools, "Out")
   expect sizes_of(wirings) == [8, 8, 12, 12]
-  expect wirings.map(wiring => wiring.text()).sorted() == [
+  expect wirings.sorted() == [
     "let (x0, x1) = parse(s) in join(x0, x1)",
     "{both} join(x0, x3)",
     "{both} join(x2, x1)",
@@ -45,19 +35,18 @@ fn records(count: Int) -> List<Text> { List.filled_by(count, n => "r{n}: (A{n}, 
 
 test "copies of one wiring don't hide the second" {
   tools = records(4) + ["f: fn(C0, C1, C2, C3) -> R", "z: Z", "g: fn(C0, C1, C2, C3, Z) -> R"]
-  wirings = all(tools, "R")
+  wirings = all(tools.map(line => line[..]), "R")
   expect sizes_of(wirings) == [22, 23]
-  expect wirings[0].mentions(:component("f")) and wirings[1].mentions(:component("g"))
+  expect wired(wirings[0]).mentions(:component("f")) and wired(wirings[1]).mentions(:component("g"))
 }
 
 test "six records are wired" {
-  expect sizes_of(all(records(6) + ["f: fn(C0, C1, C2, C3, C4, C5) -> R"], "R")) == [32]
+  tools = records(6) + ["f: fn(C0, C1, C2, C3, C4, C5) -> R"]
+  expect sizes_of(all(tools.map(line => line[..]), "R")) == [32]
 }
 
 fn texts_up_to(max_size: Positive, lines: [Str], wanted: Str) -> List<Text> {
-  outcome = find(described(lines), parse_type(wanted), Limits { max_wirings: 1_000, max_size })
-  :found(wirings, _) = outcome else panic("there are wirings")
-  wirings.map(wiring => wiring.text())
+  texts_of(searched(lines, wanted, limits: Limits { max_wirings: 1_000, max_size }))
 }
 
 test "a generic pair that's unpacked at two types is unpacked in one order" {
