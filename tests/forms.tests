@@ -3,6 +3,8 @@
 import random { Rng }
 import /src/helpers { described, parsed }
 import /wiring { Component, Expression, Limits, Outcome, find, parse_type, reusable }
+import ./helpers/outcomes { ending_of, wirings_of }
+import ./helpers/world_searches { outcome_in }
 import ./worlds { World, with_required }
 
 fn joiner(count: Int) -> Text {
@@ -96,11 +98,8 @@ fn form_world(seed: u64, naming: u64) -> World {
 
 // Returns the sizes of the first wirings, and whether the steps ran out.
 fn sizes_in(world: World) -> (List<Int>, Bool) {
-  limits = Limits { max_wirings: 30, max_size: 24, max_steps: 200_000 }
-  match find(world.components, world.wanted, limits, world.shareable) {
-    :found(wirings, ending) => (wirings.map(wiring => wiring.size()), ending is :max_steps)
-    :stalled(_, ending) => ([], ending is :max_steps)
-  }
+  outcome = outcome_in(world, Limits { max_wirings: 30, max_size: 24, max_steps: 200_000 })
+  (wirings_of(outcome).map(wiring => wiring.size()), ending_of(outcome) is :max_steps)
 }
 
 // The search meets the arms in another order then.

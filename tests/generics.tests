@@ -1,18 +1,13 @@
 // Rules that have to hold with generic components.
 
 import /src/helpers { described }
-import /wiring {
-  Case, Component, Expression, Limits, Overused, Positive, Type, check, find, parse_type,
-}
+import /wiring { Case, Component, Expression, Limits, Positive, Type, check, find, parse_type }
 import ./generic_model { instances_in }
+import ./helpers/world_searches { passes_check, up_to, wirings_in }
 import ./reordering { unordered }
 import ./single_use_model { instance_keeps_single_use_rules }
 import ./worlds {
   World, callback_world, concrete_world, generic_world, runner_world, wild_world, with_generics,
-}
-
-fn wirings_in(world: World, limits: Limits) -> List<Expression> {
-  if find(world.components, world.wanted, limits) is :found(wirings, _) { wirings } else { [] }
 }
 
 test "each wiring passes the checker, and no two read the same" (seed: u64) {
@@ -34,17 +29,12 @@ fn loosened(signature: Type) -> Type {
 }
 
 test "making components more general loses no wiring" (seed: u64) {
-  limits = Limits { max_wirings: 1_000_000, max_size: 6 }
+  limits = up_to(6)
   world = concrete_world(seed)
   components =
     world.components.map(item => Component { ..item, signature: loosened(item.signature) })
   general = Set.of(wirings_in(World { components, wanted: world.wanted }, limits))
   expect wirings_in(world, limits).all(wiring => general.has(wiring))
-}
-
-fn is_accepted(world: World, wiring: Expression) -> Bool {
-  check(world.components, world.wanted, wiring) catch Overused(_) { return false }
-  true
 }
 
 // Returns the model's wirings. A TypeError isn't caught, so the checker has to accept their types.
@@ -57,7 +47,7 @@ fn modeled(world: World, max_size: Int) -> Set<Expression> {
     // A guess may have a function in it where any type would do, and then the refusal is no
     // verdict.
     if not is_allowed and instance.has_guess { continue }
-    if is_allowed != is_accepted(world, instance.wiring) {
+    if is_allowed != passes_check(world, instance.wiring) {
       panic("the checker and the model disagree about {instance.wiring}")
     }
   }
@@ -67,7 +57,7 @@ fn modeled(world: World, max_size: Int) -> Set<Expression> {
 
 // The search may find more, since it can learn a type in time to take a value apart with no guess.
 fn compare_with_model(world: World, max_size: Positive) {
-  found = Set.of(wirings_in(world, Limits { max_wirings: 1_000_000, max_size }).map(unordered))
+  found = Set.of(wirings_in(world, up_to(max_size)).map(unordered))
   expect modeled(world, max_size).difference(found).map(wiring => wiring.text()) == []
 }
 
@@ -90,16 +80,15 @@ test "no wiring that uses odd generics is passed over" (seed: u64) {
 // This keeps the generic model from passing those tests by finding too little.
 test "without generics, the generic model finds all that the search does" (seed: u64) {
   world = concrete_world(seed)
-  expect modeled(world, 7)
-    == Set.of(wirings_in(world, Limits { max_wirings: 1_000_000, max_size: 7 }).map(unordered))
+  expect modeled(world, 7) == Set.of(wirings_in(world, up_to(7)).map(unordered))
 }
 
 test "making inputs single-use loses just the wirings that the checker refuses" (seed: u64) {
-  limits = Limits { max_wirings: 1_000_000, max_size: 7 }
+  limits = up_to(7)
   world = with_generics(callback_world(seed), seed)
   components = world.components.map(item => Component { ..item, is_single_use: false })
   unrestricted = wirings_in(World { components, wanted: world.wanted }, limits)
-  expect wirings_in(world, limits) == unrestricted.filter(wiring => is_accepted(world, wiring))
+  expect wirings_in(world, limits) == unrestricted.filter(wiring => passes_check(world, wiring))
 }
 
 // This doesn't rely on the checker's rules. None of these components has to copy a coin, so any

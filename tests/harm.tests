@@ -3,6 +3,7 @@
 
 import /src/helpers { described }
 import /wiring { Expression, Limits, find, parse_type }
+import ./helpers/outcomes { wirings_of }
 
 // Each of these gives a wiring a function that works only once.
 const sources: List<List<Str>> = [
@@ -121,8 +122,7 @@ test "no wiring calls a function twice that works only once" {
   common = ["doc: Doc", "docs: List<Doc>", "print: fn(Doc) -> Receipt"]
   components = described(each(sources) + common + [each(repeaters), each(couriers)])
   limits = Limits { max_wirings: 1_000, max_size: 9 }
-  outcome = find(components, parse_type("List<Receipt>"), limits)
-  wirings: List<Expression> = if outcome is :found(found, _) { found } else { [] }
+  wirings = wirings_of(find(components, parse_type("List<Receipt>"), limits))
   expect wirings.filter(wiring => shots_in(wiring) > 1).map(wiring => wiring.text()) == []
 }
 

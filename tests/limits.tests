@@ -1,15 +1,10 @@
 // A limit only cuts a search short, and the outcome says when one has.
 
 import /src/helpers { described, wired }
-import /wiring { Ending, Expression, Limits, find, parse_type }
-import ./worlds { World, callback_world, generic_world, wild_world }
-
-fn searched(world: World, limits: Limits) -> (List<Expression>, Ending) {
-  match find(world.components, world.wanted, limits) {
-    :found(wirings, ending) => (wirings, ending)
-    :stalled(_, ending) => ([], ending)
-  }
-}
+import /wiring { Limits, find, parse_type }
+import ./helpers/outcomes { ending_of, wirings_of }
+import ./helpers/world_searches { outcome_in, wirings_in }
+import ./worlds { callback_world, generic_world, wild_world }
 
 test "tighter limits give the first of the same wirings, and the ending is true" (
   seed: u64,
@@ -18,8 +13,9 @@ test "tighter limits give the first of the same wirings, and the ending is true"
 ) {
   world = if seed % 2 == 0 { generic_world(seed) } else { wild_world(seed) }
   tight = Limits { max_wirings: 5, max_size: 1 + size % 10, max_steps: 1 + steps % 3_000 }
-  (few, ending) = searched(world, tight)
-  (many, _) = searched(world, Limits { max_wirings: 20, max_size: 12, max_steps: 30_000 })
+  outcome = outcome_in(world, tight)
+  (few, ending) = (wirings_of(outcome), ending_of(outcome))
+  many = wirings_in(world, Limits { max_wirings: 20, max_size: 12, max_steps: 30_000 })
   expect many.first_items(few.size) == few
 
   others = many[few.size..]
@@ -29,14 +25,14 @@ test "tighter limits give the first of the same wirings, and the ending is true"
 
 test "a limit that wasn't reached can be raised to any height, and nothing changes" (seed: u64) {
   world = each(callback_world(seed), wild_world(seed))
-  outcome = find(world.components, world.wanted, Limits { max_wirings: 5, max_steps: 30_000 })
-  (:found(_, ending) | :stalled(_, ending)) = outcome
+  outcome = outcome_in(world, Limits { max_wirings: 5, max_steps: 30_000 })
+  ending = ending_of(outcome)
   if ending is :max_size | :max_steps { return }
 
   height = Int.max_value() >> each(0, 1, 8, 32)
   max_wirings = if ending is :max_wirings { 5 } else { height }
   raised = Limits { max_wirings, max_size: height, max_steps: height }
-  expect find(world.components, world.wanted, raised) == outcome
+  expect outcome_in(world, raised) == outcome
 }
 
 test "there may be fewer steps than the wanted type has parts" {

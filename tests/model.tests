@@ -1,8 +1,9 @@
 // Compares the search with a slow model, which builds every wiring of each size from smaller ones.
 // It has no unification, no holes and no estimates, and so it can't handle generics.
 
-import /wiring { Arm, Expression, LeftOut, Limits, Overused, Positive, Type, check, find }
+import /wiring { Arm, Expression, Positive, Type }
 import ./helpers/trees { placeless }
+import ./helpers/world_searches { passes_check, up_to, wirings_in }
 import ./reordering { unordered }
 import ./single_use_model { keeps_single_use_rules }
 import ./worlds {
@@ -138,15 +139,6 @@ fn Place.body(self, subject: Expression, variables: [Type]) -> Place {
 
 fn Place.new_variable(self, index: Int) -> Expression { :variable(@context.variables.size + index) }
 
-// A TypeError isn't caught, so this also tests that the checker accepts all that the model builds.
-pub fn passes_check(world: World, wiring: Expression) -> Bool {
-  check(world.components, world.wanted, wiring, world.shareable) catch Overused(_) | LeftOut(_) {
-    return false
-  }
-
-  true
-}
-
 pub fn uses_required(world: World, wiring: Expression) -> Bool {
   world.components.all(item => not item.is_required or wiring.mentions(:component(item.name)))
 }
@@ -174,8 +166,7 @@ fn compare_with_model(world: World, max_size: Positive = 8) {
 
   expected = Set.of(expected.filter(wiring => is_allowed_in(world, wiring)).map(unordered)).keys()
 
-  outcome = find(world.components, world.wanted, Limits { max_wirings: 1_000_000, max_size })
-  found: List<Expression> = if outcome is :found(wirings, _) { wirings } else { [] }
+  found = wirings_in(world, up_to(max_size))
   expect Set.of(found.map(unordered)) == Set.of(expected)
   expect found.map(wiring => wiring.size()) == expected.map(wiring => wiring.size())
 }

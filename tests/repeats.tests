@@ -5,8 +5,9 @@ import /src/derivation { Derivation, TypedNode }
 import /src/expression { parts_of }
 import /src/problem { Problem }
 import /src/typing
-import /wiring { Expression, Limits, find }
+import /wiring { Expression, Limits }
 import ./helpers/trees { children_of, with_children }
+import ./helpers/world_searches { wirings_in }
 import ./worlds {
   World, application_world, box_world, settings_world, sharing_world, wild_world, with_generics,
   with_sharing,
@@ -103,9 +104,7 @@ test "no wiring works a shareable result out twice, or names any other" (seed: u
     with_sharing(with_generics(sharing_world(seed), seed), seed),
   )
 
-  limits = Limits { max_wirings: 40, max_steps: 200_000 }
-  :found(wirings, _) = find(world.components, world.wanted, limits, world.shareable) else return
-  for wiring in wirings {
+  for wiring in wirings_in(world, Limits { max_wirings: 40, max_steps: 200_000 }) {
     if repeats_work(world, wiring) { panic("{wiring} repeats a call") }
     types = types_in(world, wiring)
     expect names_only_shareable_calls(wiring, types.root, types)

@@ -1,8 +1,8 @@
 // Requiring components gives just what a user would get by sifting all of the wirings by hand.
 
 import /wiring { Component, Positive }
+import ./helpers/world_searches { up_to, wirings_in }
 import ./model { uses_required }
-import ./sharing_model { wirings_in }
 import ./worlds {
   World, application_world, box_world, callback_world, concrete_world, generic_world, runner_world,
   sharing_world, wild_world, with_sharing,
@@ -10,7 +10,7 @@ import ./worlds {
 
 // Requires each component alone, and then all that one of the wirings uses.
 fn compare_with_sifting(world: World, max_size: Positive, seed: u64) {
-  all = wirings_in(world, max_size)
+  all = wirings_in(world, up_to(max_size))
   var choices = world.components.map(item => List.filled(1, item))
   if not all.is_empty() {
     chosen = all[Int(seed % u64(all.size))]
@@ -20,7 +20,8 @@ fn compare_with_sifting(world: World, max_size: Positive, seed: u64) {
   for choice in choices {
     components = world.components.map(item => Component { ..item, is_required: choice.has(item) })
     marked = World { ..world, components }
-    expect wirings_in(marked, max_size) == all.filter(wiring => uses_required(marked, wiring))
+    expect wirings_in(marked, up_to(max_size))
+      == all.filter(wiring => uses_required(marked, wiring))
   }
 }
 

@@ -1,9 +1,10 @@
 // What a search says when it finds no wiring that uses all of the required components.
 
-import /wiring { Component, Limits, find }
+import /wiring { Limits }
 import ./helpers/examples { first, missing, searched }
+import ./helpers/world_searches { follow_advice, outcome_in }
 import ./worlds {
-  World, callback_world, concrete_world, generic_world, sharing_world, wild_world, with_required,
+  callback_world, concrete_world, generic_world, sharing_world, wild_world, with_required,
 }
 
 const no_place = "is required, and no place was found for it"
@@ -104,42 +105,12 @@ test "a single-use input is blamed if the required components would need it twic
 
 const limits = Limits { max_wirings: 1, max_steps: 100_000 }
 
-// Supplies each missing type, or else stops requiring what's blamed, until a wiring is found or a
-// limit is reached.
-fn follow_advice(take world: World) {
-  while find(world.components, world.wanted, limits) is :stalled(types, :exhausted) {
-    expect not types.is_empty()
-    unmarked = world.components.map(item => Component { ..item, is_required: false })
-    absent = types.filter(item => item.reason is not :required(_))
-    for item in absent {
-      is_makeable = find(unmarked, item.signature, limits) is :found(_, _)
-      expect is_makeable == (item.reason is :single_use(_))
-      name = "added{world.components.size}"
-      world.components.push(Component { name, signature: item.signature })
-    }
-
-    for edit component in world.components {
-      // Another value of its type wouldn't do, if the input is itself required.
-      if types.any(item => item.reason == :single_use(component.name)) {
-        component.is_single_use = false
-      }
-
-      if absent.is_empty() and types.any(item => item.reason == :required(component.name)) {
-        expect component.is_required
-        component.is_required = false
-      }
-    }
-
-    expect world.components.size < 30
-  }
-}
-
 test "missing types really are missing, and following the advice leads to a wiring" (seed: u64) {
-  follow_advice(with_required(each(concrete_world(seed), callback_world(seed)), seed))
+  world = with_required(each(concrete_world(seed), callback_world(seed)), seed)
+  follow_advice(world, limits, too_many: 30)
 }
 
 test "a search that has tried everything always says what stood in its way" (seed: u64) {
   world = with_required(each(generic_world(seed), wild_world(seed), sharing_world(seed)), seed)
-  outcome = find(world.components, world.wanted, limits, world.shareable)
-  expect outcome is not :stalled([], :exhausted)
+  expect outcome_in(world, limits) is not :stalled([], :exhausted)
 }

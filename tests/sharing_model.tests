@@ -2,10 +2,11 @@
 // that README.md's rules ask for, one at a time, by comparing calls as they're written. Then it
 // drops the wirings that still repeat a call when they're run.
 
-import /wiring { Component, Expression, Limits, Positive, Type, find }
+import /wiring { Component, Expression, Positive, Type }
 import ./generic_model { Instance, instances_in, is_padded, untagged }
 import ./helpers/trees { children_of, placeless, renumbered, with_children, written_out }
-import ./model { is_allowed_in, passes_check, wirings_up_to }
+import ./helpers/world_searches { passes_check, up_to, wirings_in }
+import ./model { is_allowed_in, wirings_up_to }
 import ./reordering { plain_form, unordered }
 import ./repeats { repeats_work }
 import ./single_use_model { instance_keeps_single_use_rules }
@@ -101,14 +102,6 @@ fn shared(world: World, wiring: Expression) -> Expression {
 
 fn marked(wiring: Expression) -> Text { written_out(wiring, leaves_marks: true).text() }
 
-pub fn wirings_in(world: World, max_size: Positive) -> List<Expression> {
-  limits = Limits { max_wirings: 1_000_000, max_size }
-  match find(world.components, world.wanted, limits, world.shareable) {
-    :found(wirings, _) => wirings
-    :stalled(_, _) => []
-  }
-}
-
 // `unnamed` has all of the wirings up to `written_size`, before their names are put in.
 fn compare_with_model(world: World, max_size: Positive, unnamed: [Expression], written_size: Int) {
   var expected = unnamed.map(wiring => shared(world, wiring))
@@ -121,7 +114,7 @@ fn compare_with_model(world: World, max_size: Positive, unnamed: [Expression], w
 
   expected.retain(wiring => is_allowed_in(world, wiring) and not repeats_work(world, wiring))
 
-  found = wirings_in(world, max_size)
+  found = wirings_in(world, up_to(max_size))
   expect Set.of(found.map(plain_form)).size == found.size
   for wiring in found {
     expect marked(shared(world, written_out(wiring))) == marked(wiring)
@@ -164,7 +157,7 @@ test "they agree on wirings that are large enough for several names and arms" (s
   compare_with_model(
     world,
     size,
-    wirings_in(World { components, wanted: world.wanted }, size + 2),
+    wirings_in(World { components, wanted: world.wanted }, up_to(size + 2)),
     size + 2,
   )
 }
@@ -177,7 +170,7 @@ test "they agree on other problems, whichever types are listed" (seed: u64) {
 
 // The search may name more, where that settles an open type and gives a smaller wiring.
 fn compare_with_generic_model(world: World, max_size: Positive) {
-  found = wirings_in(world, max_size)
+  found = wirings_in(world, up_to(max_size))
   by_plain = Map.of(found, wiring => (plain_form(wiring), wiring))
   expect by_plain.size == found.size
   for instance in instances_in(world, max_size) {
@@ -209,7 +202,7 @@ test "nor is one passed over where a call's type is settled late" (seed: u64) {
 // Lists a type that no value has, and returns the wirings that this adds. It mustn't lose any.
 fn gained_by_listing(world: World) -> List<Expression> {
   listed = World { ..world, shareable: [:named("Unused", [])] }
-  (before, after) = (Set.of(wirings_in(world, 7)), Set.of(wirings_in(listed, 7)))
+  (before, after) = (Set.of(wirings_in(world, up_to(7))), Set.of(wirings_in(listed, up_to(7))))
   expect before.difference(after).map(wiring => wiring.text()) == []
   after.difference(before).keys()
 }

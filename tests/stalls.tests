@@ -3,6 +3,7 @@ import /wiring { Component, Limits, Missing, Type, find, parse_type }
 import ./generic_model { instances_in }
 import ./helpers/examples { missing }
 import ./helpers/trees { parts_of, with_parts }
+import ./helpers/world_searches { follow_advice }
 import ./worlds { World, callback_world, concrete_world, generic_world, wild_world }
 
 test "each missing argument is traced to its far end" {
@@ -134,32 +135,12 @@ test "nothing is called missing just because its wiring is too large" {
 
 const limits = Limits { max_wirings: 1, max_steps: 100_000 }
 
-// Supplies what's said to be missing, until a wiring is found or a limit is reached.
-fn follow_advice(take world: World) {
-  while find(world.components, world.wanted, limits) is :stalled(types, :exhausted) {
-    expect not types.is_empty()
-    for item in types {
-      is_makeable = find(world.components, item.signature, limits) is :found(_, _)
-      expect is_makeable == (item.reason is :single_use(_))
-    }
-
-    for item in types {
-      world.components.push(Component {
-        name: "added{world.components.size}",
-        signature: item.signature,
-      })
-    }
-
-    expect world.components.size < 20
-  }
-}
-
 test "missing types really are missing, and supplying them leads to a wiring" (seed: u64) {
-  follow_advice(concrete_world(seed))
+  follow_advice(concrete_world(seed), limits, too_many: 20)
 }
 
 test "the advice is as good where a single-use function can't be passed" (seed: u64) {
-  follow_advice(callback_world(seed))
+  follow_advice(callback_world(seed), limits, too_many: 20)
 }
 
 // In a component, a variable of the wanted type would stand for any type, so this gives it a name.
@@ -180,7 +161,7 @@ test "with generics too, missing types are missing, and supplying them helps" (s
   world.wanted = without_variables(world.wanted)
   if find(world.components, world.wanted, limits) is :stalled(types, :exhausted) {
     expect not types.any(item => item.reason is not :single_use(_) and is_made_in(world, item))
-    follow_advice(world)
+    follow_advice(world, limits, too_many: 20)
   }
 }
 

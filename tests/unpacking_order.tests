@@ -1,9 +1,10 @@
 // Of the wirings that differ only in the order of independent unpackings, just one is returned.
 
 import /src/helpers { described, wired }
-import /wiring { Limits, Positive, find }
+import /wiring { Limits, Positive }
 import ./helpers/examples { all, searched }
 import ./helpers/outcomes { texts_of }
+import ./helpers/world_searches { wirings_in }
 import ./reordering { plain_form }
 import ./worlds { record_world, with_sharing }
 
@@ -71,7 +72,6 @@ test "no two wirings differ only in the order of their unpackings, with generics
   var world = record_world(seed)
   world.components.append(described(generics[Int(seed % 4)..].first_items(1)))
   if each(false, true) { world = with_sharing(world, seed) }
-  limits = Limits { max_wirings: 60, max_steps: 200_000 }
-  :found(wirings, _) = find(world.components, world.wanted, limits, world.shareable) else return
+  wirings = wirings_in(world, Limits { max_wirings: 60, max_steps: 200_000 })
   expect Set.of(wirings.map(plain_form)).size == wirings.size
 }
