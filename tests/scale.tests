@@ -3,24 +3,10 @@
 import random
 import /src/chains
 import /wiring { Component, Ending, Limits, find, parse_type, reusable, single_use }
-
-fn smallest_size(components: [Component], wanted: Str, limits: Limits = Limits {}) -> Int? {
-  outcome = find(components, parse_type(wanted), Limits { ..limits, max_wirings: 1 })
-  if outcome is :found(wirings, _) { wirings[0].size() } else { none }
-}
+import ./helpers/large { smallest_size, with_converters }
 
 test "the shortest chain is found among 5,000 converters" {
-  // No converter gets more than 10 formats further, so it takes 30 calls to get from T0 to T300.
-  var rng = random.new(1), tools: List<Component> = [reusable("input", "T0")]
-  for hop in 0..30 {
-    tools.push(reusable("hop{hop}", "fn(T{hop * 10}) -> T{hop * 10 + 10}"))
-  }
-
-  while tools.size <= 5_000 {
-    from = 10 + rng.below(280)
-    tools.push(reusable("convert{tools.size}", "fn(T{from}) -> T{from + rng.below(21) - 10}"))
-  }
-
+  tools = with_converters([reusable("input", "T0")])
   expect smallest_size(tools, "T300", Limits { max_steps: 1_000_000 }) == 61
 }
 

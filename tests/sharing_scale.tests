@@ -4,6 +4,7 @@ import random
 import /wiring {
   Component, Expression, Limits, Outcome, Type, find, parse_type, reusable, single_use,
 }
+import ./helpers/large { first_size, with_converters }
 
 // Each step needs the two before it.
 fn ladder(last: Int, name: Str = "f") -> List<Component> {
@@ -16,10 +17,6 @@ fn steps_to(last: Int) -> List<Type> { List.filled_by(last - 1, n => parse_type(
 
 fn climbed(tools: [Component], last: Int, limits: Limits = Limits {}) -> Outcome {
   find(tools, parse_type("S{last}"), limits, steps_to(last))
-}
-
-fn first_size(outcome: Outcome) -> Int? {
-  if outcome is :found(wirings, _) { wirings[0].size() } else { none }
 }
 
 const quickly = Limits { max_wirings: 1, max_steps: 1_000_000 }
@@ -56,16 +53,7 @@ test "a wiring that would have 2^100 nodes is found once it's shared" {
 }
 
 test "the shortest chain is found among 5,000 converters whose results are all shareable" {
-  var rng = random.new(1), tools = starts()
-  for hop in 0..30 {
-    tools.push(reusable("hop{hop}", "fn(S{hop * 10}) -> S{hop * 10 + 10}"))
-  }
-
-  while tools.size <= 5_000 {
-    from = 12 + rng.below(278)
-    tools.push(reusable("convert{tools.size}", "fn(S{from}) -> S{from + rng.below(21) - 10}"))
-  }
-
+  tools = with_converters(starts(), prefix: "S", lowest: 12)
   expect first_size(climbed(tools, 300, Limits { max_wirings: 1, max_steps: 3_000_000 })) == 61
 }
 

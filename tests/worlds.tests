@@ -8,7 +8,7 @@ import ./typed { is_shareable }
 pub data World { components: List<Component>, wanted: Type, shareable: List<Type> = [] }
 
 // Names the components c0, c1 and so on, and draws which of them are single-use.
-fn components_of(signatures: [Str], single_use_one_in: Int, edit rng: Rng) -> List<Component> {
+fn drawn_from(signatures: [Str], single_use_one_in: Int, edit rng: Rng) -> List<Component> {
   List.filled_by(signatures.size, index => Component {
     name: "c{index}",
     signature: parse_type(signatures[index]),
@@ -41,7 +41,7 @@ pub fn callback_world(seed: u64) -> World {
     "fn({taken}) -> C",
   ]
 
-  components = components_of(signatures, single_use_one_in: 3, edit rng)
+  components = drawn_from(signatures, single_use_one_in: 3, edit rng)
 
   wanted = ["C", "(C, {taken})", "fn({taken}) -> C", "fn(fn({given}) -> B) -> B"][rng.below(4)]
   World { components, wanted: parse_type(wanted) }
@@ -52,7 +52,7 @@ pub fn runner_world(seed: u64) -> World {
   var rng = random.new(seed)
   parcel = any_parcel(edit rng, 1)
   signatures = ["A", "fn(D) -> {parcel}", "fn(fn({["D", parcel][rng.below(2)]}) -> a) -> a"]
-  components = components_of(signatures, single_use_one_in: 3, edit rng)
+  components = drawn_from(signatures, single_use_one_in: 3, edit rng)
 
   World { components, wanted: parse_type(["B", "C", "fn(A) -> B"][rng.below(3)]) }
 }
@@ -229,7 +229,7 @@ pub fn sharing_world(seed: u64) -> World {
     ["fn(B) -> C", "fn(A, B) -> C"][rng.below(2)],
   ]
   for _ in 0..2 + rng.below(2) { signatures.push_unique(consumers[rng.below(consumers.size)]) }
-  components = components_of(signatures, single_use_one_in: 4, edit rng)
+  components = drawn_from(signatures, single_use_one_in: 4, edit rng)
 
   wanted = ["D", "D", "(B, D)", "(D, B)", "(C, C)", "(C, (B, C))", "fn(E) -> D", "fn(A) -> (C, B)"]
   with_sharing(World { components, wanted: parse_type(wanted[rng.below(wanted.size)]) }, seed)
@@ -271,7 +271,7 @@ pub fn application_world(seed: u64) -> World {
     "fn(T0) -> fn(T2) -> Out",
   ][rng.below(7)]
   if not wanted.starts_with("fn(T0)") { signatures.push("T0") }
-  components = components_of(signatures, single_use_one_in: 8, edit rng)
+  components = drawn_from(signatures, single_use_one_in: 8, edit rng)
 
   with_sharing(World { components, wanted: parse_type(wanted) }, seed)
 }
@@ -297,7 +297,7 @@ pub fn box_world(seed: u64) -> World {
   var rng = random.new(seed)
   var signatures: List<Str> = copy ["A", "fn() -> Box<a>"][..1 + rng.below(2)]
   for _ in 0..4 { signatures.push_unique(box_tools[rng.below(box_tools.size)]) }
-  components = components_of(signatures, single_use_one_in: 4, edit rng)
+  components = drawn_from(signatures, single_use_one_in: 4, edit rng)
 
   wanted = [
     "C", "D", "(C, D)", "(D, C)", "(C, C)", "(Box<B>, C)", "(B, Box<B>)", "fn(B) -> C", "fn() -> D",
@@ -336,7 +336,7 @@ const clients = [
 pub fn settings_world(seed: u64) -> World {
   var rng = random.new(seed)
   signatures = settings[rng.below(settings.size)] + [clients[rng.below(clients.size)]]
-  components = components_of(signatures, single_use_one_in: 12, edit rng)
+  components = drawn_from(signatures, single_use_one_in: 12, edit rng)
 
   wanted = [
     "C",
@@ -372,7 +372,7 @@ pub fn record_world(seed: u64) -> World {
   var rng = random.new(seed), signatures: List<Str> = ["D", "D"]
   for _ in 0..2 + rng.below(2) { signatures.push(records[rng.below(records.size)]) }
   rng.shuffle(edit signatures)
-  components = components_of(signatures, single_use_one_in: 8, edit rng)
+  components = drawn_from(signatures, single_use_one_in: 8, edit rng)
 
   wanted = ["(A, B)", "(B, B)", "fn((D, A)) -> (A, B)"][rng.below(3)]
   World { components, wanted: parse_type(wanted) }
