@@ -210,11 +210,11 @@ NOTES.md lists the kinds of expression that the search leaves out.
 
 ## What's proved
 These are about the calls that return. Every wiring that `check` accepts:
-- Has the wanted type, generics included. src/typing_rules.stet says what that means.
-- Keeps each of the single-use rules above (src/usage_rules.stet). No single-use input, part, name or
+- Has the wanted type, generics included. src/checker/typing_rules.stet says what that means.
+- Keeps each of the single-use rules above (src/checker/usage_rules.stet). No single-use input, part, name or
   parameter is evaluated twice, whichever arms are taken and however often its functions are called.
   No call is handed a single-use function. Only a type that your list makes shareable is let off
-  (src/sharing_rules.stet), and an input never is.
+  (src/checker/sharing_rules.stet), and an input never is.
 - Has the name of every required component in it. That doesn't mean that the component runs.
 
 If `check` fails with `LeftOut`, the wiring has no other fault, and the component that's named is the

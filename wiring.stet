@@ -3,20 +3,20 @@
 pub module
 
 import scan
-import ./src/audit
+import ./src/checker/audit
+import ./src/checker/requirements { uses_all_required }
+import ./src/checker/typing
+import ./src/checker/typing_rules { Typing, shows_type }
+import ./src/checker/usage
+import ./src/checker/usage_rules
 import ./src/expression
-import ./src/missing
 import ./src/notation
 import ./src/problem { Problem }
-import ./src/requirements { uses_all_required }
-import ./src/search
-import ./src/stall_audit { confirms_stall, is_fair_stall }
-import ./src/stalls
+import ./src/search/search
+import ./src/stalls/missing
+import ./src/stalls/stall_audit { confirms_stall, is_fair_stall }
+import ./src/stalls/stalls
 import ./src/types
-import ./src/typing
-import ./src/typing_rules { Typing, shows_type }
-import ./src/usage
-import ./src/usage_rules
 
 pub type Type = types.Type
 pub type Case = types.Case

@@ -1,10 +1,10 @@
 // Runs wirings on symbols, and counts how often each shareable result is worked out. This knows
 // nothing of where names are meant to go.
 
-import /src/derivation { Derivation, TypedNode }
+import /src/checker/derivation { Derivation, TypedNode }
+import /src/checker/typing
 import /src/expression { parts_of }
 import /src/problem { Problem }
-import /src/typing
 import /wiring { Expression, Limits }
 import ./helpers/trees { children_of, with_children }
 import ./helpers/world_searches { wirings_in }

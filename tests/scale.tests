@@ -1,7 +1,7 @@
 // Large and hostile problems. Steps stand in for time, so these don't depend on the machine.
 
 import random
-import /src/chains
+import /src/stalls/chains
 import /wiring { Component, Ending, Limits, find, parse_type, reusable, single_use }
 import ./helpers/large { smallest_size, with_converters }
 
