@@ -6,24 +6,22 @@ part learned_estimate, required_estimate, shared_estimate, tied_calls
 
 import ../budget { Budget }
 import ../problem { Problem }
-import ../search/attempts { Attempt, Extent }
+import ../search/attempts { Attempt }
 import ../search/draft { Draft, Goal, Hole }
 import ../search/offers { Catalog, Offer, offers_of }
 import ../shareable { Verdict }
 import ../sharing/graph { Graph }
 import ../terms { Bindings, Scheme, Term }
+import ./extent { Extent }
 import ./outline { Outline }
 import ./regions { Calls, Region, Tally, cost_of_reuse }
 import ./routes { Route, RouteMap }
 
 // Lower bounds on the nodes that it takes to make a value.
 data Cost {
-  whole: Int,
-  // This counts a shareable call as one node, since other holes may use it too. So it adds up over
-  // a draft's holes.
-  unshared: Int,
-  // Several values may be parts of one result, so this also leaves out the nodes that they might
-  // have in common. It's the only one that adds up over a call's arguments.
+  extent: Extent,
+  // This counts a shareable call as one node. Several values may be parts of one result, so it also
+  // leaves out the nodes that they might have in common. Only this adds up over a call's arguments.
   own: Int,
 }
 
@@ -77,19 +75,15 @@ pub fn Estimator.least_size(
 
   var total: Int = draft.size()
   for hole in reverse draft.holes {
-    total += (try @estimate(hole.goal, draft.bindings, edit budget)).whole() - 1
+    total += (try @estimate(hole.goal, draft.bindings, edit budget)).extent.whole - 1
     if total > enough { break }
   }
 
   total
 }
 
-// A goal's costs, with the position of its scope's table and the id of its outline.
-data Estimate { table: Size, id: Size, first: Cost, last: Cost }
-
-fn Estimate.whole(self) -> Int { max(@first.whole, @last.whole) }
-
-fn Estimate.unshared(self) -> Int { max(@first.unshared, @last.unshared) }
+// Bounds on a goal's size, with the position of its scope's table and the id of its outline.
+data Estimate { table: Size, id: Size, extent: Extent }
 
 fn Estimator.estimate(edit self, goal: Goal, bindings: Bindings, edit budget: Budget) -> Estimate? {
   table = @table_for(goal.scope.variables, bindings, edit budget)
@@ -119,7 +113,7 @@ fn Estimator.estimate_in(edit self, at: Size, id: Size, edit budget: Budget) -> 
   if not table.costs.has(id) { table.work_out(id, edit @map, edit budget) }
 
   Costs { first, last } = table.costs[id]
-  Estimate { table: at, id, first: try first, last: try last }
+  Estimate { table: at, id, extent: (try first).extent.max((try last).extent) }
 }
 
 // The routes to one outline: those of any scope, and those through this scope's variables.
@@ -240,17 +234,16 @@ fn cost_by(route: Route, may_be_shareable: Bool, cost_of: fn(Size) -> Cost?) -> 
     // A late need may come from the very unpacking that `route.size` has already counted.
     is_late = index >= route.needs.size - route.late_needs
     if is_late { continue }
-    beyond_own = max(beyond_own, cost.whole - cost.own)
-    unshared_beyond_own = max(unshared_beyond_own, cost.unshared - cost.own)
+    beyond_own = max(beyond_own, cost.extent.whole - cost.own)
+    unshared_beyond_own = max(unshared_beyond_own, cost.extent.unshared - cost.own)
   }
 
   // The node of a part or a shareable value may be just the variable that names it.
+  is_named = route.opens_shareable or (route.is_direct and may_be_shareable)
   Cost {
-    whole: min(own + beyond_own, highest_cost),
-    unshared: if route.opens_shareable or (route.is_direct and may_be_shareable) {
-      1
-    } else {
-      min(own + unshared_beyond_own, highest_cost)
+    extent: Extent {
+      whole: min(own + beyond_own, highest_cost),
+      unshared: if is_named { 1 } else { min(own + unshared_beyond_own, highest_cost) },
     },
     own: if route.is_part or may_be_shareable { 1 } else { min(own, highest_cost) },
   }
@@ -259,9 +252,5 @@ fn cost_by(route: Route, may_be_shareable: Bool, cost_of: fn(Size) -> Cost?) -> 
 fn lower(left: Cost?, right: Cost?) -> Cost? {
   a = left else return right
   b = right else return left
-  Cost {
-    whole: min(a.whole, b.whole),
-    unshared: min(a.unshared, b.unshared),
-    own: min(a.own, b.own),
-  }
+  Cost { extent: a.extent.min(b.extent), own: min(a.own, b.own) }
 }

@@ -20,9 +20,9 @@ fn ArmKey.of(goal: Goal, bindings: Bindings, edit budget: Budget) -> ArmKey {
 pub fn Estimator.extent_of(edit self, draft: Draft, edit budget: Budget) -> Extent? {
   var unshared: Int = draft.size(), longest = 0
   for hole in draft.holes {
-    estimate = try @estimate(hole.goal, draft.bindings, edit budget)
-    unshared += estimate.unshared() - 1
-    longest = max(longest, estimate.whole() - estimate.unshared())
+    extent = (try @estimate(hole.goal, draft.bindings, edit budget)).extent
+    unshared += extent.unshared - 1
+    longest = max(longest, extent.inside_calls())
   }
 
   Extent { whole: unshared + longest, unshared }
@@ -39,12 +39,9 @@ pub fn Estimator.learn_from(edit self, attempt: Attempt, edit budget: Budget) {
 
   // This counts the arm as one node. It can only have grown while the attempt was under way.
   around = @extent_of(rest.value, edit budget) else return
-  edit lesson = @tables.value_at(at).lessons.get_or_insert(key, Extent { whole: 1, unshared: 1 })
+  edit lesson = @tables.value_at(at).lessons.get_or_insert(key, Extent.of(1))
   lesson = if (lesson, least) is (some(known), some(size)) {
-    Extent {
-      whole: max(known.whole, size.whole - around.whole + 1),
-      unshared: max(known.unshared, size.unshared - around.unshared + 1),
-    }
+    known.max(size.left_by(around))
   } else {
     none
   }
@@ -60,14 +57,5 @@ fn CostTable.with_lesson(
 ) -> Estimate? {
   if @lessons.is_empty() or goal.role is not :arm { return estimate }
   lesson = @lessons.get(ArmKey.of(goal, bindings, edit budget)) else return estimate
-  size = try lesson
-  Cost { whole, unshared, own } = estimate.first
-  Estimate {
-    ..estimate,
-    first: Cost {
-      whole: max(whole, max(size.whole, size.unshared)),
-      unshared: max(unshared, size.unshared),
-      own,
-    },
-  }
+  Estimate { ..estimate, extent: estimate.extent.max(try lesson) }
 }

@@ -44,7 +44,7 @@ fn Estimator.least_size_if_shared(
         @table_for(variables, draft.bindings, edit budget)
       })
 
-      total += need.estimate.unshared() - 1
+      total += need.estimate.extent.unshared - 1
       unavoidable += @unavoidable_nodes(need, outside, graph, edit own, edit hoisted, edit budget)
     }
 
@@ -74,7 +74,7 @@ fn longest_chain(
 ) -> Int {
   var longest = over
   for slot in region.holes {
-    length = needs[slot].estimate.whole() - needs[slot].estimate.unshared()
+    length = needs[slot].estimate.extent.inside_calls()
     if length <= longest { continue }
     spared = tally.nodes_to_spare(region, slot, graph, edit budget) else continue
     longest = max(longest, length - spared)
@@ -228,7 +228,7 @@ fn CostTable.leads_back(
   while pending.pop() is some(need) {
     budget.spend()
     if need == id { return true }
-    is_dearer = (@costs[need].first?.whole else 0) > (@costs[id].first?.whole else 0)
+    is_dearer = (@costs[need].first?.extent.whole else 0) > (@costs[id].first?.extent.whole else 0)
     if levels > 0 and is_dearer and seen.add(need) {
       pending.extend(@core(need, edit map, edit budget, levels - 1).needs)
     }

@@ -4,12 +4,10 @@
 
 import ../budget { Budget }
 import ../estimate/estimate { Estimator }
+import ../estimate/extent { Extent }
 import ../sharing/graph { Graph }
 import ./draft { Draft, Hole }
 import ./pruning { Ruling }
-
-// Lower bounds on a size. `unshared` counts each shareable call as one node, and `whole` doesn't.
-pub data Extent { whole: Int, unshared: Int }
 
 // The search through the ways to fill one arm. `rest` is the draft that its hole was taken from.
 pub data Attempt {
@@ -37,7 +35,7 @@ pub fn Attempts.end(edit self) -> Attempt? { @open.pop() else panic("each attemp
 pub fn Attempts.note(edit self, ruling: Ruling) {
   match ruling {
     :kept | :useless => {}
-    :too_large(size) => @note_put_off(Extent { whole: size, unshared: size })
+    :too_large(size) => @note_put_off(Extent.of(size))
     :too_large_with_required(_) | :refused => @spoil_all()
   }
 }
@@ -62,13 +60,7 @@ pub fn Attempts.note_if_shared(
 
 fn Attempts.note_put_off(edit self, size: Extent) {
   for edit entry in @open {
-    if edit entry is some(attempt) {
-      Extent { whole, unshared } = (attempt.least else size)
-      attempt.least = Extent {
-        whole: min(whole, size.whole),
-        unshared: min(unshared, size.unshared),
-      }
-    }
+    if edit entry is some(attempt) { attempt.least = (attempt.least else size).min(size) }
   }
 }
 
