@@ -2,64 +2,38 @@
 // the drafts that are too large for its current pass, and drop those that can never be completed.
 // A bound that's too low only costs time, but one that's too high loses wirings.
 
-part learned_estimate, required_estimate, shared_estimate, tied_calls
+part shared_estimate, tied_calls
 
 import ../budget { Budget }
 import ../problem { Problem }
 import ../search/attempts { Attempt }
 import ../search/draft { Draft, Goal, Hole }
-import ../search/offers { Catalog, Offer, offers_of }
-import ../shareable { Verdict }
+import ../search/offers { Catalog }
 import ../sharing/graph { Graph }
-import ../terms { Bindings, Scheme, Term }
+import ../terms { Bindings }
+import ./cores { Cores }
+import ./costs { CostTables }
 import ./extent { Extent }
+import ./lessons { ArmKey, Lessons }
+import ./one_way { OneWay }
 import ./outline { Outline }
 import ./regions { Calls, Region, Tally, cost_of_reuse }
-import ./routes { Route, RouteMap }
+import ./required_estimate { RequiredEstimator }
+import ./routes { RouteMap }
 
-// Lower bounds on the nodes that it takes to make a value.
-data Cost {
-  extent: Extent,
-  // This counts a shareable call as one node. Several values may be parts of one result, so it also
-  // leaves out the nodes that they might have in common. Only this adds up over a call's arguments.
-  own: Int,
-}
-
-// A wiring has to work on every path, so any one path gives a bound. We follow the two that `Paths`
-// describes. A cost is none if nothing can make the value on that path.
-data Costs { first: Cost? = none, last: Cost? = none }
-
-// Costs can double at each link of a chain. Stopping them here keeps them valid as lower bounds.
-const highest_cost = 1 << 32
-
-// The offers of a scope's variables, and the costs in that scope by the ids of outlines.
-data CostTable {
-  offers: List<Offer>,
-  costs: Map<Size, Costs> = Map(),
-  // The least sizes of the arms that the search has failed to fill, or none for one that can't be.
-  lessons: Map<ArmKey, Extent?> = Map(),
-  // These three are only filled in where some types are shareable.
-  cores: Map<Size, Frozen<Core>> = Map(),
-  one_way: Map<Size, Bool> = Map(),
-  origins: Map<Size, Origin> = Map(),
-  // This is only filled in where some components are required.
-  grammar: Grammar = Grammar {},
-}
-
+// Each of these remembers its own answers for the whole search.
 pub type Estimator {
-  map: RouteMap,
-  // Each distinct type of variable gets a number, and a scope's key is its numbers in order.
-  numbers: Map<Scheme, Size>,
-  tables: Map<List<Size>, CostTable>,
-  groups: List<Set<Text>>,
+  costs: CostTables,
+  lessons: Lessons = Lessons.new(),
+  cores: Cores = Cores.new(),
+  one_way: OneWay = OneWay.new(),
+  required: RequiredEstimator,
 }
 
 pub fn Estimator.new(take catalog: Frozen<Catalog>, problem: Problem) -> Estimator {
   Estimator {
-    map: RouteMap.new(catalog, problem.shareable),
-    numbers: Map(),
-    tables: Map(),
-    groups: groups_of(problem),
+    costs: CostTables.new(RouteMap.new(catalog, problem.shareable)),
+    required: RequiredEstimator.new(problem),
   }
 }
 
@@ -82,175 +56,65 @@ pub fn Estimator.least_size(
   total
 }
 
+// The same, for the completions that use all of the required components.
+pub fn Estimator.least_size_using(
+  edit self,
+  required: Set<Text>,
+  draft: Draft,
+  enough: Int,
+  edit budget: Budget,
+) -> Int? {
+  @required.least_size(required, draft, enough, edit @costs, edit budget)
+}
+
 // Bounds on a goal's size, with the position of its scope's table and the id of its outline.
 data Estimate { table: Size, id: Size, extent: Extent }
 
 fn Estimator.estimate(edit self, goal: Goal, bindings: Bindings, edit budget: Budget) -> Estimate? {
-  table = @table_for(goal.scope.variables, bindings, edit budget)
-  id = @map.id_of(Outline.of(goal.wanted, bindings))
-  estimate = try @estimate_in(table, id, edit budget)
-  @tables.value_at(table).with_lesson(estimate, goal, bindings, edit budget)
-}
-
-// Returns the position of the table for a scope that has these variables.
-fn Estimator.table_for(edit self, scope: [Term], bindings: Bindings, edit budget: Budget) -> Size {
-  budget.spend()
-  variables = scope.map(variable => bindings.generalize(variable, edit budget))
-  var key = variables.map(variable => @numbers.get_or_insert(variable, @numbers.size))
-  key.sort()
-  key.dedup()
-
-  at = @tables.position(key) else @tables.size
-  if at == @tables.size {
-    @tables[key] = CostTable { offers: variables.flat_map(variable => offers_of(variable)) }
+  table = @costs.table_for(goal.scope.variables, bindings, edit budget)
+  id = @costs.map.id_of(Outline.of(goal.wanted, bindings))
+  extent = try @costs.extent_of(table, id, edit budget)
+  Estimate {
+    table,
+    id,
+    extent: try @lessons.applied_to(extent, table, goal, bindings, edit budget),
   }
-
-  at
 }
 
-fn Estimator.estimate_in(edit self, at: Size, id: Size, edit budget: Budget) -> Estimate? {
-  edit table = @tables.value_at(at)
-  if not table.costs.has(id) { table.work_out(id, edit @map, edit budget) }
-
-  Costs { first, last } = table.costs[id]
-  Estimate { table: at, id, extent: (try first).extent.max((try last).extent) }
-}
-
-// The routes to one outline: those of any scope, and those through this scope's variables.
-data Choices { common: Frozen<List<Route>>, local: List<Route>, verdict: Verdict }
-
-fn Choices.of(id: Size, offers: [Offer], edit map: RouteMap, edit budget: Budget) -> Choices {
-  common = map.common_routes(id, edit budget)
-  local = map.routes_through(offers, id, edit budget)
-  choices = Choices { common, local, verdict: map.verdict(id, edit budget) }
-  budget.spend(1 + choices.count())
-  choices
-}
-
-fn Choices.count(self) -> Int { @common.value.size + @local.size }
-
-fn Choices.route(self, index: Size) -> read Route {
-  if index < @common.value.size { @common.value[index] } else { @local[index - @common.value.size] }
-}
-
-// A route, as its outline's position in a worksheet, and an index in that outline's choices.
-type RouteId = (Size, Size)
-
-// An outline whose costs are being worked out. They start too high, and only go down.
-data Trial { costs: Costs = Costs {}, needed_by: List<RouteId> = [], is_queued: Bool = false }
-
-type Worksheet {
-  settled: read Map<Size, Costs>,
-  // These two are in step. The keys are the ids of outlines.
-  trials: Map<Size, Trial> = Map(),
-  choices: List<Choices> = [],
-  // The positions of the trials that have got cheaper since the routes that need them were tried.
-  queue: Deque<Size> = Deque(),
-}
-
-// Adds the costs of an outline, and of all that it could be made from. A route is only tried again
-// when one of its needs gets cheaper, so the order of the components hardly matters.
-fn CostTable.work_out(edit self, root: Size, edit map: RouteMap, edit budget: Budget) {
-  // The trials are kept out of the table until the end, in case the steps run out.
-  var sheet = Worksheet { settled: @costs }
-  ready = sheet.add_trials(root, @offers, edit map, edit budget)
-  sheet.try_routes(ready, edit budget)
-  while sheet.queue.pop_front() is some(at) {
-    sheet.trials.value_at(at).is_queued = false
-    sheet.try_routes(sheet.trials.value_at(at).needed_by, edit budget)
-  }
-
-  trials = take sheet.trials
-  for id, trial in trials { @costs[id] = trial.costs }
-}
-
-// Adds the root, and each outline without a cost that it could be made from. Returns the routes
-// that need none of those.
-fn Worksheet.add_trials(
+// Whether there's at most one expression that meets a goal, apart from padded ones.
+pub fn Estimator.has_one_way(
   edit self,
-  root: Size,
-  offers: [Offer],
-  edit map: RouteMap,
+  goal: Goal,
+  bindings: Bindings,
   edit budget: Budget,
-) -> List<RouteId> {
-  var ready = List<RouteId>()
-  @trials[root] = Trial {}
-  while @choices.size < @trials.size {
-    at = @choices.size
-    id = @trials.key_at(at)
-    choices = Choices.of(id, offers, edit map, edit budget)
-    for index in 0..choices.count() {
-      var is_ready = true
-      for need in choices.route(index).needs {
-        if @settled.has(need) { continue }
-        @trials.get_or_insert(need, Trial {}).needed_by.push((at, index))
-        is_ready = false
-      }
-
-      if is_ready { ready.push((at, index)) }
-    }
-
-    @choices.push(choices)
-  }
-
-  ready
+) -> Bool {
+  Estimate { table, id, .. } = @estimate(goal, bindings, edit budget) else return false
+  @costs.counts_each_of(table, goal.scope.variables)
+    and @one_way.holds_for(table, id, edit @costs, edit budget)
 }
 
-fn Worksheet.try_routes(edit self, routes: [RouteId], edit budget: Budget) {
-  budget.spend(routes.size)
-  for (at, index) in routes {
-    var costs = @trials.value_at(at).costs
-    choices = @choices[at]
-    costs.consider(
-      choices.route(index),
-      choices.verdict is not :no,
-      need => @trials.get(need)?.costs else @settled[need],
-    )
-
-    edit trial = @trials.value_at(at)
-    if costs == trial.costs { continue }
-    trial.costs = costs
-    if not trial.is_queued { @queue.push_back(at) }
-    trial.is_queued = true
+// Returns bounds for a draft that has no shareable calls yet, which hold wherever it stands.
+pub fn Estimator.extent_of(edit self, draft: Draft, edit budget: Budget) -> Extent? {
+  var unshared: Int = draft.size(), longest = 0
+  for hole in draft.holes {
+    extent = (try @estimate(hole.goal, draft.bindings, edit budget)).extent
+    unshared += extent.unshared - 1
+    longest = max(longest, extent.inside_calls())
   }
+
+  Extent { whole: unshared + longest, unshared }
 }
 
-fn Costs.consider(edit self, route: Route, may_be_shareable: Bool, costs_of: fn(Size) -> Costs) {
-  if route.paths.first {
-    @first = lower(@first, cost_by(route, may_be_shareable, need => costs_of(need).first))
-  }
+pub fn Estimator.learn_from(edit self, attempt: Attempt, edit budget: Budget) {
+  Attempt { rest, hole, least } = attempt
+  key = ArmKey.of(hole.goal, rest.bindings, edit budget)
+  table = @costs.table_for(hole.goal.scope.variables, rest.bindings, edit budget)
 
-  if route.paths.last {
-    @last = lower(@last, cost_by(route, may_be_shareable, need => costs_of(need).last))
-  }
-}
+  // Filling an arm whose types aren't settled can change the other holes.
+  has_unknowns = @costs.tables.value_at(table).offers.any(offer => offer.unknown_count > 0)
+  if has_unknowns or key.wanted.unknown_count > 0 { return }
 
-fn cost_by(route: Route, may_be_shareable: Bool, cost_of: fn(Size) -> Cost?) -> Cost? {
-  var own = route.size, beyond_own = 0, unshared_beyond_own = 0
-  for index, need in route.needs {
-    cost = try cost_of(need)
-    own += cost.own
-
-    // A late need may come from the very unpacking that `route.size` has already counted.
-    is_late = index >= route.needs.size - route.late_needs
-    if is_late { continue }
-    beyond_own = max(beyond_own, cost.extent.whole - cost.own)
-    unshared_beyond_own = max(unshared_beyond_own, cost.extent.unshared - cost.own)
-  }
-
-  // The node of a part or a shareable value may be just the variable that names it.
-  is_named = route.opens_shareable or (route.is_direct and may_be_shareable)
-  Cost {
-    extent: Extent {
-      whole: min(own + beyond_own, highest_cost),
-      unshared: if is_named { 1 } else { min(own + unshared_beyond_own, highest_cost) },
-    },
-    own: if route.is_part or may_be_shareable { 1 } else { min(own, highest_cost) },
-  }
-}
-
-fn lower(left: Cost?, right: Cost?) -> Cost? {
-  a = left else return right
-  b = right else return left
-  Cost { extent: a.extent.min(b.extent), own: min(a.own, b.own) }
+  // This counts the arm as one node. It can only have grown while the attempt was under way.
+  around = @extent_of(rest.value, edit budget) else return
+  @lessons.learn(table, key, least.map(size => size.left_by(around)))
 }

@@ -5,7 +5,24 @@
 // name that group once, twice and so on. It doesn't tell a group's members apart, so the work grows
 // with their number and not with their subsets.
 
-part of estimate
+import ../budget { Budget }
+import ../problem { Problem }
+import ../search/draft { Draft, Goal }
+import ../search/offers { Offer }
+import ../terms { Bindings, Scheme }
+import ./costs { CostTables, highest_cost }
+import ./outline { Outline }
+import ./routes { RouteMap }
+
+pub type RequiredEstimator {
+  groups: List<Set<Text>>,
+  // These are by the positions of the scopes' tables.
+  grammars: List<Grammar> = [],
+}
+
+pub fn RequiredEstimator.new(problem: Problem) -> RequiredEstimator {
+  RequiredEstimator { groups: groups_of(problem) }
+}
 
 // Item n is a lower bound on the size of an expression that names a group at least n times. The
 // list ends where no expression could, or at the size of the group.
@@ -25,11 +42,12 @@ fn groups_of(problem: Problem) -> List<Set<Text>> {
 
 // Returns none if no completion uses all of the required components. It may stop early once the
 // bound is over `enough`.
-pub fn Estimator.least_size_using(
+pub fn RequiredEstimator.least_size(
   edit self,
   required: Set<Text>,
   draft: Draft,
   enough: Int,
+  edit costs: CostTables,
   edit budget: Budget,
 ) -> Int? {
   budget.spend(required.size)
@@ -39,15 +57,16 @@ pub fn Estimator.least_size_using(
   if unused.is_empty() or least > enough { return least }
 
   // Either path gives a bound, and the two only differ where there's something to split.
-  for path in [Track.first, :last][..1 + Int(@map.catalog.may_have_subjects())] {
-    places = draft.holes.map(hole => @place_of(hole.goal, path, draft.bindings, edit budget))
+  for path in [Track.first, :last][..1 + Int(costs.map.catalog.may_have_subjects())] {
+    places =
+      draft.holes.map(hole => @place_of(hole.goal, path, draft.bindings, edit costs, edit budget))
     for number, group in @groups {
       count = group.count(name => unused.has(name))
       if count == 0 { continue }
 
       var sizes: Sizes = [filled]
       for (table, kind) in places {
-        edit grammar = @tables.value_at(table).grammar
+        edit grammar = @grammars[table]
         grammar.settle(number, group, edit budget)
         sizes = joined(sizes, grammar.sheets[number].sizes[kind], count, edit budget)
       }
@@ -61,18 +80,20 @@ pub fn Estimator.least_size_using(
 }
 
 // Returns the position of a goal's table, and that of its kind in the table's grammar.
-fn Estimator.place_of(
+fn RequiredEstimator.place_of(
   edit self,
   goal: Goal,
   path: Track,
   bindings: Bindings,
+  edit costs: CostTables,
   edit budget: Budget,
 ) -> (Size, Size) {
-  at = @table_for(goal.scope.variables, bindings, edit budget)
-  id = @map.id_of(Outline.of(goal.wanted, bindings))
-  edit table = @tables.value_at(at)
-  kind = table.grammar.position_of(Kind.of(id, path))
-  table.grammar.add_rules(table.offers, edit @map, edit budget)
+  at = costs.table_for(goal.scope.variables, bindings, edit budget)
+  id = costs.map.id_of(Outline.of(goal.wanted, bindings))
+  while @grammars.size <= at { @grammars.push(Grammar {}) }
+  edit grammar = @grammars[at]
+  kind = grammar.position_of(Kind.of(id, path))
+  grammar.add_rules(costs.tables.value_at(at).offers, edit costs.map, edit budget)
   (at, kind)
 }
 

@@ -4,17 +4,6 @@
 
 part of estimate
 
-// What every route to an outline has in common, if each split takes its first case.
-data Core {
-  verdict: Verdict,
-  // The fewest nodes that a route takes, if each shareable value that it needs is just one.
-  own: Int,
-  needs: List<Size>,
-  // How many routes that's about, and whether others were left out for going in a circle.
-  route_count: Int,
-  has_circle: Bool,
-}
-
 fn Estimator.least_size_if_shared(
   edit self,
   draft: Draft,
@@ -28,7 +17,7 @@ fn Estimator.least_size_if_shared(
   }
 
   tally = Tally.of(graph, edit budget)
-  outlines = outlines_of_calls(graph, draft.bindings, edit @map)
+  outlines = outlines_of_calls(graph, draft.bindings, edit @costs.map)
   var hoisted = Ledger.of(tally.hoisted, outlines, edit budget)
 
   // The chains of the regions inside functions don't add up, as they may be hoisted and overlap.
@@ -41,7 +30,7 @@ fn Estimator.least_size_if_shared(
       outside = region.function.map(function => {
         variables =
           need.hole.goal.scope.variables.first_items(graph.vertices[function].scope.value.size)
-        @table_for(variables, draft.bindings, edit budget)
+        @costs.table_for(variables, draft.bindings, edit budget)
       })
 
       total += need.estimate.extent.unshared - 1
@@ -146,17 +135,17 @@ fn Estimator.unavoidable_nodes(
   var pending = List.filled(1, need.estimate.id), total = 0
   while pending.pop() is some(id) {
     budget.spend(1 + own.vague.size + hoisted.vague.size)
-    core = @tables.value_at(need.estimate.table).core(id, edit @map, edit budget)
+    core = @cores.get(need.estimate.table, id, edit @costs, edit budget)
     if core.verdict is :no and (own.made.add(id) or own.repeated.add(id)) {
       pending.extend(core.needs)
     }
 
     if core.verdict is not :yes { continue }
 
-    is_hoisted = outside is some(table) and @estimate_in(table, id, edit budget) is not none
-    var offers = own.offers(id, need.hole.slot, graph, @map)
+    is_hoisted = outside is some(table) and @costs.extent_of(table, id, edit budget) is not none
+    var offers = own.offers(id, need.hole.slot, graph, @costs.map)
     if is_hoisted {
-      offers.append(hoisted.offers(id, need.hole.slot, graph, @map))
+      offers.append(hoisted.offers(id, need.hole.slot, graph, @costs.map))
     }
 
     edit ledger = if is_hoisted { hoisted } else { own }
@@ -169,107 +158,4 @@ fn Estimator.unavoidable_nodes(
   }
 
   total
-}
-
-// How many outlines deep to look for a route that goes in a circle. It only affects speed.
-const longest_circle = 100
-
-// The outline has to have a cost on the first path.
-fn CostTable.core(
-  edit self,
-  id: Size,
-  edit map: RouteMap,
-  edit budget: Budget,
-  levels: Int = longest_circle,
-) -> Frozen<Core> {
-  if @cores.get(id) is some(core) { return core }
-
-  choices = Choices.of(id, @offers, edit map, edit budget)
-  var own: Int = highest_cost, needs: List<Size>? = none, route_count = 0, has_circle = false
-  for index in 0..choices.count() {
-    route = choices.route(index)
-    if not route.paths.first { continue }
-    cost = cost_by(route, may_be_shareable: false, need => @costs[need].first) else continue
-
-    // However often a route such as `fn(Font) -> Font` is taken, another one has to come first.
-    if route.is_direct and @leads_back(route.needs, id, edit map, edit budget, levels) {
-      has_circle = true
-      continue
-    }
-
-    route_count += 1
-    own = min(own, cost.own)
-    needs = if route.is_part { [] } else { in_both(needs else route.needs, route.needs) }
-  }
-
-  core = Frozen.of(Core {
-    verdict: choices.verdict,
-    own,
-    needs: needs else panic("it has a route"),
-    route_count,
-    has_circle,
-  })
-
-  @cores[id] = core
-  core
-}
-
-// Whether one of the needs can only be made from this outline. If so, it costs more.
-// allow(may-not-terminate): Each call has one level fewer.
-fn CostTable.leads_back(
-  edit self,
-  needs: [Size],
-  id: Size,
-  edit map: RouteMap,
-  edit budget: Budget,
-  levels: Int,
-) -> Bool {
-  var pending = copy needs, seen = Set<Size>()
-  while pending.pop() is some(need) {
-    budget.spend()
-    if need == id { return true }
-    is_dearer = (@costs[need].first?.extent.whole else 0) > (@costs[id].first?.extent.whole else 0)
-    if levels > 0 and is_dearer and seen.add(need) {
-      pending.extend(@core(need, edit map, edit budget, levels - 1).needs)
-    }
-  }
-
-  false
-}
-
-// An item is kept as many times as both lists have it.
-fn in_both(left: [Size], take right: List<Size>) -> List<Size> {
-  left.filter_map(item => right.swap_remove(try right.find(item)))
-}
-
-// Whether there's at most one expression that meets a goal, apart from padded ones.
-pub fn Estimator.has_one_way(
-  edit self,
-  goal: Goal,
-  bindings: Bindings,
-  edit budget: Budget,
-) -> Bool {
-  estimate = @estimate(goal, bindings, edit budget) else return false
-  @counts_each_of(estimate.table, goal.scope.variables)
-    and @tables.value_at(estimate.table).has_one_way(estimate.id, edit @map, edit budget)
-}
-
-// A table is shared by the scopes that only differ in how many variables they have of each type.
-fn Estimator.counts_each_of(self, table: Size, variables: [Term]) -> Bool {
-  @tables.key_at(table).size == variables.size
-}
-
-// allow(may-not-terminate): Each call that recurses spends from the budget.
-fn CostTable.has_one_way(edit self, id: Size, edit map: RouteMap, edit budget: Budget) -> Bool {
-  if @one_way.get(id) is some(answer) { return answer }
-
-  // The route for a function, or for any type at all, stands for many.
-  if map.outline(id) is :anything | :shaped(:function, _) { return false }
-
-  choices = Choices.of(id, @offers, edit map, edit budget)
-  answer = choices.count() == 1
-    and not choices.route(0).is_part
-    and choices.route(0).needs.all(need => @has_one_way(need, edit map, edit budget))
-  @one_way[id] = answer
-  answer
 }

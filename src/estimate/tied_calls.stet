@@ -14,7 +14,7 @@ pub fn Estimator.repeats_a_tied_call(
   graph: Graph,
   edit budget: Budget,
 ) -> Bool {
-  has_parts = @map.catalog.has_plain_parts
+  has_parts = @costs.map.catalog.has_plain_parts
   holes = draft.holes.filter(
     hole => has_parts or hole.goal.scope.variables.any(term => {
       draft.bindings.follow(term) is :known(shape) and shape.head is :pair | :variant(_) | :function
@@ -23,7 +23,7 @@ pub fn Estimator.repeats_a_tied_call(
 
   if holes.is_empty() or draft.has_guess { return false }
 
-  calls = outlines_of_calls(graph, draft.bindings, edit @map)
+  calls = outlines_of_calls(graph, draft.bindings, edit @costs.map)
   if calls.any((_, call) => not call.is_exact) { return false }
 
   var needed = Map<List<Size>, Set<Size>>()
@@ -55,27 +55,26 @@ fn Estimator.repeats_at(
 ) -> Bool {
   variables = hole.goal.scope.variables
   Estimate { table, id, .. } = @estimate(hole.goal, bindings, edit budget) else return false
-  if not @counts_each_of(table, variables) { return false }
+  if not @costs.counts_each_of(table, variables) { return false }
 
   // Each outline is beside the function that it can't leave, if any.
   var pending = List.filled(1, (id, graph.function_holding(hole.slot)))
   while pending.pop() is some((need, holder)) {
     budget.spend()
-    if not @map.outline(need).is_exact() or not seen.add(need) { continue }
-    core = @tables.value_at(table).core(need, edit @map, edit budget)
+    if not @costs.map.outline(need).is_exact() or not seen.add(need) { continue }
+    core = @cores.get(table, need, edit @costs, edit budget)
     if core.has_circle { continue }
-    if @tables.value_at(table).is_tied(core.value, edit @map, edit budget) {
+    if @one_way.is_tied(table, core.value, edit @costs, edit budget) {
       if earlier.has(need) { return true }
 
       // If it could be made outside the function, it needs none of the parameters.
       function = holder else continue
-      outside = @table_for(
+      outside = @costs.table_for(
         variables.first_items(graph.vertices[function].scope.value.size),
         bindings,
         edit budget,
       )
-      _ = @estimate_in(outside, need, edit budget)
-      if @tables.value_at(outside).costs[need].first is not none { return true }
+      if @costs.costs_of(outside, need, edit budget).first is not none { return true }
     } else if core.verdict is :no {
       pending.extend(core.needs.map(inner => (inner, holder)))
     } else if not earlier.has(need) {
@@ -84,32 +83,4 @@ fn Estimator.repeats_at(
   }
 
   false
-}
-
-fn CostTable.is_tied(edit self, core: Core, edit map: RouteMap, edit budget: Budget) -> Bool {
-  if core.verdict is not :yes or core.route_count != 1 { return false }
-  origins = core.needs.map(need => @origin_of(need, edit map, edit budget))
-  origins.has(:part) and not origins.has(:several)
-}
-
-// Whether an outline has one value that's at hand, one that needs something taken apart, or
-// neither.
-type Origin = at_hand | part | several
-
-// allow(may-not-terminate): Each call that recurses spends from the budget.
-fn CostTable.origin_of(edit self, id: Size, edit map: RouteMap, edit budget: Budget) -> Origin {
-  if @origins.get(id) is some(origin) { return origin }
-  outline = map.outline(id)
-  if not outline.is_exact() or outline is :shaped(:function, _) { return :several }
-
-  choices = Choices.of(id, @offers, edit map, edit budget)
-  var origin = Origin.several
-  if choices.count() == 1 and (choices.route(0).is_plain_part or not choices.route(0).is_part) {
-    origins = choices.route(0).needs.map(need => @origin_of(need, edit map, edit budget))
-    origin = origins.max_by(inner => Int(inner)) else :at_hand
-    if origin is :at_hand and choices.route(0).is_part { origin = :part }
-  }
-
-  @origins[id] = origin
-  origin
 }
