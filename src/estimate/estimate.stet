@@ -2,7 +2,7 @@
 // the drafts that are too large for its current pass, and drop those that can never be completed.
 // A bound that's too low only costs time, but one that's too high loses wirings.
 
-part shared_estimate, tied_calls
+part shared_estimate
 
 import ../budget { Budget }
 import ../problem { Problem }
@@ -11,7 +11,7 @@ import ../search/draft { Draft, Goal, Hole }
 import ../search/offers { Catalog }
 import ../sharing/graph { Graph }
 import ../terms { Bindings }
-import ./cores { Cores }
+import ./cores { Core, Cores }
 import ./costs { CostTables }
 import ./extent { Extent }
 import ./lessons { ArmKey, Lessons }
@@ -23,7 +23,7 @@ import ./routes { RouteMap }
 
 // Each of these remembers its own answers for the whole search.
 pub type Estimator {
-  costs: CostTables,
+  pub costs: CostTables,
   lessons: Lessons = Lessons.new(),
   cores: Cores = Cores.new(),
   one_way: OneWay = OneWay.new(),
@@ -68,9 +68,14 @@ pub fn Estimator.least_size_using(
 }
 
 // Bounds on a goal's size, with the position of its scope's table and the id of its outline.
-data Estimate { table: Size, id: Size, extent: Extent }
+pub data Estimate { table: Size, id: Size, extent: Extent }
 
-fn Estimator.estimate(edit self, goal: Goal, bindings: Bindings, edit budget: Budget) -> Estimate? {
+pub fn Estimator.estimate(
+  edit self,
+  goal: Goal,
+  bindings: Bindings,
+  edit budget: Budget,
+) -> Estimate? {
   table = @costs.table_for(goal.scope.variables, bindings, edit budget)
   id = @costs.map.id_of(Outline.of(goal.wanted, bindings))
   extent = try @costs.extent_of(table, id, edit budget)
@@ -91,6 +96,14 @@ pub fn Estimator.has_one_way(
   Estimate { table, id, .. } = @estimate(goal, bindings, edit budget) else return false
   @costs.counts_each_of(table, goal.scope.variables)
     and @one_way.holds_for(table, id, edit @costs, edit budget)
+}
+
+pub fn Estimator.core_of(edit self, table: Size, id: Size, edit budget: Budget) -> Frozen<Core> {
+  @cores.get(table, id, edit @costs, edit budget)
+}
+
+pub fn Estimator.is_tied(edit self, table: Size, core: Core, edit budget: Budget) -> Bool {
+  @one_way.is_tied(table, core, edit @costs, edit budget)
 }
 
 // Returns bounds for a draft that has no shareable calls yet, which hold wherever it stands.

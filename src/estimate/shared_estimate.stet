@@ -17,7 +17,7 @@ fn Estimator.least_size_if_shared(
   }
 
   tally = Tally.of(graph, edit budget)
-  outlines = outlines_of_calls(graph, draft.bindings, edit @costs.map)
+  outlines = @outlines_of_calls(graph, draft.bindings)
   var hoisted = Ledger.of(tally.hoisted, outlines, edit budget)
 
   // The chains of the regions inside functions don't add up, as they may be hoisted and overlap.
@@ -83,17 +83,18 @@ data Ledger {
 }
 
 // The id of the outline of a call's result.
-data CallOutline { id: Size, is_exact: Bool }
+pub data CallOutline { id: Size, is_exact: Bool }
 
-fn outlines_of_calls(
+// Returns one for each call that is shareable, or could turn out to be, by its slot.
+pub fn Estimator.outlines_of_calls(
+  edit self,
   graph: Graph,
   bindings: Bindings,
-  edit map: RouteMap,
 ) -> Map<Size, CallOutline> {
   var outlines = Map<Size, CallOutline>()
   for slot, vertex in graph.vertices {
     outline = Outline.of(vertex.shareable_result() else continue, bindings)
-    outlines[slot] = CallOutline { id: map.id_of(outline), is_exact: outline.is_exact() }
+    outlines[slot] = CallOutline { id: @costs.map.id_of(outline), is_exact: outline.is_exact() }
   }
 
   outlines
@@ -135,7 +136,7 @@ fn Estimator.unavoidable_nodes(
   var pending = List.filled(1, need.estimate.id), total = 0
   while pending.pop() is some(id) {
     budget.spend(1 + own.vague.size + hoisted.vague.size)
-    core = @cores.get(need.estimate.table, id, edit @costs, edit budget)
+    core = @core_of(need.estimate.table, id, edit budget)
     if core.verdict is :no and (own.made.add(id) or own.repeated.add(id)) {
       pending.extend(core.needs)
     }

@@ -9,8 +9,8 @@ import ../expression { Expression }
 import ../problem { Problem }
 import ../sharing/graph { Graph }
 import ../sharing/layout { sketch_of }
-import ../sharing/reuse { builds_a_call_twice }
-import ../sharing/sure_repeats { is_sure_to_repeat }
+import ../sharing/repeat_rule { builds_a_call_twice }
+import ../sharing/repeat_shortcuts { is_sure_to_repeat }
 import ./draft { Draft }
 import ./padding { is_padded }
 import ./target { Target }
@@ -66,8 +66,8 @@ pub fn Pruner.rule_on_shared(
   if by_size is not :kept { return by_size }
 
   is_refused = builds_a_call_twice(draft, graph, edit budget)
-    or (@target.foresees_repeats and is_sure_to_repeat(draft, graph, @problem, edit budget))
-    or (@target.foresees_repeats and estimator.repeats_a_tied_call(draft, graph, edit budget))
+    or (@target.foresees_repeats
+      and is_sure_to_repeat(draft, graph, @problem, edit estimator, edit budget))
     or overuses_if_shared(draft, graph, @problem, @single_use, edit budget)
   if is_refused { :refused } else { :kept }
 }

@@ -10,7 +10,7 @@ import ../problem { Problem }
 import ../search/padding { is_padded_as_written }
 import ./graph { Graph }
 import ./layout { lay_out }
-import ./repeats { repeats_a_call }
+import ./repeat_rule { repeats_a_call }
 
 // Returns none if the graph has no layout that keeps the rules.
 pub fn finished(

@@ -3,12 +3,10 @@
 
 import ../budget { Budget }
 import ../estimate/outline { Outline }
-import ../expression { Expression }
 import ../search/draft { Draft, Hole }
 import ../search/moves { Opening }
 import ../terms { Bindings, Term }
 import ./graph { Graph }
-import ./layout { sketch_of }
 
 // Whether the draft already has a shareable call of the type that a hole wants.
 type Supply = absent | complete | unfinished
@@ -87,35 +85,4 @@ pub fn is_ready_for(
 fn may_lead_to(result: Term, wanted: Term) -> Bool {
   (:known(given), :known(needed)) = (result, wanted) else return true
   given.head == needed.head or given.head is :pair | :variant(_)
-}
-
-// Whether a shareable call has been built twice. Another draft reuses the first in place of the
-// second.
-pub fn builds_a_call_twice(draft: Draft, graph: Graph, edit budget: Budget) -> Bool {
-  var alike = Map<(Outline, List<Size>), List<Size>>()
-  for slot, vertex in graph.vertices {
-    if vertex.verdict is :yes and vertex.is_complete and vertex.shareable_result() is some(result) {
-      key = (Outline.of(result, draft.bindings), copy vertex.needs)
-      alike.get_or_insert(key, []).push(slot)
-    }
-  }
-
-  alike.any((_, slots) => slots.size > 1 and have_a_repeat(draft, graph, slots, edit budget))
-}
-
-// The calls use the variables of the same blocks, but may have different numbers of others in
-// scope.
-fn have_a_repeat(draft: Draft, graph: Graph, slots: [Size], edit budget: Budget) -> Bool {
-  depths = slots.map(slot => graph.vertices[slot].scope.value.size)
-  deepest = depths.max() else return false
-  var types = Map<Expression, List<Term>>()
-  for index, slot in slots {
-    call = sketch_of(draft, graph, slot, edit budget)
-    result = graph.vertices[slot].shareable_result() else panic("it's shareable")
-    edit earlier = types.get_or_insert(call.moved(depths[index], deepest - depths[index]), [])
-    if earlier.any(other => draft.bindings.are_same(other, result, edit budget)) { return true }
-    earlier.push(result)
-  }
-
-  false
 }

@@ -1,15 +1,57 @@
-// Finds the shareable calls that a wiring would make twice, because no name can hold them. A call
-// on a payload or a part can't be named outside its split or unpacking. Another wiring takes that
-// value apart further out, so these are refused.
+// Decides the rule that no shareable call repeats. A wiring is only returned if it passes both of
+// these checks, and neither covers the other:
+// - `builds_a_call_twice` refuses a draft that builds a call again where it could have reused it.
+//   The layout then gives each reused call a name.
+// - `repeats_a_call` refuses a finished wiring whose calls no name can hold. A call on a payload or
+//   a part can't be named outside its split or unpacking. Another wiring takes that value apart
+//   further out.
+//
+// repeat_shortcuts.stet foresees some of the second check's refusals, only to save time.
 
 import ../budget { Budget }
 import ../checker/derivation { Derivation, TypedNode }
 import ../checker/type_table { TypeId }
+import ../estimate/outline { Outline }
 import ../expression { Expression, parts_of }
+import ../search/draft { Draft }
+import ../terms { Term }
+import ./graph { Graph }
+import ./layout { sketch_of }
 import ./spellings { Meaning, Spellings }
 
-// Whether it has a shareable call twice on one path, or one that's the same on every call of the
-// function that it stands in.
+// Whether a shareable call has been built twice. Another draft reuses the first in place of the
+// second.
+pub fn builds_a_call_twice(draft: Draft, graph: Graph, edit budget: Budget) -> Bool {
+  var alike = Map<(Outline, List<Size>), List<Size>>()
+  for slot, vertex in graph.vertices {
+    if vertex.verdict is :yes and vertex.is_complete and vertex.shareable_result() is some(result) {
+      key = (Outline.of(result, draft.bindings), copy vertex.needs)
+      alike.get_or_insert(key, []).push(slot)
+    }
+  }
+
+  alike.any((_, slots) => slots.size > 1 and have_a_repeat(draft, graph, slots, edit budget))
+}
+
+// The calls use the variables of the same blocks, but may have different numbers of others in
+// scope.
+fn have_a_repeat(draft: Draft, graph: Graph, slots: [Size], edit budget: Budget) -> Bool {
+  depths = slots.map(slot => graph.vertices[slot].scope.value.size)
+  deepest = depths.max() else return false
+  var types = Map<Expression, List<Term>>()
+  for index, slot in slots {
+    call = sketch_of(draft, graph, slot, edit budget)
+    result = graph.vertices[slot].shareable_result() else panic("it's shareable")
+    edit earlier = types.get_or_insert(call.moved(depths[index], deepest - depths[index]), [])
+    if earlier.any(other => draft.bindings.are_same(other, result, edit budget)) { return true }
+    earlier.push(result)
+  }
+
+  false
+}
+
+// Whether a wiring has a shareable call twice on one path, or one that's the same on every call of
+// the function that it stands in.
 pub fn repeats_a_call(wiring: Expression, types: Derivation, edit budget: Budget) -> Bool {
   if wiring.count(node => node is :unpack(_, _) | :split(_, _)) == 0 { return false }
   var finder = Finder { types }
