@@ -69,7 +69,7 @@ pub fn find(
 ) -> Outcome fails BadDescription {
   claim if succeeds and result is :found(wirings, _) {
     search.is_smallest_first(wirings)
-      and search.has_no_repeats(wirings)
+      and search.are_distinct(wirings)
       and 1 <= wirings.size <= limits.max_wirings
   }
 

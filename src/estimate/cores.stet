@@ -43,14 +43,14 @@ pub fn Cores.get(
       cost_by(route, may_be_shareable: false, need => costs.first_cost(table, need)) else continue
 
     // However often a route such as `fn(Font) -> Font` is taken, another one has to come first.
-    if route.is_direct and @leads_back(table, route.needs, id, edit costs, edit budget, levels) {
+    if not route.is_part and @leads_back(table, route.needs, id, edit costs, edit budget, levels) {
       has_circle = true
       continue
     }
 
     route_count += 1
     own = min(own, cost.own)
-    needs = if route.is_part { [] } else { in_both(needs else route.needs, route.needs) }
+    needs = if route.may_be_part { [] } else { in_both(needs else route.needs, route.needs) }
   }
 
   core = Frozen.of(Core {

@@ -206,13 +206,13 @@ pub fn cost_by(route: Route, may_be_shareable: Bool, cost_of: fn(Size) -> Cost?)
   }
 
   // The node of a part or a shareable value may be just the variable that names it.
-  is_named = route.opens_shareable or (route.is_direct and may_be_shareable)
+  is_named = route.opens_shareable or (may_be_shareable and not route.is_part)
   Cost {
     extent: Extent {
       whole: min(own + beyond_own, highest_cost),
       unshared: if is_named { 1 } else { min(own + unshared_beyond_own, highest_cost) },
     },
-    own: if route.is_part or may_be_shareable { 1 } else { min(own, highest_cost) },
+    own: if route.may_be_part or may_be_shareable { 1 } else { min(own, highest_cost) },
   }
 }
 

@@ -9,7 +9,7 @@ import ../problem { Problem }
 import ../search/attempts { Attempt }
 import ../search/draft { Draft, Goal, Hole }
 import ../search/offers { Catalog }
-import ../sharing/graph { Graph }
+import ../sharing/draft_graph { DraftGraph }
 import ../terms { Bindings }
 import ./cores { Core, Cores }
 import ./costs { CostTables }
@@ -41,7 +41,7 @@ pub fn Estimator.new(take catalog: Frozen<Catalog>, problem: Problem) -> Estimat
 pub fn Estimator.least_size(
   edit self,
   draft: Draft,
-  graph: read Graph?,
+  graph: read DraftGraph?,
   enough: Int,
   edit budget: Budget,
 ) -> Int? {

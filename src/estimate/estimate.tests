@@ -72,7 +72,12 @@ fn shared_estimate(lines: [Str], listed: [Str], wanted: Str) -> Int? {
   var estimator = Estimator.new(Toolbox.of(problem).catalog, problem)
   draft = empty_draft(problem)
   unlimited((edit budget) => {
-    estimator.least_size(draft, Graph.of(draft, problem.shareable, edit budget), 100, edit budget)
+    estimator.least_size(
+      draft,
+      DraftGraph.of(draft, problem.shareable, edit budget),
+      100,
+      edit budget,
+    )
   })
 }
 
@@ -98,7 +103,7 @@ fn smallest_if_shared(
   edit budget: Budget,
 ) -> Int? {
   if draft.size() > most_nodes { return none }
-  graph = try Graph.of(draft, toolbox.problem.shareable, edit budget)
+  graph = try DraftGraph.of(draft, toolbox.problem.shareable, edit budget)
   least = estimator.least_size(draft, graph, Int.max_value(), edit budget)
   smallest = try if draft.take_hole() is some(hole) {
     (toolbox.openings(hole, draft.bindings) + reuses_for(hole, graph, draft.bindings))
@@ -137,7 +142,7 @@ fn random_completion(
   shareable = toolbox.problem.shareable
   var draft = empty_draft(toolbox.problem), highest = 0
   loop {
-    graph = try Graph.of(draft, shareable, edit budget)
+    graph = try DraftGraph.of(draft, shareable, edit budget)
     highest =
       max(highest, estimator.least_size(draft, graph, 0, edit budget) else panic("it's possible"))
     hole = take_hole_if_shared(edit draft, graph, edit budget)
@@ -150,7 +155,7 @@ fn random_completion(
     choices = (toolbox.openings(hole, draft.bindings) + reuses_for(hole, graph, draft.bindings))
       .flat_map(opening => toolbox.moves(draft, hole, opening, edit budget))
       .filter_map(next => {
-        linked = try Graph.of(next, shareable, edit budget)
+        linked = try DraftGraph.of(next, shareable, edit budget)
         (next, try estimator.least_size(next, linked, 0, edit budget))
       })
 
@@ -182,7 +187,7 @@ fn check_random_wiring(problem: Problem, edit rng: Rng, edit budget: Budget) {
   while not draft.holes.is_empty() {
     if draft.size() > 40 { return }
     drafts.push(draft)
-    graph = Graph.of(draft, problem.shareable, edit budget) else return
+    graph = DraftGraph.of(draft, problem.shareable, edit budget) else return
     hole = draft.take_hole() else panic("it has one")
     choices = (toolbox.openings(hole, draft.bindings) + reuses_for(hole, graph, draft.bindings))
       .flat_map(opening => toolbox.moves(draft, hole, opening, edit budget))
@@ -190,7 +195,7 @@ fn check_random_wiring(problem: Problem, edit rng: Rng, edit budget: Budget) {
     draft = choices.min_by(next => next.size() + rng.below(6)) else return
   }
 
-  if Graph.of(draft, problem.shareable, edit budget) is none { return }
+  if DraftGraph.of(draft, problem.shareable, edit budget) is none { return }
   required = Set.of(draft.components_among(Set.of(problem.components.keys())))
   estimator = Estimator.new(toolbox.catalog, Problem { ..problem, required })
   for earlier in drafts {

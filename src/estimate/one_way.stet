@@ -28,7 +28,7 @@ pub fn OneWay.holds_for(
 
   choices = costs.choices(table, id, edit budget)
   answer = choices.count() == 1
-    and not choices.route(0).is_part
+    and not choices.route(0).may_be_part
     and choices.route(0).needs.all(need => @holds_for(table, need, edit costs, edit budget))
   @answers[(table, id)] = answer
   answer
@@ -66,10 +66,10 @@ fn OneWay.origin_of(
 
   choices = costs.choices(table, id, edit budget)
   var origin = Origin.several
-  if choices.count() == 1 and (choices.route(0).is_plain_part or not choices.route(0).is_part) {
+  if choices.count() == 1 and (choices.route(0).is_plain_part or not choices.route(0).may_be_part) {
     origins = choices.route(0).needs.map(need => @origin_of(table, need, edit costs, edit budget))
     origin = origins.max_by(inner => Int(inner)) else :at_hand
-    if origin is :at_hand and choices.route(0).is_part { origin = :part }
+    if origin is :at_hand and choices.route(0).may_be_part { origin = :part }
   }
 
   @origins[(table, id)] = origin

@@ -2,7 +2,7 @@
 // of them could come to share a call.
 
 import ../budget { Budget }
-import ../sharing/graph { Graph }
+import ../sharing/draft_graph { DraftGraph }
 
 // Calls by their slots. Each is true if the tally may already have the cost of its name.
 pub type Calls = Map<Size, Bool>
@@ -28,14 +28,20 @@ pub data Region {
 // its nodes are written in another arm.
 pub fn cost_of_reuse(nodes_inside: Int) -> Int { min(2, nodes_inside) }
 
-pub fn Tally.of(graph: Graph, edit budget: Budget) -> Tally {
+pub fn Tally.of(graph: DraftGraph, edit budget: Budget) -> Tally {
   var tally = Tally {}
   tally.add_block(graph, 0, Region {}, edit budget)
   tally
 }
 
 // allow(may-not-terminate): Each call spends from the budget.
-fn Tally.add_block(edit self, graph: Graph, root: Size, take region: Region, edit budget: Budget) {
+fn Tally.add_block(
+  edit self,
+  graph: DraftGraph,
+  root: Size,
+  take region: Region,
+  edit budget: Budget,
+) {
   budget.spend(1 + region.calls.size)
   fork = @add_nodes(graph, root, edit region) else {
     if not region.holes.is_empty() { @regions.push(region) }
@@ -51,7 +57,7 @@ fn Tally.add_block(edit self, graph: Graph, root: Size, take region: Region, edi
 
 // Counts each call once. It leaves out the arms of a fork, and returns that fork's slot.
 // allow(may-not-terminate): The graph has no cycles.
-fn Tally.add_nodes(edit self, graph: Graph, slot: Size, edit region: Region) -> Size? {
+fn Tally.add_nodes(edit self, graph: DraftGraph, slot: Size, edit region: Region) -> Size? {
   vertex = graph.vertices[slot]
   @size += 1
   if vertex.verdict is not :no {
@@ -83,7 +89,7 @@ pub fn Tally.nodes_to_spare(
   self,
   region: Region,
   hole: Size,
-  graph: Graph,
+  graph: DraftGraph,
   edit budget: Budget,
 ) -> Int? {
   budget.spend(graph.vertices.size)

@@ -6,18 +6,19 @@ import ../shareable { Shareable, Verdict }
 import ../terms { Bindings }
 import ./outline { Outline }
 
-// One way to make an outline. The needs are the ids of outlines, and the rest is as in an Offer.
+// One way to make an outline.
 pub data Route {
-  size: Int,
+  // The ids of outlines.
   needs: List<Size> = [],
-  is_part: Bool = false,
+  // These have the values of the Offer's fields and methods of the same names.
+  size: Int,
   late_needs: Size = 0,
   paths: Paths = Paths {},
-  // Whether it takes apart something that could be shareable, and whether it can give its value
-  // without taking anything apart.
-  opens_shareable: Bool = false,
-  is_direct: Bool = true,
+  is_part: Bool = false,
+  may_be_part: Bool = false,
   is_plain_part: Bool = false,
+  // Whether it takes apart something that could be shareable.
+  opens_shareable: Bool = false,
 }
 
 // An outline is kept for the whole search. Charging well for it lets the steps limit memory too.
@@ -88,16 +89,16 @@ pub fn RouteMap.routes_through(
   var routes = List<Route>()
   for offer in offers {
     needs = @needs_of(offer, id, edit budget) else continue
-    Offer { size, late_needs, paths, .. } = offer
+    Offer { size, late_needs, paths, is_part, .. } = offer
     routes.push(Route {
-      size,
       needs,
-      is_part: offer.may_be_shared(),
+      size,
       late_needs,
       paths,
-      opens_shareable: @may_open_shareable(offer, edit budget),
-      is_direct: not offer.is_part,
+      is_part,
+      may_be_part: offer.may_be_part(),
       is_plain_part: offer.is_plain_part(),
+      opens_shareable: @may_open_shareable(offer, edit budget),
     })
   }
 

@@ -7,7 +7,7 @@ part of estimate
 fn Estimator.least_size_if_shared(
   edit self,
   draft: Draft,
-  graph: Graph,
+  graph: DraftGraph,
   edit budget: Budget,
 ) -> Int? {
   var needs = Map<Size, Need>()
@@ -57,7 +57,7 @@ fn longest_chain(
   tally: Tally,
   region: Region,
   needs: Map<Size, Need>,
-  graph: Graph,
+  graph: DraftGraph,
   over: Int,
   edit budget: Budget,
 ) -> Int {
@@ -79,7 +79,7 @@ data Ledger {
   vague: Set<Size> = Set(),
   // The outlines that have been counted once, and those that have been counted again.
   made: Set<Size> = Set(),
-  repeated: Set<Size> = Set(),
+  reused: Set<Size> = Set(),
 }
 
 // The id of the outline of a call's result.
@@ -88,7 +88,7 @@ pub data CallOutline { id: Size, is_exact: Bool }
 // Returns one for each call that is shareable, or could turn out to be, by its slot.
 pub fn Estimator.outlines_of_calls(
   edit self,
-  graph: Graph,
+  graph: DraftGraph,
   bindings: Bindings,
 ) -> Map<Size, CallOutline> {
   var outlines = Map<Size, CallOutline>()
@@ -116,7 +116,7 @@ fn Ledger.of(calls: Calls, outlines: Map<Size, CallOutline>, edit budget: Budget
 }
 
 // Says of each call that a hole might reuse for this outline whether its name may be paid for.
-fn Ledger.offers(self, id: Size, hole: Size, graph: Graph, map: RouteMap) -> List<Bool> {
+fn Ledger.offers(self, id: Size, hole: Size, graph: DraftGraph, map: RouteMap) -> List<Bool> {
   if @vague.any(call => map.outline(call).may_be(map.outline(id))) { return [true] }
   calls = @exact.get(id) else return []
   calls.filter(call => not graph.encloses(call.0, hole)).map(call => call.1)
@@ -128,7 +128,7 @@ fn Estimator.unavoidable_nodes(
   edit self,
   need: Need,
   outside: Size?,
-  graph: Graph,
+  graph: DraftGraph,
   edit own: Ledger,
   edit hoisted: Ledger,
   edit budget: Budget,
@@ -137,7 +137,7 @@ fn Estimator.unavoidable_nodes(
   while pending.pop() is some(id) {
     budget.spend(1 + own.vague.size + hoisted.vague.size)
     core = @core_of(need.estimate.table, id, edit budget)
-    if core.verdict is :no and (own.made.add(id) or own.repeated.add(id)) {
+    if core.verdict is :no and (own.made.add(id) or own.reused.add(id)) {
       pending.extend(core.needs)
     }
 
@@ -153,7 +153,7 @@ fn Estimator.unavoidable_nodes(
     if offers.is_empty() and ledger.made.add(id) {
       total += core.own - 1
       pending.extend(core.needs)
-    } else if not offers.has(true) and ledger.repeated.add(id) {
+    } else if not offers.has(true) and ledger.reused.add(id) {
       total += cost_of_reuse(core.own - 1)
     }
   }

@@ -5,7 +5,7 @@
 import ../budget { Budget }
 import ../estimate/estimate { Estimator }
 import ../estimate/extent { Extent }
-import ../sharing/graph { Graph }
+import ../sharing/draft_graph { DraftGraph }
 import ./draft { Draft, Hole }
 import ./pruning { Ruling }
 
@@ -45,7 +45,7 @@ pub fn Attempts.note_if_shared(
   edit self,
   ruling: Ruling,
   draft: Draft,
-  graph: Graph,
+  graph: DraftGraph,
   edit estimator: Estimator,
   edit budget: Budget,
 ) {

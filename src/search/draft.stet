@@ -2,7 +2,7 @@
 
 import ../budget { Budget }
 import ../expression { Arm, Expression }
-import ../sharing/graph { Graph }
+import ../sharing/draft_graph { DraftGraph }
 import ../terms { Bindings, Shape, Term }
 
 // A node of an expression, without its subexpressions.
@@ -189,11 +189,11 @@ fn Draft.count_holes(self, slot: Size) -> Int {
 }
 
 // A draft that reuses calls needs its graph, to tell whether those have holes.
-pub fn Draft.is_complete(self, slot: Size, graph: read Graph?) -> Bool {
+pub fn Draft.is_complete(self, slot: Size, graph: read DraftGraph?) -> Bool {
   if graph is some(linked) { linked.is_complete(slot) } else { @count_holes(slot) == 0 }
 }
 
-pub fn Draft.take_due_reviews(edit self, graph: read Graph?) -> List<Review> {
+pub fn Draft.take_due_reviews(edit self, graph: read DraftGraph?) -> List<Review> {
   var due = List<Review>()
   for review in replace(edit @reviews, []) {
     if @is_complete(review.slot(), graph) { due.push(review) } else { @reviews.push(review) }

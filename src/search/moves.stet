@@ -154,7 +154,7 @@ fn Mover.take_apart(
       @use_value(draft, shape.output(), guesses, edit budget)
     }
     :pair | :variant(_) if not @hole.may_open => {}
-    // Unpacking inside an operand would only repeat the wiring that unpacks before it.
+    // Unpacking inside an operand would only give a copy of the wiring that unpacks before it.
     :pair => if @hole.goal.role is not :operand { @open(draft, shape, :unpack, [shape.parts]) }
     :variant(labels) =>
       @open(draft, shape, :split(labels), shape.parts.map(payload => List.filled(1, payload)))

@@ -23,7 +23,7 @@ pub data Offer {
 }
 
 // Whether the output may be just one part of a result. A generic one may be taken apart in turn.
-pub fn Offer.may_be_shared(self) -> Bool { @is_part or @output is :unknown(_) }
+pub fn Offer.may_be_part(self) -> Bool { @is_part or @output is :unknown(_) }
 
 // Whether it's a part that's neither generic nor the unit, and that an argument can't get by a
 // split of its own, as it could from a variant with one case.
@@ -111,7 +111,7 @@ pub fn Catalog.of(components: Map<Text, Scheme>) -> Catalog {
   var catalog = Catalog { by_head: Map(), universal: [], versatile: Set(), wrapped: Map() }
   for name, scheme in components {
     for offer in offers_of(scheme, name) {
-      if offer.may_be_shared() { catalog.versatile.add(name) }
+      if offer.may_be_part() { catalog.versatile.add(name) }
       if offer.is_plain_part() { catalog.has_plain_parts = true }
       match offer.output {
         :unknown(_) => catalog.universal.push(offer)

@@ -3,7 +3,7 @@
 
 import ../budget { Budget }
 import ../expression { Expression, parts_of }
-import ../sharing/graph { Graph }
+import ../sharing/draft_graph { DraftGraph }
 import ../sharing/layout { lay_out, sketch_of }
 import ../sharing/spellings { words_for }
 import ./draft { Draft, Goal, Subject }
@@ -12,7 +12,7 @@ import ./draft { Draft, Goal, Subject }
 // each pair sorts first among those that could have been unpacked there.
 pub fn is_out_of_order(
   draft: Draft,
-  graph: read Graph?,
+  graph: read DraftGraph?,
   subject: Subject,
   goal: Goal,
   edit budget: Budget,
@@ -65,7 +65,7 @@ pub type Token = (List<Text>, Int)
 // Lists all of a subject's nodes, as they'd be with `depth` variables in scope.
 fn long_key(
   draft: Draft,
-  graph: read Graph?,
+  graph: read DraftGraph?,
   subject: Subject,
   depth: Size,
   edit budget: Budget,

@@ -5,17 +5,17 @@ import ../budget { Budget }
 import ../checker/derivation { TypedNode }
 import ../checker/type_table { TypeId }
 import ../expression { Expression, parts_of }
-import ../sharing/graph { Graph }
+import ../sharing/draft_graph { DraftGraph }
 import ../sharing/layout { sketch_of }
 import ./draft { Draft, Subject }
 import ./ordering { is_out_of_order, uses_a_half }
 
 // Carries out the draft's reviews whose parts are now complete, and removes them.
-pub fn is_padded(edit draft: Draft, graph: read Graph?, edit budget: Budget) -> Bool {
+pub fn is_padded(edit draft: Draft, graph: read DraftGraph?, edit budget: Budget) -> Bool {
   draft.take_due_reviews(graph).any(review => match review {
     :binder(slot, depth) => binds_needlessly(sketch_of(draft, graph, slot, edit budget), depth)
     :subject(subject, goal) => {
-      goal.scope.subjects.any(outer => repeats(draft, graph, subject, outer, edit budget))
+      goal.scope.subjects.any(outer => reopens(draft, graph, subject, outer, edit budget))
         or is_out_of_order(draft, graph, subject, goal, edit budget)
     }
   })
@@ -34,11 +34,11 @@ fn opens_again(expression: Expression, node: TypedNode, depth: Size, around: [Op
   var inside = copy around
   if expression is :unpack(value, _) | :split(value, _) {
     type_id = node.parts[0].type_id
-    is_repeat = around.any(
+    is_open_already = around.any(
       outer => outer.type_id == type_id
         and outer.value.moved(outer.depth, depth - outer.depth) == value
     )
-    if is_repeat { return true }
+    if is_open_already { return true }
     inside.push(Opened { value, type_id, depth })
   }
 
@@ -65,10 +65,11 @@ fn binds_needlessly(expression: Expression, depth: Size) -> Bool {
   }
 }
 
-// A generic value may be taken apart twice, as long as that's at two different types.
-fn repeats(
+// Whether a subject is an outer one again. A generic value may be taken apart twice, as long as
+// that's at two different types.
+fn reopens(
   draft: Draft,
-  graph: read Graph?,
+  graph: read DraftGraph?,
   subject: Subject,
   outer: Subject,
   edit budget: Budget,

@@ -7,7 +7,7 @@ import ../checker/usage
 import ../estimate/estimate { Estimator }
 import ../expression { Expression }
 import ../problem { Problem }
-import ../sharing/graph { Graph }
+import ../sharing/draft_graph { DraftGraph }
 import ../sharing/layout { sketch_of }
 import ../sharing/repeat_rule { builds_a_call_twice }
 import ../sharing/repeat_shortcuts { is_sure_to_repeat }
@@ -56,7 +56,7 @@ pub fn Pruner.rule_on_plain(
 pub fn Pruner.rule_on_shared(
   self,
   edit draft: Draft,
-  graph: Graph,
+  graph: DraftGraph,
   edit estimator: Estimator,
   edit budget: Budget,
 ) -> Ruling {
@@ -75,7 +75,7 @@ pub fn Pruner.rule_on_shared(
 fn Pruner.rule_on_size(
   self,
   draft: Draft,
-  graph: read Graph?,
+  graph: read DraftGraph?,
   edit estimator: Estimator,
   edit budget: Budget,
 ) -> Ruling {
@@ -98,7 +98,7 @@ fn overuses(draft: Draft, single_use: Set<Text>) -> Bool {
 // Tests all of the single-use rules, taking each type to be shareable that could turn out to be.
 fn overuses_if_shared(
   draft: Draft,
-  graph: Graph,
+  graph: DraftGraph,
   problem: Problem,
   single_use: Set<Text>,
   edit budget: Budget,

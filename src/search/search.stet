@@ -6,8 +6,8 @@ import ../budget { Budget, OutOfSteps }
 import ../estimate/estimate { Estimator }
 import ../expression { Expression }
 import ../problem { Problem }
+import ../sharing/draft_graph { DraftGraph }
 import ../sharing/finishing { finished }
-import ../sharing/graph { Graph }
 import ../sharing/layout { lay_out }
 import ../sharing/reuse { is_ready_for, reuses_for, take_hole_if_shared }
 import ../terms { Bindings }
@@ -47,14 +47,14 @@ pub spec fn is_smallest_first(wirings: [Expression]) -> Bool {
   }
 }
 
-pub spec fn has_no_repeats(wirings: [Expression]) -> Bool {
+pub spec fn are_distinct(wirings: [Expression]) -> Bool {
   every later in 0..wirings.size {
     every earlier in 0..later { wirings[earlier] != wirings[later] }
   }
 }
 
 pub fn Searcher.smallest(edit self, limits: Limits) -> Found {
-  claim is_smallest_first(result.wirings) and has_no_repeats(result.wirings)
+  claim is_smallest_first(result.wirings) and are_distinct(result.wirings)
   claim result.wirings.size <= limits.max_wirings
   claim (result.ending is :max_wirings) == (result.wirings.size == limits.max_wirings)
   claim every wiring in result.wirings { wiring.size() <= limits.max_size }
@@ -197,7 +197,7 @@ fn Searcher.visit_shared(
   claim if succeeds and result is some(found) { found.wiring.size() == walk.size }
 
   problem = @toolbox.problem
-  graph = try Graph.of(draft, problem.shareable, edit budget)
+  graph = try DraftGraph.of(draft, problem.shareable, edit budget)
   ruling = walk.pruner(problem).rule_on_shared(edit draft, graph, edit @estimator, edit budget)
   walk.attempts.note_if_shared(ruling, draft, graph, edit @estimator, edit budget)
   if not walk.keeps(ruling) { return none }
@@ -217,7 +217,7 @@ fn Searcher.openings_if_shared(
   edit self,
   edit hole: Hole,
   bindings: Bindings,
-  graph: Graph,
+  graph: DraftGraph,
   target: Target,
   edit budget: Budget,
 ) -> List<Opening> {

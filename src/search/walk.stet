@@ -59,7 +59,7 @@ fn Walk.plan(edit self, take draft: Draft, hole: Hole, openings: [Opening], edit
 fn Walk.wiring_of(
   self,
   draft: Draft,
-  graph: Graph,
+  graph: DraftGraph,
   problem: Problem,
   edit budget: Budget,
 ) -> Expression? {

@@ -8,13 +8,13 @@ import ../checker/usage
 import ../expression { Expression }
 import ../problem { Problem }
 import ../search/padding { is_padded_as_written }
-import ./graph { Graph }
+import ./draft_graph { DraftGraph }
 import ./layout { lay_out }
 import ./repeat_rule { repeats_a_call }
 
 // Returns none if the graph has no layout that keeps the rules.
 pub fn finished(
-  graph: Graph,
+  graph: DraftGraph,
   problem: Problem,
   inputs: [Text],
   edit budget: Budget,

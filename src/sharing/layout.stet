@@ -5,14 +5,14 @@
 import ../budget { Budget }
 import ../expression { Arm, Expression }
 import ../search/draft { Draft }
-import ./graph { Graph, steps_per_vertex }
+import ./draft_graph { DraftGraph, steps_per_vertex }
 
 // `sources` has the slot that each node came from, with a node before its parts. It has none for a
 // `let` and for a use of its name.
 pub data Layout { expression: Expression, sources: List<Size?> }
 
 // `is_shared` says of each slot whether its call is to be treated as shareable.
-pub fn lay_out(graph: Graph, slot: Size, is_shared: [Bool], edit budget: Budget) -> Layout {
+pub fn lay_out(graph: DraftGraph, slot: Size, is_shared: [Bool], edit budget: Budget) -> Layout {
   scope = graph.vertices[slot].scope.value
   var writer = Writer { graph, is_shared }
   for position, block in reverse scope { writer.positions[block] = position }
@@ -22,7 +22,12 @@ pub fn lay_out(graph: Graph, slot: Size, is_shared: [Bool], edit budget: Budget)
 
 // Returns the expression in a slot, with `()` in place of each hole. It takes each call to be
 // shareable that could turn out to be.
-pub fn sketch_of(draft: Draft, graph: read Graph?, slot: Size, edit budget: Budget) -> Expression {
+pub fn sketch_of(
+  draft: Draft,
+  graph: read DraftGraph?,
+  slot: Size,
+  edit budget: Budget,
+) -> Expression {
   linked = graph else return draft.sketch(slot)
   lay_out(linked, slot, linked.calls_that_are(:maybe), edit budget).expression
 }
@@ -37,7 +42,7 @@ type Place =
   | often
 
 type Writer {
-  graph: read Graph,
+  graph: read DraftGraph,
   is_shared: [Bool],
   // The position of the first variable of each block that's being written.
   positions: Map<Size, Size> = Map(),

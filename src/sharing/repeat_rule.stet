@@ -15,13 +15,13 @@ import ../estimate/outline { Outline }
 import ../expression { Expression, parts_of }
 import ../search/draft { Draft }
 import ../terms { Term }
-import ./graph { Graph }
+import ./draft_graph { DraftGraph }
 import ./layout { sketch_of }
 import ./spellings { Meaning, Spellings }
 
 // Whether a shareable call has been built twice. Another draft reuses the first in place of the
 // second.
-pub fn builds_a_call_twice(draft: Draft, graph: Graph, edit budget: Budget) -> Bool {
+pub fn builds_a_call_twice(draft: Draft, graph: DraftGraph, edit budget: Budget) -> Bool {
   var alike = Map<(Outline, List<Size>), List<Size>>()
   for slot, vertex in graph.vertices {
     if vertex.verdict is :yes and vertex.is_complete and vertex.shareable_result() is some(result) {
@@ -35,7 +35,7 @@ pub fn builds_a_call_twice(draft: Draft, graph: Graph, edit budget: Budget) -> B
 
 // The calls use the variables of the same blocks, but may have different numbers of others in
 // scope.
-fn have_a_repeat(draft: Draft, graph: Graph, slots: [Size], edit budget: Budget) -> Bool {
+fn have_a_repeat(draft: Draft, graph: DraftGraph, slots: [Size], edit budget: Budget) -> Bool {
   depths = slots.map(slot => graph.vertices[slot].scope.value.size)
   deepest = depths.max() else return false
   var types = Map<Expression, List<Term>>()

@@ -7,11 +7,11 @@ import ../estimate/estimate { Estimate, Estimator }
 import ../problem { Problem }
 import ../search/draft { Draft, Hole }
 import ../terms { Bindings }
-import ./graph { Graph, Vertex }
+import ./draft_graph { DraftGraph, Vertex }
 
 pub fn is_sure_to_repeat(
   draft: Draft,
-  graph: Graph,
+  graph: DraftGraph,
   problem: Problem,
   edit estimator: Estimator,
   edit budget: Budget,
@@ -24,7 +24,12 @@ pub fn is_sure_to_repeat(
 }
 
 // Whether the calls on payloads and parts that are already complete break the rule.
-fn built_calls_repeat(draft: Draft, graph: Graph, problem: Problem, edit budget: Budget) -> Bool {
+fn built_calls_repeat(
+  draft: Draft,
+  graph: DraftGraph,
+  problem: Problem,
+  edit budget: Budget,
+) -> Bool {
   calls = graph.order.filter(slot => {
     vertex = graph.vertices[slot]
     vertex.verdict is :yes
@@ -48,7 +53,7 @@ fn built_calls_repeat(draft: Draft, graph: Graph, problem: Problem, edit budget:
 
 // Whether a call is held inside a function by a payload or a part, and needs none of the
 // parameters.
-fn is_stranded(graph: Graph, call: Size, edit budget: Budget) -> Bool {
+fn is_stranded(graph: DraftGraph, call: Size, edit budget: Budget) -> Bool {
   innermost = graph.vertices[call].needs.last() else return false
   function = graph.vertices[innermost].function else return false
   var blocks = Set.of(graph.vertices[call].needs), next = 0
@@ -67,7 +72,7 @@ fn is_stranded(graph: Graph, call: Size, edit budget: Budget) -> Bool {
   not graph.may_leave(call, function)
 }
 
-data Twins { graph: read Graph, bindings: read Bindings, problem: read Problem }
+data Twins { graph: read DraftGraph, bindings: read Bindings, problem: read Problem }
 
 // Whether two complete nodes are sure to be the same value.
 fn Twins.are_same(self, left: Size, right: Size, edit budget: Budget) -> Bool {
@@ -118,7 +123,7 @@ fn Twins.have_alike_children(self, a: Vertex, b: Vertex, edit budget: Budget) ->
 // Like `Core`, this follows the path on which each split takes its first case.
 fn holes_would_repeat(
   draft: Draft,
-  graph: Graph,
+  graph: DraftGraph,
   edit estimator: Estimator,
   edit budget: Budget,
 ) -> Bool {
@@ -166,7 +171,7 @@ fn holes_would_repeat(
 fn hole_would_repeat(
   hole: Hole,
   bindings: Bindings,
-  graph: Graph,
+  graph: DraftGraph,
   earlier: Set<Size>,
   edit seen: Set<Size>,
   edit estimator: Estimator,

@@ -6,7 +6,7 @@ import ../estimate/outline { Outline }
 import ../search/draft { Draft, Hole }
 import ../search/moves { Opening }
 import ../terms { Bindings, Term }
-import ./graph { Graph }
+import ./draft_graph { DraftGraph }
 
 // Whether the draft already has a shareable call of the type that a hole wants.
 type Supply = absent | complete | unfinished
@@ -14,7 +14,7 @@ type Supply = absent | complete | unfinished
 // Removes the hole that should be filled next. One that could reuse a call waits for the others in
 // its block. By then the draft's size is nearly known, which rules out most ways to build a second
 // call.
-pub fn take_hole_if_shared(edit draft: Draft, graph: Graph, edit budget: Budget) -> Hole? {
+pub fn take_hole_if_shared(edit draft: Draft, graph: DraftGraph, edit budget: Budget) -> Hole? {
   vagueness = draft.holes.map(hole => hole.vagueness(draft.bindings))
   least = try vagueness.min()
   ready = List.filled_by(vagueness.size, at => Size(at)).filter(at => vagueness[at] == least)
@@ -34,7 +34,7 @@ pub fn take_hole_if_shared(edit draft: Draft, graph: Graph, edit budget: Budget)
 }
 
 // Returns the supply for each hole.
-fn supplies_for(draft: Draft, graph: Graph) -> List<Supply> {
+fn supplies_for(draft: Draft, graph: DraftGraph) -> List<Supply> {
   var by_outline = Map<Outline, List<Size>>()
   for slot, vertex in graph.vertices {
     if vertex.verdict is :yes and vertex.shareable_result() is some(result) {
@@ -50,7 +50,7 @@ fn supplies_for(draft: Draft, graph: Graph) -> List<Supply> {
 }
 
 // Returns the ways to fill a hole with a result that the draft already has, or to take one apart.
-pub fn reuses_for(hole: Hole, graph: Graph, bindings: Bindings) -> List<Opening> {
+pub fn reuses_for(hole: Hole, graph: DraftGraph, bindings: Bindings) -> List<Opening> {
   var openings = List<Opening>()
   if hole.is_put_off { return openings }
 
@@ -72,7 +72,7 @@ pub fn reuses_for(hole: Hole, graph: Graph, bindings: Bindings) -> List<Opening>
 pub fn is_ready_for(
   hole: Hole,
   opening: Opening,
-  graph: Graph,
+  graph: DraftGraph,
   bindings: Bindings,
   edit budget: Budget,
 ) -> Bool {

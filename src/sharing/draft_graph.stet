@@ -59,7 +59,7 @@ pub fn Vertex.binding_of(self, position: Size) -> (Size, Size) {
 }
 
 // It has a vertex for each slot.
-pub type Graph {
+pub type DraftGraph {
   pub readonly vertices: List<Vertex>,
   // The slots that the root leads to, each after its children.
   pub readonly order: List<Size> = [],
@@ -71,10 +71,10 @@ pub type Graph {
 pub const steps_per_vertex = 3
 
 // Returns none if a call is reused but isn't shareable, or is reused outside a block that it needs.
-pub fn Graph.of(draft: Draft, shareable: Shareable, edit budget: Budget) -> Graph? {
+pub fn DraftGraph.of(draft: Draft, shareable: Shareable, edit budget: Budget) -> DraftGraph? {
   budget.spend(draft.size() * steps_per_vertex)
   scope = Frozen.of(List.filled(draft.given_count, Size(0)))
-  var graph = Graph {
+  var graph = DraftGraph {
     vertices: List.filled_by(draft.size(), slot => Vertex { node: draft.node(slot), scope }),
   }
 
@@ -96,7 +96,7 @@ pub fn Graph.of(draft: Draft, shareable: Shareable, edit budget: Budget) -> Grap
 }
 
 // allow(may-not-terminate): The slots form a tree.
-fn Graph.add_scopes(edit self, slot: Size, number: Size) {
+fn DraftGraph.add_scopes(edit self, slot: Size, number: Size) {
   @vertices[slot].first_number = number
   @vertices[slot].last_number = number
   node = copy @vertices[slot].node else return
@@ -121,7 +121,7 @@ fn Graph.add_scopes(edit self, slot: Size, number: Size) {
 }
 
 // allow(may-not-terminate): Each slot is linked once.
-fn Graph.link(edit self, slot: Size, edit is_linked: List<Bool>) {
+fn DraftGraph.link(edit self, slot: Size, edit is_linked: List<Bool>) {
   if replace(edit is_linked[slot], true) { return }
   if copy @vertices[slot].node is some(node) {
     children = List.filled_by(node.child_count, index => @resolved(node.first_child + index))
@@ -146,7 +146,7 @@ fn Graph.link(edit self, slot: Size, edit is_linked: List<Bool>) {
 
 // It stops at a call that's reused, since that may have other holes beside it in its other place.
 // allow(may-not-terminate): The graph has no cycles.
-fn Graph.mark_alone(edit self, slot: Size) {
+fn DraftGraph.mark_alone(edit self, slot: Size) {
   if @reused.has(slot) { return }
   @vertices[slot].is_alone = true
   unfinished = @vertices[slot].children.filter(child => not @vertices[child].is_complete)
@@ -157,20 +157,22 @@ fn Graph.mark_alone(edit self, slot: Size) {
 
 // Whether it's a split whose arms can't come to share any more calls, except for those that leave a
 // function.
-pub fn Graph.is_fork(self, slot: Size) -> Bool {
+pub fn DraftGraph.is_fork(self, slot: Size) -> Bool {
   vertex = @vertices[slot]
   vertex.is_alone and vertex.node?.form is some(:split(_)) and @is_complete(vertex.children[0])
 }
 
-pub fn Graph.has_shareable_call(self) -> Bool { @vertices.any(vertex => vertex.verdict is not :no) }
+pub fn DraftGraph.has_shareable_call(self) -> Bool {
+  @vertices.any(vertex => vertex.verdict is not :no)
+}
 
 // Whether one node was built inside another.
-pub fn Graph.encloses(self, outer: Size, inner: Size) -> Bool {
+pub fn DraftGraph.encloses(self, outer: Size, inner: Size) -> Bool {
   @vertices[outer].first_number < @vertices[inner].first_number <= @vertices[outer].last_number
 }
 
 // Whether neither of two nodes was built in another arm of a split than the other.
-pub fn Graph.share_a_path(self, left: Size, right: Size) -> Bool {
+pub fn DraftGraph.share_a_path(self, left: Size, right: Size) -> Bool {
   var child = left
   while child != 0 and not @encloses(@vertices[child].parent, right) {
     child = @vertices[child].parent
@@ -183,24 +185,24 @@ pub fn Graph.share_a_path(self, left: Size, right: Size) -> Bool {
 }
 
 // Returns the value whose payload or halves a block binds, if it's an arm or an unpacking's body.
-pub fn Graph.subject_of(self, block: Size) -> Size? {
+pub fn DraftGraph.subject_of(self, block: Size) -> Size? {
   binder = @vertices[@vertices[block].parent]
   if block == 0 or binder.is_function() { none } else { binder.children[0] }
 }
 
 // Returns a node's position among the children of the one that it was built for.
-pub fn Graph.position_of(self, slot: Size) -> Size {
+pub fn DraftGraph.position_of(self, slot: Size) -> Size {
   slot - (@vertices[@vertices[slot].parent].node?.first_child else panic("it has children"))
 }
 
 // Whether a node uses no variable that's bound inside another, as far as it's built.
-pub fn Graph.is_free_of(self, slot: Size, outer: Size) -> Bool {
+pub fn DraftGraph.is_free_of(self, slot: Size, outer: Size) -> Bool {
   not @vertices[slot].needs.any(block => @encloses(outer, block))
 }
 
 // Returns the innermost function around a node, unless a shareable call could take the node out of
 // it.
-pub fn Graph.function_holding(self, inner: Size) -> Size? {
+pub fn DraftGraph.function_holding(self, inner: Size) -> Size? {
   function = try @vertices[inner].function
   var slot = inner
   while slot != function {
@@ -212,7 +214,7 @@ pub fn Graph.function_holding(self, inner: Size) -> Size? {
 }
 
 // Whether a node could end up outside one that it was built in, as part of a call that's named.
-pub fn Graph.may_leave(self, inner: Size, outer: Size) -> Bool {
+pub fn DraftGraph.may_leave(self, inner: Size, outer: Size) -> Bool {
   // If nothing beside it could reuse the call, that only leaves along with a function around it.
   is_alone = @vertices[outer].is_alone and not @is_complete(inner)
   left = if is_alone { @vertices[outer].function else return false } else { outer }
@@ -226,14 +228,14 @@ pub fn Graph.may_leave(self, inner: Size, outer: Size) -> Bool {
 }
 
 // Returns the slot of the call that a slot reuses, or else that slot itself.
-pub fn Graph.resolved(self, slot: Size) -> Size {
+pub fn DraftGraph.resolved(self, slot: Size) -> Size {
   if @vertices[slot].node?.form is some(:reuse(call)) { call } else { slot }
 }
 
-pub fn Graph.is_complete(self, slot: Size) -> Bool { @vertices[@resolved(slot)].is_complete }
+pub fn DraftGraph.is_complete(self, slot: Size) -> Bool { @vertices[@resolved(slot)].is_complete }
 
 // Says of each slot whether it leads to this hole.
-pub fn Graph.waiting_for(self, hole: Size) -> List<Bool> {
+pub fn DraftGraph.waiting_for(self, hole: Size) -> List<Bool> {
   var waits = List.filled(@vertices.size, false)
   for slot in @order {
     waits[slot] = slot == hole or @vertices[slot].children.any(child => waits[child])
@@ -243,6 +245,6 @@ pub fn Graph.waiting_for(self, hole: Size) -> List<Bool> {
 }
 
 // Says of each slot whether it has a call whose verdict is at least this good.
-pub fn Graph.calls_that_are(self, least: Verdict) -> List<Bool> {
+pub fn DraftGraph.calls_that_are(self, least: Verdict) -> List<Bool> {
   @vertices.map(vertex => Int(vertex.verdict) >= Int(least))
 }
