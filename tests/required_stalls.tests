@@ -77,6 +77,13 @@ test "what a required generic function lacks is listed, behind another generic o
   expect first(tools[..] + ["pool: Pool"], "User") == "await(run(pool, q))"
 }
 
+test "a route to a required function may pass it for an argument of any type" {
+  tools = ["required f: fn(A) -> B", "cached: fn() -> R", "same: fn(a, a, Key) -> R"]
+  expect missing(tools, "R")
+    == ["Key, for same: nothing available makes it", "fn(A) -> B: f {no_place}"]
+  expect first(tools[..] + ["key: Key"], "R") == "same(f, f, key)"
+}
+
 test "of required components that can't go together, the later ones are named" {
   tools = [
     "required a: Int",

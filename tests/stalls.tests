@@ -105,6 +105,11 @@ test "an encoder lacks the serializer for the value at hand" {
     == ["Ser<User>, for enc: nothing available makes it"]
 }
 
+test "it doesn't lack one for a function, even if there's no other value" {
+  expect missing(["enc: fn(a, Ser<a>) -> Bytes"], "Bytes")
+    == ["Ser<any1>, for enc: nothing available makes it"]
+}
+
 test "a case that nothing handles is reported" {
   tools = [
     "text: Text",

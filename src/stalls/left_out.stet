@@ -85,9 +85,7 @@ fn Tracer.number_needs(
   for goal in recipe.needs.sorted_by(need => need.vagueness(recipe.bindings)) {
     numbers.push(trail.number_of(goal, bindings, needed_by, edit budget))
     if not recipe.is_generic or numbers.size == recipe.needs.size { continue }
-    if @attempt(goal, bindings, @steps_per_need(), edit budget) is some(found) {
-      bindings = found.bindings
-    }
+    if @meet(goal, bindings, :by_functions_too, edit budget) is some(settled) { bindings = settled }
   }
 
   numbers

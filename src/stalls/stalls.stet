@@ -185,31 +185,46 @@ const attempts_per_budget = 100
 
 fn Tracer.steps_per_need(self) -> Steps { @limits.max_steps / attempts_per_budget }
 
+// What may settle the type of a need that could have any. The two walks differ in this, and using
+// either setting for both would change what stalls list.
+type Settling =
+  // This is for tracing what's missing, whose types the caller sees. A function will do for the
+  // first argument of `fn(a, Ser<a>) -> Bytes`, but a serializer for one is unlikely to be wanted.
+  | by_values_only
+  // This is for finding the routes to required components. A route ends at a type that's left open,
+  // so those that pass a function, as in `same(f, f, key)`, would be missed.
+  | by_functions_too
+
+// Searches for one need of a recipe. Returns the bindings for the needs after it, or none if it
+// wasn't met.
+fn Tracer.meet(
+  edit self,
+  need: Goal,
+  bindings: Bindings,
+  settling: Settling,
+  edit budget: Budget,
+) -> Bindings? {
+  found = try @attempt(need, bindings, @steps_per_need(), edit budget)
+  is_function = found.bindings.follow(need.wanted) is :known(shape) and shape.head is :function
+  stays_open =
+    settling is :by_values_only and is_function and bindings.follow(need.wanted) is :unknown(_)
+  if stays_open { bindings } else { found.bindings }
+}
+
 // Each need that's met settles its unknowns for those that come after it.
 fn Tracer.without_met_needs(edit self, take recipe: Recipe, edit budget: Budget) -> Recipe {
-  steps = @steps_per_need()
   needs = replace(edit recipe.needs, []).sorted_by(need => need.vagueness(recipe.bindings))
   for need in needs {
     has_failed = @trail.keys.has(GoalKey.of(need, recipe.bindings, edit budget))
-    if not has_failed and @attempt(need, recipe.bindings, steps, edit budget) is some(found) {
-      recipe.bindings = settled_by(found, need, recipe.bindings)
+    if not has_failed
+        and @meet(need, recipe.bindings, :by_values_only, edit budget) is some(settled) {
+      recipe.bindings = settled
     } else {
       recipe.needs.push(need)
     }
   }
 
   recipe
-}
-
-// A function will do for an argument that can have any type, but it's unlikely to be what was
-// meant.
-fn settled_by(found: Completion, need: Goal, bindings: Bindings) -> Bindings {
-  is_function = found.bindings.follow(need.wanted) is :known(shape) and shape.head is :function
-  if is_function and bindings.follow(need.wanted) is :unknown(_) {
-    bindings
-  } else {
-    found.bindings
-  }
 }
 
 // Lists each type once, nearest first, but with those that some cases give at the end.
