@@ -3,18 +3,24 @@
 import /src/helpers { described, parsed, wired }
 import /wiring { check, find, parse_type }
 
-fn refusal_of(wiring: Str) -> Text {
-  check(described(["once coin: Coin"]), parse_type("(Coin, Coin)"), wired(wiring)) catch error {
-    return "{error}"
-  }
+fn refusal_of(lines: [Str], wanted: Str, wiring: Str) -> Text {
+  check(described(lines), parse_type(wanted), wired(wiring)) catch error { return "{error}" }
 
   panic("the wiring was accepted")
 }
 
 test "the checker says why it refuses a wiring" {
-  expect refusal_of("(coin, coin)") == "coin is single-use, and could be consumed more than once"
-  expect refusal_of("(coin, cent)") == "no component is named cent"
-  expect refusal_of("(coin, ())") == "() has the wrong type for its place"
+  (purse, wanted) = (["once coin: Coin"], "(Coin, Coin)")
+  expect refusal_of(purse, wanted, "(coin, coin)")
+    == "coin is single-use, and could be consumed more than once"
+  expect refusal_of(purse, wanted, "(coin, cent)") == "no component is named cent"
+  expect refusal_of(purse, wanted, "(coin, ())") == "() has the wrong type for its place"
+}
+
+// README.md warns of this. The part at fault is `fn(x1) => x0`.
+test "a part that's quoted numbers its own variables from zero" {
+  expect refusal_of(["f: fn(Int) -> R"], "fn(A) -> R", "fn(x0) => f(fn(x1) => x0)")
+    == "fn(x0) => x0 has the wrong type for its place"
 }
 
 fn fault_in(lines: [Str], listed: [Str] = []) -> Text {
