@@ -1,12 +1,23 @@
 # wiring
 
-A Stet package that finds the glue between what you have and what you need. Describe your functions
-and values by their types, and name the type that you want. It returns expressions of that type,
-smallest first, or lists the types that are missing. It handles generics, pairs, variants, functions
-as arguments, inputs that may be used only once, components that have to be used, and results that
-are worked out once and shared.
+This Stet package finds the glue between what you have and what you need. It's meant for editors,
+plugin hosts and conversion tools. You describe your functions and values, called *components*, by their
+types, and you name the type that you want. The package returns expressions of that type, called
+*wirings*, from the smallest up. If there are none, the search *stalls*, and lists the missing types.
 
-Add it with `stet add PATH_TO_THIS_FOLDER local/wiring`, and then:
+It handles generics, pairs, variants and functions as arguments. You can also say that an input may be
+used only once, that a component has to be used, or that a result should be worked out once and shared.
+
+## Finding a wiring
+Make a program and add this package to it, with the path of this folder in place of `PATH`:
+
+```sh
+stet new hello tool empty
+cd hello
+stet add PATH local/wiring
+```
+
+Put this in src/main.stet. It asks how an upload could become Html, and how it could become a Pdf.
 
 ```stet
 import local/wiring { reusable, single_use }
@@ -31,12 +42,82 @@ fn main() {
 }
 ```
 
+`stet run src/main.stet` then prints a wiring for the first, and what's missing for the second:
+
 ```text
 match sniff(upload) { :html(x0) => x0; :text(x0) => to_html(x0) }
 missing Font, for render: nothing available makes it
 ```
 
-demo/main.stet is a longer program to start from. Build it with `stet build demo/main.stet`.
+`wiring.check` tells you whether an expression of your own is a valid wiring. For a longer program to
+start from, run `stet run demo/main.stet` in this folder.
+
+## What's proved, and what's only tested
+The proofs are about calls that return. The rules that they mention are set out further down.
+
+**These things are proved.**
+- Every wiring that `check` accepts has the wanted type, generics included.
+- It keeps each of the rules for single-use inputs. No single-use input, part, name or parameter is
+  evaluated twice, whichever arms are taken and however often its functions are called. No call is
+  handed a single-use function. Only a type that you list as shareable is let off, and an input never is.
+- It has the name of every required component in it, though that doesn't mean that the component runs.
+  If `check` fails with `LeftOut`, the wiring has no other fault, and the component that's named is the
+  first required one that it leaves out.
+- The wirings that `find` returns are in order of size, no two are equal, and they keep to `max_wirings`
+  and `max_size`. It ends at `:max_wirings` just when it has that many.
+
+**These things are checked on every call.** Neither type inference nor the search is proved. Instead,
+proved code checks these parts of their answers, and panics if one is wrong.
+- Before `check` accepts a wiring, it confirms each type that it inferred, and that those it took to be
+  shareable are.
+- `find` checks each wiring as `check` does, so all that's proved of an accepted wiring holds for it.
+- If a search stalls, `find` confirms that it didn't overlook a plain chain of calls, within the bounds
+  that are given under "How it's checked".
+
+**These things are only tested.**
+- The search passes over no smaller wiring, and leaves none when it ends as `:exhausted`, apart from the
+  kinds that NOTES.md lists. That goes for sharing and for required components too.
+- The search always ends, and doesn't give up early. Tighter limits only cut its wirings short, and
+  looser ones change nothing once it has ended as `:exhausted`.
+- No two wirings differ only in the order of independent unpackings.
+- Wirings keep the four rules for sharing, so no shareable call repeats. A type that's left open isn't
+  shareable.
+- The types that a stall lists are really missing, and supplying them leads to a wiring. After a limit,
+  the list is only a best guess. Which required components it names, and what it says is missing on the
+  way to them, are only tested too.
+- `check` is right when it refuses a wiring as ill-typed, or for a single-use rule.
+- The single-use rules are enough to prevent every reuse. What a component does with its arguments is
+  taken on trust.
+- Sizes are counted, bad descriptions are refused, and the notation is read and written as described.
+
+## Known weak spots
+- A single-use input may be blamed needlessly. With two coins and one key, all single-use, and two items
+  to buy, a coin is blamed as well as the key.
+- If a case of a variant has no handler, a stall names the payloads that are handled, and not that case.
+- A type error that quotes part of a wiring can number its variables wrongly. The part `fn(x1) => x0`
+  is quoted as `fn(x0) => x0`.
+- Generics can use up the search's steps. With just `map` on offer, a chain of 14 converters over a list
+  is found, but 15 run out of steps.
+- Sharing through two variants can run out of steps merely because `await: fn(Future<a>) -> a` is on
+  offer.
+
+The section on limits says how large a problem the search can handle.
+
+## A map of the source
+| Where | What it holds |
+|-|-|
+| wiring.stet | `find`, `check` and their claims. It's all that a caller imports |
+| src/ | What the rest builds on: types, expressions, the notation, descriptions, unification and the budget of steps |
+| src/checker/ | Type inference, its proved audit and the single-use check. The files named `*_rules` say what the claims mean |
+| src/search/ | The search, which fills the holes of drafts. Start at search.stet. pruning.stet says which drafts are dropped |
+| src/estimate/ | Lower bounds on a draft's size, which let the search skip most drafts |
+| src/sharing/ | Reusing and naming shareable calls. repeat_rule.stet decides that none repeats, and repeat_shortcuts.stet only saves time |
+| src/stalls/ | Explaining a search that found nothing, and the proved check of that against chains |
+| tests/ | Tests of the whole package, the slow models, and the random problems of worlds.tests |
+| tests/helpers/ | What those tests share. src/helpers.tests reads components and wirings from text |
+
+Run `stet test` after a change, and `stet prove` when it's finished. NOTES.md has the rules that must
+always hold.
 
 ## Types
 A `Type` is plain data (src/types.stet). Build one directly, or with `parse_type`:
@@ -208,65 +289,38 @@ that component could hide in a pair, an arm, a shared call or a generic result:
 
 NOTES.md lists the kinds of expression that the search leaves out.
 
-## What's proved
-These are about the calls that return. Every wiring that `check` accepts:
-- Has the wanted type, generics included. src/checker/typing_rules.stet says what that means.
-- Keeps each of the single-use rules above (src/checker/usage_rules.stet). No single-use input, part, name or
-  parameter is evaluated twice, whichever arms are taken and however often its functions are called.
-  No call is handed a single-use function. Only a type that your list makes shareable is let off
-  (src/checker/sharing_rules.stet), and an input never is.
-- Has the name of every required component in it. That doesn't mean that the component runs.
+## How it's checked
+src/checker/typing_rules.stet says what it means for a wiring to have a type. Beside it, usage_rules.stet
+gives the single-use rules, and sharing_rules.stet says which types are shareable.
 
-If `check` fails with `LeftOut`, the wiring has no other fault, and the component that's named is the
-first required one that it leaves out.
+A stall is checked against *chains*. A chain only calls reusable functions, on reusable values and on
+other such calls, with the types just as they're written. So it never chooses a type variable, passes a
+component that's a function, or builds or takes apart a value.
+- If nothing is required, `find` doesn't stall at `:exhausted` where a chain makes the wanted type, or at
+  `:max_size` where such a chain fits that limit. If types are listed, the chain may have to leave up to
+  a fifth of `max_size` spare, for names.
+- At `:exhausted`, no chain makes a type that's listed as missing, unless the entry blames a single-use
+  input or a required component.
+- Nothing is checked of a stall at `:max_steps`, so the claims would let any search stop there. Tests
+  hold it to a number of steps for each component on plain converters, and to a fixed number on forms.
 
-The wirings that `find` returns are in order of size, no two are equal, and they keep to `max_wirings`
-and `max_size`. It ends at `:max_wirings` just when it has that many.
+One step of the checker's refusals is proved: where no type is listed, and given which variables are
+single-use, it only finds a single-use name in an expression that has one. The proofs would let a type
+that's left open stand for one that's shareable.
 
-It isn't proved that `check` is right to refuse a wiring as ill-typed, or for a single-use rule. One
-step of that is: where no type is listed, and given which variables are single-use, it only finds a
-single-use name in an expression that has one. Nor is it proved that the rules prevent every reuse,
-or what a component does with its arguments.
-
-**Checked on every call.** Neither type inference nor the search is proved. Proved code checks these
-parts of their answers, and panics if one is wrong.
-- Before `check` accepts a wiring, it confirms each type that it inferred, and that those it took to be
-  shareable are.
-- `find` checks each wiring as `check` does, so the three points above hold for what it returns.
-- A stall is checked against *chains*. A chain only calls reusable functions, on reusable values and on
-  other such calls, with the types just as they're written. So it never chooses a type variable,
-  passes a component that's a function, or builds or takes apart a value.
-  - If nothing is required, `find` doesn't stall at `:exhausted` where a chain makes the wanted type, or
-    at `:max_size` where such a chain fits that limit. If types are listed, the chain may have to leave
-    up to a fifth of `max_size` spare, for names.
-  - At `:exhausted`, no chain makes a type that's listed as missing, unless the entry blames a
-    single-use input or a required component.
-  - Nothing is checked of a stall at `:max_steps`.
-
-**Only tested:**
-- That no smaller wiring is passed over, and that none is left at `:exhausted`. Both leave out the kinds
-  that NOTES.md lists, even where only one of those would use a required component. On random problems,
-  the search is compared with one slow model up to size 8, and with another that has generics up to
-  size 7. Two narrow kinds of problem are compared up to sizes 11 and 12. Forms are compared with
-  themselves under other names up to size 24, and other large wirings only have examples.
-- That no two wirings differ only in the order of independent unpackings. Every swap is tried on the
-  wirings of random problems.
-- The four rules for what `find` shares, and that sharing passes no smaller wiring over. A slow model
-  puts names into the wirings of those two models, and of searches that have nothing listed, up to size
-  20. Wirings are also run on symbols, to see that no shareable call repeats, in two splits of one
-  value or on two calls of a function.
-- That requiring components passes over no wiring that uses them. The search is compared with the slow
-  models, and with sifting the wirings of a search that has nothing required.
-- Which required components a stall names, and what it says is missing on the way to them.
-- That a type that's left open isn't shareable. The proof would let it stand for one that is.
-- That a search doesn't give up early. The claims would let any search stop at `:max_steps`. On plain
-  converters, tests hold it to a number of steps for each component, and on forms to a fixed number.
-- That `check` accepts what those models build, and refuses just what their own single-use rules do.
-- That the single-use rules are enough. Wirings are run with components that call what they're handed
-  for each item, and searches try to get two coins out of one.
-- That missing types are really missing, beyond what chains show, and that supplying them leads to a
-  wiring, with generics and without. After a limit, the list is only a best guess. A random pipeline
+The tests go this far:
+- On random problems, the search is compared with one slow model up to size 8, and with another that has
+  generics up to size 7. Two narrow kinds of problem are compared up to sizes 11 and 12. Forms are
+  compared with themselves under other names up to size 24, and other large wirings only have examples.
+- `check` has to accept what those models build, and refuse just what their own single-use rules do.
+- Every swap of two unpackings is tried on the wirings of random problems.
+- For sharing, a slow model puts names into the wirings of those two models, and of searches that have
+  nothing listed, up to size 20. Wirings are also run on symbols, to see that no shareable call repeats,
+  in two splits of one value or on two calls of a function.
+- With required components, the search is compared with the slow models, and with sifting the wirings of
+  a search that has nothing required. The kinds that NOTES.md lists are left out, even where only one of
+  those would use a required component.
+- For the single-use rules, wirings are run with components that call what they're handed for each item,
+  and searches try to get two coins out of one.
+- The advice of a stall is followed on random problems, with generics and without. A random pipeline
   that lacks one tool gets the same list whether or not its stages are generic.
-- That every search ends, that tighter limits only cut its wirings short, and that looser ones
-  change nothing once it has ended as `:exhausted`.
-- How size is counted, which descriptions are refused, and the reading and writing of the notation.
