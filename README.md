@@ -59,7 +59,8 @@ The proofs are about calls that return. The rules that they mention are set out 
 - Every wiring that `check` accepts has the wanted type, generics included.
 - It keeps each of the rules for single-use inputs. No single-use input, part, name or parameter is
   evaluated twice, whichever arms are taken and however often its functions are called. No call is
-  handed a single-use function. Only a type that you list as shareable is let off, and an input never is.
+  handed a single-use function. Only a type that you list as shareable is let off, and an input never
+  is.
 - It has the name of every required component in it, though that doesn't mean that the component runs.
   If `check` fails with `LeftOut`, the wiring has no other fault, and the component that's named is the
   first required one that it leaves out.
@@ -290,15 +291,15 @@ that component could hide in a pair, an arm, a shared call or a generic result:
 NOTES.md lists the kinds of expression that the search leaves out.
 
 ## How it's checked
-src/checker/typing_rules.stet says what it means for a wiring to have a type. Beside it, usage_rules.stet
-gives the single-use rules, and sharing_rules.stet says which types are shareable.
+src/checker/typing_rules.stet says what it means for a wiring to have a type. Beside it,
+usage_rules.stet gives the single-use rules, and sharing_rules.stet says which types are shareable.
 
 A stall is checked against *chains*. A chain only calls reusable functions, on reusable values and on
 other such calls, with the types just as they're written. So it never chooses a type variable, passes a
 component that's a function, or builds or takes apart a value.
-- If nothing is required, `find` doesn't stall at `:exhausted` where a chain makes the wanted type, or at
-  `:max_size` where such a chain fits that limit. If types are listed, the chain may have to leave up to
-  a fifth of `max_size` spare, for names.
+- If nothing is required, `find` doesn't stall at `:exhausted` where a chain makes the wanted type, or
+  at `:max_size` where such a chain fits that limit. If types are listed, the chain may have to leave
+  up to a fifth of `max_size` spare, for names.
 - At `:exhausted`, no chain makes a type that's listed as missing, unless the entry blames a single-use
   input or a required component.
 - Nothing is checked of a stall at `:max_steps`, so the claims would let any search stop there. Tests
